@@ -1,0 +1,62 @@
+import time
+
+fn hour(n: Int) -> Moment { Moment.epoch() + 1h * n }
+
+fn first_day() -> Day {
+  Day { date: time.date(hour(0)), start: hour(0), end: hour(24) }
+}
+
+fn History.estimate(self, confirmed: Cents, through: Int, now: Int) -> Amount {
+  @unreported(first_day(), confirmed, hour(through), hour(now))
+}
+
+test "what's left of the cap is spread over the rest of the day" {
+  history = History.new(hour(0), 2400)
+  expect history.estimate(confirmed: 0, through: -5, now: 6) == 600
+  expect history.estimate(confirmed: 1200, through: 12, now: 15) == 300
+  expect history.estimate(confirmed: 0, through: 12, now: 15) == 600
+  expect history.estimate(confirmed: 500, through: 12, now: 90) == 1900
+}
+
+test "nothing is estimated once the cap is reached, or outside the unreported time" {
+  history = History.new(hour(0), 2400)
+  expect history.estimate(confirmed: 2500, through: 12, now: 15) == 0
+  expect history.estimate(confirmed: 0, through: 24, now: 30) == 0
+  expect history.estimate(confirmed: 0, through: 15, now: 12) == 0
+  expect history.estimate(confirmed: 0, through: -9, now: -1) == 0
+}
+
+test "a pause counts from when it's seen, and a resume from when the pause was last seen" {
+  var history = History.new(hour(0), 2400)
+  history.update(hour(2), 0)
+  history.update(hour(5), 0)
+  history.update(hour(8), 2400)
+  expect history.estimate(confirmed: 0, through: 0, now: 10) == 200 + 500
+}
+
+test "a change that the clock put in the future is forgotten when the clock is set back" {
+  var history = History.new(hour(0), 0)
+  history.update(hour(900), 0)
+  history.update(hour(901), 2400)
+  history.update(hour(1), 2400)
+  expect history.estimate(confirmed: 0, through: 1, now: 2) > 0
+}
+
+type HourOfDay = Int where 0 <= it <= 23
+type SmallCap = Int where 0 <= it <= 5000
+
+test "matches an hour-by-hour model" (
+  caps: [SmallCap; 25],
+  confirmed: SmallCap,
+  through: HourOfDay,
+) {
+  var history = History.new(hour(0), caps[0])
+  for n in 1..=24 { history.update(hour(n), caps[n]) }
+  history.forget_before(hour(through))
+
+  var total = 0
+  for n in through..24 {
+    total += max(max(caps[n], caps[n + 1]) - confirmed, 0)
+    expect history.estimate(confirmed, through, now: n + 1) == total.ceil_div(24 - through)
+  }
+}
