@@ -1,0 +1,93 @@
+// Where the month's budget stands, campaign by campaign.
+import unicode
+import zone { Zone }
+import ./account { Account, Spending, State }
+import ./calendar { Calendar }
+import ./money { Amount }
+
+// A campaign to list. It has no account until its platform has answered.
+pub data Entry { name: Str, share: Amount, account: read Account? }
+
+pub data Line {
+  name: Text = "",
+  allowance: Amount,  // The campaign's share of the budget.
+  spending: Spending = Spending {},
+  state: State? = none,
+  reported_through: Moment? = none,
+}
+
+// This is negative if the campaign has overspent.
+pub fn Line.remaining(self) -> Int {
+  claim @spending.confirmed + @spending.estimated + result == @allowance
+
+  @allowance - @spending.total()
+}
+
+pub data Statement { calendar: Calendar, lines: List<Line> }
+
+pub fn Statement.new(calendar: Calendar, budget: Amount, entries: [Entry]) -> Statement {
+  require entries.sum(entry => entry.share) > 0
+  claim result.lines.size == entries.size
+  claim result.lines.sum(line => line.allowance) == budget
+
+  allowances = money.split(budget, entries.map(entry => entry.share))
+  var lines = List<Line>()
+  for at, entry in entries {
+    invariant lines.size == at and lines.sum(line => line.allowance) == allowances[..at].sum()
+
+    var line = Line { name: entry.name, allowance: allowances[at] }
+    if entry.account is some(known) {
+      line.spending = known.spending(calendar)
+      line.state = known.state
+      line.reported_through = known.reported_through
+    }
+
+    lines.push(line)
+  }
+
+  Statement { calendar, lines }
+}
+
+pub fn Statement.total(self) -> Line {
+  claim result.allowance == @lines.sum(line => line.allowance)
+  claim result.spending.confirmed == @lines.sum(line => line.spending.confirmed)
+  claim result.spending.estimated == @lines.sum(line => line.spending.estimated)
+
+  Line {
+    name: "Total",
+    allowance: @lines.sum(line => line.allowance),
+    spending: Spending {
+      confirmed: @lines.sum(line => line.spending.confirmed),
+      estimated: @lines.sum(line => line.spending.estimated),
+      today: @lines.sum(line => line.spending.today),
+    },
+  }
+}
+
+fn Line.money_cells(self) -> List<Text> {
+  amounts: [Int] = [@allowance, @spending.confirmed, @spending.estimated, @remaining()]
+  [copy @name] + amounts.map(money.format)
+}
+
+fn Line.platform_cells(self, time_zone: Zone) -> List<Text> {
+  state = @state else return ["-", "never", "not reached yet"]
+  reported = @reported_through.map(through => time_zone.format("%b %-d %H:%M", through))
+  [money.format(state.cap), reported else "never", state.status.label]
+}
+
+pub fn Statement.format(self, time_zone: Zone) -> Text {
+  var rows: List<List<Text>> = [
+    [
+      "Campaign", "Budget", "Confirmed", "Estimated", "Remaining", "Daily cap", "Reported",
+      "Status",
+    ],
+  ]
+  for line in @lines {
+    rows.push(line.money_cells() + line.platform_cells(time_zone))
+  }
+
+  rows.push(@total().money_cells())
+
+  title = time_zone.format("Statement for %B %Y, as of %b %-d %H:%M %Z", @calendar.now)
+  "{title}\n{unicode.format_table(rows, [:left, :right, :right, :right, :right, :right])}"
+}
