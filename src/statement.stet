@@ -14,6 +14,7 @@ pub data Line {
   spending: Spending = Spending {},
   state: State? = none,
   reported_through: Moment? = none,
+  is_stuck: Bool = false,  // Its cap can't be changed at the moment.
 }
 
 // This is negative if the campaign has overspent.

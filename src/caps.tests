@@ -1,0 +1,71 @@
+import time
+import zone { Zone }
+import ./account { Spending, State }
+import ./calendar { Calendar, flat_curve }
+import ./money { Cents }
+
+fn noon_in_march(day: Int, lines: [Line]) -> Statement {
+  now = time.parse("2027-03-{day.zero_pad(2)}T12:00:00Z") else panic("March has that day")
+  Statement { calendar: Calendar.at(now, Zone.new_utc()), lines }
+}
+
+// `earlier` was spent before today.
+fn campaign(allowance: Amount, earlier: Amount = 0, today: Amount = 0, cap: Cents = 0) -> Line {
+  spending = Spending { confirmed: earlier, estimated: today, today }
+  Line { allowance, spending, state: State { status: :running, cap } }
+}
+
+fn stuck(line: Line) -> Line { Line { ..line, is_stuck: true } }
+
+fn caps_on(day: Int, lines: [Line]) -> List<Amount>? {
+  assign(noon_in_march(day, lines), flat_curve)
+}
+
+test "each campaign's money is spread over the days that are left" {
+  expect caps_on(1, [campaign(3100), campaign(6230)]) == [100, 200]
+  expect caps_on(22, [campaign(3100, earlier: 2600), campaign(6200, earlier: 200)]) == [50, 600]
+}
+
+test "today's spending doesn't move today's cap" {
+  expect caps_on(1, [campaign(3100, today: 60)]) == [100]
+  expect caps_on(1, [campaign(3100, today: 60, cap: 100)]) is none
+}
+
+test "one campaign's overspending is taken from the others" {
+  lines = [campaign(1000, earlier: 1900), campaign(1000), campaign(2000)]
+  expect caps_on(22, lines) == [0, 70, 140]
+}
+
+test "with no money left, every cap is 0" {
+  expect caps_on(10, [campaign(1000, earlier: 2500, cap: 5), campaign(1000, cap: 5)]) == [0, 0]
+  expect caps_on(10, [campaign(1000, today: 2500, cap: 5), campaign(1000, cap: 5)]) == [0, 0]
+}
+
+test "on the last day, a cap stays while it's affordable, and a new one fits in what's left" {
+  expect caps_on(31, [campaign(1000, earlier: 900, today: 60, cap: 100)]) is none
+  expect caps_on(31, [campaign(1000, earlier: 910, today: 60, cap: 100)]) == [30]
+  expect caps_on(31, [campaign(1000, earlier: 700, today: 60, cap: 100)]) == [240]
+}
+
+test "money is held back for a campaign whose cap can't be cut" {
+  expect caps_on(31, [stuck(campaign(100, today: 10, cap: 150)), campaign(100)]) == [0, 50]
+}
+
+type Small = Int where 0 <= it <= 300
+type LateDay = Int where 29 <= it <= 31
+
+data Drawn { allowance: Small, earlier: Small, today: Small, cap: Small, is_stuck: Bool }
+
+test "caps that have just been assigned aren't assigned again" (drawn: List<Drawn>, day: LateDay) {
+  var lines = drawn.map(d => Line {
+    ..campaign(d.allowance, d.earlier, d.today, d.cap),
+    is_stuck: d.is_stuck,
+  })
+
+  caps = caps_on(day, lines) else return
+  for at, edit line in lines {
+    if not line.is_stuck { line.state = State { status: :running, cap: caps[at] } }
+  }
+
+  expect caps_on(day, lines) is none
+}
