@@ -1,0 +1,115 @@
+// The team's config file, which is checked in full before anything is done.
+import error
+import json { Json }
+import settings
+import system { Setting }
+import time
+import tzdata
+import zone { Zone }
+import ./calendar { Calendar, Curve, Weight }
+import ./money { Cents, Money }
+
+type Budget = Money where 0 <= it <= 100_000_000_000
+type Name = Text where not it.is_blank(), "can't be blank"
+type Interval = time.Seconds where it >= 1s, "must be at least 1"
+
+// The file, as it's written.
+pub data ConfigFile is Json {
+  monthly_budget: Budget,
+  time_zone: Text = "UTC",
+  weekday_curve: Curve = calendar.flat_curve,
+  poll_seconds: Interval = 5m,
+  probe_seconds: Interval = 1m,
+  platforms: Map<Text, Setting>,
+  campaigns: List<CampaignEntry>,
+}
+
+pub data CampaignEntry {
+  name: Name,
+  platform: Text,
+  id: Name,
+  share: Weight = 1,
+  page: Setting,
+  page_must_contain: Text = "",
+}
+
+pub data Page { url: Url, must_contain: Text }
+pub data Campaign { name: Text, platform: Text, id: Text, share: Weight, page: Page }
+
+// Identifies a campaign's account. It leaves out the name, so that a campaign can be renamed.
+pub fn Campaign.key(self) -> Text { "{@platform}/{@id}" }
+
+pub data Config {
+  budget: Cents,
+  time_zone: Zone,
+  curve: Curve,
+  poll_every: Duration,
+  probe_every: Duration,
+  platforms: Map<Text, Url>,
+  campaigns: List<Campaign>,
+}
+
+pub fn Config.calendar_at(self, now: Moment) -> Calendar { Calendar.at(now, @time_zone) }
+
+// Leaves out a fragment such as #join, which is never sent to a server.
+fn web_address(setting: Setting, owner: Str) -> Url {
+  if setting.split_settings("#").first() is some(address)
+      and settings.parse_url(address) is some(url) {
+    return url
+  }
+
+  fail error.other("the address for {owner} has to be http or https, in ASCII with no spaces")
+}
+
+fn ConfigFile.checked_platforms(self) -> Map<Text, Url> {
+  var platforms = Map<Text, Url>(), addresses = Set<Text>()
+  for name, address in @platforms {
+    if name.contains("/") { fail error.other("the platform's name {name} has a slash") }
+    if not addresses.add(address.trim_suffix("/")) {
+      fail error.other("platform {name} has the same address as another")
+    }
+
+    platforms[name] = web_address(address, name)
+  }
+
+  platforms
+}
+
+fn ConfigFile.checked_campaigns(self) -> List<Campaign> {
+  var campaigns = List<Campaign>(), names = Set<Text>(), keys = Set<Text>()
+  for entry in @campaigns {
+    CampaignEntry { name, platform, id, share, .. } = entry
+    page = Page { url: web_address(entry.page, name), must_contain: entry.page_must_contain }
+    campaign = Campaign { name, platform, id, share, page }
+    if not @platforms.has(platform) {
+      fail error.other("campaign {name} is on an unknown platform")
+    }
+
+    if not names.add(name) { fail error.other("two campaigns are named {name}") }
+
+    // Its spending would be counted twice.
+    if not keys.add(campaign.key()) {
+      fail error.other("campaign {campaign.key()} is listed twice")
+    }
+
+    campaigns.push(campaign)
+  }
+
+  if campaigns.all(campaign => campaign.share == 0) {
+    fail error.other("at least one campaign needs a share above 0")
+  }
+
+  campaigns
+}
+
+pub fn ConfigFile.checked(self) -> Config {
+  Config {
+    budget: @monthly_budget.units,
+    time_zone: tzdata.load(@time_zone) else fail error.other("there's no time zone {@time_zone}"),
+    curve: @weekday_curve,
+    poll_every: @poll_seconds,
+    probe_every: @probe_seconds,
+    platforms: @checked_platforms(),
+    campaigns: @checked_campaigns(),
+  }
+}
