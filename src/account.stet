@@ -50,6 +50,12 @@ pub fn Account.observe(edit self, now: Moment, state: State) {
   @history.update(now, state.effective_cap())
 }
 
+// Notes a change that the platform is about to be asked for. It may take effect with no reply, so
+// until the campaign is next observed, the estimate goes by whichever state spends more.
+pub fn Account.anticipate(edit self, now: Moment, state: State) {
+  @history.allow_for(now, state.effective_cap())
+}
+
 pub fn Account.record(edit self, calendar: Calendar, report: Report) {
   for day in report.days {
     @figures.record(day.date, Figure { cents: day.cents, revision: day.revision })

@@ -2,13 +2,35 @@
 import error
 import io
 import json { Json }
-import ./account { Account }
+import ./account { Account, Report, State }
+import ./calendar { Calendar }
 import ./config { Config }
 import ./statement { Entry, Statement }
 
 // The accounts are found by `Campaign.key`.
 pub type Accounts { by_key: Map<Text, Account> = Map() }
 pub Accounts is Json { is_saved = true }
+
+// The accounts that the running pacer's tasks share.
+pub shared port Books = Accounts { observe, anticipate, record, snapshot }
+
+pub fn Accounts.observe(edit self, key: Str, now: Moment, state: State) {
+  @by_key.get_or_insert_by(key, () => Account.new(now, state)).observe(now, state)
+}
+
+fn Accounts.opened(self, key: Str) -> edit Account {
+  @by_key.get(key) else panic("a campaign is observed before anything else is done with it")
+}
+
+pub fn Accounts.anticipate(edit self, key: Str, now: Moment, state: State) {
+  @opened(key).anticipate(now, state)
+}
+
+pub fn Accounts.record(edit self, key: Str, asked_at: Calendar, report: Report) {
+  @opened(key).record(asked_at, report)
+}
+
+pub fn Accounts.snapshot(self) -> Accounts { self }
 
 fn file_in(folder: Path) -> Path { "{folder}/accounts.json" }
 
@@ -18,6 +40,8 @@ pub fn load(folder: Path) -> Accounts {
     fail error.other("{file_in(folder).display()} is damaged: {e}")
   }
 }
+
+pub fn save(folder: Path, accounts: Accounts) { io.save(file_in(folder), json.encode(accounts)) }
 
 pub fn Accounts.statement(self, setup: Config, now: Moment) -> Statement {
   var entries = List<Entry>()

@@ -28,6 +28,11 @@ pub fn History.update(edit self, now: Moment, cap: Cents) {
   @updated_at = now
 }
 
+// Notes a cap that may apply from now on, unless the current one is higher.
+pub fn History.allow_for(edit self, now: Moment, cap: Cents) {
+  if cap > @current_cap { @update(now, cap) }
+}
+
 pub fn History.forget_before(edit self, moment: Moment) {
   @past.retain(period => period.until > moment)
 }

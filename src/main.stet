@@ -1,25 +1,32 @@
-// pacer [--config FILE] [--data FOLDER] COMMAND
+// pacer [--config FILE] [--data FOLDER] [--tokens FILE] COMMAND
 //
 // Keeps a monthly advertising budget on pace, and pauses campaigns whose pages are broken.
 import cli
+import error
 import io
 import settings
-import ./books
+import sockets
+import ./books { Books }
 import ./config { Config, ConfigFile }
+import ./pacing
+import ./platforms { Platforms }
 
 // Keeps a monthly advertising budget on pace, and pauses campaigns whose pages are broken.
 data Options {
   config: cli.File?,  // the budget and the campaigns (default: pacer.json)
   data: cli.File?,    // where the accounts are kept (default: data)
+  tokens: cli.File?,  // a file with a line "ORIGIN TOKEN" for each platform
   command: Command,
 }
 
 type Command =
+  | run        // keep the budget on pace, until stopped
   | statement  // print where the budget stands, from the saved accounts
 
 Options is cli.Cli {
   config as "--config FILE"
   data as "--data FOLDER"
+  tokens as "--tokens FILE"
   command as "COMMAND"
 }
 
@@ -35,12 +42,35 @@ fn print_statement(setup: Config, folder: Path) {
   io.write_stdout(books.load(folder).statement(setup, Clock.now()).format(setup.time_zone))
 }
 
+fn run(setup: Config, services: Platforms, folder: Path) {
+  io.make_folders(folder)
+  _lock = io.lock("{folder}/", 0s) catch io.Error { reason: :busy, .. } {
+    fail error.other("another pacer is using {folder.display()}")
+  }
+
+  with Books = books.load(folder) {
+    _ = sockets.until_signal([:int, :term, :hup], 10s, () => {
+      pacing.keep_on_pace(setup, services, folder)
+    })
+  }
+}
+
+fn carry_out(command: Command, setup: Config, services: Platforms, folder: Path) {
+  match command {
+    :run => run(setup, services, folder)
+    :statement => print_statement(setup, folder)
+  }
+}
+
 fn main() -> u8 {
   options = cli.read<Options>("pacer") catch e { return cli.report(e) }
   setup = load_config() catch e { return io.report(2, "pacer: {e}") }
-  folder: Path = options.data?.path() else "data"
-  match options.command {
-    :statement => print_statement(setup, folder) catch e { return io.report(1, "pacer: {e}") }
+  services = Platforms.new(setup, options.tokens?.path()) catch e {
+    return io.report(2, "pacer: {e}")
+  }
+
+  carry_out(options.command, setup, services, options.data?.path() else "data") catch e {
+    return io.report(1, "pacer: {e}")
   }
 
   0

@@ -1,7 +1,14 @@
 // These tests run the real main on a simulated machine. Each begins on Monday 2027-03-01 at 09:00.
-import server/scenarios { CommandResult, run_command, write_file }
+import server/scenarios {
+  Behavior, CommandResult, HostProcess, Peers, checkpoint, peer_address, run_command, set_peer,
+  set_peer_behavior, set_disk_fault, start_command, wait, write_file,
+}
+import ./world { World, march }
 
 with scenarios
+with Peers = World {}
+
+// ## The config and the statement
 
 const good_config = """
   \{
@@ -69,5 +76,231 @@ test "damaged accounts aren't taken for empty ones" {
     write_file("data/accounts.json", `{"by_key": `)
     run = run_command("statement")
     expect run.exit_code == 1 and run.stderr.contains("is damaged")
+  })
+}
+
+// ## Polling
+
+fn with_world(more_fields: Str = "", scene: fn()) {
+  scenarios.run(
+    main,
+    autostart: false,
+    files: [("pacer.json", world.config_text(more_fields))],
+    scene,
+  )
+}
+
+// Starts the pacer, and lets it finish its first round.
+fn start_pacer(arguments: Str = "run") -> HostProcess {
+  pacer = start_command(arguments)
+  wait(5s)
+  pacer
+}
+
+fn stop(pacer: HostProcess) {
+  pacer.signal(:term)
+  expect pacer.wait_for_exit(5s) == 0
+}
+
+// Returns a row of the saved statement, with one space between its cells.
+fn row(name: Str) -> Text {
+  printed = run_command("statement").stdout
+  line = printed.lines().first_where(text => text.starts_with(name)) else panic("it has that row")
+  line.words().list().join(" ")
+}
+
+test "it prints a statement after each poll, and saves the accounts" {
+  with_world(() => {
+    pacer = start_pacer()
+    expect pacer.stdout() == """
+      Statement for March 2027, as of Mar 1 09:00 UTC
+      Campaign    Budget  Confirmed  Estimated  Remaining  Daily cap  Reported     Status
+      spring    1,488.00      12.00       6.01   1,469.99      48.00  Mar 1 06:00  running
+      brand       744.00       6.00       3.01     734.99      24.00  Mar 1 06:00  running
+      Total     2,232.00      18.00       9.02   2,204.98
+
+
+      """
+    wait(5m)
+    expect pacer.stdout().count("Statement for") == 2
+    stop(pacer)
+    expect row("spring") == "spring 1,488.00 12.00 6.17 1,469.83 48.00 Mar 1 06:00 running"
+  })
+}
+
+test "a revised figure is counted once, even across a restart" {
+  with_world(() => {
+    stop(start_pacer())
+    Peers.revise("spring", day: 1, by: -500)
+    stop(start_pacer())
+    stop(start_pacer())
+    expect row("spring").starts_with("spring 1,488.00 7.00 ")
+  })
+}
+
+test "while a platform fails, its spending is estimated and the others are still polled" {
+  with_world(() => {
+    pacer = start_pacer()
+    set_peer_behavior(
+      "search",
+      each(
+        Behavior { response: :stall },
+        Behavior { response: :status(500) },
+        Behavior { body: "<html>" },
+      ),
+    )
+    wait(65m)
+    expect pacer.stderr().contains("campaign spring: ")
+    expect row("spring") == "spring 1,488.00 12.00 8.17 1,467.83 48.00 Mar 1 06:00 running"
+    expect row("brand").contains("Mar 1 07:00")
+    stop(pacer)
+  })
+}
+
+test "a report with an impossible figure is refused" {
+  with_world(() => {
+    Peers.revise("spring", day: 1, by: each(-5000, 10_000_000_000_001))
+    stop(start_pacer())
+    expect row("spring") == "spring 1,488.00 0.00 18.01 1,469.99 48.00 never running"
+  })
+}
+
+test "it carries on with a full disk" {
+  with_world(() => {
+    pacer = start_pacer()
+    set_disk_fault(:full)
+    wait(10m)
+    expect pacer.stderr().contains("weren't saved") and pacer.stdout().count("Statement for") == 3
+    set_disk_fault(:ok)
+    stop(pacer)
+  })
+}
+
+test "only one pacer runs on a folder" {
+  with_world(() => {
+    pacer = start_pacer()
+    second = run_command("run")
+    expect second.exit_code == 1 and second.stderr.contains("another pacer")
+    stop(pacer)
+  })
+}
+
+test "each platform gets its own token" {
+  with_world(() => {
+    write_file("tokens", "{peer_address("search")} first-token\n")
+    expect run_command("--tokens tokens run").stderr.contains("no token for platform social")
+
+    write_file(
+      "tokens",
+      "{peer_address("search")} first-token\n{peer_address("social")} second-token",
+    )
+    since = checkpoint()
+    stop(start_pacer("--tokens tokens run"))
+    expect since.places_reached("first-token") == [:peer("search")]
+    expect since.places_reached("second-token") == [:peer("social")]
+  })
+}
+
+// ## Caps
+
+const weekday_curve =
+  `"weekday_curve": {"mon":2, "tue":2, "wed":2, "thu":2, "fri":2, "sat":1, "sun":0},`
+
+// Waits a day at most at a time, so that no hourly round is skipped.
+fn wait_until(moment: Moment) {
+  while Clock.now() < moment { wait(min(moment - Clock.now(), 24h), jumps: 48) }
+}
+
+test "caps that are right aren't sent again" {
+  with_world(() => {
+    since = checkpoint()
+    pacer = start_pacer()
+    wait(20m)
+    expect since.outgoing_calls("PUT").is_empty()
+    stop(pacer)
+  })
+}
+
+test "caps follow the curve, and change at midnight without waiting for a poll" {
+  with_world(
+    `"poll_seconds": 86400, "weekday_curve": {"mon":2, "tue":1, "wed":0, "thu":0, "fri":0, "sat":0, "sun":0},`,
+    () => {
+      // March has five Mondays and five Tuesdays.
+      pacer = start_pacer()
+      expect Peers.caps() == [148_800 * 2 / 15, 74_400 * 2 / 15]
+      expect pacer.stderr().contains("campaign spring: the daily cap is now 198.40")
+
+      wait_until(march(2, 0) + 1m)
+      expect Peers.caps().sum() < 223_200 / 14
+      stop(pacer)
+    },
+  )
+}
+
+test "a revision that uses up the budget stops all spending" {
+  with_world(() => {
+    pacer = start_pacer()
+    Peers.revise("spring", day: 1, by: 223_200)
+    wait(5m)
+    expect Peers.caps() == [0, 0]
+    stop(pacer)
+  })
+}
+
+test "a campaign that has never had a report keeps its cap" {
+  with_world(weekday_curve, () => {
+    set_peer_behavior("search", Behavior {
+      path: "/campaigns/spring/spend",
+      response: :status(500),
+    })
+
+    stop(start_pacer())
+    expect Peers.caps() == [4800, 2976]
+  })
+}
+
+test "money isn't handed to one campaign while another's cap can't be cut" {
+  with_world(() => {
+    Peers.set_cap("spring", 223_000)
+    set_peer_behavior("search", Behavior { path: "/campaigns/spring/cap", response: :status(403) })
+    stop(start_pacer())
+    expect Peers.caps() == [223_000, 0]
+  })
+}
+
+test "a raise whose reply is lost is counted in the estimate" {
+  with_world(weekday_curve, () => {
+    set_peer_behavior("search", Behavior { path: "/campaigns/spring/cap", delay: 1m })
+    pacer = start_pacer()
+    wait(1m)
+    stop(pacer)
+    expect Peers.caps()[0] == 5952
+
+    // Six hours at 59.52 a day make 15.84 of the 47.52 that was left, after 6.00 for the first
+    // three.
+    wait_until(march(1, 15))
+    expect row("spring").starts_with("spring 1,488.00 12.00 21.8")
+  })
+}
+
+test "the budget lasts the month, with late reports and revisions" {
+  set_time_limit(120s)
+  with_world(`"poll_seconds": 14400, ` + weekday_curve, () => {
+    Peers.set_habits("spring", lag: 30h, hours_to_spend_cap: 10)
+    pacer = start_pacer()
+    for day in [8, 15, 22] {
+      wait_until(march(day, 12))
+      Peers.revise("spring", day: day - 3, by: 3000)
+      Peers.revise("brand", day: day - 4, by: -700)
+    }
+
+    wait_until(march(32, 1))
+    expect Peers.spent(march(28, 0), march(29, 0)) == 0  // That's a Sunday.
+    expect Peers.spent(march(31, 0), march(32, 0)) > 8000
+    expect 223_100 <= Peers.spent(march(1, 0), march(32, 0)) <= 223_200
+
+    // April starts afresh. Its weights add up to 48.
+    expect Peers.caps() == [148_800 * 2 / 48, 74_400 * 2 / 48]
+    stop(pacer)
   })
 }

@@ -1,0 +1,114 @@
+// Fake platforms for the tests that run the whole program. The campaign "spring" is on the platform
+// "search", and "brand" is on "social". Each test begins on Monday 2027-03-01 at 09:00 UTC.
+import json
+import time
+import server/scenarios { FakeResponse, PeerRequest, Peers, peer_address }
+
+pub data Charge { at: Moment, cents: Int }
+
+// At the end of each hour, a running campaign is charged for it, up to its daily cap.
+pub data FakeCampaign {
+  cap: Int,
+  paused_by: Text? = none,
+  version: Int = 1,
+  lag: Duration = 3h,
+  hours_to_spend_cap: Int = 24,
+  charges: List<Charge> = [],
+  next_hour: Moment = march(1, 0),
+}
+
+pub fn march(day: Int, hour: Int) -> Moment {
+  (time.parse("2027-03-01T00:00:00Z") else panic("that's a time")) + 24h * (day - 1) + 1h * hour
+}
+
+pub fn FakeCampaign.spent(self, start: Moment, end: Moment) -> Int {
+  @charges.sum(charge => if start <= charge.at < end { charge.cents } else { 0 })
+}
+
+fn FakeCampaign.spend_until(edit self, now: Moment) {
+  while @next_hour + 1h <= now {
+    room = @cap - @spent(time.date(@next_hour).start_of_day(), now)
+    if @paused_by is none and room > 0 {
+      @charges.push(Charge { at: @next_hour, cents: min(room, @cap.ceil_div(@hours_to_spend_cap)) })
+    }
+
+    @next_hour += 1h
+  }
+}
+
+fn FakeCampaign.describe(self) -> FakeResponse {
+  fields = json.object().put("paused", @paused_by is not none).put("paused_by", @paused_by else "")
+  FakeResponse { body: fields.put("daily_cap_cents", @cap).put("version", @version).finish() }
+}
+
+fn FakeCampaign.report(self, month: time.YearMonth) -> FakeResponse {
+  reported_through = @next_hour - @lag
+  var days = List<Text>()
+  for date in month.first_day().through(month.last_day()) {
+    start = date.start_of_day()
+    if start >= reported_through { break }
+    cents = @spent(start, min(start + 24h, reported_through))
+    row = json.object().put("date", "{date}").put("cents", cents).put("revision", @charges.size)
+    days.push(row.finish())
+  }
+
+  fields = json.object().put("reported_through", "{reported_through}").raw_list("days", days)
+  FakeResponse { body: fields.finish() }
+}
+
+pub shared type World {
+  pub campaigns: Map<Text, FakeCampaign> =
+    Map.of_pairs([("spring", FakeCampaign { cap: 4800 }), ("brand", FakeCampaign { cap: 2400 })]),
+}
+
+pub World is Peers {
+  fn respond(edit self, request: PeerRequest) -> FakeResponse {
+    [method, "campaigns", id, ..] = request.route else return FakeResponse { status: 404 }
+    edit campaign = @campaigns.get(id) else return FakeResponse { status: 404 }
+    campaign.spend_until(request.at)
+    if request.query.get("month") is some(month) {
+      return campaign.report(time.YearMonth.parse(month) else panic("that's a month"))
+    }
+
+    if method == "PUT" and request.route.last() == "cap" {
+      campaign.cap = request.int_at("daily_cap_cents")
+      campaign.version += 1
+    }
+
+    campaign.describe()
+  }
+}
+
+// The platform corrects what it had reported for a day.
+pub fn World.revise(edit self, id: Str, day: Int, by: Int) {
+  @campaigns[id].charges.push(Charge { at: march(day, 0), cents: by })
+}
+
+pub fn World.caps(self) -> List<Int> { @campaigns.map((_, campaign) => campaign.cap) }
+
+pub fn World.spent(self, start: Moment, end: Moment) -> Int {
+  @campaigns.values().sum(campaign => campaign.spent(start, end))
+}
+
+pub fn World.set_cap(edit self, id: Str, cap: Int) { @campaigns[id].cap = cap }
+
+pub fn World.set_habits(edit self, id: Str, lag: Duration, hours_to_spend_cap: Int) {
+  @campaigns[id].lag = lag
+  @campaigns[id].hours_to_spend_cap = hours_to_spend_cap
+}
+
+// A flat curve gives spring 48.00 a day, and brand 24.00.
+pub fn config_text(more_fields: Str = "") -> Text {
+  """
+    \{
+      {more_fields}
+      "monthly_budget": 2232.00,
+      "platforms": \{"search": "{peer_address("search")}", "social": "{peer_address("social")}"},
+      "campaigns": [
+        \{"name": "spring", "platform": "search", "id": "spring", "share": 2,
+         "page": "{peer_address("site")}/spring", "page_must_contain": "Sign up"},
+        \{"name": "brand", "platform": "social", "id": "brand", "page": "{peer_address("site")}/brand"}
+      ]
+    }
+    """
+}
