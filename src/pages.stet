@@ -1,0 +1,49 @@
+// Probes a sign-up page, and judges from the latest probes whether it works.
+import web
+import ./config { Page }
+
+const probes_kept = 5
+const failures_to_break = 3
+const passes_to_recover = 3
+
+const probe_request = web.Request {
+  timeout: 10s,
+  max_redirects: 10,
+  truncate_body: true,
+  decompress: true,
+  allow_close_delimited: true,
+}
+
+// Visits the page as a customer would, and returns what's wrong with it, if anything. A redirect
+// may lead to the page's own site, or to any public one.
+pub fn probe(page: Page) -> Text? {
+  answer = web.send_public(web.full_url(page.url), probe_request, also: [page.url.origin()])
+  :response(response) = answer else return answer.describe()
+  if not response.ok() { return "it responded with status {response.status}" }
+  if not response.body.contains(page.must_contain) { return "it lacks the expected text" }
+  none
+}
+
+pub type Verdict = broken | working | undecided
+
+// `probes` says whether each of the latest ones passed, oldest first.
+pub type Health { probes: List<Bool> = [] }
+
+pub fn Health.new() -> Health { Health {} }
+
+// Adds a probe's result. One blip doesn't break a page, but failing more often than not does.
+pub fn Health.judge(edit self, passed: Bool) -> Verdict {
+  claim @probes == (old @probes + [passed]).last_items(5)
+  claim (result is :broken) == (not passed and @probes.count(each_passed => not each_passed) >= 3)
+  claim (result is :working) == (@probes.size >= 3 and not @probes.last_items(3).has(false))
+
+  @probes.push(passed)
+  @probes = copy @probes.last_items(probes_kept)
+  if not passed {
+    failures = @probes.count(each_passed => not each_passed)
+    return if failures >= failures_to_break { :broken } else { :undecided }
+  }
+
+  latest = @probes.last_items(passes_to_recover)
+  if latest.size == passes_to_recover and not latest.has(false) { :working } else { :undecided }
+}
