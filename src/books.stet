@@ -2,7 +2,7 @@
 import error
 import io
 import json { Json }
-import ./account { Account, Report, State }
+import ./account { Account, Report, State, Status }
 import ./calendar { Calendar }
 import ./config { Config }
 import ./statement { Entry, Statement }
@@ -12,7 +12,7 @@ pub type Accounts { by_key: Map<Text, Account> = Map() }
 pub Accounts is Json { is_saved = true }
 
 // The accounts that the running pacer's tasks share.
-pub shared port Books = Accounts { observe, anticipate, record, snapshot }
+pub shared port Books = Accounts { observe, anticipate, record, status, snapshot }
 
 pub fn Accounts.observe(edit self, key: Str, now: Moment, state: State) {
   @by_key.get_or_insert_by(key, () => Account.new(now, state)).observe(now, state)
@@ -29,6 +29,8 @@ pub fn Accounts.anticipate(edit self, key: Str, now: Moment, state: State) {
 pub fn Accounts.record(edit self, key: Str, asked_at: Calendar, report: Report) {
   @opened(key).record(asked_at, report)
 }
+
+pub fn Accounts.status(self, key: Str) -> Status? { @by_key.get(key)?.state.status }
 
 pub fn Accounts.snapshot(self) -> Accounts { self }
 

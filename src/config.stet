@@ -34,6 +34,9 @@ pub data CampaignEntry {
 }
 
 pub data Page { url: Url, must_contain: Text }
+
+pub fn Page.key(self) -> (Text, Text) { (Str(@url), @must_contain) }
+
 pub data Campaign { name: Text, platform: Text, id: Text, share: Weight, page: Page }
 
 // Identifies a campaign's account. It leaves out the name, so that a campaign can be renamed.

@@ -6,10 +6,12 @@ import error
 import io
 import settings
 import sockets
+import tasks
 import ./books { Books }
 import ./config { Config, ConfigFile }
 import ./pacing
 import ./platforms { Platforms }
+import ./watching
 
 // Keeps a monthly advertising budget on pace, and pauses campaigns whose pages are broken.
 data Options {
@@ -20,7 +22,7 @@ data Options {
 }
 
 type Command =
-  | run        // keep the budget on pace, until stopped
+  | run        // keep the budget on pace and watch the pages, until stopped
   | statement  // print where the budget stands, from the saved accounts
 
 Options is cli.Cli {
@@ -50,7 +52,10 @@ fn run(setup: Config, services: Platforms, folder: Path) {
 
   with Books = books.load(folder) {
     _ = sockets.until_signal([:int, :term, :hup], 10s, () => {
-      pacing.keep_on_pace(setup, services, folder)
+      tasks.all(
+        () => pacing.keep_on_pace(setup, services, folder),
+        () => watching.watch_pages(setup, services),
+      )
     })
   }
 }

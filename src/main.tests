@@ -1,7 +1,7 @@
 // These tests run the real main on a simulated machine. Each begins on Monday 2027-03-01 at 09:00.
 import server/scenarios {
-  Behavior, CommandResult, HostProcess, Peers, checkpoint, peer_address, run_command, set_peer,
-  set_peer_behavior, set_disk_fault, start_command, wait, write_file,
+  Behavior, CommandResult, FakeResponse, HostProcess, Peers, checkpoint, peer_address, run_command,
+  set_peer, set_peer_behavior, set_disk_fault, start_command, wait, write_file,
 }
 import ./world { World, march }
 
@@ -301,6 +301,125 @@ test "the budget lasts the month, with late reports and revisions" {
 
     // April starts afresh. Its weights add up to 48.
     expect Peers.caps() == [148_800 * 2 / 48, 74_400 * 2 / 48]
+    stop(pacer)
+  })
+}
+
+// ## Pages
+
+test "a campaign is paused while its page is broken, and no other is" {
+  with_world(() => {
+    pacer = start_pacer()
+    Peers.set_page(
+      "spring",
+      each(
+        FakeResponse { status: 404, body: "Sign up" },
+        FakeResponse { body: "Back soon" },
+        FakeResponse { status: 0 },
+        FakeResponse { body: "Sign up", delay_ms: 15_000 },
+        FakeResponse { status: 302, headers: [("location", "/spring")] },
+      ),
+    )
+    wait(4m)
+    expect Peers.paused_by("spring") == "pacer" and Peers.paused_by("brand") is none
+    expect pacer.stderr().contains("campaign spring: paused")
+    wait(2m)
+    expect row("spring").ends_with("paused: page broken")
+
+    Peers.mend_page("spring")
+    wait(4m)
+    expect Peers.paused_by("spring") is none
+    stop(pacer)
+  })
+}
+
+test "a blip or a redirect to another site pauses nothing" {
+  with_world(() => {
+    since = checkpoint()
+    moved = FakeResponse { status: 301, headers: [("location", "{peer_address("forms")}/join")] }
+    Peers.set_page("brand", moved)
+    pacer = start_pacer()
+    Peers.break_page("spring")
+    wait(2m)
+    Peers.mend_page("spring")
+    wait(10m)
+    expect since.outgoing_calls("PUT").is_empty()
+    stop(pacer)
+  })
+}
+
+test "a stalled platform doesn't delay a pause on another" {
+  with_world(() => {
+    set_peer("social", :stall)
+    set_peer("site", :down)
+    pacer = start_pacer()
+    wait(2m)
+    expect Peers.paused_by("spring") == "pacer"
+    stop(pacer)
+  })
+}
+
+test "after a restart, it resumes what it had paused, but only once the page works" {
+  with_world(() => {
+    Peers.break_page("spring")
+    first = start_pacer()
+    wait(3m)
+    first.signal(:kill)
+
+    since = checkpoint()
+    second = start_pacer()
+    wait(10m)
+    expect Peers.paused_by("spring") == "pacer" and since.outgoing_calls("PUT").is_empty()
+    Peers.mend_page("spring")
+    wait(4m)
+    expect Peers.paused_by("spring") is none
+    stop(second)
+  })
+}
+
+test "a campaign that a person resumes is paused again if its page is still broken" {
+  with_world(() => {
+    Peers.break_page("spring")
+    pacer = start_pacer()
+    wait(3m)
+    Peers.person_resumes("spring")
+    wait(1m)
+    expect Peers.paused_by("spring") == "pacer"
+    stop(pacer)
+  })
+}
+
+test "a person's pause outlasts a broken page, whenever it's made and however it's signed" {
+  minute = each(0, 1, 4, 7)
+  name = each("ann", "", "Pacer")
+  with_world(() => {
+    pacer = start_pacer()
+    for now in 0..12 {
+      if now == minute { Peers.person_pauses("spring", name) }
+      if now == 0 { Peers.break_page("spring") }
+      if now == 6 { Peers.mend_page("spring") }
+      wait(1m)
+    }
+
+    expect Peers.paused_by("spring") == name
+    expect row("spring").ends_with("paused by a person")
+    stop(pacer)
+  })
+}
+
+test "a person's pause stands if it's made between the pacer's look and its change" {
+  is_about_to_resume = each(false, true)
+  with_world(`"poll_seconds": 3600,`, () => {
+    pacer = start_pacer()
+    Peers.break_page("spring")
+    if is_about_to_resume {
+      wait(4m)
+      Peers.mend_page("spring")
+    }
+
+    Peers.person_pauses_after_next_look("spring")
+    wait(5m)
+    expect pacer.stderr().contains("412") and Peers.paused_by("spring") == "ann"
     stop(pacer)
   })
 }

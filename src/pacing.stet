@@ -6,30 +6,10 @@ import ./account { State }
 import ./books { Books }
 import ./caps
 import ./config { Campaign, Config }
+import ./fan_out { try_each }
 import ./money { Cents }
 import ./platforms { Platforms }
 import ./statement { Statement }
-
-const calls_per_platform = 8
-
-// Does the work for each campaign, and returns the names of those for which it failed. Each
-// platform has tasks of its own, so a slow one can't take them all.
-fn try_each(campaigns: [Campaign], work: concurrent fn(Campaign) fails error.Error) -> Set<Text> {
-  groups = campaigns.group_by(campaign => copy campaign.platform).values()
-  failures = tasks.map(
-    groups,
-    group => tasks.map(group, max_tasks: calls_per_platform, campaign => {
-      work(campaign) catch e {
-        if not tasks.is_canceled() { Log.line("campaign {campaign.name}: {e}") }
-        return some(copy campaign.name)
-      }
-
-      none
-    }),
-  )
-
-  Set.of(failures.flat_map(names => names.filter_map(name => name)))
-}
 
 // Fails only if the campaign can't be looked up. With no new report, the estimate covers more.
 fn poll(setup: Config, services: Platforms, campaign: Campaign) {
@@ -115,12 +95,14 @@ fn save_and_print(setup: Config, folder: Path, current: Statement) {
 // Runs until it's canceled.
 pub fn keep_on_pace(setup: Config, services: Platforms, folder: Path) {
   loop {
+    next_poll = Clock.monotonic() + setup.poll_every
     midnight = setup.calendar_at(Clock.now()).today.end
     unreachable = try_each(setup.campaigns, campaign => poll(setup, services, campaign))
     adjust_caps(setup, services, unreachable)
     save_and_print(setup, folder, Books.snapshot().statement(setup, Clock.now()))
 
     // A new day doesn't wait for the next poll.
-    if tasks.sleep(min(setup.poll_every, midnight - Clock.now())) is not :woke { return }
+    rest = min(next_poll - Clock.monotonic(), midnight - Clock.now())
+    if tasks.sleep(rest) is not :woke { return }
   }
 }

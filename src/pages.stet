@@ -1,4 +1,6 @@
 // Probes a sign-up page, and judges from the latest probes whether it works.
+import tasks
+import url
 import web
 import ./config { Page }
 
@@ -6,18 +8,35 @@ const probes_kept = 5
 const failures_to_break = 3
 const passes_to_recover = 3
 
+const max_redirects = 10
+const time_to_load = 10s
+
 const probe_request = web.Request {
-  timeout: 10s,
-  max_redirects: 10,
   truncate_body: true,
   decompress: true,
   allow_close_delimited: true,
 }
 
-// Visits the page as a customer would, and returns what's wrong with it, if anything. A redirect
-// may lead to the page's own site, or to any public one.
+// Follows redirects to the page's own site, or to any public one. The client can do either, but not
+// both in one call.
+fn visit(page: Page) -> web.SendResult {
+  var address: Text = Str(page.url), redirects = 0
+  loop {
+    answer = web.send_public(web.full_url(address), probe_request, also: [page.url.origin()])
+    if redirects == max_redirects or answer.status() is not some(301 | 302 | 303 | 307 | 308) {
+      return answer
+    }
+
+    :response(response) = answer else return answer
+    location = response.header("location") else return answer
+    address = url.resolve_as_written(address, location) else return answer
+    redirects += 1
+  }
+}
+
+// Visits the page as a customer would, and returns what's wrong with it, if anything.
 pub fn probe(page: Page) -> Text? {
-  answer = web.send_public(web.full_url(page.url), probe_request, also: [page.url.origin()])
+  answer = tasks.limit_waits(time_to_load, () => visit(page))
   :response(response) = answer else return answer.describe()
   if not response.ok() { return "it responded with status {response.status}" }
   if not response.body.contains(page.must_contain) { return "it lacks the expected text" }

@@ -8,6 +8,9 @@ import ./account { Report, State }
 import ./config { Campaign, Config }
 import ./money { Cents }
 
+// The pacer signs its own pauses with this name.
+const pacer_name = "pacer"
+
 pub type Platforms { by_name: Map<Text, web.Client> }
 
 pub fn Platforms.new(setup: Config, tokens: Path?) -> Platforms {
@@ -37,11 +40,15 @@ fn Platforms.api(self, campaign: Campaign) -> read web.Client {
 pub type Seen { paused: Bool, paused_by: Text?, daily_cap_cents: Cents, version: Int }
 Seen is Json
 
-// Any pause that isn't marked as the pacer's own is a person's.
+// Any pause that isn't signed by the pacer is a person's.
+pub spec fn Seen.is_persons_pause(self) -> Bool { @paused and @paused_by != "pacer" }
+
 pub fn Seen.state(self) -> State {
+  claim (result.status is :paused_by_person) == @is_persons_pause()
+
   status: account.Status = if not @paused {
     :running
-  } else if @paused_by == "pacer" {
+  } else if @paused_by == pacer_name {
     :paused_by_pacer
   } else {
     :paused_by_person
@@ -64,4 +71,26 @@ data NewCap is Json { daily_cap_cents: Cents }
 pub fn Platforms.set_cap(self, campaign: Campaign, cap: Cents) -> Seen {
   request = web.Request { method: "PUT", body: :json(json.encode(NewCap { daily_cap_cents: cap })) }
   @api(campaign).request("/campaigns/{campaign.id}/cap", request).parse_json<Seen>()
+}
+
+data NewStatus is Json { paused: Bool, paused_by: Text? = none }
+
+// Pauses a campaign in the pacer's name, or resumes it. The platform refuses if the campaign has
+// changed since it was seen, so this can't undo a pause that a person makes in between.
+pub fn Platforms.set_paused(self, campaign: Campaign, seen: Seen, paused: Bool) -> Seen {
+  // Pausing it again would be as bad as resuming it, since the pause would become the pacer's.
+  proved require not seen.is_persons_pause()
+
+  status = if paused { NewStatus { paused, paused_by: pacer_name } } else { NewStatus { paused } }
+  @put_status(campaign, status, [("if-match", "\"{seen.version}\"")])
+}
+
+fn Platforms.put_status(
+  self,
+  campaign: Campaign,
+  status: NewStatus,
+  headers: [(Str, Str)],
+) -> Seen {
+  request = web.Request { method: "PUT", headers, body: :json(json.encode(status)) }
+  @api(campaign).request("/campaigns/{campaign.id}/status", request).parse_json<Seen>()
 }

@@ -1,5 +1,6 @@
-// Fake platforms for the tests that run the whole program. The campaign "spring" is on the platform
-// "search", and "brand" is on "social". Each test begins on Monday 2027-03-01 at 09:00 UTC.
+// Fake platforms and a fake site, for the tests that run the whole program. The campaign "spring"
+// is on the platform "search", and "brand" is on "social". Each test begins on Monday 2027-03-01 at
+// 09:00 UTC.
 import json
 import time
 import server/scenarios { FakeResponse, PeerRequest, Peers, peer_address }
@@ -11,6 +12,8 @@ pub data FakeCampaign {
   cap: Int,
   paused_by: Text? = none,
   version: Int = 1,
+  is_held: Bool = false,  // A person wants it paused.
+  pauses_after_next_look: Bool = false,
   lag: Duration = 3h,
   hours_to_spend_cap: Int = 24,
   charges: List<Charge> = [],
@@ -56,13 +59,45 @@ fn FakeCampaign.report(self, month: time.YearMonth) -> FakeResponse {
   FakeResponse { body: fields.finish() }
 }
 
+fn FakeCampaign.hold(edit self, name: Str) {
+  @paused_by = copy name
+  @is_held = true
+  @version += 1
+}
+
+fn FakeCampaign.look_up(edit self) -> FakeResponse {
+  response = @describe()
+  if replace(edit @pauses_after_next_look, false) { @hold("ann") }
+  response
+}
+
+fn FakeCampaign.set_status(edit self, request: PeerRequest) -> FakeResponse {
+  if request.header("if-match") is some(version) and version != "\"{@version}\"" {
+    return FakeResponse { status: 412 }
+  }
+
+  is_pause = request.body.contains(`"paused":true`)
+  @paused_by = if is_pause { request.text_at("paused_by") } else { none }
+  @version += 1
+
+  // A person's pause is never lifted, or turned into one of the pacer's.
+  if @is_held { expect is_pause and @paused_by != "pacer" }
+  @describe()
+}
+
+// A page works unless it's in `pages`.
 pub shared type World {
+  pub pages: Map<Text, FakeResponse> = Map(),
   pub campaigns: Map<Text, FakeCampaign> =
     Map.of_pairs([("spring", FakeCampaign { cap: 4800 }), ("brand", FakeCampaign { cap: 2400 })]),
 }
 
 pub World is Peers {
   fn respond(edit self, request: PeerRequest) -> FakeResponse {
+    if request.route is ["GET", page] {
+      return copy (@pages.get(page) else FakeResponse { body: "<h1>Sign up</h1>" })
+    }
+
     [method, "campaigns", id, ..] = request.route else return FakeResponse { status: 404 }
     edit campaign = @campaigns.get(id) else return FakeResponse { status: 404 }
     campaign.spend_until(request.at)
@@ -70,13 +105,32 @@ pub World is Peers {
       return campaign.report(time.YearMonth.parse(month) else panic("that's a month"))
     }
 
-    if method == "PUT" and request.route.last() == "cap" {
-      campaign.cap = request.int_at("daily_cap_cents")
-      campaign.version += 1
-    }
-
+    if method == "GET" { return campaign.look_up() }
+    if request.route.last() == "status" { return campaign.set_status(request) }
+    campaign.cap = request.int_at("daily_cap_cents")
+    campaign.version += 1
     campaign.describe()
   }
+}
+
+pub fn World.set_page(edit self, name: Str, response: FakeResponse) { @pages[name] = response }
+pub fn World.break_page(edit self, name: Str) { @pages[name] = FakeResponse { status: 503 } }
+pub fn World.mend_page(edit self, name: Str) { _ = @pages.swap_remove(name) }
+
+pub fn World.paused_by(self, id: Str) -> Text? { @campaigns[id].paused_by }
+
+pub fn World.person_pauses(edit self, id: Str, name: Str = "ann") { @campaigns[id].hold(name) }
+
+// A person pauses the campaign at the worst moment, when the pacer has just looked at it.
+pub fn World.person_pauses_after_next_look(edit self, id: Str) {
+  @campaigns[id].pauses_after_next_look = true
+}
+
+pub fn World.person_resumes(edit self, id: Str) {
+  edit campaign = @campaigns[id]
+  campaign.paused_by = none
+  campaign.is_held = false
+  campaign.version += 1
 }
 
 // The platform corrects what it had reported for a day.
