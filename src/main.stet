@@ -22,8 +22,9 @@ data Options {
 }
 
 type Command =
-  | run        // keep the budget on pace and watch the pages, until stopped
-  | statement  // print where the budget stands, from the saved accounts
+  | run                    // keep the budget on pace and watch the pages, until stopped
+  | statement              // print where the budget stands, from the saved accounts
+  | pause(campaign: Text)  // pause a campaign, so that only a person can resume it
 
 Options is cli.Cli {
   config as "--config FILE"
@@ -60,10 +61,26 @@ fn run(setup: Config, services: Platforms, folder: Path) {
   }
 }
 
+// This also takes over a pause of the pacer's, which a platform's own screens may not allow.
+fn pause(setup: Config, services: Platforms, name: Str) {
+  campaign = setup.campaigns.first_where(listed => listed.name == name)
+    else fail error.other("there's no campaign named {name}")
+  seen = services.pause_for_person(campaign) catch e {
+    fail error.other("the pause wasn't confirmed, so try again: {e}")
+  }
+
+  if seen.state().status is not :paused_by_person {
+    fail error.other("the platform didn't record the pause as a person's")
+  }
+
+  Console.print("{name} is paused until a person resumes it on its platform.")
+}
+
 fn carry_out(command: Command, setup: Config, services: Platforms, folder: Path) {
   match command {
     :run => run(setup, services, folder)
     :statement => print_statement(setup, folder)
+    :pause(name) => pause(setup, services, name)
   }
 }
 

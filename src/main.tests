@@ -423,3 +423,38 @@ test "a person's pause stands if it's made between the pacer's look and its chan
     stop(pacer)
   })
 }
+
+// ## The pause command
+
+test "a person can take over the pacer's pause, while the pacer runs" {
+  with_world(() => {
+    Peers.break_page("spring")
+    pacer = start_pacer()
+    wait(3m)
+    expect run_command("pause spring")
+      == CommandResult { stdout: "spring is paused until a person resumes it on its platform.\n" }
+
+    Peers.mend_page("spring")
+    wait(10m)
+    expect Peers.paused_by("spring") == "person"
+    stop(pacer)
+  })
+}
+
+test "a pause that isn't confirmed is reported" {
+  with_world(() => {
+    expect run_command("pause autumn")
+      == CommandResult { exit_code: 1, stderr: "pacer: there's no campaign named autumn\n" }
+
+    set_peer("search", :down)
+    unsent = run_command("pause spring")
+    expect unsent.exit_code == 1 and unsent.stderr.contains("try again")
+
+    set_peer_behavior("social", Behavior {
+      body: `{"paused":false,"daily_cap_cents":1,"version":1}`,
+    })
+
+    ignored = run_command("pause brand")
+    expect ignored.exit_code == 1 and ignored.stderr.contains("didn't record")
+  })
+}

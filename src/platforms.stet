@@ -85,6 +85,11 @@ pub fn Platforms.set_paused(self, campaign: Campaign, seen: Seen, paused: Bool) 
   @put_status(campaign, status, [("if-match", "\"{seen.version}\"")])
 }
 
+// Pauses a campaign in a person's name, whatever state it's in.
+pub fn Platforms.pause_for_person(self, campaign: Campaign) -> Seen {
+  @put_status(campaign, NewStatus { paused: true, paused_by: "person" }, [])
+}
+
 fn Platforms.put_status(
   self,
   campaign: Campaign,
