@@ -57,3 +57,19 @@ pub fn Accounts.statement(self, setup: Config, now: Moment) -> Statement {
 
   Statement.new(setup.calendar_at(now), setup.budget, entries)
 }
+
+// Drops the accounts of campaigns that have left the config. Unless `is_allowed`, it fails if one
+// has spent money this month, because that money would then look unspent.
+pub fn Accounts.drop_removed(edit self, setup: Config, now: Moment, is_allowed: Bool) {
+  listed = Set.of(setup.campaigns.map(campaign => campaign.key()))
+  this_month = setup.calendar_at(now)
+  for key, known in @by_key {
+    if not is_allowed and not listed.has(key) and known.spending(this_month).total() > 0 {
+      fail error.other(
+        "campaign {key} has spent money this month, but isn't in the config. Keep it with a share of 0, or pass --forget-removed"
+      )
+    }
+  }
+
+  @by_key.retain((key, _) => listed.has(key))
+}

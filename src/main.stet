@@ -1,4 +1,4 @@
-// pacer [--config FILE] [--data FOLDER] [--tokens FILE] COMMAND
+// pacer [OPTIONS] run | statement | pause CAMPAIGN
 //
 // Keeps a monthly advertising budget on pace, and pauses campaigns whose pages are broken.
 import cli
@@ -7,7 +7,7 @@ import io
 import settings
 import sockets
 import tasks
-import ./books { Books }
+import ./books { Accounts, Books }
 import ./config { Config, ConfigFile }
 import ./pacing
 import ./platforms { Platforms }
@@ -15,9 +15,10 @@ import ./watching
 
 // Keeps a monthly advertising budget on pace, and pauses campaigns whose pages are broken.
 data Options {
-  config: cli.File?,  // the budget and the campaigns (default: pacer.json)
-  data: cli.File?,    // where the accounts are kept (default: data)
-  tokens: cli.File?,  // a file with a line "ORIGIN TOKEN" for each platform
+  config: cli.File?,     // the budget and the campaigns (default: pacer.json)
+  data: cli.File?,       // where the accounts are kept (default: data)
+  tokens: cli.File?,     // a file with a line "ORIGIN TOKEN" for each platform
+  forget_removed: Bool,  // stop counting campaigns that have left the config
   command: Command,
 }
 
@@ -41,17 +42,24 @@ fn load_config() -> Config {
   file.checked()
 }
 
-fn print_statement(setup: Config, folder: Path) {
-  io.write_stdout(books.load(folder).statement(setup, Clock.now()).format(setup.time_zone))
+fn load_accounts(setup: Config, folder: Path, forget_removed: Bool) -> Accounts {
+  var accounts = books.load(folder)
+  accounts.drop_removed(setup, Clock.now(), is_allowed: forget_removed)
+  accounts
 }
 
-fn run(setup: Config, services: Platforms, folder: Path) {
+fn print_statement(setup: Config, folder: Path, forget_removed: Bool) {
+  current = load_accounts(setup, folder, forget_removed).statement(setup, Clock.now())
+  io.write_stdout(current.format(setup.time_zone))
+}
+
+fn run(setup: Config, services: Platforms, folder: Path, forget_removed: Bool) {
   io.make_folders(folder)
   _lock = io.lock("{folder}/", 0s) catch io.Error { reason: :busy, .. } {
     fail error.other("another pacer is using {folder.display()}")
   }
 
-  with Books = books.load(folder) {
+  with Books = load_accounts(setup, folder, forget_removed) {
     _ = sockets.until_signal([:int, :term, :hup], 10s, () => {
       tasks.all(
         () => pacing.keep_on_pace(setup, services, folder),
@@ -76,10 +84,11 @@ fn pause(setup: Config, services: Platforms, name: Str) {
   Console.print("{name} is paused until a person resumes it on its platform.")
 }
 
-fn carry_out(command: Command, setup: Config, services: Platforms, folder: Path) {
-  match command {
-    :run => run(setup, services, folder)
-    :statement => print_statement(setup, folder)
+fn carry_out(options: Options, setup: Config, services: Platforms) {
+  folder: Path = options.data?.path() else "data"
+  match options.command {
+    :run => run(setup, services, folder, options.forget_removed)
+    :statement => print_statement(setup, folder, options.forget_removed)
     :pause(name) => pause(setup, services, name)
   }
 }
@@ -91,9 +100,7 @@ fn main() -> u8 {
     return io.report(2, "pacer: {e}")
   }
 
-  carry_out(options.command, setup, services, options.data?.path() else "data") catch e {
-    return io.report(1, "pacer: {e}")
-  }
+  carry_out(options, setup, services) catch e { return io.report(1, "pacer: {e}") }
 
   0
 }

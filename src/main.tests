@@ -458,3 +458,37 @@ test "a pause that isn't confirmed is reported" {
     expect ignored.exit_code == 1 and ignored.stderr.contains("didn't record")
   })
 }
+
+// ## Changing the config
+
+test "a renamed campaign keeps its account" {
+  with_world(() => {
+    stop(start_pacer())
+    write_file("pacer.json", world.config_text().replace(`"name": "spring"`, `"name": "summer"`))
+    expect row("summer").starts_with("summer 1,488.00 12.00 ")
+  })
+}
+
+test "a share of 0 winds a campaign down, and what it has spent still counts" {
+  with_world(() => {
+    Peers.revise("spring", day: 1, by: 37_200)
+    write_file("pacer.json", world.config_text().replace(`"share": 2`, `"share": 0`))
+    stop(start_pacer())
+    wait_until(march(2, 4))
+    stop(start_pacer())
+    expect Peers.caps()[0] == 0
+    expect Peers.caps()[1] == (223_200 - Peers.spent(march(1, 0), march(2, 0))) / 30
+  })
+}
+
+test "a removed campaign's spending is only forgotten on request" {
+  with_world(() => {
+    stop(start_pacer())
+    write_file("pacer.json", world.config_text().replace(`"id": "spring"`, `"id": "summer"`))
+    refused = run_command(each("run", "statement"))
+    expect refused.exit_code == 1 and refused.stderr.contains("has spent money this month")
+
+    stop(start_pacer("--forget-removed run"))
+    expect row("Total").starts_with("Total 2,232.00 6.00 ")
+  })
+}
