@@ -49,7 +49,8 @@ test "a report that's dated in the future doesn't stop later estimates" {
 test "a campaign that's first seen paused may have been running until then" {
   var account = Account.new(moment("03-01T12:00"), State { status: :paused_by_person, cap: 2400 })
   account.record(at("03-01T12:00"), report("03-01T00:00", []))
-  expect account.spending(at("03-05T00:00")) == Spending { estimated: 1200 }
+  expect account.spending(at("03-01T18:00")) == Spending { estimated: 1200, today: 1200 }
+  expect account.spending(at("03-05T00:00")) == Spending { estimated: 2400 }
 }
 
 test "last month's spending doesn't count in this one" {

@@ -45,8 +45,22 @@ spec fn History.is_never_below(self, cap: Int) -> Bool {
   @current_cap >= cap and every period in @past { period.cap >= cap }
 }
 
-// Estimates what was spent on `day` after `reported_through` and before `now`. It supposes that the
-// platform spends what's left of the cap evenly over the rest of the day, and rounds up.
+// The least time in which a platform is supposed to spend a whole cap.
+const fastest_spend = 1h
+
+// Returns what's spent of `room` in `elapsed_ms`, if spending all of it takes `needed_ms`.
+fn spent_of(room: Int, elapsed_ms: Int, needed_ms: Int) -> Amount {
+  claim result <= max(room, 0)
+  claim if elapsed_ms > 0 and elapsed_ms >= needed_ms { result >= room }
+
+  if room <= 0 or elapsed_ms <= 0 { return 0 }
+  if elapsed_ms >= needed_ms { return room }
+  Int((i128(room) * i128(elapsed_ms) + i128(needed_ms) - 1) / i128(needed_ms))
+}
+
+// Estimates what was spent on `day` after `reported_through` and before `now`. While the day lasts,
+// this supposes that what's left of the cap is spent evenly over the rest of it. Once it's over,
+// the next day's caps depend on the answer, so this supposes the worst.
 pub fn History.unreported(
   self,
   day: Day,
@@ -71,23 +85,23 @@ pub fn History.unreported(
   end = min(day.end, now).ms()
   if start >= end { return 0 }
 
-  var at = start, cent_ms: i128 = 0
+  day_end = day.end.ms()
+  longest_ms = if end == day_end { fastest_spend.ms() } else { day_end - start }
+  var at = start, spent: Amount = 0
   for period in @past {
-    invariant start <= at <= end and cent_ms >= 0
+    invariant start <= at <= end
     invariant every cap: Int {
-      if @is_never_above(cap) { cent_ms <= max(cap - confirmed, 0) * (at - start) }
+      if @is_never_above(cap) { spent <= max(cap - confirmed, 0) }
     }
 
     invariant every cap: Int {
-      if @is_never_below(cap) { cent_ms >= (cap - confirmed) * (at - start) }
+      if @is_never_below(cap) and at == day_end { confirmed + spent >= cap }
     }
 
     until = period.until.ms().clamp(at, end)
-    cent_ms += i128(max(period.cap - confirmed, 0)) * i128(until - at)
+    spent += spent_of(period.cap - confirmed - spent, until - at, min(day_end - at, longest_ms))
     at = until
   }
 
-  cent_ms += i128(max(@current_cap - confirmed, 0)) * i128(end - at)
-  rest_of_day = i128(day.end.ms() - start)
-  Int((cent_ms + rest_of_day - 1) / rest_of_day)
+  spent + spent_of(@current_cap - confirmed - spent, end - at, min(day_end - at, longest_ms))
 }

@@ -31,7 +31,22 @@ test "a pause counts from when it's seen, and a resume from when the pause was l
   history.update(hour(2), 0)
   history.update(hour(5), 0)
   history.update(hour(8), 2400)
-  expect history.estimate(confirmed: 0, through: 0, now: 10) == 200 + 500
+
+  // From 5 o'clock, the platform has 19 hours in which to spend the other 22.00.
+  expect history.estimate(confirmed: 0, through: 0, now: 10) == 200 + (2200 * 5).ceil_div(19)
+}
+
+test "once a day is over, it may have spent any cap that it had for an hour" {
+  var history = History.new(hour(0), 2400)
+  history.update(hour(2), 0)
+  expect history.estimate(confirmed: 0, through: 0, now: 23) == 200
+  expect history.estimate(confirmed: 0, through: 0, now: 24) == 2400
+}
+
+test "yesterday's cap hardly counts if it's cut just after midnight" {
+  var history = History.new(hour(0), 36_000)
+  history.update(hour(0) + 1s, 0)
+  expect history.estimate(confirmed: 0, through: 0, now: 30) == 10
 }
 
 test "a change that the clock put in the future is forgotten when the clock is set back" {
@@ -54,9 +69,16 @@ test "matches an hour-by-hour model" (
   for n in 1..=24 { history.update(hour(n), caps[n]) }
   history.forget_before(hour(through))
 
-  var total = 0
+  // Where the cap stays the same, the code rounds up once and this does so each hour.
+  var total = 0, highest = 0
   for n in through..24 {
-    total += max(max(caps[n], caps[n + 1]) - confirmed, 0)
-    expect history.estimate(confirmed, through, now: n + 1) == total.ceil_div(24 - through)
+    cap = max(caps[n], caps[n + 1])
+    highest = max(highest, cap)
+    total += max(cap - confirmed - total, 0).ceil_div(24 - n)
+    if n < 23 {
+      expect 0 <= total - history.estimate(confirmed, through, now: n + 1) <= n - through
+    }
   }
+
+  expect history.estimate(confirmed, through, now: 24) == max(highest - confirmed, 0)
 }

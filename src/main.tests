@@ -1,7 +1,7 @@
 // These tests run the real main on a simulated machine. Each begins on Monday 2027-03-01 at 09:00.
 import server/scenarios {
-  Behavior, CommandResult, FakeResponse, HostProcess, Peers, checkpoint, peer_address, run_command,
-  set_peer, set_peer_behavior, set_disk_fault, start_command, wait, write_file,
+  Behavior, CommandResult, FakeResponse, HostProcess, Peers, checkpoint, move_clock, peer_address,
+  run_command, set_peer, set_peer_behavior, set_disk_fault, start_command, wait, write_file,
 }
 import ./world { World, march }
 
@@ -276,10 +276,9 @@ test "a raise whose reply is lost is counted in the estimate" {
     stop(pacer)
     expect Peers.caps()[0] == 5952
 
-    // Six hours at 59.52 a day make 15.84 of the 47.52 that was left, after 6.00 for the first
-    // three.
+    // That's 6.00 until 9:00, and then six fifteenths of the 41.52 that's left of the new cap.
     wait_until(march(1, 15))
-    expect row("spring").starts_with("spring 1,488.00 12.00 21.8")
+    expect row("spring").starts_with("spring 1,488.00 12.00 22.62 ")
   })
 }
 
@@ -491,4 +490,38 @@ test "a removed campaign's spending is only forgotten on request" {
     stop(start_pacer("--forget-removed run"))
     expect row("Total").starts_with("Total 2,232.00 6.00 ")
   })
+}
+
+// ## Odd platforms, and failures
+
+type LagHours = Int where 0 <= it <= 60
+type SpendingHours = Int where 1 <= it <= 48
+
+fn check_end_of_month(lag: LagHours, hours_to_spend_cap: SpendingHours, has_outage: Bool) {
+  with_world(`"poll_seconds": 21600, "probe_seconds": 7200,`, () => {
+    Peers.set_habits("spring", 1h * lag, hours_to_spend_cap)
+    move_clock(march(29, 1) - Clock.now())
+    pacer = start_pacer()
+    wait_until(march(29, 12))
+    if has_outage { Peers.break_page("spring") }
+    wait_until(march(30, 6))
+    Peers.mend_page("spring")
+    wait_until(march(32, 1))
+    expect 0 < Peers.spent(march(31, 0), march(32, 0))
+    expect Peers.spent(march(1, 0), march(32, 0)) <= 223_200
+    stop(pacer)
+  })
+}
+
+test "the month isn't overspent, however late the reports and however fast the spending" (
+  lag: LagHours,
+  hours_to_spend_cap: SpendingHours,
+  has_outage: Bool,
+) {
+  set_time_limit(120s)
+  check_end_of_month(lag, hours_to_spend_cap, has_outage)
+}
+
+test "a platform that catches up after a pause doesn't overspend the month" {
+  check_end_of_month(lag: each(17, 60), hours_to_spend_cap: 1, has_outage: true)
 }
