@@ -1,4 +1,5 @@
 // These tests run the real main on a simulated machine. Each begins on Monday 2027-03-01 at 09:00.
+import tasks
 import server/scenarios {
   Behavior, CommandResult, FakeResponse, HostProcess, Peers, checkpoint, move_clock, peer_address,
   run_command, set_peer, set_peer_behavior, set_disk_fault, start_command, wait, write_file,
@@ -524,4 +525,69 @@ test "the month isn't overspent, however late the reports and however fast the s
 
 test "a platform that catches up after a pause doesn't overspend the month" {
   check_end_of_month(lag: each(17, 60), hours_to_spend_cap: 1, has_outage: true)
+}
+
+// Replaces a pacer, which a fault may have ended already, and gives the new one time to settle.
+fn restart(pacer: HostProcess) -> HostProcess {
+  if pacer.exit_code() is none { pacer.signal(:kill) }
+  wait(1m)  // A call that was held up may still arrive.
+  next = start_pacer()
+  wait(10s)
+  next
+}
+
+test "whatever fails, a restart finds each figure once and sets the right caps" {
+  set_time_limit(120s)
+  with_world(() => {
+    stop(start_pacer())
+    Peers.revise("spring", day: 1, by: -500)
+    write_file("pacer.json", world.config_text(weekday_curve))
+    pacer = restart(simulate(() => start_pacer()))
+    expect Peers.caps() == [5952, 2976]
+    stop(pacer)
+    expect row("spring").starts_with("spring 1,488.00 7.00 ")
+  })
+}
+
+test "whatever fails, the pacer's own pause ends and a person's doesn't" {
+  set_time_limit(120s)
+  with_world(`"probe_seconds": 2,`, () => {
+    for name in ["spring", "brand"] { Peers.break_page(name) }
+    faulty = simulate(() => {
+      pacer = start_pacer()
+      wait(1s)
+      for name in ["spring", "brand"] { Peers.mend_page(name) }
+      _ = tasks.all(
+        () => wait(7s),
+        () => {
+          _ = tasks.sleep(4s)
+          Peers.person_pauses("spring")
+        },
+      )
+      pacer
+    })
+
+    stop(restart(faulty))
+    expect Peers.paused_by("spring") == "ann" and Peers.paused_by("brand") is none
+  })
+}
+
+test "with flaky platforms and a flaky site, a person's pauses all stand" {
+  set_time_limit(120s)
+  with_world(`"probe_seconds": 20,`, () => {
+    for peer in ["search", "social", "site"] { set_peer(peer, :flaky(40)) }
+    pacer = start_pacer()
+    for _ in 0..10 {
+      wait(3m)
+      Peers.person_pauses("spring")
+      wait(3m)
+      expect Peers.paused_by("spring") == "ann"
+      Peers.person_resumes("spring")
+    }
+
+    for peer in ["search", "social", "site"] { set_peer(peer, :ok) }
+    wait(10m)
+    expect Peers.paused_by("spring") is none and Peers.paused_by("brand") is none
+    stop(pacer)
+  })
 }
