@@ -333,6 +333,16 @@ test "a campaign is paused while its page is broken, and no other is" {
   })
 }
 
+test "a pause since the last poll is saved when the pacer stops" {
+  with_world(() => {
+    Peers.break_page("spring")
+    pacer = start_pacer()
+    wait(3m)
+    stop(pacer)
+    expect row("spring").ends_with("paused: page broken")
+  })
+}
+
 test "a blip or a redirect to another site pauses nothing" {
   with_world(() => {
     since = checkpoint()

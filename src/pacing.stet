@@ -9,7 +9,6 @@ import ./config { Campaign, Config }
 import ./fan_out { try_each }
 import ./money { Cents }
 import ./platforms { Platforms }
-import ./statement { Statement }
 
 // Fails only if the campaign can't be looked up. With no new report, the estimate covers more.
 fn poll(setup: Config, services: Platforms, campaign: Campaign) {
@@ -81,14 +80,16 @@ fn adjust_caps(setup: Config, services: Platforms, take stuck: Set<Text>) {
 }
 
 // Neither a full disk nor an idle reader is a reason to stop looking after the budget.
-fn save_and_print(setup: Config, folder: Path, current: Statement) {
-  as_cleanup(() => books.save(folder, Books.snapshot())) catch e {
-    Log.line("the accounts weren't saved: {e}")
+fn try_to_save(folder: Path) {
+  books.save(folder, Books.snapshot()) catch e {
+    if e.reason is not :canceled { Log.line("the accounts weren't saved: {e}") }
   }
+}
 
-  if tasks.is_canceled() { return }
-  tasks.limit_waits(10s, () => io.write_stdout("{current.format(setup.time_zone)}\n")) catch e {
-    Log.line("the statement wasn't printed: {e}")
+fn try_to_print(setup: Config) {
+  text = Books.snapshot().statement(setup, Clock.now()).format(setup.time_zone)
+  tasks.limit_waits(10s, () => io.write_stdout("{text}\n")) catch e {
+    if e.reason is not :canceled { Log.line("the statement wasn't printed: {e}") }
   }
 }
 
@@ -99,10 +100,15 @@ pub fn keep_on_pace(setup: Config, services: Platforms, folder: Path) {
     midnight = setup.calendar_at(Clock.now()).today.end
     unreachable = try_each(setup.campaigns, campaign => poll(setup, services, campaign))
     adjust_caps(setup, services, unreachable)
-    save_and_print(setup, folder, Books.snapshot().statement(setup, Clock.now()))
+    if tasks.is_canceled() { break }
+    try_to_save(folder)
+    try_to_print(setup)
 
     // A new day doesn't wait for the next poll.
     rest = min(next_poll - Clock.monotonic(), midnight - Clock.now())
-    if tasks.sleep(rest) is not :woke { return }
+    if tasks.sleep(rest) is not :woke { break }
   }
+
+  // Campaigns may have been paused or resumed since the last round.
+  as_cleanup(() => try_to_save(folder))
 }
