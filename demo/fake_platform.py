@@ -10,6 +10,7 @@ import sys
 import threading
 import time
 from collections import defaultdict
+from contextlib import suppress
 from datetime import datetime, timedelta, timezone
 from http.server import BaseHTTPRequestHandler, ThreadingHTTPServer
 
@@ -66,6 +67,10 @@ class Handler(BaseHTTPRequestHandler):
                     campaign["paused_by"] = None
                 return 200, campaign
         return 404, "not found"
+
+    def handle(self):
+        with suppress(ConnectionError):  # A pacer that's stopped hangs up in the middle of its calls.
+            super().handle()
 
     def log_message(self, *_):
         pass
