@@ -17,3 +17,29 @@
 4. Money that a platform hasn't reported yet is never treated as unspent.
 5. We stop paying for visits to a broken page, and don't start again until it works.
 6. The statement adds up: confirmed, estimated and remaining money make the budget.
+
+## Other rules
+- A campaign's cap is today's part, by the curve, of the money that it had left this morning, rounded
+  down. Paused campaigns get caps too, and a cap that a person sets by hand is replaced.
+- What one campaign overspends is taken from the others, in proportion to what they have left.
+- Caps are looked at after each poll and at midnight. Cuts are sent before raises.
+- A campaign that can't be reached, or has never had a report, keeps its cap, and what it could still
+  spend today is held back from the others. One that has never been reached counts as having spent
+  nothing, but nobody else gets its share.
+- Today's unreported spending is estimated as if what's left of the cap were spent evenly until
+  midnight. Once the day is over, it counts as having spent any cap that it ran under for an unreported
+  hour. Reports then give back whatever wasn't spent.
+- The month can still be overspent if a platform ignores a cap, revises a figure upward too late to make
+  up for it, or goes on spending while the pacer is stopped or can't reach it.
+- Each month starts afresh. Nothing carries over, and revisions to an earlier month are ignored.
+- Of two figures with the same revision, the later to arrive counts. A report with a negative figure,
+  or one over 100 billion, is refused whole.
+- A probe passes if it gets a 2xx status and the expected text within 10 seconds and 10 redirects. A
+  redirect may lead to the page's own site or to a public address. Scripts on the page aren't run.
+- Probes aren't remembered across a restart. The pacer's own pauses are, because the platform has them.
+- If a person resumes a campaign whose page is still broken, the pacer pauses it again.
+- A campaign can be renamed freely. If one that has spent money this month leaves the config, or its
+  platform is renamed, `run` and `statement` refuse until it's put back or `--forget-removed` is passed.
+  To wind a campaign down, give it a share of 0.
+- Only one `run` can use a data folder. It won't start on damaged accounts, but it carries on if it
+  can't save them or can't print.
