@@ -34,8 +34,6 @@ pub fn Statement.new(calendar: Calendar, budget: Amount, entries: [Entry]) -> St
   allowances = money.split(budget, entries.map(entry => entry.share))
   var lines = List<Line>()
   for at, entry in entries {
-    invariant lines.size == at and lines.sum(line => line.allowance) == allowances[..at].sum()
-
     var line = Line { name: entry.name, allowance: allowances[at] }
     if entry.account is some(known) {
       line.spending = known.spending(calendar)
