@@ -5,3 +5,4 @@ limits src/main.stet
   may connect to config, public
   may read $--config or pacer.json, $--tokens
   may edit $--data or data
+  only src/watching may use src/platforms.Platforms.set_paused
