@@ -43,3 +43,4 @@
   To wind a campaign down, give it a share of 0.
 - Only one `run` can use a data folder. It won't start on damaged accounts, but it carries on if it
   can't save them or can't print.
+- The accounts are saved after each poll and when `run` stops, so `statement` can be a poll behind.
