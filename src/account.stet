@@ -16,6 +16,8 @@ pub table Status   | label: Str {
 pub data State is Json { status: Status, cap: Cents }
 
 fn State.effective_cap(self) -> Cents {
+  claim result == if @status is :paused_by_pacer | :paused_by_person { 0 } else { @cap }
+
   if @status is :running { @cap } else { 0 }
 }
 
@@ -40,12 +42,23 @@ pub Account is Json
 // Opens an account for a campaign that's seen for the first time. If it's paused, it may have been
 // running until a moment ago.
 pub fn Account.new(now: Moment, state: State) -> Account {
+  claim result.state == state and result.reported_through is none
+  claim every day: Date { result.figures.on(day) == 0 }
+  claim every ms: Int {
+    result.history.cap_at(ms) == if ms < now.ms() { state.cap } else { state.effective_cap() }
+  }
+
   var account = Account { state, figures: Figures.new(), history: History.new(now, state.cap) }
   account.observe(now, state)
   account
 }
 
 pub fn Account.observe(edit self, now: Moment, state: State) {
+  claim identical(self, Account { ..old self, state, history: @history })
+  claim every ms: Int {
+    @history.cap_at(ms) == (old @history).cap_once_seen(now, state.effective_cap(), ms)
+  }
+
   @state = state
   @history.update(now, state.effective_cap())
 }
@@ -53,6 +66,17 @@ pub fn Account.observe(edit self, now: Moment, state: State) {
 // Notes a change that the platform is about to be asked for. It may take effect with no reply, so
 // until the campaign is next observed, the estimate goes by whichever state spends more.
 pub fn Account.anticipate(edit self, now: Moment, state: State) {
+  claim identical(self, Account { ..old self, history: @history })
+  claim every ms: Int {
+    if ms < now.ms() { @history.cap_at(ms) >= (old @history).cap_at(ms) }
+  }
+
+  claim every ms: Int {
+    if ms >= max(now, old @history.updated_at).ms() {
+      @history.cap_at(ms) == max((old @history).cap_at(ms), state.effective_cap())
+    }
+  }
+
   @history.allow_for(now, state.effective_cap())
 }
 

@@ -7,18 +7,41 @@ import ./money { Amount, Cents }
 // A period begins where the one before it ends. The first reaches back as far as it's needed.
 data Period { until: Moment, cap: Cents }
 
-pub type History { past: List<Period> = [], current_cap: Cents, updated_at: Moment }
+pub type History { past: List<Period> = [], current_cap: Cents, pub readonly updated_at: Moment }
+  claim every period in @past { period.until <= @updated_at }
+
 pub History is Json
+
+// The cap that's taken to apply at a time, in milliseconds since 1970.
+pub spec fn History.cap_at(self, ms: Int) -> Int {
+  if @past.find_where(period => ms < period.until.ms()) is some(at) {
+    @past[at].cap
+  } else {
+    @current_cap
+  }
+}
 
 // Starts a history by supposing that this cap has always applied.
 pub fn History.new(now: Moment, cap: Cents) -> History {
+  claim result.updated_at == now and every ms: Int { result.cap_at(ms) == cap }
+
   History { current_cap: cap, updated_at: now }
 }
 
-// Notes the cap that applies now. If it has changed, that was some time since the last update, so
-// the higher of the two caps is taken to have applied in between.
+// What `cap_at` should be once `cap` has been seen at `now`. If the cap has changed, that was some
+// time since the last update, so the higher of the two is taken to have applied in between.
+pub spec fn History.cap_once_seen(self, now: Moment, cap: Int, ms: Int) -> Int {
+  if ms >= now.ms() { return cap }
+  if ms >= @updated_at.ms() { max(@cap_at(ms), cap) } else { @cap_at(ms) }
+}
+
+// Notes the cap that applies now.
 pub fn History.update(edit self, now: Moment, cap: Cents) {
-  @past.retain(period => period.until <= now)  // The clock may have been set back.
+  claim @updated_at == now
+  claim every ms: Int { @cap_at(ms) == (old self).cap_once_seen(now, cap, ms) }
+
+  // The clock may have been set back.
+  @past = @past.map(period => Period { ..period, until: min(period.until, now) })
   if cap != @current_cap {
     until = if cap > @current_cap { min(@updated_at, now) } else { now }
     @past.push(Period { until, cap: @current_cap })
@@ -30,10 +53,22 @@ pub fn History.update(edit self, now: Moment, cap: Cents) {
 
 // Notes a cap that may apply from now on, unless the current one is higher.
 pub fn History.allow_for(edit self, now: Moment, cap: Cents) {
+  claim every ms: Int {
+    if ms < now.ms() { @cap_at(ms) >= (old self).cap_at(ms) }
+  }
+
+  claim every ms: Int {
+    if ms >= max(now, old @updated_at).ms() { @cap_at(ms) == max((old self).cap_at(ms), cap) }
+  }
+
   if cap > @current_cap { @update(now, cap) }
 }
 
 pub fn History.forget_before(edit self, moment: Moment) {
+  claim every ms: Int {
+    if ms >= moment.ms() { @cap_at(ms) == (old self).cap_at(ms) }
+  }
+
   @past.retain(period => period.until > moment)
 }
 

@@ -57,6 +57,13 @@ test "a change that the clock put in the future is forgotten when the clock is s
   expect history.estimate(confirmed: 0, through: 1, now: 2) > 0
 }
 
+test "setting the clock back just after a pause doesn't lose the hours before it" {
+  var history = History.new(hour(0), 2400)
+  history.update(hour(10) + 1s, 0)
+  history.update(hour(10), 0)
+  expect history.estimate(confirmed: 0, through: 0, now: 12) == 1000
+}
+
 type HourOfDay = Int where 0 <= it <= 23
 type SmallCap = Int where 0 <= it <= 5000
 
