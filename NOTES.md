@@ -28,7 +28,7 @@
   nothing, but nobody else gets its share.
 - Today's unreported spending is estimated as if what's left of the cap were spent evenly until
   midnight. Once the day is over, it counts as having spent any cap that it ran under for an unreported
-  hour. Reports then give back whatever wasn't spent.
+  hour in all. Reports then give back whatever wasn't spent.
 - The month can still be overspent if a platform ignores a cap, revises a figure upward too late to make
   up for it, or goes on spending while the pacer is stopped or can't reach it.
 - Each month starts afresh. Nothing carries over, and revisions to an earlier month are ignored.

@@ -72,12 +72,31 @@ pub fn History.forget_before(edit self, moment: Moment) {
   @past.retain(period => period.until > moment)
 }
 
-spec fn History.is_never_above(self, cap: Int) -> Bool {
-  @current_cap <= cap and every period in @past { period.cap <= cap }
+// A stretch of time, in milliseconds since 1970, and a cap to compare with the caps during it.
+pub spec data Stretch { start: Int, end: Int, cap: Int }
+
+// An estimate pays for an unreported stretch of a day if it has at least the stretch's even part of
+// what was left of the cap. Once the day is over, a stretch of an hour takes the whole cap.
+pub spec fn Stretch.is_paid_for(
+  self,
+  day: Day,
+  now: Moment,
+  confirmed: Int,
+  estimate: Int,
+) -> Bool {
+  room = @cap - confirmed
+  length = @end - @start
+  estimate * (day.end.ms() - @start) >= room * length
+    and (now < day.end or length < (1h).ms() or estimate >= room)
 }
 
-spec fn History.is_never_below(self, cap: Int) -> Bool {
-  @current_cap >= cap and every period in @past { period.cap >= cap }
+// The campaign was running all through the stretch, under its cap or a higher one.
+pub spec fn History.is_never_below(self, stretch: Stretch) -> Bool {
+  every ms in stretch.start..stretch.end { @cap_at(ms) >= stretch.cap }
+}
+
+pub spec fn History.is_never_above(self, stretch: Stretch) -> Bool {
+  every ms in stretch.start..stretch.end { @cap_at(ms) <= stretch.cap }
 }
 
 // The least time in which a platform is supposed to spend a whole cap.
@@ -86,7 +105,9 @@ const fastest_spend = 1h
 // Returns what's spent of `room` in `elapsed_ms`, if spending all of it takes `needed_ms`.
 fn spent_of(room: Int, elapsed_ms: Int, needed_ms: Int) -> Amount {
   claim result <= max(room, 0)
+  claim if elapsed_ms <= 0 { result == 0 }
   claim if elapsed_ms > 0 and elapsed_ms >= needed_ms { result >= room }
+  claim if 0 <= elapsed_ms <= needed_ms { result * needed_ms >= room * elapsed_ms }
 
   if room <= 0 or elapsed_ms <= 0 { return 0 }
   if elapsed_ms >= needed_ms { return room }
@@ -105,14 +126,20 @@ pub fn History.unreported(
 ) -> Amount {
   // Time that has been reported is never estimated as well.
   claim if reported_through >= now or reported_through >= day.end { result == 0 }
-  claim every cap: Int {
-    if @is_never_above(cap) { result <= max(cap - confirmed, 0) }
+
+  // The day isn't taken above the highest cap of its unreported time.
+  spec first = max(day.start, reported_through).ms()
+  spec last = min(day.end, now).ms()
+  claim every stretch: Stretch {
+    if stretch.start <= first and last <= stretch.end and @is_never_above(stretch) {
+      result <= max(stretch.cap - confirmed, 0)
+    }
   }
 
-  // A day that has ended and isn't fully reported counts as having spent its cap.
-  claim every cap: Int {
-    if @is_never_below(cap) and max(day.start, reported_through).ms() < day.end.ms() <= now.ms() {
-      confirmed + result >= cap
+  // Each unreported stretch is paid for, whatever pauses and caps came before or after it.
+  claim every stretch: Stretch {
+    if first <= stretch.start < stretch.end <= last and @is_never_below(stretch) {
+      stretch.is_paid_for(day, now, confirmed, result)
     }
   }
 
@@ -121,22 +148,96 @@ pub fn History.unreported(
   if start >= end { return 0 }
 
   day_end = day.end.ms()
-  longest_ms = if end == day_end { fastest_spend.ms() } else { day_end - start }
-  var at = start, spent: Amount = 0
-  for period in @past {
-    invariant start <= at <= end
-    invariant every cap: Int {
-      if @is_never_above(cap) { spent <= max(cap - confirmed, 0) }
+  var tally = Tally { at: start, end, day_end, confirmed }
+  for index, period in @past {
+    invariant tally == Tally { at: tally.at, end, day_end, confirmed, spent: tally.spent }
+    invariant start <= tally.at <= end
+    invariant tally.at == end or every i in 0..index { @past[i].until.ms() <= tally.at }
+    invariant every stretch: Stretch {
+      if stretch.start <= start and end <= stretch.end and @is_never_above(stretch) {
+        tally.spent <= max(stretch.cap - confirmed, 0)
+      }
     }
 
-    invariant every cap: Int {
-      if @is_never_below(cap) and at == day_end { confirmed + spent >= cap }
+    invariant every stretch: Stretch {
+      if start <= stretch.start and @is_never_below(stretch) { tally.covers(stretch) }
     }
 
-    until = period.until.ms().clamp(at, end)
-    spent += spent_of(period.cap - confirmed - spent, until - at, min(day_end - at, longest_ms))
-    at = until
+    until = period.until.ms().clamp(tally.at, end)
+    prove every ms in tally.at..until { @cap_at(ms) == period.cap }
+    tally.run_until(until, period.cap)
   }
 
-  spent + spent_of(@current_cap - confirmed - spent, end - at, min(day_end - at, longest_ms))
+  prove every ms in tally.at..end { @cap_at(ms) == @current_cap }
+  tally.run_until(end, @current_cap)
+  tally.spent
+}
+
+// An estimate that has got as far as `at`, on its way to `end`. Times are in milliseconds.
+data Tally { at: Int, end: Int, day_end: Int, confirmed: Cents, spent: Amount = 0 }
+
+// The estimate is enough for as much of the stretch as it has got to.
+spec fn Tally.covers(self, stretch: Stretch) -> Bool {
+  room = stretch.cap - @confirmed
+  done = min(@at, stretch.end) - stretch.start
+  is_even = @spent * (@day_end - stretch.start) >= room * done
+  is_worst = @spent >= room or @spent * (1h).ms() >= room * done
+  done <= 0 or (is_even and (is_worst or @end < @day_end))
+}
+
+// Goes on to `until`, under one cap.
+fn Tally.run_until(edit self, until: Int, cap: Cents) {
+  proved require @at <= until <= @end <= @day_end
+  claim self == Tally { ..old self, at: until, spent: @spent }
+  claim @spent <= if until == old @at { old @spent } else { max(old @spent, cap - @confirmed) }
+  claim every stretch: Stretch {
+    overlap = min(until, stretch.end) - max(old @at, stretch.start)
+    if (old self).covers(stretch) and (overlap <= 0 or cap >= stretch.cap) { @covers(stretch) }
+  }
+
+  room = cap - @confirmed - @spent
+  var more = spent_of(room, until - @at, @day_end - @at)
+  if @end == @day_end {
+    // The rate doesn't fall as the room does, so an hour that comes in pieces spends the cap too.
+    more = max(more, min(spent_of(cap - @confirmed, until - @at, fastest_spend.ms()), room))
+  }
+
+  prove every stretch: Stretch {
+    if cap >= stretch.cap
+        and @covers(stretch)
+        and max(@at, stretch.start) < min(until, stretch.end) {
+      (@spent + more) * (@day_end - stretch.start)
+        >= (stretch.cap - @confirmed) * (min(until, stretch.end) - stretch.start)
+    }
+  } by {
+    keeps_pace(
+      stretch.cap - @confirmed,
+      @spent,
+      more,
+      @day_end - stretch.start,
+      @day_end - @at,
+      @day_end - until,
+    )
+  }
+
+  @spent += more
+  @at = until
+}
+
+// Spending what's left of `room` evenly over the time that's left keeps up with spending all of it
+// evenly over `whole`. `before` and `after` are the time that's left on each side of spending
+// `more`.
+proof fn keeps_pace(room: Int, spent: Int, more: Int, whole: Int, before: Int, after: Int) {
+  require spent >= 0 and more >= 0 and 0 <= after < min(before, whole)
+  require more * before >= (room - spent) * (before - after)
+  require before >= whole or spent * whole >= room * (whole - before)
+  claim (spent + more) * whole >= room * (whole - after)
+
+  if room > spent + more {
+    prove (room - spent - more) * before <= (room - spent) * after
+    prove (room - spent) * whole <= room * before
+    mul_monotonic((room - spent - more) * before, (room - spent) * after, whole)
+    mul_monotonic((room - spent) * whole, room * before, after)
+    prove (room - spent - more) * whole <= room * after
+  }
 }

@@ -43,6 +43,20 @@ test "once a day is over, it may have spent any cap that it had for an hour" {
   expect history.estimate(confirmed: 0, through: 0, now: 24) == 2400
 }
 
+test "that hour counts even if the cap changed during it, or it came in pieces" {
+  var history = History.new(hour(0), 2500)
+  history.update(hour(0) + 30m, 2400)
+  history.update(hour(1), 0)
+  expect history.estimate(confirmed: 0, through: 0, now: 24) == 2400
+
+  history = History.new(hour(0), 2400)
+  history.update(hour(0) + 30m, 0)
+  history.update(hour(5), 0)
+  history.update(hour(5) + 1m, 2400)
+  history.update(hour(5) + 30m, 0)
+  expect history.estimate(confirmed: 0, through: 0, now: 24) == 2400
+}
+
 test "yesterday's cap hardly counts if it's cut just after midnight" {
   var history = History.new(hour(0), 36_000)
   history.update(hour(0) + 1s, 0)
