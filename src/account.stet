@@ -2,8 +2,8 @@
 import json { Json }
 import time { Date }
 import ./calendar { Calendar, Day }
-import ./figures { Figure, Figures }
-import ./history { History }
+import ./figures { Figure, Figures, cents_of }
+import ./history { History, Stretch }
 import ./money { Amount, Cents }
 
 pub table Status   | label: Str {
@@ -25,6 +25,30 @@ fn State.effective_cap(self) -> Cents {
 pub data Report is Json { reported_through: Moment, days: List<ReportedDay> }
 pub data ReportedDay { date: Date, cents: Cents, revision: Int }
 
+// The figure that counts for a date once these have arrived: the one with the highest revision, or
+// the last to arrive if there's a tie. It's always just one of them, and never a sum.
+pub spec fn newest(held: Figure?, arrivals: [ReportedDay], date: Date) -> Figure? {
+  claim result == held or any day in arrivals {
+    day.date == date and result == Figure { cents: day.cents, revision: day.revision }
+  }
+
+  claim if held is some(earlier) { result is some(kept) and kept.revision >= earlier.revision }
+  claim every day in arrivals {
+    if day.date == date { result is some(kept) and kept.revision >= day.revision }
+  }
+
+  last = arrivals.last() else return held
+  before = newest(held, arrivals[..arrivals.size - 1], date)
+  if last.date != date or (before is some(kept) and kept.revision > last.revision) { return before }
+  Figure { cents: last.cents, revision: last.revision }
+}
+
+// Each poll repeats the whole month, and that counts nothing twice.
+pub proof fn a_repeat_changes_nothing(held: Figure?, arrivals: [ReportedDay], date: Date) {
+  spec once = newest(held, arrivals, date)
+  claim newest(once, arrivals, date) == once
+}
+
 // A month's spending. `today` is the part of the other two that falls on the current day.
 pub data Spending { confirmed: Amount = 0, estimated: Amount = 0, today: Amount = 0 }
 
@@ -43,7 +67,7 @@ pub Account is Json
 // running until a moment ago.
 pub fn Account.new(now: Moment, state: State) -> Account {
   claim result.state == state and result.reported_through is none
-  claim every day: Date { result.figures.on(day) == 0 }
+  claim every day: Date { result.figures.held(day) is none }
   claim every ms: Int {
     result.history.cap_at(ms) == if ms < now.ms() { state.cap } else { state.effective_cap() }
   }
@@ -80,8 +104,40 @@ pub fn Account.anticipate(edit self, now: Moment, state: State) {
   @history.allow_for(now, state.effective_cap())
 }
 
+// This is what `record` makes of an account.
+pub spec fn Account.has_recorded(
+  self,
+  earlier: Account,
+  calendar: Calendar,
+  report: Report,
+) -> Bool {
+  has_newest_figures = every date: Date {
+    if date >= calendar.month().first_day() {
+      @figures.held(date) == newest(earlier.figures.held(date), report.days, date)
+    }
+  }
+
+  // Only time that has passed and that a report has covered counts as reported.
+  through = @reported_through else return false
+  covered = min(report.reported_through, calendar.now)
+  is_covered = covered <= through <= calendar.now
+    and (through == covered or through == earlier.reported_through)
+
+  keeps_unreported_caps = every ms: Int {
+    if ms >= through.ms() { @history.cap_at(ms) == earlier.history.cap_at(ms) }
+  }
+
+  has_newest_figures and is_covered and keeps_unreported_caps and @state == earlier.state
+}
+
 pub fn Account.record(edit self, calendar: Calendar, report: Report) {
-  for day in report.days {
+  claim @has_recorded(old self, calendar, report)
+
+  for at, day in report.days {
+    invariant every date: Date {
+      @figures.held(date) == newest((old @figures).held(date), report.days[..at], date)
+    }
+
     @figures.record(day.date, Figure { cents: day.cents, revision: day.revision })
   }
 
@@ -91,15 +147,35 @@ pub fn Account.record(edit self, calendar: Calendar, report: Report) {
   if @reported_through is some(held) and through < held <= calendar.now { through = held }
   @reported_through = through
 
-  @figures.forget_before(calendar.month())
+  // Our clock alone may be wrong about the new month.
+  if through >= calendar.days[0].start { @figures.forget_before(calendar.month()) }
   @history.forget_before(through)
 }
 
+// The campaign was running all through this stretch of the day, and no report has covered it.
+spec fn Account.ran_unreported(self, day: Day, now: Moment, stretch: Stretch) -> Bool {
+  day.start.ms() <= stretch.start < stretch.end <= min(day.end, now).ms()
+    and (@reported_through else day.start).ms() <= stretch.start
+    and @history.is_never_below(stretch)
+}
+
 fn Account.unreported(self, day: Day, now: Moment) -> Amount {
+  claim every stretch: Stretch {
+    if @ran_unreported(day, now, stretch) {
+      stretch.is_paid_for(day, now, cents_of(@figures.held(day.date)), result)
+    }
+  }
+
+  claim if @reported_through is some(through) and through >= min(day.end, now) { result == 0 }
+
   @history.unreported(day, @figures.on(day.date), @reported_through else day.start, now)
 }
 
 pub fn Account.spending(self, calendar: Calendar) -> Spending {
+  claim result.confirmed == calendar.days.sum(day => cents_of(@figures.held(day.date)))
+  claim result.estimated == calendar.days.sum(day => @unreported(day, calendar.now))
+  claim result.today == @figures.on(calendar.today.date) + @unreported(calendar.today, calendar.now)
+
   Spending {
     confirmed: @figures.total(calendar.days.map(day => day.date)),
     estimated: calendar.days.sum(day => @unreported(day, calendar.now)),

@@ -58,3 +58,18 @@ test "last month's spending doesn't count in this one" {
   account.record(at("03-31T20:00"), report("03-31T12:00", [(2100, 1)]))
   expect account.spending(at("04-01T01:00")) == Spending { estimated: 100, today: 100 }
 }
+
+test "a clock that jumps to next month and back doesn't lose this month's figures" {
+  var account = running_account()
+  account.record(at("03-02T06:00"), report("03-02T00:00", [(2100, 1)]))
+  account.record(at("04-02T06:00"), report("03-02T00:00", []))
+  expect account.spending(at("03-02T06:00"))
+    == Spending { confirmed: 2100, estimated: 600, today: 600 }
+}
+
+test "a month's figures are dropped once the platform has reported beyond it" {
+  var account = running_account()
+  account.record(at("03-31T20:00"), report("03-31T12:00", [(2100, 1)]))
+  account.record(at("04-01T06:00"), report("04-01T03:00", []))
+  expect account.figures == Figures.new()
+}

@@ -16,6 +16,15 @@ fn day_in(time_zone: Zone, date: Date) -> Day {
 }
 
 pub fn Calendar.at(now: Moment, time_zone: Zone) -> Calendar {
+  claim result.now == now and result.today.date == time_zone.to_local(now).date
+
+  // It has each day of the month once, with no time between one and the next.
+  spec whole_month = result.month().first_day().through(result.month().last_day())
+  claim result.days.map(day => day.date) == whole_month
+  claim every i in 1..result.days.size { result.days[i - 1].end == result.days[i].start }
+  claim every day in result.days { day.start == time_zone.start_of_day(day.date) }
+  claim result.days.has(result.today)
+
   date = time_zone.to_local(now).date
   month = date.year_month()
   days = month.first_day().through(month.last_day()).map(each_date => day_in(time_zone, each_date))

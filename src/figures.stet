@@ -9,9 +9,17 @@ pub data Figure is Json { cents: Cents, revision: Int }
 pub type Figures { by_day: Map<Date, Figure> = Map() }
 pub Figures is Json
 
+pub spec fn Figures.held(self, day: Date) -> Figure? { @by_day.get(day) }
+
+pub spec fn cents_of(figure: Figure?) -> Int { figure?.cents else 0 }
+
 pub fn Figures.new() -> Figures { Figures {} }
 
-pub fn Figures.on(self, day: Date) -> Cents { @by_day.get(day)?.cents else 0 }
+pub fn Figures.on(self, day: Date) -> Cents {
+  claim result == cents_of(@held(day))
+
+  @by_day.get(day)?.cents else 0
+}
 
 pub fn Figures.total(self, days: [Date]) -> Amount { days.sum(day => @on(day)) }
 
