@@ -77,34 +77,41 @@ pub fn Account.new(now: Moment, state: State) -> Account {
   account
 }
 
-pub fn Account.observe(edit self, now: Moment, state: State) {
-  claim identical(self, Account { ..old self, state, history: @history })
-  claim every ms: Int {
-    @history.cap_at(ms) == (old @history).cap_once_seen(now, state.effective_cap(), ms)
+pub spec fn Account.has_observed(self, earlier: Account, now: Moment, state: State) -> Bool {
+  identical(self, Account { ..earlier, state, history: @history }) and every ms: Int {
+    @history.cap_at(ms) == earlier.history.cap_once_seen(now, state.effective_cap(), ms)
   }
+}
+
+pub fn Account.observe(edit self, now: Moment, state: State) {
+  claim @has_observed(old self, now, state)
 
   @state = state
   @history.update(now, state.effective_cap())
 }
 
+pub spec fn Account.has_anticipated(self, earlier: Account, now: Moment, state: State) -> Bool {
+  keeps_past = every ms: Int {
+    if ms < now.ms() { @history.cap_at(ms) >= earlier.history.cap_at(ms) }
+  }
+
+  allows_for_both = every ms: Int {
+    if ms >= max(now, earlier.history.updated_at).ms() {
+      @history.cap_at(ms) == max(earlier.history.cap_at(ms), state.effective_cap())
+    }
+  }
+
+  keeps_past and allows_for_both and identical(self, Account { ..earlier, history: @history })
+}
+
 // Notes a change that the platform is about to be asked for. It may take effect with no reply, so
 // until the campaign is next observed, the estimate goes by whichever state spends more.
 pub fn Account.anticipate(edit self, now: Moment, state: State) {
-  claim identical(self, Account { ..old self, history: @history })
-  claim every ms: Int {
-    if ms < now.ms() { @history.cap_at(ms) >= (old @history).cap_at(ms) }
-  }
-
-  claim every ms: Int {
-    if ms >= max(now, old @history.updated_at).ms() {
-      @history.cap_at(ms) == max((old @history).cap_at(ms), state.effective_cap())
-    }
-  }
+  claim @has_anticipated(old self, now, state)
 
   @history.allow_for(now, state.effective_cap())
 }
 
-// This is what `record` makes of an account.
 pub spec fn Account.has_recorded(
   self,
   earlier: Account,

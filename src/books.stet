@@ -14,7 +14,17 @@ pub Accounts is Json { is_saved = true }
 // The accounts that the running pacer's tasks share.
 pub shared port Books = Accounts { observe, anticipate, record, status, snapshot }
 
+// Only the account with this key differs from the earlier ones.
+spec fn Accounts.keeps_others(self, earlier: Accounts, key: Str) -> Bool {
+  every other: Text {
+    other == key or identical(@by_key.get(other), earlier.by_key.get(other))
+  }
+}
+
 pub fn Accounts.observe(edit self, key: Str, now: Moment, state: State) {
+  claim @keeps_others(old self, key) and @by_key.has(key)
+  claim @by_key[key].has_observed((old @by_key).get(key) else Account.new(now, state), now, state)
+
   @by_key.get_or_insert_by(key, () => Account.new(now, state)).observe(now, state)
 }
 
@@ -23,10 +33,16 @@ fn Accounts.opened(self, key: Str) -> edit Account {
 }
 
 pub fn Accounts.anticipate(edit self, key: Str, now: Moment, state: State) {
+  claim @keeps_others(old self, key)
+  claim @by_key[key].has_anticipated((old @by_key)[key], now, state)
+
   @opened(key).anticipate(now, state)
 }
 
 pub fn Accounts.record(edit self, key: Str, asked_at: Calendar, report: Report) {
+  claim @keeps_others(old self, key)
+  claim @by_key[key].has_recorded((old @by_key)[key], asked_at, report)
+
   @opened(key).record(asked_at, report)
 }
 
@@ -46,6 +62,13 @@ pub fn load(folder: Path) -> Accounts {
 pub fn save(folder: Path, accounts: Accounts) { io.save(file_in(folder), json.encode(accounts)) }
 
 pub fn Accounts.statement(self, setup: Config, now: Moment) -> Statement {
+  claim result.calendar == setup.calendar_at(now) and result.lines.size == setup.campaigns.size
+  claim result.lines.sum(line => line.allowance) == setup.budget
+  claim every at, campaign in setup.campaigns {
+    result.lines[at].name == campaign.name
+      and result.lines[at].is_from(@by_key.get(campaign.key()), result.calendar)
+  }
+
   var entries = List<Entry>()
   for campaign in setup.campaigns {
     entries.push(Entry {

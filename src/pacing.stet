@@ -12,6 +12,17 @@ import ./platforms { Platforms }
 
 // Fails only if the campaign can't be looked up. With no new report, the estimate covers more.
 fn poll(setup: Config, services: Platforms, campaign: Campaign) {
+  // A campaign's report goes to its own account, for the month that was asked for.
+  claim before Books.record(key, asked_at, recorded) {
+    key == campaign.key()
+      and last Platforms.report(_, asked, month) returned answer
+      and identical(asked, campaign)
+      and month == asked_at.month()
+      and answer == recorded
+  }
+
+  claim after Platforms.report(_, _, _) returned _ { Books.record called }
+
   state = services.look_up(campaign).state()
   Books.observe(campaign.key(), Clock.now(), state)
 

@@ -24,11 +24,30 @@ pub fn Line.remaining(self) -> Int {
   @allowance - @spending.total()
 }
 
+// The line has what this account says, and nothing if there's no account.
+pub spec fn Line.is_from(self, account: read Account?, calendar: Calendar) -> Bool {
+  known =
+    account else return @spending == Spending {} and @state is none and @reported_through is none
+  @spending == known.spending(calendar)
+    and @state == known.state
+    and @reported_through == known.reported_through
+}
+
 pub data Statement { calendar: Calendar, lines: List<Line> }
 
 pub fn Statement.new(calendar: Calendar, budget: Amount, entries: [Entry]) -> Statement {
   require entries.sum(entry => entry.share) > 0
-  claim result.lines.size == entries.size
+  claim result.calendar == calendar and result.lines.size == entries.size
+  claim every at, line in result.lines {
+    line.name == entries[at].name and line.is_from(entries[at].account, calendar)
+  }
+
+  // Each allowance is within a cent of its share, and no cent of the budget is lost.
+  spec shares = entries.sum(entry => entry.share)
+  claim every at, line in result.lines {
+    (line.allowance * shares - budget * entries[at].share).abs() < shares
+  }
+
   claim result.lines.sum(line => line.allowance) == budget
 
   allowances = money.split(budget, entries.map(entry => entry.share))
@@ -64,6 +83,11 @@ pub fn Statement.total(self) -> Line {
 }
 
 fn Line.money_cells(self) -> List<Text> {
+  claim result.size == 5 and result[0] == @name and result[1] == money.format(@allowance)
+  claim result[2] == money.format(@spending.confirmed)
+    and result[3] == money.format(@spending.estimated)
+  claim result[4] == money.format(@remaining())
+
   amounts: [Int] = [@allowance, @spending.confirmed, @spending.estimated, @remaining()]
   [copy @name] + amounts.map(money.format)
 }
