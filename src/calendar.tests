@@ -16,6 +16,17 @@ test "the month and its days are those of the time zone" {
   expect calendar.days[13].end - calendar.days[13].start == 23h
 }
 
+test "each hour of a year is in the day that the calendar calls today" {
+  name = each("Europe/Paris", "Atlantic/Azores", "America/Santiago", "Australia/Lord_Howe")
+  time_zone = tzdata.load(name) else panic("that's a zone")
+  var now = moment("2027-01-01T00:00:00Z")
+  while now < moment("2028-01-01T00:00:00Z") {
+    today = Calendar.at(now, time_zone).today
+    expect today.start <= now < today.end and 23h <= today.end - today.start <= 25h
+    now += 1h
+  }
+}
+
 test "a day's part follows the weekday curve" {
   // From Friday the 26th, the weights are 2, 1, 0, 2, 2 and 2.
   expect working_week.part_for(date("2027-03-26"), 900) == 200

@@ -3,9 +3,11 @@
 // 09:00 UTC.
 import json
 import time
+import tzdata
+import zone { Zone }
 import server/scenarios { FakeResponse, PeerRequest, Peers, peer_address }
 
-pub data Charge { at: Moment, cents: Int }
+pub data Charge { at: Moment, date: time.Date, cents: Int }
 
 // At the end of each hour, a running campaign is charged for it, up to its daily cap.
 pub data FakeCampaign {
@@ -18,21 +20,31 @@ pub data FakeCampaign {
   hours_to_spend_cap: Int = 24,
   charges: List<Charge> = [],
   next_hour: Moment = march(1, 0),
+  time_zone: Zone = Zone.new_utc(),
 }
 
-pub fn march(day: Int, hour: Int) -> Moment {
-  (time.parse("2027-03-01T00:00:00Z") else panic("that's a time")) + 24h * (day - 1) + 1h * hour
-}
+// Takes a time in 2027 in UTC, such as "03-02T12:00".
+pub fn utc(text: Str) -> Moment { time.parse("2027-{text}:00Z") else panic("that's a time") }
+
+pub fn march(day: Int, hour: Int) -> Moment { utc("03-01T00:00") + 24h * (day - 1) + 1h * hour }
 
 pub fn FakeCampaign.spent(self, start: Moment, end: Moment) -> Int {
   @charges.sum(charge => if start <= charge.at < end { charge.cents } else { 0 })
 }
 
+fn FakeCampaign.spent_on(self, date: time.Date, through: Moment) -> Int {
+  @charges.sum(charge => if charge.date == date and charge.at < through { charge.cents } else { 0 })
+}
+
+fn FakeCampaign.charge(edit self, at: Moment, cents: Int) {
+  @charges.push(Charge { at, date: @time_zone.to_local(at).date, cents })
+}
+
 fn FakeCampaign.spend_until(edit self, now: Moment) {
   while @next_hour + 1h <= now {
-    room = @cap - @spent(time.date(@next_hour).start_of_day(), now)
+    room = @cap - @spent_on(@time_zone.to_local(@next_hour).date, now)
     if @paused_by is none and room > 0 {
-      @charges.push(Charge { at: @next_hour, cents: min(room, @cap.ceil_div(@hours_to_spend_cap)) })
+      @charge(@next_hour, min(room, @cap.ceil_div(@hours_to_spend_cap)))
     }
 
     @next_hour += 1h
@@ -48,9 +60,8 @@ fn FakeCampaign.report(self, month: time.YearMonth) -> FakeResponse {
   reported_through = @next_hour - @lag
   var days = List<Text>()
   for date in month.first_day().through(month.last_day()) {
-    start = date.start_of_day()
-    if start >= reported_through { break }
-    cents = @spent(start, min(start + 24h, reported_through))
+    if date > @time_zone.to_local(reported_through - 1s).date { break }
+    cents = @spent_on(date, reported_through)
     row = json.object().put("date", "{date}").put("cents", cents).put("revision", @charges.size)
     days.push(row.finish())
   }
@@ -135,7 +146,7 @@ pub fn World.person_resumes(edit self, id: Str) {
 
 // The platform corrects what it had reported for a day.
 pub fn World.revise(edit self, id: Str, day: Int, by: Int) {
-  @campaigns[id].charges.push(Charge { at: march(day, 0), cents: by })
+  @campaigns[id].charge(march(day, 0), by)
 }
 
 pub fn World.caps(self) -> List<Int> { @campaigns.map((_, campaign) => campaign.cap) }
@@ -149,6 +160,14 @@ pub fn World.set_cap(edit self, id: Str, cap: Int) { @campaigns[id].cap = cap }
 pub fn World.set_habits(edit self, id: Str, lag: Duration, hours_to_spend_cap: Int) {
   @campaigns[id].lag = lag
   @campaigns[id].hours_to_spend_cap = hours_to_spend_cap
+}
+
+// Has the platforms count their days in this zone, and begin spending at `start`.
+pub fn World.set_time_zone(edit self, name: Str, start: Moment) {
+  for _, edit campaign in @campaigns {
+    campaign.time_zone = tzdata.load(name) else panic("that's a zone")
+    campaign.next_hour = start
+  }
 }
 
 // A flat curve gives spring 48.00 a day, and brand 24.00.
