@@ -22,7 +22,10 @@
 - A campaign's cap is today's part, by the curve, of the money that it had left this morning, rounded
   down. Paused campaigns get caps too, and a cap that a person sets by hand is replaced.
 - What one campaign overspends is taken from the others, in proportion to what they have left.
-- Caps are looked at after each poll and at midnight. Cuts are sent before raises.
+- Caps are looked at after each poll and at midnight. Cuts are sent before raises. If a cut fails,
+  the other new caps are trimmed to fit, and none is higher than it would have been.
+- A cap that was sent but not confirmed may have been set, so all of it is held back from the other
+  campaigns until that one is seen again, even across a restart.
 - A campaign that can't be reached, or has never had a report, keeps its cap, and what it could still
   spend today is held back from the others. One that has never been reached counts as having spent
   nothing, but nobody else gets its share.

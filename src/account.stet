@@ -57,6 +57,8 @@ pub fn Spending.total(self) -> Amount { @confirmed + @estimated }
 pub type Account {
   pub readonly state: State,
   pub readonly reported_through: Moment? = none,
+  // The highest that's been asked for since `state` was seen.
+  pub readonly unconfirmed_cap: Cents = 0,
   figures: Figures,
   history: History,
 }
@@ -78,15 +80,17 @@ pub fn Account.new(now: Moment, state: State) -> Account {
 }
 
 pub spec fn Account.has_observed(self, earlier: Account, now: Moment, state: State) -> Bool {
-  identical(self, Account { ..earlier, state, history: @history }) and every ms: Int {
-    @history.cap_at(ms) == earlier.history.cap_once_seen(now, state.effective_cap(), ms)
-  }
+  identical(self, Account { ..earlier, state, unconfirmed_cap: 0, history: @history })
+    and every ms: Int {
+      @history.cap_at(ms) == earlier.history.cap_once_seen(now, state.effective_cap(), ms)
+    }
 }
 
 pub fn Account.observe(edit self, now: Moment, state: State) {
   claim @has_observed(old self, now, state)
 
   @state = state
+  @unconfirmed_cap = 0
   @history.update(now, state.effective_cap())
 }
 
@@ -101,7 +105,10 @@ pub spec fn Account.has_anticipated(self, earlier: Account, now: Moment, state: 
     }
   }
 
-  keeps_past and allows_for_both and identical(self, Account { ..earlier, history: @history })
+  unconfirmed_cap = max(earlier.unconfirmed_cap, state.cap)
+  keeps_past
+    and allows_for_both
+    and identical(self, Account { ..earlier, unconfirmed_cap, history: @history })
 }
 
 // Notes a change that the platform is about to be asked for. It may take effect with no reply, so
@@ -109,6 +116,7 @@ pub spec fn Account.has_anticipated(self, earlier: Account, now: Moment, state: 
 pub fn Account.anticipate(edit self, now: Moment, state: State) {
   claim @has_anticipated(old self, now, state)
 
+  @unconfirmed_cap = max(@unconfirmed_cap, state.cap)
   @history.allow_for(now, state.effective_cap())
 }
 
@@ -134,7 +142,8 @@ pub spec fn Account.has_recorded(
     if ms >= through.ms() { @history.cap_at(ms) == earlier.history.cap_at(ms) }
   }
 
-  has_newest_figures and is_covered and keeps_unreported_caps and @state == earlier.state
+  keeps_state = @state == earlier.state and @unconfirmed_cap == earlier.unconfirmed_cap
+  has_newest_figures and is_covered and keeps_unreported_caps and keeps_state
 }
 
 pub fn Account.record(edit self, calendar: Calendar, report: Report) {

@@ -14,6 +14,18 @@ spec fn can_still_spend(line: Line) -> Int {
   if line.state is some(state) { max(state.cap - line.spending.today, 0) } else { 0 }
 }
 
+// The money left, less what a stuck campaign may spend. A cap that it was asked for and hasn't
+// confirmed may be a newly assigned one, so all of that is held back.
+pub spec fn room_left(lines: [Line]) -> Int {
+  held_back = lines.sum(line => if line.is_stuck {
+    max(can_still_spend(line), line.unconfirmed_cap)
+  } else {
+    0
+  })
+
+  max(money_left(lines) - held_back, 0)
+}
+
 fn standing_cap(line: Line) -> Amount { line.state?.cap else 0 }
 
 fn unspent_cap(line: Line) -> Amount {
@@ -40,24 +52,41 @@ pub fn assign(statement: Statement, curve: Curve) -> List<Amount>? {
   claim if result is some(caps) { caps.size == lines.size and caps.sum() <= money_left(lines) }
 
   // The new caps don't hand out money that a stuck campaign may spend too.
-  spec at_risk = lines.sum(line => if line.is_stuck { can_still_spend(line) } else { 0 })
-  claim if result is some(caps) { caps.sum() <= max(money_left(lines) - at_risk, 0) }
+  claim if result is some(caps) { caps.sum() <= room_left(lines) }
 
   // Caps only stay as they are if spending up to them keeps within the budget.
   claim if result is none {
-    lines.sum(line => if line.is_stuck { 0 } else { can_still_spend(line) })
-      <= max(money_left(lines) - at_risk, 0)
+    lines.sum(line => if line.is_stuck { 0 } else { can_still_spend(line) }) <= room_left(lines)
   }
 
-  reserved = statement.lines.sum(line => if line.is_stuck { unspent_cap(line) } else { 0 })
-  room = max(statement.total().remaining() - reserved, 0)
-  var wanted = targets(statement, curve)
-  for at, line in statement.lines {
-    if line.is_stuck { wanted[at] = 0 }
-  }
+  wanted = without_stuck(statement.lines, targets(statement, curve))
+  room = room_in(statement)
+  if should_stay(statement.lines, wanted, room) { none } else { money.fit(wanted, room) }
+}
 
-  caps = money.fit(wanted, room)
-  if should_stay(statement.lines, wanted, room) { none } else { caps }
+// Scales caps down, if need be, to fit beside those of the campaigns that are stuck.
+pub fn trim(statement: Statement, caps: [Amount]) -> List<Amount> {
+  require caps.size == statement.lines.size
+  claim result.size == caps.size and result.sum() <= room_left(statement.lines)
+  claim every at, cap in result { cap <= caps[at] }
+
+  money.fit(without_stuck(statement.lines, caps), room_in(statement))
+}
+
+fn without_stuck(lines: [Line], caps: [Amount]) -> List<Amount> {
+  List.filled_by(lines.size, at => if lines[at].is_stuck { 0 } else { caps[at] })
+}
+
+fn room_in(statement: Statement) -> Amount {
+  claim result == room_left(statement.lines)
+
+  held_back = statement.lines.sum(line => if line.is_stuck {
+    max(unspent_cap(line), line.unconfirmed_cap)
+  } else {
+    0
+  })
+
+  max(statement.total().remaining() - held_back, 0)
 }
 
 // A cap covers the whole day, but a new one has to fit in what's left now. So on the month's last

@@ -284,6 +284,46 @@ test "a raise whose reply is lost is counted in the estimate" {
   })
 }
 
+test "if a cut is made but not confirmed, the new caps still fit in the money left" {
+  with_world(() => {
+    // This morning, spring had 47.00 left and brand 97.00. By 18:00 they've spent 54.00 of that.
+    Peers.set_time_zone("UTC", march(31, 0))
+    Peers.revise("spring", day: 1, by: 148_800 - 4700)
+    Peers.revise("brand", day: 1, by: 74_400 - 9700)
+    move_clock(march(31, 18) - Clock.now())
+    set_peer_behavior("search", Behavior { path: "/campaigns/spring/cap", delay: 1m })
+    pacer = start_pacer()
+    wait(1m)
+    expect Peers.caps()[0] < 4800 and Peers.caps()[1] > 2400
+    expect 8990 <= Peers.caps().sum() <= 9000
+    stop(pacer)
+  })
+}
+
+test "a raise that wasn't confirmed is held back while its campaign can't be reached" {
+  curve = `"weekday_curve": {"mon":1, "tue":4, "wed":3, "thu":1, "fri":1, "sat":1, "sun":1},`
+  is_restarted = each(false, true)
+  with_world(`"poll_seconds": 14400, "probe_seconds": 14400, ` + curve, () => {
+    Peers.set_time_zone("UTC", march(30, 0))
+    move_clock(march(30, 4) - Clock.now())
+    set_peer_behavior("search", Behavior { path: "/campaigns/spring/cap", delay: 1m })
+    var pacer = start_pacer()
+    wait(1m)
+    expect Peers.caps() == [85_028, 42_514]
+
+    set_peer("search", :down)
+    if is_restarted {
+      stop(pacer)
+      pacer = start_pacer()
+    }
+
+    // Spring will spend Tuesday's cap on Wednesday too, which leaves 106.30 for brand.
+    wait_until(march(31, 0) + 1m)
+    expect 10_600 <= Peers.caps()[1] <= 10_630
+    stop(pacer)
+  })
+}
+
 test "the budget lasts the month, with late reports and revisions" {
   set_time_limit(120s)
   with_world(`"poll_seconds": 14400, ` + weekday_curve, () => {

@@ -4,11 +4,13 @@ import io
 import tasks
 import ./account { State }
 import ./books { Books }
-import ./caps
+import ./caps { money_left }
 import ./config { Campaign, Config }
 import ./fan_out { try_each }
-import ./money { Cents }
+import ./money
+import ./plan { CapChange, CapChanges, Plan }
 import ./platforms { Platforms }
+import ./statement { Statement }
 
 // Fails only if the campaign can't be looked up. With no new report, the estimate covers more.
 fn poll(setup: Config, services: Platforms, campaign: Campaign) {
@@ -35,31 +37,28 @@ fn poll(setup: Config, services: Platforms, campaign: Campaign) {
   Books.record(campaign.key(), asked_at, report)
 }
 
-data CapChange { from: State, cap: Cents }
+// A campaign that has never had a report is stuck too, since nothing says how much of its money is
+// gone.
+fn statement_with(setup: Config, stuck: Set<Text>) -> Statement {
+  claim result.lines.size == setup.campaigns.size
+  claim every at, line in result.lines {
+    line.name == setup.campaigns[at].name and (line.is_stuck or not stuck.has(line.name))
+  }
 
-// Returns the caps that have to change, by their campaigns' names. A campaign that has never had a
-// report is left alone, since nothing says how much of its money is gone.
-fn cap_changes(setup: Config, stuck: Set<Text>) -> Map<Text, CapChange> {
   var current = Books.snapshot().statement(setup, Clock.now())
   for edit line in current.lines {
     line.is_stuck = stuck.has(line.name) or line.reported_through is none
   }
 
-  var changes = Map<Text, CapChange>()
-  assigned = caps.assign(current, setup.curve) else return changes
-  for at, line in current.lines {
-    if not line.is_stuck and line.state is some(state) and state.cap != assigned[at] {
-      changes[line.name] = CapChange { from: state, cap: assigned[at] }
-    }
-  }
-
-  changes
+  current
 }
 
 // Returns the names of the campaigns whose platforms didn't confirm the change.
-fn send_caps(setup: Config, services: Platforms, changes: Map<Text, CapChange>) -> Set<Text> {
+fn send_caps(setup: Config, services: Platforms, changes: CapChanges) -> Set<Text> {
+  claim before Platforms.set_cap(_, changed, sent) { changes.get(changed.name)?.cap == sent }
+
   try_each(setup.campaigns, campaign => {
-    CapChange { from, cap } = changes.get(campaign.name) else return
+    CapChange { from, cap, .. } = changes.get(campaign.name) else return
     Books.anticipate(campaign.key(), Clock.now(), State { ..from, cap })
     state = services.set_cap(campaign, cap).state()
     Books.observe(campaign.key(), Clock.now(), state)
@@ -72,21 +71,36 @@ fn send_caps(setup: Config, services: Platforms, changes: Map<Text, CapChange>) 
 }
 
 // Cuts go first, because the raises may count on the money that they free. If a cut fails, that
-// campaign is stuck with its cap for this round, and the others' caps are worked out again.
+// campaign is stuck with its cap for this round, and the others' caps are trimmed to fit.
 fn adjust_caps(setup: Config, services: Platforms, take stuck: Set<Text>) {
-  while not tasks.is_canceled() {
-    changes = cap_changes(setup, stuck)
-    var cuts = copy changes, raises = copy changes
-    cuts.retain((_, change) => change.cap < change.from.cap)
-    raises.retain((name, _) => not cuts.has(name))
+  // Whatever fails, no cap is above its place in one list, and that list fits in the money left.
+  claim Plan.new.calls.size <= 1
+  claim before send_caps(_, _, changes) {
+    last Plan.new(current, _) returned some(first)
+      and first.caps.sum() <= money_left(current.lines)
+      and every name, change in changes {
+        change.at < first.caps.size
+          and name == current.lines[change.at].name
+          and change.cap <= first.caps[change.at]
+      }
+  }
 
-    failed = send_caps(setup, services, cuts)
+  var planned = Plan.new(statement_with(setup, stuck), setup.curve) else return
+  spec first = planned
+  while not tasks.is_canceled() {
+    invariant planned.caps.size == first.caps.size
+    invariant every at, cap in planned.caps {
+      cap <= first.caps[at] and planned.lines[at].name == first.lines[at].name
+    }
+
+    failed = send_caps(setup, services, planned.changes(:cut))
     if failed.is_empty() {
-      _ = send_caps(setup, services, raises)
+      _ = send_caps(setup, services, planned.changes(:raise))
       return
     }
 
     stuck.add_all(failed)
+    planned.trim(statement_with(setup, stuck))
   }
 }
 

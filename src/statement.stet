@@ -3,7 +3,7 @@ import unicode
 import zone { Zone }
 import ./account { Account, Spending, State }
 import ./calendar { Calendar }
-import ./money { Amount }
+import ./money { Amount, Cents }
 
 // A campaign to list. It has no account until its platform has answered.
 pub data Entry { name: Str, share: Amount, account: read Account? }
@@ -14,7 +14,8 @@ pub data Line {
   spending: Spending = Spending {},
   state: State? = none,
   reported_through: Moment? = none,
-  is_stuck: Bool = false,  // Its cap can't be changed at the moment.
+  unconfirmed_cap: Cents = 0,  // It was asked for, and may have been set.
+  is_stuck: Bool = false,      // Its cap can't be changed at the moment.
 }
 
 // This is negative if the campaign has overspent.
@@ -31,6 +32,7 @@ pub spec fn Line.is_from(self, account: read Account?, calendar: Calendar) -> Bo
   @spending == known.spending(calendar)
     and @state == known.state
     and @reported_through == known.reported_through
+    and @unconfirmed_cap == known.unconfirmed_cap
 }
 
 pub data Statement { calendar: Calendar, lines: List<Line> }
@@ -58,6 +60,7 @@ pub fn Statement.new(calendar: Calendar, budget: Amount, entries: [Entry]) -> St
       line.spending = known.spending(calendar)
       line.state = known.state
       line.reported_through = known.reported_through
+      line.unconfirmed_cap = known.unconfirmed_cap
     }
 
     lines.push(line)

@@ -1,0 +1,66 @@
+// One round's caps, from when they're assigned until they've been sent.
+import ./account { State }
+import ./calendar { Curve }
+import ./caps { room_left }
+import ./money { Amount, Cents }
+import ./statement { Line, Statement }
+
+// A new cap for each line. A line that's stuck has 0, which isn't sent.
+pub type Plan { pub readonly lines: List<Line>, pub readonly caps: List<Amount> }
+  claim @caps.size == @lines.size and @caps.sum() <= room_left(@lines)
+
+// Returns none if the standing caps should stay.
+pub fn Plan.new(statement: Statement, curve: Curve) -> Plan? {
+  claim if result is some(plan) { plan.lines == statement.lines }
+
+  Plan { lines: statement.lines, caps: try caps.assign(statement, curve) }
+}
+
+// Fits the caps to a later statement, in which more campaigns are stuck. No cap rises, so any mix
+// of those sent before and after this still fits in the money that was left at first.
+pub fn Plan.trim(edit self, statement: Statement) {
+  require statement.lines.size == @lines.size
+  claim @lines == statement.lines
+  claim every at, cap in @caps { cap <= (old @caps)[at] }
+
+  @caps = caps.trim(statement, @caps)
+  @lines = statement.lines
+}
+
+// A cap to send, to the campaign on line `at`. Only a Plan can make one.
+pub type CapChange { pub readonly at: Size, pub readonly from: State, pub readonly cap: Cents }
+
+// Changes are found by their campaigns' names.
+pub type CapChanges = Map<Text, CapChange>
+
+pub type Direction = cut | raise
+
+// The line's cap has to move in this direction.
+spec fn Plan.moves(self, at: Int, direction: Direction) -> Bool {
+  line = @lines[at]
+  standing = line.state?.cap else return false
+  not line.is_stuck and if direction is :cut { @caps[at] < standing } else { @caps[at] > standing }
+}
+
+pub fn Plan.changes(self, direction: Direction) -> CapChanges {
+  claim every at, line in @lines {
+    if @moves(at, direction) { result.has(line.name) }
+  }
+
+  claim every name, change in result {
+    change.at < @lines.size
+      and name == @lines[change.at].name
+      and change.cap == @caps[change.at]
+      and @moves(change.at, direction)
+  }
+
+  var changes = Map<Text, CapChange>()
+  for at, line in @lines {
+    from = line.state else continue
+    cap = @caps[at]
+    is_wanted = if direction is :cut { cap < from.cap } else { cap > from.cap }
+    if is_wanted and not line.is_stuck { changes[line.name] = CapChange { at, from, cap } }
+  }
+
+  changes
+}
