@@ -24,6 +24,9 @@
 - What one campaign overspends is taken from the others, in proportion to what they have left.
 - Caps are looked at after each poll and at midnight. Cuts are sent before raises. If a cut fails,
   the other new caps are trimmed to fit, and none is higher than it would have been.
+- A slow platform holds up the others for at most 2 seconds at each step: the poll, the cuts and the
+  raises. After that it counts as out of reach until it has finished, and then the caps are looked at
+  and the statement is printed again. If it's still busy when a poll is due, it sits that one out.
 - A cap that was sent but not confirmed may have been set, so all of it is held back from the other
   campaigns until that one is seen again, even across a restart.
 - A campaign that can't be reached, or has never had a report, keeps its cap, and what it could still

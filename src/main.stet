@@ -9,9 +9,14 @@ import sockets
 import tasks
 import ./books { Accounts, Books }
 import ./config { Config, ConfigFile }
+import ./crew { Crew }
 import ./pacing
 import ./platforms { Platforms }
 import ./watching
+
+// A cap has no other way to a platform than through the functions whose claims limit it.
+claim never uses Platforms.set_cap except [pacing.work_for]
+claim never uses Crew.hand_out except [pacing.adjust_caps]
 
 // Keeps a monthly advertising budget on pace, and pauses campaigns whose pages are broken.
 data Options {

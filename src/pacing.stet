@@ -6,6 +6,7 @@ import ./account { State }
 import ./books { Books }
 import ./caps { money_left }
 import ./config { Campaign, Config }
+import ./crew { Crew, Job, Roster }
 import ./fan_out { try_each }
 import ./money
 import ./plan { CapChange, CapChanges, Plan }
@@ -37,6 +38,50 @@ fn poll(setup: Config, services: Platforms, campaign: Campaign) {
   Books.record(campaign.key(), asked_at, report)
 }
 
+fn anticipate(campaign: Campaign, change: CapChange) {
+  Books.anticipate(campaign.key(), Clock.now(), State { ..change.from, cap: change.cap })
+}
+
+fn send_cap(services: Platforms, campaign: Campaign, change: CapChange) {
+  claim if succeeds {
+    last Platforms.set_cap returned seen and seen.state().cap == change.cap
+  }
+
+  anticipate(campaign, change)  // The page watcher may have observed it since it was handed out.
+  state = services.set_cap(campaign, change.cap).state()
+  Books.observe(campaign.key(), Clock.now(), state)
+  if state.cap != change.cap {
+    fail error.other("the platform didn't take a cap of {change.cap} cents")
+  }
+
+  Log.line("campaign {campaign.name}: the daily cap is now {money.format(change.cap)}")
+}
+
+// Returns the names of the campaigns for which the job failed.
+fn do_job(setup: Config, services: Platforms, campaigns: [Campaign], job: Job) -> Set<Text> {
+  claim before Platforms.set_cap(_, changed, sent) {
+    job is :set_caps(changes) and changes.get(changed.name)?.cap == sent
+  }
+
+  try_each(campaigns, campaign => match job {
+    :poll => poll(setup, services, campaign)
+    :set_caps(changes) => if changes.get(campaign.name) is some(change) {
+      send_cap(services, campaign, change)
+    }
+  })
+}
+
+// Does one platform's jobs, until it's canceled.
+fn work_for(setup: Config, services: Platforms, platform: Int, campaigns: [Campaign]) {
+  claim before do_job(_, _, _, done) {
+    last crew.next_job(_) returned some(given) and identical(done, given)
+  }
+
+  while crew.next_job(platform) is some(job) {
+    Crew.finish(platform, do_job(setup, services, campaigns, job))
+  }
+}
+
 // A campaign that has never had a report is stuck too, since nothing says how much of its money is
 // gone.
 fn statement_with(setup: Config, stuck: Set<Text>) -> Statement {
@@ -53,29 +98,21 @@ fn statement_with(setup: Config, stuck: Set<Text>) -> Statement {
   current
 }
 
-// Returns the names of the campaigns whose platforms didn't confirm the change.
-fn send_caps(setup: Config, services: Platforms, changes: CapChanges) -> Set<Text> {
-  claim before Platforms.set_cap(_, changed, sent) { changes.get(changed.name)?.cap == sent }
-
-  try_each(setup.campaigns, campaign => {
-    CapChange { from, cap, .. } = changes.get(campaign.name) else return
-    Books.anticipate(campaign.key(), Clock.now(), State { ..from, cap })
-    state = services.set_cap(campaign, cap).state()
-    Books.observe(campaign.key(), Clock.now(), state)
-    if state.cap != cap {
-      fail error.other("the platform didn't take a cap of {cap} cents")
-    }
-
-    Log.line("campaign {campaign.name}: the daily cap is now {money.format(cap)}")
-  })
+// Returns the campaigns that are stuck afterward. A slow platform may still be at work, so the caps
+// count as asked for from now.
+fn send_caps(setup: Config, changes: CapChanges, due: MonotonicTime) -> Set<Text> {
+  for _, change in changes { anticipate(setup.campaigns[change.at], change) }
+  Crew.hand_out(changes)
+  crew.wait_for_jobs(due)
 }
 
-// Cuts go first, because the raises may count on the money that they free. If a cut fails, that
-// campaign is stuck with its cap for this round, and the others' caps are trimmed to fit.
-fn adjust_caps(setup: Config, services: Platforms, take stuck: Set<Text>) {
+// Cuts go first, because the raises may count on the money that they free. If a cut fails or is
+// late, that campaign is stuck with its cap for this round, and the others' caps are trimmed to
+// fit.
+fn adjust_caps(setup: Config, take stuck: Set<Text>, due: MonotonicTime) {
   // Whatever fails, no cap is above its place in one list, and that list fits in the money left.
   claim Plan.new.calls.size <= 1
-  claim before send_caps(_, _, changes) {
+  claim before Crew.hand_out(changes) {
     last Plan.new(current, _) returned some(first)
       and first.caps.sum() <= money_left(current.lines)
       and every name, change in changes {
@@ -83,6 +120,15 @@ fn adjust_caps(setup: Config, services: Platforms, take stuck: Set<Text>) {
           and name == current.lines[change.at].name
           and change.cap <= first.caps[change.at]
       }
+  }
+
+  // Raises wait until each of the plan's cuts has been handed out, and none is stuck.
+  claim before Plan.changes(latest, direction) {
+    if direction is :raise {
+      last send_caps(_, sent, _) returned unconfirmed and every at, line in latest.lines {
+        if latest.moves(at, :cut) { sent.has(line.name) and not unconfirmed.has(line.name) }
+      }
+    }
   }
 
   var planned = Plan.new(statement_with(setup, stuck), setup.curve) else return
@@ -93,13 +139,13 @@ fn adjust_caps(setup: Config, services: Platforms, take stuck: Set<Text>) {
       cap <= first.caps[at] and planned.lines[at].name == first.lines[at].name
     }
 
-    failed = send_caps(setup, services, planned.changes(:cut))
-    if failed.is_empty() {
-      _ = send_caps(setup, services, planned.changes(:raise))
+    cuts = planned.changes(:cut)
+    stuck.add_all(send_caps(setup, cuts, due))
+    if not cuts.any((name, _) => stuck.has(name)) {
+      _ = send_caps(setup, planned.changes(:raise), due)
       return
     }
 
-    stuck.add_all(failed)
     planned.trim(statement_with(setup, stuck))
   }
 }
@@ -118,20 +164,31 @@ fn try_to_print(setup: Config) {
   }
 }
 
-// Runs until it's canceled.
-pub fn keep_on_pace(setup: Config, services: Platforms, folder: Path) {
+// Starts the polls, and then acts on them until the next are due.
+fn pace_one_interval(setup: Config, folder: Path) {
+  // A new day doesn't wait for the next poll.
+  now = Clock.now()
+  due = Clock.monotonic() + min(setup.poll_every, setup.calendar_at(now).today.end - now)
+  Crew.start_polls()
   loop {
-    next_poll = Clock.monotonic() + setup.poll_every
-    midnight = setup.calendar_at(Clock.now()).today.end
-    unreachable = try_each(setup.campaigns, campaign => poll(setup, services, campaign))
-    adjust_caps(setup, services, unreachable)
-    if tasks.is_canceled() { break }
+    stuck = crew.wait_for_jobs(due)
+    Crew.clear_news()
+    adjust_caps(setup, stuck, due)
+    if tasks.is_canceled() { return }
     try_to_save(folder)
     try_to_print(setup)
+    if not crew.wait_for_news(due) { return }
+  }
+}
 
-    // A new day doesn't wait for the next poll.
-    rest = min(next_poll - Clock.monotonic(), midnight - Clock.now())
-    if tasks.sleep(rest) is not :woke { break }
+// Runs until it's canceled.
+pub fn keep_on_pace(setup: Config, services: Platforms, folder: Path) {
+  groups = setup.campaigns.group_by(campaign => copy campaign.platform).values()
+  with Crew = Roster.new(groups) {
+    _ = tasks.all(
+      () => while tasks.may_wait() { pace_one_interval(setup, folder) },
+      () => tasks.each_index(groups.size, at => work_for(setup, services, at, groups[at])),
+    )
   }
 
   // Campaigns may have been paused or resumed since the last round.

@@ -36,7 +36,7 @@ pub type CapChanges = Map<Text, CapChange>
 pub type Direction = cut | raise
 
 // The line's cap has to move in this direction.
-spec fn Plan.moves(self, at: Int, direction: Direction) -> Bool {
+pub spec fn Plan.moves(self, at: Int, direction: Direction) -> Bool {
   line = @lines[at]
   standing = line.state?.cap else return false
   not line.is_stuck and if direction is :cut { @caps[at] < standing } else { @caps[at] > standing }

@@ -18,6 +18,7 @@ pub data FakeCampaign {
   pauses_after_next_look: Bool = false,
   lag: Duration = 3h,
   hours_to_spend_cap: Int = 24,
+  takes_caps: Bool = true,  // If not, a request to change its cap is never answered.
   charges: List<Charge> = [],
   next_hour: Moment = march(1, 0),
   time_zone: Zone = Zone.new_utc(),
@@ -118,6 +119,7 @@ pub World is Peers {
 
     if method == "GET" { return campaign.look_up() }
     if request.route.last() == "status" { return campaign.set_status(request) }
+    if not campaign.takes_caps { return FakeResponse { status: 504, delay_ms: 60_000 } }
     campaign.cap = request.int_at("daily_cap_cents")
     campaign.version += 1
     campaign.describe()
@@ -184,4 +186,25 @@ pub fn config_text(more_fields: Str = "") -> Text {
       ]
     }
     """
+}
+
+// Adds campaigns to the platform "video", for the config that `config_with_videos` gives.
+pub fn World.add_videos(edit self, count: Int, cap: Int, takes_caps: Bool) {
+  for n in 0..count { @campaigns["video{n}"] = FakeCampaign { cap, takes_caps } }
+}
+
+// The videos have a share of 0, so their caps are cut to 0. They use spring's page.
+pub fn config_with_videos(count: Int, more_fields: Str = "") -> Text {
+  var campaigns = `"campaigns": [`
+  for n in 0..count {
+    campaigns.add("""
+      \{"name": "video{n}", "platform": "video", "id": "video{n}", "share": 0,
+       "page": "{peer_address("site")}/spring", "page_must_contain": "Sign up"},
+      """)
+  }
+
+  platforms = """
+    "platforms": \{"video": "{peer_address("video")}",
+    """
+  config_text(more_fields).replace(`"campaigns": [`, campaigns).replace(`"platforms": {`, platforms)
 }
