@@ -42,6 +42,7 @@
   or one over 100 billion, is refused whole.
 - A probe passes if it gets a 2xx status and the expected text within 10 seconds and 10 redirects. A
   redirect may lead to the page's own site or to a public address. Scripts on the page aren't run.
+- A page that's used on several platforms is probed and judged separately for each.
 - Probes aren't remembered across a restart. The pacer's own pauses are, because the platform has them.
 - If a person resumes a campaign whose page is still broken, the pacer pauses it again.
 - A campaign can be renamed freely. If one that has spent money this month leaves the config, or its

@@ -571,6 +571,23 @@ test "a stalled platform doesn't delay a pause on another" {
   })
 }
 
+test "a stalled platform doesn't slow the probes for another that shares its page" {
+  with_videos(`"probe_seconds": 10,`, () => {
+    set_peer("video", :stall)
+    pacer = start_pacer()
+    for _ in 0..2 {
+      Peers.break_page("spring")
+      wait(30s)
+      expect Peers.paused_by("spring") == "pacer"
+      Peers.mend_page("spring")
+      wait(30s)
+      expect Peers.paused_by("spring") is none
+    }
+
+    stop(pacer)
+  })
+}
+
 test "after a restart, it resumes what it had paused, but only once the page works" {
   with_world(() => {
     Peers.break_page("spring")

@@ -47,7 +47,7 @@ fn may_need_steering(campaign: Campaign, verdict: Verdict) -> Bool {
   }
 }
 
-// Watches the page that these campaigns share.
+// Watches the page that these campaigns share. They're all on one platform.
 fn watch_page(services: Platforms, campaigns: [Campaign], interval: Duration) {
   page = campaigns[0].page
   var health = Health.new(), last_problem: Text? = none
@@ -68,9 +68,11 @@ fn watch_page(services: Platforms, campaigns: [Campaign], interval: Duration) {
 }
 
 // Runs until it's canceled. The pages' first probes are spread over one interval, so that the
-// team's site doesn't get them all at once.
+// team's site doesn't get them all at once. A page is watched separately for each platform, so that
+// a slow one doesn't hold up the others' probes.
 pub fn watch_pages(setup: Config, services: Platforms) {
-  groups = setup.campaigns.group_by(campaign => campaign.page.key()).values()
+  groups =
+    setup.campaigns.group_by(campaign => (campaign.page.key(), copy campaign.platform)).values()
   tasks.each_index(groups.size, at => {
     if tasks.sleep(setup.probe_every / groups.size * at) is :woke {
       watch_page(services, groups[at], setup.probe_every)
