@@ -79,8 +79,19 @@ fn ConfigFile.checked_platforms(self) -> Map<Text, Url> {
 }
 
 fn ConfigFile.checked_campaigns(self) -> List<Campaign> {
+  // Two campaigns never share an account, or a name by which to get each other's caps.
+  claim if succeeds {
+    result.size == @campaigns.size and every j in 0..result.size {
+      every i in 0..j {
+        result[i].name != result[j].name and result[i].key() != result[j].key()
+      }
+    }
+  }
+
   var campaigns = List<Campaign>(), names = Set<Text>(), keys = Set<Text>()
   for entry in @campaigns {
+    invariant every listed in campaigns { names.has(listed.name) and keys.has(listed.key()) }
+
     CampaignEntry { name, platform, id, share, .. } = entry
     page = Page { url: web_address(entry.page, name), must_contain: entry.page_must_contain }
     campaign = Campaign { name, platform, id, share, page }

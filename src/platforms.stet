@@ -45,6 +45,7 @@ pub spec fn Seen.is_persons_pause(self) -> Bool { @paused and @paused_by != "pac
 
 pub fn Seen.state(self) -> State {
   claim (result.status is :paused_by_person) == @is_persons_pause()
+  claim (result.status is :running) == (not @paused) and result.cap == @daily_cap_cents
 
   status: account.Status = if not @paused {
     :running
@@ -80,6 +81,13 @@ data NewStatus is Json { paused: Bool, paused_by: Text? = none }
 pub fn Platforms.set_paused(self, campaign: Campaign, seen: Seen, paused: Bool) -> Seen {
   // Pausing it again would be as bad as resuming it, since the pause would become the pacer's.
   proved require not seen.is_persons_pause()
+  claim before Platforms.put_status(_, _, sent, headers) {
+    sent.paused == paused
+      and (not paused or sent.paused_by == "pacer")
+      and headers.size == 1
+      and headers[0].0 == "if-match"
+      and headers[0].1 == "\"{seen.version}\""
+  }
 
   status = if paused { NewStatus { paused, paused_by: pacer_name } } else { NewStatus { paused } }
   @put_status(campaign, status, [("if-match", "\"{seen.version}\"")])
@@ -87,6 +95,8 @@ pub fn Platforms.set_paused(self, campaign: Campaign, seen: Seen, paused: Bool) 
 
 // Pauses a campaign in a person's name, whatever state it's in.
 pub fn Platforms.pause_for_person(self, campaign: Campaign) -> Seen {
+  claim before Platforms.put_status(_, _, sent, _) { sent.paused and sent.paused_by != "pacer" }
+
   @put_status(campaign, NewStatus { paused: true, paused_by: "person" }, [])
 }
 

@@ -20,6 +20,14 @@ fn steer(services: Platforms, campaign: Campaign, verdict: Verdict) {
     if paused { verdict is :broken } else { verdict is :working }
   }
 
+  // Unless a call fails, it does ask for the pause or the resume that's due.
+  claim if succeeds {
+    last Platforms.look_up returned answer and match (answer.state().status, verdict) {
+      (:running, :broken) | (:paused_by_pacer, :working) => Platforms.set_paused returned _
+      else => true
+    }
+  }
+
   seen = services.look_up(campaign)
   state = seen.state()
   Books.observe(campaign.key(), Clock.now(), state)
@@ -40,6 +48,8 @@ fn steer(services: Platforms, campaign: Campaign, verdict: Verdict) {
 
 // While a page is broken, its campaigns are looked up after each probe, in case one was resumed.
 fn may_need_steering(campaign: Campaign, verdict: Verdict) -> Bool {
+  claim if verdict is :broken { result }
+
   match verdict {
     :broken => true
     :working => Books.status(campaign.key()) == :paused_by_pacer
@@ -49,6 +59,12 @@ fn may_need_steering(campaign: Campaign, verdict: Verdict) -> Bool {
 
 // Watches the page that these campaigns share. They're all on one platform.
 fn watch_page(services: Platforms, campaigns: [Campaign], interval: Duration) {
+  claim before Health.judge(_, passed) {
+    last pages.probe returned found and passed == (found is none)
+  }
+
+  claim before steer(_, _, acted_on) { last Health.judge returned judged and acted_on == judged }
+
   page = campaigns[0].page
   var health = Health.new(), last_problem: Text? = none
   loop {
