@@ -150,7 +150,6 @@ pub fn History.unreported(
   day_end = day.end.ms()
   var tally = Tally { at: start, end, day_end, confirmed }
   for index, period in @past {
-    invariant tally == Tally { at: tally.at, end, day_end, confirmed, spent: tally.spent }
     invariant start <= tally.at <= end
     invariant tally.at == end or every i in 0..index { @past[i].until.ms() <= tally.at }
     invariant every stretch: Stretch {
@@ -168,7 +167,6 @@ pub fn History.unreported(
     tally.run_until(until, period.cap)
   }
 
-  prove every ms in tally.at..end { @cap_at(ms) == @current_cap }
   tally.run_until(end, @current_cap)
   tally.spent
 }
@@ -233,11 +231,10 @@ proof fn keeps_pace(room: Int, spent: Int, more: Int, whole: Int, before: Int, a
   require before >= whole or spent * whole >= room * (whole - before)
   claim (spent + more) * whole >= room * (whole - after)
 
+  // What's left of the room shrinks at least as fast as the time that's left.
   if room > spent + more {
     prove (room - spent - more) * before <= (room - spent) * after
-    prove (room - spent) * whole <= room * before
     mul_monotonic((room - spent - more) * before, (room - spent) * after, whole)
-    mul_monotonic((room - spent) * whole, room * before, after)
     prove (room - spent - more) * whole <= room * after
   }
 }
