@@ -42,6 +42,11 @@ pub fn Roster.new(groups: [List<Campaign>]) -> Roster {
 
 // A platform that's still busy sits this poll out.
 pub fn Roster.start_polls(edit self) {
+  claim @duties.size == (old @duties).size
+  claim every at, duty in old @duties {
+    identical(@duties[at], Duty { ..duty, job: duty.job else :poll })
+  }
+
   for edit duty in @duties {
     if duty.job is none { duty.job = :poll }
   }
@@ -74,6 +79,13 @@ pub fn Roster.hand_out(edit self, changes: CapChanges) {
 pub fn Roster.job(self, platform: Int) -> Job? { @duties[platform].job }
 
 pub fn Roster.finish(edit self, platform: Int, failed: Set<Text>) {
+  // A failure keeps a campaign stuck until a poll reaches it, and no longer.
+  spec before = (old @duties)[platform]
+  claim every name: Text {
+    @duties[platform].failed.has(name)
+      == (failed.has(name) or (before.failed.has(name) and before.job is not some(:poll)))
+  }
+
   edit duty = @duties[platform]
   if duty.job.take() is some(:poll) { duty.failed.clear() }
   duty.failed.add_all(failed)

@@ -270,6 +270,20 @@ test "money isn't handed to one campaign while another's cap can't be cut" {
   })
 }
 
+test "a campaign gets its cap at the first poll after its platform recovers" {
+  path = each("/", "/campaigns/spring/cap")
+  with_world(weekday_curve, () => {
+    set_peer_behavior("search", Behavior { path, response: :status(403) })
+    pacer = start_pacer()
+    expect Peers.caps() == [4800, 2976]
+
+    set_peer_behavior("search", Behavior { path })
+    wait(5m)
+    expect Peers.caps() == [5952, 2976]
+    stop(pacer)
+  })
+}
+
 test "a raise whose reply is lost is counted in the estimate" {
   with_world(weekday_curve, () => {
     set_peer_behavior("search", Behavior { path: "/campaigns/spring/cap", delay: 1m })
@@ -407,6 +421,28 @@ test "a slow platform gets its caps as soon as its poll ends, even if the next i
     expect Peers.caps()[2..].all(cap => cap == 0)
     expect Peers.caps()[..2].all(cap => cap > 0)
     expect row("video39").ends_with(" 0.00 Mar 1 06:00 running")
+    stop(pacer)
+  })
+}
+
+test "raises that are waiting their turn on a slow platform are held back from the others" {
+  config = world.config_with_videos(videos, `"poll_seconds": 10,`)
+  with_videos("", takes_caps: false, () => {
+    // Each video is to be raised to 5.00, but only the first eight are being asked for yet.
+    write_file(
+      "pacer.json",
+      config.replace(`"share": 0`, `"share": 1`).replace("2232.00", "215.00"),
+    )
+    Peers.set_time_zone("UTC", march(31, 0))
+    for id in ["spring", "brand"] { Peers.set_cap(id, 0) }
+    move_clock(march(31, 4) - Clock.now())
+    pacer = start_pacer()
+    expect Peers.caps()[..2] == [1000, 500]
+
+    // That leaves 202.00, less an estimate of a cent for each campaign. The videos may get 200.00.
+    Peers.revise("spring", day: 1, by: 1300)
+    wait(10s)
+    expect Peers.caps()[..2] == [0, 200 - (videos + 2)]
     stop(pacer)
   })
 }
