@@ -270,6 +270,20 @@ test "money isn't handed to one campaign while another's cap can't be cut" {
   })
 }
 
+test "a cut that's answered with the old cap counts as failed" {
+  with_world(() => {
+    Peers.set_cap("spring", 223_000)
+    set_peer_behavior("search", Behavior {
+      path: "/campaigns/spring/cap",
+      body: `{"paused":false,"daily_cap_cents":223000,"version":1}`,
+    })
+
+    pacer = start_pacer()
+    expect pacer.stderr().contains("didn't take a cap") and Peers.caps()[1] == 0
+    stop(pacer)
+  })
+}
+
 test "a campaign gets its cap at the first poll after its platform recovers" {
   path = each("/", "/campaigns/spring/cap")
   with_world(weekday_curve, () => {

@@ -3,7 +3,7 @@ import error
 import io
 import tasks
 import ./account { State }
-import ./books { Books }
+import ./books { Accounts, Books }
 import ./caps { money_left }
 import ./config { Campaign, Config }
 import ./crew { Crew, Job, Roster }
@@ -11,7 +11,7 @@ import ./fan_out { try_each }
 import ./money
 import ./plan { CapChange, CapChanges, Plan }
 import ./platforms { Platforms }
-import ./statement { Statement }
+import ./statement { Line, Statement }
 
 // Fails only if the campaign can't be looked up. With no new report, the estimate covers more.
 fn poll(setup: Config, services: Platforms, campaign: Campaign) {
@@ -90,6 +90,11 @@ fn statement_with(setup: Config, stuck: Set<Text>) -> Statement {
     line.name == setup.campaigns[at].name and (line.is_stuck or not stuck.has(line.name))
   }
 
+  // The money is as the accounts have it.
+  claim last Accounts.statement returned drawn_up and every at, line in result.lines {
+    at < drawn_up.lines.size and line == Line { ..drawn_up.lines[at], is_stuck: line.is_stuck }
+  }
+
   var current = Books.snapshot().statement(setup, Clock.now())
   for edit line in current.lines {
     line.is_stuck = stuck.has(line.name) or line.reported_through is none
@@ -107,11 +112,11 @@ fn send_caps(setup: Config, changes: CapChanges, due: MonotonicTime) -> Set<Text
 }
 
 // Cuts go first, because the raises may count on the money that they free. If a cut fails or is
-// late, that campaign is stuck with its cap for this round, and the others' caps are trimmed to
-// fit.
+// late, that campaign is stuck with its cap for this round, and the others are trimmed to fit.
 fn adjust_caps(setup: Config, take stuck: Set<Text>, due: MonotonicTime) {
   // Whatever fails, no cap is above its place in one list, and that list fits in the money left.
   claim Plan.new.calls.size <= 1
+  claim before Plan.new(given, _) { last statement_with returned current and given == current }
   claim before Crew.hand_out(changes) {
     last Plan.new(current, _) returned some(first)
       and first.caps.sum() <= money_left(current.lines)
