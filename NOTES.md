@@ -9,6 +9,9 @@
   part of that day's money unspent.
 - **Should a paused campaign's money go to the others?** It doesn't. The campaign keeps its share for
   later days, and a person can move it by changing the shares.
+- **Over what time do "newly assigned caps" count together?** Here it's one round of assigning, against
+  the money left when that round began. A slow platform may still be working through a round's caps
+  after the money left has changed. They're looked at again when it has finished.
 
 ## Rules that must always hold
 1. Newly assigned caps, in whole cents, never total more than the estimated money left.
