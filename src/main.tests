@@ -261,6 +261,21 @@ test "a campaign that has never had a report keeps its cap" {
   })
 }
 
+test "a campaign whose reports always fail doesn't overspend the month" {
+  with_world(`"poll_seconds": 86400, "probe_seconds": 86400,`, () => {
+    Peers.set_cap("spring", 20_000)
+    set_peer_behavior("search", Behavior {
+      path: "/campaigns/spring/spend",
+      response: :status(403),
+    })
+
+    pacer = start_pacer()
+    wait_until(march(32, 1))
+    expect 200_000 <= Peers.spent(march(1, 0), march(32, 0)) <= 223_200
+    stop(pacer)
+  })
+}
+
 test "money isn't handed to one campaign while another's cap can't be cut" {
   with_world(() => {
     Peers.set_cap("spring", 223_000)
