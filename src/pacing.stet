@@ -86,8 +86,10 @@ fn work_for(setup: Config, services: Platforms, platform: Int, campaigns: [Campa
 // gone.
 fn statement_with(setup: Config, stuck: Set<Text>) -> Statement {
   claim result.lines.size == setup.campaigns.size
+
+  // Only a campaign that's out of reach escapes the limits on caps.
   claim every at, line in result.lines {
-    line.name == setup.campaigns[at].name and (line.is_stuck or not stuck.has(line.name))
+    line.name == setup.campaigns[at].name and line.is_stuck == stuck.has(line.name)
   }
 
   // The money is as the accounts have it.
