@@ -32,9 +32,11 @@
   and the statement is printed again. If it's still busy when a poll is due, it sits that one out.
 - A cap that was sent but not confirmed may have been set, so all of it is held back from the other
   campaigns until that one is seen again, even across a restart.
-- A campaign that can't be reached, or has never had a report, keeps its cap, and what it could still
-  spend today is held back from the others. One that has never been reached counts as having spent
-  nothing, but nobody else gets its share.
+- A campaign that can't be reached keeps its cap, and what it could still spend today is held back from
+  the others. One that has never been reached counts as having spent nothing, but nobody else gets its
+  share.
+- Until a campaign has had a report, its cap is cut as its estimate requires, but is never raised, even
+  from 0. So a platform has to give a new campaign a report with no days, and not an error.
 - Today's unreported spending is estimated as if what's left of the cap were spent evenly until
   midnight. Once the day is over, it counts as having spent any cap that it ran under for an unreported
   hour in all. Reports then give back whatever wasn't spent.

@@ -34,6 +34,12 @@ fn unspent_cap(line: Line) -> Amount {
   max(standing_cap(line) - line.spending.today, 0)
 }
 
+// Until a campaign has had a report, nothing says how much of its money is gone. So its cap may be
+// cut, but not raised.
+fn allowed_cap(line: Line, wanted: Amount) -> Amount {
+  if line.reported_through is none { min(wanted, standing_cap(line)) } else { wanted }
+}
+
 // Returns each campaign's part, by the curve, of the money that it had left this morning. What one
 // campaign has overspent is taken from the others.
 fn targets(statement: Statement, curve: Curve) -> List<Amount> {
@@ -42,7 +48,8 @@ fn targets(statement: Statement, curve: Curve) -> List<Amount> {
   this_morning = statement.lines.map(line => line.remaining() + line.spending.today)
   own = this_morning.map(left => Amount(max(left, 0)))
   affordable = money.fit(own, max(this_morning.sum(), 0))
-  affordable.map(amount => curve.part_for(statement.calendar.today.date, amount))
+  parts = affordable.map(amount => curve.part_for(statement.calendar.today.date, amount))
+  List.filled_by(parts.size, at => allowed_cap(statement.lines[at], parts[at]))
 }
 
 // Returns a new cap for each line, or none if the standing caps should stay. A line that `is_stuck`

@@ -12,7 +12,12 @@ fn noon_in_march(day: Int, lines: [Line]) -> Statement {
 // `earlier` was spent before today.
 fn campaign(allowance: Amount, earlier: Amount = 0, today: Amount = 0, cap: Cents = 0) -> Line {
   spending = Spending { confirmed: earlier, estimated: today, today }
-  Line { allowance, spending, state: State { status: :running, cap } }
+  Line {
+    allowance,
+    spending,
+    state: State { status: :running, cap },
+    reported_through: Moment.epoch(),
+  }
 }
 
 fn stuck(line: Line) -> Line { Line { ..line, is_stuck: true } }
@@ -49,6 +54,12 @@ test "on the last day, a cap stays while it's affordable, and a new one fits in 
 
 test "money is held back for a campaign whose cap can't be cut" {
   expect caps_on(31, [stuck(campaign(100, today: 10, cap: 150)), campaign(100)]) == [0, 50]
+}
+
+test "a campaign that has never had a report is cut like any other, but isn't raised" {
+  (cap, expected) = each((150, 100), (40, 40))
+  unreported = Line { ..campaign(3100, cap: cap), reported_through: none }
+  expect caps_on(1, [unreported, campaign(3100)]) == [expected, 100]
 }
 
 type Small = Int where 0 <= it <= 300

@@ -249,7 +249,7 @@ test "a revision that uses up the budget stops all spending" {
   })
 }
 
-test "a campaign that has never had a report keeps its cap" {
+test "a campaign that has never had a report isn't raised" {
   with_world(weekday_curve, () => {
     set_peer_behavior("search", Behavior {
       path: "/campaigns/spring/spend",

@@ -82,8 +82,6 @@ fn work_for(setup: Config, services: Platforms, platform: Int, campaigns: [Campa
   }
 }
 
-// A campaign that has never had a report is stuck too, since nothing says how much of its money is
-// gone.
 fn statement_with(setup: Config, stuck: Set<Text>) -> Statement {
   claim result.lines.size == setup.campaigns.size
 
@@ -98,10 +96,7 @@ fn statement_with(setup: Config, stuck: Set<Text>) -> Statement {
   }
 
   var current = Books.snapshot().statement(setup, Clock.now())
-  for edit line in current.lines {
-    line.is_stuck = stuck.has(line.name) or line.reported_through is none
-  }
-
+  for edit line in current.lines { line.is_stuck = stuck.has(line.name) }
   current
 }
 
