@@ -787,6 +787,50 @@ test "a removed campaign's spending is only forgotten on request" {
   })
 }
 
+// ## Spending that the pacer starts, and then loses sight of
+
+const rare_rounds = `"poll_seconds": 86400, "probe_seconds": 10, `
+
+// Ends the pacer, and sees what the saved accounts make of spring after two days out of reach.
+fn check_spring_is_counted(pacer: HostProcess, is_killed: Bool) {
+  set_peer("search", :down, optional: true)
+  if is_killed { pacer.signal(:kill) } else { stop(pacer) }
+  wait_until(march(4, 0))
+  [_, _, confirmed, estimated, ..] = row("spring").words().list() else panic("it has those cells")
+  counted = [confirmed, estimated].sum(cell => {
+    cell.replace(",", "").replace(".", "").to_int() else panic("that's an amount")
+  })
+
+  expect counted >= Peers.spent_so_far("spring", march(4, 0))
+}
+
+test "a resume is counted even if the pacer is killed before its next poll" {
+  with_world(rare_rounds, () => {
+    pacer = start_pacer()
+    Peers.break_page("spring")
+    wait(1m)
+    stop(pacer)
+
+    Peers.mend_page("spring")
+    next = start_pacer()
+    wait(1m)
+    expect Peers.paused_by("spring") is none
+    check_spring_is_counted(next, is_killed: true)
+  })
+}
+
+test "a raise is counted even if the pacer is killed before the reply" {
+  with_world(rare_rounds, () => {
+    stop(start_pacer())
+    write_file("pacer.json", world.config_text(rare_rounds + weekday_curve))
+    set_peer_behavior("search", Behavior { path: "/campaigns/spring/cap", delay: 1m })
+    pacer = start_command("run")
+    wait(1s)
+    expect Peers.caps()[0] == 5952
+    check_spring_is_counted(pacer, is_killed: true)
+  })
+}
+
 // ## Odd platforms, and failures
 
 type LagHours = Int where 0 <= it <= 60

@@ -157,6 +157,13 @@ pub fn World.spent(self, start: Moment, end: Moment) -> Int {
   @campaigns.values().sum(campaign => campaign.spent(start, end))
 }
 
+// All that a campaign has spent, even while nobody was asking about it.
+pub fn World.spent_so_far(edit self, id: Str, now: Moment) -> Int {
+  edit campaign = @campaigns[id]
+  campaign.spend_until(now)
+  campaign.charges.sum(charge => charge.cents)
+}
+
 pub fn World.set_cap(edit self, id: Str, cap: Int) { @campaigns[id].cap = cap }
 
 pub fn World.set_habits(edit self, id: Str, lag: Duration, hours_to_spend_cap: Int) {
