@@ -831,6 +831,29 @@ test "a raise is counted even if the pacer is killed before the reply" {
   })
 }
 
+// Leaves spring with a working page and a cap that's due to be raised, and perhaps a pause to end.
+fn prepare_spring(settings: Str, is_paused: Bool) {
+  if is_paused { Peers.break_page("spring") }
+  pacer = start_pacer()
+  wait(30s)
+  stop(pacer)
+  Peers.mend_page("spring")
+  write_file("pacer.json", world.config_text(settings + weekday_curve))
+}
+
+test "whenever the pacer is killed, the saved accounts count all that it let a campaign spend" {
+  set_time_limit(120s)
+  is_paused = each(false, true)
+  seconds = each(0..14)
+  with_world(rare_rounds, () => {
+    prepare_spring(`"probe_seconds": 2,`, is_paused)
+    set_peer_behavior("search", Behavior { delay: 1s }, optional: true)
+    pacer = start_command("run")
+    wait(1s * seconds + 500ms)
+    check_spring_is_counted(pacer, is_killed: true)
+  })
+}
+
 // ## Odd platforms, and failures
 
 type LagHours = Int where 0 <= it <= 60
