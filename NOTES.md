@@ -55,4 +55,5 @@
   To wind a campaign down, give it a share of 0.
 - Only one `run` can use a data folder. It won't start on damaged accounts, but it carries on if it
   can't save them or can't print.
-- The accounts are saved after each poll and when `run` stops, so `statement` can be a poll behind.
+- The accounts are saved after each poll, before a raise or a resume, and when `run` stops. So
+  `statement` can be a poll behind, but a kill loses no spending that the pacer set going.

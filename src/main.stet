@@ -4,6 +4,7 @@
 import cli
 import error
 import io
+import semaphore { Semaphore }
 import settings
 import sockets
 import tasks
@@ -12,6 +13,7 @@ import ./config { Config, ConfigFile }
 import ./crew { Crew }
 import ./pacing
 import ./platforms { Platforms }
+import ./saving { Saver, Saves, Turn }
 import ./watching
 
 // A cap has no other way to a platform than through the functions whose claims limit it.
@@ -68,12 +70,16 @@ fn run(setup: Config, services: Platforms, folder: Path, forget_removed: Bool) {
     fail error.other("another pacer is using {folder.display()}")
   }
 
-  with Books = load_accounts(setup, folder, forget_removed) {
+  accounts = load_accounts(setup, folder, forget_removed)
+  with Books = accounts, Saves = Saver.new(folder), Turn = Semaphore.new(1) {
     _ = sockets.until_signal([:int, :term, :hup], 10s, () => {
-      tasks.all(
-        () => pacing.keep_on_pace(setup, services, folder),
+      _ = tasks.all(
+        () => pacing.keep_on_pace(setup, services),
         () => watching.watch_pages(setup, services),
       )
+
+      // Campaigns may have been paused since the last round.
+      as_cleanup(() => saving.try_to_save())
     })
   }
 }

@@ -11,6 +11,7 @@ import ./fan_out { try_each }
 import ./money
 import ./plan { CapChange, CapChanges, Plan }
 import ./platforms { Platforms }
+import ./saving { try_to_save }
 import ./statement { Line, Statement }
 
 // Fails only if the campaign can't be looked up. With no new report, the estimate covers more.
@@ -101,9 +102,10 @@ fn statement_with(setup: Config, stuck: Set<Text>) -> Statement {
 }
 
 // Returns the campaigns that are stuck afterward. A slow platform may still be at work, so the caps
-// count as asked for from now.
+// count as asked for from now. A raise is saved first, so that a kill can't hide what it spends.
 fn send_caps(setup: Config, changes: CapChanges, due: MonotonicTime) -> Set<Text> {
   for _, change in changes { anticipate(setup.campaigns[change.at], change) }
+  if changes.any((_, change) => change.cap > change.from.cap) { try_to_save() }
   Crew.hand_out(changes)
   crew.wait_for_jobs(due)
 }
@@ -152,13 +154,7 @@ fn adjust_caps(setup: Config, take stuck: Set<Text>, due: MonotonicTime) {
   }
 }
 
-// Neither a full disk nor an idle reader is a reason to stop looking after the budget.
-fn try_to_save(folder: Path) {
-  books.save(folder, Books.snapshot()) catch e {
-    if e.reason is not :canceled { Log.line("the accounts weren't saved: {e}") }
-  }
-}
-
+// An idle reader is no reason to stop looking after the budget.
 fn try_to_print(setup: Config) {
   text = Books.snapshot().statement(setup, Clock.now()).format(setup.time_zone)
   tasks.limit_waits(10s, () => io.write_stdout("{text}\n")) catch e {
@@ -167,7 +163,7 @@ fn try_to_print(setup: Config) {
 }
 
 // Starts the polls, and then acts on them until the next are due.
-fn pace_one_interval(setup: Config, folder: Path) {
+fn pace_one_interval(setup: Config) {
   // A new day doesn't wait for the next poll.
   now = Clock.now()
   due = Clock.monotonic() + min(setup.poll_every, setup.calendar_at(now).today.end - now)
@@ -177,22 +173,19 @@ fn pace_one_interval(setup: Config, folder: Path) {
     Crew.clear_news()
     adjust_caps(setup, stuck, due)
     if tasks.is_canceled() { return }
-    try_to_save(folder)
+    try_to_save()
     try_to_print(setup)
     if not crew.wait_for_news(due) { return }
   }
 }
 
 // Runs until it's canceled.
-pub fn keep_on_pace(setup: Config, services: Platforms, folder: Path) {
+pub fn keep_on_pace(setup: Config, services: Platforms) {
   groups = setup.campaigns.group_by(campaign => copy campaign.platform).values()
   with Crew = Roster.new(groups) {
     _ = tasks.all(
-      () => while tasks.may_wait() { pace_one_interval(setup, folder) },
+      () => while tasks.may_wait() { pace_one_interval(setup) },
       () => tasks.each_index(groups.size, at => work_for(setup, services, at, groups[at])),
     )
   }
-
-  // Campaigns may have been paused or resumed since the last round.
-  as_cleanup(() => try_to_save(folder))
 }

@@ -7,6 +7,7 @@ import ./config { Campaign, Config }
 import ./fan_out { try_each }
 import ./pages { Health, Verdict }
 import ./platforms { Platforms }
+import ./saving
 
 // Makes a campaign's status fit its page. If that fails, the next probe tries again.
 fn steer(services: Platforms, campaign: Campaign, verdict: Verdict) {
@@ -37,8 +38,10 @@ fn steer(services: Platforms, campaign: Campaign, verdict: Verdict) {
     else => return
   }
 
+  // A resume is saved first, so that a kill can't hide what it spends.
   if not should_pause {
     Books.anticipate(campaign.key(), Clock.now(), State { ..state, status: :running })
+    saving.try_to_save()
   }
 
   changed = services.set_paused(campaign, seen, should_pause).state()
