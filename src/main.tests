@@ -476,6 +476,27 @@ test "raises that are waiting their turn on a slow platform are held back from t
   })
 }
 
+test "waiting raises are still held back after the page watcher looks at their campaigns" {
+  config = world.config_with_videos(videos, `"poll_seconds": 10, "probe_seconds": 1,`)
+  with_videos("", takes_caps: false, () => {
+    write_file(
+      "pacer.json",
+      config.replace(`"share": 0`, `"share": 1`).replace("2232.00", "215.00"),
+    )
+    Peers.set_time_zone("UTC", march(31, 0))
+    for id in ["spring", "brand"] { Peers.set_cap(id, 0) }
+    move_clock(march(31, 4) - Clock.now())
+    pacer = start_pacer()
+    Peers.break_page("spring")
+
+    // That leaves 202.00. The videos are still to get 200.00, and may be resumed.
+    Peers.revise("spring", day: 1, by: 1300)
+    wait(10s)
+    expect Peers.paused_by("video39") == "pacer" and Peers.caps()[..2].sum() <= 200
+    stop(pacer)
+  })
+}
+
 test "however the platforms' tasks interleave, the caps settle on the same amounts" {
   set_time_limit(120s)
   (search_delay, social_delay) = each((0s, 1s), (1s, 1s), (2s, 0s), (1s, 2s))
@@ -852,6 +873,24 @@ test "whenever the pacer is killed, the saved accounts count all that it let a c
     wait(1s * seconds + 500ms)
     check_spring_is_counted(pacer, is_killed: true)
   })
+}
+
+// The platform is slow, makes one kind of change without ever replying, and then goes out of reach.
+fn check_outage(settings: Str, unanswered: Str, after: Duration) {
+  with_world(rare_rounds, () => {
+    prepare_spring(settings, is_paused: true)
+    for (path, delay) in [("/", 900ms), ("/campaigns/spring/{unanswered}", 1m)] {
+      set_peer_behavior("search", Behavior { path, delay }, optional: true)
+    }
+
+    pacer = start_command("run")
+    wait(after)
+    check_spring_is_counted(pacer, is_killed: false)
+  })
+}
+
+test "a resume is counted even if a poll crosses with it and still shows the pause" {
+  check_outage(`"poll_seconds": 2, "probe_seconds": 3,`, unanswered: "status", after: 8500ms)
 }
 
 // ## Odd platforms, and failures
