@@ -893,6 +893,15 @@ test "a resume is counted even if a poll crosses with it and still shows the pau
   check_outage(`"poll_seconds": 2, "probe_seconds": 3,`, unanswered: "status", after: 8500ms)
 }
 
+test "however polls, raises and resumes overlap, an outage hides none of the spending" {
+  set_time_limit(120s)
+  unanswered = each("status", "cap")
+  (poll, probe) = each((3, 2), (2, 3), (7, 1))
+  seconds = each(0..14)
+  settings = "\"poll_seconds\": {poll}, \"probe_seconds\": {probe},"
+  check_outage(settings, unanswered, after: 1s * seconds + 500ms)
+}
+
 // ## Odd platforms, and failures
 
 type LagHours = Int where 0 <= it <= 60
