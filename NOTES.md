@@ -31,7 +31,8 @@
   raises. After that it counts as out of reach until it has finished, and then the caps are looked at
   and the statement is printed again. If it's still busy when a poll is due, it sits that one out.
 - A cap that was sent but not confirmed may have been set, so all of it is held back from the other
-  campaigns until that one is seen again, even across a restart.
+  campaigns until that one is polled again, even across a restart. A resume that wasn't confirmed
+  counts as spending until the pacer next checks that campaign against its page.
 - A campaign that can't be reached keeps its cap, and what it could still spend today is held back from
   the others. One that has never been reached counts as having spent nothing, but nobody else gets its
   share.

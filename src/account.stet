@@ -15,12 +15,6 @@ pub table Status   | label: Str {
 // How a campaign is set on its platform.
 pub data State is Json { status: Status, cap: Cents }
 
-fn State.effective_cap(self) -> Cents {
-  claim result == if @status is :paused_by_pacer | :paused_by_person { 0 } else { @cap }
-
-  if @status is :running { @cap } else { 0 }
-}
-
 // A platform's figures, which cover all spending up to `reported_through`.
 pub data Report is Json { reported_through: Moment, days: List<ReportedDay> }
 pub data ReportedDay { date: Date, cents: Cents, revision: Int }
@@ -54,16 +48,33 @@ pub data Spending { confirmed: Amount = 0, estimated: Amount = 0, today: Amount 
 
 pub fn Spending.total(self) -> Amount { @confirmed + @estimated }
 
+// The platform's task sets the cap, and the page watcher pauses and resumes. Either may look while
+// the other's change is on its way, so each one's look settles only its own kind of change.
 pub type Account {
   pub readonly state: State,
   pub readonly reported_through: Moment? = none,
-  // The highest that's been asked for since `state` was seen.
+  // The highest that it may have been given since the platform's task saw `state.cap`.
   pub readonly unconfirmed_cap: Cents = 0,
+  // The pacer's pause may have ended, whatever `state.status` says.
+  may_be_resumed: Bool = false,
   figures: Figures,
   history: History,
 }
 
 pub Account is Json
+
+fn Account.may_be_running(self) -> Bool { @state.status is :running or @may_be_resumed }
+
+// The most that it could spend in a day, if every unsettled change has taken effect.
+fn Account.possible_cap(self) -> Cents {
+  claim if @state.status is :running or @may_be_resumed {
+    result == max(@state.cap, @unconfirmed_cap)
+  } else {
+    result == 0
+  }
+
+  if @may_be_running() { max(@state.cap, @unconfirmed_cap) } else { 0 }
+}
 
 // Opens an account for a campaign that's seen for the first time. If it's paused, it may have been
 // running until a moment ago.
@@ -71,53 +82,93 @@ pub fn Account.new(now: Moment, state: State) -> Account {
   claim result.state == state and result.reported_through is none
   claim every day: Date { result.figures.held(day) is none }
   claim every ms: Int {
-    result.history.cap_at(ms) == if ms < now.ms() { state.cap } else { state.effective_cap() }
+    result.history.cap_at(ms)
+      == if ms < now.ms() or state.status is :running { state.cap } else { 0 }
   }
 
   var account = Account { state, figures: Figures.new(), history: History.new(now, state.cap) }
-  account.observe(now, state)
+  account.observe(now, state, :platform_task)
   account
 }
 
-pub spec fn Account.has_observed(self, earlier: Account, now: Moment, state: State) -> Bool {
-  identical(self, Account { ..earlier, state, unconfirmed_cap: 0, history: @history })
+pub type Observer = platform_task | page_watcher
+
+pub spec fn Account.has_observed(
+  self,
+  earlier: Account,
+  now: Moment,
+  seen: State,
+  observer: Observer,
+) -> Bool {
+  settles_only_its_own = match observer {
+    :platform_task => @state == seen
+      and @unconfirmed_cap == 0
+      and @may_be_resumed == (seen.status is :paused_by_pacer and earlier.may_be_running())
+    :page_watcher => @state == State { ..earlier.state, status: seen.status }
+      and @unconfirmed_cap >= earlier.unconfirmed_cap
+      and max(@state.cap, @unconfirmed_cap)
+        == max(max(@state.cap, earlier.unconfirmed_cap), seen.cap)
+      and not @may_be_resumed
+  }
+
+  settles_only_its_own
+    and @reported_through == earlier.reported_through
+    and identical(@figures, earlier.figures)
     and every ms: Int {
-      @history.cap_at(ms) == earlier.history.cap_once_seen(now, state.effective_cap(), ms)
+      @history.cap_at(ms) == earlier.history.cap_once_seen(now, @possible_cap(), ms)
     }
 }
 
-pub fn Account.observe(edit self, now: Moment, state: State) {
-  claim @has_observed(old self, now, state)
+pub fn Account.observe(edit self, now: Moment, seen: State, observer: Observer) {
+  claim @has_observed(old self, now, seen, observer)
 
-  @state = state
-  @unconfirmed_cap = 0
-  @history.update(now, state.effective_cap())
+  match observer {
+    :platform_task => {
+      @may_be_resumed = seen.status is :paused_by_pacer and @may_be_running()
+      @state = seen
+      @unconfirmed_cap = 0
+    }
+    :page_watcher => {
+      @may_be_resumed = false
+      @state.status = seen.status
+      if seen.cap > @state.cap { @unconfirmed_cap = max(@unconfirmed_cap, seen.cap) }
+    }
+  }
+
+  @history.update(now, @possible_cap())
 }
 
-pub spec fn Account.has_anticipated(self, earlier: Account, now: Moment, state: State) -> Bool {
+pub type Change = cap(Cents) | resume
+
+pub spec fn Account.has_anticipated(self, earlier: Account, now: Moment, change: Change) -> Bool {
   keeps_past = every ms: Int {
     if ms < now.ms() { @history.cap_at(ms) >= earlier.history.cap_at(ms) }
   }
 
   allows_for_both = every ms: Int {
     if ms >= max(now, earlier.history.updated_at).ms() {
-      @history.cap_at(ms) == max(earlier.history.cap_at(ms), state.effective_cap())
+      @history.cap_at(ms) == max(earlier.history.cap_at(ms), @possible_cap())
     }
   }
 
-  unconfirmed_cap = max(earlier.unconfirmed_cap, state.cap)
+  unconfirmed_cap = max(earlier.unconfirmed_cap, if change is :cap(asked) { asked } else { 0 })
+  may_be_resumed = earlier.may_be_resumed or change is :resume
   keeps_past
     and allows_for_both
-    and identical(self, Account { ..earlier, unconfirmed_cap, history: @history })
+    and identical(self, Account { ..earlier, unconfirmed_cap, may_be_resumed, history: @history })
 }
 
 // Notes a change that the platform is about to be asked for. It may take effect with no reply, so
-// until the campaign is next observed, the estimate goes by whichever state spends more.
-pub fn Account.anticipate(edit self, now: Moment, state: State) {
-  claim @has_anticipated(old self, now, state)
+// until it's settled, the estimate goes by whichever state spends more.
+pub fn Account.anticipate(edit self, now: Moment, change: Change) {
+  claim @has_anticipated(old self, now, change)
 
-  @unconfirmed_cap = max(@unconfirmed_cap, state.cap)
-  @history.allow_for(now, state.effective_cap())
+  match change {
+    :cap(asked) => @unconfirmed_cap = max(@unconfirmed_cap, asked)
+    :resume => @may_be_resumed = true
+  }
+
+  @history.allow_for(now, @possible_cap())
 }
 
 pub spec fn Account.has_recorded(
@@ -142,7 +193,9 @@ pub spec fn Account.has_recorded(
     if ms >= through.ms() { @history.cap_at(ms) == earlier.history.cap_at(ms) }
   }
 
-  keeps_state = @state == earlier.state and @unconfirmed_cap == earlier.unconfirmed_cap
+  keeps_state = @state == earlier.state
+    and @unconfirmed_cap == earlier.unconfirmed_cap
+    and @may_be_resumed == earlier.may_be_resumed
   has_newest_figures and is_covered and keeps_unreported_caps and keeps_state
 }
 

@@ -2,7 +2,7 @@
 import error
 import io
 import json { Json }
-import ./account { Account, Report, State, Status }
+import ./account { Account, Change, Observer, Report, State, Status }
 import ./calendar { Calendar }
 import ./config { Config }
 import ./statement { Entry, Statement }
@@ -21,22 +21,27 @@ spec fn Accounts.keeps_others(self, earlier: Accounts, key: Str) -> Bool {
   }
 }
 
-pub fn Accounts.observe(edit self, key: Str, now: Moment, state: State) {
+pub fn Accounts.observe(edit self, key: Str, now: Moment, state: State, observer: Observer) {
   claim @keeps_others(old self, key) and @by_key.has(key)
-  claim @by_key[key].has_observed((old @by_key).get(key) else Account.new(now, state), now, state)
+  claim @by_key[key].has_observed(
+    (old @by_key).get(key) else Account.new(now, state),
+    now,
+    state,
+    observer,
+  )
 
-  @by_key.get_or_insert_by(key, () => Account.new(now, state)).observe(now, state)
+  @by_key.get_or_insert_by(key, () => Account.new(now, state)).observe(now, state, observer)
 }
 
 fn Accounts.opened(self, key: Str) -> edit Account {
   @by_key.get(key) else panic("a campaign is observed before anything else is done with it")
 }
 
-pub fn Accounts.anticipate(edit self, key: Str, now: Moment, state: State) {
+pub fn Accounts.anticipate(edit self, key: Str, now: Moment, change: Change) {
   claim @keeps_others(old self, key)
-  claim @by_key[key].has_anticipated((old @by_key)[key], now, state)
+  claim @by_key[key].has_anticipated((old @by_key)[key], now, change)
 
-  @opened(key).anticipate(now, state)
+  @opened(key).anticipate(now, change)
 }
 
 pub fn Accounts.record(edit self, key: Str, asked_at: Calendar, report: Report) {

@@ -2,7 +2,6 @@
 import error
 import io
 import tasks
-import ./account { State }
 import ./books { Accounts, Books }
 import ./caps { money_left }
 import ./config { Campaign, Config }
@@ -28,7 +27,7 @@ fn poll(setup: Config, services: Platforms, campaign: Campaign) {
   claim after Platforms.report(_, _, _) returned _ { Books.record called }
 
   state = services.look_up(campaign).state()
-  Books.observe(campaign.key(), Clock.now(), state)
+  Books.observe(campaign.key(), Clock.now(), state, :platform_task)
 
   asked_at = setup.calendar_at(Clock.now())
   report = services.report(campaign, asked_at.month()) catch e {
@@ -39,18 +38,13 @@ fn poll(setup: Config, services: Platforms, campaign: Campaign) {
   Books.record(campaign.key(), asked_at, report)
 }
 
-fn anticipate(campaign: Campaign, change: CapChange) {
-  Books.anticipate(campaign.key(), Clock.now(), State { ..change.from, cap: change.cap })
-}
-
 fn send_cap(services: Platforms, campaign: Campaign, change: CapChange) {
   claim if succeeds {
     last Platforms.set_cap returned seen and seen.state().cap == change.cap
   }
 
-  anticipate(campaign, change)  // The page watcher may have observed it since it was handed out.
   state = services.set_cap(campaign, change.cap).state()
-  Books.observe(campaign.key(), Clock.now(), state)
+  Books.observe(campaign.key(), Clock.now(), state, :platform_task)
   if state.cap != change.cap {
     fail error.other("the platform didn't take a cap of {change.cap} cents")
   }
@@ -104,8 +98,11 @@ fn statement_with(setup: Config, stuck: Set<Text>) -> Statement {
 // Returns the campaigns that are stuck afterward. A slow platform may still be at work, so the caps
 // count as asked for from now. A raise is saved first, so that a kill can't hide what it spends.
 fn send_caps(setup: Config, changes: CapChanges, due: MonotonicTime) -> Set<Text> {
-  for _, change in changes { anticipate(setup.campaigns[change.at], change) }
-  if changes.any((_, change) => change.cap > change.from.cap) { try_to_save() }
+  for _, change in changes {
+    Books.anticipate(setup.campaigns[change.at].key(), Clock.now(), :cap(change.cap))
+  }
+
+  if changes.any((_, change) => change.cap > change.from) { try_to_save() }
   Crew.hand_out(changes)
   crew.wait_for_jobs(due)
 }

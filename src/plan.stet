@@ -1,5 +1,4 @@
 // One round's caps, from when they're assigned until they've been sent.
-import ./account { State }
 import ./calendar { Curve }
 import ./caps { room_left }
 import ./money { Amount, Cents }
@@ -28,7 +27,7 @@ pub fn Plan.trim(edit self, statement: Statement) {
 }
 
 // A cap to send, to the campaign on line `at`. Only a Plan can make one.
-pub type CapChange { pub readonly at: Size, pub readonly from: State, pub readonly cap: Cents }
+pub type CapChange { pub readonly at: Size, pub readonly from: Cents, pub readonly cap: Cents }
 
 // Changes are found by their campaigns' names.
 pub type CapChanges = Map<Text, CapChange>
@@ -56,9 +55,9 @@ pub fn Plan.changes(self, direction: Direction) -> CapChanges {
 
   var changes = Map<Text, CapChange>()
   for at, line in @lines {
-    from = line.state else continue
+    from = line.state?.cap else continue
     cap = @caps[at]
-    is_wanted = if direction is :cut { cap < from.cap } else { cap > from.cap }
+    is_wanted = if direction is :cut { cap < from } else { cap > from }
     if is_wanted and not line.is_stuck { changes[line.name] = CapChange { at, from, cap } }
   }
 

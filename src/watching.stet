@@ -1,7 +1,6 @@
 // The loops that probe the pages, and pause and resume their campaigns. They don't wait for polls.
 import system
 import tasks
-import ./account { State }
 import ./books { Books }
 import ./config { Campaign, Config }
 import ./fan_out { try_each }
@@ -21,6 +20,8 @@ fn steer(services: Platforms, campaign: Campaign, verdict: Verdict) {
     if paused { verdict is :broken } else { verdict is :working }
   }
 
+  claim before Books.observe(_, _, _, observer) { observer is :page_watcher }
+
   // Unless a call fails, it does ask for the pause or the resume that's due.
   claim if succeeds {
     last Platforms.look_up returned answer and match (answer.state().status, verdict) {
@@ -31,7 +32,7 @@ fn steer(services: Platforms, campaign: Campaign, verdict: Verdict) {
 
   seen = services.look_up(campaign)
   state = seen.state()
-  Books.observe(campaign.key(), Clock.now(), state)
+  Books.observe(campaign.key(), Clock.now(), state, :page_watcher)
   should_pause = match (state.status, verdict) {
     (:running, :broken) => true
     (:paused_by_pacer, :working) => false
@@ -40,12 +41,12 @@ fn steer(services: Platforms, campaign: Campaign, verdict: Verdict) {
 
   // A resume is saved first, so that a kill can't hide what it spends.
   if not should_pause {
-    Books.anticipate(campaign.key(), Clock.now(), State { ..state, status: :running })
+    Books.anticipate(campaign.key(), Clock.now(), :resume)
     saving.try_to_save()
   }
 
   changed = services.set_paused(campaign, seen, should_pause).state()
-  Books.observe(campaign.key(), Clock.now(), changed)
+  Books.observe(campaign.key(), Clock.now(), changed, :page_watcher)
   Log.line("campaign {campaign.name}: {system.unquoted_line(changed.status.label)}")
 }
 
