@@ -6,6 +6,7 @@ import subprocess
 import sys
 import time
 from contextlib import suppress
+from itertools import product
 from pathlib import Path
 
 sys.path.insert(0, str(Path(__file__).resolve().parent.parent / "demo"))
@@ -24,6 +25,20 @@ def stalled():
             os.write(pipe, b"\n" * 4096)
     os.set_blocking(pipe, True)
     return pipe
+
+
+def closed():
+    reader, pipe = os.pipe()
+    os.close(reader)
+    return pipe
+
+
+def full_disk():
+    return os.open("/dev/full", os.O_WRONLY)
+
+
+def working():
+    return subprocess.DEVNULL
 
 
 def start(name, stdout, stderr):
@@ -54,7 +69,9 @@ platform = Platform(int(os.environ["PORT"]))
 platform.broken = {"shared"}
 pacers = {}
 try:
-    pacers["stalled"] = start("stalled", stalled(), stalled())
+    for stdout, stderr in product([stalled, closed, full_disk, working], repeat=2):
+        name = f"{stdout.__name__}-{stderr.__name__}"
+        pacers[name] = start(name, stdout(), stderr())
 
     wait_for("the cut", lambda campaign: campaign["daily_cap_cents"] == 0)
     wait_for("the pause", lambda campaign: campaign["paused"])
