@@ -55,6 +55,7 @@
   platform is renamed, `run` and `statement` refuse until it's put back or `--forget-removed` is passed.
   To wind a campaign down, give it a share of 0.
 - Only one `run` can use a data folder. It won't start on damaged accounts, but it carries on if it
-  can't save them or can't print.
+  can't save them or can't print. While nobody reads its log, 1 MB of lines wait, and the rest are
+  dropped and counted.
 - The accounts are saved after each poll, before a raise or a resume, and when `run` stops. So
   `statement` can be a poll behind, but a kill loses no spending that the pacer set going.

@@ -30,7 +30,8 @@ Then, in another terminal:
 
 `--config FILE` defaults to pacer.json, and `--data FOLDER` to data. `--tokens FILE` names a file with
 a line such as `https://ads.example TOKEN` for each platform, whose token is sent as a bearer token.
-The exit code is 2 for a mistake in the options, the config or the tokens, and 1 for any other failure.
+The exit code is 2 for a mistake in the options, the config or the tokens, 101 if `run` stops after a
+reader stalled partway through a statement, and 1 for any other failure.
 
 ## The config
 

@@ -2,6 +2,7 @@
 //
 // Keeps a monthly advertising budget on pace, and pauses campaigns whose pages are broken.
 import cli
+import client
 import error
 import io
 import semaphore { Semaphore }
@@ -11,6 +12,7 @@ import tasks
 import ./books { Accounts, Books }
 import ./config { Config, ConfigFile }
 import ./crew { Crew }
+import ./log_backlog { Backlog, Lines, QueuedLog }
 import ./pacing
 import ./platforms { Platforms }
 import ./saving { Saver, Saves, Turn }
@@ -64,6 +66,20 @@ fn print_statement(setup: Config, folder: Path, forget_removed: Bool) {
   io.write_stdout(current.format(setup.time_zone))
 }
 
+// Runs until it's canceled.
+fn pace_and_watch(setup: Config, services: Platforms) {
+  // The default pool's own messages would go straight to standard error.
+  with Log = QueuedLog {}, Http = client.new_pool() {
+    _ = tasks.all(
+      () => pacing.keep_on_pace(setup, services),
+      () => watching.watch_pages(setup, services),
+    )
+
+    // Campaigns may have been paused since the last round.
+    as_cleanup(() => saving.try_to_save())
+  }
+}
+
 fn run(setup: Config, services: Platforms, folder: Path, forget_removed: Bool) {
   io.make_folders(folder)
   _lock = io.lock("{folder}/", 0s) catch io.Error { reason: :busy, .. } {
@@ -71,15 +87,9 @@ fn run(setup: Config, services: Platforms, folder: Path, forget_removed: Bool) {
   }
 
   accounts = load_accounts(setup, folder, forget_removed)
-  with Books = accounts, Saves = Saver.new(folder), Turn = Semaphore.new(1) {
+  with Books = accounts, Saves = Saver.new(folder), Turn = Semaphore.new(1), Lines = Backlog.new() {
     _ = sockets.until_signal([:int, :term, :hup], 10s, () => {
-      _ = tasks.all(
-        () => pacing.keep_on_pace(setup, services),
-        () => watching.watch_pages(setup, services),
-      )
-
-      // Campaigns may have been paused since the last round.
-      as_cleanup(() => saving.try_to_save())
+      log_backlog.write_during(() => pace_and_watch(setup, services))
     })
   }
 }
