@@ -646,6 +646,22 @@ test "a blip or a redirect to another site pauses nothing" {
   })
 }
 
+// Runs the pacer for long enough to pause spring, and expects it to find nothing wrong.
+fn check_spring_stays_running() {
+  pacer = start_pacer()
+  wait(4m)
+  expect Peers.paused_by("spring") is none and not pacer.stderr().contains("page of")
+  stop(pacer)
+}
+
+test "a redirect is followed even if its address isn't escaped" {
+  location = each("/join?utm_campaign=Spring Sale", "/sign up", "/café?off=50%#top")
+  with_world(() => {
+    Peers.set_page("spring", FakeResponse { status: 302, headers: [("location", location)] })
+    check_spring_stays_running()
+  })
+}
+
 test "a stalled platform doesn't delay a pause on another" {
   with_world(() => {
     set_peer("social", :stall)
