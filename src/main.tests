@@ -655,7 +655,14 @@ fn check_spring_stays_running() {
 }
 
 test "a redirect is followed even if its address isn't escaped" {
-  location = each("/join?utm_campaign=Spring Sale", "/sign up", "/café?off=50%#top")
+  location = each(
+    "/join?utm_campaign=Spring Sale",
+    "/sign up",
+    "/café?off=50%#top",
+    "/join?plan[]=a b",
+    "/[en]?plan[]=a",
+    "/join?off=50%",
+  )
   with_world(() => {
     Peers.set_page("spring", FakeResponse { status: 302, headers: [("location", location)] })
     check_spring_stays_running()

@@ -29,7 +29,7 @@ fn visit(page: Page) -> web.SendResult {
 
     :response(response) = answer else return answer
     location = response.header("location") else return answer
-    address = url.resolve_as_written(address, location) else return answer
+    address = url.resolve(address, location) else return answer
     redirects += 1
   }
 }
