@@ -669,6 +669,13 @@ test "a redirect is followed even if its address isn't escaped" {
   })
 }
 
+test "a page that sets a cookie before it lets a visitor in isn't broken" {
+  with_world(() => {
+    Peers.need_cookies(1)
+    check_spring_stays_running()
+  })
+}
+
 test "a stalled platform doesn't delay a pause on another" {
   with_world(() => {
     set_peer("social", :stall)

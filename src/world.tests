@@ -97,9 +97,24 @@ fn FakeCampaign.set_status(edit self, request: PeerRequest) -> FakeResponse {
   @describe()
 }
 
+// Sends a visitor back to /spring with each of these cookies in turn, until it has them all.
+fn demand_cookies(request: PeerRequest, count: Int) -> FakeResponse? {
+  held = (request.header("cookie") else "").split(';').map(cookie => copy cookie.trim())
+  for n in 0..count {
+    if held.has("step{n}=done") { continue }
+    return FakeResponse {
+      status: 302,
+      headers: [("set-cookie", "step{n}=done; Path=/; HttpOnly"), ("location", "/spring")],
+    }
+  }
+
+  none
+}
+
 // A page works unless it's in `pages`.
 pub shared type World {
   pub pages: Map<Text, FakeResponse> = Map(),
+  pub cookies_needed: Int = 0,
   pub campaigns: Map<Text, FakeCampaign> =
     Map.of_pairs([("spring", FakeCampaign { cap: 4800 }), ("brand", FakeCampaign { cap: 2400 })]),
 }
@@ -107,6 +122,10 @@ pub shared type World {
 pub World is Peers {
   fn respond(edit self, request: PeerRequest) -> FakeResponse {
     if request.route is ["GET", page] {
+      if page == "spring" and demand_cookies(request, @cookies_needed) is some(redirect) {
+        return redirect
+      }
+
       return copy (@pages.get(page) else FakeResponse { body: "<h1>Sign up</h1>" })
     }
 
@@ -127,6 +146,7 @@ pub World is Peers {
 }
 
 pub fn World.set_page(edit self, name: Str, response: FakeResponse) { @pages[name] = response }
+pub fn World.need_cookies(edit self, count: Int) { @cookies_needed = count }
 pub fn World.break_page(edit self, name: Str) { @pages[name] = FakeResponse { status: 503 } }
 pub fn World.mend_page(edit self, name: Str) { _ = @pages.swap_remove(name) }
 
