@@ -669,10 +669,21 @@ test "a redirect is followed even if its address isn't escaped" {
   })
 }
 
-test "a page that sets a cookie before it lets a visitor in isn't broken" {
+test "a page that sets cookies before it lets a visitor in works, up to the limit on redirects" {
+  count = each(1..=10)
   with_world(() => {
-    Peers.need_cookies(1)
+    Peers.need_cookies(count)
     check_spring_stays_running()
+  })
+}
+
+test "each probe comes as a new visitor, so a page that needs too many redirects stays broken" {
+  with_world(() => {
+    Peers.need_cookies(11)
+    pacer = start_pacer()
+    wait(10m)
+    expect Peers.paused_by("spring") == "pacer"
+    stop(pacer)
   })
 }
 
