@@ -47,7 +47,9 @@
 - Of two figures with the same revision, the later to arrive counts. A report with a negative figure,
   or one over 100 billion, is refused whole.
 - A probe passes if it gets a 2xx status and the expected text within 10 seconds and 10 redirects. A
-  redirect may lead to the page's own site or to a public address. Scripts on the page aren't run.
+  redirect may lead to the page's own site or to a public address. Each probe is a new visitor, who keeps
+  cookies from one redirect to the next. Scripts on the page aren't run, and the expected text has to be
+  as it is in the page's source, in UTF-8.
 - A page that's used on several platforms is probed and judged separately for each.
 - Probes aren't remembered across a restart. The pacer's own pauses are, because the platform has them.
 - If a person resumes a campaign whose page is still broken, the pacer pauses it again.

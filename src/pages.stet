@@ -3,6 +3,7 @@ import tasks
 import url
 import web
 import ./config { Page }
+import ./cookies { Jar }
 
 const probes_kept = 5
 const failures_to_break = 3
@@ -11,24 +12,34 @@ const passes_to_recover = 3
 const max_redirects = 10
 const time_to_load = 10s
 
-const probe_request = web.Request {
-  truncate_body: true,
-  decompress: true,
-  allow_close_delimited: true,
+fn fetch(page: Page, address: Str, jar: Jar) -> web.SendResult {
+  cookie = jar.header_for(address)
+  var headers = List<(Str, Str)>()
+  if cookie is some(value) { headers.push(("cookie", value)) }
+  request = web.Request {
+    headers,
+    credential_headers: web.allow_credential_headers(),  // They're the site's own cookies.
+    truncate_body: true,
+    decompress: true,
+    allow_close_delimited: true,
+  }
+
+  web.send_public(web.full_url(address), request, also: [page.url.origin()])
 }
 
 // Follows redirects to the page's own site, or to any public one. The client can do either, but not
 // both in one call.
 fn visit(page: Page) -> web.SendResult {
-  var address: Text = Str(page.url), redirects = 0
+  var address: Text = Str(page.url), redirects = 0, jar = Jar.new()
   loop {
-    answer = web.send_public(web.full_url(address), probe_request, also: [page.url.origin()])
+    answer = fetch(page, address, jar)
     if redirects == max_redirects or answer.status() is not some(301 | 302 | 303 | 307 | 308) {
       return answer
     }
 
     :response(response) = answer else return answer
     location = response.header("location") else return answer
+    for header in response.headers.all("set-cookie") { jar.keep(address, header) }
     address = url.resolve(address, location) else return answer
     redirects += 1
   }
