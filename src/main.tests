@@ -63,6 +63,33 @@ test "a mistake in the config is refused, and named" {
   })
 }
 
+test "a page that no probe could be sent to is refused" {
+  page = each("https://a.example/offers/../join", "https://a.example/./join", "https://a.example:0")
+  with_config(() => {
+    write_file("pacer.json", good_config.replace("https://a.example", page))
+    run = run_command("statement")
+    expect run.exit_code == 2 and run.stderr.contains("the address for spring")
+  })
+}
+
+test "a platform is refused under a second name, however its address is spelled" {
+  (address, is_same) = each(
+    ("https://Search.example", true),
+    ("HTTPS://search.example/", true),
+    ("https://search.example:443", true),
+    ("https://search.example#ads", true),
+    ("https://search.example:8443", false),
+    ("https://search.example/video", false),
+    ("https://search.example/?account=2", false),
+  )
+  with_config(() => {
+    write_file("pacer.json", good_config.replace("https://social.example", address))
+    run = run_command("statement")
+    expect run.exit_code == if is_same { 2 } else { 0 }
+    expect run.stderr.contains("the same address") == is_same
+  })
+}
+
 test "a config with nobody to spend the budget is refused" {
   with_config(() => {
     write_file("pacer.json", `{"monthly_budget": 1, "platforms": {}, "campaigns": []}`)
