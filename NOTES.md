@@ -5,8 +5,20 @@
   platform needs an adapter to it. Rule 3 depends on the platform saying who paused a campaign, and
   refusing a change that's based on an old version of it.
 - **Does "the money left" leave out today's spending?** It does here, which is the safer reading. A
-  daily cap covers the whole day, so a cap that's changed late on the month's last day can leave
-  part of that day's money unspent.
+  daily cap covers the whole day, so this can leave up to half of the month's last day unspent. At noon
+  that day, an upward revision of one cent to one campaign halves every cap, and so stops them all. The
+  alternative is to count only the part of a cap that's still unspent.
+- **Should a campaign be paused if its platform won't cut its cap?** It isn't. The others are cut to
+  make up for it, but it goes on spending: one that was stuck at 200.00 a day took a budget of 2,232.00
+  to nearly 5,900.00. A pause would stop that, but would need a rule for when to resume.
+- **What should a campaign that can't be reached count as?** One that has never been reached counts as
+  having spent nothing, which is an exception to rule 4. One that was running when it was last seen
+  counts as spending its cap every day, even if it has since been deleted, and `--forget-removed` drops
+  its real spending along with that estimate. The alternative is to let a person enter a figure.
+- **Do two accounts at one address need different tokens?** They can't have them, as a token is chosen by
+  scheme, host and port. Each needs an adapter on a port of its own.
+- **Should the expected text be looked for as a visitor sees it?** It's looked for in the page's source,
+  so `Créer` isn't found in `Cr&eacute;er` or in a page that isn't UTF-8, and its campaigns are paused.
 - **Should a paused campaign's money go to the others?** It doesn't. The campaign keeps its share for
   later days, and a person can move it by changing the shares.
 - **Over what time do "newly assigned caps" count together?** Here it's one round of assigning, against
@@ -48,8 +60,7 @@
   or one over 100 billion, is refused whole.
 - A probe passes if it gets a 2xx status and the expected text within 10 seconds and 10 redirects. A
   redirect may lead to the page's own site or to a public address. Each probe is a new visitor, who keeps
-  cookies from one redirect to the next. Scripts on the page aren't run, and the expected text has to be
-  as it is in the page's source, in UTF-8.
+  cookies from one redirect to the next. Scripts on the page aren't run.
 - A page that's used on several platforms is probed and judged separately for each.
 - Probes aren't remembered across a restart. The pacer's own pauses are, because the platform has them.
 - If a person resumes a campaign whose page is still broken, the pacer pauses it again.

@@ -66,30 +66,33 @@ it's changed, and a cap of 0 spends nothing. A day's `revision` rises when its f
 
 These follow the rules in [NOTES.md](NOTES.md).
 
-1. **Caps.** In each round, no cap that's handed to a platform's task is above its place in one list,
-   whichever cuts fail. That list totals no more than the estimated money left when it was made, after
-   holding back what stuck campaigns may spend. Raises aren't handed out while one of the plan's cuts
-   is stuck. A task sends only the caps in its job, and no other code sends one. The caps' exact sizes,
-   that they do get sent, a task's picking up its job and reporting its failures, and how long a slow
-   platform is waited for are only tested.
+1. **Caps.** Each round has one plan, and no cap that's handed to a platform's task is above the plan's,
+   whichever cuts fail. The plan totals no more than the estimated money left when it was made, after
+   holding back what stuck campaigns may spend. A campaign is stuck if a call about it has failed or its
+   platform is still busy, and the plan covers all the others. Raises aren't handed out while one of the
+   plan's cuts is stuck. A task sends only the caps in its job, and no other code sends one. The caps'
+   exact sizes, that they do get sent, a task's picking up its job and reporting its failures, and how
+   long a slow platform is waited for are only tested.
 2. **Revisions.** A report goes to its own campaign's account and changes no other. Each of the month's
    days then has just one figure, that of its highest revision, and a repeated report changes none. A
    line's confirmed money is the sum of those figures, with each day counted once. Reading a report's
    JSON, and saving and loading the accounts, are only tested.
-3. **A person's pause.** The pacer only resumes a campaign, or pauses it in its own name, if its latest
-   look at that campaign showed no pause of a person's, and it gives that look's version as `If-Match`.
+3. **A person's pause.** The pacer only resumes a campaign, or pauses it in its own name, if the look
+   that it took first showed no pause of a person's, and it gives that look's version as `If-Match`.
    Building the request from that, and that a pause made after the look then stands, are only tested.
 4. **Unreported money.** Any unreported stretch for which the history has a campaign running is
    estimated at no less than its even part of what's left of that cap, whatever pauses came before or
    after. Once the day is over, a stretch of an hour takes the whole cap. Reported time isn't
    estimated, and an estimate never takes a day above the highest cap of its unreported time. The
    history has the higher cap between two looks, and loses nothing about the unreported past to a new
-   look, a report or a clock that's set back. A line's estimate is the sum of its days'. That each look
-   and each change reaches the history, and that an hour in several pieces takes the cap, are only tested.
+   look, a report or a clock that's set back. A line's estimate is the sum of its days'. The page
+   watcher's look doesn't cancel an unconfirmed raise, nor does a poll that still shows the pacer's pause
+   cancel a resume. That each look and each change reaches the history, that a raise or a resume is saved
+   before it's sent, and that an hour in several pieces takes the cap, are only tested.
 5. **Pages.** A page is judged broken just when its latest probe and at least three of the last five
-   failed, and working just when the last three passed. The pacer pauses only on the first verdict, and
-   resumes only on the second. When it looks up a campaign that needs either, it does ask for it. The
-   probing, and which campaigns are looked up and when, are only tested.
+   failed, and working just when the last three passed. The pacer pauses only for a page that's judged
+   broken, and resumes only for one that's judged working. When it looks up a campaign that needs either,
+   it does ask for it. The probing, and which campaigns are looked up and when, are only tested.
 6. **The statement.** Each line has its own campaign's spending, and a budget within a cent of its
    share. Those budgets add up to the monthly one, and each line's confirmed, estimated and remaining
    money add up to its own. Writing the amounts out and laying out the table are only tested.
@@ -97,8 +100,8 @@ These follow the rules in [NOTES.md](NOTES.md).
 Everything else is tested, mostly by running the whole program against fake platforms: for a simulated
 month, with late reports and revisions; in other time zones, across midnights and changes of the
 clocks; with platforms that are slow or never answer; and with kills, power cuts, bad disks and flaky
-services. A script runs the built program on 2,000 campaigns. It hasn't been run against a real
-platform.
+services. Scripts run the built program on 2,000 campaigns, and with output that nobody reads. It hasn't
+been run against a real platform.
 
 The ranges of amounts are checked as they come in, and sums are checked for overflow at run time. So is
 that a busy platform isn't handed more caps. The proofs are about calls that return, and don't rule out

@@ -1,4 +1,5 @@
 // The team's config file, which is checked in full before anything is done.
+import client
 import error
 import json { Json }
 import settings
@@ -56,23 +57,40 @@ pub fn Config.calendar_at(self, now: Moment) -> Calendar { Calendar.at(now, @tim
 
 // Leaves out a fragment such as #join, which is never sent to a server.
 fn web_address(setting: Setting, owner: Str) -> Url {
-  if setting.split_settings("#").first() is some(address)
-      and settings.parse_url(address) is some(url) {
-    return url
+  if setting.split_settings("#").first() is some(written)
+      and settings.parse_url(written) is some(address) {
+    client.validate_url(address) catch e {
+      fail error.other("the address for {owner} can't be called: {e}")
+    }
+
+    return address
   }
 
   fail error.other("the address for {owner} has to be http or https, in ASCII with no spaces")
 }
 
+// The host, port, path and query, which are the same however an address is spelled.
+fn place_of(address: Url) -> (Text?, Int, Text, Text) {
+  parts = Url.raw_parts(address) else panic("the address has been validated")
+  usual_port = if parts.scheme?.lower_ascii() == "https" { 443 } else { 80 }
+  (
+    parts.host.map(host => host.lower_ascii()),
+    parts.port else usual_port,
+    parts.path.trim_suffix("/"),
+    parts.query else "",
+  )
+}
+
 fn ConfigFile.checked_platforms(self) -> Map<Text, Url> {
-  var platforms = Map<Text, Url>(), addresses = Set<Text>()
-  for name, address in @platforms {
+  var platforms = Map<Text, Url>(), places = Set<(Text?, Int, Text, Text)>()
+  for name, setting in @platforms {
+    address = web_address(setting, name)
     if name.contains("/") { fail error.other("the platform's name {name} has a slash") }
-    if not addresses.add(address.trim_suffix("/")) {
+    if not places.add(place_of(address)) {
       fail error.other("platform {name} has the same address as another")
     }
 
-    platforms[name] = web_address(address, name)
+    platforms[name] = address
   }
 
   platforms

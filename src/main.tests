@@ -80,6 +80,7 @@ test "a platform is refused under a second name, however its address is spelled"
     ("https://search.example#ads", true),
     ("https://search.example:8443", false),
     ("https://search.example/video", false),
+    ("https://search.example/50%-off", false),
     ("https://search.example/?account=2", false),
   )
   with_config(() => {
