@@ -206,6 +206,23 @@ test "it carries on with a full disk" {
   })
 }
 
+test "a disk that hangs doesn't stop campaigns from being resumed and paused again" {
+  with_world(`"probe_seconds": 5,`, () => {
+    pacer = start_pacer()
+    set_disk_fault(:slow(1h))
+    for _ in 0..2 {
+      Peers.break_page("spring")
+      wait(25s)
+      expect Peers.paused_by("spring") == "pacer"
+      Peers.mend_page("spring")
+      wait(25s)
+      expect Peers.paused_by("spring") is none
+    }
+
+    pacer.signal(:kill)
+  })
+}
+
 test "only one pacer runs on a folder" {
   with_world(() => {
     pacer = start_pacer()
