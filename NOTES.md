@@ -71,4 +71,5 @@
   can't save them or can't print. While nobody reads its log, 1 MB of lines wait, and the rest are
   dropped and counted.
 - The accounts are saved after each poll, before a raise or a resume, and when `run` stops. So
-  `statement` can be a poll behind, but a kill loses no spending that the pacer set going.
+  `statement` can be a poll behind, but a kill loses no spending that the pacer set going. A raise or a
+  resume goes ahead unsaved if the disk fails or takes over 5 seconds.

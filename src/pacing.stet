@@ -10,7 +10,7 @@ import ./fan_out { try_each }
 import ./money
 import ./plan { CapChange, CapChanges, Plan }
 import ./platforms { Platforms }
-import ./saving { try_to_save }
+import ./saving { save_ahead, try_to_save }
 import ./statement { Line, Statement }
 
 // Fails only if the campaign can't be looked up. With no new report, the estimate covers more.
@@ -96,13 +96,13 @@ fn statement_with(setup: Config, stuck: Set<Text>) -> Statement {
 }
 
 // Returns the campaigns that are stuck afterward. A slow platform may still be at work, so the caps
-// count as asked for from now. A raise is saved first, so that a kill can't hide what it spends.
+// count as asked for from now.
 fn send_caps(setup: Config, changes: CapChanges, due: MonotonicTime) -> Set<Text> {
   for _, change in changes {
     Books.anticipate(setup.campaigns[change.at].key(), Clock.now(), :cap(change.cap))
   }
 
-  if changes.any((_, change) => change.cap > change.from) { try_to_save() }
+  if changes.any((_, change) => change.cap > change.from) { save_ahead() }
   Crew.hand_out(changes)
   crew.wait_for_jobs(due)
 }

@@ -39,10 +39,9 @@ fn steer(services: Platforms, campaign: Campaign, verdict: Verdict) {
     else => return
   }
 
-  // A resume is saved first, so that a kill can't hide what it spends.
   if not should_pause {
     Books.anticipate(campaign.key(), Clock.now(), :resume)
-    saving.try_to_save()
+    saving.save_ahead()
   }
 
   changed = services.set_paused(campaign, seen, should_pause).state()
