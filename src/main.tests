@@ -223,6 +223,19 @@ test "a disk that hangs doesn't stop campaigns from being resumed and paused aga
   })
 }
 
+test "a disk that hangs doesn't stop caps from being cut, or statements from being printed" {
+  with_world(() => {
+    pacer = start_pacer()
+    set_disk_fault(:slow(1h))
+    wait(6m)
+    Peers.revise("spring", day: 1, by: 223_200)
+    wait(5m)
+    expect Peers.caps() == [0, 0] and pacer.stdout().count("Statement for") == 3
+    expect pacer.stderr().contains("weren't saved")
+    pacer.signal(:kill)
+  })
+}
+
 test "only one pacer runs on a folder" {
   with_world(() => {
     pacer = start_pacer()
