@@ -72,4 +72,4 @@
   dropped and counted.
 - The accounts are saved after each poll, before a raise or a resume, and when `run` stops. So
   `statement` can be a poll behind, but a kill loses no spending that the pacer set going. A raise or a
-  resume goes ahead unsaved if the disk fails or takes over 5 seconds.
+  resume goes ahead unsaved if the disk fails or takes over 5 seconds, and a poll's save is given 30.

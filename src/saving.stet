@@ -4,13 +4,10 @@ import semaphore { Semaphore }
 import tasks
 import ./books { Books }
 
-// How long a raise or a resume waits for the disk.
-const patience = 5s
-
 pub shared port Turn = Semaphore
 pub shared port Saves = Saver { folder, begun, ended, begin, end }
 
-// Saves are numbered from 1. One that's interrupted doesn't count as having ended.
+// Saves are numbered from 1. One that fails doesn't count as having ended.
 pub type Saver { data_folder: Path, last_begun: Int = 0, last_ended: Int = 0 }
 
 pub fn Saver.new(folder: Path) -> Saver { Saver { data_folder: folder } }
@@ -22,18 +19,21 @@ pub fn Saver.begin(edit self) { @last_begun += 1 }
 pub fn Saver.end(edit self) { @last_ended = @last_begun }
 
 // Saves the accounts as they are now, or later. Tasks that wait their turn together share one save.
-// A full disk is no reason to stop looking after the budget, so a failure is only logged.
-pub fn try_to_save() {
+fn save_in_turn() {
   begun_before = Saves.begun()
   semaphore.with_permit(Turn, () => if Saves.ended() <= begun_before {
     Saves.begin()
-    books.save(Saves.folder(), Books.snapshot()) catch e {
-      if e.reason is not :canceled { Log.line("the accounts weren't saved: {e}") }
-    }
+    books.save(Saves.folder(), Books.snapshot())
+    Saves.end()
+  })
+}
 
-    if tasks.may_wait() { Saves.end() }
-  }) catch _ {}  // It was interrupted before its turn came.
+// A full or slow disk is no reason to stop looking after the budget, so a failure is only logged.
+pub fn try_to_save(time_limit: Duration = 30s) {
+  tasks.limit_waits(time_limit, save_in_turn) catch e {
+    if not tasks.is_canceled() { Log.line("the accounts weren't saved: {e}") }
+  }
 }
 
 // Call this before sending a raise or a resume, so that a kill can't hide what that spends.
-pub fn save_ahead() { tasks.limit_waits(patience, try_to_save) }
+pub fn save_ahead() { try_to_save(time_limit: 5s) }
