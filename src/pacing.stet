@@ -58,6 +58,8 @@ fn do_job(setup: Config, services: Platforms, campaigns: [Campaign], job: Job) -
     job is :set_caps(changes) and changes.get(changed.name)?.cap == sent
   }
 
+  claim before Books.observe(_, _, _, observer) { observer is :platform_task }
+
   try_each(campaigns, campaign => match job {
     :poll => poll(setup, services, campaign)
     :set_caps(changes) => if changes.get(campaign.name) is some(change) {
