@@ -50,3 +50,70 @@ test "the text is found in the source as it's written" {
   text = each(`<form id="signup"`, "Sign up &amp; save")
   expect is_found(text, text)
 }
+
+table Letter | shown: Str | named: Str | windows_1252: u8 {
+  plain      | "a"        | "a"        | 0x61
+  ampersand  | "&"        | "&amp;"    | 0x26
+  apostrophe | "'"        | "&apos;"   | 0x27
+  accent     | "é"        | "&eacute;" | 0xe9
+  euro       | "€"        | "&euro;"   | 0x80
+}
+
+type Spelling = literal | named | decimal | hex
+
+// A byte order mark, a header and a meta tag can each declare a page's charset.
+table Charset     | content_type: Str                  | start: Str {
+  undeclared      | "text/html"                        | ""
+  no_content_type | ""                                 | ""
+  unknown         | "text/html; charset=none"          | ""
+  utf8_header     | "text/html; charset=utf-8"         | `<meta charset="latin1">`
+  utf8_mark       | "text/html"                        | "\u{feff}"
+  latin_header    | `Text/HTML;Charset="windows-1252"` | ""
+  latin_meta      | "text/html"                        | "<meta charset=ISO-8859-1>"
+  latin_pragma    | ""                                 | `<meta http-equiv="Content-Type" content="text/html; charset=latin1">`
+}
+
+fn written(letter: Letter, spelling: Spelling, charset: Charset) -> List<u8> {
+  code = Int(letter.shown.char_list()[0])
+  is_latin = charset is :latin_header | :latin_meta | :latin_pragma
+  match spelling {
+    :literal => if is_latin { [letter.windows_1252] } else { copy letter.shown.bytes }
+    :named => copy letter.named.bytes
+    :decimal => concat(["&#{code};"])
+    :hex => concat(["&#x{code.hex(1)};"])
+  }
+}
+
+test "however a page is written, a text is found just if a visitor sees it" (
+  letters: List<(Letter, Spelling)>,
+  other: Letter,
+  charset: Charset,
+  has_bad_byte: Bool,
+) {
+  var source = concat([charset.start, "<p>["]), seen = ""
+  for (letter, spelling) in letters {
+    source.extend(written(letter, spelling, charset))
+    seen.add(letter.shown)
+  }
+
+  source.extend("]</p>")
+  if has_bad_byte { source.push(0xff) }
+  expect is_found("[{seen}]", source, charset.content_type)
+  expect not is_found("[{seen}{other.shown}]", source, charset.content_type)
+}
+
+test "a page that declares no charset is read as UTF-8, and nothing is guessed" {
+  expect not is_found("Créer", latin_1("Créer"))
+  expect is_found("Créer & save", concat([latin_1("é"), "Créer &amp; save"]))
+}
+
+test "case, spacing and tags have to match, and references are read only once" {
+  source = each(
+    "sign up &amp; save",
+    "Sign up  &amp; save",
+    "Sign&nbsp;up &amp; save",
+    "<b>Sign up</b> &amp; save",
+    "Sign up &amp;amp; save",
+  )
+  expect not is_found("Sign up & save", source)
+}
