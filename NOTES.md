@@ -17,8 +17,6 @@
   its real spending along with that estimate. The alternative is to let a person enter a figure.
 - **Do two accounts at one address need different tokens?** They can't have them, as a token is chosen by
   scheme, host and port. Each needs an adapter on a port of its own.
-- **Should the expected text be looked for as a visitor sees it?** It's looked for in the page's source,
-  so `Créer` isn't found in `Cr&eacute;er` or in a page that isn't UTF-8, and its campaigns are paused.
 - **Should a paused campaign's money go to the others?** It doesn't. The campaign keeps its share for
   later days, and a person can move it by changing the shares.
 - **Over what time do "newly assigned caps" count together?** Here it's one round of assigning, against

@@ -48,6 +48,11 @@ reader stalled partway through a statement, and 1 for any other failure.
 | a campaign's `share` | Its whole-number weight in the budget | 1 |
 | a campaign's `page_must_contain` | Text without which the page counts as broken | none |
 
+The text is looked for in the page's source, and again once that has been decoded by its declared
+charset (UTF-8 if none) and its character references have been read. So `Sign up & save` is found in
+`Sign up &amp; save`. Case, spacing and tags still have to match: it isn't found in
+`<b>Sign up</b> &amp; save`, and `&nbsp;` isn't an ordinary space.
+
 ## What a platform has to answer
 
 | Request | Its body | The answer |

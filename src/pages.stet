@@ -1,7 +1,9 @@
 // Probes a sign-up page, and judges from the latest probes whether it works.
+import html
 import tasks
 import url
 import web
+import extra/mime
 import ./config { Page }
 import ./cookies { Jar }
 
@@ -45,12 +47,28 @@ fn visit(page: Page) -> web.SendResult {
   }
 }
 
+// Reads the body in its declared charset, or as UTF-8 if it has none, whatever bad bytes it has.
+fn decoded_source(response: web.Response) -> Text {
+  content_type = response.header("content-type") else ""
+  mime.decode_web_page_strict(response.body, content_type) catch e {
+    match e {
+      mime.DecodeError(:no_charset) => response.lossy_text()  // The lossy decoder would guess.
+      else => mime.decode_web_page_lossy(response.body, content_type)
+    }
+  }
+}
+
+// The text may have been copied from the page's source, or from the page as a visitor sees it.
+fn has_text(response: web.Response, text: Str) -> Bool {
+  response.body.contains(text) or html.unescape(decoded_source(response)).contains(text)
+}
+
 // Visits the page as a customer would, and returns what's wrong with it, if anything.
 pub fn probe(page: Page) -> Text? {
   answer = tasks.limit_waits(time_to_load, () => visit(page))
   :response(response) = answer else return answer.describe()
   if not response.ok() { return "it responded with status {response.status}" }
-  if not response.body.contains(page.must_contain) { return "it lacks the expected text" }
+  if not has_text(response, page.must_contain) { return "it lacks the expected text" }
   none
 }
 
