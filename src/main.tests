@@ -5,7 +5,7 @@ import server/scenarios {
   run_command, set_peer, set_peer_behavior, set_disk_fault, start_command, wait, write_file,
 }
 import ./money
-import ./world { World, march, utc }
+import ./world { World, january, march, utc }
 
 with scenarios
 with Peers = World {}
@@ -834,6 +834,92 @@ test "a person's pause stands if it's made between the pacer's look and its chan
     Peers.person_pauses_after_next_look("spring")
     wait(5m)
     expect pacer.stderr().contains("412") and Peers.paused_by("spring") == "ann"
+    stop(pacer)
+  })
+}
+
+// ## Refused cuts
+
+fn in_january(day: Int, more_fields: Str = "", scene: fn()) {
+  with_world(() => {
+    write_file("pacer.json", world.january_config(more_fields))
+    Peers.begin_january(day)
+    move_clock(january(day, 0) - Clock.now())
+    scene()
+  })
+}
+
+// Waits an hour at most at a time, so that no poll or probe is skipped.
+fn run_until(moment: Moment) {
+  while Clock.now() < moment { wait(min(moment - Clock.now(), 1h), jumps: 120) }
+}
+
+// Search has a cap of 2,000.00, so it reaches the 500.00 that it's refused at 06:00.
+fn with_search_stuck(more_fields: Str = "", scene: fn()) {
+  in_january(1, more_fields, () => {
+    Peers.set_cap("search", 200_000)
+    Peers.refuse_caps("search", :forbidden)
+    scene()
+  })
+}
+
+test "a campaign is paused from when it reaches a refused cap until the next day" {
+  with_search_stuck(() => {
+    first = start_pacer()
+    run_until(january(1, 6) - 1m)
+    expect Peers.paused_by("search") is none
+    wait(2m)
+    expect Peers.paused_by("search") == "pacer" and row("search").ends_with("paused: cap refused")
+    expect first.stderr().contains("campaign search: paused: cap refused")
+
+    run_until(january(1, 12))
+    first.signal(:kill)
+    second = start_pacer()
+    run_until(january(2, 0) - 1m)
+    expect Peers.spent_so_far("search", Clock.now()) <= 50_700
+    expect second.stdout().count("paused: cap refused") == second.stdout().count("Statement for")
+    expect not second.stderr().contains("running")
+
+    wait(3m)
+    expect Peers.paused_by("search") is none
+    stop(second)
+  })
+}
+
+test "a person's pause outlasts a refused cap" {
+  with_search_stuck(() => {
+    pacer = start_pacer()
+    run_until(january(1, 12))
+    Peers.person_pauses("search")
+    run_until(january(2, 1))
+    expect Peers.paused_by("search") == "ann" and row("search").ends_with("paused by a person")
+    stop(pacer)
+  })
+}
+
+test "a broken page outlasts a refused cap" {
+  with_search_stuck(() => {
+    pacer = start_pacer()
+    run_until(january(1, 12))
+    Peers.break_page("search")
+    wait(6m)
+    expect row("search").ends_with("paused: page broken")
+    run_until(january(2, 1))
+    expect Peers.paused_by("search") == "pacer" and row("search").ends_with("paused: page broken")
+
+    Peers.mend_page("search")
+    wait(4m)
+    expect Peers.paused_by("search") is none
+    stop(pacer)
+  })
+}
+
+test "a campaign whose cuts are all refused keeps to its share of the month" {
+  set_time_limit(120s)
+  with_search_stuck(`"probe_seconds": 1800,`, () => {
+    pacer = start_pacer()
+    run_until(january(32, 0))
+    expect 1_500_000 <= Peers.spent_so_far("search", january(32, 0)) <= 1_550_700
     stop(pacer)
   })
 }

@@ -9,6 +9,9 @@ import server/scenarios { FakeResponse, PeerRequest, Peers, peer_address }
 
 pub data Charge { at: Moment, date: time.Date, cents: Int }
 
+// How a platform answers a request for a cap that it doesn't set.
+pub type Refusal = forbidden | unavailable | old_cap | silence
+
 // At the end of each hour, a running campaign is charged for it, up to its daily cap.
 pub data FakeCampaign {
   cap: Int,
@@ -19,6 +22,9 @@ pub data FakeCampaign {
   lag: Duration = 3h,
   hours_to_spend_cap: Int = 24,
   takes_caps: Bool = true,  // If not, a request to change its cap is never answered.
+  refusal: Refusal? = none,
+  spends_evenly: Bool = false,  // It's charged up to the moment, and not by the hour.
+  part_cent: Int = 0,           // What it has yet to be charged, in cents times milliseconds.
   charges: List<Charge> = [],
   next_hour: Moment = march(1, 0),
   time_zone: Zone = Zone.new_utc(),
@@ -26,6 +32,8 @@ pub data FakeCampaign {
 
 // Takes a time in 2027 in UTC, such as "03-02T12:00".
 pub fn utc(text: Str) -> Moment { time.parse("2027-{text}:00Z") else panic("that's a time") }
+
+pub fn january(day: Int, hour: Int) -> Moment { utc("01-01T00:00") + 24h * (day - 1) + 1h * hour }
 
 pub fn march(day: Int, hour: Int) -> Moment { utc("03-01T00:00") + 24h * (day - 1) + 1h * hour }
 
@@ -41,7 +49,27 @@ fn FakeCampaign.charge(edit self, at: Moment, cents: Int) {
   @charges.push(Charge { at, date: @time_zone.to_local(at).date, cents })
 }
 
+// Each day's spending is kept as one charge, so that a month of polls stays quick.
+fn FakeCampaign.spend_evenly_until(edit self, now: Moment) {
+  while @next_hour < now {
+    date = time.date(@next_hour)
+    start = @time_zone.start_of_day(date)
+    until = min(now, start + 24h)
+    if @paused_by is none { @part_cent += @cap * (until.ms() - @next_hour.ms()) }
+    cents = min(@part_cent / (24h).ms(), max(@cap - @spent_on(date, until), 0))
+    @part_cent %= (24h).ms()
+    if edit @charges.first_where(charge => charge.at == start) is some(today) {
+      today.cents += cents
+    } else {
+      @charge(start, cents)
+    }
+
+    @next_hour = until
+  }
+}
+
 fn FakeCampaign.spend_until(edit self, now: Moment) {
+  if @spends_evenly { @spend_evenly_until(now) }
   while @next_hour + 1h <= now {
     room = @cap - @spent_on(@time_zone.to_local(@next_hour).date, now)
     if @paused_by is none and room > 0 {
@@ -69,6 +97,15 @@ fn FakeCampaign.report(self, month: time.YearMonth) -> FakeResponse {
 
   fields = json.object().put("reported_through", "{reported_through}").raw_list("days", days)
   FakeResponse { body: fields.finish() }
+}
+
+fn FakeCampaign.refuse(self, refusal: Refusal) -> FakeResponse {
+  match refusal {
+    :forbidden => FakeResponse { status: 403 }
+    :unavailable => FakeResponse { status: 503 }
+    :old_cap => @describe()
+    :silence => FakeResponse { status: 504, delay_ms: 60_000 }
+  }
 }
 
 fn FakeCampaign.hold(edit self, name: Str) {
@@ -139,6 +176,7 @@ pub World is Peers {
     if method == "GET" { return campaign.look_up() }
     if request.route.last() == "status" { return campaign.set_status(request) }
     if not campaign.takes_caps { return FakeResponse { status: 504, delay_ms: 60_000 } }
+    if campaign.refusal is some(refusal) { return campaign.refuse(refusal) }
     campaign.cap = request.int_at("daily_cap_cents")
     campaign.version += 1
     campaign.describe()
@@ -235,3 +273,36 @@ pub fn config_with_videos(count: Int, more_fields: Str = "") -> Text {
     """
   config_text(more_fields).replace(`"campaigns": [`, campaigns).replace(`"platforms": {`, platforms)
 }
+
+// ## January
+
+pub const trio = ["search", "social", "brand"]
+
+// 31,000.00 on a flat curve gives the trio 500.00, 300.00 and 200.00 a day. Each has its own page.
+pub fn january_config(more_fields: Str) -> Text {
+  campaigns = [("search", 5), ("social", 3), ("brand", 2)].map(((name, share)) => """
+    \{"name": "{name}", "platform": "ads", "id": "{name}", "share": {share},
+     "page": "{peer_address("site")}/{name}"}
+    """)
+  """
+    \{
+      {more_fields}
+      "monthly_budget": 31000.00,
+      "platforms": \{"ads": "{peer_address("ads")}"},
+      "campaigns": [{campaigns.join(",")}]
+    }
+    """
+}
+
+// Replaces the campaigns with the trio, who have spent their caps on each day before this one. They
+// spend evenly, and their reports are up to the moment.
+pub fn World.begin_january(edit self, day: Int) {
+  @campaigns.clear()
+  for at, cap in [50_000, 30_000, 20_000] {
+    var campaign = FakeCampaign { cap, lag: 0s, spends_evenly: true, next_hour: january(day, 0) }
+    for earlier in 1..day { campaign.charge(january(earlier, 0), cap) }
+    @campaigns[trio[at]] = campaign
+  }
+}
+
+pub fn World.refuse_caps(edit self, id: Str, refusal: Refusal?) { @campaigns[id].refusal = refusal }
