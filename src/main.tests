@@ -5,7 +5,7 @@ import server/scenarios {
   run_command, set_peer, set_peer_behavior, set_disk_fault, start_command, wait, write_file,
 }
 import ./money
-import ./world { World, january, march, utc }
+import ./world { Refusal, World, january, march, utc }
 
 with scenarios
 with Peers = World {}
@@ -920,6 +920,63 @@ test "a campaign whose cuts are all refused keeps to its share of the month" {
     pacer = start_pacer()
     run_until(january(32, 0))
     expect 1_500_000 <= Peers.spent_so_far("search", january(32, 0)) <= 1_550_700
+    stop(pacer)
+  })
+}
+
+type Event =
+  | platform_refuses(Refusal)
+  | platform_relents
+  | page_breaks
+  | page_is_mended
+  | person_pauses
+  | person_resumes
+  | pacer_is_killed
+  | spending_is_revised_up
+  | hours_pass
+
+type Events = List<Event> where it.size <= 8
+
+test "whatever happens, a campaign is paused just while a person, its page or its cap calls for it" (
+  refusal: Refusal,
+  events: Events,
+) {
+  set_time_limit(120s)
+  with_search_stuck(`"poll_seconds": 600, "probe_seconds": 180,`, () => {
+    Peers.refuse_caps("search", refusal)
+    move_clock(23h)
+    var pacer = start_pacer(), is_held = false, is_broken = false
+    for event in events {
+      match event {
+        :platform_refuses(how) => Peers.refuse_caps("search", how)
+        :platform_relents => Peers.refuse_caps("search", none)
+        :page_breaks => Peers.break_page("search")
+        :page_is_mended => Peers.mend_page("search")
+        :person_pauses => Peers.person_pauses("search")
+        :person_resumes => Peers.person_resumes("search")
+        :pacer_is_killed => pacer = restart(pacer)
+        :spending_is_revised_up => Peers.revise_january("search", day: 1, by: 400_000)
+        :hours_pass => run_until(Clock.now() + 3h)
+      }
+
+      if event is :page_breaks | :page_is_mended { is_broken = event is :page_breaks }
+      if event is :person_pauses | :person_resumes { is_held = event is :person_pauses }
+      run_until(Clock.now() + 25m)
+
+      // It spends 13.89 from one poll to the next, and 0.47 while a cut goes unanswered.
+      past = Peers.past_refused_cap("search", Clock.now())
+      paused_by = Peers.paused_by("search")
+      if is_held {
+        expect paused_by == "ann" and row("search").ends_with("paused by a person")
+      } else if is_broken {
+        expect paused_by == "pacer" and row("search").ends_with("paused: page broken")
+      } else if past is none {
+        expect paused_by is none
+      } else if paused_by is not none or (past else 0) > 1389 + 47 {
+        expect paused_by == "pacer" and row("search").ends_with("paused: cap refused")
+      }
+    }
+
     stop(pacer)
   })
 }

@@ -23,6 +23,7 @@ pub data FakeCampaign {
   hours_to_spend_cap: Int = 24,
   takes_caps: Bool = true,  // If not, a request to change its cap is never answered.
   refusal: Refusal? = none,
+  last_asked_cap: Int? = none,
   spends_evenly: Bool = false,  // It's charged up to the moment, and not by the hour.
   part_cent: Int = 0,           // What it has yet to be charged, in cents times milliseconds.
   charges: List<Charge> = [],
@@ -120,6 +121,13 @@ fn FakeCampaign.look_up(edit self) -> FakeResponse {
   response
 }
 
+// How far today's spending is past a cut that was asked for and not made, if it has reached it.
+fn FakeCampaign.past_refused_cap(self, now: Moment) -> Int? {
+  asked = try @last_asked_cap
+  past = @spent_on(@time_zone.to_local(now).date, now) - asked
+  if asked < @cap and past >= 0 { past } else { none }
+}
+
 fn FakeCampaign.set_status(edit self, request: PeerRequest) -> FakeResponse {
   if request.header("if-match") is some(version) and version != "\"{@version}\"" {
     return FakeResponse { status: 412 }
@@ -131,6 +139,9 @@ fn FakeCampaign.set_status(edit self, request: PeerRequest) -> FakeResponse {
 
   // A person's pause is never lifted, or turned into one of the pacer's.
   if @is_held { expect is_pause and @paused_by != "pacer" }
+
+  // A campaign is never resumed while it's past a refused cap.
+  if @spends_evenly and not is_pause { expect @past_refused_cap(request.at) is none }
   @describe()
 }
 
@@ -176,6 +187,7 @@ pub World is Peers {
     if method == "GET" { return campaign.look_up() }
     if request.route.last() == "status" { return campaign.set_status(request) }
     if not campaign.takes_caps { return FakeResponse { status: 504, delay_ms: 60_000 } }
+    campaign.last_asked_cap = request.int_at("daily_cap_cents")
     if campaign.refusal is some(refusal) { return campaign.refuse(refusal) }
     campaign.cap = request.int_at("daily_cap_cents")
     campaign.version += 1
@@ -207,6 +219,10 @@ pub fn World.person_resumes(edit self, id: Str) {
 // The platform corrects what it had reported for a day.
 pub fn World.revise(edit self, id: Str, day: Int, by: Int) {
   @campaigns[id].charge(march(day, 0), by)
+}
+
+pub fn World.revise_january(edit self, id: Str, day: Int, by: Int) {
+  @campaigns[id].charge(january(day, 0), by)
 }
 
 pub fn World.caps(self) -> List<Int> { @campaigns.map((_, campaign) => campaign.cap) }
@@ -306,3 +322,8 @@ pub fn World.begin_january(edit self, day: Int) {
 }
 
 pub fn World.refuse_caps(edit self, id: Str, refusal: Refusal?) { @campaigns[id].refusal = refusal }
+
+pub fn World.past_refused_cap(edit self, id: Str, now: Moment) -> Int? {
+  @campaigns[id].spend_until(now)
+  @campaigns[id].past_refused_cap(now)
+}
