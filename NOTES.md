@@ -8,9 +8,6 @@
   daily cap covers the whole day, so this can leave up to half of the month's last day unspent. At noon
   that day, an upward revision of one cent to one campaign halves every cap, and so stops them all. The
   alternative is to count only the part of a cap that's still unspent.
-- **Should a campaign be paused if its platform won't cut its cap?** It isn't. The others are cut to
-  make up for it, but it goes on spending: one that was stuck at 200.00 a day took a budget of 2,232.00
-  to nearly 5,900.00. A pause would stop that, but would need a rule for when to resume.
 - **What should a campaign that can't be reached count as?** One that has never been reached counts as
   having spent nothing, which is an exception to rule 4. One that was running when it was last seen
   counts as spending its cap every day, even if it has since been deleted, and `--forget-removed` drops
@@ -30,6 +27,7 @@
 4. Money that a platform hasn't reported yet is never treated as unspent.
 5. We stop paying for visits to a broken page, and don't start again until it works.
 6. The statement adds up: confirmed, estimated and remaining money make the budget.
+7. The pacer resumes a campaign only when neither its page nor its cap calls for a pause.
 
 ## Other rules
 - A campaign's cap is today's part, by the curve, of the money that it had left this morning, rounded
@@ -37,6 +35,14 @@
 - What one campaign overspends is taken from the others, in proportion to what they have left.
 - Caps are looked at after each poll and at midnight. Cuts are sent before raises. If a cut fails,
   the other new caps are trimmed to fit, and none is higher than it would have been.
+- A cut is refused if the platform answers with an error or a higher cap, or doesn't answer in time.
+  It's tried again at each poll, and the campaign is paused at the first refusal by which today's
+  confirmed and estimated spending has reached that cap. A refused cap of 0 pauses it at once.
+- That pause ends once the cut is taken or no longer needed, or today's spending is below the cap being
+  asked for. The campaign is then resumed at the next probe that finds its page judged working. On a
+  new day it stays paused until that day's cap has been asked for, or found to need no cut.
+- The statement and the log call that pause `paused: cap refused`. A person's pause shows instead, and
+  so does a page that was judged broken, until it's judged working.
 - A slow platform holds up the others for at most 2 seconds at each step: the poll, the cuts and the
   raises. After that it counts as out of reach until it has finished, and then the caps are looked at
   and the statement is printed again. If it's still busy when a poll is due, it sits that one out.
@@ -51,8 +57,9 @@
 - Today's unreported spending is estimated as if what's left of the cap were spent evenly until
   midnight. Once the day is over, it counts as having spent any cap that it ran under for an unreported
   hour in all. Reports then give back whatever wasn't spent.
-- The month can still be overspent if a platform ignores a cap, revises a figure upward too late to make
-  up for it, or goes on spending while the pacer is stopped or can't reach it.
+- The month can still be overspent if a platform ignores a cap that it has confirmed, refuses both a
+  cut and the pause, revises a figure upward too late to make up for it, or goes on spending while the
+  pacer is stopped or can't reach it. A refused cap can be passed by one poll's spending.
 - Each month starts afresh. Nothing carries over, and revisions to an earlier month are ignored.
 - Of two figures with the same revision, the later to arrive counts. A report with a negative figure,
   or one over 100 billion, is refused whole.
@@ -60,14 +67,17 @@
   redirect may lead to the page's own site or to a public address. Each probe is a new visitor, who keeps
   cookies from one redirect to the next. Scripts on the page aren't run.
 - A page that's used on several platforms is probed and judged separately for each.
-- Probes aren't remembered across a restart. The pacer's own pauses are, because the platform has them.
-- If a person resumes a campaign whose page is still broken, the pacer pauses it again.
+- Probes aren't remembered across a restart. The pacer's own pauses are, because the platform has them,
+  and their reasons and the refused cuts are in the accounts.
+- If a person resumes a campaign whose page is still broken, or that's still at a refused cap, the
+  pacer pauses it again.
 - A campaign can be renamed freely. If one that has spent money this month leaves the config, or its
   platform is renamed, `run` and `statement` refuse until it's put back or `--forget-removed` is passed.
   To wind a campaign down, give it a share of 0.
 - Only one `run` can use a data folder. It won't start on damaged accounts, but it carries on if it
   can't save them or can't print. While nobody reads its log, 1 MB of lines wait, and the rest are
   dropped and counted.
-- The accounts are saved after each poll, before a raise or a resume, and when `run` stops. So
-  `statement` can be a poll behind, but a kill loses no spending that the pacer set going. A raise or a
-  resume goes ahead unsaved if the disk fails or takes over 5 seconds, and a poll's save is given 30.
+- The accounts are saved after each poll, before a raise, a resume or a pause for a refused cap, and
+  when `run` stops. So `statement` can be a poll behind, but a kill loses no spending that the pacer set
+  going. Those changes go ahead unsaved if the disk fails or takes over 5 seconds, and a poll's save is
+  given 30.

@@ -1,8 +1,9 @@
 # Campaign Spending Pacer
 
 Makes a monthly advertising budget last the month, and pauses campaigns whose sign-up pages have
-stopped working. It polls the platforms for their late and revised figures, estimates what they
-haven't reported yet, sets daily caps along a weekday curve, and prints a running statement:
+stopped working, or that have spent a cap which their platform refused to set. It polls the platforms
+for their late and revised figures, estimates what they haven't reported yet, sets daily caps along a
+weekday curve, and prints a running statement:
 
     Statement for January 2027, as of Jan 7 14:11 UTC
     Campaign    Budget  Confirmed  Estimated  Remaining  Daily cap  Reported     Status

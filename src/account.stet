@@ -6,11 +6,20 @@ import ./figures { Figure, Figures, cents_of }
 import ./history { History, Stretch }
 import ./money { Amount, Cents }
 
-pub table Status   | label: Str {
-  running          | "running"
-  paused_by_pacer  | "paused: page broken"
-  paused_by_person | "paused by a person"
+pub type Status = running | paused_by_pacer | paused_by_person
+
+// Why the pacer has paused a campaign. Its platform doesn't keep that.
+pub type Reason = page_broken | cap_refused
+
+pub table label(status: Status, reason: Reason) -> Str {
+  :running          | _            => "running"
+  :paused_by_pacer  | :page_broken => "paused: page broken"
+  :paused_by_pacer  | :cap_refused => "paused: cap refused"
+  :paused_by_person | _            => "paused by a person"
 }
+
+// A cut that a platform refused or didn't take, and the day that it was for.
+pub data RefusedCut { date: Date, cap: Cents }
 
 // How a campaign is set on its platform.
 pub data State is Json { status: Status, cap: Cents }
@@ -48,8 +57,9 @@ pub data Spending { confirmed: Amount = 0, estimated: Amount = 0, today: Amount 
 
 pub fn Spending.total(self) -> Amount { @confirmed + @estimated }
 
-// The platform's task sets the cap, and the page watcher pauses and resumes. Either may look while
-// the other's change is on its way, so each one's look settles only its own kind of change.
+// The platform's task sets the cap, and only the page watcher resumes. Either may look while the
+// other's change is on its way, so each one's look settles only its own kind of change. A look
+// that follows a refused cut settles neither.
 pub type Account {
   pub readonly state: State,
   pub readonly reported_through: Moment? = none,
@@ -57,6 +67,9 @@ pub type Account {
   pub readonly unconfirmed_cap: Cents = 0,
   // The pacer's pause may have ended, whatever `state.status` says.
   may_be_resumed: Bool = false,
+  pub readonly pause_reason: Reason = :page_broken,
+  // The latest, until a cut is taken or none is needed.
+  refused_cut: RefusedCut? = none,
   figures: Figures,
   history: History,
 }
@@ -91,7 +104,7 @@ pub fn Account.new(now: Moment, state: State) -> Account {
   account
 }
 
-pub type Observer = platform_task | page_watcher
+pub type Observer = platform_task | page_watcher | cap_enforcer
 
 pub spec fn Account.has_observed(
   self,
@@ -100,18 +113,23 @@ pub spec fn Account.has_observed(
   seen: State,
   observer: Observer,
 ) -> Bool {
-  settles_only_its_own = match observer {
-    :platform_task => @state == seen
-      and @unconfirmed_cap == 0
-      and @may_be_resumed == (seen.status is :paused_by_pacer and earlier.may_be_running())
-    :page_watcher => @state == State { ..earlier.state, status: seen.status }
+  only_its_task_settles_the_cap = if observer is :platform_task {
+    @state == seen and @unconfirmed_cap == 0
+  } else {
+    @state == State { ..earlier.state, status: seen.status }
       and @unconfirmed_cap >= earlier.unconfirmed_cap
       and max(@state.cap, @unconfirmed_cap)
         == max(max(@state.cap, earlier.unconfirmed_cap), seen.cap)
-      and not @may_be_resumed
   }
 
-  settles_only_its_own
+  only_the_watcher_settles_a_resume = @may_be_resumed
+    == (observer is not :page_watcher
+      and seen.status is :paused_by_pacer
+      and earlier.may_be_running())
+
+  only_its_task_settles_the_cap
+    and only_the_watcher_settles_a_resume
+    and @refused_cut == earlier.refused_cut
     and @reported_through == earlier.reported_through
     and identical(@figures, earlier.figures)
     and every ms: Int {
@@ -122,17 +140,14 @@ pub spec fn Account.has_observed(
 pub fn Account.observe(edit self, now: Moment, seen: State, observer: Observer) {
   claim @has_observed(old self, now, seen, observer)
 
-  match observer {
-    :platform_task => {
-      @may_be_resumed = seen.status is :paused_by_pacer and @may_be_running()
-      @state = seen
-      @unconfirmed_cap = 0
-    }
-    :page_watcher => {
-      @may_be_resumed = false
-      @state.status = seen.status
-      if seen.cap > @state.cap { @unconfirmed_cap = max(@unconfirmed_cap, seen.cap) }
-    }
+  @may_be_resumed =
+    observer is not :page_watcher and seen.status is :paused_by_pacer and @may_be_running()
+  if observer is :platform_task {
+    @state = seen
+    @unconfirmed_cap = 0
+  } else {
+    @state.status = seen.status
+    if seen.cap > @state.cap { @unconfirmed_cap = max(@unconfirmed_cap, seen.cap) }
   }
 
   @history.update(now, @possible_cap())
@@ -196,6 +211,7 @@ pub spec fn Account.has_recorded(
   keeps_state = @state == earlier.state
     and @unconfirmed_cap == earlier.unconfirmed_cap
     and @may_be_resumed == earlier.may_be_resumed
+    and @refused_cut == earlier.refused_cut
   has_newest_figures and is_covered and keeps_unreported_caps and keeps_state
 }
 
@@ -250,4 +266,44 @@ pub fn Account.spending(self, calendar: Calendar) -> Spending {
     estimated: calendar.days.sum(day => @unreported(day, calendar.now)),
     today: @figures.on(calendar.today.date) + @unreported(calendar.today, calendar.now),
   }
+}
+
+pub fn Account.note_refusal(edit self, cut: RefusedCut) {
+  claim identical(self, Account { ..old self, refused_cut: cut })
+
+  @refused_cut = cut
+}
+
+// Notes that the campaign's cap needs no cut, or no more.
+pub fn Account.settle_cap(edit self) {
+  claim identical(self, Account { ..old self, refused_cut: none })
+
+  @refused_cut = none
+}
+
+// After an earlier day's refusal, it's undecided until today's cap has been asked for.
+pub type CapVerdict = reached | clear | undecided
+
+// Says whether today's spending has reached a refused cap. `standing` is the cap that it has now.
+pub fn Account.judge_cap(self, calendar: Calendar, standing: Cents) -> CapVerdict {
+  claim match @refused_cut {
+    some(cut) if cut.cap < standing => if cut.date == calendar.today.date {
+      result == if @spending(calendar).today >= cut.cap { :reached } else { :clear }
+    } else {
+      result is :undecided
+    }
+    else => result is :clear
+  }
+
+  cut = @refused_cut else return :clear
+  if standing <= cut.cap { return :clear }
+  if cut.date != calendar.today.date { return :undecided }
+  if @spending(calendar).today >= cut.cap { :reached } else { :clear }
+}
+
+// Returns true if the reason is a new one.
+pub fn Account.explain_pause(edit self, reason: Reason) -> Bool {
+  claim identical(self, Account { ..old self, pause_reason: reason })
+
+  replace(edit @pause_reason, reason) != reason
 }

@@ -2,9 +2,12 @@
 import error
 import io
 import json { Json }
-import ./account { Account, Change, Observer, Report, State, Status }
+import ./account {
+  Account, CapVerdict, Change, Observer, Reason, RefusedCut, Report, State, Status,
+}
 import ./calendar { Calendar }
 import ./config { Config }
+import ./money { Cents }
 import ./statement { Entry, Statement }
 
 // The accounts are found by `Campaign.key`.
@@ -12,7 +15,18 @@ pub type Accounts { by_key: Map<Text, Account> = Map() }
 pub Accounts is Json { is_saved = true }
 
 // The accounts that the running pacer's tasks share.
-pub shared port Books = Accounts { observe, anticipate, record, status, snapshot }
+pub shared port Books = Accounts {
+  observe,
+  anticipate,
+  record,
+  note_refusal,
+  settle_cap,
+  judge_cap,
+  explain_pause,
+  label,
+  status,
+  snapshot,
+}
 
 // Only the account with this key differs from the earlier ones.
 spec fn Accounts.keeps_others(self, earlier: Accounts, key: Str) -> Bool {
@@ -49,6 +63,35 @@ pub fn Accounts.record(edit self, key: Str, asked_at: Calendar, report: Report) 
   claim @by_key[key].has_recorded((old @by_key)[key], asked_at, report)
 
   @opened(key).record(asked_at, report)
+}
+
+pub fn Accounts.note_refusal(edit self, key: Str, cut: RefusedCut) {
+  claim @keeps_others(old self, key)
+
+  @opened(key).note_refusal(cut)
+}
+
+pub fn Accounts.settle_cap(edit self, key: Str) {
+  claim @keeps_others(old self, key)
+
+  @opened(key).settle_cap()
+}
+
+pub fn Accounts.judge_cap(self, key: Str, calendar: Calendar, standing: Cents) -> CapVerdict {
+  claim result == @by_key[key].judge_cap(calendar, standing)
+
+  @opened(key).judge_cap(calendar, standing)
+}
+
+pub fn Accounts.explain_pause(edit self, key: Str, reason: Reason) -> Bool {
+  claim @keeps_others(old self, key)
+
+  @opened(key).explain_pause(reason)
+}
+
+pub fn Accounts.label(self, key: Str) -> Text {
+  known = @opened(key)
+  account.label(known.state.status, known.pause_reason)
 }
 
 pub fn Accounts.status(self, key: Str) -> Status? { @by_key.get(key)?.state.status }

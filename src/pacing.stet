@@ -2,6 +2,7 @@
 import error
 import io
 import tasks
+import ./account { RefusedCut }
 import ./books { Accounts, Books }
 import ./caps { money_left }
 import ./config { Campaign, Config }
@@ -12,6 +13,7 @@ import ./plan { CapChange, CapChanges, Plan }
 import ./platforms { Platforms }
 import ./saving { save_ahead, try_to_save }
 import ./statement { Line, Statement }
+import ./watching
 
 // Fails only if the campaign can't be looked up. With no new report, the estimate covers more.
 fn poll(setup: Config, services: Platforms, campaign: Campaign) {
@@ -25,6 +27,7 @@ fn poll(setup: Config, services: Platforms, campaign: Campaign) {
   }
 
   claim after Platforms.report(_, _, _) returned _ { Books.record called }
+  claim before Books.observe(_, _, _, observer) { observer is :platform_task }
 
   state = services.look_up(campaign).state()
   Books.observe(campaign.key(), Clock.now(), state, :platform_task)
@@ -43,6 +46,8 @@ fn send_cap(services: Platforms, campaign: Campaign, change: CapChange) {
     last Platforms.set_cap returned seen and seen.state().cap == change.cap
   }
 
+  claim before Books.observe(_, _, _, observer) { observer is :platform_task }
+
   state = services.set_cap(campaign, change.cap).state()
   Books.observe(campaign.key(), Clock.now(), state, :platform_task)
   if state.cap != change.cap {
@@ -52,18 +57,34 @@ fn send_cap(services: Platforms, campaign: Campaign, change: CapChange) {
   Log.line("campaign {campaign.name}: the daily cap is now {money.format(change.cap)}")
 }
 
+// A cut that isn't confirmed counts as refused, whatever went wrong. Each poll leads to another
+// try, and so to another look at whether the campaign has to be paused.
+fn change_cap(setup: Config, services: Platforms, campaign: Campaign, change: CapChange) {
+  date = setup.time_zone.to_local(Clock.now()).date
+  send_cap(services, campaign, change) catch e {
+    if change.cap < change.from and not tasks.is_canceled() {
+      Books.note_refusal(campaign.key(), RefusedCut { date, cap: change.cap })
+      watching.enforce_cap(setup, services, campaign, change.from) catch failure {
+        if not tasks.is_canceled() { Log.line("campaign {campaign.name}: not paused: {failure}") }
+      }
+    }
+
+    fail e
+  }
+}
+
 // Returns the names of the campaigns for which the job failed.
 fn do_job(setup: Config, services: Platforms, campaigns: [Campaign], job: Job) -> Set<Text> {
   claim before Platforms.set_cap(_, changed, sent) {
     job is :set_caps(changes) and changes.get(changed.name)?.cap == sent
   }
 
-  claim before Books.observe(_, _, _, observer) { observer is :platform_task }
+  claim before Books.observe(_, _, _, observer) { observer is not :page_watcher }
 
   try_each(campaigns, campaign => match job {
     :poll => poll(setup, services, campaign)
     :set_caps(changes) => if changes.get(campaign.name) is some(change) {
-      send_cap(services, campaign, change)
+      change_cap(setup, services, campaign, change)
     }
   })
 }
@@ -109,6 +130,13 @@ fn send_caps(setup: Config, changes: CapChanges, due: MonotonicTime) -> Set<Text
   crew.wait_for_jobs(due)
 }
 
+// Call this once a round's cuts are over. Each campaign that isn't stuck took its cut, or had none.
+fn settle_caps(setup: Config, stuck: Set<Text>) {
+  for campaign in setup.campaigns {
+    if not stuck.has(campaign.name) { Books.settle_cap(campaign.key()) }
+  }
+}
+
 // Cuts go first, because the raises may count on the money that they free. If a cut fails or is
 // late, that campaign is stuck with its cap for this round, and the others are trimmed to fit.
 fn adjust_caps(setup: Config, take stuck: Set<Text>, due: MonotonicTime) {
@@ -134,7 +162,11 @@ fn adjust_caps(setup: Config, take stuck: Set<Text>, due: MonotonicTime) {
     }
   }
 
-  var planned = Plan.new(statement_with(setup, stuck), setup.curve) else return
+  var planned = Plan.new(statement_with(setup, stuck), setup.curve) else {
+    settle_caps(setup, stuck)
+    return
+  }
+
   spec first = planned
   while not tasks.is_canceled() {
     invariant planned.caps.size == first.caps.size
@@ -145,6 +177,7 @@ fn adjust_caps(setup: Config, take stuck: Set<Text>, due: MonotonicTime) {
     cuts = planned.changes(:cut)
     stuck.add_all(send_caps(setup, cuts, due))
     if not cuts.any((name, _) => stuck.has(name)) {
+      settle_caps(setup, stuck)
       _ = send_caps(setup, planned.changes(:raise), due)
       return
     }

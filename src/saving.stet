@@ -35,5 +35,5 @@ pub fn try_to_save(time_limit: Duration = 30s) {
   }
 }
 
-// Call this before sending a raise or a resume, so that a kill can't hide what that spends.
+// Call this before sending a change that a restarted pacer has to know about, such as a raise.
 pub fn save_ahead() { try_to_save(time_limit: 5s) }

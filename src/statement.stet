@@ -1,7 +1,7 @@
 // Where the month's budget stands, campaign by campaign.
 import unicode
 import zone { Zone }
-import ./account { Account, Spending, State }
+import ./account { Account, Reason, Spending, State }
 import ./calendar { Calendar }
 import ./money { Amount, Cents }
 
@@ -13,6 +13,7 @@ pub data Line {
   allowance: Amount,  // The campaign's share of the budget.
   spending: Spending = Spending {},
   state: State? = none,
+  pause_reason: Reason = :page_broken,
   reported_through: Moment? = none,
   unconfirmed_cap: Cents = 0,  // It was asked for, and may have been set.
   is_stuck: Bool = false,      // Its cap can't be changed at the moment.
@@ -31,6 +32,7 @@ pub spec fn Line.is_from(self, account: read Account?, calendar: Calendar) -> Bo
     account else return @spending == Spending {} and @state is none and @reported_through is none
   @spending == known.spending(calendar)
     and @state == known.state
+    and @pause_reason == known.pause_reason
     and @reported_through == known.reported_through
     and @unconfirmed_cap == known.unconfirmed_cap
 }
@@ -59,6 +61,7 @@ pub fn Statement.new(calendar: Calendar, budget: Amount, entries: [Entry]) -> St
     if entry.account is some(known) {
       line.spending = known.spending(calendar)
       line.state = known.state
+      line.pause_reason = known.pause_reason
       line.reported_through = known.reported_through
       line.unconfirmed_cap = known.unconfirmed_cap
     }
@@ -98,7 +101,7 @@ fn Line.money_cells(self) -> List<Text> {
 fn Line.platform_cells(self, time_zone: Zone) -> List<Text> {
   state = @state else return ["-", "never", "not reached yet"]
   reported = @reported_through.map(through => time_zone.format("%b %-d %H:%M", through))
-  [money.format(state.cap), reported else "never", state.status.label]
+  [money.format(state.cap), reported else "never", account.label(state.status, @pause_reason)]
 }
 
 pub fn Statement.format(self, time_zone: Zone) -> Text {

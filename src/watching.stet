@@ -1,52 +1,107 @@
 // The loops that probe the pages, and pause and resume their campaigns. They don't wait for polls.
+// A pause for a refused cap is made here too, since neither kind may lift the other.
 import system
 import tasks
+import ./account { CapVerdict, Observer, Reason, Status }
 import ./books { Books }
 import ./config { Campaign, Config }
 import ./fan_out { try_each }
+import ./money { Cents }
 import ./pages { Health, Verdict }
 import ./platforms { Platforms }
 import ./saving
 
-// Makes a campaign's status fit its page. If that fails, the next probe tries again.
-fn steer(services: Platforms, campaign: Campaign, verdict: Verdict) {
+// A pause that's already the pacer's needs only its reason kept up to date.
+type Step = pause(Reason) | resume | leave
+
+table next_step(status: Status, page: Verdict, cap: CapVerdict) -> Step {
+  :paused_by_person | _        | _        => :leave
+  _                 | :broken  | _        => :pause(:page_broken)
+  :running          | _        | :reached => :pause(:cap_refused)
+  :paused_by_pacer  | :working | :reached => :pause(:cap_refused)
+  :paused_by_pacer  | :working | :clear   => :resume
+  _                 | _        | _        => :leave
+}
+
+fn judge_cap(setup: Config, campaign: Campaign, standing: Cents) -> CapVerdict {
+  Books.judge_cap(campaign.key(), setup.calendar_at(Clock.now()), standing)
+}
+
+fn log_status(campaign: Campaign) {
+  Log.line("campaign {campaign.name}: {system.unquoted_line(Books.label(campaign.key()))}")
+}
+
+// Makes a campaign's status fit its page and its cap. If that fails, the next probe or poll tries
+// again.
+fn steer(setup: Config, services: Platforms, campaign: Campaign, page: Verdict, by: Observer) {
   claim before Platforms.set_paused(_, changed, seen, _) {
     last Platforms.look_up(_, looked_up) returned answer
       and answer == seen
       and identical(looked_up, changed)
   }
 
-  claim before Platforms.set_paused(_, _, _, paused) {
-    if paused { verdict is :broken } else { verdict is :working }
+  claim before Platforms.set_paused(_, changed, seen, paused) {
+    last Books.judge_cap(key, _, standing) returned cap
+      and key == changed.key()
+      and standing == seen.state().cap
+      and if paused {
+        page is :broken or cap is :reached
+      } else {
+        page is :working and cap is :clear
+      }
   }
 
-  claim before Books.observe(_, _, _, observer) { observer is :page_watcher }
+  claim before Books.observe(_, _, _, observer) { observer == by }
 
   // Unless a call fails, it does ask for the pause or the resume that's due.
   claim if succeeds {
-    last Platforms.look_up returned answer and match (answer.state().status, verdict) {
-      (:running, :broken) | (:paused_by_pacer, :working) => Platforms.set_paused returned _
-      else => true
-    }
+    last Platforms.look_up returned answer
+      and last Books.judge_cap returned cap
+      and match (answer.state().status, page, cap) {
+        (:running, :broken, _) | (:running, _, :reached) | (:paused_by_pacer, :working, :clear) =>
+          Platforms.set_paused returned _
+        else => true
+      }
   }
 
   seen = services.look_up(campaign)
   state = seen.state()
-  Books.observe(campaign.key(), Clock.now(), state, :page_watcher)
-  should_pause = match (state.status, verdict) {
-    (:running, :broken) => true
-    (:paused_by_pacer, :working) => false
-    else => return
+  Books.observe(campaign.key(), Clock.now(), state, by)
+  step = next_step(state.status, page, judge_cap(setup, campaign, state.cap))
+  match step {
+    :leave => return
+    :pause(reason) => {
+      is_new_reason = Books.explain_pause(campaign.key(), reason)
+      if state.status is :paused_by_pacer {
+        if is_new_reason { log_status(campaign) }
+        return
+      }
+
+      // Without the refusal, a restarted pacer would lift this pause once the page was working.
+      if reason is :cap_refused { saving.save_ahead() }
+    }
+    :resume => {
+      Books.anticipate(campaign.key(), Clock.now(), :resume)
+      saving.save_ahead()
+
+      // A cut may have been refused during the save.
+      if judge_cap(setup, campaign, state.cap) is not :clear { return }
+    }
   }
 
-  if not should_pause {
-    Books.anticipate(campaign.key(), Clock.now(), :resume)
-    saving.save_ahead()
-  }
+  changed = services.set_paused(campaign, seen, paused: step is not :resume).state()
+  Books.observe(campaign.key(), Clock.now(), changed, by)
+  log_status(campaign)
+}
 
-  changed = services.set_paused(campaign, seen, should_pause).state()
-  Books.observe(campaign.key(), Clock.now(), changed, :page_watcher)
-  Log.line("campaign {campaign.name}: {system.unquoted_line(changed.status.label)}")
+// Pauses a campaign whose cut has just been refused, if it has spent that cap. Resuming it is left
+// to its page's watcher, which knows whether the page works.
+pub fn enforce_cap(setup: Config, services: Platforms, campaign: Campaign, standing: Cents) {
+  claim before steer(_, _, _, page, by) { page is :undecided and by is :cap_enforcer }
+
+  if Books.status(campaign.key()) == :running and judge_cap(setup, campaign, standing) is :reached {
+    steer(setup, services, campaign, :undecided, :cap_enforcer)
+  }
 }
 
 // While a page is broken, its campaigns are looked up after each probe, in case one was resumed.
@@ -61,12 +116,14 @@ fn may_need_steering(campaign: Campaign, verdict: Verdict) -> Bool {
 }
 
 // Watches the page that these campaigns share. They're all on one platform.
-fn watch_page(services: Platforms, campaigns: [Campaign], interval: Duration) {
+fn watch_page(setup: Config, services: Platforms, campaigns: [Campaign]) {
   claim before Health.judge(_, passed) {
     last pages.probe returned found and passed == (found is none)
   }
 
-  claim before steer(_, _, acted_on) { last Health.judge returned judged and acted_on == judged }
+  claim before steer(_, _, _, acted_on, by) {
+    last Health.judge returned judged and acted_on == judged and by is :page_watcher
+  }
 
   page = campaigns[0].page
   var health = Health.new(), last_problem: Text? = none
@@ -81,8 +138,8 @@ fn watch_page(services: Platforms, campaigns: [Campaign], interval: Duration) {
     verdict = health.judge(passed: problem is none)
     last_problem = problem
     due = campaigns.filter(campaign => may_need_steering(campaign, verdict))
-    _ = try_each(due, campaign => steer(services, campaign, verdict))
-    if tasks.sleep(interval) is not :woke { return }
+    _ = try_each(due, campaign => steer(setup, services, campaign, verdict, :page_watcher))
+    if tasks.sleep(setup.probe_every) is not :woke { return }
   }
 }
 
@@ -94,7 +151,7 @@ pub fn watch_pages(setup: Config, services: Platforms) {
     setup.campaigns.group_by(campaign => (campaign.page.key(), copy campaign.platform)).values()
   tasks.each_index(groups.size, at => {
     if tasks.sleep(setup.probe_every / groups.size * at) is :woke {
-      watch_page(services, groups[at], setup.probe_every)
+      watch_page(setup, services, groups[at])
     }
   })
 }
