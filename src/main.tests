@@ -924,6 +924,126 @@ test "a campaign whose cuts are all refused keeps to its share of the month" {
   })
 }
 
+// Starts the pacer at 07:00, by when search has spent 583.33.
+fn start_and_pause_search() -> HostProcess {
+  move_clock(7h)
+  pacer = start_pacer()
+  expect Peers.paused_by("search") == "pacer"
+  pacer
+}
+
+type Relief = cut_is_taken | cap_is_set_by_hand | cut_is_not_needed | today_is_revised_down
+
+test "the pause ends with its cause" {
+  relief = each(Relief.all)
+  with_search_stuck(() => {
+    var pacer = start_and_pause_search()
+    match relief {
+      :cut_is_taken => Peers.refuse_caps("search", none)
+      :cap_is_set_by_hand => Peers.set_cap("search", 50_000)
+      :today_is_revised_down => Peers.revise_january("search", day: 1, by: -20_000)
+      :cut_is_not_needed => {
+        write_file("pacer.json", world.january_config("").replace("31000.00", "155000.00"))
+        pacer = restart(pacer)
+      }
+    }
+
+    wait(7m)
+    expect Peers.paused_by("search") is none
+    stop(pacer)
+  })
+}
+
+test "a campaign that a person resumes too early is paused again" {
+  with_search_stuck(() => {
+    pacer = start_and_pause_search()
+    Peers.person_resumes("search")
+    wait(5m)
+    expect Peers.paused_by("search") == "pacer" and row("search").ends_with("paused: cap refused")
+    stop(pacer)
+  })
+}
+
+test "a new day with a refused cap of 0 doesn't lift the pause, even while its poll is slow" {
+  with_search_stuck(`"probe_seconds": 5, ` + weekday_curve, () => {
+    move_clock(january(3, 0) - 1m - Clock.now())  // That's a Sunday.
+    pacer = start_pacer()
+    expect Peers.paused_by("search") == "pacer"
+
+    since = checkpoint()
+    set_peer_behavior("ads", Behavior { path: "/campaigns/search/spend", delay: 15s })
+    wait(3m)
+    expect Peers.paused_by("search") == "pacer" and not pacer.stderr().contains("search: running")
+    expect since.outgoing_calls("PUT /campaigns/search/status").is_empty()
+    stop(pacer)
+  })
+}
+
+test "a slow cut, a cut whose reply is lost and a refused raise pause nothing" {
+  (cap, behavior) = each(
+    (200_000, Behavior { delay: 5s }),
+    (200_000, Behavior { delay: 1m }),
+    (1000, Behavior { response: :status(403) }),
+  )
+  in_january(1, () => {
+    Peers.set_cap("search", cap)
+    Peers.revise_january("search", day: 1, by: 60_000)
+    set_peer_behavior("ads", Behavior { ..behavior, path: "/campaigns/search/cap" })
+    pacer = start_pacer()
+    wait(6m)
+    expect Peers.paused_by("search") is none and not pacer.stderr().contains("paused")
+    stop(pacer)
+  })
+}
+
+test "a cut that makes room for another's refused cap is still needed at the next poll" {
+  in_january(30, () => {
+    // Holding back search's 2,000.00 leaves nothing for social.
+    Peers.set_cap("search", 200_000)
+    for id in ["search", "social"] { Peers.refuse_caps(id, :forbidden) }
+    pacer = start_pacer()
+    wait(10m)
+    expect Peers.paused_by("social") == "pacer" and not pacer.stderr().contains("social: running")
+    stop(pacer)
+  })
+}
+
+test "whenever the pacer is killed, the next doesn't lift its pause before the first poll" {
+  half_seconds = each(0..12)
+  with_search_stuck(`"probe_seconds": 1,`, () => {
+    move_clock(7h)
+    set_peer_behavior("ads", Behavior { delay: 900ms })
+    first = start_command("run")
+    wait(500ms * half_seconds + 100ms)
+    first.signal(:kill)
+
+    // The fake platform objects to any resume.
+    set_peer_behavior("ads", Behavior { path: "/campaigns/search/spend", delay: 15s })
+    second = start_pacer()
+    wait(30s)
+    expect Peers.paused_by("search") == "pacer" and row("search").ends_with("paused: cap refused")
+    stop(second)
+  })
+}
+
+test "a cut that's refused while a resume waits for the disk stops that resume" {
+  with_search_stuck(`"probe_seconds": 1,`, () => {
+    move_clock(7h)
+    Peers.break_page("search")
+    Peers.refuse_caps("search", :silence)
+    pacer = start_pacer()
+    expect Peers.paused_by("search") == "pacer"
+
+    // The page is judged working after 18 seconds, and the cut is given up on after 20.
+    wait(10s)
+    Peers.mend_page("search")
+    set_disk_fault(:slow(1h))
+    wait(20s)
+    expect Peers.paused_by("search") == "pacer"
+    pacer.signal(:kill)
+  })
+}
+
 type Event =
   | platform_refuses(Refusal)
   | platform_relents
