@@ -1101,6 +1101,44 @@ test "whatever happens, a campaign is paused just while a person, its page or it
   })
 }
 
+// ## The last day
+
+// Starts the pacer so that its second poll comes just before the hour. Estimates are rounded up, so
+// that poll counts exactly what has been spent by the hour.
+fn start_before(hour: Int) -> HostProcess {
+  move_clock(january(31, hour) - 5m - 500ms - Clock.now())
+  start_pacer()
+}
+
+fn spent_in_january() -> Int { world.trio.sum(id => Peers.spent_so_far(id, january(32, 0))) }
+
+table Revision | hour: Int | cents: Int | campaign: Str | cap: Int | month: Int {
+  at_noon      | 12        | 1          | "search"      | 49_999   | 3_100_000
+  at_three     | 15        | 3000       | "social"      | 27_000   | 3_100_000
+  at_nine      | 21        | 1          | "brand"       | 12_499   | 3_097_501
+}
+
+test "on the last day, a revision is taken from one campaign, even after a restart" {
+  revision = each(Revision.all)
+  is_restarted = each(false, true)
+  in_january(31, () => {
+    since = checkpoint()
+    var pacer = start_before(revision.hour)
+    Peers.revise_january("search", day: 29, by: revision.cents)
+    if is_restarted {
+      pacer.signal(:kill)
+      run_until(january(31, revision.hour) - 500ms)
+      pacer = start_pacer()
+    }
+
+    run_until(january(32, 0) - 1m)
+    stop(pacer)
+    expect Peers.campaigns[revision.campaign].cap == revision.cap
+    expect since.outgoing_calls("PUT").size == 1
+    expect spent_in_january() == revision.month
+  })
+}
+
 // ## The pause command
 
 test "a person can take over the pacer's pause, while the pacer runs" {
