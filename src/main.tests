@@ -1139,6 +1139,58 @@ test "on the last day, a revision is taken from one campaign, even after a resta
   })
 }
 
+type Eighth = Int where 1 <= it <= 7
+type Place = Int where 0 <= it <= 2
+type RevisedCents = Int where -12_500 <= it <= 90_000
+
+// What the day comes to under these caps, once `spent` has been spent.
+fn day_total(caps: [Int], spent: [Int]) -> Int {
+  List.filled_by(caps.size, at => max(caps[at], spent[at])).sum()
+}
+
+// Tries a cut to each campaign in turn, and keeps the first of those that let the most be spent.
+// Returns none if no one campaign can cover the shortfall.
+fn best_caps(standing: [Int], spent: [Int], left: Int) -> List<Int>? {
+  shortfall = standing.sum() - spent.sum() - left
+  if shortfall <= 0 { return copy standing }
+  var best: List<Int>? = none
+  for at, cap in standing {
+    if cap - spent[at] < shortfall { continue }
+    var caps = copy standing
+    caps[at] = min(cap - shortfall, left)
+    if best is some(held) and day_total(held, spent) >= day_total(caps, spent) { continue }
+    best = caps
+  }
+
+  best
+}
+
+test "whatever is revised on the last day, no more is cut than has to be, and none is overspent" (
+  eighth: Eighth,
+  revised: Place,
+  cents: RevisedCents,
+) {
+  set_time_limit(120s)
+  in_january(31, `"probe_seconds": 3600,`, () => {
+    standing = Peers.caps()
+    spent = standing.map(cap => cap * eighth / 8)
+    left = max(100_000 - spent.sum() - cents, 0)
+    pacer = start_before(3 * eighth)
+    Peers.revise_january(world.trio[revised], day: 29, by: cents)
+    run_until(january(32, 0) - 1m)
+    stop(pacer)
+
+    if best_caps(standing, spent, left) is some(caps) {
+      expect Peers.caps() == caps
+      expect spent_in_january() == 3_000_000 + cents + day_total(caps, spent)
+    } else {
+      expect Peers.caps().sum() == left
+    }
+
+    expect spent_in_january() <= max(3_100_000, 3_000_000 + cents + spent.sum())
+  })
+}
+
 // ## The pause command
 
 test "a person can take over the pacer's pause, while the pacer runs" {
