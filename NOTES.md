@@ -4,10 +4,6 @@
 - **Which platforms?** SPEC.md names none, so the pacer speaks one small HTTP protocol, and each real
   platform needs an adapter to it. Rule 3 depends on the platform saying who paused a campaign, and
   refusing a change that's based on an old version of it.
-- **Does "the money left" leave out today's spending?** It does here, which is the safer reading. A
-  daily cap covers the whole day, so this can leave up to half of the month's last day unspent. At noon
-  that day, an upward revision of one cent to one campaign halves every cap, and so stops them all. The
-  alternative is to count only the part of a cap that's still unspent.
 - **What should a campaign that can't be reached count as?** One that has never been reached counts as
   having spent nothing, which is an exception to rule 4. One that was running when it was last seen
   counts as spending its cap every day, even if it has since been deleted, and `--forget-removed` drops
@@ -21,7 +17,8 @@
   after the money left has changed. They're looked at again when it has finished.
 
 ## Rules that must always hold
-1. Newly assigned caps, in whole cents, never total more than the estimated money left.
+1. Newly assigned caps, in whole cents, never total more than the estimated money left, and caps stand
+   by choice only if they're affordable.
 2. A revised figure replaces the earlier one, and is never counted twice.
 3. The pacer never resumes a campaign that a person paused.
 4. Money that a platform hasn't reported yet is never treated as unspent.
@@ -31,10 +28,22 @@
 
 ## Other rules
 - A campaign's cap is today's part, by the curve, of the money that it had left this morning, rounded
-  down. Paused campaigns get caps too, and a cap that a person sets by hand is replaced.
+  down. Paused campaigns get caps too, and a cap that a person sets by hand is replaced, unless
+  the next two rules leave it standing.
+- The money left is net of today's spending, and a newly assigned cap counts whole. A cap that's left
+  standing isn't newly assigned.
+- Once a day's caps are in place, they aren't all cut merely so that new ones fit. If what they can still
+  spend fits, they stand. Otherwise one campaign that has the shortfall unspent is cut by that much, or
+  to the money left if that's lower. It's the one whose cut leaves the least unspendable, or the first
+  in the config on a tie. If none can cover it, or the month is already overspent, all are cut to fit.
+- A day's caps are in place once each campaign that isn't out of reach has been through a round that
+  day, and took its cut or needed none. That's remembered across a restart. A round whose new caps would
+  total more than the standing ones is a raise, and replaces them all.
 - What one campaign overspends is taken from the others, in proportion to what they have left.
 - Caps are looked at after each poll and at midnight. Cuts are sent before raises. If a cut fails,
-  the other new caps are trimmed to fit, and none is higher than it would have been.
+  the other new caps are trimmed to fit, and none is higher than it would have been. If it was a cut to
+  one campaign that left the others standing, a new round decides for them as soon as it has failed.
+  While it's only slow, they wait for it until the next poll.
 - A cut is refused if the platform answers with an error or a higher cap, or doesn't answer in time.
   It's tried again at each poll, and the campaign is paused at the first refusal by which today's
   confirmed and estimated spending has reached that cap. A refused cap of 0 pauses it at once.

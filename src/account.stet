@@ -70,6 +70,8 @@ pub type Account {
   pub readonly pause_reason: Reason = :page_broken,
   // The latest, until a cut is taken or none is needed.
   refused_cut: RefusedCut? = none,
+  // The latest day whose cap has been put in place.
+  pub readonly settled_on: Date? = none,
   figures: Figures,
   history: History,
 }
@@ -274,11 +276,12 @@ pub fn Account.note_refusal(edit self, cut: RefusedCut) {
   @refused_cut = cut
 }
 
-// Notes that the campaign's cap needs no cut, or no more.
-pub fn Account.settle_cap(edit self) {
-  claim identical(self, Account { ..old self, refused_cut: none })
+// Notes that the campaign's cap has been looked at for this day, and needs no cut, or no more.
+pub fn Account.settle_cap(edit self, date: Date) {
+  claim identical(self, Account { ..old self, refused_cut: none, settled_on: date })
 
   @refused_cut = none
+  @settled_on = date
 }
 
 // After an earlier day's refusal, it's undecided until today's cap has been asked for.

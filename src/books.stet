@@ -2,6 +2,7 @@
 import error
 import io
 import json { Json }
+import time { Date }
 import ./account {
   Account, CapVerdict, Change, Observer, Reason, RefusedCut, Report, State, Status,
 }
@@ -71,10 +72,10 @@ pub fn Accounts.note_refusal(edit self, key: Str, cut: RefusedCut) {
   @opened(key).note_refusal(cut)
 }
 
-pub fn Accounts.settle_cap(edit self, key: Str) {
+pub fn Accounts.settle_cap(edit self, key: Str, date: Date) {
   claim @keeps_others(old self, key)
 
-  @opened(key).settle_cap()
+  @opened(key).settle_cap(date)
 }
 
 pub fn Accounts.judge_cap(self, key: Str, calendar: Calendar, standing: Cents) -> CapVerdict {

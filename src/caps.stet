@@ -52,23 +52,117 @@ fn targets(statement: Statement, curve: Curve) -> List<Amount> {
   List.filled_by(parts.size, at => allowed_cap(statement.lines[at], parts[at]))
 }
 
-// Returns a new cap for each line, or none if the standing caps should stay. A line that `is_stuck`
-// keeps its cap, and its place in the result is 0.
-pub fn assign(statement: Statement, curve: Curve) -> List<Amount>? {
+// A new cap for each line, or for the `only` one. A line that keeps its cap has 0 in `caps`.
+pub data Assignment { caps: List<Amount>, only: Size? = none }
+
+// What the campaigns that aren't stuck can still spend today, under the caps that they have.
+pub spec fn still_to_spend(lines: [Line]) -> Int {
+  lines.sum(line => if line.is_stuck { 0 } else { can_still_spend(line) })
+}
+
+// The same, once one of them has a new cap.
+pub spec fn still_to_spend_with(lines: [Line], at: Int, cap: Int) -> Int {
+  still_to_spend(lines) - can_still_spend(lines[at]) + max(cap - lines[at].spending.today, 0)
+}
+
+// Returns none if the standing caps should stay. A line that `is_stuck` keeps its cap.
+pub fn assign(statement: Statement, curve: Curve) -> Assignment? {
   spec lines = statement.lines
-  claim if result is some(caps) { caps.size == lines.size and caps.sum() <= money_left(lines) }
-
-  // The new caps don't hand out money that a stuck campaign may spend too.
-  claim if result is some(caps) { caps.sum() <= room_left(lines) }
-
-  // Caps only stay as they are if spending up to them keeps within the budget.
-  claim if result is none {
-    lines.sum(line => if line.is_stuck { 0 } else { can_still_spend(line) }) <= room_left(lines)
+  claim if result is some(new) {
+    new.caps.size == lines.size and new.caps.sum() <= money_left(lines)
   }
 
+  // The new caps don't hand out money that a stuck campaign may spend too.
+  claim if result is some(new) { new.caps.sum() <= room_left(lines) }
+
+  // Caps only stay as they are if spending up to them keeps within the budget.
+  claim if result is none { still_to_spend(lines) <= room_left(lines) }
+  claim if result is some(new) and new.only is some(at) {
+    at < lines.size
+      and not lines[at].is_stuck
+      and new.caps[at] < standing_cap(lines[at])
+      and still_to_spend_with(lines, at, new.caps[at]) <= room_left(lines)
+  }
+
+  // Once the day's caps are in place, they aren't all replaced by a lower total to make that fit,
+  // unless they're unaffordable and no one campaign can make up for it.
+  spec is_squeezed = lines.all(line => line.is_stuck or line.has_todays_cap)
+    and without_stuck(lines, targets(statement, curve)).sum() > room_left(lines)
+    and lines.sum(line => if line.is_stuck { 0 } else { standing_cap(line) }) >= room_left(lines)
+    and statement.total().remaining() >= 0
+  claim if is_squeezed and result is some(new) {
+    still_to_spend(lines) > room_left(lines)
+      and (new.only is not none or every line in lines {
+        line.is_stuck or can_still_spend(line) < still_to_spend(lines) - room_left(lines)
+      })
+  }
+
+  claim if not is_squeezed and result is some(new) { new.only is none }
+
   wanted = without_stuck(statement.lines, targets(statement, curve))
+  standing = without_stuck(statement.lines, statement.lines.map(standing_cap))
   room = room_in(statement)
-  if should_stay(statement.lines, wanted, room) { none } else { money.fit(wanted, room) }
+  shortfall = statement.lines.sum(line => if line.is_stuck { 0 } else { unspent_cap(line) }) - room
+
+  // A cap covers the whole day, but a new one has to fit in what's left now. So on the month's last
+  // day, new caps would stop campaigns that the standing ones leave running.
+  is_raise = min(wanted.sum(), room) > standing.sum()
+  is_in_place = statement.lines.all(line => line.is_stuck or line.has_todays_cap)
+  is_overspent = statement.total().remaining() < 0  // Then no cut is enough.
+  should_spare = is_in_place and wanted.sum() > room and not is_raise and not is_overspent
+  is_on_target = every at in 0..wanted.size { standing[at] <= wanted[at] }
+  if shortfall <= 0 and (should_spare or (is_on_target and not is_raise)) { return none }
+  if should_spare and cut_one(statement.lines, shortfall, room) is some(cut) { return cut }
+  Assignment { caps: money.fit(wanted, room) }
+}
+
+// `loss` is how much less the campaign on line `at` can spend today under `cap`.
+data Cut { at: Size, cap: Amount, loss: Int }
+
+// Takes the shortfall from the campaign that loses the least by it, if any has that much unspent.
+fn cut_one(lines: [Line], shortfall: Amount, room: Amount) -> Assignment? {
+  claim (result is none) == lines.all(line => line.is_stuck or can_still_spend(line) < shortfall)
+  claim if result is some(new) {
+    new.only is some(at)
+      and at < lines.size
+      and not lines[at].is_stuck
+      and can_still_spend(lines[at]) >= shortfall
+      and new.caps.size == lines.size
+      and new.caps[at] == min(standing_cap(lines[at]) - shortfall, room)
+      and new.caps.sum() == new.caps[at]
+  }
+
+  // No other campaign's cut would let more be spent, nor would an earlier one's let as much.
+  claim if result is some(new) and new.only is some(at) {
+    every other, line in lines {
+      if not line.is_stuck and can_still_spend(line) >= shortfall {
+        ours = still_to_spend_with(lines, at, new.caps[at])
+        theirs = still_to_spend_with(lines, other, min(standing_cap(line) - shortfall, room))
+        theirs < ours or (theirs == ours and other >= at)
+      }
+    }
+  }
+
+  var best: Cut? = none
+  for at, line in lines {
+    invariant if best is some(held) {
+      held.at < at
+        and held.loss == still_to_spend(lines) - still_to_spend_with(lines, held.at, held.cap)
+    }
+
+    if line.is_stuck or unspent_cap(line) < shortfall { continue }
+
+    // A new cap counts whole, so it can't be above the room, however much of it is already spent.
+    cap = min(standing_cap(line) - shortfall, room)
+    loss = unspent_cap(line) - max(cap - line.spending.today, 0)
+    if best is some(held) and held.loss <= loss { continue }
+    best = Cut { at, cap, loss }
+  }
+
+  chosen = try best
+  var caps = List.filled(lines.size, Amount(0))
+  caps[chosen.at] = chosen.cap
+  Assignment { caps, only: chosen.at }
 }
 
 // Scales caps down, if need be, to fit beside those of the campaigns that are stuck.
@@ -94,19 +188,4 @@ fn room_in(statement: Statement) -> Amount {
   })
 
   max(statement.total().remaining() - held_back, 0)
-}
-
-// A cap covers the whole day, but a new one has to fit in what's left now. So on the month's last
-// day, assigning caps again and again would cut them further each time. They stay instead, as long
-// as they're affordable, none is above its target, and new ones would total no more.
-fn should_stay(lines: [Line], wanted: [Amount], room: Amount) -> Bool {
-  require wanted.size == lines.size
-  claim if result {
-    lines.sum(line => if line.is_stuck { 0 } else { can_still_spend(line) }) <= room
-  }
-
-  unspent = lines.sum(line => if line.is_stuck { 0 } else { unspent_cap(line) })
-  standing = lines.map(line => if line.is_stuck { 0 } else { standing_cap(line) })
-  is_on_target = every at in 0..lines.size { standing[at] <= wanted[at] }
-  unspent <= room and is_on_target and standing.sum() >= min(wanted.sum(), room)
 }

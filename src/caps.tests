@@ -23,7 +23,7 @@ fn campaign(allowance: Amount, earlier: Amount = 0, today: Amount = 0, cap: Cent
 fn stuck(line: Line) -> Line { Line { ..line, is_stuck: true } }
 
 fn caps_on(day: Int, lines: [Line]) -> List<Amount>? {
-  assign(noon_in_march(day, lines), flat_curve)
+  assign(noon_in_march(day, lines), flat_curve)?.caps
 }
 
 test "each campaign's money is spread over the days that are left" {
@@ -62,20 +62,68 @@ test "a campaign that has never had a report is cut like any other, but isn't ra
   expect caps_on(1, [unreported, campaign(3100)]) == [expected, 100]
 }
 
+// Takes each campaign's money for the last day, what it has spent of that, and its cap.
+fn in_place(campaigns: [(Amount, Amount, Cents)]) -> List<Line> {
+  campaigns.map(((allowance, today, cap)) => Line {
+    ..campaign(allowance, today: today, cap: cap),
+    has_todays_cap: true,
+  })
+}
+
+fn on_last_day(lines: [Line]) -> Assignment? { assign(noon_in_march(31, lines), flat_curve) }
+
+test "the day's caps stand while what they can still spend fits, even above their targets" {
+  expect on_last_day(in_place([(90, 50, 100), (110, 50, 100)])) is none
+}
+
+test "a shortfall is taken from the campaign that strands the least, or the first on a tie" {
+  expect on_last_day(in_place([(100, 10, 100), (99, 10, 100)]))
+    == Assignment { caps: [99, 0], only: 0 }
+  expect on_last_day(in_place([(299, 200, 300), (100, 50, 100)]))
+    == Assignment { caps: [0, 99], only: 1 }
+  expect on_last_day(in_place([(100, 95, 100), (90, 10, 100)]))
+    == Assignment { caps: [0, 85], only: 1 }
+}
+
+test "a stuck campaign is passed over, and its money is held back from the one that's cut" {
+  var lines = in_place([(99, 10, 100), (100, 10, 100), (100, 10, 100)])
+  lines[0] = Line { ..stuck(lines[0]), has_todays_cap: each(false, true) }
+  expect on_last_day(lines) == Assignment { caps: [0, 99, 0], only: 1 }
+}
+
+test "all the caps are cut if no one campaign can cover the shortfall" {
+  expect on_last_day(in_place([(70, 50, 100), (70, 50, 100)])) == Assignment { caps: [20, 20] }
+  expect on_last_day(in_place([(70, 100, 100), (70, 50, 100)])) == Assignment { caps: [0, 0] }
+}
+
+test "a new day's caps, raises and caps that all fit are assigned together" {
+  var lines = in_place([(90, 1, 100), (110, 1, 100)])
+  lines[each(0, 1)].has_todays_cap = false
+  expect on_last_day(lines) == Assignment { caps: [89, 109] }
+  expect on_last_day(in_place([(200, 50, 100), (200, 50, 100)])) == Assignment { caps: [150, 150] }
+  expect on_last_day(in_place([(90, 0, 100), (110, 0, 100)])) == Assignment { caps: [90, 110] }
+}
+
 type Small = Int where 0 <= it <= 300
 type LateDay = Int where 29 <= it <= 31
 
 data Drawn { allowance: Small, earlier: Small, today: Small, cap: Small, is_stuck: Bool }
 
-test "caps that have just been assigned aren't assigned again" (drawn: List<Drawn>, day: LateDay) {
+test "caps that have just been assigned aren't assigned again" (
+  drawn: List<Drawn>,
+  day: LateDay,
+  has_todays_cap: Bool,
+) {
   var lines = drawn.map(d => Line {
     ..campaign(d.allowance, d.earlier, d.today, d.cap),
+    has_todays_cap,
     is_stuck: d.is_stuck,
   })
 
-  caps = caps_on(day, lines) else return
+  new = assign(noon_in_march(day, lines), flat_curve) else return
   for at, edit line in lines {
-    if not line.is_stuck { line.state = State { status: :running, cap: caps[at] } }
+    if line.is_stuck or (new.only else at) != at { continue }
+    line.state = State { status: :running, cap: new.caps[at] }
   }
 
   expect caps_on(day, lines) is none

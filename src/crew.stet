@@ -29,6 +29,7 @@ pub shared port Crew = Roster {
   finish,
   is_any_free,
   is_any_awaited,
+  is_busy_with,
   stop_waiting,
   has_news,
   clear_news,
@@ -97,6 +98,10 @@ pub fn Roster.is_any_free(self) -> Bool { @duties.any(duty => duty.job is none) 
 
 pub fn Roster.is_any_awaited(self) -> Bool {
   @duties.any(duty => duty.job is not none and not duty.is_late)
+}
+
+pub fn Roster.is_busy_with(self, campaign: Str) -> Bool {
+  @duties.any(duty => duty.job is not none and duty.campaigns.any(name => name == campaign))
 }
 
 // Returns the campaigns whose caps can't be changed now.

@@ -2,6 +2,7 @@
 import error
 import io
 import tasks
+import time { Date }
 import ./account { RefusedCut }
 import ./books { Accounts, Books }
 import ./caps { money_left }
@@ -131,15 +132,17 @@ fn send_caps(setup: Config, changes: CapChanges, due: MonotonicTime) -> Set<Text
 }
 
 // Call this once a round's cuts are over. Each campaign that isn't stuck took its cut, or had none.
-fn settle_caps(setup: Config, stuck: Set<Text>) {
+fn settle_caps(setup: Config, stuck: Set<Text>, date: Date) {
   for campaign in setup.campaigns {
-    if not stuck.has(campaign.name) { Books.settle_cap(campaign.key()) }
+    if not stuck.has(campaign.name) { Books.settle_cap(campaign.key(), date) }
   }
 }
 
 // Cuts go first, because the raises may count on the money that they free. If a cut fails or is
 // late, that campaign is stuck with its cap for this round, and the others are trimmed to fit.
-fn adjust_caps(setup: Config, take stuck: Set<Text>, due: MonotonicTime) {
+// Returns true if another round is needed at once, because caps were left standing on a cut that
+// failed. If that cut is only late, its end brings the next round.
+fn adjust_caps(setup: Config, edit stuck: Set<Text>, due: MonotonicTime) -> Bool {
   // Whatever fails, no cap is above its place in one list, and that list fits in the money left.
   claim Plan.new.calls.size <= 1
   claim before Plan.new(given, _) { last statement_with returned current and given == current }
@@ -162,9 +165,11 @@ fn adjust_caps(setup: Config, take stuck: Set<Text>, due: MonotonicTime) {
     }
   }
 
-  var planned = Plan.new(statement_with(setup, stuck), setup.curve) else {
-    settle_caps(setup, stuck)
-    return
+  opening = statement_with(setup, stuck)
+  today = opening.calendar.today.date
+  var planned = Plan.new(opening, setup.curve) else {
+    settle_caps(setup, stuck, today)
+    return false
   }
 
   spec first = planned
@@ -177,13 +182,16 @@ fn adjust_caps(setup: Config, take stuck: Set<Text>, due: MonotonicTime) {
     cuts = planned.changes(:cut)
     stuck.add_all(send_caps(setup, cuts, due))
     if not cuts.any((name, _) => stuck.has(name)) {
-      settle_caps(setup, stuck)
+      settle_caps(setup, stuck, today)
       _ = send_caps(setup, planned.changes(:raise), due)
-      return
+      return false
     }
 
+    if planned.only is some(at) { return not Crew.is_busy_with(planned.lines[at].name) }
     planned.trim(statement_with(setup, stuck))
   }
+
+  false
 }
 
 // An idle reader is no reason to stop looking after the budget.
@@ -201,9 +209,9 @@ fn pace_one_interval(setup: Config) {
   due = Clock.monotonic() + min(setup.poll_every, setup.calendar_at(now).today.end - now)
   Crew.start_polls()
   loop {
-    stuck = crew.wait_for_jobs(due)
+    var stuck = crew.wait_for_jobs(due)
     Crew.clear_news()
-    adjust_caps(setup, stuck, due)
+    while adjust_caps(setup, edit stuck, due) {}
     if tasks.is_canceled() { return }
     try_to_save()
     try_to_print(setup)

@@ -1,25 +1,43 @@
 // One round's caps, from when they're assigned until they've been sent.
 import ./calendar { Curve }
-import ./caps { room_left }
+import ./caps { room_left, still_to_spend, still_to_spend_with }
 import ./money { Amount, Cents }
 import ./statement { Line, Statement }
 
-// A new cap for each line. A line that's stuck has 0, which isn't sent.
-pub type Plan { pub readonly lines: List<Line>, pub readonly caps: List<Amount> }
+// A new cap for each line, or for the `only` one. A line that's stuck or left standing has 0, which
+// isn't sent.
+pub type Plan {
+  pub readonly lines: List<Line>,
+  pub readonly caps: List<Amount>,
+  pub readonly only: Size?,
+}
   claim @caps.size == @lines.size and @caps.sum() <= room_left(@lines)
 
 // Returns none if the standing caps should stay.
 pub fn Plan.new(statement: Statement, curve: Curve) -> Plan? {
   claim if result is some(plan) { plan.lines == statement.lines }
 
-  Plan { lines: statement.lines, caps: try caps.assign(statement, curve) }
+  // Caps are only left standing if they're affordable.
+  claim if result is none {
+    still_to_spend(statement.lines) <= room_left(statement.lines)
+  }
+
+  claim if result is some(plan) and plan.only is some(at) {
+    at < plan.lines.size
+      and plan.moves(at, :cut)
+      and still_to_spend_with(plan.lines, at, plan.caps[at]) <= room_left(plan.lines)
+  }
+
+  assigned = try caps.assign(statement, curve)
+  Plan { lines: statement.lines, caps: assigned.caps, only: assigned.only }
 }
 
 // Fits the caps to a later statement, in which more campaigns are stuck. No cap rises, so any mix
 // of those sent before and after this still fits in the money that was left at first.
 pub fn Plan.trim(edit self, statement: Statement) {
   require statement.lines.size == @lines.size
-  claim @lines == statement.lines
+  proved require @only is none
+  claim @lines == statement.lines and @only is none
   claim every at, cap in @caps { cap <= (old @caps)[at] }
 
   @caps = caps.trim(statement, @caps)
@@ -38,7 +56,9 @@ pub type Direction = cut | raise
 pub spec fn Plan.moves(self, at: Int, direction: Direction) -> Bool {
   line = @lines[at]
   standing = line.state?.cap else return false
-  not line.is_stuck and if direction is :cut { @caps[at] < standing } else { @caps[at] > standing }
+  not line.is_stuck
+    and (@only else at) == at
+    and if direction is :cut { @caps[at] < standing } else { @caps[at] > standing }
 }
 
 pub fn Plan.changes(self, direction: Direction) -> CapChanges {
@@ -55,6 +75,7 @@ pub fn Plan.changes(self, direction: Direction) -> CapChanges {
 
   var changes = Map<Text, CapChange>()
   for at, line in @lines {
+    if @only is some(chosen) and chosen != at { continue }
     from = line.state?.cap else continue
     cap = @caps[at]
     is_wanted = if direction is :cut { cap < from } else { cap > from }

@@ -15,8 +15,9 @@ pub data Line {
   state: State? = none,
   pause_reason: Reason = :page_broken,
   reported_through: Moment? = none,
-  unconfirmed_cap: Cents = 0,  // It was asked for, and may have been set.
-  is_stuck: Bool = false,      // Its cap can't be changed at the moment.
+  unconfirmed_cap: Cents = 0,    // It was asked for, and may have been set.
+  has_todays_cap: Bool = false,  // Today's has been put in place, so it isn't an earlier day's.
+  is_stuck: Bool = false,        // Its cap can't be changed at the moment.
 }
 
 // This is negative if the campaign has overspent.
@@ -35,6 +36,7 @@ pub spec fn Line.is_from(self, account: read Account?, calendar: Calendar) -> Bo
     and @pause_reason == known.pause_reason
     and @reported_through == known.reported_through
     and @unconfirmed_cap == known.unconfirmed_cap
+    and @has_todays_cap == (known.settled_on == calendar.today.date)
 }
 
 pub data Statement { calendar: Calendar, lines: List<Line> }
@@ -64,6 +66,7 @@ pub fn Statement.new(calendar: Calendar, budget: Amount, entries: [Entry]) -> St
       line.pause_reason = known.pause_reason
       line.reported_through = known.reported_through
       line.unconfirmed_cap = known.unconfirmed_cap
+      line.has_todays_cap = known.settled_on == calendar.today.date
     }
 
     lines.push(line)

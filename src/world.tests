@@ -189,6 +189,7 @@ pub World is Peers {
     if not campaign.takes_caps { return FakeResponse { status: 504, delay_ms: 60_000 } }
     campaign.last_asked_cap = request.int_at("daily_cap_cents")
     if campaign.refusal is some(refusal) { return campaign.refuse(refusal) }
+    if campaign.spends_evenly { campaign.spend_until(request.at + 1s) }  // A cap takes a second.
     campaign.cap = request.int_at("daily_cap_cents")
     campaign.version += 1
     campaign.describe()
