@@ -109,6 +109,22 @@ test "damaged accounts aren't taken for empty ones" {
   })
 }
 
+test "accounts from before refused cuts were kept still open" {
+  with_config(() => {
+    write_file(
+      "data/accounts.json",
+      """
+        \{"by_key": \{"search/1": \{
+          "state": \{"status": "paused_by_pacer", "cap": 7500},
+          "figures": \{"by_day": \{"2027-03-01": \{"cents": 1200, "revision": 1}}},
+          "history": \{"current_cap": 0, "updated_at": "2027-03-01T08:00:00Z"}
+        }}}
+        """,
+    )
+    expect row("spring") == "spring 2,325.00 12.00 0.00 2,313.00 75.00 never paused: page broken"
+  })
+}
+
 // ## Polling
 
 fn with_world(more_fields: Str = "", scene: fn()) {
@@ -1136,6 +1152,67 @@ test "on the last day, a revision is taken from one campaign, even after a resta
     expect Peers.campaigns[revision.campaign].cap == revision.cap
     expect since.outgoing_calls("PUT").size == 1
     expect spent_in_january() == revision.month
+  })
+}
+
+test "the last day's caps replace those of the day before, whether they're higher or lower" {
+  (saturday, sunday) = each((2, 1), (1, 2))
+  curve =
+    "\{\"mon\":1, \"tue\":1, \"wed\":1, \"thu\":1, \"fri\":1, \"sat\":{saturday}, \"sun\":{sunday}}"
+  in_january(30, "\"weekday_curve\": {curve},", () => {
+    pacer = start_pacer()
+    run_until(january(31, 0) + 1m)
+    for at, share in [5, 3, 2] {
+      expect (Peers.caps()[at] - 20_000 * share * sunday / 3).abs() <= 5
+    }
+
+    stop(pacer)
+  })
+}
+
+test "if the one cut is refused, the shortfall is taken from another campaign" {
+  // Search is asked for 470.00 of the 720.00 that's left. All of that is held back, unless it's
+  // known not to have been set. It spends another 0.11 while a cut goes unanswered.
+  (refusal, social) = each(
+    (Refusal.old_cap, 27_000),
+    (:forbidden, 17_500),
+    (:unavailable, 17_500),
+    (:silence, 17_500 - 11),
+  )
+  in_january(31, () => {
+    pacer = start_before(6)
+    Peers.refuse_caps("search", refusal)
+    Peers.revise_january("search", day: 29, by: 3000)
+    run_until(january(32, 0) - 1m)
+    stop(pacer)
+    expect Peers.caps() == [50_000, social, 20_000] and Peers.paused_by("search") is none
+    expect spent_in_january() == 3_003_000 + Peers.caps().sum()
+  })
+}
+
+test "if the one cut is slow, the campaigns on other platforms wait for it" {
+  in_january(31, () => {
+    config = world.january_config("").replace(`"ads", "id": "search"`, `"slow", "id": "search"`)
+    slow = "\"platforms\": \{\"slow\": \"{peer_address("slow")}\","
+    write_file("pacer.json", config.replace(`"platforms": {`, slow))
+    set_peer_behavior("slow", Behavior { path: "/campaigns/search/cap", delay: 5s })
+    pacer = start_before(12)
+    Peers.revise_january("search", day: 29, by: 1)
+    wait(20m)
+    expect Peers.caps() == [49_999, 30_000, 20_000]
+    stop(pacer)
+  })
+}
+
+test "whatever fails around a revision on the last day, the month isn't overspent" {
+  set_time_limit(120s)
+  in_january(31, `"probe_seconds": 3600,`, () => {
+    stop(start_before(15))
+    Peers.revise_january("search", day: 29, by: 3000)
+    pacer = restart(simulate(() => start_pacer()))
+    run_until(january(32, 0) - 1m)
+    stop(pacer)
+    expect spent_in_january() <= 3_100_000
   })
 }
 
