@@ -1,27 +1,25 @@
 # Notes
 
 ## Open questions
-- **Which platforms?** SPEC.md names none, so the pacer speaks one small HTTP protocol, and each real
-  platform needs an adapter to it. Rule 3 depends on the platform saying who paused a campaign, and
-  refusing a change that's based on an old version of it.
-- **What should a campaign that can't be reached count as?** One that has never been reached counts as
-  having spent nothing, which is an exception to rule 4. One that was running when it was last seen
-  counts as spending its cap every day, even if it has since been deleted, and `--forget-removed` drops
-  its real spending along with that estimate. The alternative is to let a person enter a figure.
-- **Do two accounts at one address need different tokens?** They can't have them, as a token is chosen by
-  scheme, host and port. Each needs an adapter on a port of its own.
-- **Should a paused campaign's money go to the others?** It doesn't. The campaign keeps its share for
-  later days, and a person can move it by changing the shares.
-- **Over what time do "newly assigned caps" count together?** Here it's one round of assigning, against
-  the money left when that round began. A slow platform may still be working through a round's caps
-  after the money left has changed. They're looked at again when it has finished.
+- **Should a refused cut on the last day cost the other campaigns as much as it does?** Two rules that
+  were to stay as they are leave money unspent then. Neither overspends.
+  - If the one cut for a revision gets an error, its whole cap is held back. After one cent at noon, that
+    stops the other campaigns, and 249.99 of the day's 1,000.00 goes unspent. The alternative is to hold
+    back only what it can still spend, once the platform has clearly said no.
+  - If the day's first cut is refused, its caps never count as in place, so each poll cuts them all to
+    fit. With one stuck at 600.00 for 500.00, 516.48 goes unspent. The alternative is to drop that cut
+    once the others have made room for it, and let that campaign pass its share.
+- **Should a pacer that missed the last day's midnight spare the caps that it finds?** It only does if
+  they're affordable and none is above its target. Otherwise they count as an earlier day's and are all
+  replaced, which from noon on stops the campaigns.
 
 ## Rules that must always hold
 1. Newly assigned caps, in whole cents, never total more than the estimated money left, and caps stand
    by choice only if they're affordable.
 2. A revised figure replaces the earlier one, and is never counted twice.
 3. The pacer never resumes a campaign that a person paused.
-4. Money that a platform hasn't reported yet is never treated as unspent.
+4. Money that a platform hasn't reported yet is never treated as unspent, once its campaign has been
+   reached.
 5. We stop paying for visits to a broken page, and don't start again until it works.
 6. The statement adds up: confirmed, estimated and remaining money make the budget.
 7. The pacer resumes a campaign only when neither its page nor its cap calls for a pause.
@@ -43,7 +41,7 @@
 - Caps are looked at after each poll and at midnight. Cuts are sent before raises. If a cut fails,
   the other new caps are trimmed to fit, and none is higher than it would have been. If it was a cut to
   one campaign that left the others standing, a new round decides for them as soon as it has failed.
-  While it's only slow, they wait for it until the next poll.
+  While it's only slow, they wait for it, at most until the next poll.
 - A cut is refused if the platform answers with an error or a higher cap, or doesn't answer in time.
   It's tried again at each poll, and the campaign is paused at the first refusal by which today's
   confirmed and estimated spending has reached that cap. A refused cap of 0 pauses it at once.
@@ -59,8 +57,7 @@
   campaigns until that one is polled again, even across a restart. A resume that wasn't confirmed
   counts as spending until the pacer next checks that campaign against its page.
 - A campaign that can't be reached keeps its cap, and what it could still spend today is held back from
-  the others. One that has never been reached counts as having spent nothing, but nobody else gets its
-  share.
+  the others.
 - Until a campaign has had a report, its cap is cut as its estimate requires, but is never raised, even
   from 0. So a platform has to give a new campaign a report with no days, and not an error.
 - Today's unreported spending is estimated as if what's left of the cap were spent evenly until

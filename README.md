@@ -68,6 +68,17 @@ Every change to a campaign, including a person's pause of one that's already pau
 it's changed, and a cap of 0 spends nothing. A day's `revision` rises when its figure changes, and
 `reported_through` says how far the figures go.
 
+## Limits
+
+- There's one platform protocol, so each real platform needs an adapter to it. There's one token for an
+  address, chosen by scheme, host and port, so two accounts need adapters on different ports.
+- A campaign that has never been reached counts as having spent 0, and nobody else gets its share. A
+  deleted one counts as spending its cap every day, if it was running when it was last seen.
+  `--forget-removed` drops its real spending along with that estimate.
+- A paused campaign keeps its share for later days. To move that money, change the shares.
+- Newly assigned caps are one round's, against the money left when it began. A slow platform may still
+  be working through them after that has changed, and they're looked at again when it has finished.
+
 ## What's proved
 
 These follow the rules in [NOTES.md](NOTES.md).
@@ -76,9 +87,14 @@ These follow the rules in [NOTES.md](NOTES.md).
    whichever cuts fail. The plan totals no more than the estimated money left when it was made, after
    holding back what stuck campaigns may spend. A campaign is stuck if a call about it has failed or its
    platform is still busy, and the plan covers all the others. Raises aren't handed out while one of the
-   plan's cuts is stuck. A task sends only the caps in its job, and no other code sends one. The caps'
-   exact sizes, that they do get sent, a task's picking up its job and reporting its failures, and how
-   long a slow platform is waited for are only tested.
+   plan's cuts is stuck. A task sends only the caps in its job, and no other code sends one. A round
+   only chooses to leave caps standing if what they can still spend fits, counting its one cut if it has
+   one. Once the day's caps are in place, a lower total that's scaled down to fit replaces them all only
+   if the month is overspent, or they're unaffordable and no one campaign can cover that. The one cut
+   has the size in NOTES.md, and no other campaign's would let more be spent, nor an earlier one's as
+   much. The other caps' exact sizes, when a day's caps count as in place, the new round after that cut
+   fails, that caps do get sent, a task's picking up its job and reporting its failures, and how long a
+   slow platform is waited for are only tested.
 2. **Revisions.** A report goes to its own campaign's account and changes no other. Each of the month's
    days then has just one figure, that of its highest revision, and a repeated report changes none. A
    line's confirmed money is the sum of those figures, with each day counted once. Reading a report's
@@ -97,17 +113,23 @@ These follow the rules in [NOTES.md](NOTES.md).
    before it's sent, and that an hour in several pieces takes the cap, are only tested.
 5. **Pages.** A page is judged broken just when its latest probe and at least three of the last five
    failed, and working just when the last three passed. The pacer pauses only for a page that's judged
-   broken, and resumes only for one that's judged working. When it looks up a campaign that needs either,
-   it does ask for it. The probing, and which campaigns are looked up and when, are only tested.
+   broken or a refused cap that's been reached. When it looks up a running campaign with either, it does
+   ask for the pause. The probing, finding the text, and which campaigns are looked up and when, are
+   only tested.
 6. **The statement.** Each line has its own campaign's spending, and a budget within a cent of its
    share. Those budgets add up to the monthly one, and each line's confirmed, estimated and remaining
    money add up to its own. Writing the amounts out and laying out the table are only tested.
+7. **Resuming.** The pacer resumes a campaign only if its page is judged working and its cap is judged
+   clear, and it does ask to when it looks up one of its own pauses and finds both. A cap is judged
+   clear just if the account has no refused cut to a lower one, or that cut is today's and today's
+   spending is below what it asked for. Noting a refusal, dropping it when it's taken or no longer
+   needed, keeping it across a restart, and which reason is shown for a pause are only tested.
 
 Everything else is tested, mostly by running the whole program against fake platforms: for a simulated
 month, with late reports and revisions; in other time zones, across midnights and changes of the
 clocks; with platforms that are slow or never answer; and with kills, power cuts, bad disks and flaky
-services. Scripts run the built program on 2,000 campaigns, and with output that nobody reads. It hasn't
-been run against a real platform.
+services. Scripts run the built program on 2,000 campaigns, with their cuts refused, on a 16 MB page, and
+with output that nobody reads. It hasn't been run against a real platform.
 
 The ranges of amounts are checked as they come in, and sums are checked for overflow at run time. So is
 that a busy platform isn't handed more caps. The proofs are about calls that return, and don't rule out
