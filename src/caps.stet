@@ -97,7 +97,10 @@ pub fn assign(statement: Statement, curve: Curve) -> Assignment? {
       })
   }
 
-  claim if not is_squeezed and result is some(new) { new.only is none }
+  claim if result is some(new) and new.only is not none {
+    is_squeezed
+      and result == cut_one(lines, still_to_spend(lines) - room_left(lines), room_left(lines))
+  }
 
   wanted = without_stuck(statement.lines, targets(statement, curve))
   standing = without_stuck(statement.lines, statement.lines.map(standing_cap))

@@ -41,7 +41,9 @@ fn steer(setup: Config, services: Platforms, campaign: Campaign, page: Verdict, 
   }
 
   claim before Platforms.set_paused(_, changed, seen, paused) {
-    last Books.judge_cap(key, _, standing) returned cap
+    last Books.judge_cap(key, calendar, standing) returned cap
+      and last Config.calendar_at returned latest
+      and calendar == latest
       and key == changed.key()
       and standing == seen.state().cap
       and if paused {
