@@ -1119,9 +1119,10 @@ test "whatever happens, a campaign is paused just while a person, its page or it
 
 // ## The last day
 
-// Starts the pacer so that its second poll comes just before the hour. Estimates are rounded up, so
-// that poll counts exactly what has been spent by the hour.
+// Starts the pacer so that its second poll comes just before the hour. Each report takes a moment,
+// whose estimate is rounded up to a cent, so that poll counts exactly what's spent by the hour.
 fn start_before(hour: Int) -> HostProcess {
+  set_peer_behavior("ads", Behavior { delay: 10ms })
   move_clock(january(31, hour) - 5m - 500ms - Clock.now())
   start_pacer()
 }
@@ -1195,6 +1196,7 @@ test "if the one cut is slow, the campaigns on other platforms wait for it" {
     config = world.january_config("").replace(`"ads", "id": "search"`, `"slow", "id": "search"`)
     slow = "\"platforms\": \{\"slow\": \"{peer_address("slow")}\","
     write_file("pacer.json", config.replace(`"platforms": {`, slow))
+    set_peer_behavior("slow", Behavior { delay: 10ms })
     set_peer_behavior("slow", Behavior { path: "/campaigns/search/cap", delay: 5s })
     pacer = start_before(12)
     Peers.revise_january("search", day: 29, by: 1)
