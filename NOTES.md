@@ -1,17 +1,13 @@
 # Notes
 
 ## Open questions
-- **Should a refused cut on the last day cost the other campaigns as much as it does?** Two rules that
-  were to stay as they are leave money unspent then. Neither overspends.
-  - If the one cut for a revision gets an error, its whole cap is held back. After one cent at noon, that
-    stops the other campaigns, and 249.99 of the day's 1,000.00 goes unspent. The alternative is to hold
-    back only what it can still spend, once the platform has clearly said no.
-  - If the day's first cut is refused, its caps never count as in place, so each poll cuts them all to
-    fit. With one stuck at 600.00 for 500.00, 516.48 goes unspent. The alternative is to drop that cut
-    once the others have made room for it, and let that campaign pass its share.
-- **Should a pacer that missed the last day's midnight spare the caps that it finds?** It only does if
-  they're affordable and none is above its target. Otherwise they count as an earlier day's and are all
-  replaced, which from noon on stops the campaigns.
+- **Should a shortfall on the last day come first from a campaign that sits out?** Its standing cap counts
+  as spendable, since it may be resumed, and the one cut is chosen as it is without pooling. So a running
+  campaign can be cut while a paused one keeps its cap, or the paused one is cut to more than 0.
+- **Should new caps have to fit in the pool's money left?** They fit in the whole budget's, which includes
+  the share of a campaign that has never been reached. No part of that share is in today's money. But on
+  the last day it can cover for a refused cut, or for a campaign that comes back after the others have
+  spent its part.
 
 ## Rules that must always hold
 1. Newly assigned caps, in whole cents, never total more than the estimated money left, and caps stand
@@ -21,26 +17,38 @@
 4. Money that a platform hasn't reported yet is never treated as unspent, once its campaign has been
    reached.
 5. We stop paying for visits to a broken page, and don't start again until it works.
-6. The statement adds up: confirmed, estimated and remaining money make the budget.
+6. The statement adds up: confirmed, estimated and remaining money make each line's budget, and the
+   lines, with Unassigned, make the monthly budget.
 7. The pacer resumes a campaign only when neither its page nor its cap calls for a pause.
+8. No cap that the pacer sends, or chooses to leave standing, is above its campaign's ceiling.
+9. Pooled money is never given out twice: a round's new caps total no more than today's money, less what
+   those sitting out have spent today.
 
 ## Other rules
-- A campaign's cap is today's part, by the curve, of the money that it had left this morning, rounded
-  down. Paused campaigns get caps too, and a cap that a person sets by hand is replaced, unless
-  the next two rules leave it standing.
+- Without pooling, a campaign's cap is today's part, by the curve, of the money that it had left this
+  morning, rounded down, or its ceiling if that's lower. Paused campaigns get caps too. What one campaign
+  overspends is taken from the others, in proportion to what they have left.
+- With pooling, a campaign's cap is its part of today's money, which is divided by the shares, within the
+  ceilings, among those that don't sit out. The statement's Remaining divides the pool's money left in
+  the same way. There a campaign with no ceiling has no limit, even if no day with a weight is left.
+- A campaign sits out while its status is `paused by a person` or `paused: page broken`. If its cut to 0
+  is refused, then once its page works it's `paused: cap refused` until a poll finds no need for that cut.
+- A cap that a person sets by hand is replaced, unless the next two rules leave it standing.
 - The money left is net of today's spending, and a newly assigned cap counts whole. A cap that's left
   standing isn't newly assigned.
 - Once a day's caps are in place, they aren't all cut merely so that new ones fit. If what they can still
   spend fits, they stand. Otherwise one campaign that has the shortfall unspent is cut by that much, or
   to the money left if that's lower. It's the one whose cut leaves the least unspendable, or the first
   in the config on a tie. If none can cover it, or the month is already overspent, all are cut to fit.
+- A cap above its ceiling never stands. While the others do, it's replaced by the cap that its campaign
+  is due, scaled down if such caps don't fit in the money left. Any shortfall is worked out after that,
+  and the one cut has to fit beside them.
 - A day's caps are in place once each campaign that isn't out of reach has been through a round that
   day, and took its cut or needed none. That's remembered across a restart. A round whose new caps would
   total more than the standing ones is a raise, and replaces them all.
-- What one campaign overspends is taken from the others, in proportion to what they have left.
 - Caps are looked at after each poll and at midnight. Cuts are sent before raises. If a cut fails,
-  the other new caps are trimmed to fit, and none is higher than it would have been. If it was a cut to
-  one campaign that left the others standing, a new round decides for them as soon as it has failed.
+  the other new caps are trimmed to fit, and none is higher than it would have been. If it was a cut
+  that left other caps standing, a new round decides for them as soon as it has failed.
   While it's only slow, they wait for it, at most until the next poll.
 - A cut is refused if the platform answers with an error or a higher cap, or doesn't answer in time.
   It's tried again at each poll, and the campaign is paused at the first refusal by which today's

@@ -78,6 +78,13 @@ it's changed, and a cap of 0 spends nothing. A day's `revision` rises when its f
 - A paused campaign keeps its share for later days. To move that money, change the shares.
 - Newly assigned caps are one round's, against the money left when it began. A slow platform may still
   be working through them after that has changed, and they're looked at again when it has finished.
+- A refused cut on the last day can leave money unspent, though it overspends nothing. If the one cut for
+  a revision gets an error, its whole cap is held back: after one cent at noon that stops the other
+  campaigns, and 249.99 of a day's 1,000.00 goes unspent. If the day's first cut is refused, its caps
+  never count as in place, so each poll cuts them all to fit: with one stuck at 600.00 for 500.00, 516.48
+  goes unspent.
+- A pacer that missed the last day's midnight only spares the caps that it finds if they're affordable
+  and none is above its target. Otherwise they're all replaced, which from noon on stops the campaigns.
 
 ## What's proved
 
