@@ -123,6 +123,7 @@ pub fn Accounts.statement(self, setup: Config, now: Moment) -> Statement {
     entries.push(Entry {
       name: campaign.name,
       share: campaign.share,
+      ceiling: campaign.ceiling,
       account: @by_key.get(campaign.key()),
     })
   }

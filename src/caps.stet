@@ -34,10 +34,11 @@ fn unspent_cap(line: Line) -> Amount {
   max(standing_cap(line) - line.spending.today, 0)
 }
 
-// Until a campaign has had a report, nothing says how much of its money is gone. So its cap may be
-// cut, but not raised.
+// No cap is above its ceiling. And until a campaign has had a report, nothing says how much of its
+// money is gone, so its cap may be cut, but not raised.
 fn allowed_cap(line: Line, wanted: Amount) -> Amount {
-  if line.reported_through is none { min(wanted, standing_cap(line)) } else { wanted }
+  cap = min(wanted, line.ceiling else wanted)
+  if line.reported_through is none { min(cap, standing_cap(line)) } else { cap }
 }
 
 // Returns each campaign's part, by the curve, of the money that it had left this morning. What one

@@ -62,6 +62,13 @@ test "a campaign that has never had a report is cut like any other, but isn't ra
   expect caps_on(1, [unreported, campaign(3100)]) == [expected, 100]
 }
 
+fn with_ceiling(line: Line, ceiling: Cents) -> Line { Line { ..line, ceiling } }
+
+test "a ceiling limits a cap, and what it keeps back goes to nobody else" {
+  (ceiling, expected) = each((0, 0), (60, 60), (101, 100))
+  expect caps_on(1, [with_ceiling(campaign(3100), ceiling), campaign(3100)]) == [expected, 100]
+}
+
 // Takes each campaign's money for the last day, what it has spent of that, and its cap.
 fn in_place(campaigns: [(Amount, Amount, Cents)]) -> List<Line> {
   campaigns.map(((allowance, today, cap)) => Line {

@@ -30,6 +30,7 @@ pub data CampaignEntry {
   platform: Text,
   id: Name,
   share: Weight = 1,
+  max_daily_cap: Budget? = none,
   page: Setting,
   page_must_contain: Text = "",
 }
@@ -38,7 +39,14 @@ pub data Page { url: Url, must_contain: Text }
 
 pub fn Page.key(self) -> (Text, Text) { (Str(@url), @must_contain) }
 
-pub data Campaign { name: Text, platform: Text, id: Text, share: Weight, page: Page }
+pub data Campaign {
+  name: Text,
+  platform: Text,
+  id: Text,
+  share: Weight,
+  ceiling: Cents?,
+  page: Page,
+}
 
 // Identifies a campaign's account. It leaves out the name, so that a campaign can be renamed.
 pub fn Campaign.key(self) -> Text { "{@platform}/{@id}" }
@@ -112,7 +120,8 @@ fn ConfigFile.checked_campaigns(self) -> List<Campaign> {
 
     CampaignEntry { name, platform, id, share, .. } = entry
     page = Page { url: web_address(entry.page, name), must_contain: entry.page_must_contain }
-    campaign = Campaign { name, platform, id, share, page }
+    ceiling = entry.max_daily_cap.map(amount => Cents(amount.units))
+    campaign = Campaign { name, platform, id, share, ceiling, page }
     if not @platforms.has(platform) {
       fail error.other("campaign {name} is on an unknown platform")
     }

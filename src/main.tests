@@ -2,7 +2,8 @@
 import tasks
 import server/scenarios {
   Behavior, CommandResult, FakeResponse, HostProcess, Peers, checkpoint, move_clock, peer_address,
-  run_command, set_peer, set_peer_behavior, set_disk_fault, start_command, wait, write_file,
+  read_file, run_command, set_peer, set_peer_behavior, set_disk_fault, start_command, wait,
+  write_file,
 }
 import ./money
 import ./world { Refusal, World, january, march, utc }
@@ -1267,6 +1268,62 @@ test "whatever is revised on the last day, no more is cut than has to be, and no
     }
 
     expect spent_in_january() <= max(3_100_000, 3_000_000 + cents + spent.sum())
+  })
+}
+
+// ## Ceilings
+
+fn set_ceiling(id: Str, amount: Str) {
+  config = read_file("pacer.json") else panic("the config has been written")
+  write_file("pacer.json", world.with_ceiling(config, id, amount))
+}
+
+test "a ceiling is written and limited like the budget" {
+  amount = each("-1", "60.005", "100000000001")
+  in_january(1, () => {
+    set_ceiling("brand", amount)
+    run = run_command(each("run", "statement"))
+    expect run.exit_code == 2 and run.stdout == "" and run.stderr.contains("max_daily_cap")
+  })
+}
+
+// A month's tests poll at midnight and at noon.
+const twice_a_day = `"poll_seconds": 43200, "probe_seconds": 43200,`
+
+// Runs through these days of January, and expects the same caps early and late on each.
+fn check_caps_daily(first: Int, last: Int, caps: [Int]) {
+  for day in first..=last {
+    for hour in [1, 23] {
+      wait_until(january(day, hour))
+      expect Peers.caps() == caps
+    }
+  }
+}
+
+// Returns the Budget column of the saved statement, without its Total.
+fn budgets() -> List<Text> {
+  rows = run_command("statement").stdout.lines()
+  rows[2..rows.size - 1].map(line => copy line.words().list()[1])
+}
+
+test "without pooling, what a ceiling keeps back stays that campaign's" {
+  in_january(1, twice_a_day, () => {
+    set_ceiling("brand", "60.00")
+    pacer = start_pacer()
+    check_caps_daily(1, 31, [50_000, 30_000, 6000])
+    expect budgets() == ["15,500.00", "9,300.00", "6,200.00"]
+    stop(pacer)
+  })
+}
+
+test "a cap that a person sets above its ceiling is put back at the next poll" {
+  in_january(each(1, 31), () => {
+    set_ceiling("brand", "60.00")
+    pacer = start_pacer()
+    Peers.set_cap("brand", 9000)
+    wait(5m)
+    expect Peers.caps() == [50_000, 30_000, 6000]
+    stop(pacer)
   })
 }
 

@@ -6,11 +6,12 @@ import ./calendar { Calendar }
 import ./money { Amount, Cents }
 
 // A campaign to list. It has no account until its platform has answered.
-pub data Entry { name: Str, share: Amount, account: read Account? }
+pub data Entry { name: Str, share: Amount, ceiling: Cents? = none, account: read Account? }
 
 pub data Line {
   name: Text = "",
-  allowance: Amount,  // The campaign's share of the budget.
+  allowance: Amount,       // The campaign's share of the budget.
+  ceiling: Cents? = none,  // The highest daily cap that it may have.
   spending: Spending = Spending {},
   state: State? = none,
   pause_reason: Reason = :page_broken,
@@ -59,7 +60,7 @@ pub fn Statement.new(calendar: Calendar, budget: Amount, entries: [Entry]) -> St
   allowances = money.split(budget, entries.map(entry => entry.share))
   var lines = List<Line>()
   for at, entry in entries {
-    var line = Line { name: entry.name, allowance: allowances[at] }
+    var line = Line { name: entry.name, allowance: allowances[at], ceiling: entry.ceiling }
     if entry.account is some(known) {
       line.spending = known.spending(calendar)
       line.state = known.state

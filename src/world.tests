@@ -311,6 +311,11 @@ pub fn january_config(more_fields: Str) -> Text {
     """
 }
 
+// Gives one of the trio a `max_daily_cap`, which is written as it's given.
+pub fn with_ceiling(config: Str, id: Str, amount: Str) -> Text {
+  config.replace("\"id\": \"{id}\",", "\"id\": \"{id}\", \"max_daily_cap\": {amount},")
+}
+
 // Replaces the campaigns with the trio, who have spent their caps on each day before this one. They
 // spend evenly, and their reports are up to the moment.
 pub fn World.begin_january(edit self, day: Int) {
