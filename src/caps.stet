@@ -1,6 +1,7 @@
 // Decides today's daily caps from a statement.
+import ./account { State }
 import ./calendar { Curve }
-import ./money { Amount }
+import ./money { Amount, Cents }
 import ./statement { Line, Statement }
 
 // The estimated money left, in SPEC.md's words.
@@ -34,6 +35,12 @@ fn unspent_cap(line: Line) -> Amount {
   max(standing_cap(line) - line.spending.today, 0)
 }
 
+fn unspent_caps(lines: [Line]) -> Amount {
+  claim result == still_to_spend(lines)
+
+  lines.sum(line => if line.is_stuck { 0 } else { unspent_cap(line) })
+}
+
 // No cap is above its ceiling. And until a campaign has had a report, nothing says how much of its
 // money is gone, so its cap may be cut, but not raised.
 fn allowed_cap(line: Line, wanted: Amount) -> Amount {
@@ -53,8 +60,8 @@ fn targets(statement: Statement, curve: Curve) -> List<Amount> {
   List.filled_by(parts.size, at => allowed_cap(statement.lines[at], parts[at]))
 }
 
-// A new cap for each line, or for the `only` one. A line that keeps its cap has 0 in `caps`.
-pub data Assignment { caps: List<Amount>, only: Size? = none }
+// A new cap for each line, or `only` for some. A line that keeps its cap has 0 in `caps`.
+pub data Assignment { caps: List<Amount>, only: List<Size>? = none }
 
 // What the campaigns that aren't stuck can still spend today, under the caps that they have.
 pub spec fn still_to_spend(lines: [Line]) -> Int {
@@ -62,8 +69,21 @@ pub spec fn still_to_spend(lines: [Line]) -> Int {
 }
 
 // The same, once one of them has a new cap.
-pub spec fn still_to_spend_with(lines: [Line], at: Int, cap: Int) -> Int {
+spec fn still_to_spend_with(lines: [Line], at: Int, cap: Int) -> Int {
   still_to_spend(lines) - can_still_spend(lines[at]) + max(cap - lines[at].spending.today, 0)
+}
+
+// The same, once the lines that are `changed` have their new caps.
+pub spec fn still_to_spend_after(lines: [Line], caps: [Amount], changed: [Size]) -> Int {
+  range_list(0, lines.size).sum(at => {
+    cap = if changed.has(at) { caps[at] } else { lines[at].state?.cap else 0 }
+    if lines[at].is_stuck { 0 } else { max(cap - lines[at].spending.today, 0) }
+  })
+}
+
+// Its cap has to be cut, whatever the others' are, and can be.
+fn is_above_ceiling(line: Line) -> Bool {
+  not line.is_stuck and line.ceiling is some(ceiling) and standing_cap(line) > ceiling
 }
 
 // Returns none if the standing caps should stay. A line that `is_stuck` keeps its cap.
@@ -78,11 +98,10 @@ pub fn assign(statement: Statement, curve: Curve) -> Assignment? {
 
   // Caps only stay as they are if spending up to them keeps within the budget.
   claim if result is none { still_to_spend(lines) <= room_left(lines) }
-  claim if result is some(new) and new.only is some(at) {
-    at < lines.size
-      and not lines[at].is_stuck
-      and new.caps[at] < standing_cap(lines[at])
-      and still_to_spend_with(lines, at, new.caps[at]) <= room_left(lines)
+  claim if result is some(new) and new.only is some(changed) {
+    still_to_spend_after(lines, new.caps, changed) <= room_left(lines) and every at in changed {
+      at < lines.size and not lines[at].is_stuck and new.caps[at] < standing_cap(lines[at])
+    }
   }
 
   // Once the day's caps are in place, they aren't all replaced by a lower total to make that fit,
@@ -92,21 +111,19 @@ pub fn assign(statement: Statement, curve: Curve) -> Assignment? {
     and lines.sum(line => if line.is_stuck { 0 } else { standing_cap(line) }) >= room_left(lines)
     and statement.total().remaining() >= 0
   claim if is_squeezed and result is some(new) {
-    still_to_spend(lines) > room_left(lines)
-      and (new.only is not none or every line in lines {
-        line.is_stuck or can_still_spend(line) < still_to_spend(lines) - room_left(lines)
-      })
+    (still_to_spend(lines) > room_left(lines) or lines.any(is_above_ceiling))
+      and match cut_few(lines, without_stuck(lines, targets(statement, curve)), room_left(lines)) {
+        some(few) => new == few
+        none => new.only is none
+      }
   }
 
-  claim if result is some(new) and new.only is not none {
-    is_squeezed
-      and result == cut_one(lines, still_to_spend(lines) - room_left(lines), room_left(lines))
-  }
+  claim if result is some(new) and new.only is not none { is_squeezed }
 
   wanted = without_stuck(statement.lines, targets(statement, curve))
   standing = without_stuck(statement.lines, statement.lines.map(standing_cap))
   room = room_in(statement)
-  shortfall = statement.lines.sum(line => if line.is_stuck { 0 } else { unspent_cap(line) }) - room
+  may_stand = unspent_caps(statement.lines) <= room and not statement.lines.any(is_above_ceiling)
 
   // A cap covers the whole day, but a new one has to fit in what's left now. So on the month's last
   // day, new caps would stop campaigns that the standing ones leave running.
@@ -115,34 +132,56 @@ pub fn assign(statement: Statement, curve: Curve) -> Assignment? {
   is_overspent = statement.total().remaining() < 0  // Then no cut is enough.
   should_spare = is_in_place and wanted.sum() > room and not is_raise and not is_overspent
   is_on_target = every at in 0..wanted.size { standing[at] <= wanted[at] }
-  if shortfall <= 0 and (should_spare or (is_on_target and not is_raise)) { return none }
-  if should_spare and cut_one(statement.lines, shortfall, room) is some(cut) { return cut }
+  if may_stand and (should_spare or (is_on_target and not is_raise)) { return none }
+  if should_spare and cut_few(statement.lines, wanted, room) is some(cuts) { return cuts }
   Assignment { caps: money.fit(wanted, room) }
+}
+
+fn with_cap(line: Line, cap: Cents) -> Line {
+  Line { ..line, state: line.state.map(state => State { ..state, cap }) }
+}
+
+// Replaces the caps that are above their ceilings, and takes any shortfall that's left from one
+// campaign. Returns none if no one campaign can cover it.
+fn cut_few(lines: [Line], wanted: [Amount], room: Amount) -> Assignment? {
+  is_above = lines.map(is_above_ceiling)
+  due: List<Amount> = List.filled_by(lines.size, at => if is_above[at] { wanted[at] } else { 0 })
+  var caps = money.fit(due, room), only = List<Size>(), lowered = List<Line>()
+  for at, line in lines {
+    if is_above[at] { only.push(at) }
+    lowered.push(if is_above[at] { with_cap(line, caps[at]) } else { line })
+  }
+
+  shortfall = unspent_caps(lowered) - room
+  if shortfall > 0 {
+    cut = try cut_one(lowered, shortfall, room - caps.sum())
+    caps[cut.at] = cut.cap
+    only.push_unique(cut.at)
+  }
+
+  Assignment { caps, only }
 }
 
 // `loss` is how much less the campaign on line `at` can spend today under `cap`.
 data Cut { at: Size, cap: Amount, loss: Int }
 
 // Takes the shortfall from the campaign that loses the least by it, if any has that much unspent.
-fn cut_one(lines: [Line], shortfall: Amount, room: Amount) -> Assignment? {
+fn cut_one(lines: [Line], shortfall: Amount, room: Amount) -> Cut? {
   claim (result is none) == lines.all(line => line.is_stuck or can_still_spend(line) < shortfall)
-  claim if result is some(new) {
-    new.only is some(at)
-      and at < lines.size
-      and not lines[at].is_stuck
-      and can_still_spend(lines[at]) >= shortfall
-      and new.caps.size == lines.size
-      and new.caps[at] == min(standing_cap(lines[at]) - shortfall, room)
-      and new.caps.sum() == new.caps[at]
+  claim if result is some(cut) {
+    cut.at < lines.size
+      and not lines[cut.at].is_stuck
+      and can_still_spend(lines[cut.at]) >= shortfall
+      and cut.cap == min(standing_cap(lines[cut.at]) - shortfall, room)
   }
 
   // No other campaign's cut would let more be spent, nor would an earlier one's let as much.
-  claim if result is some(new) and new.only is some(at) {
+  claim if result is some(cut) {
     every other, line in lines {
       if not line.is_stuck and can_still_spend(line) >= shortfall {
-        ours = still_to_spend_with(lines, at, new.caps[at])
+        ours = still_to_spend_with(lines, cut.at, cut.cap)
         theirs = still_to_spend_with(lines, other, min(standing_cap(line) - shortfall, room))
-        theirs < ours or (theirs == ours and other >= at)
+        theirs < ours or (theirs == ours and other >= cut.at)
       }
     }
   }
@@ -163,10 +202,7 @@ fn cut_one(lines: [Line], shortfall: Amount, room: Amount) -> Assignment? {
     best = Cut { at, cap, loss }
   }
 
-  chosen = try best
-  var caps = List.filled(lines.size, Amount(0))
-  caps[chosen.at] = chosen.cap
-  Assignment { caps, only: chosen.at }
+  best
 }
 
 // Scales caps down, if need be, to fit beside those of the campaigns that are stuck.

@@ -85,17 +85,17 @@ test "the day's caps stand while what they can still spend fits, even above thei
 
 test "a shortfall is taken from the campaign that strands the least, or the first on a tie" {
   expect on_last_day(in_place([(100, 10, 100), (99, 10, 100)]))
-    == Assignment { caps: [99, 0], only: 0 }
+    == Assignment { caps: [99, 0], only: [0] }
   expect on_last_day(in_place([(299, 200, 300), (100, 50, 100)]))
-    == Assignment { caps: [0, 99], only: 1 }
+    == Assignment { caps: [0, 99], only: [1] }
   expect on_last_day(in_place([(100, 95, 100), (90, 10, 100)]))
-    == Assignment { caps: [0, 85], only: 1 }
+    == Assignment { caps: [0, 85], only: [1] }
 }
 
 test "a stuck campaign is passed over, and its money is held back from the one that's cut" {
   var lines = in_place([(99, 10, 100), (100, 10, 100), (100, 10, 100)])
   lines[0] = Line { ..stuck(lines[0]), has_todays_cap: each(false, true) }
-  expect on_last_day(lines) == Assignment { caps: [0, 99, 0], only: 1 }
+  expect on_last_day(lines) == Assignment { caps: [0, 99, 0], only: [1] }
 }
 
 test "all the caps are cut if no one campaign can cover the shortfall" {
@@ -109,6 +109,31 @@ test "a new day's caps, raises and caps that all fit are assigned together" {
   expect on_last_day(lines) == Assignment { caps: [89, 109] }
   expect on_last_day(in_place([(200, 50, 100), (200, 50, 100)])) == Assignment { caps: [150, 150] }
   expect on_last_day(in_place([(90, 0, 100), (110, 0, 100)])) == Assignment { caps: [90, 110] }
+}
+
+test "a cap above its ceiling is cut while the others stand, however affordable it is" {
+  var lines = in_place([(100, 50, 100), (100, 50, 100), (100, 50, 100)])
+  lines[1].ceiling = 80
+  expect on_last_day(lines) == Assignment { caps: [0, 80, 0], only: [1] }
+
+  // Together they have to fit in the 150 that's left.
+  lines[2].ceiling = 80
+  expect on_last_day(lines) == Assignment { caps: [0, 75, 75], only: [1, 2] }
+}
+
+test "a cap above its ceiling goes back to what's due, so no other has to make room for it" {
+  var lines = in_place([(100, 50, 100), (100, 50, 150)])
+  lines[1].ceiling = 120
+  expect on_last_day(lines) == Assignment { caps: [0, 100], only: [1] }
+}
+
+test "what's been spent above a ceiling is taken from one campaign, or else from all" {
+  var lines = in_place([(200, 100, 200), (100, 50, 100), (20, 30, 90)])
+  lines[2].ceiling = 20
+  expect on_last_day(lines) == Assignment { caps: [0, 90, 20], only: [2, 1] }
+
+  lines[2] = with_ceiling(in_place([(20, 140, 150)])[0], 20)
+  expect on_last_day(lines) == Assignment { caps: [18, 10, 2] }
 }
 
 type Small = Int where 0 <= it <= 300
@@ -129,7 +154,7 @@ test "caps that have just been assigned aren't assigned again" (
 
   new = assign(noon_in_march(day, lines), flat_curve) else return
   for at, edit line in lines {
-    if line.is_stuck or (new.only else at) != at { continue }
+    if line.is_stuck or (new.only is some(changed) and not changed.has(at)) { continue }
     line.state = State { status: :running, cap: new.caps[at] }
   }
 

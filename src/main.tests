@@ -1327,6 +1327,37 @@ test "a cap that a person sets above its ceiling is put back at the next poll" {
   })
 }
 
+// Spends the last morning with no ceilings, and then restarts the pacer with these.
+fn lower_at_noon(ceilings: [(Str, Str)]) -> HostProcess {
+  stop(start_before(12))
+  for (id, amount) in ceilings { set_ceiling(id, amount) }
+  run_until(january(31, 12) - 500ms)
+  start_pacer()
+}
+
+test "on the last day, caps above their ceilings are cut, and the others stand" {
+  in_january(31, () => {
+    since = checkpoint()
+    pacer = lower_at_noon([("social", "250.00"), ("brand", "150.00")])
+    run_until(january(32, 0) - 1m)
+    stop(pacer)
+    expect Peers.caps() == [50_000, 25_000, 15_000] and since.outgoing_calls("PUT").size == 2
+  })
+}
+
+test "a campaign whose cut to its ceiling is refused is paused there, and the others carry on" {
+  in_january(31, () => {
+    Peers.refuse_caps("brand", :old_cap)
+    pacer = lower_at_noon([("social", "250.00"), ("brand", "110.00")])
+    run_until(january(31, 13))
+    expect Peers.paused_by("brand") is none
+    run_until(january(31, 13) + 20m)
+    expect row("brand").ends_with("paused: cap refused")
+    expect Peers.caps() == [50_000, 25_000, 20_000]
+    stop(pacer)
+  })
+}
+
 // ## The pause command
 
 test "a person can take over the pacer's pause, while the pacer runs" {

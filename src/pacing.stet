@@ -187,7 +187,10 @@ fn adjust_caps(setup: Config, edit stuck: Set<Text>, due: MonotonicTime) -> Bool
       return false
     }
 
-    if planned.only is some(at) { return not Crew.is_busy_with(planned.lines[at].name) }
+    if planned.only is not none {
+      return cuts.any((name, _) => stuck.has(name) and not Crew.is_busy_with(name))
+    }
+
     planned.trim(statement_with(setup, stuck))
   }
 

@@ -1,15 +1,15 @@
 // One round's caps, from when they're assigned until they've been sent.
 import ./calendar { Curve }
-import ./caps { room_left, still_to_spend, still_to_spend_with }
+import ./caps { room_left, still_to_spend, still_to_spend_after }
 import ./money { Amount, Cents }
 import ./statement { Line, Statement }
 
-// A new cap for each line, or for the `only` one. A line that's stuck or left standing has 0, which
+// A new cap for each line, or `only` for some. A line that's stuck or left standing has 0, which
 // isn't sent.
 pub type Plan {
   pub readonly lines: List<Line>,
   pub readonly caps: List<Amount>,
-  pub readonly only: Size?,
+  pub readonly only: List<Size>?,
 }
   claim @caps.size == @lines.size and @caps.sum() <= room_left(@lines)
 
@@ -25,10 +25,9 @@ pub fn Plan.new(statement: Statement, curve: Curve) -> Plan? {
     still_to_spend(statement.lines) <= room_left(statement.lines)
   }
 
-  claim if result is some(plan) and plan.only is some(at) {
-    at < plan.lines.size
-      and plan.moves(at, :cut)
-      and still_to_spend_with(plan.lines, at, plan.caps[at]) <= room_left(plan.lines)
+  claim if result is some(plan) and plan.only is some(changed) {
+    still_to_spend_after(plan.lines, plan.caps, changed) <= room_left(plan.lines)
+      and every at in changed { at < plan.lines.size and plan.moves(at, :cut) }
   }
 
   assigned = try caps.assign(statement, curve)
@@ -60,7 +59,7 @@ pub spec fn Plan.moves(self, at: Int, direction: Direction) -> Bool {
   line = @lines[at]
   standing = line.state?.cap else return false
   not line.is_stuck
-    and (@only else at) == at
+    and not (@only is some(changed) and not changed.has(at))
     and if direction is :cut { @caps[at] < standing } else { @caps[at] > standing }
 }
 
@@ -78,7 +77,7 @@ pub fn Plan.changes(self, direction: Direction) -> CapChanges {
 
   var changes = Map<Text, CapChange>()
   for at, line in @lines {
-    if @only is some(chosen) and chosen != at { continue }
+    if @only is some(changed) and not changed.has(at) { continue }
     from = line.state?.cap else continue
     cap = @caps[at]
     is_wanted = if direction is :cut { cap < from } else { cap > from }
