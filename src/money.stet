@@ -44,3 +44,36 @@ pub fn fit(wanted: [Amount], limit: Amount) -> List<Amount> {
 
   if wanted.sum() <= limit { copy wanted } else { split(limit, wanted) }
 }
+
+// Divides `total` in proportion to the weights. A part that would pass its limit is held there, and
+// the rest is divided again among the others. What nobody can take is left out.
+pub fn split_within(total: Amount, weights: [Amount], limits: [Amount]) -> List<Amount> {
+  require limits.size == weights.size
+
+  rest = hold_at_limits(total, weights, limits)
+  if rest.weights.sum() == 0 { return rest.held }
+  parts = split(rest.amount, rest.weights)
+  List.filled_by(parts.size, at => rest.held[at] + parts[at])
+}
+
+// What's still to be divided. A part that's `held` at its limit has a weight of 0 here.
+data Rest { amount: Amount, weights: List<Amount>, held: List<Amount> }
+
+fn hold_at_limits(total: Amount, weights: [Amount], limits: [Amount]) -> Rest {
+  require limits.size == weights.size
+
+  var rest = Rest { amount: total, weights, held: List.filled(weights.size, Amount(0)) }
+  var whole: Int = weights.sum()
+  loop {
+    // Holding one part raises the others, including those that this pass has already looked at.
+    whole_before = whole
+    for at, limit in limits {
+      if i128(rest.amount) * i128(rest.weights[at]) <= i128(limit) * i128(whole) { continue }
+      rest.held[at] = limit
+      rest.amount -= limit
+      whole -= replace(edit rest.weights[at], 0)
+    }
+
+    if whole == whole_before { return rest }
+  }
+}
