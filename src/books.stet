@@ -128,7 +128,7 @@ pub fn Accounts.statement(self, setup: Config, now: Moment) -> Statement {
     })
   }
 
-  Statement.new(setup.calendar_at(now), setup.budget, entries)
+  Statement.new(setup.calendar_at(now), setup.budget, entries, setup.is_pooled)
 }
 
 // Drops the accounts of campaigns that have left the config. Unless `is_allowed`, it fails if one

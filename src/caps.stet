@@ -2,6 +2,7 @@
 import ./account { State }
 import ./calendar { Curve }
 import ./money { Amount, Cents }
+import ./pool
 import ./statement { Line, Statement }
 
 // The estimated money left, in SPEC.md's words.
@@ -50,13 +51,24 @@ fn allowed_cap(line: Line, wanted: Amount) -> Amount {
 
 // Returns each campaign's part, by the curve, of the money that it had left this morning. What one
 // campaign has overspent is taken from the others.
-fn targets(statement: Statement, curve: Curve) -> List<Amount> {
+fn own_parts(statement: Statement, curve: Curve) -> List<Amount> {
   claim result.size == statement.lines.size
 
   this_morning = statement.lines.map(line => line.remaining() + line.spending.today)
   own = this_morning.map(left => Amount(max(left, 0)))
   affordable = money.fit(own, max(this_morning.sum(), 0))
-  parts = affordable.map(amount => curve.part_for(statement.calendar.today.date, amount))
+  affordable.map(amount => curve.part_for(statement.calendar.today.date, amount))
+}
+
+fn targets(statement: Statement, curve: Curve) -> List<Amount> {
+  claim result.size == statement.lines.size
+
+  parts = if statement.is_pooled {
+    pool.todays_parts(statement, curve)
+  } else {
+    own_parts(statement, curve)
+  }
+
   List.filled_by(parts.size, at => allowed_cap(statement.lines[at], parts[at]))
 }
 

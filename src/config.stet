@@ -17,6 +17,7 @@ type Interval = time.Seconds where it >= 1s, "must be at least 1"
 // The file, as it's written.
 pub data ConfigFile is Json {
   monthly_budget: Budget,
+  pooled: Bool = false,
   time_zone: Text = "UTC",
   weekday_curve: Curve = calendar.flat_curve,
   poll_seconds: Interval = 5m,
@@ -53,6 +54,7 @@ pub fn Campaign.key(self) -> Text { "{@platform}/{@id}" }
 
 pub data Config {
   budget: Cents,
+  is_pooled: Bool,
   time_zone: Zone,
   curve: Curve,
   poll_every: Duration,
@@ -146,6 +148,7 @@ fn ConfigFile.checked_campaigns(self) -> List<Campaign> {
 pub fn ConfigFile.checked(self) -> Config {
   Config {
     budget: @monthly_budget.units,
+    is_pooled: @pooled,
     time_zone: tzdata.load(@time_zone) else fail error.other("there's no time zone {@time_zone}"),
     curve: @weekday_curve,
     poll_every: @poll_seconds,

@@ -42,17 +42,18 @@ test "before the first poll, the statement has the whole budget" {
   })
 }
 
-table Mistake   | good: Str           | bad: Str                         | message: Str {
-  part_cent     | "3100.00"           | "3100.005"                       | "monthly_budget"
-  negative      | "3100.00"           | "-1"                             | "monthly_budget"
-  misspelled    | `"share"`           | `"shares"`                       | "shares"
-  no_zone       | "Paris"             | "Parys"                          | "no time zone"
-  no_interval   | `"time_zone"`       | `"poll_seconds": 0, "time_zone"` | "poll_seconds"
-  no_platform   | `"search": `        | `"video": `                      | "spring is on an unknown platform"
-  same_platform | "social.example"    | "search.example/"                | "the same address"
-  same_name     | "brand"             | "spring"                         | "two campaigns are named spring"
-  same_id       | `"2"`               | `"1"`                            | "is listed twice"
-  no_page       | "https://a.example" | "a.example"                      | "spring has to be http or https"
+table Mistake   | good: Str           | bad: Str                             | message: Str {
+  part_cent     | "3100.00"           | "3100.005"                           | "monthly_budget"
+  negative      | "3100.00"           | "-1"                                 | "monthly_budget"
+  misspelled    | `"share"`           | `"shares"`                           | "shares"
+  no_zone       | "Paris"             | "Parys"                              | "no time zone"
+  no_interval   | `"time_zone"`       | `"poll_seconds": 0, "time_zone"`     | "poll_seconds"
+  odd_pooling   | `"time_zone"`       | `"pooled": "sometimes", "time_zone"` | "pooled"
+  no_platform   | `"search": `        | `"video": `                          | "spring is on an unknown platform"
+  same_platform | "social.example"    | "search.example/"                    | "the same address"
+  same_name     | "brand"             | "spring"                             | "two campaigns are named spring"
+  same_id       | `"2"`               | `"1"`                                | "is listed twice"
+  no_page       | "https://a.example" | "a.example"                          | "spring has to be http or https"
 }
 
 test "a mistake in the config is refused, and named" {
@@ -1355,6 +1356,114 @@ test "a campaign whose cut to its ceiling is refused is paused there, and the ot
     expect row("brand").ends_with("paused: cap refused")
     expect Peers.caps() == [50_000, 25_000, 20_000]
     stop(pacer)
+  })
+}
+
+// ## Pooling
+
+const pooled = `"pooled": true,`
+
+test "a config with the new fields is accepted" {
+  (setting, ceiling) = each(("true", "60.5"), ("false", "0"))
+  in_january(1, "\"pooled\": {setting},", () => {
+    set_ceiling("brand", ceiling)
+    expect run_command("pause video")
+      == CommandResult { exit_code: 1, stderr: "pacer: there's no campaign named video\n" }
+  })
+}
+
+// Charges each campaign up to now, so that a change by hand isn't backdated to the last poll.
+fn catch_up() {
+  for id in world.trio { _ = Peers.spent_so_far(id, Clock.now()) }
+}
+
+// Returns what each campaign has spent by the end of the month.
+fn finish_january(pacer: HostProcess) -> List<Int> {
+  wait_until(january(32, 0) - 1m)
+  stop(pacer)
+  world.trio.map(id => Peers.spent_so_far(id, january(32, 0)))
+}
+
+test "a campaign that a person pauses sits out, and doesn't catch up when it comes back" {
+  in_january(11, pooled + twice_a_day, () => {
+    Peers.take_caps_promptly()
+    Peers.person_pauses("search")
+    pacer = start_pacer()
+    check_caps_daily(11, 20, [0, 60_000, 40_000])
+
+    wait_until(january(21, 0) - 1s)
+    catch_up()
+    Peers.person_resumes("search")
+    check_caps_daily(21, 31, [50_000, 30_000, 20_000])
+    expect finish_january(pacer) == [1_050_000, 1_230_000, 820_000]
+  })
+}
+
+test "a campaign sits out while its page is broken, and the cuts come before its raise" {
+  in_january(11, pooled, () => {
+    move_clock(january(11, 12) - 10m - Clock.now())
+    pacer = start_pacer()
+    run_until(january(11, 12) - 150s)
+    Peers.break_page("search")
+    run_until(january(11, 12) + 5m + 5s)
+    expect Peers.caps() == [0, 45_000, 30_000]
+
+    run_until(january(11, 14) - 150s)
+    since = checkpoint()
+    Peers.mend_page("search")
+    run_until(january(11, 14) + 5m + 5s)
+    expect Peers.paused_by("search") is none and Peers.caps() == [50_000, 30_000, 20_000]
+    sent = since.outgoing_calls("PUT").filter(call => call.text.contains("/cap"))
+    expect sent.size == 3 and sent[2].text.contains("/search/")
+    stop(pacer)
+  })
+}
+
+test "what a ceiling keeps back goes to the others, as far as their own ceilings allow" {
+  (ceilings, caps) = each<(List<(Str, Str)>, List<Int>)>(
+    ([("brand", "60.00")], [58_750, 35_250, 6000]),
+    ([("social", "320.00"), ("brand", "60.00")], [62_000, 32_000, 6000]),
+    ([("search", "400.00"), ("social", "320.00"), ("brand", "60.00")], [40_000, 32_000, 6000]),
+  )
+  in_january(1, pooled + twice_a_day, () => {
+    Peers.take_caps_promptly()
+    for (id, amount) in ceilings { set_ceiling(id, amount) }
+    pacer = start_pacer()
+    check_caps_daily(1, 31, caps)
+    expect finish_january(pacer).sum() == 31 * caps.sum()
+  })
+}
+
+test "what a campaign fails to spend goes back to the pool" {
+  in_january(1, pooled + twice_a_day, () => {
+    Peers.limit_spending("brand", 6000)
+    pacer = start_pacer()
+    wait_until(january(2, 1))
+    expect Peers.caps().sum() == 100_466
+    expect (finish_january(pacer).sum() - 3_069_775).abs() <= 100
+  })
+}
+
+test "a campaign that's never reached keeps its share out of the pool" {
+  in_january(1, pooled + twice_a_day, () => {
+    set_peer_behavior("ads", Behavior { path: "/campaigns/brand", response: :status(404) })
+    pacer = start_pacer()
+    check_caps_daily(1, 31, [50_000, 30_000, 20_000])
+    expect row("brand") == "brand 6,200.00 0.00 0.00 6,200.00 - never not reached yet"
+    stop(pacer)
+  })
+}
+
+test "the last day's caps stand, even one whose campaign has begun to sit out" {
+  in_january(31, pooled, () => {
+    since = checkpoint()
+    pacer = start_before(12)
+    run_until(january(31, 12))
+    catch_up()
+    Peers.person_pauses("search")
+    run_until(january(32, 0) - 1m)
+    stop(pacer)
+    expect since.outgoing_calls("PUT").is_empty() and spent_in_january() == 3_075_000
   })
 }
 

@@ -10,7 +10,8 @@ pub data Entry { name: Str, share: Amount, ceiling: Cents? = none, account: read
 
 pub data Line {
   name: Text = "",
-  allowance: Amount,       // The campaign's share of the budget.
+  share: Amount = 0,
+  allowance: Amount,       // What its share of the budget comes to.
   ceiling: Cents? = none,  // The highest daily cap that it may have.
   spending: Spending = Spending {},
   state: State? = none,
@@ -40,9 +41,14 @@ pub spec fn Line.is_from(self, account: read Account?, calendar: Calendar) -> Bo
     and @has_todays_cap == (known.settled_on == calendar.today.date)
 }
 
-pub data Statement { calendar: Calendar, lines: List<Line> }
+pub data Statement { calendar: Calendar, lines: List<Line>, is_pooled: Bool = false }
 
-pub fn Statement.new(calendar: Calendar, budget: Amount, entries: [Entry]) -> Statement {
+pub fn Statement.new(
+  calendar: Calendar,
+  budget: Amount,
+  entries: [Entry],
+  is_pooled: Bool = false,
+) -> Statement {
   require entries.sum(entry => entry.share) > 0
   claim result.calendar == calendar and result.lines.size == entries.size
   claim every at, line in result.lines {
@@ -60,7 +66,13 @@ pub fn Statement.new(calendar: Calendar, budget: Amount, entries: [Entry]) -> St
   allowances = money.split(budget, entries.map(entry => entry.share))
   var lines = List<Line>()
   for at, entry in entries {
-    var line = Line { name: entry.name, allowance: allowances[at], ceiling: entry.ceiling }
+    var line = Line {
+      name: entry.name,
+      share: entry.share,
+      allowance: allowances[at],
+      ceiling: entry.ceiling,
+    }
+
     if entry.account is some(known) {
       line.spending = known.spending(calendar)
       line.state = known.state
@@ -73,7 +85,7 @@ pub fn Statement.new(calendar: Calendar, budget: Amount, entries: [Entry]) -> St
     lines.push(line)
   }
 
-  Statement { calendar, lines }
+  Statement { calendar, lines, is_pooled }
 }
 
 pub fn Statement.total(self) -> Line {

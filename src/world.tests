@@ -25,6 +25,8 @@ pub data FakeCampaign {
   refusal: Refusal? = none,
   last_asked_cap: Int? = none,
   spends_evenly: Bool = false,  // It's charged up to the moment, and not by the hour.
+  most_per_day: Int? = none,    // If it spends evenly, it can't find more visitors than this.
+  is_prompt: Bool = false,      // A cap that comes in a day's first second counts from midnight.
   part_cent: Int = 0,           // What it has yet to be charged, in cents times milliseconds.
   charges: List<Charge> = [],
   next_hour: Moment = march(1, 0),
@@ -56,7 +58,8 @@ fn FakeCampaign.spend_evenly_until(edit self, now: Moment) {
     date = time.date(@next_hour)
     start = @time_zone.start_of_day(date)
     until = min(now, start + 24h)
-    if @paused_by is none { @part_cent += @cap * (until.ms() - @next_hour.ms()) }
+    rate = min(@cap, @most_per_day else @cap)
+    if @paused_by is none { @part_cent += rate * (until.ms() - @next_hour.ms()) }
     cents = min(@part_cent / (24h).ms(), max(@cap - @spent_on(date, until), 0))
     @part_cent %= (24h).ms()
     if edit @charges.first_where(charge => charge.at == start) is some(today) {
@@ -78,6 +81,17 @@ fn FakeCampaign.spend_until(edit self, now: Moment) {
     }
 
     @next_hour += 1h
+  }
+}
+
+// Spends under the old cap until one that's asked for now takes over, which takes a second.
+fn FakeCampaign.finish_with_cap(edit self, now: Moment) {
+  midnight = @time_zone.start_of_day(time.date(now))
+  if @is_prompt and now < midnight + 1s {
+    @next_hour = midnight
+    @part_cent = 0
+  } else {
+    @spend_until(now + 1s)
   }
 }
 
@@ -189,7 +203,7 @@ pub World is Peers {
     if not campaign.takes_caps { return FakeResponse { status: 504, delay_ms: 60_000 } }
     campaign.last_asked_cap = request.int_at("daily_cap_cents")
     if campaign.refusal is some(refusal) { return campaign.refuse(refusal) }
-    if campaign.spends_evenly { campaign.spend_until(request.at + 1s) }  // A cap takes a second.
+    if campaign.spends_evenly { campaign.finish_with_cap(request.at) }
     campaign.cap = request.int_at("daily_cap_cents")
     campaign.version += 1
     campaign.describe()
@@ -325,6 +339,15 @@ pub fn World.begin_january(edit self, day: Int) {
     for earlier in 1..day { campaign.charge(january(earlier, 0), cap) }
     @campaigns[trio[at]] = campaign
   }
+}
+
+// Otherwise a raise at midnight loses a cent, and a later day's caps are a cent higher.
+pub fn World.take_caps_promptly(edit self) {
+  for _, edit campaign in @campaigns { campaign.is_prompt = true }
+}
+
+pub fn World.limit_spending(edit self, id: Str, most_per_day: Int) {
+  @campaigns[id].most_per_day = most_per_day
 }
 
 pub fn World.refuse_caps(edit self, id: Str, refusal: Refusal?) { @campaigns[id].refusal = refusal }
