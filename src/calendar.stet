@@ -65,3 +65,8 @@ pub fn Curve.part_for(self, today: Date, amount: Amount) -> Amount {
   later = rest_of_month.filter(date => date > today).sum(date => @weight(date))
   Int(i128(amount) * i128(weight) / i128(weight + later))
 }
+
+// Counts the month's days, from today on, whose weight is above 0.
+pub fn Curve.spending_days_from(self, today: Date) -> Size {
+  today.through(today.year_month().last_day()).count(date => @weight(date) > 0)
+}

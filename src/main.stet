@@ -63,7 +63,7 @@ fn load_accounts(setup: Config, folder: Path, forget_removed: Bool) -> Accounts 
 
 fn print_statement(setup: Config, folder: Path, forget_removed: Bool) {
   current = load_accounts(setup, folder, forget_removed).statement(setup, Clock.now())
-  io.write_stdout(current.format(setup.time_zone))
+  io.write_stdout(current.format(setup.time_zone, setup.curve))
 }
 
 // Runs until it's canceled.

@@ -1399,6 +1399,40 @@ test "a campaign that a person pauses sits out, and doesn't catch up when it com
   })
 }
 
+test "the statement gives what a paused campaign can't spend to the others" {
+  in_january(11, pooled, () => {
+    Peers.person_pauses("search")
+    move_clock(1s)
+    stop(start_pacer())
+
+    // The reports go a second past midnight, so as of then there's nothing to estimate.
+    move_clock(january(11, 0) - Clock.now())
+    expect run_command("statement").stdout == """
+      Statement for January 2027, as of Jan 11 00:00 UTC
+      Campaign     Budget  Confirmed  Estimated  Remaining  Daily cap  Reported      Status
+      search     5,000.00   5,000.00       0.00       0.00       0.00  Jan 11 00:00  paused by a person
+      social    15,600.00   3,000.00       0.00  12,600.00     600.00  Jan 11 00:00  running
+      brand     10,400.00   2,000.00       0.00   8,400.00     400.00  Jan 11 00:00  running
+      Total     31,000.00  10,000.00       0.00  21,000.00
+
+      """
+  })
+}
+
+test "the statement leaves unassigned what the ceilings keep back" {
+  in_january(1, pooled, () => {
+    for (id, amount) in [("search", "400.00"), ("social", "320.00"), ("brand", "60.00")] {
+      set_ceiling(id, amount)
+    }
+
+    pacer = start_pacer()
+    expect pacer.stdout().contains("\nUnassigned ")
+    stop(pacer)
+    expect budgets() == ["12,400.00", "9,920.00", "1,860.00", "6,820.00"]
+    expect row("Unassigned") == "Unassigned 6,820.00 0.00 0.00 6,820.00"
+  })
+}
+
 test "a campaign sits out while its page is broken, and the cuts come before its raise" {
   in_january(11, pooled, () => {
     move_clock(january(11, 12) - 10m - Clock.now())

@@ -199,7 +199,7 @@ fn adjust_caps(setup: Config, edit stuck: Set<Text>, due: MonotonicTime) -> Bool
 
 // An idle reader is no reason to stop looking after the budget.
 fn try_to_print(setup: Config) {
-  text = Books.snapshot().statement(setup, Clock.now()).format(setup.time_zone)
+  text = Books.snapshot().statement(setup, Clock.now()).format(setup.time_zone, setup.curve)
   tasks.limit_waits(10s, () => io.write_stdout("{text}\n")) catch e {
     if e.reason is not :canceled { Log.line("the statement wasn't printed: {e}") }
   }

@@ -2,8 +2,9 @@
 import unicode
 import zone { Zone }
 import ./account { Account, Reason, Spending, State }
-import ./calendar { Calendar }
+import ./calendar { Calendar, Curve }
 import ./money { Amount, Cents }
+import ./pool
 
 // A campaign to list. It has no account until its platform has answered.
 pub data Entry { name: Str, share: Amount, ceiling: Cents? = none, account: read Account? }
@@ -104,6 +105,18 @@ pub fn Statement.total(self) -> Line {
   }
 }
 
+// The lines as they're printed, and the part of the budget that's on none of them.
+pub data Budgets { lines: List<Line>, unassigned: Int = 0 }
+
+fn Statement.budgets(self, curve: Curve) -> Budgets {
+  if @is_pooled { pool.budgets(self, curve) } else { Budgets { lines: @lines } }
+}
+
+fn unassigned_cells(cents: Int) -> List<Text> {
+  amounts: [Int] = [cents, 0, 0, cents]
+  ["Unassigned"] + amounts.map(money.format)
+}
+
 fn Line.money_cells(self) -> List<Text> {
   claim result.size == 5 and result[0] == @name and result[1] == money.format(@allowance)
   claim result[2] == money.format(@spending.confirmed)
@@ -120,17 +133,19 @@ fn Line.platform_cells(self, time_zone: Zone) -> List<Text> {
   [money.format(state.cap), reported else "never", account.label(state.status, @pause_reason)]
 }
 
-pub fn Statement.format(self, time_zone: Zone) -> Text {
+pub fn Statement.format(self, time_zone: Zone, curve: Curve) -> Text {
   var rows: List<List<Text>> = [
     [
       "Campaign", "Budget", "Confirmed", "Estimated", "Remaining", "Daily cap", "Reported",
       "Status",
     ],
   ]
-  for line in @lines {
+  Budgets { lines, unassigned } = @budgets(curve)
+  for line in lines {
     rows.push(line.money_cells() + line.platform_cells(time_zone))
   }
 
+  if unassigned != 0 { rows.push(unassigned_cells(unassigned)) }
   rows.push(@total().money_cells())
 
   title = time_zone.format("Statement for %B %Y, as of %b %-d %H:%M %Z", @calendar.now)
