@@ -1,6 +1,6 @@
 import time
 import zone { Zone }
-import ./account { Spending, State }
+import ./account { Reason, Spending, State, Status }
 import ./calendar { Calendar, flat_curve }
 import ./money { Cents }
 
@@ -159,4 +159,40 @@ test "caps that have just been assigned aren't assigned again" (
   }
 
   expect caps_on(day, lines) is none
+}
+
+type Share = Int where 0 <= it <= 5
+
+data Member { drawn: Drawn, share: Share, ceiling: Small?, status: Status, reason: Reason }
+
+test "no cap ends up above its ceiling, and no pooled money is given out twice" (
+  members: List<Member>,
+  day: LateDay,
+  has_todays_cap: Bool,
+  is_pooled: Bool,
+) {
+  lines = members.map(m => Line {
+    ..campaign(m.drawn.allowance + m.drawn.earlier, m.drawn.earlier, m.drawn.today),
+    share: m.share,
+    ceiling: m.ceiling.map(cents => Cents(cents)),
+    state: State { status: m.status, cap: m.drawn.cap },
+    pause_reason: m.reason,
+    has_todays_cap,
+    is_stuck: m.drawn.is_stuck,
+  })
+
+  new = assign(Statement { ..noon_in_march(day, lines), is_pooled }, flat_curve)
+    else Assignment { caps: List.filled(lines.size, Amount(0)), only: [] }
+  var to_divide: Int = members.sum(m => m.drawn.allowance) / (32 - day)
+  for at, m in members {
+    is_kept = new.only is some(changed) and not changed.has(at)
+    cap = if is_kept { m.drawn.cap } else { new.caps[at] }
+    if not m.drawn.is_stuck and m.ceiling is some(ceiling) { expect cap <= ceiling }
+    if (m.status, m.reason) is (:paused_by_person, _) | (:paused_by_pacer, :page_broken) {
+      to_divide -= m.drawn.today
+      if is_pooled and new.only is none { expect cap == 0 }
+    }
+  }
+
+  if is_pooled { expect new.caps.sum() <= max(to_divide, 0) }
 }

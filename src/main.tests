@@ -1,5 +1,6 @@
 // These tests run the real main on a simulated machine. Each begins on Monday 2027-03-01 at 09:00.
 import tasks
+import time
 import server/scenarios {
   Behavior, CommandResult, FakeResponse, HostProcess, Peers, checkpoint, move_clock, peer_address,
   read_file, run_command, set_peer, set_peer_behavior, set_disk_fault, start_command, wait,
@@ -1498,6 +1499,148 @@ test "the last day's caps stand, even one whose campaign has begun to sit out" {
     run_until(january(32, 0) - 1m)
     stop(pacer)
     expect since.outgoing_calls("PUT").is_empty() and spent_in_january() == 3_075_000
+  })
+}
+
+test "pooling can be switched on and off in mid-month" {
+  in_january(11, twice_a_day, () => {
+    Peers.take_caps_promptly()
+    Peers.person_pauses("search")
+    stop(start_pacer())
+    expect Peers.caps() == [50_000, 30_000, 20_000]
+
+    move_clock(january(12, 0) - Clock.now())
+    write_file("pacer.json", world.january_config(pooled))
+    stop(start_pacer())
+    expect Peers.caps() == [0, 2_050_000 / 20 * 3 / 5, 2_050_000 / 20 * 2 / 5]
+
+    write_file("pacer.json", world.january_config(""))
+    stop(start_pacer())
+    expect Peers.caps() == [1_050_000 / 20, 30_000, 20_000]
+  })
+}
+
+test "a campaign that's paused for a refused cap doesn't sit out" {
+  with_search_stuck(pooled, () => {
+    pacer = start_and_pause_search()
+    wait(10m)
+    expect row("search").ends_with("paused: cap refused")
+    expect Peers.caps() == [200_000, 30_000, 20_000]
+    stop(pacer)
+  })
+}
+
+test "a campaign comes back with its page, even if its cut to 0 was refused" {
+  refusal = each(Refusal.all)
+  in_january(11, pooled, () => {
+    Peers.refuse_caps("search", refusal)
+    Peers.break_page("search")
+    pacer = start_pacer()
+    wait(11m)
+    expect Peers.paused_by("search") == "pacer" and Peers.caps()[1] > 59_900
+
+    // The platform never hears that the cut is no longer wanted.
+    Peers.forget_asked_cap("search")
+    Peers.mend_page("search")
+    wait(8m)
+    expect pacer.stderr().contains("campaign search: paused: cap refused")
+    expect Peers.paused_by("search") is none and Peers.caps() == [50_000, 30_000, 20_000]
+    stop(pacer)
+  })
+}
+
+test "a campaign that's out of reach counts as it was last seen" {
+  (is_paused, caps) = each((false, [50_000, 30_000, 20_000]), (true, [0, 60_000, 40_000]))
+  in_january(11, pooled, () => {
+    if is_paused { Peers.person_pauses("search") }
+    pacer = start_pacer()
+    set_peer_behavior("ads", Behavior { path: "/campaigns/search", response: :status(403) })
+    if is_paused { Peers.person_resumes("search") } else { Peers.person_pauses("search") }
+    wait(11m)
+    expect Peers.caps() == caps
+    stop(pacer)
+  })
+}
+
+test "a part that can't be given for want of a report goes to nobody else" {
+  in_january(1, pooled, () => {
+    Peers.set_cap("search", 1000)
+    set_peer_behavior("ads", Behavior { path: "/campaigns/search/spend", response: :status(403) })
+    stop(start_pacer())
+    expect Peers.caps() == [1000, 30_000, 20_000]
+  })
+}
+
+test "whatever fails as a campaign comes back, a restart gives each its part" {
+  set_time_limit(120s)
+  in_january(11, pooled, () => {
+    Peers.person_pauses("search")
+    stop(start_pacer())
+    Peers.person_resumes("search")
+    pacer = restart(simulate(() => start_pacer()))
+    expect Peers.caps() == [50_000, 30_000, 20_000]
+    stop(pacer)
+  })
+}
+
+type PoolEvent =
+  | person_toggles(Place)
+  | page_toggles(Place)
+  | cap_is_set_by_hand(Place)
+  | past_day_is_revised_up(Place)
+  | pacer_restarts
+  | hour_passes
+
+type PoolEvents = List<PoolEvent> where it.size <= 6
+
+// Works out the trio's exact parts from what the platform has really charged. Only brand has a
+// ceiling, of 250.00.
+fn exact_parts(sits_out: [Bool]) -> List<F64> {
+  day = time.date(Clock.now()).day
+  left = 3_100_000 - Peers.spent(january(1, 0), january(day, 0))
+  var rest = left / (32 - day), shares = [5.0, 3.0, 2.0]
+  for at, id in world.trio {
+    if not sits_out[at] { continue }
+    rest = max(rest - Peers.campaigns[id].spent(january(day, 0), january(day + 1, 0)), 0)
+    shares[at] = 0.0
+  }
+
+  brand = min(F64(rest) * shares[2] / max(shares.sum(), 1.0), 25_000.0)
+  each_share = (F64(rest) - brand) / max(shares[0] + shares[1], 1.0)
+  [each_share * shares[0], each_share * shares[1], brand]
+}
+
+test "whatever happens, each campaign soon has its part of today's money" (events: PoolEvents) {
+  set_time_limit(120s)
+  in_january(11, pooled + `"poll_seconds": 600, "probe_seconds": 180,`, () => {
+    set_ceiling("brand", "250.00")
+    move_clock(22h + 22m)
+    catch_up()
+    var pacer = start_pacer(), is_held = [false; 3], is_broken = [false; 3]
+    for event in events {
+      match event {
+        :person_toggles(at) => {
+          is_held[at] = not is_held[at]
+          id = world.trio[at]
+          if is_held[at] { Peers.person_pauses(id) } else { Peers.person_resumes(id) }
+        }
+        :page_toggles(at) => {
+          is_broken[at] = not is_broken[at]
+          id = world.trio[at]
+          if is_broken[at] { Peers.break_page(id) } else { Peers.mend_page(id) }
+        }
+        :cap_is_set_by_hand(at) => Peers.set_cap(world.trio[at], 90_000)
+        :past_day_is_revised_up(at) => Peers.revise_january(world.trio[at], day: 1, by: 77_777)
+        :pacer_restarts => pacer = restart(pacer)
+        :hour_passes => run_until(Clock.now() + 1h)
+      }
+
+      run_until(Clock.now() + 25m)
+      parts = exact_parts(sits_out: List.filled_by(3, at => is_held[at] or is_broken[at]))
+      for at, cap in Peers.caps() { expect (F64(cap) - parts[at]).abs() < 1.0 }
+    }
+
+    stop(pacer)
   })
 }
 

@@ -352,6 +352,8 @@ pub fn World.limit_spending(edit self, id: Str, most_per_day: Int) {
 
 pub fn World.refuse_caps(edit self, id: Str, refusal: Refusal?) { @campaigns[id].refusal = refusal }
 
+pub fn World.forget_asked_cap(edit self, id: Str) { @campaigns[id].last_asked_cap = none }
+
 pub fn World.past_refused_cap(edit self, id: Str, now: Moment) -> Int? {
   @campaigns[id].spend_until(now)
   @campaigns[id].past_refused_cap(now)
