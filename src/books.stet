@@ -118,6 +118,10 @@ pub fn Accounts.statement(self, setup: Config, now: Moment) -> Statement {
       and result.lines[at].is_from(@by_key.get(campaign.key()), result.calendar)
   }
 
+  claim result.is_pooled == setup.is_pooled and every at, campaign in setup.campaigns {
+    result.lines[at].share == campaign.share and result.lines[at].ceiling == campaign.ceiling
+  }
+
   var entries = List<Entry>()
   for campaign in setup.campaigns {
     entries.push(Entry {

@@ -1,5 +1,4 @@
 // Decides today's daily caps from a statement.
-import ./account { State }
 import ./calendar { Curve }
 import ./money { Amount, Cents }
 import ./pool
@@ -27,6 +26,8 @@ pub spec fn room_left(lines: [Line]) -> Int {
 
   max(money_left(lines) - held_back, 0)
 }
+
+pub spec fn is_within(cap: Int, ceiling: Cents?) -> Bool { cap <= (ceiling else cap) }
 
 fn standing_cap(line: Line) -> Amount { line.state?.cap else 0 }
 
@@ -62,6 +63,8 @@ fn own_parts(statement: Statement, curve: Curve) -> List<Amount> {
 
 fn targets(statement: Statement, curve: Curve) -> List<Amount> {
   claim result.size == statement.lines.size
+  claim every at, line in statement.lines { is_within(result[at], line.ceiling) }
+  claim if statement.is_pooled { result.sum() <= pool.money_to_divide(statement, curve) }
 
   parts = if statement.is_pooled {
     pool.todays_parts(statement, curve)
@@ -85,12 +88,14 @@ spec fn still_to_spend_with(lines: [Line], at: Int, cap: Int) -> Int {
   still_to_spend(lines) - can_still_spend(lines[at]) + max(cap - lines[at].spending.today, 0)
 }
 
-// The same, once the lines that are `changed` have their new caps.
+spec fn can_spend_after(lines: [Line], caps: [Amount], changed: [Size], at: Int) -> Int {
+  cap = if changed.has(at) { caps[at] } else { lines[at].state?.cap else 0 }
+  if lines[at].is_stuck { 0 } else { max(cap - lines[at].spending.today, 0) }
+}
+
+// What they can still spend once the lines that are `changed` have their new caps.
 pub spec fn still_to_spend_after(lines: [Line], caps: [Amount], changed: [Size]) -> Int {
-  range_list(0, lines.size).sum(at => {
-    cap = if changed.has(at) { caps[at] } else { lines[at].state?.cap else 0 }
-    if lines[at].is_stuck { 0 } else { max(cap - lines[at].spending.today, 0) }
-  })
+  range_list(0, lines.size).sum(at => can_spend_after(lines, caps, changed, at))
 }
 
 // Its cap has to be cut, whatever the others' are, and can be.
@@ -107,6 +112,21 @@ pub fn assign(statement: Statement, curve: Curve) -> Assignment? {
 
   // The new caps don't hand out money that a stuck campaign may spend too.
   claim if result is some(new) { new.caps.sum() <= room_left(lines) }
+
+  // Pooled money isn't given out twice.
+  claim if statement.is_pooled and result is some(new) {
+    new.caps.sum() <= pool.money_to_divide(statement, curve)
+  }
+
+  // No cap is above its ceiling, whether it's new or left standing.
+  claim every at, line in lines {
+    may_stand = line.is_stuck or is_within(standing_cap(line), line.ceiling)
+    match result {
+      some(new) => is_within(new.caps[at], line.ceiling)
+        and (may_stand or not (new.only is some(changed) and not changed.has(at)))
+      none => may_stand
+    }
+  }
 
   // Caps only stay as they are if spending up to them keeps within the budget.
   claim if result is none { still_to_spend(lines) <= room_left(lines) }
@@ -125,7 +145,7 @@ pub fn assign(statement: Statement, curve: Curve) -> Assignment? {
   claim if is_squeezed and result is some(new) {
     (still_to_spend(lines) > room_left(lines) or lines.any(is_above_ceiling))
       and match cut_few(lines, without_stuck(lines, targets(statement, curve)), room_left(lines)) {
-        some(few) => new == few
+        some(cuts) => new.caps == cuts.caps and new.only == cuts.changed
         none => new.only is none
       }
   }
@@ -135,6 +155,9 @@ pub fn assign(statement: Statement, curve: Curve) -> Assignment? {
   wanted = without_stuck(statement.lines, targets(statement, curve))
   standing = without_stuck(statement.lines, statement.lines.map(standing_cap))
   room = room_in(statement)
+  prove every at, line in lines { is_within(wanted[at], line.ceiling) }
+  prove if statement.is_pooled { wanted.sum() <= pool.money_to_divide(statement, curve) }
+  prove standing.sum() == lines.sum(line => if line.is_stuck { 0 } else { standing_cap(line) })
   may_stand = unspent_caps(statement.lines) <= room and not statement.lines.any(is_above_ceiling)
 
   // A cap covers the whole day, but a new one has to fit in what's left now. So on the month's last
@@ -145,33 +168,135 @@ pub fn assign(statement: Statement, curve: Curve) -> Assignment? {
   should_spare = is_in_place and wanted.sum() > room and not is_raise and not is_overspent
   is_on_target = every at in 0..wanted.size { standing[at] <= wanted[at] }
   if may_stand and (should_spare or (is_on_target and not is_raise)) { return none }
-  if should_spare and cut_few(statement.lines, wanted, room) is some(cuts) { return cuts }
+  if should_spare and cut_few(statement.lines, wanted, room) is some(cuts) {
+    return Assignment { caps: cuts.caps, only: cuts.changed }
+  }
+
   Assignment { caps: money.fit(wanted, room) }
 }
 
-fn with_cap(line: Line, cap: Cents) -> Line {
-  Line { ..line, state: line.state.map(state => State { ..state, cap }) }
+// New caps for the lines that are `changed`. The others have 0.
+data Cuts { caps: List<Amount>, changed: List<Size> }
+
+// They cut every cap that's above its ceiling, and fit in the room.
+spec fn Cuts.suit(self, lines: [Line], room: Int) -> Bool {
+  @caps.size == lines.size
+    and @caps.sum() <= room
+    and (every at in @changed {
+      at < lines.size and not lines[at].is_stuck and @caps[at] < standing_cap(lines[at])
+    })
+    and every at, line in lines {
+      is_within(@caps[at], line.ceiling)
+        and (@changed.has(at) or (@caps[at] == 0 and not is_above_ceiling(line)))
+    }
 }
 
-// Replaces the caps that are above their ceilings, and takes any shortfall that's left from one
-// campaign. Returns none if no one campaign can cover it.
-fn cut_few(lines: [Line], wanted: [Amount], room: Amount) -> Assignment? {
-  is_above = lines.map(is_above_ceiling)
-  due: List<Amount> = List.filled_by(lines.size, at => if is_above[at] { wanted[at] } else { 0 })
-  var caps = money.fit(due, room), only = List<Size>(), lowered = List<Line>()
+// Replaces each cap that's above its ceiling with the one that's wanted, as far as those fit.
+fn cut_to_ceilings(lines: [Line], wanted: [Amount], room: Amount) -> Cuts {
+  proved require wanted.size == lines.size
+  proved require every at, line in lines { is_within(wanted[at], line.ceiling) }
+  claim result.suit(lines, room)
+  claim every at in result.changed { is_above_ceiling(lines[at]) }
+
+  var due = List.filled(lines.size, Amount(0)), changed = List<Size>()
   for at, line in lines {
-    if is_above[at] { only.push(at) }
-    lowered.push(if is_above[at] { with_cap(line, caps[at]) } else { line })
+    invariant due.size == lines.size
+    invariant every i in changed { i < at and is_above_ceiling(lines[i]) }
+    invariant every i in 0..lines.size {
+      if i < at and is_above_ceiling(lines[i]) {
+        changed.has(i) and due[i] == wanted[i]
+      } else {
+        due[i] == 0
+      }
+    }
+
+    if not is_above_ceiling(line) { continue }
+    due[at] = wanted[at]
+    changed.push(at)
   }
 
+  Cuts { caps: money.fit(due, room), changed }
+}
+
+// Returns the lines as they'll be once these cuts are made.
+fn Cuts.applied_to(self, lines: [Line]) -> List<Line> {
+  proved require @caps.size == lines.size
+  proved require every at in @changed { at < lines.size and @caps[at] < standing_cap(lines[at]) }
+  claim result.size == lines.size
+  claim still_to_spend(result) == still_to_spend_after(lines, @caps, @changed)
+  claim every at, line in result {
+    line.is_stuck == lines[at].is_stuck
+      and line.spending == lines[at].spending
+      and standing_cap(line) == if @changed.has(at) { @caps[at] } else { standing_cap(lines[at]) }
+  }
+
+  claim if @changed.is_empty() { result == lines }
+
+  var lowered = copy lines
+  for at, edit line in lowered {
+    if @changed.has(at) and edit line.state is some(state) { state.cap = @caps[at] }
+  }
+
+  proof sums_agree(lines, @caps, @changed, lowered, lines.size)
+  lowered
+}
+
+proof fn sums_agree(lines: [Line], caps: [Amount], changed: [Size], lowered: [Line], count: Int) {
+  require 0 <= count <= lines.size and lines.size == caps.size == lowered.size
+  require every at, line in lowered {
+    (if line.is_stuck { 0 } else { can_still_spend(line) })
+      == can_spend_after(lines, caps, changed, at)
+  }
+
+  claim still_to_spend(lowered[..count])
+    == range_list(0, count).sum(at => can_spend_after(lines, caps, changed, at))
+
+  if count > 0 { sums_agree(lines, caps, changed, lowered, count - 1) }
+}
+
+// Cuts the caps that are above their ceilings, and takes any shortfall that's left from one
+// campaign. Returns none if no one campaign can cover it.
+fn cut_few(lines: [Line], wanted: [Amount], room: Amount) -> Cuts? {
+  proved require wanted.size == lines.size
+  proved require every at, line in lines { is_within(wanted[at], line.ceiling) }
+  claim if result is some(cuts) {
+    cuts.suit(lines, room) and still_to_spend_after(lines, cuts.caps, cuts.changed) <= room
+  }
+
+  spec within_ceilings = cut_to_ceilings(lines, wanted, room).applied_to(lines)
+  spec excess = still_to_spend(within_ceilings) - room
+  claim (result is none)
+    == (excess > 0 and within_ceilings.all(line => line.is_stuck or can_still_spend(line) < excess))
+
+  // With no cap above its ceiling, it makes just the one cut, for the real shortfall.
+  claim if not lines.any(is_above_ceiling) and unspent_caps(lines) > room {
+    match cut_one(lines, unspent_caps(lines) - room, room) {
+      some(cut) =>
+        result is some(cuts) and cuts.changed == [cut.at] and cuts.caps[cut.at] == cut.cap
+      none => result is none
+    }
+  }
+
+  var cuts = cut_to_ceilings(lines, wanted, room)
+  lowered = cuts.applied_to(lines)
   shortfall = unspent_caps(lowered) - room
-  if shortfall > 0 {
-    cut = try cut_one(lowered, shortfall, room - caps.sum())
-    caps[cut.at] = cut.cap
-    only.push_unique(cut.at)
+  prove if not lines.any(is_above_ceiling) {
+    cuts.changed.is_empty() and lowered == lines and cuts.caps.sum() == 0
   }
 
-  Assignment { caps, only }
+  if shortfall <= 0 { return cuts }
+
+  spec first = cuts
+  cut = try cut_one(lowered, shortfall, room - cuts.caps.sum())
+  cuts.caps[cut.at] = cut.cap
+  cuts.changed.push_unique(cut.at)
+  proof sum_differs_at(
+    range_list(0, lines.size),
+    cut.at,
+    at => can_spend_after(lines, first.caps, first.changed, at),
+    at => can_spend_after(lines, cuts.caps, cuts.changed, at),
+  )
+  cuts
 }
 
 // `loss` is how much less the campaign on line `at` can spend today under `cap`.
@@ -227,6 +352,8 @@ pub fn trim(statement: Statement, caps: [Amount]) -> List<Amount> {
 }
 
 fn without_stuck(lines: [Line], caps: [Amount]) -> List<Amount> {
+  claim if caps.size == lines.size { result.sum() <= caps.sum() }
+
   List.filled_by(lines.size, at => if lines[at].is_stuck { 0 } else { caps[at] })
 }
 

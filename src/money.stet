@@ -49,6 +49,20 @@ pub fn fit(wanted: [Amount], limit: Amount) -> List<Amount> {
 // the rest is divided again among the others. What nobody can take is left out.
 pub fn split_within(total: Amount, weights: [Amount], limits: [Amount]) -> List<Amount> {
   require limits.size == weights.size
+  claim result.size == weights.size and result.sum() <= total
+  claim every i in 0..weights.size {
+    result[i] <= limits[i] and (weights[i] > 0 or result[i] == 0)
+  }
+
+  claim result.sum() == total
+    or every i in 0..weights.size { weights[i] == 0 or result[i] == limits[i] }
+
+  // Each part is within a cent of its limit or its weight's worth at one rate, whichever is lower.
+  spec rate = hold_at_limits(total, weights, limits)
+  spec whole = rate.weights.sum()
+  claim whole == 0 or every i in 0..weights.size {
+    (result[i] * whole - min(limits[i] * whole, rate.amount * weights[i])).abs() < whole
+  }
 
   rest = hold_at_limits(total, weights, limits)
   if rest.weights.sum() == 0 { return rest.held }
@@ -59,16 +73,52 @@ pub fn split_within(total: Amount, weights: [Amount], limits: [Amount]) -> List<
 // What's still to be divided. A part that's `held` at its limit has a weight of 0 here.
 data Rest { amount: Amount, weights: List<Amount>, held: List<Amount> }
 
+// Each part is either left to be divided, or held at a limit that its weight's worth would reach.
+spec fn Rest.is_from(self, total: Int, weights: [Amount], limits: [Amount]) -> Bool {
+  @weights.size == weights.size
+    and @held.size == weights.size
+    and @held.sum() + @amount == total
+    and every i in 0..weights.size {
+      if @weights[i] == weights[i] {
+        @held[i] == 0
+      } else {
+        @weights[i] == 0
+          and @held[i] == limits[i]
+          and limits[i] * @weights.sum() <= @amount * weights[i]
+      }
+    }
+}
+
 fn hold_at_limits(total: Amount, weights: [Amount], limits: [Amount]) -> Rest {
   require limits.size == weights.size
+  claim result.is_from(total, weights, limits)
+  claim every i in 0..weights.size {
+    result.amount * result.weights[i] <= limits[i] * result.weights.sum()
+  }
 
   var rest = Rest { amount: total, weights, held: List.filled(weights.size, Amount(0)) }
   var whole: Int = weights.sum()
   loop {
+    invariant rest.is_from(total, weights, limits) and whole == rest.weights.sum()
+
     // Holding one part raises the others, including those that this pass has already looked at.
     whole_before = whole
     for at, limit in limits {
+      invariant rest.is_from(total, weights, limits) and whole == rest.weights.sum() <= whole_before
+      invariant whole < whole_before
+        or every i in 0..at { rest.amount * rest.weights[i] <= limits[i] * whole }
+
       if i128(rest.amount) * i128(rest.weights[at]) <= i128(limit) * i128(whole) { continue }
+      prove every i in 0..weights.size {
+        if i == at or rest.weights[i] != weights[i] {
+          limits[i] * (whole - weights[at]) <= (rest.amount - limit) * weights[i]
+        }
+      } by {
+        if i == at or rest.weights[i] != weights[i] {
+          stays_held(limits[i], weights[i], limit, weights[at], rest.amount, whole)
+        }
+      }
+
       rest.held[at] = limit
       rest.amount -= limit
       whole -= replace(edit rest.weights[at], 0)
@@ -76,4 +126,22 @@ fn hold_at_limits(total: Amount, weights: [Amount], limits: [Amount]) -> Rest {
 
     if whole == whole_before { return rest }
   }
+}
+
+// Holding another part at its limit only raises what a weight is worth, so a held one stays held.
+proof fn stays_held(
+  limit: Int,
+  weight: Int,
+  other_limit: Int,
+  other_weight: Int,
+  amount: Int,
+  whole: Int,
+) {
+  require weight >= 0 and 0 < other_weight <= whole
+  require limit * whole <= amount * weight and other_limit * whole <= amount * other_weight
+  claim limit * (whole - other_weight) <= (amount - other_limit) * weight
+
+  mul_monotonic(limit * whole, amount * weight, whole - other_weight)
+  mul_monotonic(other_limit * whole, amount * other_weight, weight)
+  prove limit * (whole - other_weight) * whole <= (amount - other_limit) * weight * whole
 }

@@ -5,13 +5,14 @@ import tasks
 import time { Date }
 import ./account { RefusedCut }
 import ./books { Accounts, Books }
-import ./caps { money_left }
+import ./caps { is_within, money_left }
 import ./config { Campaign, Config }
 import ./crew { Crew, Job, Roster }
 import ./fan_out { try_each }
 import ./money
 import ./plan { CapChange, CapChanges, Plan }
 import ./platforms { Platforms }
+import ./pool
 import ./saving { save_ahead, try_to_save }
 import ./statement { Line, Statement }
 import ./watching
@@ -109,6 +110,9 @@ fn statement_with(setup: Config, stuck: Set<Text>) -> Statement {
     line.name == setup.campaigns[at].name and line.is_stuck == stuck.has(line.name)
   }
 
+  claim result.is_pooled == setup.is_pooled
+    and every at, line in result.lines { line.ceiling == setup.campaigns[at].ceiling }
+
   // The money is as the accounts have it.
   claim last Accounts.statement returned drawn_up and every at, line in result.lines {
     at < drawn_up.lines.size and line == Line { ..drawn_up.lines[at], is_stuck: line.is_stuck }
@@ -153,6 +157,16 @@ fn adjust_caps(setup: Config, edit stuck: Set<Text>, due: MonotonicTime) -> Bool
         change.at < first.caps.size
           and name == current.lines[change.at].name
           and change.cap <= first.caps[change.at]
+      }
+  }
+
+  // No cap is above its ceiling in the config, and a pool's list fits in today's money.
+  claim before Crew.hand_out(changes) {
+    last Plan.new(current, _) returned some(first)
+      and (not setup.is_pooled or first.caps.sum() <= pool.money_to_divide(current, setup.curve))
+      and every _, change in changes {
+        change.at < setup.campaigns.size
+          and is_within(change.cap, setup.campaigns[change.at].ceiling)
       }
   }
 

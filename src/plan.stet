@@ -16,6 +16,7 @@ pub type Plan {
 // Returns none if the standing caps should stay.
 pub fn Plan.new(statement: Statement, curve: Curve) -> Plan? {
   claim if result is some(plan) { plan.lines == statement.lines }
+  claim if result is none { caps.assign(statement, curve) is none }
   claim if result is some(plan) {
     caps.assign(statement, curve) is some(new) and plan.caps == new.caps and plan.only == new.only
   }

@@ -8,6 +8,11 @@ fn is_in_pool(line: Line) -> Bool { line.state is not none }
 
 // A campaign that's paused for a refused cap has spent its part, so it doesn't sit out.
 fn sits_out(line: Line) -> Bool {
+  claim result
+    == (line.state is some(state)
+      and (state.status is :paused_by_person
+        or (state.status is :paused_by_pacer and line.pause_reason is not :cap_refused)))
+
   match line.state?.status {
     some(:paused_by_person) => true
     some(:paused_by_pacer) => line.pause_reason is :page_broken
@@ -16,25 +21,65 @@ fn sits_out(line: Line) -> Bool {
 }
 
 fn weight_of(line: Line) -> Amount {
+  claim result == if line.state is none or sits_out(line) { 0 } else { line.share }
+
   if is_in_pool(line) and not sits_out(line) { line.share } else { 0 }
+}
+
+spec fn unspent(lines: [Line]) -> Int {
+  lines.sum(line => if line.state is none {
+    0
+  } else {
+    line.allowance - line.spending.confirmed - line.spending.estimated
+  })
 }
 
 // This is negative if the pool is overspent.
 fn left_in_pool(lines: [Line]) -> Int {
+  claim result == unspent(lines)
+
   lines.sum(line => if is_in_pool(line) { line.remaining() } else { 0 })
 }
 
+fn left_this_morning(lines: [Line]) -> Amount {
+  claim result == max(
+    lines.sum(line => if line.state is none {
+      0
+    } else {
+      line.allowance - (line.spending.confirmed + line.spending.estimated - line.spending.today)
+    }),
+    0,
+  )
+
+  max(
+    lines.sum(line => if is_in_pool(line) { line.remaining() + line.spending.today } else { 0 }),
+    0,
+  )
+}
+
 // Today's money, less what those sitting out have spent of it.
-fn money_to_divide(statement: Statement, curve: Curve) -> Amount {
+pub fn money_to_divide(statement: Statement, curve: Curve) -> Amount {
+  claim result == max(
+    curve.part_for(statement.calendar.today.date, left_this_morning(statement.lines))
+      - statement.lines.sum(line => if sits_out(line) { line.spending.today } else { 0 }),
+    0,
+  )
+
   lines = statement.lines
-  this_morning = left_in_pool(lines) + lines.sum(line => line.spending.today)
-  todays_money = curve.part_for(statement.calendar.today.date, max(this_morning, 0))
+  todays_money = curve.part_for(statement.calendar.today.date, left_this_morning(lines))
   max(todays_money - lines.sum(line => if sits_out(line) { line.spending.today } else { 0 }), 0)
 }
 
 // Returns each campaign's part of today's money. One that's stuck has a part like any other, which
 // nobody else gets.
 pub fn todays_parts(statement: Statement, curve: Curve) -> List<Amount> {
+  claim result.size == statement.lines.size and result.sum() <= money_to_divide(statement, curve)
+  claim every at, line in statement.lines { weight_of(line) > 0 or result[at] == 0 }
+
+  // No money is stranded while a campaign could take more.
+  claim result.sum() == money_to_divide(statement, curve)
+    or every at, line in statement.lines { weight_of(line) == 0 or line.ceiling == result[at] }
+
   amount = money_to_divide(statement, curve)
   limits: List<Amount> = statement.lines.map(line => line.ceiling else amount)
   money.split_within(amount, statement.lines.map(weight_of), limits)
@@ -48,6 +93,20 @@ fn month_limit(line: Line, spending_days: Size) -> Amount? {
 // Divides the pool's money left. Each campaign in the pool gets a budget of what it has spent and
 // its part of that. What nobody can take is unassigned, and so is an overspend.
 pub fn budgets(statement: Statement, curve: Curve) -> Budgets {
+  claim result.is_from(statement)
+
+  // A campaign is never shown as overspent, nor as having money while it sits out.
+  claim every at, line in statement.lines {
+    remaining = result.lines[at].allowance - line.spending.confirmed - line.spending.estimated
+    if line.state is none {
+      result.lines[at] == line
+    } else if weight_of(line) == 0 {
+      remaining == 0
+    } else {
+      remaining >= 0
+    }
+  }
+
   left = left_in_pool(statement.lines)
   amount = max(left, 0)
   days = curve.spending_days_from(statement.calendar.today.date)
@@ -56,6 +115,9 @@ pub fn budgets(statement: Statement, curve: Curve) -> Budgets {
 
   var lines = List<Line>()
   for at, line in statement.lines {
+    invariant lines.sum(done => done.allowance) + unspent(statement.lines[..at])
+      == statement.lines[..at].sum(done => done.allowance) + parts[..at].sum()
+
     allowance = if is_in_pool(line) { line.spending.total() + parts[at] } else { line.allowance }
     lines.push(Line { ..line, allowance })
   }

@@ -56,6 +56,10 @@ pub fn Statement.new(
     line.name == entries[at].name and line.is_from(entries[at].account, calendar)
   }
 
+  claim result.is_pooled == is_pooled and every at, line in result.lines {
+    line.share == entries[at].share and line.ceiling == entries[at].ceiling
+  }
+
   // Each allowance is within a cent of its share, and no cent of the budget is lost.
   spec shares = entries.sum(entry => entry.share)
   claim every at, line in result.lines {
@@ -108,7 +112,20 @@ pub fn Statement.total(self) -> Line {
 // The lines as they're printed, and the part of the budget that's on none of them.
 pub data Budgets { lines: List<Line>, unassigned: Int = 0 }
 
+// Only the lines' budgets differ from the statement's, and no cent of the whole is made or lost.
+pub spec fn Budgets.is_from(self, statement: Statement) -> Bool {
+  @lines.size == statement.lines.size
+    and @lines.sum(line => line.allowance) + @unassigned
+      == statement.lines.sum(line => line.allowance)
+    and every at, line in @lines {
+      line == Line { ..statement.lines[at], allowance: line.allowance }
+    }
+}
+
 fn Statement.budgets(self, curve: Curve) -> Budgets {
+  claim result.is_from(self)
+  claim @is_pooled or (result.lines == @lines and result.unassigned == 0)
+
   if @is_pooled { pool.budgets(self, curve) } else { Budgets { lines: @lines } }
 }
 
