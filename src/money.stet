@@ -140,8 +140,4 @@ proof fn stays_held(
   require weight >= 0 and 0 < other_weight <= whole
   require limit * whole <= amount * weight and other_limit * whole <= amount * other_weight
   claim limit * (whole - other_weight) <= (amount - other_limit) * weight
-
-  mul_monotonic(limit * whole, amount * weight, whole - other_weight)
-  mul_monotonic(other_limit * whole, amount * other_weight, weight)
-  prove limit * (whole - other_weight) * whole <= (amount - other_limit) * weight * whole
 }
