@@ -1502,6 +1502,18 @@ test "the last day's caps stand, even one whose campaign has begun to sit out" {
   })
 }
 
+test "on a pool's last day, a cap that's set above its ceiling is put back, and no other moves" {
+  in_january(31, pooled, () => {
+    set_ceiling("brand", "60.00")
+    for at, cap in [58_750, 35_250, 6000] { Peers.set_cap(world.trio[at], cap) }
+    since = checkpoint()
+    pacer = start_before(12)
+    Peers.set_cap("brand", 9000)
+    expect finish_january(pacer).sum() == 3_100_000
+    expect Peers.caps() == [58_750, 35_250, 6000] and since.outgoing_calls("PUT").size == 1
+  })
+}
+
 test "pooling can be switched on and off in mid-month" {
   in_january(11, twice_a_day, () => {
     Peers.take_caps_promptly()
