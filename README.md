@@ -41,18 +41,46 @@ reader stalled partway through a statement, and 1 for any other failure.
 | Field | Meaning | Default |
 |-|-|-|
 | `monthly_budget` | For all the campaigns together, such as 3000.00 | |
+| `pooled` | Whether money that one campaign can't spend goes to the others. See [Pooling](#pooling) | `false` |
 | `time_zone` | Where days and months begin. The platforms have to use the same one. Its rules are built in, so rebuild if they change | `UTC` |
 | `weekday_curve` | A whole-number weight for each of `mon` to `sun` | all 1 |
 | `poll_seconds`, `probe_seconds` | How often to poll the platforms, and to probe each page | 300, 60 |
 | `platforms` | Each platform's name and address | |
 | `campaigns` | Each has a `name`, a `platform`, its `id` there, and a `page` | |
 | a campaign's `share` | Its whole-number weight in the budget | 1 |
+| a campaign's `max_daily_cap` | Its ceiling, written like the budget. It's never given a higher cap, and one that's found above it is cut, even on the last day | none |
 | a campaign's `page_must_contain` | Text without which the page counts as broken | none |
 
 The text is looked for in the page's source, and again once that has been decoded by its declared
 charset (UTF-8 if none) and its character references have been read. So `Sign up & save` is found in
 `Sign up &amp; save`. Case, spacing and tags still have to match: it isn't found in
 `<b>Sign up</b> &amp; save`, and `&nbsp;` isn't an ordinary space.
+
+## Pooling
+
+Without pooling, each campaign keeps its share of the month, even if it's paused or held at its ceiling.
+With `"pooled": true`, which can be switched in mid-month, the campaigns draw on one pool:
+
+- Today's money is today's part, by the curve, of what they had left together this morning.
+- A campaign sits out while it's paused by a person or for a broken page, but not for a refused cap. Its
+  cap is set to 0, and what it has spent today comes off today's money.
+- The others divide the rest by their shares. One whose part would pass its ceiling gets its ceiling, and
+  the remainder is divided again. What nobody can take stays for later days. A share of 0 gets nothing.
+- A campaign that comes back gets its part of today's money, and doesn't catch up on what it missed.
+- A campaign that has never been reached keeps its monthly share out of the pool, and one that's out of
+  reach counts as it was last seen. A part that can't be given goes to nobody else today.
+
+So with 1,000.00 a day and shares of 5, 3 and 2, pausing the first campaign as a day begins gives the
+others 600.00 and 400.00. A ceiling of 60.00 on the third gives caps of 587.50, 352.50 and 60.00.
+
+**A campaign that you resume by hand spends nothing until the next poll,** since its cap is still 0. On
+the month's last day, caps stand if new ones wouldn't fit in the money left. A campaign that begins to sit
+out may then keep its cap, and one that comes back may stay at 0.
+
+The statement divides the pool's money left in the same way, to give each campaign's Remaining. Its limit
+there is its ceiling for each day from today that has a weight, less today's spending. Its Budget is what
+it has spent and what remains. Money that nobody can take is on a line `Unassigned`, and so is an
+overspend of the pool, as a negative amount.
 
 ## What a platform has to answer
 
@@ -75,7 +103,7 @@ it's changed, and a cap of 0 spends nothing. A day's `revision` rises when its f
 - A campaign that has never been reached counts as having spent 0, and nobody else gets its share. A
   deleted one counts as spending its cap every day, if it was running when it was last seen.
   `--forget-removed` drops its real spending along with that estimate.
-- A paused campaign keeps its share for later days. To move that money, change the shares.
+- Without pooling, a paused campaign keeps its share for later days.
 - Newly assigned caps are one round's, against the money left when it began. A slow platform may still
   be working through them after that has changed, and they're looked at again when it has finished.
 - A refused cut on the last day can leave money unspent, though it overspends nothing. If the one cut for
@@ -95,13 +123,14 @@ These follow the rules in [NOTES.md](NOTES.md).
    holding back what stuck campaigns may spend. A campaign is stuck if a call about it has failed or its
    platform is still busy, and the plan covers all the others. Raises aren't handed out while one of the
    plan's cuts is stuck. A task sends only the caps in its job, and no other code sends one. A round
-   only chooses to leave caps standing if what they can still spend fits, counting its one cut if it has
-   one. Once the day's caps are in place, a lower total that's scaled down to fit replaces them all only
-   if the month is overspent, or they're unaffordable and no one campaign can cover that. The one cut
-   has the size in NOTES.md, and no other campaign's would let more be spent, nor an earlier one's as
-   much. The other caps' exact sizes, when a day's caps count as in place, the new round after that cut
-   fails, that caps do get sent, a task's picking up its job and reporting its failures, and how long a
-   slow platform is waited for are only tested.
+   only chooses to leave caps standing if what they can still spend fits, counting the cuts that it makes.
+   Once the day's caps are in place, a lower total that's scaled down to fit replaces them all only if
+   the month is overspent, or they're unaffordable after any cuts to ceilings and no one campaign can
+   cover that. With no cap above its ceiling, the one cut has the size in NOTES.md, and no other
+   campaign's would let more be spent, nor an earlier one's as much. The other caps' exact sizes, when a
+   day's caps count as in place, the new round after such a cut fails, that caps do get sent, a task's
+   picking up its job and reporting its failures, and how long a slow platform is waited for are only
+   tested.
 2. **Revisions.** A report goes to its own campaign's account and changes no other. Each of the month's
    days then has just one figure, that of its highest revision, and a repeated report changes none. A
    line's confirmed money is the sum of those figures, with each day counted once. Reading a report's
@@ -123,20 +152,31 @@ These follow the rules in [NOTES.md](NOTES.md).
    broken or a refused cap that's been reached. When it looks up a running campaign with either, it does
    ask for the pause. The probing, finding the text, and which campaigns are looked up and when, are
    only tested.
-6. **The statement.** Each line has its own campaign's spending, and a budget within a cent of its
-   share. Those budgets add up to the monthly one, and each line's confirmed, estimated and remaining
-   money add up to its own. Writing the amounts out and laying out the table are only tested.
+6. **The statement.** Each line has its own campaign's spending and, without pooling, a budget within
+   a cent of its share. The budgets, with what's unassigned, add up to the monthly one, and each line's
+   confirmed, estimated and remaining money add up to its own. In a pool, no campaign's Remaining is
+   negative, and one that sits out has 0. The others' exact amounts, writing the amounts out and laying
+   out the table, with its Unassigned line, are only tested.
 7. **Resuming.** The pacer resumes a campaign only if its page is judged working and its cap is judged
    clear, and it does ask to when it looks up one of its own pauses and finds both. A cap is judged
    clear just if the account has no refused cut to a lower one, or that cut is today's and today's
    spending is below what it asked for. Noting a refusal, dropping it when it's taken or no longer
    needed, keeping it across a restart, and which reason is shown for a pause are only tested.
+8. **Ceilings.** No cap that's handed to a platform's task is above its campaign's ceiling, and a round
+   leaves none standing above it unless that campaign is stuck. Reading the ceiling from the config is
+   only tested.
+9. **Pooling.** A round's new caps total no more than today's money, less what those sitting out have
+   spent today. A campaign that sits out, has a share of 0 or has never been reached has no part of that,
+   and the parts add up to all of it unless every other campaign is at its ceiling. The function that
+   divides it keeps each part within a cent of its limit or of one common rate for each share, whichever
+   is lower. The curve's part for today, that it's divided by the right shares, that each campaign then
+   gets its own part as its cap, and that this happens by the next poll are only tested.
 
 Everything else is tested, mostly by running the whole program against fake platforms: for a simulated
 month, with late reports and revisions; in other time zones, across midnights and changes of the
 clocks; with platforms that are slow or never answer; and with kills, power cuts, bad disks and flaky
-services. Scripts run the built program on 2,000 campaigns, with their cuts refused, on a 16 MB page, and
-with output that nobody reads. It hasn't been run against a real platform.
+services. Scripts run the built program on 2,000 campaigns, with their cuts refused, in a pool, on a
+16 MB page, and with output that nobody reads. It hasn't been run against a real platform.
 
 The ranges of amounts are checked as they come in, and sums are checked for overflow at run time. So is
 that a busy platform isn't handed more caps. The proofs are about calls that return, and don't rule out
