@@ -1,13 +1,12 @@
 # Notes
 
 ## Open questions
-- **Should a shortfall on the last day come first from a campaign that sits out?** Its standing cap counts
-  as spendable, since it may be resumed, and the one cut is chosen as it is without pooling. So a running
-  campaign can be cut while a paused one keeps its cap, or the paused one is cut to more than 0.
-- **Should new caps have to fit in the pool's money left?** They fit in the whole budget's, which includes
-  the share of a campaign that has never been reached. No part of that share is in today's money. But on
-  the last day it can cover for a refused cut, or for a campaign that comes back after the others have
-  spent its part.
+- **What should happen when the minimums can't be afforded?** The ticket gives each campaign its minimum,
+  but rules 1 and 9 come first. So minimums that total more than the money left, or than a pool's money
+  for today, are scaled down in proportion, and a campaign with no minimum then gets 0.
+- **Without pooling, should a minimum stop once its campaign's own budget is gone?** It doesn't. The
+  campaign overspends, and that's taken from the others like any overspend. So a minimum that's too high
+  for its share slows the others at the end of the month, and can use up the whole budget early.
 
 ## Rules that must always hold
 1. Newly assigned caps, in whole cents, never total more than the estimated money left, and caps stand
@@ -23,14 +22,20 @@
 8. No cap that the pacer sends, or chooses to leave standing, is above its campaign's ceiling.
 9. Pooled money is never given out twice: a round's new caps total no more than today's money, less what
    those sitting out have spent today.
+10. A minimum never gives money to a campaign that sits out or has a share of 0, or on a day whose weight
+    is 0.
 
 ## Other rules
 - Without pooling, a campaign's cap is today's part, by the curve, of the money that it had left this
-  morning, rounded down, or its ceiling if that's lower. Paused campaigns get caps too. What one campaign
-  overspends is taken from the others, in proportion to what they have left.
-- With pooling, a campaign's cap is its part of today's money, which is divided by the shares, within the
-  ceilings, among those that don't sit out. The statement's Remaining divides the pool's money left in
-  the same way. There a campaign with no ceiling has no limit, even if no day with a weight is left.
+  morning, rounded down, and raised to its minimum or lowered to its ceiling. Paused campaigns get caps
+  too, but one that sits out has no minimum. What one campaign overspends is taken from the others, in
+  proportion to what they have left. Together the caps have to fit in what was left this morning.
+- With pooling, a campaign's cap is its part of today's money, which is divided among those that don't sit
+  out: one common rate times its share, raised to its minimum or lowered to its ceiling. The statement's
+  Remaining divides the pool's money left in the same way, but without the minimums. There a campaign
+  with no ceiling has no limit, even if no day with a weight is left.
+- Caps that have to fit in less money are scaled down in proportion, but none below its minimum while the
+  minimums themselves fit.
 - A campaign sits out while its status is `paused by a person` or `paused: page broken`. If its cut to 0
   is refused, then once its page works it's `paused: cap refused` until a poll finds no need for that cut.
 - A cap that a person sets by hand is replaced, unless the next two rules leave it standing.
@@ -39,7 +44,9 @@
 - Once a day's caps are in place, they aren't all cut merely so that new ones fit. If what they can still
   spend fits, they stand. Otherwise one campaign that has the shortfall unspent is cut by that much, or
   to the money left if that's lower. It's the one whose cut leaves the least unspendable, or the first
-  in the config on a tie. If none can cover it, or the month is already overspent, all are cut to fit.
+  in the config on a tie, but one that would be left below its minimum is chosen only if no other can be.
+  If none can cover it, or the month is already overspent, all are cut to fit. A cap that's below its
+  minimum stands like any other.
 - A cap above its ceiling never stands. While the others do, it's replaced by the cap that its campaign
   is due, scaled down if such caps don't fit in the money left. Any shortfall is worked out after that,
   and the one cut has to fit beside them.
