@@ -127,6 +127,7 @@ pub fn Accounts.statement(self, setup: Config, now: Moment) -> Statement {
     entries.push(Entry {
       name: campaign.name,
       share: campaign.share,
+      minimum: campaign.minimum,
       ceiling: campaign.ceiling,
       account: @by_key.get(campaign.key()),
     })

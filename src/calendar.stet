@@ -54,6 +54,8 @@ fn Curve.weight(self, date: Date) -> Weight {
   [@mon, @tue, @wed, @thu, @fri, @sat, @sun][date.weekday() - 1]
 }
 
+pub fn Curve.is_spending_day(self, date: Date) -> Bool { @weight(date) > 0 }
+
 // Returns today's part of an amount that has to last from this morning to the end of the month.
 // It's rounded down, so the odd cents wait for a later day.
 pub fn Curve.part_for(self, today: Date, amount: Amount) -> Amount {
@@ -68,5 +70,5 @@ pub fn Curve.part_for(self, today: Date, amount: Amount) -> Amount {
 
 // Counts the month's days, from today on, whose weight is above 0.
 pub fn Curve.spending_days_from(self, today: Date) -> Size {
-  today.through(today.year_month().last_day()).count(date => @weight(date) > 0)
+  today.through(today.year_month().last_day()).count(date => @is_spending_day(date))
 }

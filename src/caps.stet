@@ -61,17 +61,26 @@ fn own_parts(statement: Statement, curve: Curve) -> List<Amount> {
   affordable.map(amount => curve.part_for(statement.calendar.today.date, amount))
 }
 
+// Without pooling, a campaign's part is raised to its minimum, unless the day has no weight.
+fn own_targets(statement: Statement, curve: Curve) -> List<Amount> {
+  is_spending_day = curve.is_spending_day(statement.calendar.today.date)
+  parts = own_parts(statement, curve)
+  List.filled_by(parts.size, at => {
+    line = statement.lines[at]
+    allowed_cap(
+      line,
+      if is_spending_day { max(parts[at], pool.minimum_of(line)) } else { parts[at] },
+    )
+  })
+}
+
 fn targets(statement: Statement, curve: Curve) -> List<Amount> {
   claim result.size == statement.lines.size
   claim every at, line in statement.lines { is_within(result[at], line.ceiling) }
   claim if statement.is_pooled { result.sum() <= pool.money_to_divide(statement, curve) }
 
-  parts = if statement.is_pooled {
-    pool.todays_parts(statement, curve)
-  } else {
-    own_parts(statement, curve)
-  }
-
+  if not statement.is_pooled { return own_targets(statement, curve) }
+  parts = pool.todays_parts(statement, curve)
   List.filled_by(parts.size, at => allowed_cap(statement.lines[at], parts[at]))
 }
 

@@ -69,6 +69,38 @@ test "a ceiling limits a cap, and what it keeps back goes to nobody else" {
   expect caps_on(1, [with_ceiling(campaign(3100), ceiling), campaign(3100)]) == [expected, 100]
 }
 
+fn with_minimum(line: Line, minimum: Cents) -> Line { Line { ..line, share: 1, minimum } }
+
+test "a minimum raises a cap that's below it, and no other" {
+  (minimum, expected) = each((0, 100), (99, 100), (101, 101), (500, 500))
+  expect caps_on(1, [with_minimum(campaign(3100), minimum), campaign(3100)]) == [expected, 100]
+}
+
+test "a minimum outlasts its campaign's own budget, and the overspend is taken from the others" {
+  lines = [with_minimum(campaign(1000, earlier: 1100), 70), campaign(2000)]
+  expect caps_on(22, lines) == [70, 190]
+}
+
+test "a campaign that sits out has no minimum, but one that's paused for a refused cap does" {
+  (status, reason, expected) = each<(Status, Reason, Amount)>(
+    (:paused_by_person, :cap_refused, 100),
+    (:paused_by_pacer, :page_broken, 100),
+    (:paused_by_pacer, :cap_refused, 150),
+  )
+  line = Line { ..campaign(3100), state: State { status, cap: 0 }, pause_reason: reason }
+  expect caps_on(1, [with_minimum(line, 150)]) == [expected]
+}
+
+test "a campaign with a share of 0 has no minimum" {
+  expect caps_on(1, [Line { ..campaign(0, cap: 50), minimum: 50 }, campaign(3100)]) == [0, 100]
+}
+
+test "a campaign that has never had a report isn't raised to its minimum, nor cut below it" {
+  (cap, expected) = each((40, 40), (120, 120), (200, 150))
+  unreported = Line { ..campaign(3100, cap: cap), reported_through: none }
+  expect caps_on(1, [with_minimum(unreported, 150), campaign(3100)]) == [expected, 100]
+}
+
 // Takes each campaign's money for the last day, what it has spent of that, and its cap.
 fn in_place(campaigns: [(Amount, Amount, Cents)]) -> List<Line> {
   campaigns.map(((allowance, today, cap)) => Line {

@@ -31,6 +31,7 @@ pub data CampaignEntry {
   platform: Text,
   id: Name,
   share: Weight = 1,
+  min_daily_cap: Budget = 0,
   max_daily_cap: Budget? = none,
   page: Setting,
   page_must_contain: Text = "",
@@ -45,6 +46,7 @@ pub data Campaign {
   platform: Text,
   id: Text,
   share: Weight,
+  minimum: Cents,
   ceiling: Cents?,
   page: Page,
 }
@@ -122,8 +124,13 @@ fn ConfigFile.checked_campaigns(self) -> List<Campaign> {
 
     CampaignEntry { name, platform, id, share, .. } = entry
     page = Page { url: web_address(entry.page, name), must_contain: entry.page_must_contain }
+    minimum = Cents(entry.min_daily_cap.units)
     ceiling = entry.max_daily_cap.map(amount => Cents(amount.units))
-    campaign = Campaign { name, platform, id, share, ceiling, page }
+    campaign = Campaign { name, platform, id, share, minimum, ceiling, page }
+    if ceiling is some(most) and minimum > most {
+      fail error.other("campaign {name} has a min_daily_cap above its max_daily_cap")
+    }
+
     if not @platforms.has(platform) {
       fail error.other("campaign {name} is on an unknown platform")
     }

@@ -1275,10 +1275,12 @@ test "whatever is revised on the last day, no more is cut than has to be, and no
 
 // ## Ceilings
 
-fn set_ceiling(id: Str, amount: Str) {
+fn set_field(id: Str, field: Str, amount: Str) {
   config = read_file("pacer.json") else panic("the config has been written")
-  write_file("pacer.json", world.with_ceiling(config, id, amount))
+  write_file("pacer.json", world.with_field(config, id, field, amount))
 }
+
+fn set_ceiling(id: Str, amount: Str) { set_field(id, "max_daily_cap", amount) }
 
 test "a ceiling is written and limited like the budget" {
   amount = each("-1", "60.005", "100000000001")
@@ -1652,6 +1654,55 @@ test "whatever happens, each campaign soon has its part of today's money" (event
       for at, cap in Peers.caps() { expect (F64(cap) - parts[at]).abs() < 1.0 }
     }
 
+    stop(pacer)
+  })
+}
+
+// ## Minimums
+
+fn set_minimum(id: Str, amount: Str) { set_field(id, "min_daily_cap", amount) }
+
+test "a minimum is written and limited like a ceiling" {
+  amount = each("-1", "60.005", "100000000001")
+  in_january(1, each("", pooled), () => {
+    set_minimum("brand", amount)
+    run = run_command(each("run", "statement"))
+    expect run.exit_code == 2 and run.stdout == "" and run.stderr.contains("min_daily_cap")
+  })
+}
+
+test "a minimum may equal its ceiling" {
+  in_january(1, pooled, () => {
+    set_minimum("brand", "60.5")
+    set_ceiling("brand", "60.5")
+    expect run_command("pause video")
+      == CommandResult { exit_code: 1, stderr: "pacer: there's no campaign named video\n" }
+  })
+}
+
+test "a minimum above its ceiling is refused, and named" {
+  in_january(1, () => {
+    set_minimum("brand", "60.51")
+    set_ceiling("brand", each("60.5", "0"))
+    expect run_command("run") == CommandResult {
+      exit_code: 2,
+      stderr: "pacer: campaign brand has a min_daily_cap above its max_daily_cap\n",
+    }
+  })
+}
+
+const quiet_weekends =
+  `"weekday_curve": {"mon":3, "tue":3, "wed":3, "thu":3, "fri":3, "sat":1, "sun":0},`
+
+test "without pooling, a minimum comes out of its campaign's own budget, and not on a day off" {
+  in_january(1, quiet_weekends + twice_a_day, () => {
+    Peers.take_caps_promptly()
+    set_minimum("brand", "100.00")
+    pacer = start_pacer()
+    check_caps_daily(1, 1, [68_382, 41_029, 27_352])
+    check_caps_daily(2, 2, [22_794, 13_676, 10_000])
+    check_caps_daily(3, 3, [0, 0, 0])
+    check_caps_daily(4, 4, [68_382, 41_029, 27_311])
     stop(pacer)
   })
 }

@@ -26,6 +26,11 @@ fn weight_of(line: Line) -> Amount {
   if is_in_pool(line) and not sits_out(line) { line.share } else { 0 }
 }
 
+// With or without pooling, a minimum only applies to a campaign that would have a part of a pool.
+pub fn minimum_of(line: Line) -> Amount {
+  if weight_of(line) > 0 { line.minimum } else { 0 }
+}
+
 spec fn unspent(lines: [Line]) -> Int {
   lines.sum(line => if line.state is none {
     0

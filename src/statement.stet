@@ -7,12 +7,19 @@ import ./money { Amount, Cents }
 import ./pool
 
 // A campaign to list. It has no account until its platform has answered.
-pub data Entry { name: Str, share: Amount, ceiling: Cents? = none, account: read Account? }
+pub data Entry {
+  name: Str,
+  share: Amount,
+  minimum: Cents = 0,
+  ceiling: Cents? = none,
+  account: read Account?,
+}
 
 pub data Line {
   name: Text = "",
   share: Amount = 0,
   allowance: Amount,       // What its share of the budget comes to.
+  minimum: Cents = 0,      // Its lowest daily cap, where `pool.minimum_of` says that it applies.
   ceiling: Cents? = none,  // The highest daily cap that it may have.
   spending: Spending = Spending {},
   state: State? = none,
@@ -75,6 +82,7 @@ pub fn Statement.new(
       name: entry.name,
       share: entry.share,
       allowance: allowances[at],
+      minimum: entry.minimum,
       ceiling: entry.ceiling,
     }
 

@@ -325,9 +325,9 @@ pub fn january_config(more_fields: Str) -> Text {
     """
 }
 
-// Gives one of the trio a `max_daily_cap`, which is written as it's given.
-pub fn with_ceiling(config: Str, id: Str, amount: Str) -> Text {
-  config.replace("\"id\": \"{id}\",", "\"id\": \"{id}\", \"max_daily_cap\": {amount},")
+// Gives one of the trio a field such as `max_daily_cap`, whose amount is written as it's given.
+pub fn with_field(config: Str, id: Str, field: Str, amount: Str) -> Text {
+  config.replace("\"id\": \"{id}\",", "\"id\": \"{id}\", \"{field}\": {amount},")
 }
 
 // Replaces the campaigns with the trio, who have spent their caps on each day before this one. They
