@@ -70,7 +70,8 @@ pub fn split_within(total: Amount, weights: [Amount], limits: [Amount]) -> List<
   List.filled_by(parts.size, at => rest.held[at] + parts[at])
 }
 
-// What's still to be divided. A part that's `held` at its limit has a weight of 0 here.
+// What's still to be divided. A part that's `held` at its limit or its floor has a weight of 0
+// here.
 data Rest { amount: Amount, weights: List<Amount>, held: List<Amount> }
 
 // Each part is either left to be divided, or held at a limit that its weight's worth would reach.
@@ -140,4 +141,43 @@ proof fn stays_held(
   require weight >= 0 and 0 < other_weight <= whole
   require limit * whole <= amount * weight and other_limit * whole <= amount * other_weight
   claim limit * (whole - other_weight) <= (amount - other_limit) * weight
+}
+
+// Like `split_within`, but a part that would be below its floor is raised to it, and the others
+// make room.
+pub fn split_between(
+  total: Amount,
+  weights: [Amount],
+  floors: [Amount],
+  limits: [Amount],
+) -> List<Amount> {
+  require floors.size == weights.size and limits.size == weights.size and floors.sum() <= total
+  require every i in 0..weights.size {
+    floors[i] <= limits[i] and (weights[i] > 0 or floors[i] == 0)
+  }
+
+  rest = hold_at_floors(total, weights, floors, limits)
+  parts = split_within(rest.amount, rest.weights, limits)
+  List.filled_by(parts.size, at => rest.held[at] + parts[at])
+}
+
+// Holds the parts that are below their floors at the rate that the others then get. Holding one
+// only lowers that rate, so each pass holds all that the last one did, and the loop ends.
+fn hold_at_floors(total: Amount, weights: [Amount], floors: [Amount], limits: [Amount]) -> Rest {
+  var is_held = List.filled(weights.size, false)
+  loop {
+    held: List<Amount> =
+      List.filled_by(weights.size, at => if is_held[at] { floors[at] } else { 0 })
+    others: List<Amount> =
+      List.filled_by(weights.size, at => if is_held[at] { 0 } else { weights[at] })
+    amount = total - held.sum()
+    rate = hold_at_limits(amount, others, limits)
+    whole: Int = rate.weights.sum()
+    is_below = List.filled_by(
+      weights.size,
+      at => i128(rate.amount) * i128(weights[at]) < i128(floors[at]) * i128(whole),
+    )
+    if is_below == is_held { return Rest { amount, weights: others, held } }
+    is_held = is_below
+  }
 }

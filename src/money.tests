@@ -74,3 +74,56 @@ test "parts are within a cent of exact, and add up" (total: Small, takers: List<
   expect parts.sum() * whole == exact.sum()
   for at, part in parts { expect (part * whole - exact[at]).abs() < whole }
 }
+
+test "a part is raised to its floor, and the others make room as often as needed" {
+  expect split_between(1000, [5, 3, 2], [0, 0, 150], [1000, 1000, 1000]) == [500, 300, 200]
+  expect split_between(1000, [5, 3, 2], [0, 0, 280], [1000, 1000, 1000]) == [450, 270, 280]
+  expect split_between(1000, [5, 3, 2], [0, 290, 280], [1000, 1000, 1000]) == [430, 290, 280]
+  expect split_between(1000, [5, 3, 2], [0, 720, 280], [1000, 1000, 1000]) == [0, 720, 280]
+}
+
+test "a limit can lift another part off its floor, and a floor can take one off its limit" {
+  expect split_between(1000, [5, 3, 2], [0, 0, 280], [400, 1000, 1000]) == [400, 320, 280]
+  expect split_between(1000, [5, 3, 2], [0, 0, 280], [200, 1000, 1000]) == [200, 480, 320]
+  expect split_between(1000, [5, 3, 2], [0, 0, 280], [480, 1000, 1000]) == [450, 270, 280]
+  expect split_between(1000, [5, 3, 2], [0, 0, 280], [400, 100, 280]) == [400, 100, 280]
+}
+
+test "the largest floors don't overflow" {
+  most = 10_000_000_000_000
+  expect split_between(most, [most, most], [0, most - 1], [most, most]) == [1, most - 1]
+}
+
+// The exact parts, in the ticket's words. The common rate is found by halving.
+fn parts_at_one_rate(
+  total: Int,
+  weights: [Amount],
+  floors: [Amount],
+  limits: [Amount],
+) -> List<F64> {
+  var low = 0.0, high = 1000.0, parts = List<F64>()
+  for _ in 0..60 {
+    rate = (low + high) / 2.0
+    parts = List.filled_by(
+      weights.size,
+      at => (rate * F64(weights[at])).clamp(F64(floors[at]), F64(limits[at])),
+    )
+    if parts.sum() < F64(total) { low = rate } else { high = rate }
+  }
+
+  parts
+}
+
+test "parts with floors are within a cent of exact, and add up" (
+  spare: Small,
+  takers: List<(Light, Small, Small)>,
+) {
+  weights = takers.map(t => Amount(t.0))
+  floors = takers.map(t => Amount(if t.0 == 0 { 0 } else { min(t.1, t.2) }))
+  limits = takers.map(t => Amount(max(t.1, t.2)))
+  total = floors.sum() + spare
+  exact = parts_at_one_rate(total, weights, floors, limits)
+  parts = split_between(total, weights, floors, limits)
+  expect (F64(parts.sum()) - exact.sum()).abs() < 0.001
+  for at, part in parts { expect (F64(part) - exact[at]).abs() < 0.999_999 }
+}
