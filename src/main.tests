@@ -1707,6 +1707,74 @@ test "without pooling, a minimum comes out of its campaign's own budget, and not
   })
 }
 
+test "with pooling, the others make room for a minimum, and a ceiling may lift a part above it" {
+  (minimum, ceiling, caps) = each<(Str, Str?, List<Int>)>(
+    ("280.00", none, [45_000, 27_000, 28_000]),
+    ("150.00", none, [50_000, 30_000, 20_000]),
+    ("280.00", "400.00", [40_000, 32_000, 28_000]),
+    ("280.00", "200.00", [20_000, 48_000, 32_000]),
+  )
+  in_january(1, pooled, () => {
+    set_minimum("brand", minimum)
+    if ceiling is some(amount) { set_ceiling("search", amount) }
+    stop(start_pacer())
+    expect Peers.caps() == caps
+  })
+}
+
+test "a campaign has no minimum while it sits out of a pool" {
+  in_january(1, pooled + twice_a_day, () => {
+    Peers.take_caps_promptly()
+    set_minimum("brand", "280.00")
+    pacer = start_pacer()
+    check_caps_daily(1, 10, [45_000, 27_000, 28_000])
+
+    // Brand spends the whole of January 10, and the poll at midnight finds it paused.
+    wait_until(january(11, 0) - 1s)
+    _ = Peers.spent_so_far("brand", january(11, 0))
+    Peers.person_pauses("brand")
+    check_caps_daily(11, 11, [62_500, 37_500, 0])
+
+    wait_until(january(12, 0) - 1s)
+    catch_up()
+    Peers.person_resumes("brand")
+    check_caps_daily(12, 12, [45_000, 27_000, 28_000])
+    stop(pacer)
+  })
+}
+
+test "minimums that total more than a pool's money for today are scaled down to it" {
+  in_january(1, pooled, () => {
+    set_minimum("social", "1500.00")
+    set_minimum("brand", "500.00")
+    stop(start_pacer())
+    expect Peers.caps() == [0, 75_000, 25_000]
+  })
+}
+
+test "a pool gives no minimum on a day off, or to a share of 0" {
+  (day, share, caps) = each((3, 2, [0, 0, 0]), (1, 0, [85_477, 51_287, 0]))
+  in_january(day, pooled + quiet_weekends, () => {
+    config = world.january_config(pooled + quiet_weekends)
+    write_file("pacer.json", config.replace(`"share": 2`, "\"share\": {share}"))
+    set_minimum("brand", "280.00")
+    stop(start_pacer())
+    expect Peers.caps() == caps
+  })
+}
+
+test "the statement takes no account of minimums" {
+  in_january(1, each("", pooled), () => {
+    set_minimum("brand", "280.00")
+    stop(start_pacer())
+    expect Peers.caps()[2] == 28_000
+
+    with_minimum = run_command("statement").stdout
+    write_file("other.json", (read_file("pacer.json") else "").replace("280.00", "0"))
+    expect run_command("--config other.json statement").stdout == with_minimum
+  })
+}
+
 // ## The pause command
 
 test "a person can take over the pacer's pause, while the pacer runs" {

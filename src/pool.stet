@@ -76,7 +76,7 @@ pub fn money_to_divide(statement: Statement, curve: Curve) -> Amount {
 }
 
 // Returns each campaign's part of today's money. One that's stuck has a part like any other, which
-// nobody else gets.
+// nobody else gets. Minimums that total more than there is are scaled down.
 pub fn todays_parts(statement: Statement, curve: Curve) -> List<Amount> {
   claim result.size == statement.lines.size and result.sum() <= money_to_divide(statement, curve)
   claim every at, line in statement.lines { weight_of(line) > 0 or result[at] == 0 }
@@ -86,8 +86,9 @@ pub fn todays_parts(statement: Statement, curve: Curve) -> List<Amount> {
     or every at, line in statement.lines { weight_of(line) == 0 or line.ceiling == result[at] }
 
   amount = money_to_divide(statement, curve)
+  floors = money.fit(statement.lines.map(minimum_of), amount)
   limits: List<Amount> = statement.lines.map(line => line.ceiling else amount)
-  money.split_within(amount, statement.lines.map(weight_of), limits)
+  money.split_between(amount, statement.lines.map(weight_of), floors, limits)
 }
 
 // What a campaign can still spend this month, or none if it has no ceiling.
