@@ -6,7 +6,9 @@
   for today, are scaled down in proportion, and a campaign with no minimum then gets 0.
 - **Without pooling, should a minimum stop once its campaign's own budget is gone?** It doesn't. The
   campaign overspends, and that's taken from the others like any overspend. So a minimum that's too high
-  for its share slows the others at the end of the month, and can use up the whole budget early.
+  for its share slows the others at the end of the month, and can use up the whole budget early. With
+  31,000.00 for January and shares of 5, 3 and 2, a minimum of 280.00 on the third leaves about 44.00 for
+  the last day, all of it the third's.
 
 ## Rules that must always hold
 1. Newly assigned caps, in whole cents, never total more than the estimated money left, and caps stand
@@ -80,7 +82,8 @@
   hour in all. Reports then give back whatever wasn't spent.
 - The month can still be overspent if a platform ignores a cap that it has confirmed, refuses both a
   cut and the pause, revises a figure upward too late to make up for it, or goes on spending while the
-  pacer is stopped or can't reach it. A refused cap can be passed by one poll's spending.
+  pacer is stopped or can't reach it. A refused cap can be passed by one poll's spending. If minimums use
+  up the budget early, the old caps still spend from midnight until their cuts arrive.
 - Each month starts afresh. Nothing carries over, and revisions to an earlier month are ignored.
 - Of two figures with the same revision, the later to arrive counts. A report with a negative figure,
   or one over 100 billion, is refused whole.

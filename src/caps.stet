@@ -50,6 +50,14 @@ fn allowed_cap(line: Line, wanted: Amount) -> Amount {
   if line.reported_through is none { min(cap, standing_cap(line)) } else { cap }
 }
 
+// Scales caps down in proportion if they total more than `limit`. None goes below its minimum,
+// unless the minimums themselves don't fit.
+fn scale_to(limit: Amount, lines: [Line], caps: [Amount]) -> List<Amount> {
+  if caps.sum() <= limit { return copy caps }
+  floors: List<Amount> = List.filled_by(caps.size, at => min(caps[at], pool.minimum_of(lines[at])))
+  money.split_between(limit, caps, money.fit(floors, limit), caps)
+}
+
 // Returns each campaign's part, by the curve, of the money that it had left this morning. What one
 // campaign has overspent is taken from the others.
 fn own_parts(statement: Statement, curve: Curve) -> List<Amount> {
@@ -61,17 +69,21 @@ fn own_parts(statement: Statement, curve: Curve) -> List<Amount> {
   affordable.map(amount => curve.part_for(statement.calendar.today.date, amount))
 }
 
-// Without pooling, a campaign's part is raised to its minimum, unless the day has no weight.
+// Without pooling, a campaign's part is raised to its minimum, unless the day has no weight. The
+// others only make room if the caps would total more than was left this morning.
 fn own_targets(statement: Statement, curve: Curve) -> List<Amount> {
   is_spending_day = curve.is_spending_day(statement.calendar.today.date)
   parts = own_parts(statement, curve)
-  List.filled_by(parts.size, at => {
+  raised = List.filled_by(parts.size, at => {
     line = statement.lines[at]
     allowed_cap(
       line,
       if is_spending_day { max(parts[at], pool.minimum_of(line)) } else { parts[at] },
     )
   })
+
+  this_morning = statement.lines.sum(line => line.remaining() + line.spending.today)
+  scale_to(max(this_morning, 0), statement.lines, raised)
 }
 
 fn targets(statement: Statement, curve: Curve) -> List<Amount> {
@@ -181,7 +193,7 @@ pub fn assign(statement: Statement, curve: Curve) -> Assignment? {
     return Assignment { caps: cuts.caps, only: cuts.changed }
   }
 
-  Assignment { caps: money.fit(wanted, room) }
+  Assignment { caps: scale_to(room, statement.lines, wanted) }
 }
 
 // New caps for the lines that are `changed`. The others have 0.
@@ -224,7 +236,7 @@ fn cut_to_ceilings(lines: [Line], wanted: [Amount], room: Amount) -> Cuts {
     changed.push(at)
   }
 
-  Cuts { caps: money.fit(due, room), changed }
+  Cuts { caps: scale_to(room, lines, due), changed }
 }
 
 // Returns the lines as they'll be once these cuts are made.
@@ -357,7 +369,7 @@ pub fn trim(statement: Statement, caps: [Amount]) -> List<Amount> {
   claim result.size == caps.size and result.sum() <= room_left(statement.lines)
   claim every at, cap in result { cap <= caps[at] }
 
-  money.fit(without_stuck(statement.lines, caps), room_in(statement))
+  scale_to(room_in(statement), statement.lines, without_stuck(statement.lines, caps))
 }
 
 fn without_stuck(lines: [Line], caps: [Amount]) -> List<Amount> {

@@ -101,6 +101,28 @@ test "a campaign that has never had a report isn't raised to its minimum, nor cu
   expect caps_on(1, [with_minimum(unreported, 150), campaign(3100)]) == [expected, 100]
 }
 
+test "when the money runs short, the others are scaled down, and then the minimum" {
+  (minimum, expected) = each((280, [450, 270, 280]), (1000, [0, 0, 1000]), (1001, [0, 0, 1000]))
+  lines = [campaign(500, cap: 500), campaign(300, cap: 300), campaign(200, cap: 200)]
+  expect caps_on(31, lines[..2] + [with_minimum(lines[2], minimum)]) == expected
+}
+
+test "with no money left, a minimum gets nothing" {
+  lines = [with_minimum(campaign(1000, earlier: 2000, cap: 50), 50), campaign(1000)]
+  expect caps_on(10, lines) == [0, 0]
+}
+
+test "a minimum only changes how caps are scaled down if one would go below it" {
+  (minimum, expected) = each((25, [75, 25]), (40, [60, 40]))
+  lines = [campaign(150, today: 100), with_minimum(campaign(50), minimum)]
+  expect caps_on(31, lines) == expected
+}
+
+test "caps that are trimmed for a stuck campaign keep their minimums" {
+  lines = [stuck(campaign(100, cap: 150)), campaign(100), with_minimum(campaign(100), 90)]
+  expect trim(noon_in_march(31, lines), [100, 100, 100]) == [0, 60, 90]
+}
+
 // Takes each campaign's money for the last day, what it has spent of that, and its cap.
 fn in_place(campaigns: [(Amount, Amount, Cents)]) -> List<Line> {
   campaigns.map(((allowance, today, cap)) => Line {
@@ -157,6 +179,13 @@ test "a cap above its ceiling goes back to what's due, so no other has to make r
   var lines = in_place([(100, 50, 100), (100, 50, 150)])
   lines[1].ceiling = 120
   expect on_last_day(lines) == Assignment { caps: [0, 100], only: [1] }
+}
+
+test "caps that are cut to their ceilings keep their minimums" {
+  var lines = in_place([(100, 50, 100), (100, 50, 100), (100, 50, 100)])
+  lines[1] = with_ceiling(lines[1], 80)
+  lines[2] = with_ceiling(with_minimum(lines[2], 80), 80)
+  expect on_last_day(lines) == Assignment { caps: [0, 70, 80], only: [1, 2] }
 }
 
 test "what's been spent above a ceiling is taken from one campaign, or else from all" {

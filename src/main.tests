@@ -1707,6 +1707,36 @@ test "without pooling, a minimum comes out of its campaign's own budget, and not
   })
 }
 
+test "a minimum that its share can't pay for is given while the month's money lasts" {
+  (setting, last_caps) = each(("", [0, 0, 4400]), (pooled, [45_000, 27_000, 28_000]))
+  in_january(1, setting + twice_a_day, () => {
+    Peers.take_caps_promptly()
+    set_minimum("brand", "280.00")
+    pacer = start_pacer()
+    for day in 1..=30 {
+      wait_until(january(day, 23))
+      expect Peers.caps()[2] == 28_000
+    }
+
+    // Midnight's reports take a moment, whose estimate is rounded up to a cent for each campaign.
+    wait_until(january(31, 23))
+    for at, cap in Peers.caps() { expect 0 <= last_caps[at] - cap <= 3 }
+    expect 0 <= 3_100_000 - finish_january(pacer).sum() <= 3
+  })
+}
+
+test "without pooling, a minimum that the whole budget can't pay for stops when the money does" {
+  // A cut that takes a second lets the old cap spend that long into the day with no money.
+  (is_prompt, month) = each((true, 3_100_000), (false, 3_100_001))
+  in_january(1, twice_a_day, () => {
+    if is_prompt { Peers.take_caps_promptly() }
+    set_minimum("brand", "5000.00")
+    pacer = start_pacer()
+    check_caps_daily(10, 11, [0, 0, 0])
+    expect finish_january(pacer).sum() == month
+  })
+}
+
 test "with pooling, the others make room for a minimum, and a ceiling may lift a part above it" {
   (minimum, ceiling, caps) = each<(Str, Str?, List<Int>)>(
     ("280.00", none, [45_000, 27_000, 28_000]),
