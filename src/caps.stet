@@ -321,9 +321,10 @@ fn cut_few(lines: [Line], wanted: [Amount], room: Amount) -> Cuts? {
 }
 
 // `loss` is how much less the campaign on line `at` can spend today under `cap`.
-data Cut { at: Size, cap: Amount, loss: Int }
+data Cut { at: Size, cap: Amount, loss: Int, is_below_minimum: Bool }
 
 // Takes the shortfall from the campaign that loses the least by it, if any has that much unspent.
+// One that would be left below its minimum is the last resort.
 fn cut_one(lines: [Line], shortfall: Amount, room: Amount) -> Cut? {
   claim (result is none) == lines.all(line => line.is_stuck or can_still_spend(line) < shortfall)
   claim if result is some(cut) {
@@ -333,13 +334,20 @@ fn cut_one(lines: [Line], shortfall: Amount, room: Amount) -> Cut? {
       and cut.cap == min(standing_cap(lines[cut.at]) - shortfall, room)
   }
 
-  // No other campaign's cut would let more be spent, nor would an earlier one's let as much.
+  // It goes below a minimum only if every other cut would. Among cuts that are alike in that, no
+  // other campaign's would let more be spent, nor would an earlier one's let as much.
   claim if result is some(cut) {
     every other, line in lines {
       if not line.is_stuck and can_still_spend(line) >= shortfall {
+        their_cap = min(standing_cap(line) - shortfall, room)
         ours = still_to_spend_with(lines, cut.at, cut.cap)
-        theirs = still_to_spend_with(lines, other, min(standing_cap(line) - shortfall, room))
-        theirs < ours or (theirs == ours and other >= cut.at)
+        theirs = still_to_spend_with(lines, other, their_cap)
+        is_ours_below = cut.cap < pool.minimum_of(lines[cut.at])
+        if is_ours_below == (their_cap < pool.minimum_of(line)) {
+          theirs < ours or (theirs == ours and other >= cut.at)
+        } else {
+          not is_ours_below
+        }
       }
     }
   }
@@ -349,6 +357,7 @@ fn cut_one(lines: [Line], shortfall: Amount, room: Amount) -> Cut? {
     invariant if best is some(held) {
       held.at < at
         and held.loss == still_to_spend(lines) - still_to_spend_with(lines, held.at, held.cap)
+        and held.is_below_minimum == (held.cap < pool.minimum_of(lines[held.at]))
     }
 
     if line.is_stuck or unspent_cap(line) < shortfall { continue }
@@ -356,8 +365,12 @@ fn cut_one(lines: [Line], shortfall: Amount, room: Amount) -> Cut? {
     // A new cap counts whole, so it can't be above the room, however much of it is already spent.
     cap = min(standing_cap(line) - shortfall, room)
     loss = unspent_cap(line) - max(cap - line.spending.today, 0)
-    if best is some(held) and held.loss <= loss { continue }
-    best = Cut { at, cap, loss }
+    is_below_minimum = cap < pool.minimum_of(line)
+    if best is some(held) and (held.is_below_minimum, held.loss) <= (is_below_minimum, loss) {
+      continue
+    }
+
+    best = Cut { at, cap, loss, is_below_minimum }
   }
 
   best

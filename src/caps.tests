@@ -146,6 +146,18 @@ test "a shortfall is taken from the campaign that strands the least, or the firs
     == Assignment { caps: [0, 85], only: [1] }
 }
 
+test "a shortfall takes a campaign below its minimum only if no other can cover it" {
+  var lines = in_place([(100, 10, 100), (99, 10, 100)])
+  lines[0] = with_minimum(lines[0], 99)
+  expect on_last_day(lines) == Assignment { caps: [99, 0], only: [0] }
+
+  lines[0].minimum = 100
+  expect on_last_day(lines) == Assignment { caps: [0, 99], only: [1] }
+
+  lines[1] = each(with_minimum(lines[1], 100), in_place([(99, 100, 100)])[0])
+  expect on_last_day(lines)?.only == [0]
+}
+
 test "a stuck campaign is passed over, and its money is held back from the one that's cut" {
   var lines = in_place([(99, 10, 100), (100, 10, 100), (100, 10, 100)])
   lines[0] = Line { ..stuck(lines[0]), has_todays_cap: each(false, true) }

@@ -1793,6 +1793,16 @@ test "a pool gives no minimum on a day off, or to a share of 0" {
   })
 }
 
+test "on the last day, a revision is taken from a campaign that it leaves at its minimum or more" {
+  in_january(31, each("", pooled), () => {
+    set_minimum("search", "500.00")
+    pacer = start_before(12)
+    Peers.revise_january("brand", day: 1, by: 1)
+    expect finish_january(pacer).sum() == 3_100_000
+    expect Peers.caps() == [50_000, 29_999, 20_000]
+  })
+}
+
 test "the statement takes no account of minimums" {
   in_january(1, each("", pooled), () => {
     set_minimum("brand", "280.00")
