@@ -236,7 +236,32 @@ test "caps that have just been assigned aren't assigned again" (
 
 type Share = Int where 0 <= it <= 5
 
-data Member { drawn: Drawn, share: Share, ceiling: Small?, status: Status, reason: Reason }
+data Member {
+  drawn: Drawn,
+  share: Share,
+  minimum: Small?,
+  ceiling: Small?,
+  status: Status,
+  reason: Reason,
+}
+
+fn Member.sits_out(self) -> Bool {
+  (@status, @reason) is (:paused_by_person, _) | (:paused_by_pacer, :page_broken)
+}
+
+// The config refuses a minimum above the ceiling.
+fn Member.line(self, has_todays_cap: Bool) -> Line {
+  Line {
+    ..campaign(@drawn.allowance + @drawn.earlier, @drawn.earlier, @drawn.today),
+    share: @share,
+    minimum: min(@minimum else 0, @ceiling else 300),
+    ceiling: @ceiling.map(cents => Cents(cents)),
+    state: State { status: @status, cap: @drawn.cap },
+    pause_reason: @reason,
+    has_todays_cap,
+    is_stuck: @drawn.is_stuck,
+  }
+}
 
 test "no cap ends up above its ceiling, and no pooled money is given out twice" (
   members: List<Member>,
@@ -244,16 +269,7 @@ test "no cap ends up above its ceiling, and no pooled money is given out twice" 
   has_todays_cap: Bool,
   is_pooled: Bool,
 ) {
-  lines = members.map(m => Line {
-    ..campaign(m.drawn.allowance + m.drawn.earlier, m.drawn.earlier, m.drawn.today),
-    share: m.share,
-    ceiling: m.ceiling.map(cents => Cents(cents)),
-    state: State { status: m.status, cap: m.drawn.cap },
-    pause_reason: m.reason,
-    has_todays_cap,
-    is_stuck: m.drawn.is_stuck,
-  })
-
+  lines = members.map(m => m.line(has_todays_cap))
   new = assign(Statement { ..noon_in_march(day, lines), is_pooled }, flat_curve)
     else Assignment { caps: List.filled(lines.size, Amount(0)), only: [] }
   var to_divide: Int = members.sum(m => m.drawn.allowance) / (32 - day)
@@ -261,11 +277,52 @@ test "no cap ends up above its ceiling, and no pooled money is given out twice" 
     is_kept = new.only is some(changed) and not changed.has(at)
     cap = if is_kept { m.drawn.cap } else { new.caps[at] }
     if not m.drawn.is_stuck and m.ceiling is some(ceiling) { expect cap <= ceiling }
-    if (m.status, m.reason) is (:paused_by_person, _) | (:paused_by_pacer, :page_broken) {
+    if m.sits_out() {
       to_divide -= m.drawn.today
       if is_pooled and new.only is none { expect cap == 0 }
     }
   }
 
   if is_pooled { expect new.caps.sum() <= max(to_divide, 0) }
+}
+
+test "a day's first caps have the minimums that apply and fit, and aren't assigned again" (
+  members: List<Member>,
+  day: LateDay,
+  is_pooled: Bool,
+) {
+  // Nothing has been spent yet today. March 30 is a Tuesday.
+  curve = Curve { ..flat_curve, tue: 0 }
+  lines = members.map(
+    m => Member { ..m, drawn: Drawn { ..m.drawn, today: 0, is_stuck: false } }.line(false)
+  )
+  var statement = Statement { ..noon_in_march(day, lines), is_pooled }
+  caps = assign(statement, curve)?.caps else members.map(m => Amount(m.drawn.cap))
+
+  minimums = List.filled_by(
+    lines.size,
+    at => if day == 30 or members[at].sits_out() or members[at].share == 0 {
+      0
+    } else {
+      Int(lines[at].minimum)
+    },
+  )
+  left: Int = members.sum(m => m.drawn.allowance)
+  available = if is_pooled and day == 29 { left / 2 } else { left }
+  for at, m in members {
+    expect if minimums.sum() <= available {
+      caps[at] >= minimums[at]
+    } else {
+      caps[at] <= minimums[at]
+    }
+
+    if day == 30 or (is_pooled and (m.sits_out() or m.share == 0)) { expect caps[at] == 0 }
+    if not is_pooled {
+      expect caps[at] <= max(minimums[at], m.drawn.allowance / if day == 29 { 2 } else { 1 })
+    }
+
+    statement.lines[at].state = State { status: m.status, cap: caps[at] }
+  }
+
+  expect caps.sum() <= available and assign(statement, curve) is none
 }

@@ -1608,8 +1608,8 @@ type PoolEvent =
 type PoolEvents = List<PoolEvent> where it.size <= 6
 
 // Works out the trio's exact parts from what the platform has really charged. Only brand has a
-// ceiling, of 250.00.
-fn exact_parts(sits_out: [Bool]) -> List<F64> {
+// ceiling, of 250.00, and only social may have a minimum, of 350.00.
+fn exact_parts(sits_out: [Bool], has_minimum: Bool) -> List<F64> {
   day = time.date(Clock.now()).day
   left = 3_100_000 - Peers.spent(january(1, 0), january(day, 0))
   var rest = left / (32 - day), shares = [5.0, 3.0, 2.0]
@@ -1619,15 +1619,33 @@ fn exact_parts(sits_out: [Bool]) -> List<F64> {
     shares[at] = 0.0
   }
 
-  brand = min(F64(rest) * shares[2] / max(shares.sum(), 1.0), 25_000.0)
-  each_share = (F64(rest) - brand) / max(shares[0] + shares[1], 1.0)
+  parts = divide_among_trio(F64(rest), shares)
+  minimum = F64(min(35_000, rest))
+  if not has_minimum or sits_out[1] or parts[1] >= minimum { return parts }
+  others = divide_among_trio(F64(rest) - minimum, [shares[0], 0.0, shares[2]])
+  [others[0], minimum, others[2]]
+}
+
+fn divide_among_trio(cents: F64, shares: [F64]) -> List<F64> {
+  brand = min(cents * shares[2] / max(shares.sum(), 1.0), 25_000.0)
+  each_share = (cents - brand) / max(shares[0] + shares[1], 1.0)
   [each_share * shares[0], each_share * shares[1], brand]
 }
 
 test "whatever happens, each campaign soon has its part of today's money" (events: PoolEvents) {
   set_time_limit(120s)
+  check_pool_through(events, has_minimum: false)
+}
+
+test "whatever happens, the others soon make room for a minimum" (events: PoolEvents) {
+  set_time_limit(120s)
+  check_pool_through(events, has_minimum: true)
+}
+
+fn check_pool_through(events: PoolEvents, has_minimum: Bool) {
   in_january(11, pooled + `"poll_seconds": 600, "probe_seconds": 180,`, () => {
     set_ceiling("brand", "250.00")
+    if has_minimum { set_minimum("social", "350.00") }
     move_clock(22h + 22m)
     catch_up()
     var pacer = start_pacer(), is_held = [false; 3], is_broken = [false; 3]
@@ -1650,7 +1668,10 @@ test "whatever happens, each campaign soon has its part of today's money" (event
       }
 
       run_until(Clock.now() + 25m)
-      parts = exact_parts(sits_out: List.filled_by(3, at => is_held[at] or is_broken[at]))
+      parts = exact_parts(
+        sits_out: List.filled_by(3, at => is_held[at] or is_broken[at]),
+        has_minimum: has_minimum,
+      )
       for at, cap in Peers.caps() { expect (F64(cap) - parts[at]).abs() < 1.0 }
     }
 
