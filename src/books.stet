@@ -119,7 +119,9 @@ pub fn Accounts.statement(self, setup: Config, now: Moment) -> Statement {
   }
 
   claim result.is_pooled == setup.is_pooled and every at, campaign in setup.campaigns {
-    result.lines[at].share == campaign.share and result.lines[at].ceiling == campaign.ceiling
+    result.lines[at].share == campaign.share
+      and result.lines[at].minimum == campaign.minimum
+      and result.lines[at].ceiling == campaign.ceiling
   }
 
   var entries = List<Entry>()

@@ -53,8 +53,21 @@ fn allowed_cap(line: Line, wanted: Amount) -> Amount {
 // Scales caps down in proportion if they total more than `limit`. None goes below its minimum,
 // unless the minimums themselves don't fit.
 fn scale_to(limit: Amount, lines: [Line], caps: [Amount]) -> List<Amount> {
+  require caps.size == lines.size
+  claim result.size == caps.size and result.sum() == min(caps.sum(), limit)
+  claim every at, cap in result { cap <= caps[at] }
+  claim if caps.sum() <= limit { result == caps }
+  claim if lines.sum(pool.minimum_of) <= limit {
+    every at, cap in result { cap >= min(caps[at], pool.minimum_of(lines[at])) }
+  }
+
+  claim if lines.all(line => line.minimum == 0) {
+    if money.fit(caps, limit) returns plain { result == plain }
+  }
+
   if caps.sum() <= limit { return copy caps }
   floors: List<Amount> = List.filled_by(caps.size, at => min(caps[at], pool.minimum_of(lines[at])))
+  prove floors.sum() <= lines.sum(pool.minimum_of)
   money.split_between(limit, caps, money.fit(floors, limit), caps)
 }
 
@@ -62,16 +75,34 @@ fn scale_to(limit: Amount, lines: [Line], caps: [Amount]) -> List<Amount> {
 // campaign has overspent is taken from the others.
 fn own_parts(statement: Statement, curve: Curve) -> List<Amount> {
   claim result.size == statement.lines.size
+  claim result.sum() <= max(statement.lines.sum(line => line.remaining() + line.spending.today), 0)
 
   this_morning = statement.lines.map(line => line.remaining() + line.spending.today)
   own = this_morning.map(left => Amount(max(left, 0)))
   affordable = money.fit(own, max(this_morning.sum(), 0))
-  affordable.map(amount => curve.part_for(statement.calendar.today.date, amount))
+  parts = affordable.map(amount => curve.part_for(statement.calendar.today.date, amount))
+  prove every at, part in parts { part <= affordable[at] }
+  prove parts.sum() <= affordable.sum()
+  prove this_morning.sum() == statement.lines.sum(line => line.remaining() + line.spending.today)
+  parts
 }
 
 // Without pooling, a campaign's part is raised to its minimum, unless the day has no weight. The
 // others only make room if the caps would total more than was left this morning.
 fn own_targets(statement: Statement, curve: Curve) -> List<Amount> {
+  claim if can_afford_minimums(statement, curve) {
+    every at, line in statement.lines {
+      if may_have_minimum(line) { result[at] >= pool.minimum_of(line) }
+    }
+  }
+
+  // With no minimums, each campaign just has its own part.
+  claim if statement.lines.all(line => line.minimum == 0) {
+    every at, line in statement.lines {
+      result[at] == allowed_cap(line, own_parts(statement, curve)[at])
+    }
+  }
+
   is_spending_day = curve.is_spending_day(statement.calendar.today.date)
   parts = own_parts(statement, curve)
   raised = List.filled_by(parts.size, at => {
@@ -83,13 +114,46 @@ fn own_targets(statement: Statement, curve: Curve) -> List<Amount> {
   })
 
   this_morning = statement.lines.sum(line => line.remaining() + line.spending.today)
+  prove if statement.lines.all(line => line.minimum == 0) { raised.sum() <= parts.sum() }
+  prove parts.sum() <= max(this_morning, 0)
+  prove money_left(statement.lines) <= max(this_morning, 0)
+  prove room_left(statement.lines) <= money_left(statement.lines)
   scale_to(max(this_morning, 0), statement.lines, raised)
+}
+
+// The day has a weight, and there's money for all the minimums that apply.
+spec fn can_afford_minimums(statement: Statement, curve: Curve) -> Bool {
+  minimums = statement.lines.sum(pool.minimum_of)
+  curve.is_spending_day(statement.calendar.today.date)
+    and minimums <= room_left(statement.lines)
+    and (not statement.is_pooled or minimums <= pool.money_to_divide(statement, curve))
+}
+
+// Its cap may be raised to its minimum. The config sees to the ceiling.
+spec fn may_have_minimum(line: Line) -> Bool {
+  line.reported_through is not none and is_within(line.minimum, line.ceiling)
 }
 
 fn targets(statement: Statement, curve: Curve) -> List<Amount> {
   claim result.size == statement.lines.size
   claim every at, line in statement.lines { is_within(result[at], line.ceiling) }
   claim if statement.is_pooled { result.sum() <= pool.money_to_divide(statement, curve) }
+  claim if can_afford_minimums(statement, curve) {
+    every at, line in statement.lines {
+      if may_have_minimum(line) { result[at] >= pool.minimum_of(line) }
+    }
+  }
+
+  claim curve.is_spending_day(statement.calendar.today.date) or every cap in result { cap == 0 }
+  claim every at, line in statement.lines {
+    if line.share == 0 or pool.sits_out(line) {
+      result[at] <= if statement.is_pooled { 0 } else { own_parts(statement, curve)[at] }
+    }
+  }
+
+  claim every at, line in statement.lines {
+    if line.reported_through is none { result[at] <= standing_cap(line) }
+  }
 
   if not statement.is_pooled { return own_targets(statement, curve) }
   parts = pool.todays_parts(statement, curve)
@@ -147,6 +211,35 @@ pub fn assign(statement: Statement, curve: Curve) -> Assignment? {
         and (may_stand or not (new.only is some(changed) and not changed.has(at)))
       none => may_stand
     }
+  }
+
+  // A round that replaces all the caps gives every minimum, if they can be afforded.
+  claim if result is some(new) and new.only is none and can_afford_minimums(statement, curve) {
+    every at, line in lines {
+      if not line.is_stuck and may_have_minimum(line) { new.caps[at] >= pool.minimum_of(line) }
+    }
+  }
+
+  // Whatever its minimum, a campaign that sits out or has no share gets no more than its own part,
+  // which in a pool is nothing. One with no report isn't raised.
+  claim if result is some(new) and new.only is none {
+    every at, line in lines {
+      if line.share == 0 or pool.sits_out(line) {
+        new.caps[at] <= if statement.is_pooled { 0 } else { own_parts(statement, curve)[at] }
+      }
+    }
+  }
+
+  claim if result is some(new) {
+    every at, line in lines {
+      if line.reported_through is none { new.caps[at] <= standing_cap(line) }
+    }
+  }
+
+  // On a day with no weight, no cap above 0 is assigned or left standing.
+  claim curve.is_spending_day(statement.calendar.today.date) or match result {
+    some(new) => new.only is none and every cap in new.caps { cap == 0 }
+    none => every line in lines { line.is_stuck or standing_cap(line) == 0 }
   }
 
   // Caps only stay as they are if spending up to them keeps within the budget.

@@ -118,6 +118,10 @@ fn ConfigFile.checked_campaigns(self) -> List<Campaign> {
     }
   }
 
+  claim if succeeds {
+    every campaign in result { campaign.minimum <= (campaign.ceiling else campaign.minimum) }
+  }
+
   var campaigns = List<Campaign>(), names = Set<Text>(), keys = Set<Text>()
   for entry in @campaigns {
     invariant every listed in campaigns { names.has(listed.name) and keys.has(listed.key()) }

@@ -57,6 +57,10 @@ pub fn split_within(total: Amount, weights: [Amount], limits: [Amount]) -> List<
   claim result.sum() == total
     or every i in 0..weights.size { weights[i] == 0 or result[i] == limits[i] }
 
+  claim if is_roomy(total, weights, limits) and weights.sum() > 0 {
+    if split(total, weights) returns plain { result == plain }
+  }
+
   // Each part is within a cent of its limit or its weight's worth at one rate, whichever is lower.
   spec rate = hold_at_limits(total, weights, limits)
   spec whole = rate.weights.sum()
@@ -68,6 +72,11 @@ pub fn split_within(total: Amount, weights: [Amount], limits: [Amount]) -> List<
   if rest.weights.sum() == 0 { return rest.held }
   parts = split(rest.amount, rest.weights)
   List.filled_by(parts.size, at => rest.held[at] + parts[at])
+}
+
+// No part would pass its limit.
+spec fn is_roomy(total: Int, weights: [Amount], limits: [Amount]) -> Bool {
+  every i in 0..weights.size { total * weights[i] <= limits[i] * weights.sum() }
 }
 
 // What's still to be divided. A part that's `held` at its limit or its floor has a weight of 0
@@ -97,15 +106,20 @@ fn hold_at_limits(total: Amount, weights: [Amount], limits: [Amount]) -> Rest {
     result.amount * result.weights[i] <= limits[i] * result.weights.sum()
   }
 
+  spec stays_whole = is_roomy(total, weights, limits)
+  claim if stays_whole { result.amount == total and result.weights == weights }
+
   var rest = Rest { amount: total, weights, held: List.filled(weights.size, Amount(0)) }
   var whole: Int = weights.sum()
   loop {
     invariant rest.is_from(total, weights, limits) and whole == rest.weights.sum()
+    invariant if stays_whole { rest.amount == total and rest.weights == weights }
 
     // Holding one part raises the others, including those that this pass has already looked at.
     whole_before = whole
     for at, limit in limits {
       invariant rest.is_from(total, weights, limits) and whole == rest.weights.sum() <= whole_before
+      invariant if stays_whole { rest.amount == total and rest.weights == weights }
       invariant whole < whole_before
         or every i in 0..at { rest.amount * rest.weights[i] <= limits[i] * whole }
 
@@ -156,6 +170,30 @@ pub fn split_between(
     floors[i] <= limits[i] and (weights[i] > 0 or floors[i] == 0)
   }
 
+  claim result.size == weights.size and result.sum() <= total
+  claim every i in 0..weights.size {
+    floors[i] <= result[i] <= limits[i] and (weights[i] > 0 or result[i] == 0)
+  }
+
+  claim result.sum() == total
+    or every i in 0..weights.size { weights[i] == 0 or result[i] == limits[i] }
+  claim if floors.sum() == 0 and split_within(total, weights, limits) returns plain {
+    result == plain
+  }
+
+  claim if floors.sum() == 0 and limits == weights and total < weights.sum() {
+    if split(total, weights) returns plain { result == plain }
+  }
+
+  // Each part is within a cent of its weight's worth at one rate, kept between its floor and limit.
+  spec others = hold_at_floors(total, weights, floors, limits)
+  spec rate = hold_at_limits(others.amount, others.weights, limits)
+  spec whole = rate.weights.sum()
+  claim whole == 0 or every i in 0..weights.size {
+    exact = max(floors[i] * whole, min(limits[i] * whole, rate.amount * weights[i]))
+    (result[i] * whole - exact).abs() < whole
+  }
+
   rest = hold_at_floors(total, weights, floors, limits)
   parts = split_within(rest.amount, rest.weights, limits)
   List.filled_by(parts.size, at => rest.held[at] + parts[at])
@@ -164,6 +202,20 @@ pub fn split_between(
 // Holds the parts that are below their floors at the rate that the others then get. Holding one
 // only lowers that rate, so each pass holds all that the last one did, and the loop ends.
 fn hold_at_floors(total: Amount, weights: [Amount], floors: [Amount], limits: [Amount]) -> Rest {
+  proved require floors.size == weights.size and limits.size == weights.size
+  claim result.weights.size == weights.size and result.held.size == weights.size
+  claim result.held.sum() + result.amount == total
+  claim if floors.sum() == 0 { result.amount == total and result.weights == weights }
+
+  spec worth = hold_at_limits(result.amount, result.weights, limits)
+  claim every i in 0..weights.size {
+    if worth.amount * weights[i] < floors[i] * worth.weights.sum() {
+      result.held[i] == floors[i] and result.weights[i] == 0
+    } else {
+      result.held[i] == 0 and result.weights[i] == weights[i]
+    }
+  }
+
   var is_held = List.filled(weights.size, false)
   loop {
     held: List<Amount> =

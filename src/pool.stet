@@ -7,7 +7,7 @@ import ./statement { Budgets, Line, Statement }
 fn is_in_pool(line: Line) -> Bool { line.state is not none }
 
 // A campaign that's paused for a refused cap has spent its part, so it doesn't sit out.
-fn sits_out(line: Line) -> Bool {
+pub fn sits_out(line: Line) -> Bool {
   claim result
     == (line.state is some(state)
       and (state.status is :paused_by_person
@@ -28,6 +28,9 @@ fn weight_of(line: Line) -> Amount {
 
 // With or without pooling, a minimum only applies to a campaign that would have a part of a pool.
 pub fn minimum_of(line: Line) -> Amount {
+  claim result
+    == if line.state is none or sits_out(line) or line.share == 0 { 0 } else { line.minimum }
+
   if weight_of(line) > 0 { line.minimum } else { 0 }
 }
 
@@ -81,6 +84,19 @@ pub fn todays_parts(statement: Statement, curve: Curve) -> List<Amount> {
   claim result.size == statement.lines.size and result.sum() <= money_to_divide(statement, curve)
   claim every at, line in statement.lines { weight_of(line) > 0 or result[at] == 0 }
 
+  claim if statement.lines.sum(minimum_of) <= money_to_divide(statement, curve) {
+    every at, line in statement.lines { result[at] >= minimum_of(line) }
+  }
+
+  // With no minimums, it's just divided by the shares, within the ceilings.
+  spec all = money_to_divide(statement, curve)
+  spec ceilings = statement.lines.map(line => Amount(line.ceiling else all))
+  claim if statement.lines.all(line => line.minimum == 0) {
+    if money.split_within(all, statement.lines.map(weight_of), ceilings) returns plain {
+      result == plain
+    }
+  }
+
   // No money is stranded while a campaign could take more.
   claim result.sum() == money_to_divide(statement, curve)
     or every at, line in statement.lines { weight_of(line) == 0 or line.ceiling == result[at] }
@@ -88,6 +104,8 @@ pub fn todays_parts(statement: Statement, curve: Curve) -> List<Amount> {
   amount = money_to_divide(statement, curve)
   floors = money.fit(statement.lines.map(minimum_of), amount)
   limits: List<Amount> = statement.lines.map(line => line.ceiling else amount)
+  prove if statement.lines.all(line => line.minimum == 0) { floors.sum() == 0 }
+  prove limits == ceilings
   money.split_between(amount, statement.lines.map(weight_of), floors, limits)
 }
 

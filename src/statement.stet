@@ -64,7 +64,9 @@ pub fn Statement.new(
   }
 
   claim result.is_pooled == is_pooled and every at, line in result.lines {
-    line.share == entries[at].share and line.ceiling == entries[at].ceiling
+    line.share == entries[at].share
+      and line.minimum == entries[at].minimum
+      and line.ceiling == entries[at].ceiling
   }
 
   // Each allowance is within a cent of its share, and no cent of the budget is lost.
