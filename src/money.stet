@@ -64,6 +64,7 @@ pub fn split_within(total: Amount, weights: [Amount], limits: [Amount]) -> List<
   // Each part is within a cent of its limit or its weight's worth at one rate, whichever is lower.
   spec rate = hold_at_limits(total, weights, limits)
   spec whole = rate.weights.sum()
+  claim whole == 0 or result.sum() == total
   claim whole == 0 or every i in 0..weights.size {
     (result[i] * whole - min(limits[i] * whole, rate.amount * weights[i])).abs() < whole
   }
@@ -196,6 +197,11 @@ pub fn split_between(
 
   rest = hold_at_floors(total, weights, floors, limits)
   parts = split_within(rest.amount, rest.weights, limits)
+
+  // Money is only left over if every part is at its limit, and then none is held at its floor.
+  prove whole > 0
+    or every i in 0..weights.size { rest.held[i] == 0 and rest.weights[i] == weights[i] }
+  prove whole == 0 or parts.sum() == rest.amount
   List.filled_by(parts.size, at => rest.held[at] + parts[at])
 }
 
