@@ -271,6 +271,7 @@ pub fn assign(statement: Statement, curve: Curve) -> Assignment? {
   room = room_in(statement)
   prove every at, line in lines { is_within(wanted[at], line.ceiling) }
   prove if statement.is_pooled { wanted.sum() <= pool.money_to_divide(statement, curve) }
+  prove curve.is_spending_day(statement.calendar.today.date) or wanted.sum() == 0
   prove standing.sum() == lines.sum(line => if line.is_stuck { 0 } else { standing_cap(line) })
   may_stand = unspent_caps(statement.lines) <= room and not statement.lines.any(is_above_ceiling)
 

@@ -107,20 +107,17 @@ fn hold_at_limits(total: Amount, weights: [Amount], limits: [Amount]) -> Rest {
     result.amount * result.weights[i] <= limits[i] * result.weights.sum()
   }
 
-  spec stays_whole = is_roomy(total, weights, limits)
-  claim if stays_whole { result.amount == total and result.weights == weights }
+  claim if is_roomy(total, weights, limits) { result.amount == total and result.weights == weights }
 
   var rest = Rest { amount: total, weights, held: List.filled(weights.size, Amount(0)) }
   var whole: Int = weights.sum()
   loop {
     invariant rest.is_from(total, weights, limits) and whole == rest.weights.sum()
-    invariant if stays_whole { rest.amount == total and rest.weights == weights }
 
     // Holding one part raises the others, including those that this pass has already looked at.
     whole_before = whole
     for at, limit in limits {
       invariant rest.is_from(total, weights, limits) and whole == rest.weights.sum() <= whole_before
-      invariant if stays_whole { rest.amount == total and rest.weights == weights }
       invariant whole < whole_before
         or every i in 0..at { rest.amount * rest.weights[i] <= limits[i] * whole }
 
