@@ -48,6 +48,7 @@ reader stalled partway through a statement, and 1 for any other failure.
 | `platforms` | Each platform's name and address | |
 | `campaigns` | Each has a `name`, a `platform`, its `id` there, and a `page` | |
 | a campaign's `share` | Its whole-number weight in the budget | 1 |
+| a campaign's `min_daily_cap` | Its minimum, written like the budget, and no more than its ceiling. See [Minimums](#minimums) | 0 |
 | a campaign's `max_daily_cap` | Its ceiling, written like the budget. It's never given a higher cap, and one that's found above it is cut, even on the last day | none |
 | a campaign's `page_must_contain` | Text without which the page counts as broken | none |
 
@@ -82,6 +83,25 @@ there is its ceiling for each day from today that has a weight, less today's spe
 it has spent and what remains. Money that nobody can take is on a line `Unassigned`, and so is an
 overspend of the pool, as a negative amount.
 
+## Minimums
+
+A campaign whose part for the day is below its `min_daily_cap` gets that minimum as its cap.
+
+- Without pooling, the extra comes out of its own budget, so its later parts are smaller. The minimum
+  still applies once that budget is gone, and the overspend is then taken from the others.
+- With pooling, the others make room. Each part is one common rate times the campaign's share, raised to
+  its minimum or lowered to its ceiling. So with 1,000.00 a day and shares of 5, 3 and 2, a minimum of
+  280.00 on the third gives caps of 450.00, 270.00 and 280.00.
+- A minimum doesn't apply on a day whose weight is 0, to a share of 0, or to a campaign that sits out
+  because it's paused by a person or for a broken page. That's so with or without pooling.
+- A campaign that has had no report isn't raised to its minimum.
+- The statement's Budget and Remaining take no account of minimums.
+
+**The budget comes before a minimum.** When caps have to be scaled down to fit, the others give way first.
+But minimums that total more than the money left, or than a pool's money for today, are scaled down too,
+and a campaign with none then gets 0. Without pooling, a minimum that's too high for its share can use up
+the whole budget before the month ends.
+
 ## What a platform has to answer
 
 | Request | Its body | The answer |
@@ -100,9 +120,20 @@ it's changed, and a cap of 0 spends nothing. A day's `revision` rises when its f
 
 - There's one platform protocol, so each real platform needs an adapter to it. There's one token for an
   address, chosen by scheme, host and port, so two accounts need adapters on different ports.
-- A campaign that has never been reached counts as having spent 0, and nobody else gets its share. A
-  deleted one counts as spending its cap every day, if it was running when it was last seen.
+- A campaign that has never been reached counts as having spent 0, and its share isn't divided among the
+  others. A deleted one counts as spending its cap every day, if it was running when it was last seen.
   `--forget-removed` drops its real spending along with that estimate.
+- New caps have to fit in the whole budget's money left, which includes the share of a campaign that has
+  never been reached. None of that share is in a pool's money for today. But on the last day it can cover
+  for a refused cut, or for a campaign that comes back after the others have spent its part. Without
+  pooling, it helps to pay for another's overspend, including one that a minimum causes.
+- A shortfall on the last day doesn't come first from a campaign that sits out. Its standing cap counts as
+  spendable, since it may be resumed. So a running campaign can be cut while a paused one keeps its cap,
+  or the paused one is cut to more than 0.
+- On the last day, or an earlier one on which the money runs out, caps stand if new ones wouldn't fit. So a
+  campaign that's given a minimum then, or comes back, may stay below it, and one that begins to sit out
+  may keep a cap that its minimum gave it. The one cut for a shortfall goes below a minimum if no other
+  campaign can cover it without that.
 - Without pooling, a paused campaign keeps its share for later days.
 - Newly assigned caps are one round's, against the money left when it began. A slow platform may still
   be working through them after that has changed, and they're looked at again when it has finished.
@@ -126,11 +157,11 @@ These follow the rules in [NOTES.md](NOTES.md).
    only chooses to leave caps standing if what they can still spend fits, counting the cuts that it makes.
    Once the day's caps are in place, a lower total that's scaled down to fit replaces them all only if
    the month is overspent, or they're unaffordable after any cuts to ceilings and no one campaign can
-   cover that. With no cap above its ceiling, the one cut has the size in NOTES.md, and no other
-   campaign's would let more be spent, nor an earlier one's as much. The other caps' exact sizes, when a
-   day's caps count as in place, the new round after such a cut fails, that caps do get sent, a task's
-   picking up its job and reporting its failures, and how long a slow platform is waited for are only
-   tested.
+   cover that. With no cap above its ceiling, the one cut has the size in NOTES.md, and goes below a
+   minimum only if any other campaign's would. Of the cuts that are alike in that, no other would let
+   more be spent, nor an earlier one as much. The other caps' exact sizes, when a day's caps count as in
+   place, the new round after such a cut fails, that caps do get sent, a task's picking up its job and
+   reporting its failures, and how long a slow platform is waited for are only tested.
 2. **Revisions.** A report goes to its own campaign's account and changes no other. Each of the month's
    days then has just one figure, that of its highest revision, and a repeated report changes none. A
    line's confirmed money is the sum of those figures, with each day counted once. Reading a report's
@@ -168,15 +199,25 @@ These follow the rules in [NOTES.md](NOTES.md).
 9. **Pooling.** A round's new caps total no more than today's money, less what those sitting out have
    spent today. A campaign that sits out, has a share of 0 or has never been reached has no part of that,
    and the parts add up to all of it unless every other campaign is at its ceiling. The function that
-   divides it keeps each part within a cent of its limit or of one common rate for each share, whichever
-   is lower. The curve's part for today, that it's divided by the right shares, that each campaign then
-   gets its own part as its cap, and that this happens by the next poll are only tested.
+   divides it keeps each part within a cent of one common rate for each share, raised to its floor or
+   lowered to its limit. The curve's part for today, that it's divided by the right shares, that each
+   campaign then gets its own part as its cap, and that this happens by the next poll are only tested.
+10. **Minimums.** When a round plans new caps for all, each campaign that isn't stuck and has had a report
+    gets at least the minimum that applies to it, if the minimums fit in the money left, after what's held
+    back, and in a pool's money for today. In such a round, a campaign that sits out or has a share of 0
+    gets nothing in a pool, and otherwise no more than its own part. On a day whose weight is 0, no cap
+    above 0 is planned, or left standing unless it's stuck. A campaign with no report is never planned a
+    raise. With no minimums, the day's parts and any scaling down are those of the plain division.
+    Reading the minimum from the config, a day's weight, the size of a campaign's own part, that it's
+    raised no further than its minimum, that minimums are kept when a plan is trimmed or caps are cut to
+    their ceilings, how minimums that don't fit are scaled, that the division ends, and that the
+    statement ignores minimums are only tested.
 
 Everything else is tested, mostly by running the whole program against fake platforms: for a simulated
 month, with late reports and revisions; in other time zones, across midnights and changes of the
 clocks; with platforms that are slow or never answer; and with kills, power cuts, bad disks and flaky
-services. Scripts run the built program on 2,000 campaigns, with their cuts refused, in a pool, on a
-16 MB page, and with output that nobody reads. It hasn't been run against a real platform.
+services. Scripts run the built program on 2,000 campaigns, with their cuts refused, in a pool, with
+minimums, on a 16 MB page, and with output that nobody reads. It hasn't been run against a real platform.
 
 The ranges of amounts are checked as they come in, and sums are checked for overflow at run time. So is
 that a busy platform isn't handed more caps. The proofs are about calls that return, and don't rule out
