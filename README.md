@@ -130,7 +130,7 @@ it's changed, and a cap of 0 spends nothing. A day's `revision` rises when its f
 - A shortfall on the last day doesn't come first from a campaign that sits out. Its standing cap counts as
   spendable, since it may be resumed. So a running campaign can be cut while a paused one keeps its cap,
   or the paused one is cut to more than 0.
-- On the last day, or an earlier one on which the money runs out, caps stand if new ones wouldn't fit. So a
+- On the last day, or an earlier one with little money left, caps stand if new ones wouldn't fit. So a
   campaign that's given a minimum then, or comes back, may stay below it, and one that begins to sit out
   may keep a cap that its minimum gave it. The one cut for a shortfall goes below a minimum if no other
   campaign can cover it without that.
