@@ -282,7 +282,7 @@ pub fn assign(statement: Statement, curve: Curve) -> Assignment? {
   is_overspent = statement.total().remaining() < 0  // Then no cut is enough.
   should_spare = is_in_place and wanted.sum() > room and not is_raise and not is_overspent
   prove if should_spare { standing.sum() >= room }
-  prove if should_spare { is_squeezed }
+  prove should_spare == is_squeezed
   is_on_target = every at in 0..wanted.size { standing[at] <= wanted[at] }
   if may_stand and (should_spare or (is_on_target and not is_raise)) { return none }
   if should_spare and cut_few(statement.lines, wanted, room) is some(cuts) {
