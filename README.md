@@ -147,71 +147,91 @@ it's changed, and a cap of 0 spends nothing. A day's `revision` rises when its f
 
 ## What's proved
 
-These follow the rules in [NOTES.md](NOTES.md).
+These follow the rules in [NOTES.md](NOTES.md). A *round* is one look at all the caps, after a poll or at
+midnight. A campaign is *stuck* if looking it up or changing its cap has failed, or if its platform is
+still busy. A stuck campaign keeps its cap for that round, and the *money available* to the others is the
+estimated money left, less what the stuck ones may spend.
 
-1. **Caps.** Each round has one plan, and no cap that's handed to a platform's task is above the plan's,
-   whichever cuts fail. The plan totals no more than the estimated money left when it was made, after
-   holding back what stuck campaigns may spend. A campaign is stuck if a call about it has failed or its
-   platform is still busy, and the plan covers all the others. Raises aren't handed out while one of the
-   plan's cuts is stuck. A task sends only the caps in its job, and no other code sends one. A round
-   only chooses to leave caps standing if what they can still spend fits, counting the cuts that it makes.
-   Once the day's caps are in place, a lower total that's scaled down to fit replaces them all only if
-   the month is overspent, or they're unaffordable after any cuts to ceilings and no one campaign can
-   cover that. With no cap above its ceiling, the one cut has the size in NOTES.md, and goes below a
-   minimum only if any other campaign's would. Of the cuts that are alike in that, no other would let
-   more be spent, nor an earlier one as much. The other caps' exact sizes, when a day's caps count as in
-   place, the new round after such a cut fails, that caps do get sent, a task's picking up its job and
-   reporting its failures, and how long a slow platform is waited for are only tested.
+Three gaps apply throughout:
+
+- **It isn't proved that the month stays within its budget.** "Spent" and "left" below include estimates,
+  and today's estimate supposes even spending. A campaign that spends faster is underestimated until its
+  reports arrive or the day ends. Meanwhile a pool can give its money to others, and it can run well past a
+  refused cap.
+- **It isn't proved that the budget gets spent.** That a cap is raised when it's due to be, that caps do
+  get sent, and that no other campaign is counted as stuck are only tested.
+- **The proofs about caps stop at those that are handed over for sending.** The sender is proved to send
+  no others, and no other code sends one. Its picking them up and reporting its failures are only tested.
+
+1. **Caps.**
+   - A round's new caps total no more than the money available when it began, whichever cuts fail.
+   - Raises wait for the cuts. If a cut fails or is late, the raises may still go ahead, trimmed to fit.
+   - Caps are only left standing by choice if what they can still spend fits, after the round's cuts.
+   - Once the day's caps are in place, they aren't all cut merely so that new ones fit. The exceptions are
+     an overspent month, and a shortfall that no one campaign can cover.
+   - With no cap above its ceiling, that one campaign is cut by the shortfall, or to the money available if
+     that's lower. So it can lose much more than the shortfall while another is stuck. It's chosen as
+     NOTES.md says, from those that aren't stuck.
+
+   Only tested: the other caps' exact sizes, when a day's caps count as in place, the new round after the
+   one cut fails, and how long a slow platform is waited for.
 2. **Revisions.** A report goes to its own campaign's account and changes no other. Each of the month's
-   days then has just one figure, that of its highest revision, and a repeated report changes none. A
-   line's confirmed money is the sum of those figures, with each day counted once. Reading a report's
-   JSON, and saving and loading the accounts, are only tested.
-3. **A person's pause.** The pacer only resumes a campaign, or pauses it in its own name, if the look
-   that it took first showed no pause of a person's, and it gives that look's version as `If-Match`.
-   Building the request from that, and that a pause made after the look then stands, are only tested.
-4. **Unreported money.** Any unreported stretch for which the history has a campaign running is
-   estimated at no less than its even part of what's left of that cap, whatever pauses came before or
-   after. Once the day is over, a stretch of an hour takes the whole cap. Reported time isn't
-   estimated, and an estimate never takes a day above the highest cap of its unreported time. The
-   history has the higher cap between two looks, and loses nothing about the unreported past to a new
-   look, a report or a clock that's set back. A line's estimate is the sum of its days'. The page
-   watcher's look doesn't cancel an unconfirmed raise, nor does a poll that still shows the pacer's pause
-   cancel a resume. That each look and each change reaches the history, that a raise or a resume is saved
-   before it's sent, and that an hour in several pieces takes the cap, are only tested.
+   days has just one figure, that of its highest revision, and a repeated report changes none. A campaign's
+   confirmed money is the sum of those figures. Only tested: reading a report, and saving and loading the
+   accounts.
+3. **A person's pause.** Before the pacer resumes or pauses a campaign, it looks it up, and goes ahead only
+   if no person had paused it. It gives the version that it saw as `If-Match`. Only tested: building the
+   request, and that a pause made after the look then stands.
+4. **Unreported money.**
+   - Unreported time that's on record as running is estimated at no less than even spending of what's left
+     of the cap. Once the day is over, an unbroken hour of it counts as the whole cap.
+   - Reported time isn't estimated, and an estimate never takes a day above the highest cap of its
+     unreported time. A campaign's estimate is the sum of its days'.
+   - If a cap changed between two looks, the higher one goes on record. A new look, a report or a clock
+     that's set back erases nothing about the unreported past.
+   - A raise or a resume that wasn't confirmed still counts after a look that may have crossed with it.
+
+   Only tested: that each look and each change is recorded, that a raise or a resume is saved before it's
+   sent, and that an hour in several pieces counts as the whole cap.
 5. **Pages.** A page is judged broken just when its latest probe and at least three of the last five
-   failed, and working just when the last three passed. The pacer pauses only for a page that's judged
-   broken or a refused cap that's been reached. When it looks up a running campaign with either, it does
-   ask for the pause. The probing, finding the text, and which campaigns are looked up and when, are
-   only tested.
-6. **The statement.** Each line has its own campaign's spending and, without pooling, a budget within
-   a cent of its share. The budgets, with what's unassigned, add up to the monthly one, and each line's
-   confirmed, estimated and remaining money add up to its own. In a pool, no campaign's Remaining is
-   negative, and one that sits out has 0. The others' exact amounts, writing the amounts out and laying
-   out the table, with its Unassigned line, are only tested.
-7. **Resuming.** The pacer resumes a campaign only if its page is judged working and its cap is judged
-   clear, and it does ask to when it looks up one of its own pauses and finds both. A cap is judged
-   clear just if the account has no refused cut to a lower one, or that cut is today's and today's
-   spending is below what it asked for. Noting a refusal, dropping it when it's taken or no longer
-   needed, keeping it across a restart, and which reason is shown for a pause are only tested.
-8. **Ceilings.** No cap that's handed to a platform's task is above its campaign's ceiling, and a round
-   leaves none standing above it unless that campaign is stuck. Reading the ceiling from the config is
-   only tested.
-9. **Pooling.** A round's new caps total no more than today's money, less what those sitting out have
-   spent today. A campaign that sits out, has a share of 0 or has never been reached has no part of that,
-   and the parts add up to all of it unless every other campaign is at its ceiling. The function that
-   divides it keeps each part within a cent of one common rate for each share, raised to its floor or
-   lowered to its limit. The curve's part for today, that it's divided by the right shares, that each
-   campaign then gets its own part as its cap, and that this happens by the next poll are only tested.
-10. **Minimums.** When a round plans new caps for all, each campaign that isn't stuck and has had a report
-    gets at least the minimum that applies to it, if the minimums fit in the money left, after what's held
-    back, and in a pool's money for today. In such a round, a campaign that sits out or has a share of 0
-    gets nothing in a pool, and otherwise no more than its own part. On a day whose weight is 0, no cap
-    above 0 is planned, or left standing unless it's stuck. A campaign with no report is never planned a
-    raise. With no minimums, the day's parts and any scaling down are those of the plain division.
-    Reading the minimum from the config, a day's weight, the size of a campaign's own part, that it's
-    raised no further than its minimum, that minimums are kept when a plan is trimmed or caps are cut to
-    their ceilings, how minimums that don't fit are scaled, that the division ends, and that the
-    statement ignores minimums are only tested.
+   failed, and working just when the last three passed. The pacer pauses a campaign only for a broken page
+   or a refused cap that's been reached. When it looks up a running campaign with either, it does ask for
+   the pause. Only tested: the probing, finding the text, and which campaigns are looked up and when.
+6. **The statement.** Each line has its own campaign's spending, and its confirmed, estimated and remaining
+   money add up to its budget. The budgets, with what's unassigned, add up to the monthly one. Without
+   pooling, each is within a cent of its share. Dividing a pool leaves no Remaining negative, and gives 0
+   to a campaign that sits out. Only tested: that a pool's statement shows that division, the other exact
+   amounts, and printing the table, with its Unassigned line.
+7. **Resuming.** The pacer resumes a campaign only if its page is judged working and no refused cut is in
+   the way. A refused cut is in the way while the cap is still above it, unless it's today's cut and today's
+   spending is below it. When the pacer looks up one of its own pauses and finds that it may resume, it does
+   ask to. Only tested: noting a refusal, dropping it when it's taken or no longer needed, keeping it across
+   a restart, and which reason is shown for a pause.
+8. **Ceilings.** No new cap is above its campaign's ceiling, and a round leaves none standing above it
+   unless that campaign is stuck. Only tested: reading the ceiling from the config.
+9. **Pooling.**
+   - One round's new caps total no more than today's money, less what those sitting out have spent today.
+     The whole day's spending can be more than that.
+   - A campaign that sits out, has a share of 0 or has never been reached gets no part. The others' parts
+     add up to all of the money, unless each is at its ceiling.
+   - The division keeps each part within a cent of one common rate times its share, raised to its minimum
+     or lowered to its ceiling.
+
+   Only tested: the curve's part for today, that the division is given the right shares, and that each
+   campaign has its part as its cap by the next poll.
+10. **Minimums.**
+    - When a round replaces all the caps, each campaign that has had a report and isn't stuck gets at
+      least the minimum that applies to it. That's so if the minimums fit in the money available, and in a
+      pool's money for today.
+    - In such a round, a minimum adds nothing for a campaign that sits out or has a share of 0.
+    - On a day whose weight is 0, every new cap is 0, and only a stuck campaign keeps a higher one.
+    - A campaign that has had no report is never raised.
+    - With no minimums, money is divided and scaled down as if they didn't exist.
+
+    Only tested: reading the minimum from the config, a day's weight, the size of a campaign's own part,
+    that it's raised no further than its minimum, that minimums are kept when caps are trimmed or cut to
+    their ceilings, how minimums that don't fit are scaled, that the division ends, and that the statement
+    ignores minimums.
 
 Everything else is tested, mostly by running the whole program against fake platforms: for a simulated
 month, with late reports and revisions; in other time zones, across midnights and changes of the
