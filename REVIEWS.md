@@ -60,7 +60,8 @@ program. `curl -L -b /dev/null` gets a 200 and the text from both pages.
 
 ### For the owner to decide
 
-README.md or NOTES.md names each of these gaps. They were tried as above, and they cost money.
+README.md or NOTES.md names each of these gaps. Each was tried in the same January, with two polls a day for
+those that last the whole month.
 - **A minimum without pooling can end the month early.** With 500.00 on brand, every cap is 0 from
   January 28. With 280.00, search and social get nothing on January 31.
 - **A minimum in a pool can stop the others on quiet days.** With 500.00 on brand and bug 1's curve, search
