@@ -96,3 +96,84 @@ caps standing when a raise is due, even to a minimum, and printing a small pool'
 pooled. README.md now calls those parts only tested. It also said that no raise goes out while a cut is
 stuck, though trimmed ones do, and it didn't say that the proofs are about estimated spending (bugs 1 and
 2), or that the one cut leaves out a slow platform's money (bug 4).
+
+## 2027-01-07, a second review, at 441f38a
+
+The code hasn't changed, so bugs 1 to 5 are still open, and the numbers go on from there.
+
+### Bugs, worst first
+
+Bugs 6 to 8 were seen by running the unchanged `main` in the tests' simulation, in the same January as
+above, unless they say otherwise.
+
+**6. One refused raise on the last day cuts the other campaigns all day, until they stop.**
+- Input: not pooled. At 23:58 on January 30, each campaign's January 29 is revised to 0. That leaves
+  2,000.00 for the last day, for caps of 1,000.00, 600.00 and 400.00. Search's platform answers each raise
+  with 403, so its cap stays at 500.00.
+- Right: social and brand keep their caps, which are affordable even if search's raise is taken later. Only
+  search's extra 500.00 is lost, and the month ends at about 30,500.00. NOTES.md says that once a day's caps
+  are in place, "they aren't all cut merely so that new ones fit". It does let a raise replace them all,
+  but here nothing is raised after midnight. README.md's limits name only refused cuts.
+- Seen: social and brand get 599.99 and 400.00 at midnight. They're down to 400.76 and 267.18 by noon, and
+  have both stopped by 18:00. The month ends at 30,046.94, so **another 453.06 goes unspent**. It's the same
+  in a pool, with a platform that answers each raise with the old cap.
+
+**7. Campaigns are resumed onto a page that has been broken for minutes, and that isn't being probed.**
+- Input: 200 campaigns on one platform share a page, and the pacer has paused them because it's broken. At
+  00:09:30 the page is mended, and the platform stops answering. The page breaks again at 00:12:20, and
+  stays broken. The platform comes back at 00:17.
+- Right: all stay paused, as they do with 3 campaigns. The page is due a probe every 60 seconds, and rule 5
+  in NOTES.md says that we "don't start again until it works".
+- Seen: there's no probe from 00:12 until after 00:18. **80 campaigns are resumed** after 00:17, and pay
+  for the broken page for about 3 minutes. With 1,000 campaigns and the platform back at 00:40, 328 are
+  resumed, on a probe that's 28 minutes old. No call has to fail: if each just takes 5 seconds, 184 of the
+  200 are resumed after the page has broken, and the last runs until after 00:23.
+
+**8. On the last day, a slow platform gets a stream of small cuts, and not the raise that it's due.**
+- Input: not pooled. Social and brand are on a second platform, which answers every call correctly after
+  3 seconds. At 23:58 on January 30, brand's January 29 is revised to 0, so it's due 400.00 on the last day.
+- Right: one change to each cap just after midnight, as when the calls take 1.9 seconds. NOTES.md has a
+  slow platform's caps looked at again once it has finished.
+- Seen: search and social are cut by a few cents every 3 seconds, while brand stays at 200.00. It takes
+  119 changes, and 2.18 goes unspent. With ten times the money and a poll every hour, that goes on for the
+  whole hour. It takes **2,401 changes in place of 3, and 483.34 goes unspent** in place of 0.60.
+
+**9. Resuming 10,000 campaigns takes a minute, and writes 41 GB.** Seen with the built program.
+- Input: 10,000 campaigns on the demo's platform share a page, with `probe_seconds` of 1. Each report has
+  31 days, so the accounts are 17 MB. The page breaks, and is mended once all are paused.
+- Right: about as long as pausing them, which takes as many calls and 4.5 seconds.
+- Seen: the resumes took 58 seconds, and the run wrote 41 GB. With 2,000 campaigns, it was 6 seconds and
+  1.7 GB.
+
+### For the owner to decide
+
+README.md or NOTES.md allows each of these, and the first review didn't list them.
+- **A paused campaign whose cap can't be changed strands that whole cap.** In a pool, from January 25, a
+  person has paused brand with a cap of 5,000.00, and its cuts get 403. The others' caps halve each day from
+  January 27, and 5,015.49 goes unspent. This trial polled every 30 minutes.
+- **A new campaign with no report can stop all the others.** One is added on January 20, with a share of 0
+  and a cap of 1,000.00. It's paused and has never run, and its reports get 503. It's estimated to have
+  spent 19,001.40, and every cap was still 0 a day and a half later.
+- **A five-minute outage of the whole site can end a pool's last day.** All three pages are down from 12:00
+  to 12:05. The campaigns are resumed with caps that they've already spent, and 498.46 goes unspent. Without
+  pooling it's 3.49.
+- **So can a wrong figure that lasts one poll.** Search's January 29 is 600.00 too high at noon on
+  January 31, and is then corrected. Nothing spends again, and 500.00 goes unspent.
+- **A cap that's set by hand can stand at another campaign's cost.** With bug 1's curve, brand is set from
+  450.00 to 1,600.00 at 14:01 on January 29. That stands, and search is cut from 1,125.00 to 725.00.
+- **A share of 0 may not wind a campaign down that day.** With bug 1's curve, brand is given one at 09:01 on
+  January 29. It keeps its cap, and spends 280.94 more.
+- **A rate limit can leave campaigns unreached.** With the built program, a platform allows 10 calls a
+  second in bursts of 100, and otherwise answers 429. After three polls, 40 seconds apart, 21 of 100
+  campaigns had never been reached. With `Retry-After: 1`, all were.
+
+### What else was tried
+
+Nothing more was found in these. The first is simulated, and the rest used the built program.
+- The turn of the month during a platform's outage, with a kill in the middle of a poll, a broken page, a
+  minimum, a ceiling and a late revision to January, pooled and not.
+- Answers that are chunked, compressed or have no length, a byte-order mark, cents written as `2400.0`,
+  times with offsets or nanoseconds, and a platform's address with a query.
+- 1,495 pages that hang beside 5 that work.
+- Both outputs sent to one file or pipe, and output that's closed or full.
+- A config behind a link or in a pipe, repeated keys, and other ways to write an amount.
