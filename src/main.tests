@@ -1679,6 +1679,66 @@ fn check_pool_through(events: PoolEvents, has_minimum: Bool) {
   })
 }
 
+// ## Late reports in a pool
+
+fn set_trio_habits(lag: Duration, hours_to_spend_cap: Int) {
+  for id in world.trio { Peers.set_habits(id, lag, hours_to_spend_cap) }
+}
+
+fn is_about(cents: Int, expected: Int) -> Bool { (cents - expected).abs() <= 200 }
+
+fn make_sit_out(id: Str, is_by_person: Bool) {
+  catch_up()
+  if is_by_person { Peers.person_pauses(id) } else { Peers.break_page(id) }
+}
+
+// Looks at the caps as often as they're polled.
+fn check_caps_until(end: Moment, are_right: fn([Int]) -> Bool) {
+  while Clock.now() + 5m < end {
+    wait(5m)
+    caps = Peers.caps()
+    expect are_right(caps)
+  }
+}
+
+test "a cap that was spent but isn't reported yet isn't given to the others" {
+  set_time_limit(120s)
+  (hours, lag, is_by_person) = each((4, 6h, true), (4, 6h, false), (2, 3h, true))
+  in_january(29, pooled + quiet_weekends, () => {
+    set_trio_habits(lag, hours)
+    pacer = start_pacer()
+    expect Peers.caps() == [112_500, 67_500, 45_000]
+
+    run_until(january(29, hours) + 1m)
+    make_sit_out("search", is_by_person)
+    check_caps_until(january(30, 0), caps => caps[1..] == [67_500, 45_000])
+    expect is_about(finish_january(pacer).sum(), 3_100_000)
+    expect Peers.spent(january(29, 0), january(30, 0)) == 225_000
+  })
+}
+
+test "reports give back what a campaign that sits out didn't spend" {
+  (lag, given_back) = each((6h, january(11, 12) + 15m), (0s, january(11, 6) + 10m))
+  in_january(11, pooled, () => {
+    set_trio_habits(lag, hours_to_spend_cap: 24)
+    pacer = start_pacer()
+    run_until(january(11, 6))
+    make_sit_out("search", is_by_person: true)
+    if lag > 0s {
+      run_until(january(11, 10))
+      expect Peers.caps() == [0, 30_000, 20_000]
+
+      // The statement still supposes even spending.
+      expect row("search").starts_with("search 5,125.0")
+    }
+
+    run_until(given_back)
+    caps = Peers.caps()
+    expect caps[0] == 0 and is_about(caps[1], 52_500) and is_about(caps[2], 35_000)
+    stop(pacer)
+  })
+}
+
 // ## Minimums
 
 fn set_minimum(id: Str, amount: Str) { set_field(id, "min_daily_cap", amount) }

@@ -29,6 +29,7 @@ pub data FakeCampaign {
   is_prompt: Bool = false,      // A cap that comes in a day's first second counts from midnight.
   part_cent: Int = 0,           // What it has yet to be charged, in cents times milliseconds.
   charges: List<Charge> = [],
+  readings: List<Charge> = [],  // If it spends evenly and reports late, each day's total so far.
   next_hour: Moment = march(1, 0),
   time_zone: Zone = Zone.new_utc(),
 }
@@ -57,8 +58,8 @@ fn FakeCampaign.spend_evenly_until(edit self, now: Moment) {
   while @next_hour < now {
     date = time.date(@next_hour)
     start = @time_zone.start_of_day(date)
-    until = min(now, start + 24h)
-    rate = min(@cap, @most_per_day else @cap)
+    until = min(min(now, start + 24h), @next_hour + if @lag > 0s { 10m } else { 24h })
+    rate = min(@cap, @most_per_day else @cap) * 24 / @hours_to_spend_cap
     if @paused_by is none { @part_cent += rate * (until.ms() - @next_hour.ms()) }
     cents = min(@part_cent / (24h).ms(), max(@cap - @spent_on(date, until), 0))
     @part_cent %= (24h).ms()
@@ -66,6 +67,10 @@ fn FakeCampaign.spend_evenly_until(edit self, now: Moment) {
       today.cents += cents
     } else {
       @charge(start, cents)
+    }
+
+    if @lag > 0s {
+      @readings.push(Charge { at: until, date, cents: @spent_on(date, until) })
     }
 
     @next_hour = until
@@ -101,11 +106,13 @@ fn FakeCampaign.describe(self) -> FakeResponse {
 }
 
 fn FakeCampaign.report(self, month: time.YearMonth) -> FakeResponse {
-  reported_through = @next_hour - @lag
+  reading = @readings.last_where(taken => taken.at <= @next_hour - @lag)
+  reported_through = reading?.at else (@next_hour - @lag)
   var days = List<Text>()
   for date in month.first_day().through(month.last_day()) {
     if date > @time_zone.to_local(reported_through - 1s).date { break }
-    cents = @spent_on(date, reported_through)
+    var cents = @spent_on(date, reported_through)
+    if reading is some(taken) and taken.date == date { cents = taken.cents }
     row = json.object().put("date", "{date}").put("cents", cents).put("revision", @charges.size)
     days.push(row.finish())
   }
