@@ -1739,6 +1739,31 @@ test "reports give back what a campaign that sits out didn't spend" {
   })
 }
 
+type LagMinutes = Int where 0 <= it <= 240
+type FastHours = Int where 1 <= it <= 6
+type EarlyMinute = Int where 1 <= it <= 180
+
+test "however fast they spend and late they report, a pause doesn't overspend a pool's day" (
+  paused: Place,
+  minute: EarlyMinute,
+  is_by_person: Bool,
+  lag: LagMinutes,
+  hours: FastHours,
+) {
+  set_time_limit(120s)
+  in_january(11, pooled + `"poll_seconds": 600, "probe_seconds": 180,`, () => {
+    set_trio_habits(1m * lag, hours)
+    pacer = start_pacer()
+    run_until(january(11, 0) + 1m * minute)
+    make_sit_out(world.trio[paused], is_by_person)
+
+    // By then the others have spent all that was given back.
+    run_until(january(11, 14))
+    stop(pacer)
+    expect 99_800 <= Peers.spent(january(11, 0), january(12, 0)) <= 100_000
+  })
+}
+
 // ## Minimums
 
 fn set_minimum(id: Str, amount: Str) { set_field(id, "min_daily_cap", amount) }
