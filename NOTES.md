@@ -23,7 +23,8 @@
 7. The pacer resumes a campaign only when neither its page nor its cap calls for a pause.
 8. No cap that the pacer sends, or chooses to leave standing, is above its campaign's ceiling.
 9. Pooled money is never given out twice: a round's new caps total no more than today's money, less what
-   those sitting out have spent today.
+   those sitting out have spent today. While one of those has an unreported hour under a cap today, none
+   of that cap goes to the others.
 10. A minimum never gives money to a campaign that sits out or has a share of 0, or on a day whose weight
     is 0.
 
@@ -80,6 +81,9 @@
 - Today's unreported spending is estimated as if what's left of the cap were spent evenly until
   midnight. Once the day is over, it counts as having spent any cap that it ran under for an unreported
   hour in all. Reports then give back whatever wasn't spent.
+- In dividing a pool's money for today, a campaign that sits out counts as having spent a sixtieth of its
+  whole cap in each unreported minute, up to that cap, and never less than the statement says. So a report
+  that covers part of its last hour gives back only what the rest of that hour couldn't have spent.
 - The month can still be overspent if a platform ignores a cap that it has confirmed, refuses both a
   cut and the pause, revises a figure upward too late to make up for it, or goes on spending while the
   pacer is stopped or can't reach it. A refused cap can be passed by one poll's spending. If minimums use

@@ -270,6 +270,19 @@ pub fn Account.spending(self, calendar: Calendar) -> Spending {
   }
 }
 
+// The most that today may have cost so far, if the campaign doesn't spend evenly.
+pub fn Account.most_today(self, calendar: Calendar) -> Cents {
+  // It has spent any cap that it ran under for an unreported hour.
+  claim every stretch: Stretch {
+    if @ran_unreported(calendar.today, calendar.now, stretch) {
+      stretch.end - stretch.start < (1h).ms() or result >= stretch.cap
+    }
+  }
+
+  day = calendar.today
+  @history.most_spent(day, @figures.on(day.date), @reported_through else day.start, calendar.now)
+}
+
 pub fn Account.note_refusal(edit self, cut: RefusedCut) {
   claim identical(self, Account { ..old self, refused_cut: cut })
 

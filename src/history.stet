@@ -238,3 +238,61 @@ proof fn keeps_pace(room: Int, spent: Int, more: Int, whole: Int, before: Int, a
     prove (room - spent - more) * whole <= room * after
   }
 }
+
+// The most that `day` may have cost by `now`, with what's confirmed. As on a finished day, an
+// unreported hour spends a whole cap. Less than an hour spends that part of the whole cap, and not
+// of what's left of it, so a report of part of the hour gives back nothing that may be gone.
+pub fn History.most_spent(
+  self,
+  day: Day,
+  confirmed: Cents,
+  reported_through: Moment,
+  now: Moment,
+) -> Cents {
+  spec first = max(day.start, reported_through).ms()
+  spec last = min(day.end, now).ms()
+  claim every stretch: Stretch {
+    if first <= stretch.start < stretch.end <= last and @is_never_below(stretch) {
+      stretch.is_spent_fast(last, confirmed, result)
+    }
+  }
+
+  // Reports give back what wasn't spent.
+  claim if first >= last or @is_never_above(Stretch { start: first, end: last, cap: 0 }) {
+    result == confirmed
+  }
+
+  start = max(day.start, reported_through).ms()
+  end = min(day.end, now).ms()
+  if start >= end { return confirmed }
+
+  var at = start, spent = confirmed
+  for index, period in @past {
+    invariant start <= at <= end and spent >= confirmed
+    invariant at == end or every i in 0..index { @past[i].until.ms() <= at }
+    invariant spent == confirmed or not @is_never_above(Stretch { start, end, cap: 0 })
+    invariant every stretch: Stretch {
+      if start <= stretch.start and @is_never_below(stretch) {
+        stretch.is_spent_fast(at, confirmed, spent)
+      }
+    }
+
+    until = period.until.ms().clamp(at, end)
+    prove every ms in at..until { @cap_at(ms) == period.cap }
+    spent = spend_fast(spent, period.cap, until - at)
+    at = until
+  }
+
+  spend_fast(spent, @current_cap, end - at)
+}
+
+// A day's total has the stretch's whole cap, or a cap an hour for as much of it as is before `at`.
+pub spec fn Stretch.is_spent_fast(self, at: Int, confirmed: Int, total: Int) -> Bool {
+  done = min(at, @end) - @start
+  done <= 0 or total >= @cap or (total - confirmed) * (1h).ms() >= @cap * done
+}
+
+// Returns a day's total, once it has gone on under this cap as fast as a platform is supposed to.
+fn spend_fast(spent: Cents, cap: Cents, elapsed_ms: Int) -> Cents {
+  max(spent, min(spent + spent_of(cap, elapsed_ms, fastest_spend.ms()), cap))
+}

@@ -57,6 +57,19 @@ test "that hour counts even if the cap changed during it, or it came in pieces" 
   expect history.estimate(confirmed: 0, through: 0, now: 24) == 2400
 }
 
+test "the most that today may have cost is a whole cap for each unreported hour, even in pieces" {
+  var history = History.new(hour(0), 2400)
+  history.update(hour(0) + 30m, 0)
+  expect history.most_spent(first_day(), 0, hour(0), now: hour(5)) == 1200
+
+  history.update(hour(5), 0)
+  history.update(hour(5) + 1m, 2400)
+  history.update(hour(5) + 30m, 0)
+  expect history.most_spent(first_day(), 0, hour(0), now: hour(9)) == 2400
+  expect history.most_spent(first_day(), 700, hour(1), now: hour(9)) == 1900
+  expect history.most_spent(first_day(), 750, hour(6), now: hour(9)) == 750
+}
+
 test "yesterday's cap hardly counts if it's cut just after midnight" {
   var history = History.new(hour(0), 36_000)
   history.update(hour(0) + 1s, 0)

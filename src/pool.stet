@@ -65,17 +65,27 @@ fn left_this_morning(lines: [Line]) -> Amount {
   )
 }
 
-// Today's money, less what those sitting out have spent of it.
+// What the others spend can't be taken back, so a campaign that sits out is supposed to have spent
+// fast, until its reports say otherwise.
+fn withheld_for(line: Line) -> Amount {
+  if sits_out(line) { max(line.spending.today, line.most_today) } else { 0 }
+}
+
+// Today's money, less what those sitting out may have spent of it.
 pub fn money_to_divide(statement: Statement, curve: Curve) -> Amount {
   claim result == max(
     curve.part_for(statement.calendar.today.date, left_this_morning(statement.lines))
-      - statement.lines.sum(line => if sits_out(line) { line.spending.today } else { 0 }),
+      - statement.lines.sum(line => if sits_out(line) {
+        max(line.spending.today, line.most_today)
+      } else {
+        0
+      }),
     0,
   )
 
   lines = statement.lines
   todays_money = curve.part_for(statement.calendar.today.date, left_this_morning(lines))
-  max(todays_money - lines.sum(line => if sits_out(line) { line.spending.today } else { 0 }), 0)
+  max(todays_money - lines.sum(withheld_for), 0)
 }
 
 // Returns each campaign's part of today's money. One that's stuck has a part like any other, which

@@ -22,6 +22,7 @@ pub data Line {
   minimum: Cents = 0,      // Its lowest daily cap, where `pool.minimum_of` says that it applies.
   ceiling: Cents? = none,  // The highest daily cap that it may have.
   spending: Spending = Spending {},
+  most_today: Cents = 0,  // What today has cost, if its unreported time was spent fast.
   state: State? = none,
   pause_reason: Reason = :page_broken,
   reported_through: Moment? = none,
@@ -42,6 +43,7 @@ pub spec fn Line.is_from(self, account: read Account?, calendar: Calendar) -> Bo
   known =
     account else return @spending == Spending {} and @state is none and @reported_through is none
   @spending == known.spending(calendar)
+    and @most_today == known.most_today(calendar)
     and @state == known.state
     and @pause_reason == known.pause_reason
     and @reported_through == known.reported_through
@@ -90,6 +92,7 @@ pub fn Statement.new(
 
     if entry.account is some(known) {
       line.spending = known.spending(calendar)
+      line.most_today = known.most_today(calendar)
       line.state = known.state
       line.pause_reason = known.pause_reason
       line.reported_through = known.reported_through
