@@ -857,6 +857,94 @@ test "a person's pause stands if it's made between the pacer's look and its chan
   })
 }
 
+// ## Pages, on a slow platform
+
+// Starts the pacer on videos whose page is broken, and lets it pause them all.
+fn with_paused_videos(count: Int, scene: fn()) {
+  with_world(() => {
+    settings = `"poll_seconds": 3600, "probe_seconds": 2,`
+    write_file("pacer.json", world.config_with_shared_page(count, settings))
+    Peers.add_videos(count, cap: 0, takes_caps: true)
+    Peers.break_page("shared")
+    pacer = start_pacer()
+    expect Peers.videos_running() == 0
+    scene()
+    stop(pacer)
+  })
+}
+
+// The page was probed every 2 seconds, and each resume came when the last three had passed. One
+// may cross with a probe's answer.
+fn check_probes_and_resumes() {
+  visits = Peers.visits
+  for at, visit in visits {
+    expect (visits.get(at + 1)?.at else Clock.now()) - visit.at < 2100ms
+  }
+
+  for resumed in Peers.resumes {
+    expect [resumed, resumed - 20ms].any(moment => {
+      visits.filter(visit => visit.at <= moment).last_items(3).all(visit => visit.is_working)
+    })
+  }
+}
+
+test "a page that breaks again while a slow platform resumes its campaigns stops the resumes" {
+  with_paused_videos(200, () => {
+    Peers.set_delay(2s)
+    Peers.mend_page("shared")
+    for _ in 0..200 {
+      if Peers.videos_running() == 0 { wait(100ms) }
+    }
+
+    expect Peers.videos_running() > 0
+
+    Peers.break_page("shared")
+    wait(15s)
+    check_probes_and_resumes()
+    expect Peers.videos_running() == 0
+  })
+}
+
+test "a platform that comes back after the page has broken again resumes nothing" {
+  set_time_limit(120s)
+  with_paused_videos(200, () => {
+    set_peer("video", :stall)
+    Peers.mend_page("shared")
+    wait(3m)
+    Peers.break_page("shared")
+    wait(5m)
+    set_peer("video", :ok)
+    wait(30s)
+    expect Peers.resumes.is_empty()
+    check_probes_and_resumes()
+  })
+}
+
+test "a resume that's put off is sent again only while the page works" {
+  does_break = each(false, true)
+  with_paused_videos(1, () => {
+    Peers.put_off_resumes(1)
+    Peers.mend_page("shared")
+    wait(6s)
+    expect Peers.resumes.size == 1
+    if does_break { Peers.break_page("shared") }
+    wait(4500ms)
+    expect Peers.resumes.size == if does_break { 1 } else { 2 }
+  })
+}
+
+test "a page that breaks while a resume waits for the disk stops that resume" {
+  with_paused_videos(1, () => {
+    set_disk_fault(:slow(4s))
+    Peers.mend_page("shared")
+    wait(6s)
+    Peers.break_page("shared")
+    wait(20s)
+    expect Peers.resumes.is_empty()
+    set_disk_fault(:ok)
+  })
+}
+
 // ## Refused cuts
 
 fn in_january(day: Int, more_fields: Str = "", scene: fn()) {

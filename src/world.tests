@@ -180,10 +180,16 @@ fn demand_cookies(request: PeerRequest, count: Int) -> FakeResponse? {
   none
 }
 
+pub data Visit { at: Moment, is_working: Bool }
+
 // A page works unless it's in `pages`.
 pub shared type World {
   pub pages: Map<Text, FakeResponse> = Map(),
   pub cookies_needed: Int = 0,
+  pub visits: List<Visit> = [],
+  pub resumes: List<Moment> = [],  // When each one arrived.
+  pub delay: Duration = 0s,        // How long a platform takes to answer, once it has acted.
+  pub resumes_to_put_off: Int = 0,
   pub campaigns: Map<Text, FakeCampaign> =
     Map.of_pairs([("spring", FakeCampaign { cap: 4800 }), ("brand", FakeCampaign { cap: 2400 })]),
 }
@@ -195,27 +201,47 @@ pub World is Peers {
         return redirect
       }
 
+      if page == "shared" {
+        @visits.push(Visit { at: request.at, is_working: not @pages.has(page) })
+      }
+
       return copy (@pages.get(page) else FakeResponse { body: "<h1>Sign up</h1>" })
     }
 
-    [method, "campaigns", id, ..] = request.route else return FakeResponse { status: 404 }
-    edit campaign = @campaigns.get(id) else return FakeResponse { status: 404 }
-    campaign.spend_until(request.at)
-    if request.query.get("month") is some(month) {
-      return campaign.report(time.YearMonth.parse(month) else panic("that's a month"))
+    if request.body.contains(`"paused":false`) {
+      @resumes.push(request.at)
+      if @resumes.size <= @resumes_to_put_off {
+        return FakeResponse { status: 429, headers: [("retry-after", "5")] }
+      }
     }
 
-    if method == "GET" { return campaign.look_up() }
-    if request.route.last() == "status" { return campaign.set_status(request) }
-    if not campaign.takes_caps { return FakeResponse { status: 504, delay_ms: 60_000 } }
-    campaign.last_asked_cap = request.int_at("daily_cap_cents")
-    if campaign.refusal is some(refusal) { return campaign.refuse(refusal) }
-    if campaign.spends_evenly { campaign.finish_with_cap(request.at) }
-    campaign.cap = request.int_at("daily_cap_cents")
-    campaign.version += 1
-    campaign.describe()
+    var response = @answer_as_platform(request)
+    response.delay_ms += @delay.ms()
+    response
   }
 }
+
+fn World.answer_as_platform(edit self, request: PeerRequest) -> FakeResponse {
+  [method, "campaigns", id, ..] = request.route else return FakeResponse { status: 404 }
+  edit campaign = @campaigns.get(id) else return FakeResponse { status: 404 }
+  campaign.spend_until(request.at)
+  if request.query.get("month") is some(month) {
+    return campaign.report(time.YearMonth.parse(month) else panic("that's a month"))
+  }
+
+  if method == "GET" { return campaign.look_up() }
+  if request.route.last() == "status" { return campaign.set_status(request) }
+  if not campaign.takes_caps { return FakeResponse { status: 504, delay_ms: 60_000 } }
+  campaign.last_asked_cap = request.int_at("daily_cap_cents")
+  if campaign.refusal is some(refusal) { return campaign.refuse(refusal) }
+  if campaign.spends_evenly { campaign.finish_with_cap(request.at) }
+  campaign.cap = request.int_at("daily_cap_cents")
+  campaign.version += 1
+  campaign.describe()
+}
+
+pub fn World.set_delay(edit self, delay: Duration) { @delay = delay }
+pub fn World.put_off_resumes(edit self, count: Int) { @resumes_to_put_off = count }
 
 pub fn World.set_page(edit self, name: Str, response: FakeResponse) { @pages[name] = response }
 pub fn World.need_cookies(edit self, count: Int) { @cookies_needed = count }
@@ -310,6 +336,16 @@ pub fn config_with_videos(count: Int, more_fields: Str = "") -> Text {
     "platforms": \{"video": "{peer_address("video")}",
     """
   config_text(more_fields).replace(`"campaigns": [`, campaigns).replace(`"platforms": {`, platforms)
+}
+
+// The videos have a page of their own, whose visits are kept.
+pub fn config_with_shared_page(count: Int, more_fields: Str) -> Text {
+  page = "\"share\": 0,\n \"page\": \"{peer_address("site")}"
+  config_with_videos(count, more_fields).replace("{page}/spring", "{page}/shared")
+}
+
+pub fn World.videos_running(self) -> Int {
+  @campaigns.count((id, campaign) => id.starts_with("video") and campaign.paused_by is none)
 }
 
 // ## January
