@@ -945,6 +945,48 @@ test "a page that breaks while a resume waits for the disk stops that resume" {
   })
 }
 
+type Seconds = Int where 0 <= it <= 12
+
+type Trouble =
+  | page_toggles
+  | calls_take(Seconds)
+  | platform_goes_silent
+  | resumes_are_put_off
+  | disk_is_slow
+
+type Troubles = List<(Trouble, Seconds)> where it.size <= 8
+
+test "whatever holds up a platform, its page is probed on time and the latest verdict is followed" (
+  troubles: Troubles,
+) {
+  set_time_limit(120s)
+  with_paused_videos(20, () => {
+    var is_working = true
+    Peers.mend_page("shared")
+    for (trouble, seconds) in troubles {
+      match trouble {
+        :page_toggles => {
+          is_working = not is_working
+          if is_working { Peers.mend_page("shared") } else { Peers.break_page("shared") }
+        }
+        :calls_take(delay) => Peers.set_delay(1s * delay)
+        :platform_goes_silent => set_peer("video", :stall, optional: true)
+        :resumes_are_put_off => Peers.put_off_resumes(Peers.resumes.size + 10)
+        :disk_is_slow => set_disk_fault(:slow(1s), optional: true)
+      }
+
+      wait(1s * seconds)
+    }
+
+    Peers.set_delay(0s)
+    set_peer("video", :ok, optional: true)
+    set_disk_fault(:ok)
+    wait(90s)
+    check_probes_and_resumes()
+    expect Peers.videos_running() == if is_working { 20 } else { 0 }
+  })
+}
+
 // ## Refused cuts
 
 fn in_january(day: Int, more_fields: Str = "", scene: fn()) {
