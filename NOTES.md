@@ -17,7 +17,8 @@
 3. The pacer never resumes a campaign that a person paused.
 4. Money that a platform hasn't reported yet is never treated as unspent, once its campaign has been
    reached.
-5. We stop paying for visits to a broken page, and don't start again until it works.
+5. We stop paying for visits to a broken page, and don't start again until it works. A resume is only
+   sent while its page is judged working, and no platform holds up the probes.
 6. The statement adds up: confirmed, estimated and remaining money make each line's budget, and the
    lines, with Unassigned, make the monthly budget.
 7. The pacer resumes a campaign only when neither its page nor its cap calls for a pause.
@@ -94,6 +95,8 @@
 - A probe passes if it gets a 2xx status and the expected text within 10 seconds and 10 redirects. A
   redirect may lead to the page's own site or to a public address. Each probe is a new visitor, who keeps
   cookies from one redirect to the next. Scripts on the page aren't run.
+- A resume that was sent before a probe failed may finish, but isn't tried again. A page that was judged
+  broken counts as broken until it's judged working, so a slow platform still gets its pauses.
 - A page that's used on several platforms is probed and judged separately for each.
 - Probes aren't remembered across a restart. The pacer's own pauses are, because the platform has them,
   and their reasons and the refused cuts are in the accounts.

@@ -11,16 +11,14 @@ import ./money { Cents }
 // The pacer signs its own pauses with this name.
 const pacer_name = "pacer"
 
+const retry = web.Retry { max_attempts: 3, time_limit: 20s }
+
 pub type Platforms { by_name: Map<Text, web.Client> }
 
 pub fn Platforms.new(setup: Config, tokens: Path?) -> Platforms {
   var by_name = Map<Text, web.Client>()
   for name, url in setup.platforms {
-    var api = web.Client {
-      site: web.site(url),
-      retry: web.Retry { max_attempts: 3, time_limit: 20s },
-    }
-
+    var api = web.Client { site: web.site(url), retry }
     if tokens is some(file) {
       api.auth = credential_file.read_by_host(file, url, :bearer)
         else fail error.other("there's no token for platform {name} in {file.display()}")
@@ -78,10 +76,17 @@ data NewStatus is Json { paused: Bool, paused_by: Text? = none }
 
 // Pauses a campaign in the pacer's name, or resumes it. The platform refuses if the campaign has
 // changed since it was seen, so this can't undo a pause that a person makes in between.
-pub fn Platforms.set_paused(self, campaign: Campaign, seen: Seen, paused: Bool) -> Seen {
+// Each attempt is only sent if `is_due` then.
+pub fn Platforms.set_paused(
+  self,
+  campaign: Campaign,
+  seen: Seen,
+  paused: Bool,
+  is_due: fn() -> Bool,
+) -> Seen {
   // Pausing it again would be as bad as resuming it, since the pause would become the pacer's.
   proved require not seen.is_persons_pause()
-  claim before Platforms.put_status(_, _, sent, headers) {
+  claim before Platforms.put_status(_, _, sent, headers, _) {
     sent.paused == paused
       and (not paused or sent.paused_by == "pacer")
       and headers.size == 1
@@ -90,14 +95,14 @@ pub fn Platforms.set_paused(self, campaign: Campaign, seen: Seen, paused: Bool) 
   }
 
   status = if paused { NewStatus { paused, paused_by: pacer_name } } else { NewStatus { paused } }
-  @put_status(campaign, status, [("if-match", "\"{seen.version}\"")])
+  @put_status(campaign, status, [("if-match", "\"{seen.version}\"")], is_due)
 }
 
 // Pauses a campaign in a person's name, whatever state it's in.
 pub fn Platforms.pause_for_person(self, campaign: Campaign) -> Seen {
-  claim before Platforms.put_status(_, _, sent, _) { sent.paused and sent.paused_by != "pacer" }
+  claim before Platforms.put_status(_, _, sent, _, _) { sent.paused and sent.paused_by != "pacer" }
 
-  @put_status(campaign, NewStatus { paused: true, paused_by: "person" }, [])
+  @put_status(campaign, NewStatus { paused: true, paused_by: "person" }, [], () => true)
 }
 
 fn Platforms.put_status(
@@ -105,7 +110,14 @@ fn Platforms.put_status(
   campaign: Campaign,
   status: NewStatus,
   headers: [(Str, Str)],
+  is_due: fn() -> Bool,
 ) -> Seen {
   request = web.Request { method: "PUT", headers, body: :json(json.encode(status)) }
-  @api(campaign).request("/campaigns/{campaign.id}/status", request).parse_json<Seen>()
+  api = web.Client { ..@api(campaign), retry: none }
+  answer = web.with_retries(request, web.Retry { ..retry, keep_last_response: true }, () => {
+    if not is_due() { return :invalid("the change is no longer due") }
+    api.send("/campaigns/{campaign.id}/status", request)
+  })
+
+  answer.require_success(request).parse_json<Seen>()
 }

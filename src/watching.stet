@@ -6,6 +6,7 @@ import ./account { CapVerdict, Observer, Reason, Status }
 import ./books { Books }
 import ./config { Campaign, Config }
 import ./fan_out { try_each }
+import ./findings { Findings, Probes }
 import ./money { Cents }
 import ./pages { Health, Verdict }
 import ./platforms { Platforms }
@@ -27,21 +28,26 @@ fn judge_cap(setup: Config, campaign: Campaign, standing: Cents) -> CapVerdict {
   Books.judge_cap(campaign.key(), setup.calendar_at(Clock.now()), standing)
 }
 
+fn may_resume(setup: Config, campaign: Campaign, standing: Cents) -> Bool {
+  Probes.verdict() is :working and judge_cap(setup, campaign, standing) is :clear
+}
+
 fn log_status(campaign: Campaign) {
   Log.line("campaign {campaign.name}: {system.unquoted_line(Books.label(campaign.key()))}")
 }
 
 // Makes a campaign's status fit its page and its cap. If that fails, the next probe or poll tries
 // again.
-fn steer(setup: Config, services: Platforms, campaign: Campaign, page: Verdict, by: Observer) {
-  claim before Platforms.set_paused(_, changed, seen, _) {
+fn steer(setup: Config, services: Platforms, campaign: Campaign, by: Observer) {
+  claim before Platforms.set_paused(_, changed, seen, _, _) {
     last Platforms.look_up(_, looked_up) returned answer
       and answer == seen
       and identical(looked_up, changed)
   }
 
-  claim before Platforms.set_paused(_, changed, seen, paused) {
+  claim before Platforms.set_paused(_, changed, seen, paused, _) {
     last Books.judge_cap(key, calendar, standing) returned cap
+      and last Probes.verdict returned page
       and last Config.calendar_at returned latest
       and calendar == latest
       and key == changed.key()
@@ -59,6 +65,7 @@ fn steer(setup: Config, services: Platforms, campaign: Campaign, page: Verdict, 
   claim if succeeds {
     last Platforms.look_up returned answer
       and last Books.judge_cap returned cap
+      and last Probes.verdict returned page
       and match (answer.state().status, page, cap) {
         (:running, :broken, _) | (:running, _, :reached) | (:paused_by_pacer, :working, :clear) =>
           Platforms.set_paused returned _
@@ -69,7 +76,7 @@ fn steer(setup: Config, services: Platforms, campaign: Campaign, page: Verdict, 
   seen = services.look_up(campaign)
   state = seen.state()
   Books.observe(campaign.key(), Clock.now(), state, by)
-  step = next_step(state.status, page, judge_cap(setup, campaign, state.cap))
+  step = next_step(state.status, Probes.verdict(), judge_cap(setup, campaign, state.cap))
   match step {
     :leave => return
     :pause(reason) => {
@@ -86,23 +93,30 @@ fn steer(setup: Config, services: Platforms, campaign: Campaign, page: Verdict, 
       Books.anticipate(campaign.key(), Clock.now(), :resume)
       saving.save_ahead()
 
-      // A cut may have been refused during the save.
-      if judge_cap(setup, campaign, state.cap) is not :clear { return }
+      // A probe may have failed during the save, or a cut been refused.
+      if not may_resume(setup, campaign, state.cap) { return }
     }
   }
 
-  changed = services.set_paused(campaign, seen, paused: step is not :resume).state()
-  Books.observe(campaign.key(), Clock.now(), changed, by)
+  paused = step is not :resume
+  changed = services.set_paused(
+    campaign,
+    seen,
+    paused,
+    () => paused or may_resume(setup, campaign, state.cap),
+  )
+  Books.observe(campaign.key(), Clock.now(), changed.state(), by)
   log_status(campaign)
 }
 
 // Pauses a campaign whose cut has just been refused, if it has spent that cap. Resuming it is left
 // to its page's watcher, which knows whether the page works.
 pub fn enforce_cap(setup: Config, services: Platforms, campaign: Campaign, standing: Cents) {
-  claim before steer(_, _, _, page, by) { page is :undecided and by is :cap_enforcer }
+  claim before steer(_, _, _, by) { by is :cap_enforcer }
+  claim never uses Probes.note  // So the page stays undecided.
 
   if Books.status(campaign.key()) == :running and judge_cap(setup, campaign, standing) is :reached {
-    steer(setup, services, campaign, :undecided, :cap_enforcer)
+    with Probes = Findings.new() { steer(setup, services, campaign, :cap_enforcer) }
   }
 }
 
@@ -117,31 +131,57 @@ fn may_need_steering(campaign: Campaign, verdict: Verdict) -> Bool {
   }
 }
 
-// Watches the page that these campaigns share. They're all on one platform.
-fn watch_page(setup: Config, services: Platforms, campaigns: [Campaign]) {
+// Probes a campaign's page, until it's canceled.
+fn keep_probing(setup: Config, campaign: Campaign) {
   claim before Health.judge(_, passed) {
     last pages.probe returned found and passed == (found is none)
   }
 
-  claim before steer(_, _, _, acted_on, by) {
-    last Health.judge returned judged and acted_on == judged and by is :page_watcher
-  }
+  claim before Probes.note(noted) { last Health.judge returned judged and noted == judged }
+  claim after Health.judge(_, _) returned _ { Probes.note called }
 
-  page = campaigns[0].page
+  // It waits for no platform, and for no save.
+  claim never uses Http except [pages.probe]
+  claim never uses files
+
   var health = Health.new(), last_problem: Text? = none
   loop {
-    problem = pages.probe(page)
+    problem = pages.probe(campaign.page)
     if tasks.is_canceled() { return }  // An interrupted probe says nothing about the page.
     if problem != last_problem {
       outcome = problem else "it works again"
-      Log.line("page of {campaigns[0].name}: {system.unquoted_line(outcome)}")
+      Log.line("page of {campaign.name}: {system.unquoted_line(outcome)}")
     }
 
-    verdict = health.judge(passed: problem is none)
+    Probes.note(health.judge(passed: problem is none))
     last_problem = problem
-    due = campaigns.filter(campaign => may_need_steering(campaign, verdict))
-    _ = try_each(due, campaign => steer(setup, services, campaign, verdict, :page_watcher))
     if tasks.sleep(setup.probe_every) is not :woke { return }
+  }
+}
+
+// Goes through the campaigns after a probe, until it's canceled. If the verdict changes meanwhile,
+// it skips the rest, so that those that it has just changed don't wait to be changed back.
+fn keep_steering(setup: Config, services: Platforms, campaigns: [Campaign]) {
+  claim before steer(_, _, _, by) { by is :page_watcher }
+
+  while findings.wait_for_news() {
+    verdict = Probes.verdict()
+    due = campaigns.filter(campaign => may_need_steering(campaign, verdict))
+    _ = try_each(due, campaign => if Probes.verdict() == verdict {
+      steer(setup, services, campaign, :page_watcher)
+    })
+  }
+}
+
+// Watches the page that these campaigns share. They're all on one platform.
+fn watch_page(setup: Config, services: Platforms, campaigns: [Campaign]) {
+  claim never uses Probes.note except [keep_probing]
+
+  with Probes = Findings.new() {
+    _ = tasks.all(
+      () => keep_probing(setup, campaigns[0]),
+      () => keep_steering(setup, services, campaigns),
+    )
   }
 }
 
