@@ -754,6 +754,19 @@ test "a page that sets cookies before it lets a visitor in works, up to the limi
   })
 }
 
+test "a page that works in a browser keeps its campaign running" {
+  quirk = each<world.Quirk>(
+    :needs_cookie("seen=1; Domain=; Path=/"),
+    :deletes_cookie("sid=deleted; Max-Age=0"),
+    :deletes_cookie("sid=deleted; Expires=Thu, 01 Jan 1970 00:00:01 GMT"),
+    :needs_accept,
+  )
+  with_world(() => {
+    Peers.set_quirk(quirk)
+    check_spring_stays_running()
+  })
+}
+
 test "each probe comes as a new visitor, so a page that needs too many redirects stays broken" {
   with_world(() => {
     Peers.need_cookies(11)

@@ -117,3 +117,17 @@ test "case, spacing and tags have to match, and references are read only once" {
   )
   expect not is_found("Sign up & save", source)
 }
+
+// Probes a page that redirects to `location`, when `target` is the only other address that works.
+fn follows(location: [u8], target: Str) -> Bool {
+  headers = web.Headers { head: concat(["Location: ", location, "\r\n"]) }
+  replies: List<web.SendResult> = [:response(web.Response { status: 302, headers })]
+  with Http = web.FakeHttp { replies, by_url: Map.of_pairs([(copy target, web.reply(200))]) } {
+    probe(Page { url: "https://shop.example/join", must_contain: "" }) is none
+  }
+}
+
+test "a redirect is followed even if its address isn't UTF-8" {
+  expect follows("/café", "https://shop.example/caf%C3%A9")
+  expect follows(latin_1("/café"), "https://shop.example/caf%E9")
+}

@@ -180,12 +180,37 @@ fn demand_cookies(request: PeerRequest, count: Int) -> FakeResponse? {
   none
 }
 
+// Ways in which a page depends on what a browser does.
+pub type Quirk = needs_cookie(Text) | deletes_cookie(Text) | needs_accept
+
+fn turn_away(quirk: Quirk, request: PeerRequest) -> FakeResponse? {
+  has_cookie = request.header("cookie") is not none
+  is_form = request.route.last() == "form"
+  match quirk {
+    :needs_cookie(header) if not has_cookie => FakeResponse {
+      status: 302,
+      headers: [("set-cookie", header), ("location", "/spring")],
+    }
+    :deletes_cookie(header) if not is_form => FakeResponse {
+      status: 302,
+      headers: [("set-cookie", header), ("location", "/form")],
+    }
+    :deletes_cookie(_) if has_cookie => FakeResponse {
+      status: 302,
+      headers: [("location", "/spring")],
+    }
+    :needs_accept if request.header("accept") is none => FakeResponse { status: 406 }
+    else => none
+  }
+}
+
 pub data Visit { at: Moment, is_working: Bool }
 
 // A page works unless it's in `pages`.
 pub shared type World {
   pub pages: Map<Text, FakeResponse> = Map(),
   pub cookies_needed: Int = 0,
+  pub quirk: Quirk? = none,
   pub visits: List<Visit> = [],
   pub resumes: List<Moment> = [],  // When each one arrived.
   pub delay: Duration = 0s,        // How long a platform takes to answer, once it has acted.
@@ -197,6 +222,7 @@ pub shared type World {
 pub World is Peers {
   fn respond(edit self, request: PeerRequest) -> FakeResponse {
     if request.route is ["GET", page] {
+      if @quirk is some(quirk) and turn_away(quirk, request) is some(refusal) { return refusal }
       if page == "spring" and demand_cookies(request, @cookies_needed) is some(redirect) {
         return redirect
       }
@@ -244,6 +270,7 @@ pub fn World.set_delay(edit self, delay: Duration) { @delay = delay }
 pub fn World.put_off_resumes(edit self, count: Int) { @resumes_to_put_off = count }
 
 pub fn World.set_page(edit self, name: Str, response: FakeResponse) { @pages[name] = response }
+pub fn World.set_quirk(edit self, quirk: Quirk) { @quirk = quirk }
 pub fn World.need_cookies(edit self, count: Int) { @cookies_needed = count }
 pub fn World.break_page(edit self, name: Str) { @pages[name] = FakeResponse { status: 503 } }
 pub fn World.mend_page(edit self, name: Str) { _ = @pages.swap_remove(name) }
