@@ -1,3 +1,5 @@
+import zone { Zone }
+
 // Takes + for a probe that passed and - for one that failed, and gives each verdict's first letter.
 fn verdicts(probes: Str) -> Text {
   var health = Health.new(), letters = ""
@@ -130,4 +132,77 @@ fn follows(location: [u8], target: Str) -> Bool {
 test "a redirect is followed even if its address isn't UTF-8" {
   expect follows("/café", "https://shop.example/caf%C3%A9")
   expect follows(latin_1("/café"), "https://shop.example/caf%E9")
+}
+
+type HighByte = Int where 128 <= it <= 255
+
+test "whatever bytes a redirect has, they reach the site, and lead to no private address" (
+  high: List<HighByte>,
+) {
+  raw = high.map(byte => u8(byte))
+  coded = high.map(byte => "%{byte.hex(2).upper_ascii()}").join("")
+  expect follows(
+    concat(["/a%20b c", raw, "?q=", raw]),
+    "https://shop.example/a%20b%20c{coded}?q={coded}",
+  )
+  expect not follows(concat(["http://10.0.0.1/a", raw]), "http://10.0.0.1/a{coded}")
+}
+
+// Gives the Cookie header that a page gets back, once it has redirected with each of these.
+fn cookie_after(headers: [Str]) -> Text? {
+  replies = headers.map(header => web.reply(302, "", [("set-cookie", header), ("location", "/")]))
+  with Http = web.FakeHttp { replies } {
+    _ = probe(Page { url: "https://shop.example/join", must_contain: "" })
+    Http.sent[headers.size].header("cookie").map(value => copy value)
+  }
+}
+
+table MaxAge   | attribute: Str                    | is_alive: Bool? {
+  absent       | ""                                | none
+  empty        | "; Max-Age="                      | none
+  not_a_number | "; Max-Age=0s"                    | none
+  zero         | "; Max-Age=0"                     | false
+  padded_zero  | ";max-age = 00 "                  | false
+  negative     | "; MAX-AGE=-99999999999999999999" | false
+  positive     | "; Max-Age=060"                   | true
+  huge         | "; Max-Age=99999999999999999999"  | true
+}
+
+table DateForm | pattern: Str {
+  usual        | "%a, %d %b %Y %H:%M:%S GMT"
+  dashes       | "%a, %d-%b-%Y %H:%M:%S GMT"
+  short_year   | "%a, %d-%b-%y %H:%M:%S GMT"
+  long_names   | "%A, %-d %B %y %H:%M:%S UTC"
+  asctime      | "%a %b %e %H:%M:%S %Y"
+  script       | "%a %b %d %Y %H:%M:%S GMT+0000 (UTC)"
+  no_time      | "%d %b %Y"
+}
+
+table Domain | attribute: Str {
+  absent     | ""
+  empty      | "; Domain="
+  blank      | "; domain= ; Path=/"
+  own        | "; Domain=shop.example"
+}
+
+// From 1970 to 2069, which a browser can read from two digits.
+type DayNumber = Int where 0 <= it <= 36_500
+
+test "however a cookie is written, it replaces the old one, and is sent unless it has expired" (
+  domain: Domain,
+  max_age: MaxAge,
+  expires: (DayNumber, DateForm)?,
+  is_reversed: Bool,
+) {
+  var attributes: List<Text> = [domain.attribute, max_age.attribute], is_past = false
+  if expires is some((day, form)) {
+    moment = Moment.epoch() + 24h * day + 1m
+    attributes.push("; Expires={Zone.new_utc().format(form.pattern, moment)}")
+    is_past = moment < Clock.now() and form is not :no_time
+  }
+
+  if is_reversed { attributes.reverse() }
+  sent = cookie_after(["other=1", "sid=old", "sid=new{attributes.join("")}"])
+  is_alive = max_age.is_alive else (not is_past)
+  expect sent == if is_alive { "other=1; sid=new" } else { "other=1" }
 }
