@@ -94,7 +94,11 @@
   or one over 100 billion, is refused whole.
 - A probe passes if it gets a 2xx status and the expected text within 10 seconds and 10 redirects. A
   redirect may lead to the page's own site or to a public address. Each probe is a new visitor, who keeps
-  cookies from one redirect to the next. Scripts on the page aren't run.
+  cookies from one redirect to the next. Scripts on the page aren't run. It sends a browser's `Accept`
+  header, and percent-encodes a redirect's bytes if they aren't UTF-8.
+- A cookie replaces the one with its name and domain, whatever their paths, and an empty `Domain` is
+  ignored. If its `Max-Age` is 0 or less, or it has none and its `Expires` has passed, it only removes that
+  one. A lifetime that a browser couldn't read is ignored.
 - A resume that was sent before a probe failed may finish, but isn't tried again. A page that was judged
   broken counts as broken until it's judged working, so a slow platform still gets its pauses.
 - A page that's used on several platforms is probed and judged separately for each.

@@ -14,9 +14,14 @@ const passes_to_recover = 3
 const max_redirects = 10
 const time_to_load = 10s
 
+// What a browser asks for, when it loads a page.
+const accepted_types = "text/html,application/xhtml+xml,application/xml;q=0.9,*/*;q=0.8"
+
+const any_ascii = ascii_set_where(_ => true)
+
 fn fetch(page: Page, address: Str, jar: Jar) -> web.SendResult {
   cookie = jar.header_for(address)
-  var headers = List<(Str, Str)>()
+  var headers: List<(Str, Str)> = [("accept", accepted_types)]
   if cookie is some(value) { headers.push(("cookie", value)) }
   request = web.Request {
     headers,
@@ -27,6 +32,12 @@ fn fetch(page: Page, address: Str, jar: Jar) -> web.SendResult {
   }
 
   web.send_public(web.full_url(address), request, also: [page.url.origin()])
+}
+
+// An address that isn't UTF-8 has its bytes percent-encoded, as a browser's would be.
+fn location_of(response: web.Response) -> Text? {
+  raw = try response.headers.bytes("location")
+  if raw.utf8() is some(text) { copy text } else { raw.percent_encode(any_ascii) }
 }
 
 // Follows redirects to the page's own site, or to any public one. The client can do either, but not
@@ -40,8 +51,8 @@ fn visit(page: Page) -> web.SendResult {
     }
 
     :response(response) = answer else return answer
-    location = response.header("location") else return answer
-    for header in response.headers.all("set-cookie") { jar.keep(address, header) }
+    location = location_of(response) else return answer
+    for header in response.headers.all("set-cookie") { jar.keep(address, header, Clock.now()) }
     address = url.resolve(address, location) else return answer
     redirects += 1
   }

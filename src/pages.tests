@@ -1,4 +1,5 @@
 import zone { Zone }
+import web/paths
 
 // Takes + for a probe that passed and - for one that failed, and gives each verdict's first letter.
 fn verdicts(probes: Str) -> Text {
@@ -134,17 +135,24 @@ test "a redirect is followed even if its address isn't UTF-8" {
   expect follows(latin_1("/café"), "https://shop.example/caf%E9")
 }
 
+test "a path that could be read as overlong UTF-8 isn't followed, however it's written" {
+  expect not follows("/%FE%80", "https://shop.example/%FE%80")
+  expect not follows(['/', 0xfe, 0x80], "https://shop.example/%FE%80")
+}
+
 type HighByte = Int where 128 <= it <= 255
 
-test "whatever bytes a redirect has, they reach the site, and lead to no private address" (
+test "whatever bytes a redirect has, it leads where it would if the site had encoded them" (
   high: List<HighByte>,
 ) {
   raw = high.map(byte => u8(byte))
   coded = high.map(byte => "%{byte.hex(2).upper_ascii()}").join("")
-  expect follows(
-    concat(["/a%20b c", raw, "?q=", raw]),
-    "https://shop.example/a%20b%20c{coded}?q={coded}",
-  )
+  expect follows(concat(["/a?q=", raw]), "https://shop.example/a?q={coded}")
+
+  // Some paths are never sent, even if the site has encoded them itself.
+  path = "/a%20b%20c{coded}"
+  expect follows(concat(["/a%20b c", raw]), "https://shop.example{path}")
+    == paths.is_safe_target(path)
   expect not follows(concat(["http://10.0.0.1/a", raw]), "http://10.0.0.1/a{coded}")
 }
 
