@@ -1337,11 +1337,19 @@ test "if the one cut is refused, the shortfall is taken from another campaign" {
   })
 }
 
+fn move_to_slow_platform(ids: [Str]) {
+  var config = read_file("pacer.json") else panic("the config has been written")
+  for id in ids {
+    config = config.replace("\"ads\", \"id\": \"{id}\"", "\"slow\", \"id\": \"{id}\"")
+  }
+
+  slow = "\"platforms\": \{\"slow\": \"{peer_address("slow")}\","
+  write_file("pacer.json", config.replace(`"platforms": {`, slow))
+}
+
 test "if the one cut is slow, the campaigns on other platforms wait for it" {
   in_january(31, () => {
-    config = world.january_config("").replace(`"ads", "id": "search"`, `"slow", "id": "search"`)
-    slow = "\"platforms\": \{\"slow\": \"{peer_address("slow")}\","
-    write_file("pacer.json", config.replace(`"platforms": {`, slow))
+    move_to_slow_platform(["search"])
     set_peer_behavior("slow", Behavior { delay: 10ms })
     set_peer_behavior("slow", Behavior { path: "/campaigns/search/cap", delay: 5s })
     pacer = start_before(12)
@@ -1349,6 +1357,18 @@ test "if the one cut is slow, the campaigns on other platforms wait for it" {
     wait(20m)
     expect Peers.caps() == [49_999, 30_000, 20_000]
     stop(pacer)
+  })
+}
+
+test "one cent costs one cent, though another platform is slow to poll" {
+  in_january(31, each("", pooled), () => {
+    move_to_slow_platform(["social", "brand"])
+    set_peer_behavior("slow", Behavior { delay: 1100ms })
+    since = checkpoint()
+    pacer = start_before(12)
+    Peers.revise_january("search", day: 29, by: 1)
+    expect finish_january(pacer).sum() == 3_100_000
+    expect Peers.caps().sum() == 99_999 and since.outgoing_calls("PUT").size == 1
   })
 }
 
