@@ -1337,7 +1337,7 @@ test "if the one cut is refused, the shortfall is taken from another campaign" {
   })
 }
 
-fn move_to_slow_platform(ids: [Str]) {
+fn move_to_slow_platform(ids: [Text]) {
   var config = read_file("pacer.json") else panic("the config has been written")
   for id in ids {
     config = config.replace("\"ads\", \"id\": \"{id}\"", "\"slow\", \"id\": \"{id}\"")
@@ -1367,6 +1367,7 @@ test "one cent costs one cent, though another platform is slow to poll" {
     since = checkpoint()
     pacer = start_before(12)
     Peers.revise_january("search", day: 29, by: 1)
+    run_until(january(32, 0) - 1m)
     expect finish_january(pacer).sum() == 3_100_000
     expect Peers.caps().sum() == 99_999 and since.outgoing_calls("PUT").size == 1
   })
@@ -1433,6 +1434,95 @@ test "whatever is revised on the last day, no more is cut than has to be, and no
     }
 
     expect spent_in_january() <= max(3_100_000, 3_000_000 + cents + spent.sum())
+  })
+}
+
+// Some of the trio, but not all.
+table Group      | ids: List<Text> {
+  search         | ["search"]
+  social         | ["social"]
+  brand          | ["brand"]
+  all_but_search | ["social", "brand"]
+  all_but_social | ["search", "brand"]
+  all_but_brand  | ["search", "social"]
+}
+
+type CallMs = Int where 0 <= it <= 9000
+type Percent = Int where 0 <= it <= 90
+
+test "whichever platform is slow, a shortfall costs only the cut that it would if all were quick" (
+  slow: Group,
+  call_ms: CallMs,
+  eighth: Eighth,
+  revised: Place,
+  percent: Percent,
+  is_pooled: Bool,
+) {
+  set_time_limit(120s)
+  in_january(31, `"probe_seconds": 3600,` + if is_pooled { pooled } else { "" }, () => {
+    // The quick platform could make up for the revision alone, so it's safe to wait.
+    standing = Peers.caps()
+    quick_caps = standing.sum() - slow.ids.sum(id => Peers.campaigns[id].cap)
+    cents = 1 + min(quick_caps, 50_000) * (8 - eighth) / 8 * percent / 100
+    spent = standing.map(cap => cap * eighth / 8)
+    best =
+      best_caps(standing, spent, 100_000 - spent.sum() - cents) else panic("search can cover it")
+
+    move_to_slow_platform(slow.ids)
+    set_peer_behavior("slow", Behavior { delay: 1ms * call_ms })
+    since = checkpoint()
+    pacer = start_before(3 * eighth)
+    wait(1m)
+    Peers.revise_january(world.trio[revised], day: 29, by: cents)
+    run_until(january(32, 0) - 1m)
+    month = finish_january(pacer).sum()
+    expect month <= 3_100_000 and is_about(month, 3_000_000 + cents + day_total(best, spent))
+    expect since.outgoing_calls("PUT").size == 1
+  })
+}
+
+// Search's January 29 is revised at noon. The videos then keep their platform's poll going for
+// over eight minutes, and social and brand are on it too.
+fn revise_during_silence(cents: Int) -> HostProcess {
+  videos_listed = List.filled_by(200, n => """
+    \{"name": "video{n}", "platform": "slow", "id": "video{n}", "share": 0,
+     "page": "{peer_address("site")}/video"},
+    """)
+  config = world.january_config(`"probe_seconds": 3600,`)
+  write_file(
+    "pacer.json",
+    config.replace(`"campaigns": [`, `"campaigns": [` + videos_listed.join("")),
+  )
+  move_to_slow_platform(["social", "brand"])
+  Peers.add_videos(200, cap: 0, takes_caps: true)
+  pacer = start_before(12)
+  set_peer("slow", :stall)
+  Peers.revise_january("search", day: 29, by: cents)
+  run_until(january(31, 12) + 5s)
+  pacer
+}
+
+test "the cut waits for a silent platform until the next poll, but the statement doesn't" {
+  in_january(31, () => {
+    pacer = revise_during_silence(1)
+    expect Peers.caps()[0] == 50_000 and pacer.stdout().count("Statement for") == 2
+    wait(5m)
+    expect Peers.caps()[0] < 50_000
+    stop(pacer)
+    expect spent_in_january() <= 3_100_000
+  })
+}
+
+test "the cut doesn't wait so long that the month could be overspent" {
+  // That leaves search 0.10 or 10.00, and it begins to spend 8.33 a minute.
+  cents = each(24_990, 24_000)
+  in_january(31, () => {
+    pacer = revise_during_silence(cents)
+    catch_up()
+    Peers.set_habits("search", lag: 0s, hours_to_spend_cap: 1)
+    wait(5m)
+    stop(pacer)
+    expect spent_in_january() <= 3_100_000
   })
 }
 
