@@ -12,7 +12,8 @@
 
 ## Rules that must always hold
 1. Newly assigned caps, in whole cents, never total more than the estimated money left, and caps stand
-   by choice only if they're affordable.
+   by choice only if they're affordable. A cut waits for a slow poll only while that can't overspend the
+   month.
 2. A revised figure replaces the earlier one, and is never counted twice.
 3. The pacer never resumes a campaign that a person paused.
 4. Money that a platform hasn't reported yet is never treated as unspent, once its campaign has been
@@ -72,6 +73,10 @@
 - A slow platform holds up the others for at most 2 seconds at each step: the poll, the cuts and the
   raises. After that it counts as out of reach until it has finished, and then the caps are looked at
   and the statement is printed again. If it's still busy when a poll is due, it sits that one out.
+- The exception is a round that would cut a cap while a poll is slow, when the day's caps would be spared
+  if it were quick. It waits for that poll, at most until the next is due, and the statement is printed
+  meanwhile. It stops waiting 2 seconds before the campaigns in reach, at a whole cap an hour, could use up
+  the money left beside what the others may spend. It doesn't wait if a cap is above its ceiling.
 - A cap that was sent but not confirmed may have been set, so all of it is held back from the other
   campaigns until that one is polled again, even across a restart. A resume that wasn't confirmed
   counts as spending until the pacer next checks that campaign against its page.

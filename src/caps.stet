@@ -31,13 +31,19 @@ pub spec fn is_within(cap: Int, ceiling: Cents?) -> Bool { cap <= (ceiling else 
 
 fn standing_cap(line: Line) -> Amount { line.state?.cap else 0 }
 
+pub fn standing_caps(lines: [Line]) -> Amount {
+  claim result == lines.sum(line => if line.is_stuck { 0 } else { line.state?.cap else 0 })
+
+  lines.sum(line => if line.is_stuck { 0 } else { standing_cap(line) })
+}
+
 fn unspent_cap(line: Line) -> Amount {
   claim result == can_still_spend(line)
 
   max(standing_cap(line) - line.spending.today, 0)
 }
 
-fn unspent_caps(lines: [Line]) -> Amount {
+pub fn unspent_caps(lines: [Line]) -> Amount {
   claim result == still_to_spend(lines)
 
   lines.sum(line => if line.is_stuck { 0 } else { unspent_cap(line) })
@@ -184,8 +190,25 @@ pub spec fn still_to_spend_after(lines: [Line], caps: [Amount], changed: [Size])
 }
 
 // Its cap has to be cut, whatever the others' are, and can be.
-fn is_above_ceiling(line: Line) -> Bool {
+pub fn is_above_ceiling(line: Line) -> Bool {
   not line.is_stuck and line.ceiling is some(ceiling) and standing_cap(line) > ceiling
+}
+
+// A cap covers the whole day, but a new one has to fit in what's left now. So on the month's last
+// day, new caps would stop campaigns that the standing ones leave running.
+pub fn should_spare(statement: Statement, curve: Curve) -> Bool {
+  spec lines = statement.lines
+  claim result
+    == (lines.all(line => line.is_stuck or line.has_todays_cap)
+      and without_stuck(lines, targets(statement, curve)).sum() > room_left(lines)
+      and lines.sum(line => if line.is_stuck { 0 } else { standing_cap(line) }) >= room_left(lines)
+      and statement.total().remaining() >= 0)
+
+  room = room_in(statement)
+  is_in_place = statement.lines.all(line => line.is_stuck or line.has_todays_cap)
+  is_overspent = statement.total().remaining() < 0  // Then no cut is enough.
+  if not is_in_place or is_overspent or standing_caps(statement.lines) < room { return false }
+  without_stuck(statement.lines, targets(statement, curve)).sum() > room
 }
 
 // Returns none if the standing caps should stay. A line that `is_stuck` keeps its cap.
@@ -252,10 +275,7 @@ pub fn assign(statement: Statement, curve: Curve) -> Assignment? {
 
   // Once the day's caps are in place, they aren't all replaced by a lower total to make that fit,
   // unless they're unaffordable and no one campaign can make up for it.
-  spec is_squeezed = lines.all(line => line.is_stuck or line.has_todays_cap)
-    and without_stuck(lines, targets(statement, curve)).sum() > room_left(lines)
-    and lines.sum(line => if line.is_stuck { 0 } else { standing_cap(line) }) >= room_left(lines)
-    and statement.total().remaining() >= 0
+  spec is_squeezed = should_spare(statement, curve)
   claim if is_squeezed and result is some(new) {
     (still_to_spend(lines) > room_left(lines) or lines.any(is_above_ceiling))
       and match cut_few(lines, without_stuck(lines, targets(statement, curve)), room_left(lines)) {
@@ -274,18 +294,11 @@ pub fn assign(statement: Statement, curve: Curve) -> Assignment? {
   prove curve.is_spending_day(statement.calendar.today.date) or wanted.sum() == 0
   prove standing.sum() == lines.sum(line => if line.is_stuck { 0 } else { standing_cap(line) })
   may_stand = unspent_caps(statement.lines) <= room and not statement.lines.any(is_above_ceiling)
-
-  // A cap covers the whole day, but a new one has to fit in what's left now. So on the month's last
-  // day, new caps would stop campaigns that the standing ones leave running.
   is_raise = min(wanted.sum(), room) > standing.sum()
-  is_in_place = statement.lines.all(line => line.is_stuck or line.has_todays_cap)
-  is_overspent = statement.total().remaining() < 0  // Then no cut is enough.
-  should_spare = is_in_place and wanted.sum() > room and not is_raise and not is_overspent
-  prove if should_spare { standing.sum() >= room }
-  prove should_spare == is_squeezed
+  is_spared = should_spare(statement, curve)
   is_on_target = every at in 0..wanted.size { standing[at] <= wanted[at] }
-  if may_stand and (should_spare or (is_on_target and not is_raise)) { return none }
-  if should_spare and cut_few(statement.lines, wanted, room) is some(cuts) {
+  if may_stand and (is_spared or (is_on_target and not is_raise)) { return none }
+  if is_spared and cut_few(statement.lines, wanted, room) is some(cuts) {
     return Assignment { caps: cuts.caps, only: cuts.changed }
   }
 
@@ -487,7 +500,7 @@ fn without_stuck(lines: [Line], caps: [Amount]) -> List<Amount> {
   List.filled_by(lines.size, at => if lines[at].is_stuck { 0 } else { caps[at] })
 }
 
-fn room_in(statement: Statement) -> Amount {
+pub fn room_in(statement: Statement) -> Amount {
   claim result == room_left(statement.lines)
 
   held_back = statement.lines.sum(line => if line.is_stuck {

@@ -5,7 +5,7 @@ import ./config { Campaign }
 import ./plan { CapChanges }
 
 // How long the other platforms wait for a slow one.
-const patience = 2s
+pub const patience = 2s
 
 const changed = tasks.Notify.new()
 
@@ -30,6 +30,7 @@ pub shared port Crew = Roster {
   is_any_free,
   is_any_awaited,
   is_busy_with,
+  being_polled,
   stop_waiting,
   has_news,
   clear_news,
@@ -104,6 +105,15 @@ pub fn Roster.is_busy_with(self, campaign: Str) -> Bool {
   @duties.any(duty => duty.job is not none and duty.campaigns.any(name => name == campaign))
 }
 
+pub fn Roster.being_polled(self) -> Set<Text> {
+  var names = Set<Text>()
+  for duty in @duties {
+    if duty.job is some(:poll) { names.extend(duty.campaigns) }
+  }
+
+  names
+}
+
 // Returns the campaigns whose caps can't be changed now.
 pub fn Roster.stop_waiting(edit self) -> Set<Text> {
   claim every duty in old @duties {
@@ -136,6 +146,11 @@ pub fn wait_for_jobs(due: MonotonicTime) -> Set<Text> {
   _ = changed.wait_until(due - Clock.monotonic(), () => Crew.is_any_free())
   _ = changed.wait_until(patience, () => not Crew.is_any_awaited())
   Crew.stop_waiting()
+}
+
+// This has no limit of its own.
+pub fn wait_for_polls() {
+  _ = changed.wait_until(forever, () => Crew.being_polled().is_empty())
 }
 
 // Returns true if a late job has ended since the news was cleared, or does so before `due`.

@@ -100,7 +100,7 @@ pub spec fn History.is_never_above(self, stretch: Stretch) -> Bool {
 }
 
 // The least time in which a platform is supposed to spend a whole cap.
-const fastest_spend = 1h
+pub const fastest_spend = 1h
 
 // Returns what's spent of `room` in `elapsed_ms`, if spending all of it takes `needed_ms`.
 fn spent_of(room: Int, elapsed_ms: Int, needed_ms: Int) -> Amount {

@@ -1016,6 +1016,11 @@ fn run_until(moment: Moment) {
   while Clock.now() < moment { wait(min(moment - Clock.now(), 1h), jumps: 120) }
 }
 
+// A longer wait makes the clock jump, which would time out a slow call.
+fn run_smoothly_until(moment: Moment) {
+  while Clock.now() < moment { wait(min(moment - Clock.now(), 10m)) }
+}
+
 // Search has a cap of 2,000.00, so it reaches the 500.00 that it's refused at 06:00.
 fn with_search_stuck(more_fields: Str = "", scene: fn()) {
   in_january(1, more_fields, () => {
@@ -1367,7 +1372,7 @@ test "one cent costs one cent, though another platform is slow to poll" {
     since = checkpoint()
     pacer = start_before(12)
     Peers.revise_january("search", day: 29, by: 1)
-    run_until(january(32, 0) - 1m)
+    run_smoothly_until(january(32, 0) - 1m)
     expect finish_january(pacer).sum() == 3_100_000
     expect Peers.caps().sum() == 99_999 and since.outgoing_calls("PUT").size == 1
   })
@@ -1474,7 +1479,7 @@ test "whichever platform is slow, a shortfall costs only the cut that it would i
     pacer = start_before(3 * eighth)
     wait(1m)
     Peers.revise_january(world.trio[revised], day: 29, by: cents)
-    run_until(january(32, 0) - 1m)
+    run_smoothly_until(january(32, 0) - 1m)
     month = finish_january(pacer).sum()
     expect month <= 3_100_000 and is_about(month, 3_000_000 + cents + day_total(best, spent))
     expect since.outgoing_calls("PUT").size == 1

@@ -15,6 +15,7 @@ import ./platforms { Platforms }
 import ./pool
 import ./saving { save_ahead, try_to_save }
 import ./statement { Line, Statement }
+import ./waiting
 import ./watching
 
 // Fails only if the campaign can't be looked up. With no new report, the estimate covers more.
@@ -219,6 +220,26 @@ fn try_to_print(setup: Config) {
   }
 }
 
+// Waits for the jobs that have been handed out, and longer for slow polls if the round depends on
+// them. Returns the campaigns that are stuck.
+fn wait_for_round(setup: Config, due: MonotonicTime) -> Set<Text> {
+  stuck = crew.wait_for_jobs(due)
+  polled = Crew.being_polled()
+  if polled.is_empty() { return stuck }
+
+  // The cut needs time to arrive, too.
+  safe = waiting.time_to_wait(statement_with(setup, stuck), polled, setup.curve) - crew.patience
+  limit = min(safe, due - Clock.monotonic())
+  if limit <= 0s { return stuck }
+  tasks.limit_waits(limit, () => {
+    try_to_save()
+    try_to_print(setup)
+    crew.wait_for_polls()
+  })
+
+  Crew.stop_waiting()
+}
+
 // Starts the polls, and then acts on them until the next are due.
 fn pace_one_interval(setup: Config) {
   // A new day doesn't wait for the next poll.
@@ -226,7 +247,7 @@ fn pace_one_interval(setup: Config) {
   due = Clock.monotonic() + min(setup.poll_every, setup.calendar_at(now).today.end - now)
   Crew.start_polls()
   loop {
-    var stuck = crew.wait_for_jobs(due)
+    var stuck = wait_for_round(setup, due)
     Crew.clear_news()
     while adjust_caps(setup, edit stuck, due) {}
     if tasks.is_canceled() { return }
