@@ -1531,6 +1531,55 @@ test "the cut doesn't wait so long that the month could be overspent" {
   })
 }
 
+// ## Refused raises
+
+// Each campaign's January 29 is revised to 0, so the last day's caps are due to be doubled.
+fn double_last_day() {
+  for at, cap in [50_000, 30_000, 20_000] {
+    Peers.revise_january(world.trio[at], day: 29, by: -cap)
+  }
+}
+
+fn start_doubled_last_day() -> HostProcess {
+  move_clock(24h - 4m)
+  pacer = start_pacer()
+  wait(2m)
+  double_last_day()
+  wait(3m)
+  pacer
+}
+
+fn others_are_doubled(caps: [Int]) -> Bool {
+  is_about(caps[1], 60_000) and is_about(caps[2], 40_000)
+}
+
+test "a refused raise costs the others nothing, and is tried at each poll" {
+  refusal = each(Refusal.forbidden, :old_cap)
+  in_january(30, each("", pooled), () => {
+    Peers.refuse_raises("search", refusal)
+    since = checkpoint()
+    pacer = start_doubled_last_day()
+    check_caps_until(january(32, 0), caps => caps[0] == 50_000 and others_are_doubled(caps))
+    expect is_about(finish_january(pacer).sum(), 3_050_000)
+    expect since.outgoing_calls("PUT /campaigns/search/cap").size == 24 * 12
+  })
+}
+
+test "a raise that's taken in the end costs the others nothing either" {
+  refusal = each(Refusal.forbidden, :old_cap)
+  in_january(30, each("", pooled), () => {
+    Peers.refuse_raises("search", refusal)
+    pacer = start_doubled_last_day()
+    run_until(january(31, 6))
+    Peers.refuse_raises("search", none)
+    check_caps_until(
+      january(32, 0),
+      caps => is_about(caps[0], 100_000) and others_are_doubled(caps),
+    )
+    expect finish_january(pacer).sum() <= 3_100_000
+  })
+}
+
 // ## Ceilings
 
 fn set_field(id: Str, field: Str, amount: Str) {

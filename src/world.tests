@@ -23,6 +23,7 @@ pub data FakeCampaign {
   hours_to_spend_cap: Int = 24,
   takes_caps: Bool = true,  // If not, a request to change its cap is never answered.
   refusal: Refusal? = none,
+  refuses_only_raises: Bool = false,
   last_asked_cap: Int? = none,
   spends_evenly: Bool = false,  // It's charged up to the moment, and not by the hour.
   most_per_day: Int? = none,    // If it spends evenly, it can't find more visitors than this.
@@ -259,7 +260,9 @@ fn World.answer_as_platform(edit self, request: PeerRequest) -> FakeResponse {
   if request.route.last() == "status" { return campaign.set_status(request) }
   if not campaign.takes_caps { return FakeResponse { status: 504, delay_ms: 60_000 } }
   campaign.last_asked_cap = request.int_at("daily_cap_cents")
-  if campaign.refusal is some(refusal) { return campaign.refuse(refusal) }
+  is_let_through =
+    campaign.refuses_only_raises and request.int_at("daily_cap_cents") <= campaign.cap
+  if campaign.refusal is some(refusal) and not is_let_through { return campaign.refuse(refusal) }
   if campaign.spends_evenly { campaign.finish_with_cap(request.at) }
   campaign.cap = request.int_at("daily_cap_cents")
   campaign.version += 1
@@ -421,6 +424,11 @@ pub fn World.limit_spending(edit self, id: Str, most_per_day: Int) {
 }
 
 pub fn World.refuse_caps(edit self, id: Str, refusal: Refusal?) { @campaigns[id].refusal = refusal }
+
+pub fn World.refuse_raises(edit self, id: Str, refusal: Refusal?) {
+  @campaigns[id].refusal = refusal
+  @campaigns[id].refuses_only_raises = true
+}
 
 pub fn World.forget_asked_cap(edit self, id: Str) { @campaigns[id].last_asked_cap = none }
 
