@@ -1580,6 +1580,48 @@ test "a raise that's taken in the end costs the others nothing either" {
   })
 }
 
+type Hour = Int where 1 <= it <= 23
+type LagInHours = Int where 0 <= it <= 6
+
+test "whoever refuses a raise, however and however slowly, the others keep their caps" (
+  refusers: Group,
+  refusal: Refusal,
+  slow: (Group, CallMs)?,
+  lag: LagInHours,
+  is_pooled: Bool,
+  restarts_at: Hour,
+  relents_at: Hour?,
+) {
+  set_time_limit(120s)
+  settings = `"poll_seconds": 1800, "probe_seconds": 3600,`
+  in_january(31, settings + if is_pooled { pooled } else { "" }, () => {
+    if slow is some((group, call_ms)) {
+      move_to_slow_platform(group.ids)
+      set_peer_behavior("slow", Behavior { delay: 1ms * call_ms })
+    }
+
+    for id in refusers.ids { Peers.refuse_raises(id, refusal) }
+    set_trio_habits(1h * lag, hours_to_spend_cap: 24)
+    double_last_day()
+    due = Peers.caps().map(cap => 2 * cap)
+    var pacer = start_pacer()
+    for hour in 1..=23 {
+      run_smoothly_until(january(31, hour) + 10m)
+      for at, id in world.trio {
+        if not refusers.ids.has(id) { expect is_about(Peers.caps()[at], due[at]) }
+      }
+
+      if hour == restarts_at { pacer = restart(pacer) }
+      if hour == relents_at {
+        for id in refusers.ids { Peers.refuse_raises(id, none) }
+      }
+    }
+
+    run_smoothly_until(january(32, 0) - 1m)
+    expect finish_january(pacer).sum() <= 3_100_000
+  })
+}
+
 // ## Ceilings
 
 fn set_field(id: Str, field: Str, amount: Str) {
