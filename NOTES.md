@@ -58,6 +58,12 @@
 - A day's caps are in place once each campaign that isn't out of reach has been through a round that
   day, and took its cut or needed none. That's remembered across a restart. A round whose new caps would
   total more than the standing ones is a raise, and replaces them all.
+- That's not so while a campaign is due a raise and hasn't taken the latest that it was sent today, whether
+  the answer was an error, a lower cap or nothing. That's remembered across a restart. If the caps that are
+  due don't all fit, each poll then only raises those that are below them, as far as they fit. Refused
+  raises come last, and are picked in the config's order if they can't all be tried. A cap above what it's
+  due is cut to that only if it can't be afforded with the raises taken, and the round would have been a
+  raise. A round that cuts for a shortfall or a ceiling tries no raise.
 - Caps are looked at after each poll and at midnight. Cuts are sent before raises. If a cut fails,
   the other new caps are trimmed to fit, and none is higher than it would have been. If it was a cut
   that left other caps standing, a new round decides for them as soon as it has failed.
@@ -78,7 +84,8 @@
   meanwhile. It stops waiting 2 seconds before the campaigns in reach, at a whole cap an hour, could use up
   the money left beside what the others may spend. It doesn't wait if a cap is above its ceiling.
 - A cap that was sent but not confirmed may have been set, so all of it is held back from the other
-  campaigns until that one is polled again, even across a restart. A resume that wasn't confirmed
+  campaigns until that one is polled again, even across a restart. But beside a raise that hasn't been
+  taken, the others' caps stand if they're affordable with it taken. A resume that wasn't confirmed
   counts as spending until the pacer next checks that campaign against its page.
 - A campaign that can't be reached keeps its cap, and what it could still spend today is held back from
   the others.

@@ -21,6 +21,9 @@ pub table label(status: Status, reason: Reason) -> Str {
 // A cut that a platform refused or didn't take, and the day that it was for.
 pub data RefusedCut { date: Date, cap: Cents }
 
+// A raise that a platform has been asked for, and the day that it was for.
+pub data AskedRaise { date: Date, cap: Cents }
+
 // How a campaign is set on its platform.
 pub data State is Json { status: Status, cap: Cents }
 
@@ -70,6 +73,8 @@ pub type Account {
   pub readonly pause_reason: Reason = :page_broken,
   // The latest, until a cut is taken or none is needed.
   refused_cut: RefusedCut? = none,
+  // The latest, until the cap is seen to have reached it.
+  pub readonly unmet_raise: AskedRaise? = none,
   // The latest day whose cap has been put in place.
   pub readonly settled_on: Date? = none,
   figures: Figures,
@@ -147,6 +152,7 @@ pub fn Account.observe(edit self, now: Moment, seen: State, observer: Observer) 
   if observer is :platform_task {
     @state = seen
     @unconfirmed_cap = 0
+    if @unmet_raise is some(raise) and seen.cap >= raise.cap { @unmet_raise = none }
   } else {
     @state.status = seen.status
     if seen.cap > @state.cap { @unconfirmed_cap = max(@unconfirmed_cap, seen.cap) }
@@ -287,6 +293,12 @@ pub fn Account.note_refusal(edit self, cut: RefusedCut) {
   claim identical(self, Account { ..old self, refused_cut: cut })
 
   @refused_cut = cut
+}
+
+pub fn Account.note_raise(edit self, raise: AskedRaise) {
+  claim identical(self, Account { ..old self, unmet_raise: raise })
+
+  @unmet_raise = raise
 }
 
 // Notes that the campaign's cap has been looked at for this day, and needs no cut, or no more.

@@ -4,7 +4,7 @@ import io
 import json { Json }
 import time { Date }
 import ./account {
-  Account, CapVerdict, Change, Observer, Reason, RefusedCut, Report, State, Status,
+  Account, AskedRaise, CapVerdict, Change, Observer, Reason, RefusedCut, Report, State, Status,
 }
 import ./calendar { Calendar }
 import ./config { Config }
@@ -21,6 +21,7 @@ pub shared port Books = Accounts {
   anticipate,
   record,
   note_refusal,
+  note_raise,
   settle_cap,
   judge_cap,
   explain_pause,
@@ -70,6 +71,12 @@ pub fn Accounts.note_refusal(edit self, key: Str, cut: RefusedCut) {
   claim @keeps_others(old self, key)
 
   @opened(key).note_refusal(cut)
+}
+
+pub fn Accounts.note_raise(edit self, key: Str, raise: AskedRaise) {
+  claim @keeps_others(old self, key)
+
+  @opened(key).note_raise(raise)
 }
 
 pub fn Accounts.settle_cap(edit self, key: Str, date: Date) {

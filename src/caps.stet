@@ -2,6 +2,7 @@
 import ./calendar { Curve }
 import ./money { Amount, Cents }
 import ./pool
+import ./retries
 import ./statement { Line, Statement }
 
 // The estimated money left, in SPEC.md's words.
@@ -20,6 +21,21 @@ spec fn can_still_spend(line: Line) -> Int {
 pub spec fn room_left(lines: [Line]) -> Int {
   held_back = lines.sum(line => if line.is_stuck {
     max(can_still_spend(line), line.unconfirmed_cap)
+  } else {
+    0
+  })
+
+  max(money_left(lines) - held_back, 0)
+}
+
+// The same, for caps that stand. They only have to be affordable with an unmet raise taken, so
+// what's already spent of that raise isn't held back.
+pub spec fn spendable(lines: [Line]) -> Int {
+  held_back = lines.sum(line => if line.is_stuck {
+    max(
+      can_still_spend(line),
+      line.unconfirmed_cap - if line.has_unmet_raise { line.spending.today } else { 0 },
+    )
   } else {
     0
   })
@@ -179,7 +195,7 @@ spec fn still_to_spend_with(lines: [Line], at: Int, cap: Int) -> Int {
   still_to_spend(lines) - can_still_spend(lines[at]) + max(cap - lines[at].spending.today, 0)
 }
 
-spec fn can_spend_after(lines: [Line], caps: [Amount], changed: [Size], at: Int) -> Int {
+pub spec fn can_spend_after(lines: [Line], caps: [Amount], changed: [Size], at: Int) -> Int {
   cap = if changed.has(at) { caps[at] } else { lines[at].state?.cap else 0 }
   if lines[at].is_stuck { 0 } else { max(cap - lines[at].spending.today, 0) }
 }
@@ -189,9 +205,33 @@ pub spec fn still_to_spend_after(lines: [Line], caps: [Amount], changed: [Size])
   range_list(0, lines.size).sum(at => can_spend_after(lines, caps, changed, at))
 }
 
+pub proof fn sum_is_still_to_spend(
+  lines: [Line],
+  caps: [Amount],
+  changed: [Size],
+  unspent: [Amount],
+  count: Int,
+) {
+  require 0 <= count <= lines.size and lines.size == caps.size == unspent.size
+  require every at, cents in unspent { cents == can_spend_after(lines, caps, changed, at) }
+  claim unspent[..count].sum()
+    == range_list(0, count).sum(at => can_spend_after(lines, caps, changed, at))
+
+  if count > 0 {
+    sum_is_still_to_spend(lines, caps, changed, unspent, count - 1)
+  }
+}
+
 // Its cap has to be cut, whatever the others' are, and can be.
 pub fn is_above_ceiling(line: Line) -> Bool {
   not line.is_stuck and line.ceiling is some(ceiling) and standing_cap(line) > ceiling
+}
+
+// A campaign hasn't taken today's latest raise, and is still due one.
+pub fn is_retry_due(statement: Statement, curve: Curve) -> Bool {
+  if not statement.lines.any(line => line.has_unmet_raise) { return false }
+  due = targets(statement, curve)
+  any at, line in statement.lines { line.has_unmet_raise and due[at] > standing_cap(line) }
 }
 
 // A cap covers the whole day, but a new one has to fit in what's left now. So on the month's last
@@ -201,13 +241,14 @@ pub fn should_spare(statement: Statement, curve: Curve) -> Bool {
   claim result
     == (lines.all(line => line.is_stuck or line.has_todays_cap)
       and without_stuck(lines, targets(statement, curve)).sum() > room_left(lines)
-      and lines.sum(line => if line.is_stuck { 0 } else { standing_cap(line) }) >= room_left(lines)
+      and (standing_caps(lines) >= room_left(lines) or is_retry_due(statement, curve))
       and statement.total().remaining() >= 0)
 
   room = room_in(statement)
   is_in_place = statement.lines.all(line => line.is_stuck or line.has_todays_cap)
   is_overspent = statement.total().remaining() < 0  // Then no cut is enough.
-  if not is_in_place or is_overspent or standing_caps(statement.lines) < room { return false }
+  is_new_raise = standing_caps(statement.lines) < room and not is_retry_due(statement, curve)
+  if not is_in_place or is_overspent or is_new_raise { return false }
   without_stuck(statement.lines, targets(statement, curve)).sum() > room
 }
 
@@ -266,22 +307,35 @@ pub fn assign(statement: Statement, curve: Curve) -> Assignment? {
   }
 
   // Caps only stay as they are if spending up to them keeps within the budget.
-  claim if result is none { still_to_spend(lines) <= room_left(lines) }
+  claim if result is none { still_to_spend(lines) <= spendable(lines) }
   claim if result is some(new) and new.only is some(changed) {
-    still_to_spend_after(lines, new.caps, changed) <= room_left(lines) and every at in changed {
-      at < lines.size and not lines[at].is_stuck and new.caps[at] < standing_cap(lines[at])
+    still_to_spend_after(lines, new.caps, changed) <= spendable(lines) and every at in changed {
+      at < lines.size
+        and not lines[at].is_stuck
+        and new.caps[at] != standing_cap(lines[at])
+        and (new.caps[at] < standing_cap(lines[at]) or is_retry_due(statement, curve))
     }
   }
 
   // Once the day's caps are in place, they aren't all replaced by a lower total to make that fit,
   // unless they're unaffordable and no one campaign can make up for it.
   spec is_squeezed = should_spare(statement, curve)
-  claim if is_squeezed and result is some(new) {
-    (still_to_spend(lines) > room_left(lines) or lines.any(is_above_ceiling))
-      and match cut_few(lines, without_stuck(lines, targets(statement, curve)), room_left(lines)) {
-        some(cuts) => new.caps == cuts.caps and new.only == cuts.changed
-        none => new.only is none
-      }
+  spec needs_cut = still_to_spend(lines) > spendable(lines) or lines.any(is_above_ceiling)
+  spec due = without_stuck(lines, targets(statement, curve))
+  claim if is_squeezed and needs_cut and result is some(new) {
+    match cut_few(lines, due, room_left(lines), spendable(lines)) {
+      some(cuts) => new.caps == cuts.caps and new.only == cuts.changed
+      none => new.only is none
+    }
+  }
+
+  // Otherwise they only change to try a raise again. That takes no cap below what it's due, and
+  // cuts none at all if they're affordable with the raises taken.
+  claim if is_squeezed and not needs_cut and result is some(new) {
+    is_retry_due(statement, curve) and new.only is some(changed) and every at in changed {
+      new.caps[at] > standing_cap(lines[at])
+        or (new.caps[at] == due[at] and not retries.can_afford_raises(statement, due))
+    }
   }
 
   claim if result is some(new) and new.only is not none { is_squeezed }
@@ -289,16 +343,21 @@ pub fn assign(statement: Statement, curve: Curve) -> Assignment? {
   wanted = without_stuck(statement.lines, targets(statement, curve))
   standing = without_stuck(statement.lines, statement.lines.map(standing_cap))
   room = room_in(statement)
+  left = spendable_in(statement)
   prove every at, line in lines { is_within(wanted[at], line.ceiling) }
   prove if statement.is_pooled { wanted.sum() <= pool.money_to_divide(statement, curve) }
   prove curve.is_spending_day(statement.calendar.today.date) or wanted.sum() == 0
   prove standing.sum() == lines.sum(line => if line.is_stuck { 0 } else { standing_cap(line) })
-  may_stand = unspent_caps(statement.lines) <= room and not statement.lines.any(is_above_ceiling)
+  may_stand = unspent_caps(statement.lines) <= left and not statement.lines.any(is_above_ceiling)
   is_raise = min(wanted.sum(), room) > standing.sum()
   is_spared = should_spare(statement, curve)
   is_on_target = every at in 0..wanted.size { standing[at] <= wanted[at] }
+  if may_stand and is_spared and is_retry_due(statement, curve) {
+    return retries.retry_raises(statement, wanted)
+  }
+
   if may_stand and (is_spared or (is_on_target and not is_raise)) { return none }
-  if is_spared and cut_few(statement.lines, wanted, room) is some(cuts) {
+  if is_spared and cut_few(statement.lines, wanted, room, left) is some(cuts) {
     return Assignment { caps: cuts.caps, only: cuts.changed }
   }
 
@@ -385,22 +444,23 @@ proof fn sums_agree(lines: [Line], caps: [Amount], changed: [Size], lowered: [Li
 }
 
 // Cuts the caps that are above their ceilings, and takes any shortfall that's left from one
-// campaign. Returns none if no one campaign can cover it.
-fn cut_few(lines: [Line], wanted: [Amount], room: Amount) -> Cuts? {
+// campaign. Returns none if no one campaign can cover it. The new caps have to fit in `room`, and
+// what can still be spent in `left`.
+fn cut_few(lines: [Line], wanted: [Amount], room: Amount, left: Amount) -> Cuts? {
   proved require wanted.size == lines.size
   proved require every at, line in lines { is_within(wanted[at], line.ceiling) }
   claim if result is some(cuts) {
-    cuts.suit(lines, room) and still_to_spend_after(lines, cuts.caps, cuts.changed) <= room
+    cuts.suit(lines, room) and still_to_spend_after(lines, cuts.caps, cuts.changed) <= left
   }
 
   spec within_ceilings = cut_to_ceilings(lines, wanted, room).applied_to(lines)
-  spec excess = still_to_spend(within_ceilings) - room
+  spec excess = still_to_spend(within_ceilings) - left
   claim (result is none)
     == (excess > 0 and within_ceilings.all(line => line.is_stuck or can_still_spend(line) < excess))
 
   // With no cap above its ceiling, it makes just the one cut, for the real shortfall.
-  claim if not lines.any(is_above_ceiling) and unspent_caps(lines) > room {
-    match cut_one(lines, unspent_caps(lines) - room, room) {
+  claim if not lines.any(is_above_ceiling) and unspent_caps(lines) > left {
+    match cut_one(lines, unspent_caps(lines) - left, room) {
       some(cut) =>
         result is some(cuts) and cuts.changed == [cut.at] and cuts.caps[cut.at] == cut.cap
       none => result is none
@@ -409,7 +469,7 @@ fn cut_few(lines: [Line], wanted: [Amount], room: Amount) -> Cuts? {
 
   var cuts = cut_to_ceilings(lines, wanted, room)
   lowered = cuts.applied_to(lines)
-  shortfall = unspent_caps(lowered) - room
+  shortfall = unspent_caps(lowered) - left
   prove if not lines.any(is_above_ceiling) {
     cuts.changed.is_empty() and lowered == lines and cuts.caps.sum() == 0
   }
@@ -505,6 +565,21 @@ pub fn room_in(statement: Statement) -> Amount {
 
   held_back = statement.lines.sum(line => if line.is_stuck {
     max(unspent_cap(line), line.unconfirmed_cap)
+  } else {
+    0
+  })
+
+  max(statement.total().remaining() - held_back, 0)
+}
+
+pub fn spendable_in(statement: Statement) -> Amount {
+  claim result == spendable(statement.lines)
+
+  held_back = statement.lines.sum(line => if line.is_stuck {
+    max(
+      unspent_cap(line),
+      line.unconfirmed_cap - if line.has_unmet_raise { line.spending.today } else { 0 },
+    )
   } else {
     0
   })

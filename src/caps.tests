@@ -209,6 +209,56 @@ test "what's been spent above a ceiling is taken from one campaign, or else from
   expect on_last_day(lines) == Assignment { caps: [18, 10, 2] }
 }
 
+// The first campaign has refused a raise.
+fn after_refusal(campaigns: [(Amount, Amount, Cents)]) -> List<Line> {
+  var lines = in_place(campaigns)
+  lines[0].has_unmet_raise = true
+  lines
+}
+
+test "a refused raise is tried again by itself, as far as it fits" {
+  expect on_last_day(after_refusal([(200, 25, 100), (200, 50, 200)]))
+    == Assignment { caps: [200, 0], only: [0] }
+  expect on_last_day(after_refusal([(200, 75, 100), (200, 150, 200)]))
+    == Assignment { caps: [175, 0], only: [0] }
+  expect on_last_day(after_refusal([(200, 100, 100), (200, 200, 200)])) is none
+}
+
+test "a cap that can't be afforded with the raise goes back to what's due, or else trims the raise" {
+  expect on_last_day(after_refusal([(200, 10, 100), (170, 20, 200)]))
+    == Assignment { caps: [170, 170], only: [0, 1] }
+  expect on_last_day(after_refusal([(200, 50, 100), (170, 100, 200)]))
+    == Assignment { caps: [170, 0], only: [0] }
+}
+
+test "another campaign's raise comes before a refused one, and refused ones share what fits" {
+  var lines = after_refusal([(200, 25, 100), (200, 25, 100)])
+  expect on_last_day(lines) == Assignment { caps: [150, 200], only: [0, 1] }
+  lines[1].has_unmet_raise = true
+  expect on_last_day(lines) == Assignment { caps: [175, 175], only: [0, 1] }
+}
+
+test "caps stand beside a raise that may have been taken, and only a real shortfall is cut" {
+  var lines = after_refusal([(200, 50, 100), (100, 10, 100), (100, 10, 100)])
+  lines[0] = Line { ..stuck(lines[0]), unconfirmed_cap: 200 }
+  expect on_last_day(lines) is none
+  lines[1].allowance = 99
+  expect on_last_day(lines) == Assignment { caps: [0, 99, 0], only: [1] }
+}
+
+test "a raise that's tried again takes none of what a campaign sitting out may have spent" {
+  var lines = after_refusal([(200, 90, 100), (200, 190, 250), (100, 10, 0)])
+  for edit line in lines { line.share = 1 }
+  lines[2] = Line {
+    ..lines[2],
+    state: State { status: :paused_by_person, cap: 0 },
+    most_today: 100,
+  }
+
+  expect assign(Statement { ..noon_in_march(31, lines), is_pooled: true }, flat_curve)
+    == Assignment { caps: [150, 0, 0], only: [0] }
+}
+
 type Small = Int where 0 <= it <= 300
 type LateDay = Int where 29 <= it <= 31
 

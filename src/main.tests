@@ -1580,6 +1580,30 @@ test "a raise that's taken in the end costs the others nothing either" {
   })
 }
 
+test "caps that were scaled down for a raise are put back once it's refused" {
+  in_january(31, () => {
+    Peers.refuse_raises("search", each(Refusal.all))
+    pacer = start_before(10)
+    Peers.revise_january("search", day: 29, by: -50_000)
+    run_smoothly_until(january(31, 10) + 1m)
+    check_caps_until(january(31, 12), caps => caps == [50_000, 30_000, 20_000])
+    stop(pacer)
+  })
+}
+
+test "a revision on a slow platform comes off a refused raise" {
+  in_january(30, () => {
+    move_to_slow_platform(["social", "brand"])
+    set_peer_behavior("slow", Behavior { delay: 1100ms })
+    Peers.refuse_raises("search", :forbidden)
+    pacer = start_doubled_last_day()
+    run_smoothly_until(january(31, 18) + 2m)
+    Peers.revise_january("social", day: 28, by: 1)
+    check_caps_until(january(31, 19), others_are_doubled)
+    stop(pacer)
+  })
+}
+
 type Hour = Int where 1 <= it <= 23
 type LagInHours = Int where 0 <= it <= 6
 

@@ -3,7 +3,7 @@ import error
 import io
 import tasks
 import time { Date }
-import ./account { RefusedCut }
+import ./account { AskedRaise, RefusedCut }
 import ./books { Accounts, Books }
 import ./caps { is_within, money_left }
 import ./config { Campaign, Config }
@@ -127,8 +127,11 @@ fn statement_with(setup: Config, stuck: Set<Text>) -> Statement {
 // Returns the campaigns that are stuck afterward. A slow platform may still be at work, so the caps
 // count as asked for from now.
 fn send_caps(setup: Config, changes: CapChanges, due: MonotonicTime) -> Set<Text> {
+  date = setup.time_zone.to_local(Clock.now()).date
   for _, change in changes {
-    Books.anticipate(setup.campaigns[change.at].key(), Clock.now(), :cap(change.cap))
+    key = setup.campaigns[change.at].key()
+    Books.anticipate(key, Clock.now(), :cap(change.cap))
+    if change.cap > change.from { Books.note_raise(key, AskedRaise { date, cap: change.cap }) }
   }
 
   if changes.any((_, change) => change.cap > change.from) { save_ahead() }

@@ -1,6 +1,6 @@
 // One round's caps, from when they're assigned until they've been sent.
 import ./calendar { Curve }
-import ./caps { room_left, still_to_spend, still_to_spend_after }
+import ./caps { room_left, spendable, still_to_spend, still_to_spend_after }
 import ./money { Amount, Cents }
 import ./statement { Line, Statement }
 
@@ -23,12 +23,17 @@ pub fn Plan.new(statement: Statement, curve: Curve) -> Plan? {
 
   // Caps are only left standing if they're affordable.
   claim if result is none {
-    still_to_spend(statement.lines) <= room_left(statement.lines)
+    still_to_spend(statement.lines) <= spendable(statement.lines)
   }
 
   claim if result is some(plan) and plan.only is some(changed) {
-    still_to_spend_after(plan.lines, plan.caps, changed) <= room_left(plan.lines)
-      and every at in changed { at < plan.lines.size and plan.moves(at, :cut) }
+    still_to_spend_after(plan.lines, plan.caps, changed) <= spendable(plan.lines)
+      and every at in changed {
+        at < plan.lines.size
+          and (plan.moves(at, :cut)
+            or (plan.caps[at] > (plan.lines[at].state?.cap else 0)
+              and caps.is_retry_due(statement, curve)))
+      }
   }
 
   assigned = try caps.assign(statement, curve)

@@ -26,9 +26,10 @@ pub data Line {
   state: State? = none,
   pause_reason: Reason = :page_broken,
   reported_through: Moment? = none,
-  unconfirmed_cap: Cents = 0,    // It was asked for, and may have been set.
-  has_todays_cap: Bool = false,  // Today's has been put in place, so it isn't an earlier day's.
-  is_stuck: Bool = false,        // Its cap can't be changed at the moment.
+  unconfirmed_cap: Cents = 0,     // It was asked for, and may have been set.
+  has_todays_cap: Bool = false,   // Today's has been put in place, so it isn't an earlier day's.
+  has_unmet_raise: Bool = false,  // Today's latest raise hasn't been taken.
+  is_stuck: Bool = false,         // Its cap can't be changed at the moment.
 }
 
 // This is negative if the campaign has overspent.
@@ -48,6 +49,7 @@ pub spec fn Line.is_from(self, account: read Account?, calendar: Calendar) -> Bo
     and @pause_reason == known.pause_reason
     and @reported_through == known.reported_through
     and @unconfirmed_cap == known.unconfirmed_cap
+    and @has_unmet_raise == (known.unmet_raise?.date == calendar.today.date)
     and @has_todays_cap == (known.settled_on == calendar.today.date)
 }
 
@@ -97,6 +99,7 @@ pub fn Statement.new(
       line.pause_reason = known.pause_reason
       line.reported_through = known.reported_through
       line.unconfirmed_cap = known.unconfirmed_cap
+      line.has_unmet_raise = known.unmet_raise?.date == calendar.today.date
       line.has_todays_cap = known.settled_on == calendar.today.date
     }
 

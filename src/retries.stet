@@ -1,0 +1,145 @@
+// Tries a refused raise again, on a day when replacing all the caps would scale them down.
+import ./caps { Assignment, room_left, spendable, still_to_spend, still_to_spend_after }
+import ./money { Amount }
+import ./pool
+import ./statement { Line, Statement }
+
+// Moves caps towards those that are `wanted`, as far as they fit. Returns none if none can move.
+pub fn retry_raises(statement: Statement, wanted: [Amount]) -> Assignment? {
+  spec lines = statement.lines
+  proved require wanted.size == statement.lines.size
+  proved require every at, line in statement.lines { not line.is_stuck or wanted[at] == 0 }
+  proved require still_to_spend(statement.lines) <= spendable(statement.lines)
+  claim if result is some(new) {
+    new.caps.size == lines.size
+      and new.caps.sum() <= room_left(lines)
+      and every at, cap in new.caps { cap <= wanted[at] }
+  }
+
+  claim if result is some(new) {
+    new.only is some(changed)
+      and still_to_spend_after(lines, new.caps, changed) <= spendable(lines)
+      and every at in changed {
+        at < lines.size and not lines[at].is_stuck and new.caps[at] != movable_cap(lines[at])
+      }
+  }
+
+  // A cap is only cut if it can't be afforded with the raises taken, and never below what it's due.
+  claim if result is some(new) and new.only is some(changed) {
+    every at in changed {
+      new.caps[at] > movable_cap(lines[at])
+        or (new.caps[at] == wanted[at] and not can_afford_raises(statement, wanted))
+    }
+  }
+
+  standing = statement.lines.map(movable_cap)
+  should_cut = standing.sum() < caps.room_in(statement) and not can_afford_raises(statement, wanted)
+  kept: List<Amount> = List.filled_by(standing.size, at => if should_cut {
+    min(standing[at], wanted[at])
+  } else {
+    standing[at]
+  })
+
+  // A raise that's likely to be refused again doesn't crowd out one that isn't.
+  likely: List<Amount> = List.filled_by(wanted.size, at => if statement.lines[at].has_unmet_raise {
+    0
+  } else {
+    wanted[at]
+  })
+
+  first = raise_towards(statement, wanted.sum(), kept, likely)
+  raised = raise_towards(statement, wanted.sum(), first, wanted)
+
+  changed = List.filled_by(raised.size, at => Size(at)).filter(at => raised[at] != standing[at])
+  if changed.is_empty() { return none }
+  assigned = newly_assigned(statement.lines, raised)
+  spec unspent = unspent_under(lines, raised)
+  prove every at in 0..lines.size { changed.has(at) == (raised[at] != standing[at]) }
+  proof caps.sum_is_still_to_spend(lines, assigned, changed, unspent, lines.size)
+  Assignment { caps: assigned, only: changed }
+}
+
+// In this module's lists of caps, a stuck campaign has 0.
+fn movable_cap(line: Line) -> Amount {
+  if line.is_stuck { 0 } else { line.state?.cap else 0 }
+}
+
+fn newly_assigned(lines: [Line], proposed: [Amount]) -> List<Amount> {
+  require proposed.size == lines.size
+
+  List.filled_by(lines.size, at => if proposed[at] == movable_cap(lines[at]) {
+    0
+  } else {
+    proposed[at]
+  })
+}
+
+fn unspent_under(lines: [Line], proposed: [Amount]) -> List<Amount> {
+  require proposed.size == lines.size
+
+  List.filled_by(lines.size, at => max(proposed[at] - lines[at].spending.today, 0))
+}
+
+// How much these caps could rise in all, which is negative if they can't be afforded. In a pool,
+// they also have to keep within the total of their campaigns' `parts`.
+fn headroom(statement: Statement, parts: Amount, proposed: [Amount]) -> Int {
+  claim result <= spendable(statement.lines) - unspent_under(statement.lines, proposed).sum()
+
+  in_month = caps.spendable_in(statement) - unspent_under(statement.lines, proposed).sum()
+  if not statement.is_pooled { return in_month }
+  divided = List.filled_by(proposed.size, at => if pool.sits_out(statement.lines[at]) {
+    0
+  } else {
+    proposed[at]
+  })
+
+  min(in_month, parts - divided.sum())
+}
+
+// The standing caps are affordable, even once each that's due a raise has had it.
+pub fn can_afford_raises(statement: Statement, wanted: [Amount]) -> Bool {
+  taken: List<Amount> =
+    List.filled_by(wanted.size, at => max(movable_cap(statement.lines[at]), wanted[at]))
+  headroom(statement, wanted.sum(), taken) >= 0
+}
+
+// A new cap counts whole, so this picks campaigns in turn while their caps fit in the room. Each of
+// those then gets the same part of its raise.
+fn raise_towards(
+  statement: Statement,
+  parts: Amount,
+  proposed: [Amount],
+  wanted: [Amount],
+) -> List<Amount> {
+  spec lines = statement.lines
+  proved require proposed.size == statement.lines.size and wanted.size == proposed.size
+  proved require newly_assigned(statement.lines, proposed).sum() <= room_left(statement.lines)
+  proved require unspent_under(statement.lines, proposed).sum() <= spendable(statement.lines)
+  claim result.size == proposed.size
+  claim every at, cap in result { proposed[at] <= cap <= max(proposed[at], wanted[at]) }
+  claim newly_assigned(lines, result).sum() <= room_left(lines)
+  claim unspent_under(lines, result).sum() <= spendable(lines)
+
+  room = caps.room_in(statement) - newly_assigned(statement.lines, proposed).sum()
+  var gaps = List<Amount>(), free = room
+  spec var picked = List<Amount>()
+  for at, cap in proposed {
+    invariant gaps.size == at and picked.size == at and 0 <= free == room - picked.sum()
+    invariant every i in 0..at {
+      gaps[i] == 0 or (gaps[i] == wanted[i] - proposed[i] and picked[i] == proposed[i])
+    }
+
+    is_picked = cap < min(wanted[at], free)
+    gaps.push(if is_picked { wanted[at] - cap } else { 0 })
+    spec picked = picked + [if is_picked { cap } else { 0 }]
+    if is_picked { free -= cap }
+  }
+
+  extra = money.fit(gaps, min(free, max(headroom(statement, parts, proposed), 0)))
+  raised: List<Amount> = List.filled_by(proposed.size, at => proposed[at] + extra[at])
+  spec before = unspent_under(lines, proposed)
+  spec after = unspent_under(lines, raised)
+  prove every at in 0..lines.size { after[at] <= before[at] + extra[at] }
+  prove after.sum() <= before.sum() + extra.sum()
+  raised
+}
