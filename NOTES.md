@@ -1,14 +1,7 @@
 # Notes
 
 ## Open questions
-- **What should happen when the minimums can't be afforded?** The ticket gives each campaign its minimum,
-  but rules 1 and 9 come first. So minimums that total more than the money left, or than a pool's money
-  for today, are scaled down in proportion, and a campaign with no minimum then gets 0.
-- **Without pooling, should a minimum stop once its campaign's own budget is gone?** It doesn't. The
-  campaign overspends, and that's taken from the others like any overspend. So a minimum that's too high
-  for its share slows the others at the end of the month, and can use up the whole budget early. With
-  31,000.00 for January and shares of 5, 3 and 2, a minimum of 280.00 on the third leaves about 44.00 for
-  the last day, all of it the third's.
+None.
 
 ## Rules that must always hold
 1. Newly assigned caps, in whole cents, never total more than the estimated money left, and caps stand
@@ -99,8 +92,10 @@
   that covers part of its last hour gives back only what the rest of that hour couldn't have spent.
 - The month can still be overspent if a platform ignores a cap that it has confirmed, refuses both a
   cut and the pause, revises a figure upward too late to make up for it, or goes on spending while the
-  pacer is stopped or can't reach it. A refused cap can be passed by one poll's spending. If minimums use
-  up the budget early, the old caps still spend from midnight until their cuts arrive.
+  pacer is stopped or can't reach it. A campaign that spends fast and reports late can pass a refused cap
+  by much more than one poll's spending, and overspend the month too. So can a pool, if a campaign that
+  sits out spent its cap within the hour. If minimums use up the budget early, the old caps still spend
+  from midnight until their cuts arrive.
 - Each month starts afresh. Nothing carries over, and revisions to an earlier month are ignored.
 - Of two figures with the same revision, the later to arrive counts. A report with a negative figure,
   or one over 100 billion, is refused whole.

@@ -57,6 +57,9 @@ charset (UTF-8 if none) and its character references have been read. So `Sign up
 `Sign up &amp; save`. Case, spacing and tags still have to match: it isn't found in
 `<b>Sign up</b> &amp; save`, and `&nbsp;` isn't an ordinary space.
 
+A page is probed on schedule, however slow its platform is, and one failed probe stops any more resumes.
+Like a browser, a probe sends `Accept`, follows redirects, and keeps or deletes cookies along the way.
+
 ## Pooling
 
 Without pooling, each campaign keeps its share of the month, even if it's paused or held at its ceiling.
@@ -64,7 +67,9 @@ With `"pooled": true`, which can be switched in mid-month, the campaigns draw on
 
 - Today's money is today's part, by the curve, of what they had left together this morning.
 - A campaign sits out while it's paused by a person or for a broken page, but not for a refused cap. Its
-  cap is set to 0, and what it has spent today comes off today's money.
+  cap is set to 0, and what it has spent today comes off today's money. It counts as having spent any cap
+  that it ran under for an unreported hour in all, and reports then give back what wasn't spent. The
+  statement still shows the usual estimate.
 - The others divide the rest by their shares. One whose part would pass its ceiling gets its ceiling, and
   the remainder is divided again. What nobody can take stays for later days. A share of 0 gets nothing.
 - A campaign that comes back gets its part of today's money, and doesn't catch up on what it missed.
@@ -100,7 +105,7 @@ A campaign whose part for the day is below its `min_daily_cap` gets that minimum
 **The budget comes before a minimum.** When caps have to be scaled down to fit, the others give way first.
 But minimums that total more than the money left, or than a pool's money for today, are scaled down too,
 and a campaign with none then gets 0. Without pooling, a minimum that's too high for its share can use up
-the whole budget before the month ends.
+the whole budget before the month ends. In a pool, one can leave the others nothing on a quiet day.
 
 ## What a platform has to answer
 
@@ -121,8 +126,22 @@ it's changed, and a cap of 0 spends nothing. A day's `revision` rises when its f
 - There's one platform protocol, so each real platform needs an adapter to it. There's one token for an
   address, chosen by scheme, host and port, so two accounts need adapters on different ports.
 - A campaign that has never been reached counts as having spent 0, and its share isn't divided among the
-  others. A deleted one counts as spending its cap every day, if it was running when it was last seen.
-  `--forget-removed` drops its real spending along with that estimate.
+  others. Nothing limits what it really spends. A deleted one counts as spending its cap every day, if it
+  was running when it was last seen. `--forget-removed` drops its real spending along with that estimate.
+- A rate limit whose 429 has no `Retry-After` can leave some campaigns unreached, poll after poll.
+- A campaign with no report counts as having spent its cap all month, so a new one can stop all the others.
+  If its reports always fail, it stays at 0 after the first day off.
+- **A campaign that spends fast and reports late can pass a refused cap by much more than one poll's
+  spending, and overspend the month.**
+- **A cap that's spent within the hour can still be underestimated.** If its campaign then sits out, a pool
+  can give that money to the others and overspend.
+- A paused campaign whose cap can't be changed has that whole cap held back, which may go unspent.
+- Resuming is slow with many campaigns, because the accounts are saved again and again. Resuming 10,000
+  takes up to a minute, and can write 41 GB.
+- A few pages that work in a browser are called broken. They need a cookie that isn't UTF-8, or two that
+  differ only in their paths. Or they redirect to a path with `..%2F` or bytes that look like overlong
+  UTF-8, or deflate their bodies unasked. Nor is a text found if it has both `é` and `&amp;`, copied from
+  a Latin-1 source.
 - New caps have to fit in the whole budget's money left, which includes the share of a campaign that has
   never been reached. None of that share is in a pool's money for today. But on the last day it can cover
   for a refused cut, or for a campaign that comes back after the others have spent its part. Without
@@ -134,6 +153,17 @@ it's changed, and a cap of 0 spends nothing. A day's `revision` rises when its f
   campaign that's given a minimum then, or comes back, may stay below it, and one that begins to sit out
   may keep a cap that its minimum gave it. The one cut for a shortfall goes below a minimum if no other
   campaign can cover it without that.
+- On such a day, a campaign that's given a share of 0 may keep its cap, and a cap that's set by hand may
+  stand while another is cut. A page that breaks can strand its campaign's part of a pool.
+- Caps that are cut on the last day may not be put back. A wrong figure that lasts one poll can end the day's
+  spending, and in a pool so can a short outage of every page.
+- A cut on the last day waits for a slow platform's poll, at most until the next is due. It doesn't wait
+  once the other campaigns could overspend the month at a whole cap an hour, or if a cap is above its
+  ceiling. It's then made without that platform's money, and one cent can stop a campaign.
+- A platform that takes over 2 seconds a call can get a stream of small cuts as the last day begins, while
+  its raise waits until the next poll. With hourly polls, that has left about 4% of the day unspent.
+- A raise in the course of the last day scales all the caps down to fit. If it's refused, the others are
+  put back by the next poll, as far as they fit.
 - Without pooling, a paused campaign keeps its share for later days.
 - Newly assigned caps are one round's, against the money left when it began. A slow platform may still
   be working through them after that has changed, and they're looked at again when it has finished.
@@ -144,6 +174,7 @@ it's changed, and a cap of 0 spends nothing. A day's `revision` rises when its f
   goes unspent.
 - A pacer that missed the last day's midnight only spares the caps that it finds if they're affordable
   and none is above its target. Otherwise they're all replaced, which from noon on stops the campaigns.
+  The same happens when a platform that has been down since before that midnight comes back.
 
 ## What's proved
 
@@ -156,8 +187,7 @@ Three gaps apply throughout:
 
 - **It isn't proved that the month stays within its budget.** "Spent" and "left" below include estimates,
   and today's estimate supposes even spending. A campaign that spends faster is underestimated until its
-  reports arrive or the day ends. Meanwhile a pool can give its money to others, and it can run well past a
-  refused cap.
+  reports arrive or the day ends. Meanwhile it can run well past a refused cap.
 - **It isn't proved that the budget gets spent.** That a cap is raised when it's due to be, that caps do
   get sent, and that no other campaign is counted as stuck are only tested.
 - **The proofs about caps stop at those that are handed over for sending.** The sender is proved to send
@@ -166,15 +196,21 @@ Three gaps apply throughout:
 1. **Caps.**
    - A round's new caps total no more than the money available when it began, whichever cuts fail.
    - Raises wait for the cuts. If a cut fails or is late, the raises may still go ahead, trimmed to fit.
-   - Caps are only left standing by choice if what they can still spend fits, after the round's cuts.
+   - A round only leaves caps standing by choice if what they can still spend fits, after its changes, and
+     with any stuck campaign's unconfirmed raise taken.
    - Once the day's caps are in place, they aren't all cut merely so that new ones fit. The exceptions are
-     an overspent month, and a shortfall that no one campaign can cover.
+     an overspent month, a shortfall that no one campaign can cover, and a raise while none is unmet.
+   - A round that tries an unmet raise again cuts no cap below what it's due, and none at all if the caps
+     are found affordable with the raises taken.
+   - The time that a round may wait for a slow poll is too short for the other campaigns to overspend, at a
+     whole cap an hour. It's 0 if one of their caps is above its ceiling.
    - With no cap above its ceiling, that one campaign is cut by the shortfall, or to the money available if
      that's lower. So it can lose much more than the shortfall while another is stuck. It's chosen as
      NOTES.md says, from those that aren't stuck.
 
    Only tested: the other caps' exact sizes, when a day's caps count as in place, the new round after the
-   one cut fails, and how long a slow platform is waited for.
+   one cut fails, that a round does wait for a slow platform and stops in time, noting an unmet raise,
+   finding the caps affordable with it, and that it's tried as far as it fits.
 2. **Revisions.** A report goes to its own campaign's account and changes no other. Each of the month's
    days has just one figure, that of its highest revision, and a repeated report changes none. A campaign's
    confirmed money is the sum of those figures. Only tested: reading a report, and saving and loading the
@@ -194,31 +230,35 @@ Three gaps apply throughout:
    Only tested: that each look and each change is recorded, that a raise or a resume is saved before it's
    sent, and that an hour in several pieces counts as the whole cap.
 5. **Pages.** A page is judged broken just when its latest probe and at least three of the last five
-   failed, and working just when the last three passed. The pacer pauses a campaign only for a broken page
-   or a refused cap that's been reached. When it looks up a running campaign with either, it does ask for
-   the pause. Only tested: the probing, finding the text, and which campaigns are looked up and when.
+   failed, and working just when the last three passed. It counts as broken from the one until the other.
+   The pacer pauses a campaign only for a broken page or a refused cap that's been reached. When it looks
+   up a running campaign with either, it does ask for the pause. The task that probes makes no other calls,
+   and saves nothing. Only tested: the probing and its schedule, cookies and redirects, finding the text,
+   and which campaigns are looked up and when.
 6. **The statement.** Each line has its own campaign's spending, and its confirmed, estimated and remaining
    money add up to its budget. The budgets, with what's unassigned, add up to the monthly one. Without
    pooling, each is within a cent of its share. Dividing a pool leaves no Remaining negative, and gives 0
    to a campaign that sits out. Only tested: that a pool's statement shows that division, the other exact
    amounts, and printing the table, with its Unassigned line.
-7. **Resuming.** The pacer resumes a campaign only if its page is judged working and no refused cut is in
-   the way. A refused cut is in the way while the cap is still above it, unless it's today's cut and today's
-   spending is below it. When the pacer looks up one of its own pauses and finds that it may resume, it does
-   ask to. Only tested: noting a refusal, dropping it when it's taken or no longer needed, keeping it across
-   a restart, and which reason is shown for a pause.
+7. **Resuming.** The pacer resumes a campaign only if its page was judged working when it last checked, and
+   no refused cut is in the way. A refused cut is in the way while the cap is still above it, unless it's
+   today's cut and today's spending is below it. When the pacer looks up one of its own pauses and finds
+   that it may resume, it does ask to. Only tested: that it checks the page just before each attempt, noting
+   a refusal, dropping it when it's taken or no longer needed, keeping it across a restart, and which reason
+   is shown for a pause.
 8. **Ceilings.** No new cap is above its campaign's ceiling, and a round leaves none standing above it
    unless that campaign is stuck. Only tested: reading the ceiling from the config.
 9. **Pooling.**
    - One round's new caps total no more than today's money, less what those sitting out have spent today.
-     The whole day's spending can be more than that.
+     Each of those counts as having spent any cap that it's on record as running under for an unbroken,
+     unreported hour. The whole day's spending can be more than today's money.
    - A campaign that sits out, has a share of 0 or has never been reached gets no part. The others' parts
      add up to all of the money, unless each is at its ceiling.
    - The division keeps each part within a cent of one common rate times its share, raised to its minimum
      or lowered to its ceiling.
 
-   Only tested: the curve's part for today, that the division is given the right shares, and that each
-   campaign has its part as its cap by the next poll.
+   Only tested: the curve's part for today, an unreported hour in several pieces, that the division is given
+   the right shares, and that each campaign has its part as its cap by the next poll.
 10. **Minimums.**
     - When a round replaces all the caps, each campaign that has had a report and isn't stuck gets at
       least the minimum that applies to it. That's so if the minimums fit in the money available, and in a
@@ -237,7 +277,8 @@ Everything else is tested, mostly by running the whole program against fake plat
 month, with late reports and revisions; in other time zones, across midnights and changes of the
 clocks; with platforms that are slow or never answer; and with kills, power cuts, bad disks and flaky
 services. Scripts run the built program on 2,000 campaigns, with their cuts refused, in a pool, with
-minimums, on a 16 MB page, and with output that nobody reads. It hasn't been run against a real platform.
+minimums, on a 16 MB page, on redirects that aren't UTF-8, and with output that nobody reads. It hasn't been
+run against a real platform.
 
 The ranges of amounts are checked as they come in, and sums are checked for overflow at run time. So is
 that a busy platform isn't handed more caps. The proofs are about calls that return, and don't rule out
