@@ -66,6 +66,20 @@ test "a mistake in the config is refused, and named" {
   })
 }
 
+test "an interval of 0, a relative page or an unknown platform stops a command before it prints" {
+  (good, bad, named) = each(
+    (`"time_zone"`, `"probe_seconds": 0, "time_zone"`, "probe_seconds"),
+    (`"time_zone"`, `"pooled": true, "poll_seconds": 0, "time_zone"`, "poll_seconds"),
+    ("https://b.example/?utm=x#join", "/signup", "brand"),
+    (`"search", "id": "2"`, `"other", "id": "2"`, "brand"),
+  )
+  with_config(() => {
+    write_file("pacer.json", good_config.replace(good, bad))
+    run = run_command(each("run", "statement"))
+    expect run.exit_code == 2 and run.stdout == "" and run.stderr.contains(named)
+  })
+}
+
 test "a page that no probe could be sent to is refused" {
   page = each("https://a.example/offers/../join", "https://a.example/./join", "https://a.example:0")
   with_config(() => {
