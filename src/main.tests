@@ -2151,6 +2151,97 @@ test "however fast they spend and late they report, a pause doesn't overspend a 
   })
 }
 
+// ## A pause on a pool's last day
+
+fn start_with_late_reports(lag: Duration = 3h) -> HostProcess {
+  set_trio_habits(lag, hours_to_spend_cap: 24)
+  start_pacer()
+}
+
+fn bring_back(id: Str, is_by_person: Bool) {
+  catch_up()
+  if is_by_person { Peers.person_resumes(id) } else { Peers.mend_page(id) }
+}
+
+// Returns what January 31 has cost by its end.
+fn finish_last_day(pacer: HostProcess) -> Int {
+  run_until(january(32, 0) - 2m)
+  _ = finish_january(pacer)
+  Peers.spent(january(31, 0), january(32, 0))
+}
+
+table ShortPause   | id: Str  | hour: Int | is_by_person: Bool | lag: Duration | spent: Int {
+  search_at_six    | "search" | 6         | false              | 3h            | 99_500
+  search_at_eleven | "search" | 11        | false              | 3h            | 99_500
+  one_hour_late    | "search" | 6         | false              | 1h            | 99_500
+  six_hours_late   | "search" | 6         | false              | 6h            | 99_500
+  by_a_person      | "search" | 6         | true               | 3h            | 99_500
+  social_at_six    | "social" | 6         | false              | 3h            | 99_700
+  brand_at_three   | "brand"  | 3         | false              | 3h            | 99_800
+}
+
+test "a short pause on a pool's last day changes no cap" {
+  set_time_limit(120s)
+  pause = each(ShortPause.all)
+  in_january(31, pooled, () => {
+    pacer = start_with_late_reports(pause.lag)
+    run_until(january(31, pause.hour))
+    since = checkpoint()
+    make_sit_out(pause.id, pause.is_by_person)
+    run_until(january(31, pause.hour) + 15m)
+    expect Peers.paused_by(pause.id) is not none
+
+    bring_back(pause.id, pause.is_by_person)
+    spent = finish_last_day(pacer)
+    expect Peers.paused_by(pause.id) is none and is_about(spent, pause.spent)
+    expect not since.outgoing_calls("PUT").any(call => call.text.contains("/cap"))
+  })
+}
+
+test "one cent costs one cent, though a campaign is sitting out of the pool" {
+  in_january(31, pooled, () => {
+    pacer = start_with_late_reports()
+    run_until(january(31, 6))
+    since = checkpoint()
+    Peers.break_page("search")
+    wait(8m)
+    Peers.revise_january("social", day: 29, by: 1)
+    wait(7m)
+    expect Peers.paused_by("search") == "pacer" and Peers.caps() == [49_999, 30_000, 20_000]
+
+    Peers.mend_page("search")
+    expect is_about(finish_last_day(pacer), 99_500)
+    expect since.outgoing_calls("PUT").count(call => call.text.contains("/cap")) == 1
+  })
+}
+
+test "on the last day too, a cap that was spent but isn't reported yet isn't given to the others" {
+  in_january(31, pooled, () => {
+    set_trio_habits(6h, hours_to_spend_cap: 4)
+    pacer = start_pacer()
+    run_until(january(31, 4) + 1m)
+    make_sit_out("search", is_by_person: true)
+    check_caps_until(january(32, 0) - 1m, caps => caps[1] <= 30_000 and caps[2] <= 20_000)
+    expect finish_january(pacer).sum() <= 3_100_000
+  })
+}
+
+test "in mid-month, a short pause takes its own campaign's cap to 0 and back, and moves no other" {
+  in_january(11, pooled, () => {
+    pacer = start_with_late_reports()
+    run_until(january(11, 12))
+    Peers.break_page("search")
+    run_until(january(11, 12) + 12m)
+    expect Peers.caps() == [0, 30_000, 20_000]
+
+    wait(3m)
+    Peers.mend_page("search")
+    run_until(january(11, 12) + 30m)
+    expect Peers.caps() == [50_000, 30_000, 20_000]
+    stop(pacer)
+  })
+}
+
 // ## Minimums
 
 fn set_minimum(id: Str, amount: Str) { set_field(id, "min_daily_cap", amount) }
