@@ -376,3 +376,70 @@ test "a day's first caps have the minimums that apply and fit, and aren't assign
 
   expect caps.sum() <= available and assign(statement, curve) is none
 }
+
+// Compares a pool's round with the one that it would have if the statement were known to be right.
+fn check_holding_back(day: Int, lines: [Line]) {
+  statement = Statement { ..noon_in_march(day, lines), is_pooled: true }
+  new = assign(statement, flat_curve) else return
+
+  // No cap is raised with money that may be gone.
+  parts = pool.todays_parts(statement, flat_curve)
+  for at, line in lines { expect new.caps[at] <= max(standing_cap(line), parts[at]) }
+
+  certain = lines.map(line => Line { ..line, most_today: line.spending.today })
+  usual = assign(Statement { ..statement, lines: certain }, flat_curve)
+    else panic("the caps would otherwise have stood")
+  usually_changed = usual.only else return
+  expect new.only is not none
+
+  // A cap above its ceiling is replaced by a new part, on which any shortfall then depends.
+  if lines.any(is_above_ceiling) { return }
+  if not lines.any(line => line.has_unmet_raise) { expect new == usual }
+  for at in new.only else [] {
+    if new.caps[at] > standing_cap(lines[at]) { continue }
+    expect usually_changed.has(at) and usual.caps[at] < standing_cap(lines[at])
+  }
+}
+
+data Doubtful { member: Member, may_have_spent: Small, has_unmet_raise: Bool }
+
+test "holding back what may have been spent replaces no caps that would otherwise stand" (
+  members: [Doubtful; 6],
+) {
+  lines = members.map(m => Line {
+    ..m.member.line(has_todays_cap: true),
+    allowance: m.member.drawn.earlier + m.member.drawn.today + m.member.drawn.allowance / 4,
+    most_today: m.member.drawn.today + m.may_have_spent,
+    has_unmet_raise: m.has_unmet_raise,
+  })
+
+  for start in 0..5 {
+    for end in start + 2..=6 {
+      for day in [30, 31] { check_holding_back(day, lines[start..end]) }
+    }
+  }
+}
+
+// Drawn caps are seldom just what's due, or just affordable.
+test "holding back replaces no caps in any small pool, with ceilings, stuck caps or a refusal" {
+  (day, allowance) = each((31, 99), (31, 100), (31, 200), (30, 400))
+  today = each(10, 60, 95)
+  ceiling = each<Cents?>(none, 150)
+  stuck_at = each<Int?>(none, 0, 1)
+  refused_at = each<Int?>(none, 1)
+  amounts: [Cents] = [0, 100, 150, 200]
+  for n in 0..64 {
+    caps = [amounts[n % 4], amounts[n / 4 % 4], amounts[n / 16]]
+    var lines = in_place(caps.map(cap => (allowance, today, cap)))
+    for at, edit line in lines {
+      line = Line { ..line, share: 1, is_stuck: at == stuck_at, has_unmet_raise: at == refused_at }
+      if at > 0 { line.ceiling = ceiling }
+    }
+
+    lines[0].state = State { status: :paused_by_person, cap: caps[0] }
+    for most_today in [100, 200, 400] {
+      lines[0].most_today = most_today
+      check_holding_back(day, lines)
+    }
+  }
+}

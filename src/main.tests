@@ -2242,6 +2242,42 @@ test "in mid-month, a short pause takes its own campaign's cap to 0 and back, an
   })
 }
 
+type PauseMinutes = Int where 1 <= it <= 55
+
+test "whoever sits out of a pool's last day, it costs only the time that they were paused" (
+  paused: Group,
+  hour: Hour,
+  minutes: PauseMinutes,
+  is_by_person: Bool,
+  lag: LagInHours,
+  slow: Group?,
+  is_restarted: Bool,
+) {
+  set_time_limit(120s)
+  in_january(31, pooled, () => {
+    if slow is some(group) {
+      move_to_slow_platform(group.ids)
+      set_peer_behavior("slow", Behavior { delay: 1100ms })
+    }
+
+    since = checkpoint()
+    move_clock(january(31, hour) - 10m - Clock.now())
+    var pacer = start_with_late_reports(1h * lag)
+    run_smoothly_until(january(31, hour))
+    for id in paused.ids { make_sit_out(id, is_by_person) }
+    run_smoothly_until(january(31, hour) + 1m * minutes)
+    if is_restarted { pacer = restart(pacer) }
+    for id in paused.ids { bring_back(id, is_by_person) }
+    run_smoothly_until(min(Clock.now() + 20m, january(32, 0) - 1m))
+    stop(pacer)
+
+    // A page takes a few minutes to be judged working.
+    lost = paused.ids.sum(id => Peers.campaigns[id].cap) * (minutes + 5) / (24 * 60)
+    expect not since.outgoing_calls("PUT").any(call => call.text.contains("/cap"))
+    expect 3_100_000 - lost <= spent_in_january() <= 3_100_000
+  })
+}
+
 // ## Minimums
 
 fn set_minimum(id: Str, amount: Str) { set_field(id, "min_daily_cap", amount) }
