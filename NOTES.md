@@ -19,9 +19,11 @@ None.
 8. No cap that the pacer sends, or chooses to leave standing, is above its campaign's ceiling.
 9. Pooled money is never given out twice: a round's new caps total no more than today's money, less what
    those sitting out have spent today. While one of those has an unreported hour under a cap today, none
-   of that cap goes to the others.
+   of that cap is given to the others.
 10. A minimum never gives money to a campaign that sits out or has a share of 0, or on a day whose weight
     is 0.
+11. Holding back what a paused campaign may have spent never replaces caps that would otherwise stand on
+    the last day.
 
 ## Other rules
 - Without pooling, a campaign's cap is today's part, by the curve, of the money that it had left this
@@ -90,6 +92,10 @@ None.
 - In dividing a pool's money for today, a campaign that sits out counts as having spent a sixtieth of its
   whole cap in each unreported minute, up to that cap, and never less than the statement says. So a report
   that covers part of its last hour gives back only what the rest of that hour couldn't have spent.
+- That's only for new caps. Once a day's caps are in place, they stand, or take just the one cut, whenever
+  they would if each campaign that sits out had spent only what the statement says. Whether a refused raise
+  is still due is judged that way too, and trying it again cuts only caps that it would cut then. The raise
+  itself gets none of what's held back.
 - The month can still be overspent if a platform ignores a cap that it has confirmed, refuses both a
   cut and the pause, revises a figure upward too late to make up for it, or goes on spending while the
   pacer is stopped or can't reach it. A campaign that spends fast and reports late can pass a refused cap

@@ -81,7 +81,8 @@ others 600.00 and 400.00. A ceiling of 60.00 on the third gives caps of 587.50, 
 
 **A campaign that you resume by hand spends nothing until the next poll,** since its cap is still 0. On
 the month's last day, caps stand if new ones wouldn't fit in the money left. A campaign that begins to sit
-out may then keep its cap, and one that comes back may stay at 0.
+out may then keep its cap, and one that comes back may stay at 0. Caps that would stand by the statement's
+estimates do stand, whatever more a campaign that sits out may have spent.
 
 The statement divides the pool's money left in the same way, to give each campaign's Remaining. Its limit
 there is its ceiling for each day from today that has a weight, less today's spending. Its Budget is what
@@ -199,9 +200,11 @@ Three gaps apply throughout:
    - A round only leaves caps standing by choice if what they can still spend fits, after its changes, and
      with any stuck campaign's unconfirmed raise taken.
    - Once the day's caps are in place, they aren't all cut merely so that new ones fit. The exceptions are
-     an overspent month, a shortfall that no one campaign can cover, and a raise while none is unmet.
+     an overspent month, a shortfall that no one campaign can cover, and a raise while none is unmet. In a
+     pool, that's judged as if those sitting out had spent only what the statement says.
    - A round that tries an unmet raise again cuts no cap below what it's due, and none at all if the caps
-     are found affordable with the raises taken.
+     are found affordable with the raises taken. Nor does it cut one that's within what it would be due if
+     those sitting out had spent only what the statement says.
    - The time that a round may wait for a slow poll is too short for the other campaigns to overspend, at a
      whole cap an hour. It's 0 if one of their caps is above its ceiling.
    - With no cap above its ceiling, that one campaign is cut by the shortfall, or to the money available if
@@ -251,14 +254,17 @@ Three gaps apply throughout:
 9. **Pooling.**
    - One round's new caps total no more than today's money, less what those sitting out have spent today.
      Each of those counts as having spent any cap that it's on record as running under for an unbroken,
-     unreported hour. The whole day's spending can be more than today's money.
+     unreported hour, and no cap is raised above its part of what that leaves. But in a round that cuts some
+     caps and leaves the rest standing, they need only count as having spent what the statement says. The
+     whole day's spending can be more than today's money.
    - A campaign that sits out, has a share of 0 or has never been reached gets no part. The others' parts
      add up to all of the money, unless each is at its ceiling.
    - The division keeps each part within a cent of one common rate times its share, raised to its minimum
      or lowered to its ceiling.
 
    Only tested: the curve's part for today, an unreported hour in several pieces, that the division is given
-   the right shares, and that each campaign has its part as its cap by the next poll.
+   the right shares, that each campaign has its part as its cap by the next poll, and that caps stand in
+   every case in which they would with nothing more held back.
 10. **Minimums.**
     - When a round replaces all the caps, each campaign that has had a report and isn't stuck gets at
       least the minimum that applies to it. That's so if the minimums fit in the money available, and in a

@@ -182,8 +182,21 @@ fn targets(statement: Statement, curve: Curve) -> List<Amount> {
   List.filled_by(parts.size, at => allowed_cap(statement.lines[at], parts[at]))
 }
 
+// The caps that would be due if each campaign that sits out had spent only what the statement says.
+// These decide whether caps stand. They're never assigned, since some of their money may be gone.
+fn stated_targets(statement: Statement, curve: Curve) -> List<Amount> {
+  targets(pool.as_stated(statement), curve)
+}
+
 // A new cap for each line, or `only` for some. A line that keeps its cap has 0 in `caps`.
 pub data Assignment { caps: List<Amount>, only: List<Size>? = none }
+
+// The round doesn't replace all the caps, and raises none.
+pub spec fn only_cuts_some(lines: [Line], caps: [Amount], only: List<Size>?) -> Bool {
+  only is not none
+    and caps.size == lines.size
+    and every at, line in lines { caps[at] <= (line.state?.cap else 0) }
+}
 
 // What the campaigns that aren't stuck can still spend today, under the caps that they have.
 pub spec fn still_to_spend(lines: [Line]) -> Int {
@@ -227,11 +240,32 @@ pub fn is_above_ceiling(line: Line) -> Bool {
   not line.is_stuck and line.ceiling is some(ceiling) and standing_cap(line) > ceiling
 }
 
-// A campaign hasn't taken today's latest raise, and is still due one.
+// A campaign hasn't taken today's latest raise, and by the statement is still due one.
 pub fn is_retry_due(statement: Statement, curve: Curve) -> Bool {
   if not statement.lines.any(line => line.has_unmet_raise) { return false }
-  due = targets(statement, curve)
+  due = stated_targets(statement, curve)
   any at, line in statement.lines { line.has_unmet_raise and due[at] > standing_cap(line) }
+}
+
+fn are_in_place(lines: [Line]) -> Bool { lines.all(line => line.is_stuck or line.has_todays_cap) }
+
+spec fn have_caps(lines: [Line], caps: [Amount]) -> Bool {
+  caps.size == lines.size and every at, line in lines {
+    caps[at] == if line.is_stuck { 0 } else { standing_cap(line) }
+  }
+}
+
+// No cap is above the one that's due, and new ones wouldn't total more.
+fn are_on_target(lines: [Line], due: [Amount], room: Amount) -> Bool {
+  proved require due.size == lines.size
+  claim if have_caps(lines, due) { result }
+  claim if result {
+    every at, line in lines { line.is_stuck or standing_cap(line) <= due[at] }
+  }
+
+  standing = without_stuck(lines, lines.map(standing_cap))
+  prove if have_caps(lines, due) { standing == due }
+  min(due.sum(), room) <= standing.sum() and every at in 0..due.size { standing[at] <= due[at] }
 }
 
 // A cap covers the whole day, but a new one has to fit in what's left now. So on the month's last
@@ -240,16 +274,15 @@ pub fn should_spare(statement: Statement, curve: Curve) -> Bool {
   spec lines = statement.lines
   claim result
     == (lines.all(line => line.is_stuck or line.has_todays_cap)
-      and without_stuck(lines, targets(statement, curve)).sum() > room_left(lines)
+      and without_stuck(lines, targets(pool.as_stated(statement), curve)).sum() > room_left(lines)
       and (standing_caps(lines) >= room_left(lines) or is_retry_due(statement, curve))
       and statement.total().remaining() >= 0)
 
   room = room_in(statement)
-  is_in_place = statement.lines.all(line => line.is_stuck or line.has_todays_cap)
   is_overspent = statement.total().remaining() < 0  // Then no cut is enough.
   is_new_raise = standing_caps(statement.lines) < room and not is_retry_due(statement, curve)
-  if not is_in_place or is_overspent or is_new_raise { return false }
-  without_stuck(statement.lines, targets(statement, curve)).sum() > room
+  if not are_in_place(statement.lines) or is_overspent or is_new_raise { return false }
+  without_stuck(statement.lines, stated_targets(statement, curve)).sum() > room
 }
 
 // Returns none if the standing caps should stay. A line that `is_stuck` keeps its cap.
@@ -262,9 +295,19 @@ pub fn assign(statement: Statement, curve: Curve) -> Assignment? {
   // The new caps don't hand out money that a stuck campaign may spend too.
   claim if result is some(new) { new.caps.sum() <= room_left(lines) }
 
-  // Pooled money isn't given out twice.
+  // Pooled money isn't given out twice. A cut for a shortfall divides nothing, so the cap that it
+  // leaves may include what's withheld for its own campaign.
   claim if statement.is_pooled and result is some(new) {
     new.caps.sum() <= pool.money_to_divide(statement, curve)
+      or (only_cuts_some(lines, new.caps, new.only)
+        and new.caps.sum() <= pool.money_to_divide(pool.as_stated(statement), curve))
+  }
+
+  // No cap is raised above what's due, so none gets what a campaign sitting out may have spent.
+  claim if result is some(new) {
+    every at, line in lines {
+      new.caps[at] <= max(standing_cap(line), targets(statement, curve)[at])
+    }
   }
 
   // No cap is above its ceiling, whether it's new or left standing.
@@ -330,34 +373,56 @@ pub fn assign(statement: Statement, curve: Curve) -> Assignment? {
   }
 
   // Otherwise they only change to try a raise again. That takes no cap below what it's due, and
-  // cuts none at all if they're affordable with the raises taken.
+  // cuts none at all if they're affordable with the raises taken. Nor does it cut one merely
+  // because of what's withheld for a campaign that sits out.
+  spec due_as_stated = without_stuck(lines, targets(pool.as_stated(statement), curve))
   claim if is_squeezed and not needs_cut and result is some(new) {
     is_retry_due(statement, curve) and new.only is some(changed) and every at in changed {
       new.caps[at] > standing_cap(lines[at])
-        or (new.caps[at] == due[at] and not retries.can_afford_raises(statement, due))
+        or (new.caps[at] == due[at]
+          and standing_cap(lines[at]) > due_as_stated[at]
+          and not retries.can_afford_raises(statement, due)
+          and not retries.can_afford_raises(statement, due_as_stated))
     }
   }
 
   claim if result is some(new) and new.only is not none { is_squeezed }
 
+  // Even if new caps would fit, those in place stand if they're just what the statement calls for.
+  claim if are_in_place(lines)
+      and not is_squeezed
+      and not needs_cut
+      and have_caps(lines, due_as_stated) {
+    result is none
+  }
+
   wanted = without_stuck(statement.lines, targets(statement, curve))
-  standing = without_stuck(statement.lines, statement.lines.map(standing_cap))
+  stated = without_stuck(statement.lines, stated_targets(statement, curve))
   room = room_in(statement)
   left = spendable_in(statement)
   prove every at, line in lines { is_within(wanted[at], line.ceiling) }
   prove if statement.is_pooled { wanted.sum() <= pool.money_to_divide(statement, curve) }
   prove curve.is_spending_day(statement.calendar.today.date) or wanted.sum() == 0
-  prove standing.sum() == lines.sum(line => if line.is_stuck { 0 } else { standing_cap(line) })
-  may_stand = unspent_caps(statement.lines) <= left and not statement.lines.any(is_above_ceiling)
-  is_raise = min(wanted.sum(), room) > standing.sum()
-  is_spared = should_spare(statement, curve)
-  is_on_target = every at in 0..wanted.size { standing[at] <= wanted[at] }
-  if may_stand and is_spared and is_retry_due(statement, curve) {
-    return retries.retry_raises(statement, wanted)
+  prove if statement.is_pooled {
+    stated.sum() <= pool.money_to_divide(pool.as_stated(statement), curve)
   }
 
-  if may_stand and (is_spared or (is_on_target and not is_raise)) { return none }
+  prove curve.is_spending_day(statement.calendar.today.date) or stated.sum() == 0
+  prove room <= money_left(lines)
+  prove curve.is_spending_day(statement.calendar.today.date)
+    or every at in 0..lines.size { wanted[at] == 0 and stated[at] == 0 }
+  may_stand = unspent_caps(statement.lines) <= left and not statement.lines.any(is_above_ceiling)
+  is_spared = should_spare(statement, curve)
+  is_on_target = are_on_target(statement.lines, wanted, room)
+    or (are_in_place(statement.lines) and are_on_target(statement.lines, stated, room))
+  if may_stand and is_spared and is_retry_due(statement, curve) {
+    would_stand = retries.retry_raises(statement, stated, stated) is none
+    return if would_stand { none } else { retries.retry_raises(statement, wanted, stated) }
+  }
+
+  if may_stand and (is_spared or is_on_target) { return none }
   if is_spared and cut_few(statement.lines, wanted, room, left) is some(cuts) {
+    prove every at, line in lines { cuts.caps[at] <= standing_cap(line) }
     return Assignment { caps: cuts.caps, only: cuts.changed }
   }
 

@@ -259,6 +259,15 @@ test "a raise that's tried again takes none of what a campaign sitting out may h
     == Assignment { caps: [150, 0, 0], only: [0] }
 }
 
+test "the one cut is only for the shortfall, however little the pool has left to divide" {
+  var lines = in_place([(300, 30, 300), (99, 10, 100)])
+  for edit line in lines { line.share = 1 }
+  lines[0].state = State { status: :paused_by_person, cap: 300 }
+  lines[0].most_today = 300
+  expect assign(Statement { ..noon_in_march(31, lines), is_pooled: true }, flat_curve)
+    == Assignment { caps: [299, 0], only: [0] }
+}
+
 type Small = Int where 0 <= it <= 300
 type LateDay = Int where 29 <= it <= 31
 

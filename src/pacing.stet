@@ -5,7 +5,7 @@ import tasks
 import time { Date }
 import ./account { AskedRaise, RefusedCut }
 import ./books { Accounts, Books }
-import ./caps { is_within, money_left }
+import ./caps { is_within, money_left, only_cuts_some }
 import ./config { Campaign, Config }
 import ./crew { Crew, Job, Roster }
 import ./fan_out { try_each }
@@ -167,7 +167,10 @@ fn adjust_caps(setup: Config, edit stuck: Set<Text>, due: MonotonicTime) -> Bool
   // No cap is above its ceiling in the config, and a pool's list fits in today's money.
   claim before Crew.hand_out(changes) {
     last Plan.new(current, _) returned some(first)
-      and (not setup.is_pooled or first.caps.sum() <= pool.money_to_divide(current, setup.curve))
+      and (not setup.is_pooled
+        or first.caps.sum() <= pool.money_to_divide(current, setup.curve)
+        or (only_cuts_some(current.lines, first.caps, first.only)
+          and first.caps.sum() <= pool.money_to_divide(pool.as_stated(current), setup.curve)))
       and every _, change in changes {
         change.at < setup.campaigns.size
           and is_within(change.cap, setup.campaigns[change.at].ceiling)

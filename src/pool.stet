@@ -71,6 +71,15 @@ fn withheld_for(line: Line) -> Amount {
   if sits_out(line) { max(line.spending.today, line.most_today) } else { 0 }
 }
 
+// Supposes that each campaign has spent only what the statement says, so that no more is withheld.
+pub fn as_stated(statement: Statement) -> Statement {
+  claim result == Statement { ..statement, lines: result.lines }
+  claim result.lines.size == statement.lines.size
+  claim every at, line in result.lines { line == Line { ..statement.lines[at], most_today: 0 } }
+
+  Statement { ..statement, lines: statement.lines.map(line => Line { ..line, most_today: 0 }) }
+}
+
 // Today's money, less what those sitting out may have spent of it.
 pub fn money_to_divide(statement: Statement, curve: Curve) -> Amount {
   claim result == max(

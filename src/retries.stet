@@ -5,14 +5,15 @@ import ./pool
 import ./statement { Line, Statement }
 
 // Moves caps towards those that are `wanted`, as far as they fit. Returns none if none can move.
-pub fn retry_raises(statement: Statement, wanted: [Amount]) -> Assignment? {
+// A cap is only cut if the `stated` ones, for which nothing more is withheld, call for that too.
+pub fn retry_raises(statement: Statement, wanted: [Amount], stated: [Amount]) -> Assignment? {
   spec lines = statement.lines
-  proved require wanted.size == statement.lines.size
+  proved require wanted.size == statement.lines.size and stated.size == wanted.size
   proved require every at, line in statement.lines { not line.is_stuck or wanted[at] == 0 }
   proved require still_to_spend(statement.lines) <= spendable(statement.lines)
   claim if result is some(new) {
     new.caps.size == lines.size
-      and new.caps.sum() <= room_left(lines)
+      and new.caps.sum() <= min(room_left(lines), wanted.sum())
       and every at, cap in new.caps { cap <= wanted[at] }
   }
 
@@ -28,17 +29,32 @@ pub fn retry_raises(statement: Statement, wanted: [Amount]) -> Assignment? {
   claim if result is some(new) and new.only is some(changed) {
     every at in changed {
       new.caps[at] > movable_cap(lines[at])
-        or (new.caps[at] == wanted[at] and not can_afford_raises(statement, wanted))
+        or (new.caps[at] == wanted[at]
+          and movable_cap(lines[at]) > stated[at]
+          and not can_afford_raises(statement, wanted)
+          and not can_afford_raises(statement, stated))
     }
   }
 
   standing = statement.lines.map(movable_cap)
-  should_cut = standing.sum() < caps.room_in(statement) and not can_afford_raises(statement, wanted)
-  kept: List<Amount> = List.filled_by(standing.size, at => if should_cut {
-    min(standing[at], wanted[at])
-  } else {
-    standing[at]
-  })
+  should_cut = standing.sum() < caps.room_in(statement)
+    and not can_afford_raises(statement, wanted)
+    and not can_afford_raises(statement, stated)
+  kept: List<Amount> = List.filled_by(
+    standing.size,
+    at => if should_cut and standing[at] > stated[at] {
+      min(standing[at], wanted[at])
+    } else {
+      standing[at]
+    },
+  )
+
+  prove every at, cap in newly_assigned(lines, kept) {
+    cap <= if should_cut { standing[at] } else { 0 }
+  }
+
+  prove newly_assigned(lines, kept).sum() <= standing.sum()
+  prove should_cut or newly_assigned(lines, kept).sum() == 0
 
   // A raise that's likely to be refused again doesn't crowd out one that isn't.
   likely: List<Amount> = List.filled_by(wanted.size, at => if statement.lines[at].has_unmet_raise {
@@ -53,6 +69,8 @@ pub fn retry_raises(statement: Statement, wanted: [Amount]) -> Assignment? {
   changed = List.filled_by(raised.size, at => Size(at)).filter(at => raised[at] != standing[at])
   if changed.is_empty() { return none }
   assigned = newly_assigned(statement.lines, raised)
+  prove every at, cap in assigned { cap <= wanted[at] }
+  prove assigned.sum() <= wanted.sum()
   spec unspent = unspent_under(lines, raised)
   prove every at in 0..lines.size { changed.has(at) == (raised[at] != standing[at]) }
   proof caps.sum_is_still_to_spend(lines, assigned, changed, unspent, lines.size)
