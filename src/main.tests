@@ -1762,6 +1762,21 @@ test "a config with the new fields is accepted" {
   })
 }
 
+test "a pool's unknown zone, lack of shares or repeated campaign stops a command before it prints" {
+  config = world.january_config(pooled)
+  (mistaken, named) = each(
+    (world.january_config(pooled + `"time_zone": "Europe/Parys",`), "Europe/Parys"),
+    (config.replace(": 5,", ": 0,").replace(": 3,", ": 0,").replace(": 2,", ": 0,"), "share"),
+    (config.replace(`"name": "brand"`, `"name": "search"`), "search"),
+    (config.replace(`"id": "brand"`, `"id": "search"`), "twice"),
+  )
+  with_config(() => {
+    write_file("pacer.json", mistaken)
+    run = run_command(each("run", "statement"))
+    expect run.exit_code == 2 and run.stdout == "" and run.stderr.contains(named)
+  })
+}
+
 // Charges each campaign up to now, so that a change by hand isn't backdated to the last poll.
 fn catch_up() {
   for id in world.trio { _ = Peers.spent_so_far(id, Clock.now()) }
