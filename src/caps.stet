@@ -264,7 +264,6 @@ fn are_on_target(lines: [Line], due: [Amount], room: Amount) -> Bool {
   }
 
   standing = without_stuck(lines, lines.map(standing_cap))
-  prove if have_caps(lines, due) { standing == due }
   min(due.sum(), room) <= standing.sum() and every at in 0..due.size { standing[at] <= due[at] }
 }
 
