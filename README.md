@@ -124,6 +124,11 @@ it's changed, and a cap of 0 spends nothing. A day's `revision` rises when its f
 
 ## Limits
 
+The month can be overspent if a platform ignores a cap that it has confirmed, refuses both a cut and the
+pause, revises a figure upward too late to make up for it, or goes on spending while the pacer is stopped
+or can't reach it. If minimums use up the budget early, the old caps still spend from midnight until their
+cuts arrive.
+
 - There's one platform protocol, so each real platform needs an adapter to it. There's one token for an
   address, chosen by scheme, host and port, so two accounts need adapters on different ports.
 - A campaign that has never been reached counts as having spent 0, and its share isn't divided among the
@@ -232,26 +237,27 @@ Three gaps apply throughout:
 
    Only tested: that each look and each change is recorded, that a raise or a resume is saved before it's
    sent, and that an hour in several pieces counts as the whole cap.
-5. **Pages.** A page is judged broken just when its latest probe and at least three of the last five
-   failed, and working just when the last three passed. It counts as broken from the one until the other.
+5. **Pausing and resuming.** A page is judged broken just when its latest probe and at least three of the
+   last five failed, and working just when the last three passed. It counts as broken from the one until the other.
    The pacer pauses a campaign only for a broken page or a refused cap that's been reached. When it looks
    up a running campaign with either, it does ask for the pause. The task that probes makes no other calls,
    and saves nothing. Only tested: the probing and its schedule, cookies and redirects, finding the text,
    and which campaigns are looked up and when.
+
+   The pacer resumes a campaign only if its page was judged working when it last checked, and no refused
+   cut is in the way. A refused cut is in the way while the cap is still above it, unless it's today's cut
+   and today's spending is below it. When the pacer looks up one of its own pauses and finds that it may
+   resume, it does ask to. Only tested: that it checks the page just before each attempt, noting a refusal,
+   dropping it when it's taken or no longer needed, keeping it across a restart, and which reason is shown
+   for a pause.
 6. **The statement.** Each line has its own campaign's spending, and its confirmed, estimated and remaining
    money add up to its budget. The budgets, with what's unassigned, add up to the monthly one. Without
    pooling, each is within a cent of its share. Dividing a pool leaves no Remaining negative, and gives 0
    to a campaign that sits out. Only tested: that a pool's statement shows that division, the other exact
    amounts, and printing the table, with its Unassigned line.
-7. **Resuming.** The pacer resumes a campaign only if its page was judged working when it last checked, and
-   no refused cut is in the way. A refused cut is in the way while the cap is still above it, unless it's
-   today's cut and today's spending is below it. When the pacer looks up one of its own pauses and finds
-   that it may resume, it does ask to. Only tested: that it checks the page just before each attempt, noting
-   a refusal, dropping it when it's taken or no longer needed, keeping it across a restart, and which reason
-   is shown for a pause.
-8. **Ceilings.** No new cap is above its campaign's ceiling, and a round leaves none standing above it
+7. **Ceilings.** No new cap is above its campaign's ceiling, and a round leaves none standing above it
    unless that campaign is stuck. Only tested: reading the ceiling from the config.
-9. **Pooling.**
+8. **Pooling.**
    - One round's new caps total no more than today's money, less what those sitting out have spent today.
      Each of those counts as having spent any cap that it's on record as running under for an unbroken,
      unreported hour, and no cap is raised above its part of what that leaves. But in a round that cuts some
@@ -265,19 +271,19 @@ Three gaps apply throughout:
    Only tested: the curve's part for today, an unreported hour in several pieces, that the division is given
    the right shares, that each campaign has its part as its cap by the next poll, and that caps stand in
    every case in which they would with nothing more held back.
-10. **Minimums.**
-    - When a round replaces all the caps, each campaign that has had a report and isn't stuck gets at
-      least the minimum that applies to it. That's so if the minimums fit in the money available, and in a
-      pool's money for today.
-    - In such a round, a minimum adds nothing for a campaign that sits out or has a share of 0.
-    - On a day whose weight is 0, every new cap is 0, and only a stuck campaign keeps a higher one.
-    - A campaign that has had no report is never raised.
-    - With no minimums, money is divided and scaled down as if they didn't exist.
+9. **Minimums.**
+   - When a round replaces all the caps, each campaign that has had a report and isn't stuck gets at
+     least the minimum that applies to it. That's so if the minimums fit in the money available, and in a
+     pool's money for today.
+   - In such a round, a minimum adds nothing for a campaign that sits out or has a share of 0.
+   - On a day whose weight is 0, every new cap is 0, and only a stuck campaign keeps a higher one.
+   - A campaign that has had no report is never raised.
+   - With no minimums, money is divided and scaled down as if they didn't exist.
 
-    Only tested: reading the minimum from the config, a day's weight, the size of a campaign's own part,
-    that it's raised no further than its minimum, that minimums are kept when caps are trimmed or cut to
-    their ceilings, how minimums that don't fit are scaled, that the division ends, and that the statement
-    ignores minimums.
+   Only tested: reading the minimum from the config, a day's weight, the size of a campaign's own part,
+   that it's raised no further than its minimum, that minimums are kept when caps are trimmed or cut to
+   their ceilings, how minimums that don't fit are scaled, that the division ends, and that the statement
+   ignores minimums.
 
 Everything else is tested, mostly by running the whole program against fake platforms: for a simulated
 month, with late reports and revisions; in other time zones, across midnights and changes of the
