@@ -43,50 +43,54 @@ test "before the first poll, the statement has the whole budget" {
   })
 }
 
-table Mistake   | good: Str           | bad: Str                             | message: Str {
-  part_cent     | "3100.00"           | "3100.005"                           | "monthly_budget"
-  negative      | "3100.00"           | "-1"                                 | "monthly_budget"
-  misspelled    | `"share"`           | `"shares"`                           | "shares"
-  no_zone       | "Paris"             | "Parys"                              | "no time zone"
-  no_interval   | `"time_zone"`       | `"poll_seconds": 0, "time_zone"`     | "poll_seconds"
-  odd_pooling   | `"time_zone"`       | `"pooled": "sometimes", "time_zone"` | "pooled"
-  no_platform   | `"search": `        | `"video": `                          | "spring is on an unknown platform"
-  same_platform | "social.example"    | "search.example/"                    | "the same address"
-  same_name     | "brand"             | "spring"                             | "two campaigns are named spring"
-  same_id       | `"2"`               | `"1"`                                | "is listed twice"
-  no_page       | "https://a.example" | "a.example"                          | "spring has to be http or https"
+// Each makes `good_config` bad, by writing `bad` in place of `good`. The refusal has `message`.
+table Mistake       | good: Str             | bad: Str                                 | message: Str {
+  part_cent         | "3100.00"             | "3100.005"                               | "monthly_budget"
+  negative          | "3100.00"             | "-1"                                     | "monthly_budget"
+  misspelled        | `"share"`             | `"shares"`                               | "shares"
+  no_zone           | "Paris"               | "Parys"                                  | "no time zone Europe/Parys"
+  no_poll_interval  | `"time_zone"`         | `"poll_seconds": 0, "time_zone"`         | "poll_seconds"
+  no_probe_interval | `"time_zone"`         | `"probe_seconds": 0, "time_zone"`        | "probe_seconds"
+  odd_pooling       | `"time_zone"`         | `"pooled": "sometimes", "time_zone"`     | "pooled"
+  no_platform       | `"search": `          | `"video": `                              | "spring is on an unknown platform"
+  other_platform    | `"search", "id": "2"` | `"other", "id": "2"`                     | "brand is on an unknown platform"
+  same_platform     | "social.example"      | "search.example/"                        | "the same address"
+  same_name         | "brand"               | "spring"                                 | "two campaigns are named spring"
+  same_id           | `"2"`                 | `"1"`                                    | "is listed twice"
+  no_scheme         | "https://a.example"   | "a.example"                              | "spring has to be http or https"
+  relative_page     | "https://b.example"   | "/signup"                                | "the address for brand"
+  page_with_dots    | "a.example"           | "a.example/offers/../join"               | "the address for spring"
+  page_with_dot     | "a.example"           | "a.example/./join"                       | "the address for spring"
+  page_on_port_0    | "a.example"           | "a.example:0"                            | "the address for spring"
+  negative_ceiling  | `"share"`             | `"max_daily_cap": -1, "share"`           | "max_daily_cap"
+  part_cent_ceiling | `"share"`             | `"max_daily_cap": 60.005, "share"`       | "max_daily_cap"
+  huge_ceiling      | `"share"`             | `"max_daily_cap": 100000000001, "share"` | "max_daily_cap"
+  negative_minimum  | `"share"`             | `"min_daily_cap": -1, "share"`           | "min_daily_cap"
+  part_cent_minimum | `"share"`             | `"min_daily_cap": 60.005, "share"`       | "min_daily_cap"
+  huge_minimum      | `"share"`             | `"min_daily_cap": 100000000001, "share"` | "min_daily_cap"
+}
+
+// Expects both commands to refuse this config before they print anything, with pooling or without,
+// and wherever the file is.
+fn check_is_refused(config: Str, message: Str) {
+  pooling = each("", `"pooled": true, `)
+  file = each("pacer.json", "other.json")
+  option = if file == "pacer.json" { "" } else { "--config {file} " }
+  with_config(() => {
+    write_file(file, config.replace(`"monthly_budget"`, pooling + `"monthly_budget"`))
+    run = run_command(option + each("run", "statement"))
+    expect run.exit_code == 2 and run.stdout == "" and run.stderr.contains(message)
+  })
 }
 
 test "a mistake in the config is refused, and named" {
   mistake = each(Mistake.all)
-  with_config(() => {
-    write_file("other.json", good_config.replace(mistake.good, mistake.bad))
-    run = run_command("--config other.json statement")
-    expect run.exit_code == 2 and run.stderr.contains(mistake.message)
-  })
+  check_is_refused(good_config.replace(mistake.good, mistake.bad), mistake.message)
 }
 
-test "an interval of 0, a relative page or an unknown platform stops a command before it prints" {
-  (good, bad, named) = each(
-    (`"time_zone"`, `"probe_seconds": 0, "time_zone"`, "probe_seconds"),
-    (`"time_zone"`, `"pooled": true, "poll_seconds": 0, "time_zone"`, "poll_seconds"),
-    ("https://b.example/?utm=x#join", "/signup", "brand"),
-    (`"search", "id": "2"`, `"other", "id": "2"`, "brand"),
-  )
-  with_config(() => {
-    write_file("pacer.json", good_config.replace(good, bad))
-    run = run_command(each("run", "statement"))
-    expect run.exit_code == 2 and run.stdout == "" and run.stderr.contains(named)
-  })
-}
-
-test "a page that no probe could be sent to is refused" {
-  page = each("https://a.example/offers/../join", "https://a.example/./join", "https://a.example:0")
-  with_config(() => {
-    write_file("pacer.json", good_config.replace("https://a.example", page))
-    run = run_command("statement")
-    expect run.exit_code == 2 and run.stderr.contains("the address for spring")
-  })
+test "a config whose shares are all 0 is refused" {
+  no_shares = good_config.replace(`"share": 3`, `"share": 0`).replace(`"2"`, `"2", "share": 0`)
+  check_is_refused(no_shares, "share")
 }
 
 test "a platform is refused under a second name, however its address is spelled" {
@@ -114,6 +118,33 @@ test "a config with nobody to spend the budget is refused" {
     expect run_command("statement") == CommandResult {
       exit_code: 2,
       stderr: "pacer: at least one campaign needs a share above 0\n",
+    }
+  })
+}
+
+// Gives spring more fields, each of which ends with a comma.
+fn spring_with(fields: Str) -> Text { good_config.replace(`"share"`, fields + `"share"`) }
+
+test "pooling, a ceiling, and a minimum that equals its ceiling are accepted" {
+  (pooling, fields) = each(
+    (`"pooled": true,`, `"max_daily_cap": 60.5,`),
+    (`"pooled": false,`, `"max_daily_cap": 0,`),
+    (`"pooled": true,`, `"min_daily_cap": 60.5, "max_daily_cap": 60.5,`),
+  )
+  with_config(() => {
+    write_file("pacer.json", spring_with(fields).replace(`"time_zone"`, pooling + `"time_zone"`))
+    expect run_command("pause video")
+      == CommandResult { exit_code: 1, stderr: "pacer: there's no campaign named video\n" }
+  })
+}
+
+test "a minimum above its ceiling is refused, and named" {
+  ceiling = each("60.5", "0")
+  with_config(() => {
+    write_file("pacer.json", spring_with("\"min_daily_cap\": 60.51, \"max_daily_cap\": {ceiling},"))
+    expect run_command("run") == CommandResult {
+      exit_code: 2,
+      stderr: "pacer: campaign spring has a min_daily_cap above its max_daily_cap\n",
     }
   })
 }
@@ -1669,15 +1700,6 @@ fn set_field(id: Str, field: Str, amount: Str) {
 
 fn set_ceiling(id: Str, amount: Str) { set_field(id, "max_daily_cap", amount) }
 
-test "a ceiling is written and limited like the budget" {
-  amount = each("-1", "60.005", "100000000001")
-  in_january(1, () => {
-    set_ceiling("brand", amount)
-    run = run_command(each("run", "statement"))
-    expect run.exit_code == 2 and run.stdout == "" and run.stderr.contains("max_daily_cap")
-  })
-}
-
 // A month's tests poll at midnight and at noon.
 const twice_a_day = `"poll_seconds": 43200, "probe_seconds": 43200,`
 
@@ -1752,30 +1774,6 @@ test "a campaign whose cut to its ceiling is refused is paused there, and the ot
 // ## Pooling
 
 const pooled = `"pooled": true,`
-
-test "a config with the new fields is accepted" {
-  (setting, ceiling) = each(("true", "60.5"), ("false", "0"))
-  in_january(1, "\"pooled\": {setting},", () => {
-    set_ceiling("brand", ceiling)
-    expect run_command("pause video")
-      == CommandResult { exit_code: 1, stderr: "pacer: there's no campaign named video\n" }
-  })
-}
-
-test "a pool's unknown zone, lack of shares or repeated campaign stops a command before it prints" {
-  config = world.january_config(pooled)
-  (mistaken, named) = each(
-    (world.january_config(pooled + `"time_zone": "Europe/Parys",`), "Europe/Parys"),
-    (config.replace(": 5,", ": 0,").replace(": 3,", ": 0,").replace(": 2,", ": 0,"), "share"),
-    (config.replace(`"name": "brand"`, `"name": "search"`), "search"),
-    (config.replace(`"id": "brand"`, `"id": "search"`), "twice"),
-  )
-  with_config(() => {
-    write_file("pacer.json", mistaken)
-    run = run_command(each("run", "statement"))
-    expect run.exit_code == 2 and run.stdout == "" and run.stderr.contains(named)
-  })
-}
 
 // Charges each campaign up to now, so that a change by hand isn't backdated to the last poll.
 fn catch_up() {
@@ -2296,35 +2294,6 @@ test "whoever sits out of a pool's last day, it costs only the time that they we
 // ## Minimums
 
 fn set_minimum(id: Str, amount: Str) { set_field(id, "min_daily_cap", amount) }
-
-test "a minimum is written and limited like a ceiling" {
-  amount = each("-1", "60.005", "100000000001")
-  in_january(1, each("", pooled), () => {
-    set_minimum("brand", amount)
-    run = run_command(each("run", "statement"))
-    expect run.exit_code == 2 and run.stdout == "" and run.stderr.contains("min_daily_cap")
-  })
-}
-
-test "a minimum may equal its ceiling" {
-  in_january(1, pooled, () => {
-    set_minimum("brand", "60.5")
-    set_ceiling("brand", "60.5")
-    expect run_command("pause video")
-      == CommandResult { exit_code: 1, stderr: "pacer: there's no campaign named video\n" }
-  })
-}
-
-test "a minimum above its ceiling is refused, and named" {
-  in_january(1, () => {
-    set_minimum("brand", "60.51")
-    set_ceiling("brand", each("60.5", "0"))
-    expect run_command("run") == CommandResult {
-      exit_code: 2,
-      stderr: "pacer: campaign brand has a min_daily_cap above its max_daily_cap\n",
-    }
-  })
-}
 
 const quiet_weekends =
   `"weekday_curve": {"mon":3, "tue":3, "wed":3, "thu":3, "fri":3, "sat":1, "sun":0},`
