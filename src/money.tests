@@ -42,7 +42,7 @@ test "the largest limits don't overflow" {
   expect split_within(most, [1_000_000, 1_000_000], [31 * most, 1]) == [most - 1, 1]
 }
 
-// The exact parts, as numerators over one denominator, in the ticket's words.
+// A slow model of `split_within`. It returns the exact parts, as numerators over one denominator.
 fn exact_parts(total: Int, weights: [Int], limits: [Int]) -> (List<Int>, Int) {
   places = List.filled_by(weights.size, at => at)
   var at_limit = List<Int>()
@@ -94,7 +94,8 @@ test "the largest floors don't overflow" {
   expect split_between(most, [most, most], [0, most - 1], [most, most]) == [1, most - 1]
 }
 
-// The exact parts, in the ticket's words. The common rate is found by halving.
+// A slow model of `split_between`. Each part is one common rate times its weight, kept between its
+// floor and its limit. The rate is found by halving.
 fn parts_at_one_rate(
   total: Int,
   weights: [Amount],
