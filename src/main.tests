@@ -44,30 +44,33 @@ test "before the first poll, the statement has the whole budget" {
 }
 
 // Each makes `good_config` bad, by writing `bad` in place of `good`. The refusal has `message`.
-table Mistake       | good: Str             | bad: Str                                 | message: Str {
-  part_cent         | "3100.00"             | "3100.005"                               | "monthly_budget"
-  negative          | "3100.00"             | "-1"                                     | "monthly_budget"
-  misspelled        | `"share"`             | `"shares"`                               | "shares"
-  no_zone           | "Paris"               | "Parys"                                  | "no time zone Europe/Parys"
-  no_poll_interval  | `"time_zone"`         | `"poll_seconds": 0, "time_zone"`         | "poll_seconds"
-  no_probe_interval | `"time_zone"`         | `"probe_seconds": 0, "time_zone"`        | "probe_seconds"
-  odd_pooling       | `"time_zone"`         | `"pooled": "sometimes", "time_zone"`     | "pooled"
-  no_platform       | `"search": `          | `"video": `                              | "spring is on an unknown platform"
-  other_platform    | `"search", "id": "2"` | `"other", "id": "2"`                     | "brand is on an unknown platform"
-  same_platform     | "social.example"      | "search.example/"                        | "the same address"
-  same_name         | "brand"               | "spring"                                 | "two campaigns are named spring"
-  same_id           | `"2"`                 | `"1"`                                    | "is listed twice"
-  no_scheme         | "https://a.example"   | "a.example"                              | "spring has to be http or https"
-  relative_page     | "https://b.example"   | "/signup"                                | "the address for brand"
-  page_with_dots    | "a.example"           | "a.example/offers/../join"               | "the address for spring"
-  page_with_dot     | "a.example"           | "a.example/./join"                       | "the address for spring"
-  page_on_port_0    | "a.example"           | "a.example:0"                            | "the address for spring"
-  negative_ceiling  | `"share"`             | `"max_daily_cap": -1, "share"`           | "max_daily_cap"
-  part_cent_ceiling | `"share"`             | `"max_daily_cap": 60.005, "share"`       | "max_daily_cap"
-  huge_ceiling      | `"share"`             | `"max_daily_cap": 100000000001, "share"` | "max_daily_cap"
-  negative_minimum  | `"share"`             | `"min_daily_cap": -1, "share"`           | "min_daily_cap"
-  part_cent_minimum | `"share"`             | `"min_daily_cap": 60.005, "share"`       | "min_daily_cap"
-  huge_minimum      | `"share"`             | `"min_daily_cap": 100000000001, "share"` | "min_daily_cap"
+table Mistake        | good: Str             | bad: Str                                 | message: Str {
+  part_cent          | "3100.00"             | "3100.005"                               | "monthly_budget"
+  negative           | "3100.00"             | "-1"                                     | "monthly_budget"
+  misspelled         | `"share"`             | `"shares"`                               | "shares"
+  no_zone            | "Paris"               | "Parys"                                  | "no time zone Europe/Parys"
+  misspelled_ceiling | `"share"`             | `"max_daily_caps": 60, "share"`          | "max_daily_caps"
+  blank_name         | "brand"               | " "                                      | "blank"
+  slash_in_platform  | `"search"`            | `"ads/eu"`                               | "slash"
+  no_poll_interval   | `"time_zone"`         | `"poll_seconds": 0, "time_zone"`         | "poll_seconds"
+  no_probe_interval  | `"time_zone"`         | `"probe_seconds": 0, "time_zone"`        | "probe_seconds"
+  odd_pooling        | `"time_zone"`         | `"pooled": "sometimes", "time_zone"`     | "pooled"
+  no_platform        | `"search": `          | `"video": `                              | "spring is on an unknown platform"
+  other_platform     | `"search", "id": "2"` | `"other", "id": "2"`                     | "brand is on an unknown platform"
+  same_platform      | "social.example"      | "search.example/"                        | "the same address"
+  same_name          | "brand"               | "spring"                                 | "two campaigns are named spring"
+  same_id            | `"2"`                 | `"1"`                                    | "is listed twice"
+  no_scheme          | "https://a.example"   | "a.example"                              | "spring has to be http or https"
+  relative_page      | "https://b.example"   | "/signup"                                | "the address for brand"
+  page_with_dots     | "a.example"           | "a.example/offers/../join"               | "the address for spring"
+  page_with_dot      | "a.example"           | "a.example/./join"                       | "the address for spring"
+  page_on_port_0     | "a.example"           | "a.example:0"                            | "the address for spring"
+  negative_ceiling   | `"share"`             | `"max_daily_cap": -1, "share"`           | "max_daily_cap"
+  part_cent_ceiling  | `"share"`             | `"max_daily_cap": 60.005, "share"`       | "max_daily_cap"
+  huge_ceiling       | `"share"`             | `"max_daily_cap": 100000000001, "share"` | "max_daily_cap"
+  negative_minimum   | `"share"`             | `"min_daily_cap": -1, "share"`           | "min_daily_cap"
+  part_cent_minimum  | `"share"`             | `"min_daily_cap": 60.005, "share"`       | "min_daily_cap"
+  huge_minimum       | `"share"`             | `"min_daily_cap": 100000000001, "share"` | "min_daily_cap"
 }
 
 // Expects both commands to refuse this config before they print anything, with pooling or without,
@@ -91,6 +94,18 @@ test "a mistake in the config is refused, and named" {
 test "a config whose shares are all 0 is refused" {
   no_shares = good_config.replace(`"share": 3`, `"share": 0`).replace(`"2"`, `"2", "share": 0`)
   check_is_refused(no_shares, "share")
+}
+
+test "a curve whose weights are all 0 is refused" {
+  curve = `"weekday_curve": {"mon":0, "tue":0, "wed":0, "thu":0, "fri":0, "sat":0, "sun":0},`
+  check_is_refused(good_config.replace(`"time_zone"`, curve + `"time_zone"`), "weight")
+}
+
+test "a config that's missing is named, and the usual one isn't read in its place" {
+  with_config(() => {
+    run = run_command("--config missing.json statement")
+    expect run.exit_code == 2 and run.stdout == "" and run.stderr.contains("missing.json")
+  })
 }
 
 test "a platform is refused under a second name, however its address is spelled" {
@@ -152,8 +167,27 @@ test "a minimum above its ceiling is refused, and named" {
 test "damaged accounts aren't taken for empty ones" {
   with_config(() => {
     write_file("data/accounts.json", `{"by_key": `)
-    run = run_command("statement")
-    expect run.exit_code == 1 and run.stderr.contains("is damaged")
+    run = run_command(each("run", "statement"))
+    expect run.exit_code == 1 and run.stdout == "" and run.stderr.contains("is damaged")
+  })
+}
+
+test "a campaign that has left the config with only estimated spending is refused, and named" {
+  (folder, command) = each(("data", "run"), ("books", "--data books statement"))
+  with_config(() => {
+    write_file(
+      "{folder}/accounts.json",
+      """
+        \{"by_key": \{"ads/video": \{
+          "state": \{"status": "running", "cap": 7500},
+          "figures": \{"by_day": \{}},
+          "history": \{"current_cap": 7500, "updated_at": "2027-01-01T00:00:00Z"}
+        }}}
+        """,
+    )
+    run = run_command(command)
+    expect run.exit_code == 1 and run.stdout == ""
+    expect run.stderr.contains("ads/video") and run.stderr.contains("--forget-removed")
   })
 }
 
