@@ -1,96 +1,23 @@
 // Decides today's daily caps from a statement.
 import ./calendar { Curve }
-import ./money { Amount, Cents }
+import ./caps/room
+import ./caps/standing {
+  is_above_ceiling, standing_cap, standing_caps, unspent_cap, unspent_caps, without_stuck,
+}
+import ./caps/terms {
+  can_spend_after, can_still_spend, is_within, money_left, only_cuts_some, room_for_new_caps,
+  room_for_standing_caps, still_to_spend, still_to_spend_after, still_to_spend_with,
+}
+import ./money { Amount }
 import ./pool
 import ./retries
 import ./statement { Line, Statement }
-
-// The estimated money left, in SPEC.md's words.
-pub spec fn money_left(lines: [Line]) -> Int {
-  spent = lines.sum(line => line.spending.confirmed) + lines.sum(line => line.spending.estimated)
-  max(lines.sum(line => line.allowance) - spent, 0)
-}
-
-// What a campaign can still spend today under the cap that it has. A paused one may be resumed.
-spec fn can_still_spend(line: Line) -> Int {
-  if line.state is some(state) { max(state.cap - line.spending.today, 0) } else { 0 }
-}
-
-// The money left, less what a stuck campaign may spend. A cap that it was asked for and hasn't
-// confirmed may be a newly assigned one, so all of that is held back.
-pub spec fn room_left(lines: [Line]) -> Int {
-  held_back = lines.sum(line => if line.is_stuck {
-    max(can_still_spend(line), line.unconfirmed_cap)
-  } else {
-    0
-  })
-
-  max(money_left(lines) - held_back, 0)
-}
-
-// The same, for caps that stand. They only have to be affordable with an unmet raise taken, so
-// what's already spent of that raise isn't held back.
-pub spec fn spendable(lines: [Line]) -> Int {
-  held_back = lines.sum(line => if line.is_stuck {
-    max(
-      can_still_spend(line),
-      line.unconfirmed_cap - if line.has_unmet_raise { line.spending.today } else { 0 },
-    )
-  } else {
-    0
-  })
-
-  max(money_left(lines) - held_back, 0)
-}
-
-pub spec fn is_within(cap: Int, ceiling: Cents?) -> Bool { cap <= (ceiling else cap) }
-
-fn standing_cap(line: Line) -> Amount { line.state?.cap else 0 }
-
-pub fn standing_caps(lines: [Line]) -> Amount {
-  claim result == lines.sum(line => if line.is_stuck { 0 } else { line.state?.cap else 0 })
-
-  lines.sum(line => if line.is_stuck { 0 } else { standing_cap(line) })
-}
-
-fn unspent_cap(line: Line) -> Amount {
-  claim result == can_still_spend(line)
-
-  max(standing_cap(line) - line.spending.today, 0)
-}
-
-pub fn unspent_caps(lines: [Line]) -> Amount {
-  claim result == still_to_spend(lines)
-
-  lines.sum(line => if line.is_stuck { 0 } else { unspent_cap(line) })
-}
 
 // No cap is above its ceiling. And until a campaign has had a report, nothing says how much of its
 // money is gone, so its cap may be cut, but not raised.
 fn allowed_cap(line: Line, wanted: Amount) -> Amount {
   cap = min(wanted, line.ceiling else wanted)
   if line.reported_through is none { min(cap, standing_cap(line)) } else { cap }
-}
-
-// Scales caps down in proportion if they total more than `limit`. None goes below its minimum,
-// unless the minimums themselves don't fit.
-fn scale_to(limit: Amount, lines: [Line], caps: [Amount]) -> List<Amount> {
-  require caps.size == lines.size
-  claim result.size == caps.size and result.sum() == min(caps.sum(), limit)
-  claim every at, cap in result { cap <= caps[at] }
-  claim if caps.sum() <= limit { result == caps }
-  claim if lines.sum(pool.minimum_of) <= limit {
-    every at, cap in result { cap >= min(caps[at], pool.minimum_of(lines[at])) }
-  }
-
-  claim if lines.all(line => line.minimum == 0) {
-    if money.fit(caps, limit) returns plain { result == plain }
-  }
-
-  if caps.sum() <= limit { return copy caps }
-  floors: List<Amount> = List.filled_by(caps.size, at => min(caps[at], pool.minimum_of(lines[at])))
-  prove floors.sum() <= lines.sum(pool.minimum_of)
-  money.split_between(limit, caps, money.fit(floors, limit), caps)
 }
 
 // Returns each campaign's part, by the curve, of the money that it had left this morning. What one
@@ -139,15 +66,15 @@ fn own_targets(statement: Statement, curve: Curve) -> List<Amount> {
   prove if statement.lines.all(line => line.minimum == 0) { raised.sum() <= parts.sum() }
   prove parts.sum() <= max(this_morning, 0)
   prove money_left(statement.lines) <= max(this_morning, 0)
-  prove room_left(statement.lines) <= money_left(statement.lines)
-  scale_to(max(this_morning, 0), statement.lines, raised)
+  prove room_for_new_caps(statement.lines) <= money_left(statement.lines)
+  room.scale_to(max(this_morning, 0), statement.lines, raised)
 }
 
 // The day has a weight, and there's money for all the minimums that apply.
 spec fn can_afford_minimums(statement: Statement, curve: Curve) -> Bool {
   minimums = statement.lines.sum(pool.minimum_of)
   curve.is_spending_day(statement.calendar.today.date)
-    and minimums <= room_left(statement.lines)
+    and minimums <= room_for_new_caps(statement.lines)
     and (not statement.is_pooled or minimums <= pool.money_to_divide(statement, curve))
 }
 
@@ -191,55 +118,6 @@ fn stated_targets(statement: Statement, curve: Curve) -> List<Amount> {
 // A new cap for each line, or `only` for some. A line that keeps its cap has 0 in `caps`.
 pub data Assignment { caps: List<Amount>, only: List<Size>? = none }
 
-// The round doesn't replace all the caps, and raises none.
-pub spec fn only_cuts_some(lines: [Line], caps: [Amount], only: List<Size>?) -> Bool {
-  only is not none
-    and caps.size == lines.size
-    and every at, line in lines { caps[at] <= (line.state?.cap else 0) }
-}
-
-// What the campaigns that aren't stuck can still spend today, under the caps that they have.
-pub spec fn still_to_spend(lines: [Line]) -> Int {
-  lines.sum(line => if line.is_stuck { 0 } else { can_still_spend(line) })
-}
-
-// The same, once one of them has a new cap.
-spec fn still_to_spend_with(lines: [Line], at: Int, cap: Int) -> Int {
-  still_to_spend(lines) - can_still_spend(lines[at]) + max(cap - lines[at].spending.today, 0)
-}
-
-pub spec fn can_spend_after(lines: [Line], caps: [Amount], changed: [Size], at: Int) -> Int {
-  cap = if changed.has(at) { caps[at] } else { lines[at].state?.cap else 0 }
-  if lines[at].is_stuck { 0 } else { max(cap - lines[at].spending.today, 0) }
-}
-
-// What they can still spend once the lines that are `changed` have their new caps.
-pub spec fn still_to_spend_after(lines: [Line], caps: [Amount], changed: [Size]) -> Int {
-  range_list(0, lines.size).sum(at => can_spend_after(lines, caps, changed, at))
-}
-
-pub proof fn sum_is_still_to_spend(
-  lines: [Line],
-  caps: [Amount],
-  changed: [Size],
-  unspent: [Amount],
-  count: Int,
-) {
-  require 0 <= count <= lines.size and lines.size == caps.size == unspent.size
-  require every at, cents in unspent { cents == can_spend_after(lines, caps, changed, at) }
-  claim unspent[..count].sum()
-    == range_list(0, count).sum(at => can_spend_after(lines, caps, changed, at))
-
-  if count > 0 {
-    sum_is_still_to_spend(lines, caps, changed, unspent, count - 1)
-  }
-}
-
-// Its cap has to be cut, whatever the others' are, and can be.
-pub fn is_above_ceiling(line: Line) -> Bool {
-  not line.is_stuck and line.ceiling is some(ceiling) and standing_cap(line) > ceiling
-}
-
 // A campaign hasn't taken today's latest raise, and by the statement is still due one.
 pub fn is_retry_due(statement: Statement, curve: Curve) -> Bool {
   if not statement.lines.any(line => line.has_unmet_raise) { return false }
@@ -256,15 +134,16 @@ spec fn have_caps(lines: [Line], caps: [Amount]) -> Bool {
 }
 
 // No cap is above the one that's due, and new ones wouldn't total more.
-fn are_on_target(lines: [Line], due: [Amount], room: Amount) -> Bool {
+fn are_on_target(lines: [Line], due: [Amount], room_for_new: Amount) -> Bool {
   proved require due.size == lines.size
   claim if have_caps(lines, due) { result }
   claim if result {
     every at, line in lines { line.is_stuck or standing_cap(line) <= due[at] }
   }
 
-  standing = without_stuck(lines, lines.map(standing_cap))
-  min(due.sum(), room) <= standing.sum() and every at in 0..due.size { standing[at] <= due[at] }
+  standing = standing_caps(lines)
+  min(due.sum(), room_for_new) <= standing.sum()
+    and every at in 0..due.size { standing[at] <= due[at] }
 }
 
 // A cap covers the whole day, but a new one has to fit in what's left now. So on the month's last
@@ -273,15 +152,17 @@ pub fn should_spare(statement: Statement, curve: Curve) -> Bool {
   spec lines = statement.lines
   claim result
     == (lines.all(line => line.is_stuck or line.has_todays_cap)
-      and without_stuck(lines, targets(pool.as_stated(statement), curve)).sum() > room_left(lines)
-      and (standing_caps(lines) >= room_left(lines) or is_retry_due(statement, curve))
+      and without_stuck(lines, targets(pool.as_stated(statement), curve)).sum()
+        > room_for_new_caps(lines)
+      and (standing_caps(lines).sum() >= room_for_new_caps(lines) or is_retry_due(statement, curve))
       and statement.total().remaining() >= 0)
 
-  room = room_in(statement)
+  room_for_new = room.for_new_caps(statement)
   is_overspent = statement.total().remaining() < 0  // Then no cut is enough.
-  is_new_raise = standing_caps(statement.lines) < room and not is_retry_due(statement, curve)
+  is_new_raise =
+    standing_caps(statement.lines).sum() < room_for_new and not is_retry_due(statement, curve)
   if not are_in_place(statement.lines) or is_overspent or is_new_raise { return false }
-  without_stuck(statement.lines, stated_targets(statement, curve)).sum() > room
+  without_stuck(statement.lines, stated_targets(statement, curve)).sum() > room_for_new
 }
 
 // Returns none if the standing caps should stay. A line that `is_stuck` keeps its cap.
@@ -292,7 +173,7 @@ pub fn assign(statement: Statement, curve: Curve) -> Assignment? {
   }
 
   // The new caps don't hand out money that a stuck campaign may spend too.
-  claim if result is some(new) { new.caps.sum() <= room_left(lines) }
+  claim if result is some(new) { new.caps.sum() <= room_for_new_caps(lines) }
 
   // Pooled money isn't given out twice. A cut for a shortfall divides nothing, so the cap that it
   // leaves may include what's withheld for its own campaign.
@@ -349,23 +230,25 @@ pub fn assign(statement: Statement, curve: Curve) -> Assignment? {
   }
 
   // Caps only stay as they are if spending up to them keeps within the budget.
-  claim if result is none { still_to_spend(lines) <= spendable(lines) }
+  claim if result is none { still_to_spend(lines) <= room_for_standing_caps(lines) }
   claim if result is some(new) and new.only is some(changed) {
-    still_to_spend_after(lines, new.caps, changed) <= spendable(lines) and every at in changed {
-      at < lines.size
-        and not lines[at].is_stuck
-        and new.caps[at] != standing_cap(lines[at])
-        and (new.caps[at] < standing_cap(lines[at]) or is_retry_due(statement, curve))
-    }
+    still_to_spend_after(lines, new.caps, changed) <= room_for_standing_caps(lines)
+      and every at in changed {
+        at < lines.size
+          and not lines[at].is_stuck
+          and new.caps[at] != standing_cap(lines[at])
+          and (new.caps[at] < standing_cap(lines[at]) or is_retry_due(statement, curve))
+      }
   }
 
   // Once the day's caps are in place, they aren't all replaced by a lower total to make that fit,
   // unless they're unaffordable and no one campaign can make up for it.
   spec is_squeezed = should_spare(statement, curve)
-  spec needs_cut = still_to_spend(lines) > spendable(lines) or lines.any(is_above_ceiling)
+  spec needs_cut =
+    still_to_spend(lines) > room_for_standing_caps(lines) or lines.any(is_above_ceiling)
   spec due = without_stuck(lines, targets(statement, curve))
   claim if is_squeezed and needs_cut and result is some(new) {
-    match cut_few(lines, due, room_left(lines), spendable(lines)) {
+    match cut_few(lines, due, room_for_new_caps(lines), room_for_standing_caps(lines)) {
       some(cuts) => new.caps == cuts.caps and new.only == cuts.changed
       none => new.only is none
     }
@@ -397,8 +280,8 @@ pub fn assign(statement: Statement, curve: Curve) -> Assignment? {
 
   wanted = without_stuck(statement.lines, targets(statement, curve))
   stated = without_stuck(statement.lines, stated_targets(statement, curve))
-  room = room_in(statement)
-  left = spendable_in(statement)
+  room_for_new = room.for_new_caps(statement)
+  room_for_standing = room.for_standing_caps(statement)
   prove every at, line in lines { is_within(wanted[at], line.ceiling) }
   prove if statement.is_pooled { wanted.sum() <= pool.money_to_divide(statement, curve) }
   prove curve.is_spending_day(statement.calendar.today.date) or wanted.sum() == 0
@@ -407,34 +290,35 @@ pub fn assign(statement: Statement, curve: Curve) -> Assignment? {
   }
 
   prove curve.is_spending_day(statement.calendar.today.date) or stated.sum() == 0
-  prove room <= money_left(lines)
+  prove room_for_new <= money_left(lines)
   prove curve.is_spending_day(statement.calendar.today.date)
     or every at in 0..lines.size { wanted[at] == 0 and stated[at] == 0 }
-  may_stand = unspent_caps(statement.lines) <= left and not statement.lines.any(is_above_ceiling)
+  may_stand =
+    unspent_caps(statement.lines) <= room_for_standing and not statement.lines.any(is_above_ceiling)
   is_spared = should_spare(statement, curve)
-  is_on_target = are_on_target(statement.lines, wanted, room)
-    or (are_in_place(statement.lines) and are_on_target(statement.lines, stated, room))
+  is_on_target = are_on_target(statement.lines, wanted, room_for_new)
+    or (are_in_place(statement.lines) and are_on_target(statement.lines, stated, room_for_new))
   if may_stand and is_spared and is_retry_due(statement, curve) {
     would_stand = retries.retry_raises(statement, stated, stated) is none
     return if would_stand { none } else { retries.retry_raises(statement, wanted, stated) }
   }
 
   if may_stand and (is_spared or is_on_target) { return none }
-  if is_spared and cut_few(statement.lines, wanted, room, left) is some(cuts) {
+  if is_spared and cut_few(statement.lines, wanted, room_for_new, room_for_standing) is some(cuts) {
     prove every at, line in lines { cuts.caps[at] <= standing_cap(line) }
     return Assignment { caps: cuts.caps, only: cuts.changed }
   }
 
-  Assignment { caps: scale_to(room, statement.lines, wanted) }
+  Assignment { caps: room.scale_to(room_for_new, statement.lines, wanted) }
 }
 
 // New caps for the lines that are `changed`. The others have 0.
 data Cuts { caps: List<Amount>, changed: List<Size> }
 
 // They cut every cap that's above its ceiling, and fit in the room.
-spec fn Cuts.suit(self, lines: [Line], room: Int) -> Bool {
+spec fn Cuts.suit(self, lines: [Line], room_for_new: Int) -> Bool {
   @caps.size == lines.size
-    and @caps.sum() <= room
+    and @caps.sum() <= room_for_new
     and (every at in @changed {
       at < lines.size and not lines[at].is_stuck and @caps[at] < standing_cap(lines[at])
     })
@@ -445,10 +329,10 @@ spec fn Cuts.suit(self, lines: [Line], room: Int) -> Bool {
 }
 
 // Replaces each cap that's above its ceiling with the one that's wanted, as far as those fit.
-fn cut_to_ceilings(lines: [Line], wanted: [Amount], room: Amount) -> Cuts {
+fn cut_to_ceilings(lines: [Line], wanted: [Amount], room_for_new: Amount) -> Cuts {
   proved require wanted.size == lines.size
   proved require every at, line in lines { is_within(wanted[at], line.ceiling) }
-  claim result.suit(lines, room)
+  claim result.suit(lines, room_for_new)
   claim every at in result.changed { is_above_ceiling(lines[at]) }
 
   var due = List.filled(lines.size, Amount(0)), changed = List<Size>()
@@ -468,7 +352,7 @@ fn cut_to_ceilings(lines: [Line], wanted: [Amount], room: Amount) -> Cuts {
     changed.push(at)
   }
 
-  Cuts { caps: scale_to(room, lines, due), changed }
+  Cuts { caps: room.scale_to(room_for_new, lines, due), changed }
 }
 
 // Returns the lines as they'll be once these cuts are made.
@@ -508,32 +392,38 @@ proof fn sums_agree(lines: [Line], caps: [Amount], changed: [Size], lowered: [Li
 }
 
 // Cuts the caps that are above their ceilings, and takes any shortfall that's left from one
-// campaign. Returns none if no one campaign can cover it. The new caps have to fit in `room`, and
-// what can still be spent in `left`.
-fn cut_few(lines: [Line], wanted: [Amount], room: Amount, left: Amount) -> Cuts? {
+// campaign. Returns none if no one campaign can cover it. The new caps have to fit in
+// `room_for_new`, and what can still be spent in `room_for_standing`.
+fn cut_few(
+  lines: [Line],
+  wanted: [Amount],
+  room_for_new: Amount,
+  room_for_standing: Amount,
+) -> Cuts? {
   proved require wanted.size == lines.size
   proved require every at, line in lines { is_within(wanted[at], line.ceiling) }
   claim if result is some(cuts) {
-    cuts.suit(lines, room) and still_to_spend_after(lines, cuts.caps, cuts.changed) <= left
+    cuts.suit(lines, room_for_new)
+      and still_to_spend_after(lines, cuts.caps, cuts.changed) <= room_for_standing
   }
 
-  spec within_ceilings = cut_to_ceilings(lines, wanted, room).applied_to(lines)
-  spec excess = still_to_spend(within_ceilings) - left
+  spec within_ceilings = cut_to_ceilings(lines, wanted, room_for_new).applied_to(lines)
+  spec excess = still_to_spend(within_ceilings) - room_for_standing
   claim (result is none)
     == (excess > 0 and within_ceilings.all(line => line.is_stuck or can_still_spend(line) < excess))
 
   // With no cap above its ceiling, it makes just the one cut, for the real shortfall.
-  claim if not lines.any(is_above_ceiling) and unspent_caps(lines) > left {
-    match cut_one(lines, unspent_caps(lines) - left, room) {
+  claim if not lines.any(is_above_ceiling) and unspent_caps(lines) > room_for_standing {
+    match cut_one(lines, unspent_caps(lines) - room_for_standing, room_for_new) {
       some(cut) =>
         result is some(cuts) and cuts.changed == [cut.at] and cuts.caps[cut.at] == cut.cap
       none => result is none
     }
   }
 
-  var cuts = cut_to_ceilings(lines, wanted, room)
+  var cuts = cut_to_ceilings(lines, wanted, room_for_new)
   lowered = cuts.applied_to(lines)
-  shortfall = unspent_caps(lowered) - left
+  shortfall = unspent_caps(lowered) - room_for_standing
   prove if not lines.any(is_above_ceiling) {
     cuts.changed.is_empty() and lowered == lines and cuts.caps.sum() == 0
   }
@@ -541,7 +431,7 @@ fn cut_few(lines: [Line], wanted: [Amount], room: Amount, left: Amount) -> Cuts?
   if shortfall <= 0 { return cuts }
 
   spec first = cuts
-  cut = try cut_one(lowered, shortfall, room - cuts.caps.sum())
+  cut = try cut_one(lowered, shortfall, room_for_new - cuts.caps.sum())
   cuts.caps[cut.at] = cut.cap
   cuts.changed.push_unique(cut.at)
   proof sum_differs_at(
@@ -558,13 +448,13 @@ data Cut { at: Size, cap: Amount, loss: Int, is_below_minimum: Bool }
 
 // Takes the shortfall from the campaign that loses the least by it, if any has that much unspent.
 // One that would be left below its minimum is the last resort.
-fn cut_one(lines: [Line], shortfall: Amount, room: Amount) -> Cut? {
+fn cut_one(lines: [Line], shortfall: Amount, room_for_new: Amount) -> Cut? {
   claim (result is none) == lines.all(line => line.is_stuck or can_still_spend(line) < shortfall)
   claim if result is some(cut) {
     cut.at < lines.size
       and not lines[cut.at].is_stuck
       and can_still_spend(lines[cut.at]) >= shortfall
-      and cut.cap == min(standing_cap(lines[cut.at]) - shortfall, room)
+      and cut.cap == min(standing_cap(lines[cut.at]) - shortfall, room_for_new)
   }
 
   // It goes below a minimum only if every other cut would. Among cuts that are alike in that, no
@@ -572,7 +462,7 @@ fn cut_one(lines: [Line], shortfall: Amount, room: Amount) -> Cut? {
   claim if result is some(cut) {
     every other, line in lines {
       if not line.is_stuck and can_still_spend(line) >= shortfall {
-        their_cap = min(standing_cap(line) - shortfall, room)
+        their_cap = min(standing_cap(line) - shortfall, room_for_new)
         ours = still_to_spend_with(lines, cut.at, cut.cap)
         theirs = still_to_spend_with(lines, other, their_cap)
         is_ours_below = cut.cap < pool.minimum_of(lines[cut.at])
@@ -596,7 +486,7 @@ fn cut_one(lines: [Line], shortfall: Amount, room: Amount) -> Cut? {
     if line.is_stuck or unspent_cap(line) < shortfall { continue }
 
     // A new cap counts whole, so it can't be above the room, however much of it is already spent.
-    cap = min(standing_cap(line) - shortfall, room)
+    cap = min(standing_cap(line) - shortfall, room_for_new)
     loss = unspent_cap(line) - max(cap - line.spending.today, 0)
     is_below_minimum = cap < pool.minimum_of(line)
     if best is some(held) and (held.is_below_minimum, held.loss) <= (is_below_minimum, loss) {
@@ -612,41 +502,8 @@ fn cut_one(lines: [Line], shortfall: Amount, room: Amount) -> Cut? {
 // Scales caps down, if need be, to fit beside those of the campaigns that are stuck.
 pub fn trim(statement: Statement, caps: [Amount]) -> List<Amount> {
   require caps.size == statement.lines.size
-  claim result.size == caps.size and result.sum() <= room_left(statement.lines)
+  claim result.size == caps.size and result.sum() <= room_for_new_caps(statement.lines)
   claim every at, cap in result { cap <= caps[at] }
 
-  scale_to(room_in(statement), statement.lines, without_stuck(statement.lines, caps))
-}
-
-fn without_stuck(lines: [Line], caps: [Amount]) -> List<Amount> {
-  claim if caps.size == lines.size { result.sum() <= caps.sum() }
-
-  List.filled_by(lines.size, at => if lines[at].is_stuck { 0 } else { caps[at] })
-}
-
-pub fn room_in(statement: Statement) -> Amount {
-  claim result == room_left(statement.lines)
-
-  held_back = statement.lines.sum(line => if line.is_stuck {
-    max(unspent_cap(line), line.unconfirmed_cap)
-  } else {
-    0
-  })
-
-  max(statement.total().remaining() - held_back, 0)
-}
-
-pub fn spendable_in(statement: Statement) -> Amount {
-  claim result == spendable(statement.lines)
-
-  held_back = statement.lines.sum(line => if line.is_stuck {
-    max(
-      unspent_cap(line),
-      line.unconfirmed_cap - if line.has_unmet_raise { line.spending.today } else { 0 },
-    )
-  } else {
-    0
-  })
-
-  max(statement.total().remaining() - held_back, 0)
+  room.scale_to(room.for_new_caps(statement), statement.lines, without_stuck(statement.lines, caps))
 }

@@ -5,7 +5,7 @@ import tasks
 import time { Date }
 import ./account { AskedRaise, RefusedCut }
 import ./books { Accounts, Books }
-import ./caps { is_within, money_left, only_cuts_some }
+import ./caps/terms { is_within, money_left, only_cuts_some }
 import ./config { Campaign, Config }
 import ./crew { Crew, Job, Roster }
 import ./fan_out { try_each }

@@ -1,6 +1,9 @@
 // One round's caps, from when they're assigned until they've been sent.
 import ./calendar { Curve }
-import ./caps { room_left, spendable, still_to_spend, still_to_spend_after }
+import ./caps
+import ./caps/terms {
+  room_for_new_caps, room_for_standing_caps, still_to_spend, still_to_spend_after,
+}
 import ./money { Amount, Cents }
 import ./statement { Line, Statement }
 
@@ -11,7 +14,7 @@ pub type Plan {
   pub readonly caps: List<Amount>,
   pub readonly only: List<Size>?,
 }
-  claim @caps.size == @lines.size and @caps.sum() <= room_left(@lines)
+  claim @caps.size == @lines.size and @caps.sum() <= room_for_new_caps(@lines)
 
 // Returns none if the standing caps should stay.
 pub fn Plan.new(statement: Statement, curve: Curve) -> Plan? {
@@ -23,11 +26,11 @@ pub fn Plan.new(statement: Statement, curve: Curve) -> Plan? {
 
   // Caps are only left standing if they're affordable.
   claim if result is none {
-    still_to_spend(statement.lines) <= spendable(statement.lines)
+    still_to_spend(statement.lines) <= room_for_standing_caps(statement.lines)
   }
 
   claim if result is some(plan) and plan.only is some(changed) {
-    still_to_spend_after(plan.lines, plan.caps, changed) <= spendable(plan.lines)
+    still_to_spend_after(plan.lines, plan.caps, changed) <= room_for_standing_caps(plan.lines)
       and every at in changed {
         at < plan.lines.size
           and (plan.moves(at, :cut)

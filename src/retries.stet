@@ -1,5 +1,10 @@
 // Tries a refused raise again, on a day when replacing all the caps would scale them down.
-import ./caps { Assignment, room_left, spendable, still_to_spend, still_to_spend_after }
+import ./caps { Assignment }
+import ./caps/room
+import ./caps/standing { standing_cap, standing_caps }
+import ./caps/terms {
+  room_for_new_caps, room_for_standing_caps, still_to_spend, still_to_spend_after,
+}
 import ./money { Amount }
 import ./pool
 import ./statement { Line, Statement }
@@ -10,34 +15,34 @@ pub fn retry_raises(statement: Statement, wanted: [Amount], stated: [Amount]) ->
   spec lines = statement.lines
   proved require wanted.size == statement.lines.size and stated.size == wanted.size
   proved require every at, line in statement.lines { not line.is_stuck or wanted[at] == 0 }
-  proved require still_to_spend(statement.lines) <= spendable(statement.lines)
+  proved require still_to_spend(statement.lines) <= room_for_standing_caps(statement.lines)
   claim if result is some(new) {
     new.caps.size == lines.size
-      and new.caps.sum() <= min(room_left(lines), wanted.sum())
+      and new.caps.sum() <= min(room_for_new_caps(lines), wanted.sum())
       and every at, cap in new.caps { cap <= wanted[at] }
   }
 
   claim if result is some(new) {
     new.only is some(changed)
-      and still_to_spend_after(lines, new.caps, changed) <= spendable(lines)
+      and still_to_spend_after(lines, new.caps, changed) <= room_for_standing_caps(lines)
       and every at in changed {
-        at < lines.size and not lines[at].is_stuck and new.caps[at] != movable_cap(lines[at])
+        at < lines.size and not lines[at].is_stuck and new.caps[at] != standing_cap(lines[at])
       }
   }
 
   // A cap is only cut if it can't be afforded with the raises taken, and never below what it's due.
   claim if result is some(new) and new.only is some(changed) {
     every at in changed {
-      new.caps[at] > movable_cap(lines[at])
+      new.caps[at] > standing_cap(lines[at])
         or (new.caps[at] == wanted[at]
-          and movable_cap(lines[at]) > stated[at]
+          and standing_cap(lines[at]) > stated[at]
           and not can_afford_raises(statement, wanted)
           and not can_afford_raises(statement, stated))
     }
   }
 
-  standing = statement.lines.map(movable_cap)
-  should_cut = standing.sum() < caps.room_in(statement)
+  standing = standing_caps(statement.lines)
+  should_cut = standing.sum() < room.for_new_caps(statement)
     and not can_afford_raises(statement, wanted)
     and not can_afford_raises(statement, stated)
   kept: List<Amount> = List.filled_by(
@@ -73,23 +78,16 @@ pub fn retry_raises(statement: Statement, wanted: [Amount], stated: [Amount]) ->
   prove assigned.sum() <= wanted.sum()
   spec unspent = unspent_under(lines, raised)
   prove every at in 0..lines.size { changed.has(at) == (raised[at] != standing[at]) }
-  proof caps.sum_is_still_to_spend(lines, assigned, changed, unspent, lines.size)
+  proof terms.sum_is_still_to_spend(lines, assigned, changed, unspent, lines.size)
   Assignment { caps: assigned, only: changed }
 }
 
-// In this module's lists of caps, a stuck campaign has 0.
-fn movable_cap(line: Line) -> Amount {
-  if line.is_stuck { 0 } else { line.state?.cap else 0 }
-}
-
+// Returns the proposed caps that differ from the standing ones, and 0 for the others.
 fn newly_assigned(lines: [Line], proposed: [Amount]) -> List<Amount> {
   require proposed.size == lines.size
 
-  List.filled_by(lines.size, at => if proposed[at] == movable_cap(lines[at]) {
-    0
-  } else {
-    proposed[at]
-  })
+  standing = standing_caps(lines)
+  List.filled_by(lines.size, at => if proposed[at] == standing[at] { 0 } else { proposed[at] })
 }
 
 fn unspent_under(lines: [Line], proposed: [Amount]) -> List<Amount> {
@@ -101,9 +99,10 @@ fn unspent_under(lines: [Line], proposed: [Amount]) -> List<Amount> {
 // How much these caps could rise in all, which is negative if they can't be afforded. In a pool,
 // they also have to keep within the total of their campaigns' `parts`.
 fn headroom(statement: Statement, parts: Amount, proposed: [Amount]) -> Int {
-  claim result <= spendable(statement.lines) - unspent_under(statement.lines, proposed).sum()
+  claim result
+    <= room_for_standing_caps(statement.lines) - unspent_under(statement.lines, proposed).sum()
 
-  in_month = caps.spendable_in(statement) - unspent_under(statement.lines, proposed).sum()
+  in_month = room.for_standing_caps(statement) - unspent_under(statement.lines, proposed).sum()
   if not statement.is_pooled { return in_month }
   divided = List.filled_by(proposed.size, at => if pool.sits_out(statement.lines[at]) {
     0
@@ -116,8 +115,8 @@ fn headroom(statement: Statement, parts: Amount, proposed: [Amount]) -> Int {
 
 // The standing caps are affordable, even once each that's due a raise has had it.
 pub fn can_afford_raises(statement: Statement, wanted: [Amount]) -> Bool {
-  taken: List<Amount> =
-    List.filled_by(wanted.size, at => max(movable_cap(statement.lines[at]), wanted[at]))
+  standing = standing_caps(statement.lines)
+  taken: List<Amount> = List.filled_by(wanted.size, at => max(standing[at], wanted[at]))
   headroom(statement, wanted.sum(), taken) >= 0
 }
 
@@ -131,18 +130,20 @@ fn raise_towards(
 ) -> List<Amount> {
   spec lines = statement.lines
   proved require proposed.size == statement.lines.size and wanted.size == proposed.size
-  proved require newly_assigned(statement.lines, proposed).sum() <= room_left(statement.lines)
-  proved require unspent_under(statement.lines, proposed).sum() <= spendable(statement.lines)
+  proved require newly_assigned(statement.lines, proposed).sum()
+    <= room_for_new_caps(statement.lines)
+  proved require unspent_under(statement.lines, proposed).sum()
+    <= room_for_standing_caps(statement.lines)
   claim result.size == proposed.size
   claim every at, cap in result { proposed[at] <= cap <= max(proposed[at], wanted[at]) }
-  claim newly_assigned(lines, result).sum() <= room_left(lines)
-  claim unspent_under(lines, result).sum() <= spendable(lines)
+  claim newly_assigned(lines, result).sum() <= room_for_new_caps(lines)
+  claim unspent_under(lines, result).sum() <= room_for_standing_caps(lines)
 
-  room = caps.room_in(statement) - newly_assigned(statement.lines, proposed).sum()
-  var gaps = List<Amount>(), free = room
+  room_for_new = room.for_new_caps(statement) - newly_assigned(statement.lines, proposed).sum()
+  var gaps = List<Amount>(), free = room_for_new
   spec var picked = List<Amount>()
   for at, cap in proposed {
-    invariant gaps.size == at and picked.size == at and 0 <= free == room - picked.sum()
+    invariant gaps.size == at and picked.size == at and 0 <= free == room_for_new - picked.sum()
     invariant every i in 0..at {
       gaps[i] == 0 or (gaps[i] == wanted[i] - proposed[i] and picked[i] == proposed[i])
     }

@@ -1,7 +1,10 @@
 // Decides whether a round waits for slow polls. A slow platform's money is held back, so while the
 // day's caps are being spared, a round without it would cut deeper, and that isn't put back.
 import ./calendar { Curve }
-import ./caps { is_within, spendable, still_to_spend }
+import ./caps
+import ./caps/room
+import ./caps/standing { is_above_ceiling, standing_caps, unspent_caps }
+import ./caps/terms { is_within, room_for_standing_caps, still_to_spend }
 import ./history { fastest_spend }
 import ./plan { Plan }
 import ./statement { Statement }
@@ -15,9 +18,9 @@ pub fn time_to_wait(statement: Statement, polled: Set<Text>, curve: Curve) -> Du
   }
 
   // Even at a whole cap an hour, the others don't get to the money that the stuck ones may spend.
-  claim still_to_spend(lines) <= spendable(lines)
+  claim still_to_spend(lines) <= room_for_standing_caps(lines)
     or lines.sum(line => if line.is_stuck { 0 } else { line.state?.cap else 0 }) * result.ms()
-      <= spendable(lines) * (1h).ms()
+      <= room_for_standing_caps(lines) * (1h).ms()
 
   var if_quick = copy statement
   for edit line in if_quick.lines {
@@ -25,12 +28,12 @@ pub fn time_to_wait(statement: Statement, polled: Set<Text>, curve: Curve) -> Du
   }
 
   if not caps.should_spare(if_quick, curve) { return 0s }
-  if statement.lines.any(caps.is_above_ceiling) { return 0s }
+  if statement.lines.any(is_above_ceiling) { return 0s }
   hurried = Plan.new(statement, curve) else return 0s
   if hurried.only is none and hurried.changes(:cut).is_empty() { return 0s }
 
-  left = caps.spendable_in(statement)
-  if caps.unspent_caps(statement.lines) <= left { return forever }
-  standing = caps.standing_caps(statement.lines)
+  left = room.for_standing_caps(statement)
+  if unspent_caps(statement.lines) <= left { return forever }
+  standing = standing_caps(statement.lines).sum()
   Duration.from_ms(Int(i128(left) * i128(fastest_spend.ms()) / i128(standing)))
 }

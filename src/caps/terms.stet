@@ -1,0 +1,88 @@
+// The terms in which the claims about caps are written. Each is spelled out here apart from the
+// code that it checks, so that one slip can't change both.
+import ../money { Amount, Cents }
+import ../statement { Line }
+
+// The estimated money left, in SPEC.md's words.
+pub spec fn money_left(lines: [Line]) -> Int {
+  spent = lines.sum(line => line.spending.confirmed) + lines.sum(line => line.spending.estimated)
+  max(lines.sum(line => line.allowance) - spent, 0)
+}
+
+// What a campaign can still spend today under the cap that it has. A paused one may be resumed.
+pub spec fn can_still_spend(line: Line) -> Int {
+  if line.state is some(state) { max(state.cap - line.spending.today, 0) } else { 0 }
+}
+
+// The money left, less what a stuck campaign may spend. A cap that it was asked for and hasn't
+// confirmed may be a newly assigned one, so all of that is held back.
+pub spec fn room_for_new_caps(lines: [Line]) -> Int {
+  held_back = lines.sum(line => if line.is_stuck {
+    max(can_still_spend(line), line.unconfirmed_cap)
+  } else {
+    0
+  })
+
+  max(money_left(lines) - held_back, 0)
+}
+
+// The same, for caps that stand. They only have to be affordable with an unmet raise taken, so
+// what's already spent of that raise isn't held back.
+pub spec fn room_for_standing_caps(lines: [Line]) -> Int {
+  held_back = lines.sum(line => if line.is_stuck {
+    max(
+      can_still_spend(line),
+      line.unconfirmed_cap - if line.has_unmet_raise { line.spending.today } else { 0 },
+    )
+  } else {
+    0
+  })
+
+  max(money_left(lines) - held_back, 0)
+}
+
+pub spec fn is_within(cap: Int, ceiling: Cents?) -> Bool { cap <= (ceiling else cap) }
+
+// The round doesn't replace all the caps, and raises none.
+pub spec fn only_cuts_some(lines: [Line], caps: [Amount], only: List<Size>?) -> Bool {
+  only is not none
+    and caps.size == lines.size
+    and every at, line in lines { caps[at] <= (line.state?.cap else 0) }
+}
+
+// What the campaigns that aren't stuck can still spend today, under the caps that they have.
+pub spec fn still_to_spend(lines: [Line]) -> Int {
+  lines.sum(line => if line.is_stuck { 0 } else { can_still_spend(line) })
+}
+
+// The same, once one of them has a new cap.
+pub spec fn still_to_spend_with(lines: [Line], at: Int, cap: Int) -> Int {
+  still_to_spend(lines) - can_still_spend(lines[at]) + max(cap - lines[at].spending.today, 0)
+}
+
+pub spec fn can_spend_after(lines: [Line], caps: [Amount], changed: [Size], at: Int) -> Int {
+  cap = if changed.has(at) { caps[at] } else { lines[at].state?.cap else 0 }
+  if lines[at].is_stuck { 0 } else { max(cap - lines[at].spending.today, 0) }
+}
+
+// What they can still spend once the lines that are `changed` have their new caps.
+pub spec fn still_to_spend_after(lines: [Line], caps: [Amount], changed: [Size]) -> Int {
+  range_list(0, lines.size).sum(at => can_spend_after(lines, caps, changed, at))
+}
+
+pub proof fn sum_is_still_to_spend(
+  lines: [Line],
+  caps: [Amount],
+  changed: [Size],
+  unspent: [Amount],
+  count: Int,
+) {
+  require 0 <= count <= lines.size and lines.size == caps.size == unspent.size
+  require every at, cents in unspent { cents == can_spend_after(lines, caps, changed, at) }
+  claim unspent[..count].sum()
+    == range_list(0, count).sum(at => can_spend_after(lines, caps, changed, at))
+
+  if count > 0 {
+    sum_is_still_to_spend(lines, caps, changed, unspent, count - 1)
+  }
+}
