@@ -1,119 +1,19 @@
 // Decides today's daily caps from a statement.
 import ./calendar { Curve }
+import ./caps/due { due_by_curve, due_caps, due_caps_as_stated }
 import ./caps/room
 import ./caps/standing {
   is_above_ceiling, standing_cap, standing_caps, unspent_cap, unspent_caps, without_stuck,
 }
 import ./caps/terms {
-  can_spend_after, can_still_spend, is_within, money_left, only_cuts_some, room_for_new_caps,
-  room_for_standing_caps, still_to_spend, still_to_spend_after, still_to_spend_with,
+  can_afford_minimums, may_have_minimum, can_spend_after, can_still_spend, is_within, money_left,
+  only_cuts_some, room_for_new_caps, room_for_standing_caps, still_to_spend, still_to_spend_after,
+  still_to_spend_with,
 }
 import ./money { Amount }
 import ./pool
 import ./retries
 import ./statement { Line, Statement }
-
-// No cap is above its ceiling. And until a campaign has had a report, nothing says how much of its
-// money is gone, so its cap may be cut, but not raised.
-fn allowed_cap(line: Line, wanted: Amount) -> Amount {
-  cap = min(wanted, line.ceiling else wanted)
-  if line.reported_through is none { min(cap, standing_cap(line)) } else { cap }
-}
-
-// Returns each campaign's part, by the curve, of the money that it had left this morning. What one
-// campaign has overspent is taken from the others.
-fn own_parts(statement: Statement, curve: Curve) -> List<Amount> {
-  claim result.size == statement.lines.size
-  claim result.sum() <= max(statement.lines.sum(line => line.remaining() + line.spending.today), 0)
-
-  this_morning = statement.lines.map(line => line.remaining() + line.spending.today)
-  own = this_morning.map(left => Amount(max(left, 0)))
-  affordable = money.fit(own, max(this_morning.sum(), 0))
-  parts = affordable.map(amount => curve.part_for(statement.calendar.today.date, amount))
-  prove every at, part in parts { part <= affordable[at] }
-  prove parts.sum() <= affordable.sum()
-  prove this_morning.sum() == statement.lines.sum(line => line.remaining() + line.spending.today)
-  parts
-}
-
-// Without pooling, a campaign's part is raised to its minimum, unless the day has no weight. The
-// others only make room if the caps would total more than was left this morning.
-fn own_targets(statement: Statement, curve: Curve) -> List<Amount> {
-  claim if can_afford_minimums(statement, curve) {
-    every at, line in statement.lines {
-      if may_have_minimum(line) { result[at] >= pool.minimum_of(line) }
-    }
-  }
-
-  // With no minimums, each campaign just has its own part.
-  claim if statement.lines.all(line => line.minimum == 0) {
-    every at, line in statement.lines {
-      result[at] == allowed_cap(line, own_parts(statement, curve)[at])
-    }
-  }
-
-  is_spending_day = curve.is_spending_day(statement.calendar.today.date)
-  parts = own_parts(statement, curve)
-  raised = List.filled_by(parts.size, at => {
-    line = statement.lines[at]
-    allowed_cap(
-      line,
-      if is_spending_day { max(parts[at], pool.minimum_of(line)) } else { parts[at] },
-    )
-  })
-
-  this_morning = statement.lines.sum(line => line.remaining() + line.spending.today)
-  prove if statement.lines.all(line => line.minimum == 0) { raised.sum() <= parts.sum() }
-  prove parts.sum() <= max(this_morning, 0)
-  prove money_left(statement.lines) <= max(this_morning, 0)
-  prove room_for_new_caps(statement.lines) <= money_left(statement.lines)
-  room.scale_to(max(this_morning, 0), statement.lines, raised)
-}
-
-// The day has a weight, and there's money for all the minimums that apply.
-spec fn can_afford_minimums(statement: Statement, curve: Curve) -> Bool {
-  minimums = statement.lines.sum(pool.minimum_of)
-  curve.is_spending_day(statement.calendar.today.date)
-    and minimums <= room_for_new_caps(statement.lines)
-    and (not statement.is_pooled or minimums <= pool.money_to_divide(statement, curve))
-}
-
-// Its cap may be raised to its minimum. The config sees to the ceiling.
-spec fn may_have_minimum(line: Line) -> Bool {
-  line.reported_through is not none and is_within(line.minimum, line.ceiling)
-}
-
-fn targets(statement: Statement, curve: Curve) -> List<Amount> {
-  claim result.size == statement.lines.size
-  claim every at, line in statement.lines { is_within(result[at], line.ceiling) }
-  claim if statement.is_pooled { result.sum() <= pool.money_to_divide(statement, curve) }
-  claim if can_afford_minimums(statement, curve) {
-    every at, line in statement.lines {
-      if may_have_minimum(line) { result[at] >= pool.minimum_of(line) }
-    }
-  }
-
-  claim curve.is_spending_day(statement.calendar.today.date) or every cap in result { cap == 0 }
-  claim every at, line in statement.lines {
-    if line.share == 0 or pool.sits_out(line) {
-      result[at] <= if statement.is_pooled { 0 } else { own_parts(statement, curve)[at] }
-    }
-  }
-
-  claim every at, line in statement.lines {
-    if line.reported_through is none { result[at] <= standing_cap(line) }
-  }
-
-  if not statement.is_pooled { return own_targets(statement, curve) }
-  parts = pool.todays_parts(statement, curve)
-  List.filled_by(parts.size, at => allowed_cap(statement.lines[at], parts[at]))
-}
-
-// The caps that would be due if each campaign that sits out had spent only what the statement says.
-// These decide whether caps stand. They're never assigned, since some of their money may be gone.
-fn stated_targets(statement: Statement, curve: Curve) -> List<Amount> {
-  targets(pool.as_stated(statement), curve)
-}
 
 // A new cap for each line, or `only` for some. A line that keeps its cap has 0 in `caps`.
 pub data Assignment { caps: List<Amount>, only: List<Size>? = none }
@@ -121,7 +21,7 @@ pub data Assignment { caps: List<Amount>, only: List<Size>? = none }
 // A campaign hasn't taken today's latest raise, and by the statement is still due one.
 pub fn is_retry_due(statement: Statement, curve: Curve) -> Bool {
   if not statement.lines.any(line => line.has_unmet_raise) { return false }
-  due = stated_targets(statement, curve)
+  due = due_caps_as_stated(statement, curve)
   any at, line in statement.lines { line.has_unmet_raise and due[at] > standing_cap(line) }
 }
 
@@ -134,7 +34,7 @@ spec fn have_caps(lines: [Line], caps: [Amount]) -> Bool {
 }
 
 // No cap is above the one that's due, and new ones wouldn't total more.
-fn are_on_target(lines: [Line], due: [Amount], room_for_new: Amount) -> Bool {
+fn are_as_due(lines: [Line], due: [Amount], room_for_new: Amount) -> Bool {
   proved require due.size == lines.size
   claim if have_caps(lines, due) { result }
   claim if result {
@@ -152,7 +52,7 @@ pub fn should_spare(statement: Statement, curve: Curve) -> Bool {
   spec lines = statement.lines
   claim result
     == (lines.all(line => line.is_stuck or line.has_todays_cap)
-      and without_stuck(lines, targets(pool.as_stated(statement), curve)).sum()
+      and without_stuck(lines, due_caps(pool.as_stated(statement), curve)).sum()
         > room_for_new_caps(lines)
       and (standing_caps(lines).sum() >= room_for_new_caps(lines) or is_retry_due(statement, curve))
       and statement.total().remaining() >= 0)
@@ -162,7 +62,7 @@ pub fn should_spare(statement: Statement, curve: Curve) -> Bool {
   is_new_raise =
     standing_caps(statement.lines).sum() < room_for_new and not is_retry_due(statement, curve)
   if not are_in_place(statement.lines) or is_overspent or is_new_raise { return false }
-  without_stuck(statement.lines, stated_targets(statement, curve)).sum() > room_for_new
+  without_stuck(statement.lines, due_caps_as_stated(statement, curve)).sum() > room_for_new
 }
 
 // Returns none if the standing caps should stay. A line that `is_stuck` keeps its cap.
@@ -186,7 +86,7 @@ pub fn assign(statement: Statement, curve: Curve) -> Assignment? {
   // No cap is raised above what's due, so none gets what a campaign sitting out may have spent.
   claim if result is some(new) {
     every at, line in lines {
-      new.caps[at] <= max(standing_cap(line), targets(statement, curve)[at])
+      new.caps[at] <= max(standing_cap(line), due_caps(statement, curve)[at])
     }
   }
 
@@ -207,12 +107,12 @@ pub fn assign(statement: Statement, curve: Curve) -> Assignment? {
     }
   }
 
-  // Whatever its minimum, a campaign that sits out or has no share gets no more than its own part,
-  // which in a pool is nothing. One with no report isn't raised.
+  // Whatever its minimum, a campaign that sits out or has no share gets no more than the curve
+  // gives it, and in a pool gets nothing. One with no report isn't raised.
   claim if result is some(new) and new.only is none {
     every at, line in lines {
       if line.share == 0 or pool.sits_out(line) {
-        new.caps[at] <= if statement.is_pooled { 0 } else { own_parts(statement, curve)[at] }
+        new.caps[at] <= if statement.is_pooled { 0 } else { due_by_curve(statement, curve)[at] }
       }
     }
   }
@@ -246,9 +146,9 @@ pub fn assign(statement: Statement, curve: Curve) -> Assignment? {
   spec is_squeezed = should_spare(statement, curve)
   spec needs_cut =
     still_to_spend(lines) > room_for_standing_caps(lines) or lines.any(is_above_ceiling)
-  spec due = without_stuck(lines, targets(statement, curve))
+  spec caps_due = without_stuck(lines, due_caps(statement, curve))
   claim if is_squeezed and needs_cut and result is some(new) {
-    match cut_few(lines, due, room_for_new_caps(lines), room_for_standing_caps(lines)) {
+    match cut_few(lines, caps_due, room_for_new_caps(lines), room_for_standing_caps(lines)) {
       some(cuts) => new.caps == cuts.caps and new.only == cuts.changed
       none => new.only is none
     }
@@ -257,14 +157,14 @@ pub fn assign(statement: Statement, curve: Curve) -> Assignment? {
   // Otherwise they only change to try a raise again. That takes no cap below what it's due, and
   // cuts none at all if they're affordable with the raises taken. Nor does it cut one merely
   // because of what's withheld for a campaign that sits out.
-  spec due_as_stated = without_stuck(lines, targets(pool.as_stated(statement), curve))
+  spec caps_due_as_stated = without_stuck(lines, due_caps(pool.as_stated(statement), curve))
   claim if is_squeezed and not needs_cut and result is some(new) {
     is_retry_due(statement, curve) and new.only is some(changed) and every at in changed {
       new.caps[at] > standing_cap(lines[at])
-        or (new.caps[at] == due[at]
-          and standing_cap(lines[at]) > due_as_stated[at]
-          and not retries.can_afford_raises(statement, due)
-          and not retries.can_afford_raises(statement, due_as_stated))
+        or (new.caps[at] == caps_due[at]
+          and standing_cap(lines[at]) > caps_due_as_stated[at]
+          and not retries.can_afford_raises(statement, caps_due)
+          and not retries.can_afford_raises(statement, caps_due_as_stated))
     }
   }
 
@@ -274,42 +174,42 @@ pub fn assign(statement: Statement, curve: Curve) -> Assignment? {
   claim if are_in_place(lines)
       and not is_squeezed
       and not needs_cut
-      and have_caps(lines, due_as_stated) {
+      and have_caps(lines, caps_due_as_stated) {
     result is none
   }
 
-  wanted = without_stuck(statement.lines, targets(statement, curve))
-  stated = without_stuck(statement.lines, stated_targets(statement, curve))
+  due = without_stuck(statement.lines, due_caps(statement, curve))
+  due_as_stated = without_stuck(statement.lines, due_caps_as_stated(statement, curve))
   room_for_new = room.for_new_caps(statement)
   room_for_standing = room.for_standing_caps(statement)
-  prove every at, line in lines { is_within(wanted[at], line.ceiling) }
-  prove if statement.is_pooled { wanted.sum() <= pool.money_to_divide(statement, curve) }
-  prove curve.is_spending_day(statement.calendar.today.date) or wanted.sum() == 0
+  prove every at, line in lines { is_within(due[at], line.ceiling) }
+  prove if statement.is_pooled { due.sum() <= pool.money_to_divide(statement, curve) }
+  prove curve.is_spending_day(statement.calendar.today.date) or due.sum() == 0
   prove if statement.is_pooled {
-    stated.sum() <= pool.money_to_divide(pool.as_stated(statement), curve)
+    due_as_stated.sum() <= pool.money_to_divide(pool.as_stated(statement), curve)
   }
 
-  prove curve.is_spending_day(statement.calendar.today.date) or stated.sum() == 0
+  prove curve.is_spending_day(statement.calendar.today.date) or due_as_stated.sum() == 0
   prove room_for_new <= money_left(lines)
   prove curve.is_spending_day(statement.calendar.today.date)
-    or every at in 0..lines.size { wanted[at] == 0 and stated[at] == 0 }
+    or every at in 0..lines.size { due[at] == 0 and due_as_stated[at] == 0 }
   may_stand =
     unspent_caps(statement.lines) <= room_for_standing and not statement.lines.any(is_above_ceiling)
   is_spared = should_spare(statement, curve)
-  is_on_target = are_on_target(statement.lines, wanted, room_for_new)
-    or (are_in_place(statement.lines) and are_on_target(statement.lines, stated, room_for_new))
+  is_as_due = are_as_due(statement.lines, due, room_for_new)
+    or (are_in_place(statement.lines) and are_as_due(statement.lines, due_as_stated, room_for_new))
   if may_stand and is_spared and is_retry_due(statement, curve) {
-    would_stand = retries.retry_raises(statement, stated, stated) is none
-    return if would_stand { none } else { retries.retry_raises(statement, wanted, stated) }
+    would_stand = retries.retry_raises(statement, due_as_stated, due_as_stated) is none
+    return if would_stand { none } else { retries.retry_raises(statement, due, due_as_stated) }
   }
 
-  if may_stand and (is_spared or is_on_target) { return none }
-  if is_spared and cut_few(statement.lines, wanted, room_for_new, room_for_standing) is some(cuts) {
+  if may_stand and (is_spared or is_as_due) { return none }
+  if is_spared and cut_few(statement.lines, due, room_for_new, room_for_standing) is some(cuts) {
     prove every at, line in lines { cuts.caps[at] <= standing_cap(line) }
     return Assignment { caps: cuts.caps, only: cuts.changed }
   }
 
-  Assignment { caps: room.scale_to(room_for_new, statement.lines, wanted) }
+  Assignment { caps: room.scale_to(room_for_new, statement.lines, due) }
 }
 
 // New caps for the lines that are `changed`. The others have 0.
@@ -328,31 +228,31 @@ spec fn Cuts.suit(self, lines: [Line], room_for_new: Int) -> Bool {
     }
 }
 
-// Replaces each cap that's above its ceiling with the one that's wanted, as far as those fit.
-fn cut_to_ceilings(lines: [Line], wanted: [Amount], room_for_new: Amount) -> Cuts {
-  proved require wanted.size == lines.size
-  proved require every at, line in lines { is_within(wanted[at], line.ceiling) }
+// Replaces each cap that's above its ceiling with the one that's due, as far as those fit.
+fn cut_to_ceilings(lines: [Line], due: [Amount], room_for_new: Amount) -> Cuts {
+  proved require due.size == lines.size
+  proved require every at, line in lines { is_within(due[at], line.ceiling) }
   claim result.suit(lines, room_for_new)
   claim every at in result.changed { is_above_ceiling(lines[at]) }
 
-  var due = List.filled(lines.size, Amount(0)), changed = List<Size>()
+  var caps = List.filled(lines.size, Amount(0)), changed = List<Size>()
   for at, line in lines {
-    invariant due.size == lines.size
+    invariant caps.size == lines.size
     invariant every i in changed { i < at and is_above_ceiling(lines[i]) }
     invariant every i in 0..lines.size {
       if i < at and is_above_ceiling(lines[i]) {
-        changed.has(i) and due[i] == wanted[i]
+        changed.has(i) and caps[i] == due[i]
       } else {
-        due[i] == 0
+        caps[i] == 0
       }
     }
 
     if not is_above_ceiling(line) { continue }
-    due[at] = wanted[at]
+    caps[at] = due[at]
     changed.push(at)
   }
 
-  Cuts { caps: room.scale_to(room_for_new, lines, due), changed }
+  Cuts { caps: room.scale_to(room_for_new, lines, caps), changed }
 }
 
 // Returns the lines as they'll be once these cuts are made.
@@ -394,20 +294,15 @@ proof fn sums_agree(lines: [Line], caps: [Amount], changed: [Size], lowered: [Li
 // Cuts the caps that are above their ceilings, and takes any shortfall that's left from one
 // campaign. Returns none if no one campaign can cover it. The new caps have to fit in
 // `room_for_new`, and what can still be spent in `room_for_standing`.
-fn cut_few(
-  lines: [Line],
-  wanted: [Amount],
-  room_for_new: Amount,
-  room_for_standing: Amount,
-) -> Cuts? {
-  proved require wanted.size == lines.size
-  proved require every at, line in lines { is_within(wanted[at], line.ceiling) }
+fn cut_few(lines: [Line], due: [Amount], room_for_new: Amount, room_for_standing: Amount) -> Cuts? {
+  proved require due.size == lines.size
+  proved require every at, line in lines { is_within(due[at], line.ceiling) }
   claim if result is some(cuts) {
     cuts.suit(lines, room_for_new)
       and still_to_spend_after(lines, cuts.caps, cuts.changed) <= room_for_standing
   }
 
-  spec within_ceilings = cut_to_ceilings(lines, wanted, room_for_new).applied_to(lines)
+  spec within_ceilings = cut_to_ceilings(lines, due, room_for_new).applied_to(lines)
   spec excess = still_to_spend(within_ceilings) - room_for_standing
   claim (result is none)
     == (excess > 0 and within_ceilings.all(line => line.is_stuck or can_still_spend(line) < excess))
@@ -421,7 +316,7 @@ fn cut_few(
     }
   }
 
-  var cuts = cut_to_ceilings(lines, wanted, room_for_new)
+  var cuts = cut_to_ceilings(lines, due, room_for_new)
   lowered = cuts.applied_to(lines)
   shortfall = unspent_caps(lowered) - room_for_standing
   prove if not lines.any(is_above_ceiling) {

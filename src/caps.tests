@@ -133,7 +133,7 @@ fn in_place(campaigns: [(Amount, Amount, Cents)]) -> List<Line> {
 
 fn on_last_day(lines: [Line]) -> Assignment? { assign(noon_in_march(31, lines), flat_curve) }
 
-test "the day's caps stand while what they can still spend fits, even above their targets" {
+test "the day's caps stand while what they can still spend fits, even above what they're due" {
   expect on_last_day(in_place([(90, 50, 100), (110, 50, 100)])) is none
 }
 
@@ -392,8 +392,8 @@ fn check_holding_back(day: Int, lines: [Line]) {
   new = assign(statement, flat_curve) else return
 
   // No cap is raised with money that may be gone.
-  parts = pool.todays_parts(statement, flat_curve)
-  for at, line in lines { expect new.caps[at] <= max(standing_cap(line), parts[at]) }
+  due = pool.due_today(statement, flat_curve)
+  for at, line in lines { expect new.caps[at] <= max(standing_cap(line), due[at]) }
 
   certain = lines.map(line => Line { ..line, most_today: line.spending.today })
   usual = assign(Statement { ..statement, lines: certain }, flat_curve)
@@ -401,7 +401,7 @@ fn check_holding_back(day: Int, lines: [Line]) {
   usually_changed = usual.only else return
   expect new.only is not none
 
-  // A cap above its ceiling is replaced by a new part, on which any shortfall then depends.
+  // A cap above its ceiling is replaced by a new one, on which any shortfall then depends.
   if lines.any(is_above_ceiling) { return }
   if not lines.any(line => line.has_unmet_raise) { expect new == usual }
   for at in new.only else [] {

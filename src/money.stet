@@ -36,13 +36,13 @@ pub fn split(total: Amount, weights: [Amount]) -> List<Amount> {
   parts
 }
 
-// Returns the wanted amounts, scaled down in proportion if they total more than `limit`.
-pub fn fit(wanted: [Amount], limit: Amount) -> List<Amount> {
-  claim result.size == wanted.size and result.sum() == min(wanted.sum(), limit)
-  claim every i in 0..wanted.size { result[i] <= wanted[i] }
-  claim if wanted.sum() <= limit { result == wanted }
+// Returns the amounts, scaled down in proportion if they total more than `limit`.
+pub fn fit(amounts: [Amount], limit: Amount) -> List<Amount> {
+  claim result.size == amounts.size and result.sum() == min(amounts.sum(), limit)
+  claim every i in 0..amounts.size { result[i] <= amounts[i] }
+  claim if amounts.sum() <= limit { result == amounts }
 
-  if wanted.sum() <= limit { copy wanted } else { split(limit, wanted) }
+  if amounts.sum() <= limit { copy amounts } else { split(limit, amounts) }
 }
 
 // Divides `total` in proportion to the weights. A part that would pass its limit is held there, and

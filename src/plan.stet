@@ -89,8 +89,8 @@ pub fn Plan.changes(self, direction: Direction) -> CapChanges {
     if @only is some(changed) and not changed.has(at) { continue }
     from = line.state?.cap else continue
     cap = @caps[at]
-    is_wanted = if direction is :cut { cap < from } else { cap > from }
-    if is_wanted and not line.is_stuck { changes[line.name] = CapChange { at, from, cap } }
+    does_move = if direction is :cut { cap < from } else { cap > from }
+    if does_move and not line.is_stuck { changes[line.name] = CapChange { at, from, cap } }
   }
 
   changes

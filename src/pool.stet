@@ -97,9 +97,9 @@ pub fn money_to_divide(statement: Statement, curve: Curve) -> Amount {
   max(todays_money - lines.sum(withheld_for), 0)
 }
 
-// Returns each campaign's part of today's money. One that's stuck has a part like any other, which
-// nobody else gets. Minimums that total more than there is are scaled down.
-pub fn todays_parts(statement: Statement, curve: Curve) -> List<Amount> {
+// Returns what each campaign is due of today's money. One that's stuck is counted like any other,
+// so nobody else gets its money. Minimums that total more than there is are scaled down.
+pub fn due_today(statement: Statement, curve: Curve) -> List<Amount> {
   claim result.size == statement.lines.size and result.sum() <= money_to_divide(statement, curve)
   claim every at, line in statement.lines { weight_of(line) > 0 or result[at] == 0 }
 

@@ -9,17 +9,17 @@ import ./money { Amount }
 import ./pool
 import ./statement { Line, Statement }
 
-// Moves caps towards those that are `wanted`, as far as they fit. Returns none if none can move.
-// A cap is only cut if the `stated` ones, for which nothing more is withheld, call for that too.
-pub fn retry_raises(statement: Statement, wanted: [Amount], stated: [Amount]) -> Assignment? {
+// Moves caps towards those that are due, as far as they fit. Returns none if none can move.
+// A cap is only cut if those that are due by the statement call for that too.
+pub fn retry_raises(statement: Statement, due: [Amount], due_as_stated: [Amount]) -> Assignment? {
   spec lines = statement.lines
-  proved require wanted.size == statement.lines.size and stated.size == wanted.size
-  proved require every at, line in statement.lines { not line.is_stuck or wanted[at] == 0 }
+  proved require due.size == statement.lines.size and due_as_stated.size == due.size
+  proved require every at, line in statement.lines { not line.is_stuck or due[at] == 0 }
   proved require still_to_spend(statement.lines) <= room_for_standing_caps(statement.lines)
   claim if result is some(new) {
     new.caps.size == lines.size
-      and new.caps.sum() <= min(room_for_new_caps(lines), wanted.sum())
-      and every at, cap in new.caps { cap <= wanted[at] }
+      and new.caps.sum() <= min(room_for_new_caps(lines), due.sum())
+      and every at, cap in new.caps { cap <= due[at] }
   }
 
   claim if result is some(new) {
@@ -34,21 +34,21 @@ pub fn retry_raises(statement: Statement, wanted: [Amount], stated: [Amount]) ->
   claim if result is some(new) and new.only is some(changed) {
     every at in changed {
       new.caps[at] > standing_cap(lines[at])
-        or (new.caps[at] == wanted[at]
-          and standing_cap(lines[at]) > stated[at]
-          and not can_afford_raises(statement, wanted)
-          and not can_afford_raises(statement, stated))
+        or (new.caps[at] == due[at]
+          and standing_cap(lines[at]) > due_as_stated[at]
+          and not can_afford_raises(statement, due)
+          and not can_afford_raises(statement, due_as_stated))
     }
   }
 
   standing = standing_caps(statement.lines)
   should_cut = standing.sum() < room.for_new_caps(statement)
-    and not can_afford_raises(statement, wanted)
-    and not can_afford_raises(statement, stated)
+    and not can_afford_raises(statement, due)
+    and not can_afford_raises(statement, due_as_stated)
   kept: List<Amount> = List.filled_by(
     standing.size,
-    at => if should_cut and standing[at] > stated[at] {
-      min(standing[at], wanted[at])
+    at => if should_cut and standing[at] > due_as_stated[at] {
+      min(standing[at], due[at])
     } else {
       standing[at]
     },
@@ -62,20 +62,17 @@ pub fn retry_raises(statement: Statement, wanted: [Amount], stated: [Amount]) ->
   prove should_cut or newly_assigned(lines, kept).sum() == 0
 
   // A raise that's likely to be refused again doesn't crowd out one that isn't.
-  likely: List<Amount> = List.filled_by(wanted.size, at => if statement.lines[at].has_unmet_raise {
-    0
-  } else {
-    wanted[at]
-  })
+  likely: List<Amount> =
+    List.filled_by(due.size, at => if statement.lines[at].has_unmet_raise { 0 } else { due[at] })
 
-  first = raise_towards(statement, wanted.sum(), kept, likely)
-  raised = raise_towards(statement, wanted.sum(), first, wanted)
+  first = raise_towards(statement, due.sum(), kept, likely)
+  raised = raise_towards(statement, due.sum(), first, due)
 
   changed = List.filled_by(raised.size, at => Size(at)).filter(at => raised[at] != standing[at])
   if changed.is_empty() { return none }
   assigned = newly_assigned(statement.lines, raised)
-  prove every at, cap in assigned { cap <= wanted[at] }
-  prove assigned.sum() <= wanted.sum()
+  prove every at, cap in assigned { cap <= due[at] }
+  prove assigned.sum() <= due.sum()
   spec unspent = unspent_under(lines, raised)
   prove every at in 0..lines.size { changed.has(at) == (raised[at] != standing[at]) }
   proof terms.sum_is_still_to_spend(lines, assigned, changed, unspent, lines.size)
@@ -97,8 +94,8 @@ fn unspent_under(lines: [Line], proposed: [Amount]) -> List<Amount> {
 }
 
 // How much these caps could rise in all, which is negative if they can't be afforded. In a pool,
-// they also have to keep within the total of their campaigns' `parts`.
-fn headroom(statement: Statement, parts: Amount, proposed: [Amount]) -> Int {
+// they also have to keep within the total that their campaigns are due.
+fn headroom(statement: Statement, total_due: Amount, proposed: [Amount]) -> Int {
   claim result
     <= room_for_standing_caps(statement.lines) - unspent_under(statement.lines, proposed).sum()
 
@@ -110,32 +107,32 @@ fn headroom(statement: Statement, parts: Amount, proposed: [Amount]) -> Int {
     proposed[at]
   })
 
-  min(in_month, parts - divided.sum())
+  min(in_month, total_due - divided.sum())
 }
 
 // The standing caps are affordable, even once each that's due a raise has had it.
-pub fn can_afford_raises(statement: Statement, wanted: [Amount]) -> Bool {
+pub fn can_afford_raises(statement: Statement, due: [Amount]) -> Bool {
   standing = standing_caps(statement.lines)
-  taken: List<Amount> = List.filled_by(wanted.size, at => max(standing[at], wanted[at]))
-  headroom(statement, wanted.sum(), taken) >= 0
+  taken: List<Amount> = List.filled_by(due.size, at => max(standing[at], due[at]))
+  headroom(statement, due.sum(), taken) >= 0
 }
 
 // A new cap counts whole, so this picks campaigns in turn while their caps fit in the room. Each of
 // those then gets the same part of its raise.
 fn raise_towards(
   statement: Statement,
-  parts: Amount,
+  total_due: Amount,
   proposed: [Amount],
-  wanted: [Amount],
+  due: [Amount],
 ) -> List<Amount> {
   spec lines = statement.lines
-  proved require proposed.size == statement.lines.size and wanted.size == proposed.size
+  proved require proposed.size == statement.lines.size and due.size == proposed.size
   proved require newly_assigned(statement.lines, proposed).sum()
     <= room_for_new_caps(statement.lines)
   proved require unspent_under(statement.lines, proposed).sum()
     <= room_for_standing_caps(statement.lines)
   claim result.size == proposed.size
-  claim every at, cap in result { proposed[at] <= cap <= max(proposed[at], wanted[at]) }
+  claim every at, cap in result { proposed[at] <= cap <= max(proposed[at], due[at]) }
   claim newly_assigned(lines, result).sum() <= room_for_new_caps(lines)
   claim unspent_under(lines, result).sum() <= room_for_standing_caps(lines)
 
@@ -145,16 +142,16 @@ fn raise_towards(
   for at, cap in proposed {
     invariant gaps.size == at and picked.size == at and 0 <= free == room_for_new - picked.sum()
     invariant every i in 0..at {
-      gaps[i] == 0 or (gaps[i] == wanted[i] - proposed[i] and picked[i] == proposed[i])
+      gaps[i] == 0 or (gaps[i] == due[i] - proposed[i] and picked[i] == proposed[i])
     }
 
-    is_picked = cap < min(wanted[at], free)
-    gaps.push(if is_picked { wanted[at] - cap } else { 0 })
+    is_picked = cap < min(due[at], free)
+    gaps.push(if is_picked { due[at] - cap } else { 0 })
     spec picked = picked + [if is_picked { cap } else { 0 }]
     if is_picked { free -= cap }
   }
 
-  extra = money.fit(gaps, min(free, max(headroom(statement, parts, proposed), 0)))
+  extra = money.fit(gaps, min(free, max(headroom(statement, total_due, proposed), 0)))
   raised: List<Amount> = List.filled_by(proposed.size, at => proposed[at] + extra[at])
   spec before = unspent_under(lines, proposed)
   spec after = unspent_under(lines, raised)

@@ -1,7 +1,9 @@
 // The terms in which the claims about caps are written. Each is spelled out here apart from the
 // code that it checks, so that one slip can't change both.
+import ../calendar { Curve }
 import ../money { Amount, Cents }
-import ../statement { Line }
+import ../pool
+import ../statement { Line, Statement }
 
 // The estimated money left, in SPEC.md's words.
 pub spec fn money_left(lines: [Line]) -> Int {
@@ -42,6 +44,19 @@ pub spec fn room_for_standing_caps(lines: [Line]) -> Int {
 }
 
 pub spec fn is_within(cap: Int, ceiling: Cents?) -> Bool { cap <= (ceiling else cap) }
+
+// The day has a weight, and there's money for all the minimums that apply.
+pub spec fn can_afford_minimums(statement: Statement, curve: Curve) -> Bool {
+  minimums = statement.lines.sum(pool.minimum_of)
+  curve.is_spending_day(statement.calendar.today.date)
+    and minimums <= room_for_new_caps(statement.lines)
+    and (not statement.is_pooled or minimums <= pool.money_to_divide(statement, curve))
+}
+
+// Its cap may be raised to its minimum. The config sees to the ceiling.
+pub spec fn may_have_minimum(line: Line) -> Bool {
+  line.reported_through is not none and is_within(line.minimum, line.ceiling)
+}
 
 // The round doesn't replace all the caps, and raises none.
 pub spec fn only_cuts_some(lines: [Line], caps: [Amount], only: List<Size>?) -> Bool {
