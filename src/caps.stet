@@ -1,22 +1,20 @@
 // Decides today's daily caps from a statement.
 import ./calendar { Curve }
+import ./caps/assignment { Assignment, gets_new_cap }
+import ./caps/cuts { cut_few }
 import ./caps/due { due_by_curve, due_caps, due_caps_as_stated }
+import ./caps/retries
 import ./caps/room
 import ./caps/standing {
-  is_above_ceiling, standing_cap, standing_caps, unspent_cap, unspent_caps, without_stuck,
+  is_above_ceiling, standing_cap, standing_caps, unspent_caps, without_stuck,
 }
 import ./caps/terms {
-  can_afford_minimums, may_have_minimum, can_spend_after, can_still_spend, is_within, money_left,
-  only_cuts_some, room_for_new_caps, room_for_standing_caps, still_to_spend, still_to_spend_after,
-  still_to_spend_with,
+  can_afford_minimums, may_have_minimum, is_within, money_left, only_cuts_some, room_for_new_caps,
+  room_for_standing_caps, still_to_spend, still_to_spend_after,
 }
 import ./money { Amount }
 import ./pool
-import ./retries
 import ./statement { Line, Statement }
-
-// A new cap for each line, or `only` for some. A line that keeps its cap has 0 in `caps`.
-pub data Assignment { caps: List<Amount>, only: List<Size>? = none }
 
 // A campaign hasn't taken today's latest raise, and by the statement is still due one.
 pub fn is_retry_due(statement: Statement, curve: Curve) -> Bool {
@@ -79,7 +77,7 @@ pub fn assign(statement: Statement, curve: Curve) -> Assignment? {
   // leaves may include what's withheld for its own campaign.
   claim if statement.is_pooled and result is some(new) {
     new.caps.sum() <= pool.money_to_divide(statement, curve)
-      or (only_cuts_some(lines, new.caps, new.only)
+      or (only_cuts_some(lines, new)
         and new.caps.sum() <= pool.money_to_divide(pool.as_stated(statement), curve))
   }
 
@@ -94,8 +92,7 @@ pub fn assign(statement: Statement, curve: Curve) -> Assignment? {
   claim every at, line in lines {
     may_stand = line.is_stuck or is_within(standing_cap(line), line.ceiling)
     match result {
-      some(new) => is_within(new.caps[at], line.ceiling)
-        and (may_stand or not (new.only is some(changed) and not changed.has(at)))
+      some(new) => is_within(new.caps[at], line.ceiling) and (may_stand or gets_new_cap(new, at))
       none => may_stand
     }
   }
@@ -131,14 +128,13 @@ pub fn assign(statement: Statement, curve: Curve) -> Assignment? {
 
   // Caps only stay as they are if spending up to them keeps within the budget.
   claim if result is none { still_to_spend(lines) <= room_for_standing_caps(lines) }
-  claim if result is some(new) and new.only is some(changed) {
-    still_to_spend_after(lines, new.caps, changed) <= room_for_standing_caps(lines)
-      and every at in changed {
-        at < lines.size
-          and not lines[at].is_stuck
-          and new.caps[at] != standing_cap(lines[at])
-          and (new.caps[at] < standing_cap(lines[at]) or is_retry_due(statement, curve))
-      }
+  claim if result is some(new) and new.only is some(only) {
+    still_to_spend_after(lines, new) <= room_for_standing_caps(lines) and every at in only {
+      at < lines.size
+        and not lines[at].is_stuck
+        and new.caps[at] != standing_cap(lines[at])
+        and (new.caps[at] < standing_cap(lines[at]) or is_retry_due(statement, curve))
+    }
   }
 
   // Once the day's caps are in place, they aren't all replaced by a lower total to make that fit,
@@ -149,7 +145,7 @@ pub fn assign(statement: Statement, curve: Curve) -> Assignment? {
   spec caps_due = without_stuck(lines, due_caps(statement, curve))
   claim if is_squeezed and needs_cut and result is some(new) {
     match cut_few(lines, caps_due, room_for_new_caps(lines), room_for_standing_caps(lines)) {
-      some(cuts) => new.caps == cuts.caps and new.only == cuts.changed
+      some(cuts) => new == cuts
       none => new.only is none
     }
   }
@@ -159,7 +155,7 @@ pub fn assign(statement: Statement, curve: Curve) -> Assignment? {
   // because of what's withheld for a campaign that sits out.
   spec caps_due_as_stated = without_stuck(lines, due_caps(pool.as_stated(statement), curve))
   claim if is_squeezed and not needs_cut and result is some(new) {
-    is_retry_due(statement, curve) and new.only is some(changed) and every at in changed {
+    is_retry_due(statement, curve) and new.only is some(only) and every at in only {
       new.caps[at] > standing_cap(lines[at])
         or (new.caps[at] == caps_due[at]
           and standing_cap(lines[at]) > caps_due_as_stated[at]
@@ -206,192 +202,10 @@ pub fn assign(statement: Statement, curve: Curve) -> Assignment? {
   if may_stand and (is_spared or is_as_due) { return none }
   if is_spared and cut_few(statement.lines, due, room_for_new, room_for_standing) is some(cuts) {
     prove every at, line in lines { cuts.caps[at] <= standing_cap(line) }
-    return Assignment { caps: cuts.caps, only: cuts.changed }
+    return cuts
   }
 
   Assignment { caps: room.scale_to(room_for_new, statement.lines, due) }
-}
-
-// New caps for the lines that are `changed`. The others have 0.
-data Cuts { caps: List<Amount>, changed: List<Size> }
-
-// They cut every cap that's above its ceiling, and fit in the room.
-spec fn Cuts.suit(self, lines: [Line], room_for_new: Int) -> Bool {
-  @caps.size == lines.size
-    and @caps.sum() <= room_for_new
-    and (every at in @changed {
-      at < lines.size and not lines[at].is_stuck and @caps[at] < standing_cap(lines[at])
-    })
-    and every at, line in lines {
-      is_within(@caps[at], line.ceiling)
-        and (@changed.has(at) or (@caps[at] == 0 and not is_above_ceiling(line)))
-    }
-}
-
-// Replaces each cap that's above its ceiling with the one that's due, as far as those fit.
-fn cut_to_ceilings(lines: [Line], due: [Amount], room_for_new: Amount) -> Cuts {
-  proved require due.size == lines.size
-  proved require every at, line in lines { is_within(due[at], line.ceiling) }
-  claim result.suit(lines, room_for_new)
-  claim every at in result.changed { is_above_ceiling(lines[at]) }
-
-  var caps = List.filled(lines.size, Amount(0)), changed = List<Size>()
-  for at, line in lines {
-    invariant caps.size == lines.size
-    invariant every i in changed { i < at and is_above_ceiling(lines[i]) }
-    invariant every i in 0..lines.size {
-      if i < at and is_above_ceiling(lines[i]) {
-        changed.has(i) and caps[i] == due[i]
-      } else {
-        caps[i] == 0
-      }
-    }
-
-    if not is_above_ceiling(line) { continue }
-    caps[at] = due[at]
-    changed.push(at)
-  }
-
-  Cuts { caps: room.scale_to(room_for_new, lines, caps), changed }
-}
-
-// Returns the lines as they'll be once these cuts are made.
-fn Cuts.applied_to(self, lines: [Line]) -> List<Line> {
-  proved require @caps.size == lines.size
-  proved require every at in @changed { at < lines.size and @caps[at] < standing_cap(lines[at]) }
-  claim result.size == lines.size
-  claim still_to_spend(result) == still_to_spend_after(lines, @caps, @changed)
-  claim every at, line in result {
-    line.is_stuck == lines[at].is_stuck
-      and line.spending == lines[at].spending
-      and standing_cap(line) == if @changed.has(at) { @caps[at] } else { standing_cap(lines[at]) }
-  }
-
-  claim if @changed.is_empty() { result == lines }
-
-  var lowered = copy lines
-  for at, edit line in lowered {
-    if @changed.has(at) and edit line.state is some(state) { state.cap = @caps[at] }
-  }
-
-  proof sums_agree(lines, @caps, @changed, lowered, lines.size)
-  lowered
-}
-
-proof fn sums_agree(lines: [Line], caps: [Amount], changed: [Size], lowered: [Line], count: Int) {
-  require 0 <= count <= lines.size and lines.size == caps.size == lowered.size
-  require every at, line in lowered {
-    (if line.is_stuck { 0 } else { can_still_spend(line) })
-      == can_spend_after(lines, caps, changed, at)
-  }
-
-  claim still_to_spend(lowered[..count])
-    == range_list(0, count).sum(at => can_spend_after(lines, caps, changed, at))
-
-  if count > 0 { sums_agree(lines, caps, changed, lowered, count - 1) }
-}
-
-// Cuts the caps that are above their ceilings, and takes any shortfall that's left from one
-// campaign. Returns none if no one campaign can cover it. The new caps have to fit in
-// `room_for_new`, and what can still be spent in `room_for_standing`.
-fn cut_few(lines: [Line], due: [Amount], room_for_new: Amount, room_for_standing: Amount) -> Cuts? {
-  proved require due.size == lines.size
-  proved require every at, line in lines { is_within(due[at], line.ceiling) }
-  claim if result is some(cuts) {
-    cuts.suit(lines, room_for_new)
-      and still_to_spend_after(lines, cuts.caps, cuts.changed) <= room_for_standing
-  }
-
-  spec within_ceilings = cut_to_ceilings(lines, due, room_for_new).applied_to(lines)
-  spec excess = still_to_spend(within_ceilings) - room_for_standing
-  claim (result is none)
-    == (excess > 0 and within_ceilings.all(line => line.is_stuck or can_still_spend(line) < excess))
-
-  // With no cap above its ceiling, it makes just the one cut, for the real shortfall.
-  claim if not lines.any(is_above_ceiling) and unspent_caps(lines) > room_for_standing {
-    match cut_one(lines, unspent_caps(lines) - room_for_standing, room_for_new) {
-      some(cut) =>
-        result is some(cuts) and cuts.changed == [cut.at] and cuts.caps[cut.at] == cut.cap
-      none => result is none
-    }
-  }
-
-  var cuts = cut_to_ceilings(lines, due, room_for_new)
-  lowered = cuts.applied_to(lines)
-  shortfall = unspent_caps(lowered) - room_for_standing
-  prove if not lines.any(is_above_ceiling) {
-    cuts.changed.is_empty() and lowered == lines and cuts.caps.sum() == 0
-  }
-
-  if shortfall <= 0 { return cuts }
-
-  spec first = cuts
-  cut = try cut_one(lowered, shortfall, room_for_new - cuts.caps.sum())
-  cuts.caps[cut.at] = cut.cap
-  cuts.changed.push_unique(cut.at)
-  proof sum_differs_at(
-    range_list(0, lines.size),
-    cut.at,
-    at => can_spend_after(lines, first.caps, first.changed, at),
-    at => can_spend_after(lines, cuts.caps, cuts.changed, at),
-  )
-  cuts
-}
-
-// `loss` is how much less the campaign on line `at` can spend today under `cap`.
-data Cut { at: Size, cap: Amount, loss: Int, is_below_minimum: Bool }
-
-// Takes the shortfall from the campaign that loses the least by it, if any has that much unspent.
-// One that would be left below its minimum is the last resort.
-fn cut_one(lines: [Line], shortfall: Amount, room_for_new: Amount) -> Cut? {
-  claim (result is none) == lines.all(line => line.is_stuck or can_still_spend(line) < shortfall)
-  claim if result is some(cut) {
-    cut.at < lines.size
-      and not lines[cut.at].is_stuck
-      and can_still_spend(lines[cut.at]) >= shortfall
-      and cut.cap == min(standing_cap(lines[cut.at]) - shortfall, room_for_new)
-  }
-
-  // It goes below a minimum only if every other cut would. Among cuts that are alike in that, no
-  // other campaign's would let more be spent, nor would an earlier one's let as much.
-  claim if result is some(cut) {
-    every other, line in lines {
-      if not line.is_stuck and can_still_spend(line) >= shortfall {
-        their_cap = min(standing_cap(line) - shortfall, room_for_new)
-        ours = still_to_spend_with(lines, cut.at, cut.cap)
-        theirs = still_to_spend_with(lines, other, their_cap)
-        is_ours_below = cut.cap < pool.minimum_of(lines[cut.at])
-        if is_ours_below == (their_cap < pool.minimum_of(line)) {
-          theirs < ours or (theirs == ours and other >= cut.at)
-        } else {
-          not is_ours_below
-        }
-      }
-    }
-  }
-
-  var best: Cut? = none
-  for at, line in lines {
-    invariant if best is some(held) {
-      held.at < at
-        and held.loss == still_to_spend(lines) - still_to_spend_with(lines, held.at, held.cap)
-        and held.is_below_minimum == (held.cap < pool.minimum_of(lines[held.at]))
-    }
-
-    if line.is_stuck or unspent_cap(line) < shortfall { continue }
-
-    // A new cap counts whole, so it can't be above the room, however much of it is already spent.
-    cap = min(standing_cap(line) - shortfall, room_for_new)
-    loss = unspent_cap(line) - max(cap - line.spending.today, 0)
-    is_below_minimum = cap < pool.minimum_of(line)
-    if best is some(held) and (held.is_below_minimum, held.loss) <= (is_below_minimum, loss) {
-      continue
-    }
-
-    best = Cut { at, cap, loss, is_below_minimum }
-  }
-
-  best
 }
 
 // Scales caps down, if need be, to fit beside those of the campaigns that are stuck.

@@ -156,11 +156,11 @@ fn adjust_caps(setup: Config, edit stuck: Set<Text>, due: MonotonicTime) -> Bool
   claim before Plan.new(given, _) { last statement_with returned current and given == current }
   claim before Crew.hand_out(changes) {
     last Plan.new(current, _) returned some(first)
-      and first.caps.sum() <= money_left(current.lines)
+      and first.assigned.caps.sum() <= money_left(current.lines)
       and every name, change in changes {
-        change.at < first.caps.size
+        change.at < first.assigned.caps.size
           and name == current.lines[change.at].name
-          and change.cap <= first.caps[change.at]
+          and change.cap <= first.assigned.caps[change.at]
       }
   }
 
@@ -168,9 +168,10 @@ fn adjust_caps(setup: Config, edit stuck: Set<Text>, due: MonotonicTime) -> Bool
   claim before Crew.hand_out(changes) {
     last Plan.new(current, _) returned some(first)
       and (not setup.is_pooled
-        or first.caps.sum() <= pool.money_to_divide(current, setup.curve)
-        or (only_cuts_some(current.lines, first.caps, first.only)
-          and first.caps.sum() <= pool.money_to_divide(pool.as_stated(current), setup.curve)))
+        or first.assigned.caps.sum() <= pool.money_to_divide(current, setup.curve)
+        or (only_cuts_some(current.lines, first.assigned)
+          and first.assigned.caps.sum()
+            <= pool.money_to_divide(pool.as_stated(current), setup.curve)))
       and every _, change in changes {
         change.at < setup.campaigns.size
           and is_within(change.cap, setup.campaigns[change.at].ceiling)
@@ -195,9 +196,9 @@ fn adjust_caps(setup: Config, edit stuck: Set<Text>, due: MonotonicTime) -> Bool
 
   spec first = planned
   while not tasks.is_canceled() {
-    invariant planned.caps.size == first.caps.size
-    invariant every at, cap in planned.caps {
-      cap <= first.caps[at] and planned.lines[at].name == first.lines[at].name
+    invariant planned.assigned.caps.size == first.assigned.caps.size
+    invariant every at, cap in planned.assigned.caps {
+      cap <= first.assigned.caps[at] and planned.lines[at].name == first.lines[at].name
     }
 
     cuts = planned.changes(:cut)
@@ -208,7 +209,7 @@ fn adjust_caps(setup: Config, edit stuck: Set<Text>, due: MonotonicTime) -> Bool
       return false
     }
 
-    if planned.only is not none {
+    if planned.assigned.only is not none {
       return cuts.any((name, _) => stuck.has(name) and not Crew.is_busy_with(name))
     }
 

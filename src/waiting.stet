@@ -30,7 +30,7 @@ pub fn time_to_wait(statement: Statement, polled: Set<Text>, curve: Curve) -> Du
   if not caps.should_spare(if_quick, curve) { return 0s }
   if statement.lines.any(is_above_ceiling) { return 0s }
   hurried = Plan.new(statement, curve) else return 0s
-  if hurried.only is none and hurried.changes(:cut).is_empty() { return 0s }
+  if hurried.assigned.only is none and hurried.changes(:cut).is_empty() { return 0s }
 
   left = room.for_standing_caps(statement)
   if unspent_caps(statement.lines) <= left { return forever }

@@ -4,6 +4,7 @@ import ../calendar { Curve }
 import ../money { Amount, Cents }
 import ../pool
 import ../statement { Line, Statement }
+import ./assignment { Assignment, gets_new_cap }
 
 // The estimated money left, in SPEC.md's words.
 pub spec fn money_left(lines: [Line]) -> Int {
@@ -59,10 +60,10 @@ pub spec fn may_have_minimum(line: Line) -> Bool {
 }
 
 // The round doesn't replace all the caps, and raises none.
-pub spec fn only_cuts_some(lines: [Line], caps: [Amount], only: List<Size>?) -> Bool {
-  only is not none
-    and caps.size == lines.size
-    and every at, line in lines { caps[at] <= (line.state?.cap else 0) }
+pub spec fn only_cuts_some(lines: [Line], new: Assignment) -> Bool {
+  new.only is not none
+    and new.caps.size == lines.size
+    and every at, line in lines { new.caps[at] <= (line.state?.cap else 0) }
 }
 
 // What the campaigns that aren't stuck can still spend today, under the caps that they have.
@@ -75,29 +76,20 @@ pub spec fn still_to_spend_with(lines: [Line], at: Int, cap: Int) -> Int {
   still_to_spend(lines) - can_still_spend(lines[at]) + max(cap - lines[at].spending.today, 0)
 }
 
-pub spec fn can_spend_after(lines: [Line], caps: [Amount], changed: [Size], at: Int) -> Int {
-  cap = if changed.has(at) { caps[at] } else { lines[at].state?.cap else 0 }
+pub spec fn can_spend_after(lines: [Line], new: Assignment, at: Int) -> Int {
+  cap = if gets_new_cap(new, at) { new.caps[at] } else { lines[at].state?.cap else 0 }
   if lines[at].is_stuck { 0 } else { max(cap - lines[at].spending.today, 0) }
 }
 
-// What they can still spend once the lines that are `changed` have their new caps.
-pub spec fn still_to_spend_after(lines: [Line], caps: [Amount], changed: [Size]) -> Int {
-  range_list(0, lines.size).sum(at => can_spend_after(lines, caps, changed, at))
+// What they can still spend once these new caps are set.
+pub spec fn still_to_spend_after(lines: [Line], new: Assignment) -> Int {
+  range_list(0, lines.size).sum(at => can_spend_after(lines, new, at))
 }
 
-pub proof fn sum_is_still_to_spend(
-  lines: [Line],
-  caps: [Amount],
-  changed: [Size],
-  unspent: [Amount],
-  count: Int,
-) {
-  require 0 <= count <= lines.size and lines.size == caps.size == unspent.size
-  require every at, cents in unspent { cents == can_spend_after(lines, caps, changed, at) }
-  claim unspent[..count].sum()
-    == range_list(0, count).sum(at => can_spend_after(lines, caps, changed, at))
+pub proof fn sum_is_still_to_spend(lines: [Line], new: Assignment, unspent: [Amount], count: Int) {
+  require 0 <= count <= lines.size and lines.size == new.caps.size == unspent.size
+  require every at, cents in unspent { cents == can_spend_after(lines, new, at) }
+  claim unspent[..count].sum() == range_list(0, count).sum(at => can_spend_after(lines, new, at))
 
-  if count > 0 {
-    sum_is_still_to_spend(lines, caps, changed, unspent, count - 1)
-  }
+  if count > 0 { sum_is_still_to_spend(lines, new, unspent, count - 1) }
 }

@@ -1,13 +1,11 @@
 // Tries a refused raise again, on a day when replacing all the caps would scale them down.
-import ./caps { Assignment }
-import ./caps/room
-import ./caps/standing { standing_cap, standing_caps }
-import ./caps/terms {
-  room_for_new_caps, room_for_standing_caps, still_to_spend, still_to_spend_after,
-}
-import ./money { Amount }
-import ./pool
-import ./statement { Line, Statement }
+import ../money { Amount }
+import ../pool
+import ../statement { Line, Statement }
+import ./assignment { Assignment }
+import ./room
+import ./standing { standing_cap, standing_caps }
+import ./terms { room_for_new_caps, room_for_standing_caps, still_to_spend, still_to_spend_after }
 
 // Moves caps towards those that are due, as far as they fit. Returns none if none can move.
 // A cap is only cut if those that are due by the statement call for that too.
@@ -23,16 +21,16 @@ pub fn retry_raises(statement: Statement, due: [Amount], due_as_stated: [Amount]
   }
 
   claim if result is some(new) {
-    new.only is some(changed)
-      and still_to_spend_after(lines, new.caps, changed) <= room_for_standing_caps(lines)
-      and every at in changed {
+    new.only is some(only)
+      and still_to_spend_after(lines, new) <= room_for_standing_caps(lines)
+      and every at in only {
         at < lines.size and not lines[at].is_stuck and new.caps[at] != standing_cap(lines[at])
       }
   }
 
   // A cap is only cut if it can't be afforded with the raises taken, and never below what it's due.
-  claim if result is some(new) and new.only is some(changed) {
-    every at in changed {
+  claim if result is some(new) and new.only is some(only) {
+    every at in only {
       new.caps[at] > standing_cap(lines[at])
         or (new.caps[at] == due[at]
           and standing_cap(lines[at]) > due_as_stated[at]
@@ -68,15 +66,16 @@ pub fn retry_raises(statement: Statement, due: [Amount], due_as_stated: [Amount]
   first = raise_towards(statement, due.sum(), kept, likely)
   raised = raise_towards(statement, due.sum(), first, due)
 
-  changed = List.filled_by(raised.size, at => Size(at)).filter(at => raised[at] != standing[at])
-  if changed.is_empty() { return none }
+  only = List.filled_by(raised.size, at => Size(at)).filter(at => raised[at] != standing[at])
+  if only.is_empty() { return none }
   assigned = newly_assigned(statement.lines, raised)
   prove every at, cap in assigned { cap <= due[at] }
   prove assigned.sum() <= due.sum()
   spec unspent = unspent_under(lines, raised)
-  prove every at in 0..lines.size { changed.has(at) == (raised[at] != standing[at]) }
-  proof terms.sum_is_still_to_spend(lines, assigned, changed, unspent, lines.size)
-  Assignment { caps: assigned, only: changed }
+  prove every at in 0..lines.size { only.has(at) == (raised[at] != standing[at]) }
+  new = Assignment { caps: assigned, only }
+  proof terms.sum_is_still_to_spend(lines, new, unspent, lines.size)
+  new
 }
 
 // Returns the proposed caps that differ from the standing ones, and 0 for the others.
