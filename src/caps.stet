@@ -1,13 +1,16 @@
-// Decides today's daily caps from a statement.
+// Gives a round its new caps. The claims on `assign` are the rules about caps, and the modules in
+// caps/ do the work: `decision` says whether the standing caps stay, `due` what each campaign is
+// due, and `room` how much money there is. `cuts` and `retries` change just some of the caps.
 import ./calendar { Curve }
 import ./caps/assignment { Assignment, gets_new_cap }
 import ./caps/cuts { cut_few }
-import ./caps/due { due_by_curve, due_caps, due_caps_as_stated }
+import ./caps/decision {
+  are_as_due, are_in_place, decide, due_as_stated, have_caps, is_retry_due, is_squeezed, needs_cut,
+}
+import ./caps/due { due_by_curve, due_caps }
 import ./caps/retries
 import ./caps/room
-import ./caps/standing {
-  is_above_ceiling, standing_cap, standing_caps, unspent_caps, without_stuck,
-}
+import ./caps/standing { standing_cap, without_stuck }
 import ./caps/terms {
   can_afford_minimums, may_have_minimum, is_within, money_left, only_cuts_some, room_for_new_caps,
   room_for_standing_caps, still_to_spend, still_to_spend_after,
@@ -15,53 +18,6 @@ import ./caps/terms {
 import ./money { Amount }
 import ./pool
 import ./statement { Line, Statement }
-
-// A campaign hasn't taken today's latest raise, and by the statement is still due one.
-pub fn is_retry_due(statement: Statement, curve: Curve) -> Bool {
-  if not statement.lines.any(line => line.has_unmet_raise) { return false }
-  due = due_caps_as_stated(statement, curve)
-  any at, line in statement.lines { line.has_unmet_raise and due[at] > standing_cap(line) }
-}
-
-fn are_in_place(lines: [Line]) -> Bool { lines.all(line => line.is_stuck or line.has_todays_cap) }
-
-spec fn have_caps(lines: [Line], caps: [Amount]) -> Bool {
-  caps.size == lines.size and every at, line in lines {
-    caps[at] == if line.is_stuck { 0 } else { standing_cap(line) }
-  }
-}
-
-// No cap is above the one that's due, and new ones wouldn't total more.
-fn are_as_due(lines: [Line], due: [Amount], room_for_new: Amount) -> Bool {
-  proved require due.size == lines.size
-  claim if have_caps(lines, due) { result }
-  claim if result {
-    every at, line in lines { line.is_stuck or standing_cap(line) <= due[at] }
-  }
-
-  standing = standing_caps(lines)
-  min(due.sum(), room_for_new) <= standing.sum()
-    and every at in 0..due.size { standing[at] <= due[at] }
-}
-
-// A cap covers the whole day, but a new one has to fit in what's left now. So on the month's last
-// day, new caps would stop campaigns that the standing ones leave running.
-pub fn should_spare(statement: Statement, curve: Curve) -> Bool {
-  spec lines = statement.lines
-  claim result
-    == (lines.all(line => line.is_stuck or line.has_todays_cap)
-      and without_stuck(lines, due_caps(pool.as_stated(statement), curve)).sum()
-        > room_for_new_caps(lines)
-      and (standing_caps(lines).sum() >= room_for_new_caps(lines) or is_retry_due(statement, curve))
-      and statement.total().remaining() >= 0)
-
-  room_for_new = room.for_new_caps(statement)
-  is_overspent = statement.total().remaining() < 0  // Then no cut is enough.
-  is_new_raise =
-    standing_caps(statement.lines).sum() < room_for_new and not is_retry_due(statement, curve)
-  if not are_in_place(statement.lines) or is_overspent or is_new_raise { return false }
-  without_stuck(statement.lines, due_caps_as_stated(statement, curve)).sum() > room_for_new
-}
 
 // Returns none if the standing caps should stay. A line that `is_stuck` keeps its cap.
 pub fn assign(statement: Statement, curve: Curve) -> Assignment? {
@@ -139,11 +95,8 @@ pub fn assign(statement: Statement, curve: Curve) -> Assignment? {
 
   // Once the day's caps are in place, they aren't all replaced by a lower total to make that fit,
   // unless they're unaffordable and no one campaign can make up for it.
-  spec is_squeezed = should_spare(statement, curve)
-  spec needs_cut =
-    still_to_spend(lines) > room_for_standing_caps(lines) or lines.any(is_above_ceiling)
   spec caps_due = without_stuck(lines, due_caps(statement, curve))
-  claim if is_squeezed and needs_cut and result is some(new) {
+  claim if is_squeezed(statement, curve) and needs_cut(lines) and result is some(new) {
     match cut_few(lines, caps_due, room_for_new_caps(lines), room_for_standing_caps(lines)) {
       some(cuts) => new == cuts
       none => new.only is none
@@ -153,8 +106,8 @@ pub fn assign(statement: Statement, curve: Curve) -> Assignment? {
   // Otherwise they only change to try a raise again. That takes no cap below what it's due, and
   // cuts none at all if they're affordable with the raises taken. Nor does it cut one merely
   // because of what's withheld for a campaign that sits out.
-  spec caps_due_as_stated = without_stuck(lines, due_caps(pool.as_stated(statement), curve))
-  claim if is_squeezed and not needs_cut and result is some(new) {
+  spec caps_due_as_stated = due_as_stated(statement, curve)
+  claim if is_squeezed(statement, curve) and not needs_cut(lines) and result is some(new) {
     is_retry_due(statement, curve) and new.only is some(only) and every at in only {
       new.caps[at] > standing_cap(lines[at])
         or (new.caps[at] == caps_due[at]
@@ -164,43 +117,31 @@ pub fn assign(statement: Statement, curve: Curve) -> Assignment? {
     }
   }
 
-  claim if result is some(new) and new.only is not none { is_squeezed }
+  claim if result is some(new) and new.only is not none { is_squeezed(statement, curve) }
 
   // Even if new caps would fit, those in place stand if they're just what the statement calls for.
   claim if are_in_place(lines)
-      and not is_squeezed
-      and not needs_cut
+      and not is_squeezed(statement, curve)
+      and not needs_cut(lines)
       and have_caps(lines, caps_due_as_stated) {
     result is none
   }
 
+  decided = decide(statement, curve)
+  if decided is :stand | :spare { return none }
+
+  // Unlike the decision, new caps hold back what a campaign that sits out may have spent.
   due = without_stuck(statement.lines, due_caps(statement, curve))
-  due_as_stated = without_stuck(statement.lines, due_caps_as_stated(statement, curve))
-  room_for_new = room.for_new_caps(statement)
-  room_for_standing = room.for_standing_caps(statement)
   prove every at, line in lines { is_within(due[at], line.ceiling) }
   prove if statement.is_pooled { due.sum() <= pool.money_to_divide(statement, curve) }
   prove curve.is_spending_day(statement.calendar.today.date) or due.sum() == 0
-  prove if statement.is_pooled {
-    due_as_stated.sum() <= pool.money_to_divide(pool.as_stated(statement), curve)
-  }
+  if decided is :retry(may_cut) { return retries.retry_raises(statement, due, may_cut) }
+  if decided is :reassign and are_as_due(statement, due) { return none }
 
-  prove curve.is_spending_day(statement.calendar.today.date) or due_as_stated.sum() == 0
-  prove room_for_new <= money_left(lines)
-  prove curve.is_spending_day(statement.calendar.today.date)
-    or every at in 0..lines.size { due[at] == 0 and due_as_stated[at] == 0 }
-  may_stand =
-    unspent_caps(statement.lines) <= room_for_standing and not statement.lines.any(is_above_ceiling)
-  is_spared = should_spare(statement, curve)
-  is_as_due = are_as_due(statement.lines, due, room_for_new)
-    or (are_in_place(statement.lines) and are_as_due(statement.lines, due_as_stated, room_for_new))
-  if may_stand and is_spared and is_retry_due(statement, curve) {
-    would_stand = retries.retry_raises(statement, due_as_stated, due_as_stated) is none
-    return if would_stand { none } else { retries.retry_raises(statement, due, due_as_stated) }
-  }
-
-  if may_stand and (is_spared or is_as_due) { return none }
-  if is_spared and cut_few(statement.lines, due, room_for_new, room_for_standing) is some(cuts) {
+  room_for_new = room.for_new_caps(statement)
+  room_for_standing = room.for_standing_caps(statement)
+  if decided is :cut_few
+      and cut_few(statement.lines, due, room_for_new, room_for_standing) is some(cuts) {
     prove every at, line in lines { cuts.caps[at] <= standing_cap(line) }
     return cuts
   }

@@ -2,6 +2,7 @@ import time
 import zone { Zone }
 import ./account { Reason, Spending, State, Status }
 import ./calendar { Calendar, flat_curve }
+import ./caps/standing { is_above_ceiling }
 import ./money { Cents }
 
 fn noon_in_march(day: Int, lines: [Line]) -> Statement {

@@ -2,6 +2,7 @@
 import ./calendar { Curve }
 import ./caps
 import ./caps/assignment { Assignment, gets_new_cap }
+import ./caps/decision { is_retry_due }
 import ./caps/terms {
   room_for_new_caps, room_for_standing_caps, still_to_spend, still_to_spend_after,
 }
@@ -28,7 +29,7 @@ pub fn Plan.new(statement: Statement, curve: Curve) -> Plan? {
         at < plan.lines.size
           and (plan.moves(at, :cut)
             or (plan.assigned.caps[at] > (plan.lines[at].state?.cap else 0)
-              and caps.is_retry_due(statement, curve)))
+              and is_retry_due(statement, curve)))
       }
   }
 

@@ -1,7 +1,7 @@
 // Decides whether a round waits for slow polls. A slow platform's money is held back, so while the
 // day's caps are being spared, a round without it would cut deeper, and that isn't put back.
 import ./calendar { Curve }
-import ./caps
+import ./caps/decision { decide }
 import ./caps/room
 import ./caps/standing { is_above_ceiling, standing_caps, unspent_caps }
 import ./caps/terms { is_within, room_for_standing_caps, still_to_spend }
@@ -27,7 +27,7 @@ pub fn time_to_wait(statement: Statement, polled: Set<Text>, curve: Curve) -> Du
     if polled.has(line.name) { line.is_stuck = false }
   }
 
-  if not caps.should_spare(if_quick, curve) { return 0s }
+  if not decide(if_quick, curve).is_sparing() { return 0s }
   if statement.lines.any(is_above_ceiling) { return 0s }
   hurried = Plan.new(statement, curve) else return 0s
   if hurried.assigned.only is none and hurried.changes(:cut).is_empty() { return 0s }

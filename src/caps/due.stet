@@ -91,9 +91,3 @@ pub fn due_caps(statement: Statement, curve: Curve) -> List<Amount> {
   from_pool = pool.due_today(statement, curve)
   List.filled_by(from_pool.size, at => allowed_cap(statement.lines[at], from_pool[at]))
 }
-
-// The caps that would be due if each campaign that sits out had spent only what the statement says.
-// These decide whether caps stand. They're never assigned, since some of their money may be gone.
-pub fn due_caps_as_stated(statement: Statement, curve: Curve) -> List<Amount> {
-  due_caps(pool.as_stated(statement), curve)
-}

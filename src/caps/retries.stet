@@ -8,10 +8,10 @@ import ./standing { standing_cap, standing_caps }
 import ./terms { room_for_new_caps, room_for_standing_caps, still_to_spend, still_to_spend_after }
 
 // Moves caps towards those that are due, as far as they fit. Returns none if none can move.
-// A cap is only cut if those that are due by the statement call for that too.
-pub fn retry_raises(statement: Statement, due: [Amount], due_as_stated: [Amount]) -> Assignment? {
+// Only the lines in `may_cut` can be cut to make room for the raises.
+pub fn retry_raises(statement: Statement, due: [Amount], may_cut: [Bool]) -> Assignment? {
   spec lines = statement.lines
-  proved require due.size == statement.lines.size and due_as_stated.size == due.size
+  proved require due.size == statement.lines.size and may_cut.size == due.size
   proved require every at, line in statement.lines { not line.is_stuck or due[at] == 0 }
   proved require still_to_spend(statement.lines) <= room_for_standing_caps(statement.lines)
   claim if result is some(new) {
@@ -32,25 +32,18 @@ pub fn retry_raises(statement: Statement, due: [Amount], due_as_stated: [Amount]
   claim if result is some(new) and new.only is some(only) {
     every at in only {
       new.caps[at] > standing_cap(lines[at])
-        or (new.caps[at] == due[at]
-          and standing_cap(lines[at]) > due_as_stated[at]
-          and not can_afford_raises(statement, due)
-          and not can_afford_raises(statement, due_as_stated))
+        or (new.caps[at] == due[at] and may_cut[at] and not can_afford_raises(statement, due))
     }
   }
 
   standing = standing_caps(statement.lines)
-  should_cut = standing.sum() < room.for_new_caps(statement)
-    and not can_afford_raises(statement, due)
-    and not can_afford_raises(statement, due_as_stated)
-  kept: List<Amount> = List.filled_by(
-    standing.size,
-    at => if should_cut and standing[at] > due_as_stated[at] {
-      min(standing[at], due[at])
-    } else {
-      standing[at]
-    },
-  )
+  should_cut =
+    standing.sum() < room.for_new_caps(statement) and not can_afford_raises(statement, due)
+  kept: List<Amount> = List.filled_by(standing.size, at => if should_cut and may_cut[at] {
+    min(standing[at], due[at])
+  } else {
+    standing[at]
+  })
 
   prove every at, cap in newly_assigned(lines, kept) {
     cap <= if should_cut { standing[at] } else { 0 }
@@ -116,6 +109,25 @@ pub fn can_afford_raises(statement: Statement, due: [Amount]) -> Bool {
   headroom(statement, due.sum(), taken) >= 0
 }
 
+// Each line that's marked has a cap above what it's due, and that leaves too little for the raises.
+pub spec fn are_unaffordable(marked: [Bool], statement: Statement, due: [Amount]) -> Bool {
+  marked.size == statement.lines.size and every at, line in statement.lines {
+    if marked[at] {
+      standing_cap(line) > due[at] and not can_afford_raises(statement, due)
+    }
+  }
+}
+
+// Marks the caps that are above what's due, unless they can be afforded with the raises taken.
+pub fn find_unaffordable(statement: Statement, due: [Amount]) -> List<Bool> {
+  proved require due.size == statement.lines.size
+  claim are_unaffordable(result, statement, due)
+
+  can_afford = can_afford_raises(statement, due)
+  standing = standing_caps(statement.lines)
+  List.filled_by(due.size, at => not can_afford and standing[at] > due[at])
+}
+
 // A new cap counts whole, so this picks campaigns in turn while their caps fit in the room. Each of
 // those then gets the same part of its raise.
 fn raise_towards(
@@ -156,5 +168,9 @@ fn raise_towards(
   spec after = unspent_under(lines, raised)
   prove every at in 0..lines.size { after[at] <= before[at] + extra[at] }
   prove after.sum() <= before.sum() + extra.sum()
+  spec new_before = newly_assigned(lines, proposed)
+  spec new_after = newly_assigned(lines, raised)
+  prove every at in 0..lines.size { new_after[at] <= new_before[at] + picked[at] + extra[at] }
+  prove new_after.sum() <= new_before.sum() + picked.sum() + extra.sum()
   raised
 }
