@@ -23,7 +23,7 @@ claim never uses Platforms.set_cap except [pacing.work_for]
 claim never uses Crew.hand_out except [pacing.adjust_caps]
 
 // Nor has a pause or a resume.
-claim never uses Platforms.set_paused except [watching.steer]
+claim never uses Platforms.set_paused except [watching.steer, watching.enforce_cap]
 claim never uses Platforms.put_status except [Platforms.set_paused, Platforms.pause_for_person]
 
 // Keeps a monthly advertising budget on pace, and pauses campaigns whose pages are broken.

@@ -9,10 +9,9 @@ import ./fan_out { try_each }
 import ./findings { Findings, Probes }
 import ./money { Cents }
 import ./pages { Health, Verdict }
-import ./platforms { Platforms }
+import ./platforms { Platforms, Seen }
 import ./saving
 
-// A pause that's already the pacer's needs only its reason kept up to date.
 type Step = pause(Reason) | resume | leave
 
 table next_step(status: Status, page: Verdict, cap: CapVerdict) -> Step {
@@ -36,9 +35,48 @@ fn log_status(campaign: Campaign) {
   Log.line("campaign {campaign.name}: {system.unquoted_line(Books.label(campaign.key()))}")
 }
 
-// Makes a campaign's status fit its page and its cap. If that fails, the next probe or poll tries
-// again.
-fn steer(setup: Config, services: Platforms, campaign: Campaign, by: Observer) {
+fn look_up(services: Platforms, campaign: Campaign, by: Observer) -> Seen {
+  seen = services.look_up(campaign)
+  Books.observe(campaign.key(), Clock.now(), seen.state(), by)
+  seen
+}
+
+fn note_change(campaign: Campaign, changed: Seen, by: Observer) {
+  Books.observe(campaign.key(), Clock.now(), changed.state(), by)
+  log_status(campaign)
+}
+
+// A pause that's already the pacer's needs only its reason kept up to date.
+fn pause(services: Platforms, campaign: Campaign, seen: Seen, reason: Reason, by: Observer) {
+  proved require not seen.is_persons_pause()
+
+  is_new_reason = Books.explain_pause(campaign.key(), reason)
+  if seen.state().status is :paused_by_pacer {
+    if is_new_reason { log_status(campaign) }
+    return
+  }
+
+  // Without the refusal, a restarted pacer would lift this pause once the page was working.
+  if reason is :cap_refused { saving.save_ahead() }
+  note_change(campaign, services.set_paused(campaign, seen, paused: true, () => true), by)
+}
+
+fn resume(setup: Config, services: Platforms, campaign: Campaign, seen: Seen) {
+  proved require not seen.is_persons_pause()
+
+  Books.anticipate(campaign.key(), Clock.now(), :resume)
+  saving.save_ahead()
+
+  // A probe may have failed during the save, or a cut been refused.
+  standing = seen.state().cap
+  if not may_resume(setup, campaign, standing) { return }
+  changed =
+    services.set_paused(campaign, seen, paused: false, () => may_resume(setup, campaign, standing))
+  note_change(campaign, changed, :page_watcher)
+}
+
+// Makes a campaign's status fit its page and its cap. If that fails, the next probe tries again.
+fn steer(setup: Config, services: Platforms, campaign: Campaign) {
   claim before Platforms.set_paused(_, changed, seen, _, _) {
     last Platforms.look_up(_, looked_up) returned answer
       and answer == seen
@@ -59,7 +97,7 @@ fn steer(setup: Config, services: Platforms, campaign: Campaign, by: Observer) {
       }
   }
 
-  claim before Books.observe(_, _, _, observer) { observer == by }
+  claim before Books.observe(_, _, _, observer) { observer is :page_watcher }
 
   // Unless a call fails, it does ask for the pause or the resume that's due.
   claim if succeeds {
@@ -73,50 +111,53 @@ fn steer(setup: Config, services: Platforms, campaign: Campaign, by: Observer) {
       }
   }
 
-  seen = services.look_up(campaign)
+  seen = look_up(services, campaign, :page_watcher)
   state = seen.state()
-  Books.observe(campaign.key(), Clock.now(), state, by)
-  step = next_step(state.status, Probes.verdict(), judge_cap(setup, campaign, state.cap))
-  match step {
-    :leave => return
-    :pause(reason) => {
-      is_new_reason = Books.explain_pause(campaign.key(), reason)
-      if state.status is :paused_by_pacer {
-        if is_new_reason { log_status(campaign) }
-        return
-      }
-
-      // Without the refusal, a restarted pacer would lift this pause once the page was working.
-      if reason is :cap_refused { saving.save_ahead() }
-    }
-    :resume => {
-      Books.anticipate(campaign.key(), Clock.now(), :resume)
-      saving.save_ahead()
-
-      // A probe may have failed during the save, or a cut been refused.
-      if not may_resume(setup, campaign, state.cap) { return }
-    }
+  match next_step(state.status, Probes.verdict(), judge_cap(setup, campaign, state.cap)) {
+    :pause(reason) => pause(services, campaign, seen, reason, :page_watcher)
+    :resume => resume(setup, services, campaign, seen)
+    :leave => {}
   }
-
-  paused = step is not :resume
-  changed = services.set_paused(
-    campaign,
-    seen,
-    paused,
-    () => paused or may_resume(setup, campaign, state.cap),
-  )
-  Books.observe(campaign.key(), Clock.now(), changed.state(), by)
-  log_status(campaign)
 }
 
-// Pauses a campaign whose cut has just been refused, if it has spent that cap. Resuming it is left
-// to its page's watcher, which knows whether the page works.
+// Pauses a campaign whose cut has just been refused, if it has spent that cap. If that fails, the
+// next poll tries again. Resuming it is left to its page's watcher, which knows if the page works.
 pub fn enforce_cap(setup: Config, services: Platforms, campaign: Campaign, standing: Cents) {
-  claim before steer(_, _, _, by) { by is :cap_enforcer }
-  claim never uses Probes.note  // So the page stays undecided.
+  // It only pauses, and only a campaign that it has just seen to be at a refused cap.
+  claim before Platforms.set_paused(_, changed, seen, paused, _) {
+    paused
+      and last Platforms.look_up(_, looked_up) returned answer
+      and answer == seen
+      and identical(looked_up, changed)
+      and last Books.judge_cap(key, calendar, judged) returned cap
+      and last Config.calendar_at returned latest
+      and calendar == latest
+      and key == changed.key()
+      and judged == seen.state().cap
+      and cap is :reached
+  }
 
-  if Books.status(campaign.key()) == :running and judge_cap(setup, campaign, standing) is :reached {
-    with Probes = Findings.new() { steer(setup, services, campaign, :cap_enforcer) }
+  claim before Books.observe(_, _, _, observer) { observer is :cap_enforcer }
+
+  // Unless a call fails, it does ask to pause one that it finds running there.
+  claim if succeeds {
+    Platforms.look_up never called
+      or (last Platforms.look_up returned answer
+        and last Books.judge_cap returned cap
+        and match (answer.state().status, cap) {
+          (:running, :reached) => Platforms.set_paused returned _
+          else => true
+        })
+  }
+
+  // The accounts say whether it's worth a call to the platform.
+  if Books.status(campaign.key()) != :running { return }
+  if judge_cap(setup, campaign, standing) is not :reached { return }
+
+  seen = look_up(services, campaign, :cap_enforcer)
+  state = seen.state()
+  if state.status is :running and judge_cap(setup, campaign, state.cap) is :reached {
+    pause(services, campaign, seen, :cap_refused, :cap_enforcer)
   }
 }
 
@@ -162,13 +203,11 @@ fn keep_probing(setup: Config, campaign: Campaign) {
 // Goes through the campaigns after a probe, until it's canceled. If the verdict changes meanwhile,
 // it skips the rest, so that those that it has just changed don't wait to be changed back.
 fn keep_steering(setup: Config, services: Platforms, campaigns: [Campaign]) {
-  claim before steer(_, _, _, by) { by is :page_watcher }
-
   while findings.wait_for_news() {
     verdict = Probes.verdict()
     due = campaigns.filter(campaign => may_need_steering(campaign, verdict))
     _ = try_each(due, campaign => if Probes.verdict() == verdict {
-      steer(setup, services, campaign, :page_watcher)
+      steer(setup, services, campaign)
     })
   }
 }
@@ -187,7 +226,7 @@ fn watch_page(setup: Config, services: Platforms, campaigns: [Campaign]) {
 
 // Runs until it's canceled. The pages' first probes are spread over one interval, so that the
 // team's site doesn't get them all at once. A page is watched separately for each platform, so that
-// a slow one doesn't hold up the others' probes.
+// a slow one doesn't hold up the pauses and resumes on the others.
 pub fn watch_pages(setup: Config, services: Platforms) {
   groups =
     setup.campaigns.group_by(campaign => (campaign.page.key(), copy campaign.platform)).values()
