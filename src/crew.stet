@@ -32,8 +32,8 @@ pub shared port Crew = Roster {
   is_busy_with,
   being_polled,
   stop_waiting,
-  has_news,
-  clear_news,
+  has_late_job_ended,
+  forget_late_jobs,
 }
 
 pub fn Roster.new(groups: [List<Campaign>]) -> Roster {
@@ -131,9 +131,9 @@ pub fn Roster.stop_waiting(edit self) -> Set<Text> {
   stuck
 }
 
-pub fn Roster.has_news(self) -> Bool { @late_job_ended }
+pub fn Roster.has_late_job_ended(self) -> Bool { @late_job_ended }
 
-pub fn Roster.clear_news(edit self) { @late_job_ended = false }
+pub fn Roster.forget_late_jobs(edit self) { @late_job_ended = false }
 
 // Returns none once the task is canceled.
 pub fn next_job(platform: Int) -> Job? {
@@ -153,7 +153,7 @@ pub fn wait_for_polls() {
   _ = changed.wait_until(forever, () => Crew.being_polled().is_empty())
 }
 
-// Returns true if a late job has ended since the news was cleared, or does so before `due`.
-pub fn wait_for_news(due: MonotonicTime) -> Bool {
-  changed.wait_until(due - Clock.monotonic(), () => Crew.has_news())
+// Returns true if a late job has ended since they were last forgotten, or does so before `due`.
+pub fn wait_for_late_job(due: MonotonicTime) -> Bool {
+  changed.wait_until(due - Clock.monotonic(), () => Crew.has_late_job_ended())
 }

@@ -3,10 +3,10 @@
 import tasks
 import ./pages { Verdict }
 
-// `has_news` says that a probe has judged the page broken or working, since the news was taken.
-pub type Findings { held: Verdict = :undecided, has_news: Bool = false, changed: tasks.Notify }
+// `is_unread` says that a probe has judged the page broken or working, since the last wait.
+pub type Findings { held: Verdict = :undecided, is_unread: Bool = false, changed: tasks.Notify }
 
-pub shared port Probes = Findings { note, verdict, take_news, notifier }
+pub shared port Probes = Findings { note, verdict, take_unread, notifier }
 
 pub fn Findings.new() -> Findings {
   claim result.verdict() is :undecided
@@ -22,7 +22,7 @@ pub fn Findings.note(edit self, judged: Verdict) {
 
   if judged is not :undecided {
     @held = judged
-    @has_news = true
+    @is_unread = true
     @changed.wake_all()
   } else if @held is :working {
     @held = :undecided
@@ -31,11 +31,11 @@ pub fn Findings.note(edit self, judged: Verdict) {
 
 pub fn Findings.verdict(self) -> Verdict { @held }
 
-pub fn Findings.take_news(edit self) -> Bool { replace(edit @has_news, false) }
+pub fn Findings.take_unread(edit self) -> Bool { replace(edit @is_unread, false) }
 
 pub fn Findings.notifier(self) -> tasks.Notify { @changed }
 
 // Returns false once the task is canceled.
-pub fn wait_for_news() -> Bool {
-  Probes.notifier().wait_until(forever, () => Probes.take_news())
+pub fn wait_for_verdict() -> Bool {
+  Probes.notifier().wait_until(forever, () => Probes.take_unread())
 }

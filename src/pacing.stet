@@ -255,12 +255,12 @@ fn pace_one_interval(setup: Config) {
   Crew.start_polls()
   loop {
     var stuck = wait_for_round(setup, due)
-    Crew.clear_news()
+    Crew.forget_late_jobs()
     while adjust_caps(setup, edit stuck, due) {}
     if tasks.is_canceled() { return }
     try_to_save()
     try_to_print(setup)
-    if not crew.wait_for_news(due) { return }
+    if not crew.wait_for_late_job(due) { return }
   }
 }
 

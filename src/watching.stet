@@ -203,7 +203,7 @@ fn keep_probing(setup: Config, campaign: Campaign) {
 // Goes through the campaigns after a probe, until it's canceled. If the verdict changes meanwhile,
 // it skips the rest, so that those that it has just changed don't wait to be changed back.
 fn keep_steering(setup: Config, services: Platforms, campaigns: [Campaign]) {
-  while findings.wait_for_news() {
+  while findings.wait_for_verdict() {
     verdict = Probes.verdict()
     due = campaigns.filter(campaign => may_need_steering(campaign, verdict))
     _ = try_each(due, campaign => if Probes.verdict() == verdict {
