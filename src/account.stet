@@ -18,11 +18,8 @@ pub table label(status: Status, reason: Reason) -> Str {
   :paused_by_person | _            => "paused by a person"
 }
 
-// A cut that a platform refused or didn't take, and the day that it was for.
-pub data RefusedCut { date: Date, cap: Cents }
-
-// A raise that a platform has been asked for, and the day that it was for.
-pub data AskedRaise { date: Date, cap: Cents }
+// A cap that a platform has been asked for, and the day that it was for.
+pub data AskedCap { date: Date, cap: Cents }
 
 // How a campaign is set on its platform.
 pub data State is Json { status: Status, cap: Cents }
@@ -71,10 +68,10 @@ pub type Account {
   // The pacer's pause may have ended, whatever `state.status` says.
   may_be_resumed: Bool = false,
   pub readonly pause_reason: Reason = :page_broken,
-  // The latest, until a cut is taken or none is needed.
-  refused_cut: RefusedCut? = none,
+  // The latest that the platform refused or didn't take, until a cut is taken or none is needed.
+  refused_cut: AskedCap? = none,
   // The latest, until the cap is seen to have reached it.
-  pub readonly unmet_raise: AskedRaise? = none,
+  pub readonly unmet_raise: AskedCap? = none,
   // The latest day whose cap has been put in place.
   pub readonly settled_on: Date? = none,
   figures: Figures,
@@ -289,13 +286,13 @@ pub fn Account.most_today(self, calendar: Calendar) -> Cents {
   @history.most_spent(day, @figures.on(day.date), @reported_through else day.start, calendar.now)
 }
 
-pub fn Account.note_refusal(edit self, cut: RefusedCut) {
+pub fn Account.note_refusal(edit self, cut: AskedCap) {
   claim identical(self, Account { ..old self, refused_cut: cut })
 
   @refused_cut = cut
 }
 
-pub fn Account.note_raise(edit self, raise: AskedRaise) {
+pub fn Account.note_raise(edit self, raise: AskedCap) {
   claim identical(self, Account { ..old self, unmet_raise: raise })
 
   @unmet_raise = raise

@@ -3,9 +3,7 @@ import error
 import io
 import json { Json }
 import time { Date }
-import ./account {
-  Account, AskedRaise, CapVerdict, Change, Observer, Reason, RefusedCut, Report, State, Status,
-}
+import ./account { Account, AskedCap, CapVerdict, Change, Observer, Reason, Report, State, Status }
 import ./calendar { Calendar }
 import ./config { Config }
 import ./money { Cents }
@@ -67,13 +65,13 @@ pub fn Accounts.record(edit self, key: Str, asked_at: Calendar, report: Report) 
   @opened(key).record(asked_at, report)
 }
 
-pub fn Accounts.note_refusal(edit self, key: Str, cut: RefusedCut) {
+pub fn Accounts.note_refusal(edit self, key: Str, cut: AskedCap) {
   claim @keeps_others(old self, key)
 
   @opened(key).note_refusal(cut)
 }
 
-pub fn Accounts.note_raise(edit self, key: Str, raise: AskedRaise) {
+pub fn Accounts.note_raise(edit self, key: Str, raise: AskedCap) {
   claim @keeps_others(old self, key)
 
   @opened(key).note_raise(raise)

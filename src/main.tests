@@ -207,6 +207,29 @@ test "accounts from before refused cuts were kept still open" {
   })
 }
 
+test "accounts with a refused cut and an unmet raise are saved again as they were read" {
+  asked = [
+    `"refused_cut":{"date":"2027-03-01","cap":500}`,
+    `"unmet_raise":{"date":"2027-02-28","cap":9000}`,
+  ]
+  with_config(() => {
+    write_file(
+      "data/accounts.json",
+      """
+        \{"by_key": \{"search/1": \{
+          "state": \{"status": "running", "cap": 7500},
+          {asked.join(",")},
+          "figures": \{"by_day": \{}},
+          "history": \{"current_cap": 7500, "updated_at": "2027-03-01T08:00:00Z"}
+        }}}
+        """,
+    )
+    stop(start_pacer())
+    saved = read_file("data/accounts.json") else panic("the accounts have been saved")
+    expect saved.contains(`"pause_reason"`) and asked.all(field => saved.contains(field))
+  })
+}
+
 // ## Polling
 
 fn with_world(more_fields: Str = "", scene: fn()) {

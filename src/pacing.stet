@@ -3,7 +3,7 @@ import error
 import io
 import tasks
 import time { Date }
-import ./account { AskedRaise, RefusedCut }
+import ./account { AskedCap }
 import ./books { Accounts, Books }
 import ./caps/terms { is_within, money_left, only_cuts_some }
 import ./config { Campaign, Config }
@@ -66,7 +66,7 @@ fn change_cap(setup: Config, services: Platforms, campaign: Campaign, change: Ca
   date = setup.time_zone.to_local(Clock.now()).date
   send_cap(services, campaign, change) catch e {
     if change.cap < change.from and not tasks.is_canceled() {
-      Books.note_refusal(campaign.key(), RefusedCut { date, cap: change.cap })
+      Books.note_refusal(campaign.key(), AskedCap { date, cap: change.cap })
       watching.enforce_cap(setup, services, campaign, change.from) catch failure {
         if not tasks.is_canceled() { Log.line("campaign {campaign.name}: not paused: {failure}") }
       }
@@ -131,7 +131,7 @@ fn send_caps(setup: Config, changes: CapChanges, due: MonotonicTime) -> Set<Text
   for _, change in changes {
     key = setup.campaigns[change.at].key()
     Books.anticipate(key, Clock.now(), :cap(change.cap))
-    if change.cap > change.from { Books.note_raise(key, AskedRaise { date, cap: change.cap }) }
+    if change.cap > change.from { Books.note_raise(key, AskedCap { date, cap: change.cap }) }
   }
 
   if changes.any((_, change) => change.cap > change.from) { save_ahead() }
