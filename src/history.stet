@@ -114,6 +114,25 @@ fn spent_of(room: Int, elapsed_ms: Int, needed_ms: Int) -> Amount {
   Int((i128(room) * i128(elapsed_ms) + i128(needed_ms) - 1) / i128(needed_ms))
 }
 
+// Goes from `start` to `end`, and calls `visit` with the start, the end and the cap of each period
+// on the way. One that's outside that time has no length. Times are in milliseconds since 1970.
+fn History.walk(self, start: Int, end: Int, visit: fn(Int, Int, Cents)) {
+  proved require start <= end
+
+  var at = start
+  for index, period in @past {
+    invariant start <= at <= end
+    invariant at == end or every i in 0..index { @past[i].until.ms() <= at }
+
+    until = period.until.ms().clamp(at, end)
+    prove every ms in at..until { @cap_at(ms) == period.cap }
+    visit(at, until, period.cap)
+    at = until
+  }
+
+  visit(at, end, @current_cap)
+}
+
 // Estimates what was spent on `day` after `reported_through` and before `now`. While the day lasts,
 // this supposes that what's left of the cap is spent evenly over the rest of it. Once it's over,
 // the next day's caps depend on the answer, so this supposes the worst.
@@ -149,9 +168,8 @@ pub fn History.unreported(
 
   day_end = day.end.ms()
   var tally = Tally { at: start, end, day_end, confirmed }
-  for index, period in @past {
-    invariant start <= tally.at <= end
-    invariant tally.at == end or every i in 0..index { @past[i].until.ms() <= tally.at }
+  @walk(start, end, (from, until, cap) => {
+    invariant tally.at == from
     invariant every stretch: Stretch {
       if stretch.start <= start and end <= stretch.end and @is_never_above(stretch) {
         tally.spent <= max(stretch.cap - confirmed, 0)
@@ -162,12 +180,9 @@ pub fn History.unreported(
       if start <= stretch.start and @is_never_below(stretch) { tally.covers(stretch) }
     }
 
-    until = period.until.ms().clamp(tally.at, end)
-    prove every ms in tally.at..until { @cap_at(ms) == period.cap }
-    tally.run_until(until, period.cap)
-  }
+    tally.run_until(until, cap)
+  })
 
-  tally.run_until(end, @current_cap)
   tally.spent
 }
 
@@ -266,24 +281,20 @@ pub fn History.most_spent(
   end = min(day.end, now).ms()
   if start >= end { return confirmed }
 
-  var at = start, spent = confirmed
-  for index, period in @past {
-    invariant start <= at <= end and spent >= confirmed
-    invariant at == end or every i in 0..index { @past[i].until.ms() <= at }
+  var spent = confirmed
+  @walk(start, end, (from, until, cap) => {
+    invariant spent >= confirmed
     invariant spent == confirmed or not @is_never_above(Stretch { start, end, cap: 0 })
     invariant every stretch: Stretch {
       if start <= stretch.start and @is_never_below(stretch) {
-        stretch.is_spent_fast(at, confirmed, spent)
+        stretch.is_spent_fast(from, confirmed, spent)
       }
     }
 
-    until = period.until.ms().clamp(at, end)
-    prove every ms in at..until { @cap_at(ms) == period.cap }
-    spent = spend_fast(spent, period.cap, until - at)
-    at = until
-  }
+    spent = spend_fast(spent, cap, until - from)
+  })
 
-  spend_fast(spent, @current_cap, end - at)
+  spent
 }
 
 // A day's total has the stretch's whole cap, or a cap an hour for as much of it as is before `at`.
