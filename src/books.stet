@@ -7,7 +7,7 @@ import ./account { Account, AskedCap, CapVerdict, Change, Observer, Reason, Repo
 import ./calendar { Calendar }
 import ./config { Config }
 import ./money { Cents }
-import ./statement { Entry, Statement }
+import ./statement { Statement }
 
 // The accounts are found by `Campaign.key`.
 pub type Accounts { by_key: Map<Text, Account> = Map() }
@@ -129,18 +129,7 @@ pub fn Accounts.statement(self, setup: Config, now: Moment) -> Statement {
       and result.lines[at].ceiling == campaign.ceiling
   }
 
-  var entries = List<Entry>()
-  for campaign in setup.campaigns {
-    entries.push(Entry {
-      name: campaign.name,
-      share: campaign.share,
-      minimum: campaign.minimum,
-      ceiling: campaign.ceiling,
-      account: @by_key.get(campaign.key()),
-    })
-  }
-
-  Statement.new(setup.calendar_at(now), setup.budget, entries, setup.is_pooled)
+  Statement.new(setup.calendar_at(now), setup.budget, setup.campaigns, @by_key, setup.is_pooled)
 }
 
 // Drops the accounts of campaigns that have left the config. Unless `is_allowed`, it fails if one

@@ -3,17 +3,9 @@ import unicode
 import zone { Zone }
 import ./account { Account, Reason, Spending, State }
 import ./calendar { Calendar, Curve }
+import ./config { Campaign }
 import ./money { Amount, Cents }
 import ./pool
-
-// A campaign to list. It has no account until its platform has answered.
-pub data Entry {
-  name: Str,
-  share: Amount,
-  minimum: Cents = 0,
-  ceiling: Cents? = none,
-  account: read Account?,
-}
 
 pub data Line {
   name: Text = "",
@@ -55,44 +47,46 @@ pub spec fn Line.is_from(self, account: read Account?, calendar: Calendar) -> Bo
 
 pub data Statement { calendar: Calendar, lines: List<Line>, is_pooled: Bool = false }
 
+// `accounts` are found by `Campaign.key`. A campaign has none until its platform has answered.
 pub fn Statement.new(
   calendar: Calendar,
   budget: Amount,
-  entries: [Entry],
+  campaigns: [Campaign],
+  accounts: Map<Text, Account>,
   is_pooled: Bool = false,
 ) -> Statement {
-  require entries.sum(entry => entry.share) > 0
-  claim result.calendar == calendar and result.lines.size == entries.size
+  require campaigns.sum(campaign => campaign.share) > 0
+  claim result.calendar == calendar and result.lines.size == campaigns.size
   claim every at, line in result.lines {
-    line.name == entries[at].name and line.is_from(entries[at].account, calendar)
+    line.name == campaigns[at].name and line.is_from(accounts.get(campaigns[at].key()), calendar)
   }
 
   claim result.is_pooled == is_pooled and every at, line in result.lines {
-    line.share == entries[at].share
-      and line.minimum == entries[at].minimum
-      and line.ceiling == entries[at].ceiling
+    line.share == campaigns[at].share
+      and line.minimum == campaigns[at].minimum
+      and line.ceiling == campaigns[at].ceiling
   }
 
   // Each allowance is within a cent of its share, and no cent of the budget is lost.
-  spec shares = entries.sum(entry => entry.share)
+  spec shares = campaigns.sum(campaign => campaign.share)
   claim every at, line in result.lines {
-    (line.allowance * shares - budget * entries[at].share).abs() < shares
+    (line.allowance * shares - budget * campaigns[at].share).abs() < shares
   }
 
   claim result.lines.sum(line => line.allowance) == budget
 
-  allowances = money.split(budget, entries.map(entry => entry.share))
+  allowances = money.split(budget, campaigns.map(campaign => campaign.share))
   var lines = List<Line>()
-  for at, entry in entries {
+  for at, campaign in campaigns {
     var line = Line {
-      name: entry.name,
-      share: entry.share,
+      name: campaign.name,
+      share: campaign.share,
       allowance: allowances[at],
-      minimum: entry.minimum,
-      ceiling: entry.ceiling,
+      minimum: campaign.minimum,
+      ceiling: campaign.ceiling,
     }
 
-    if entry.account is some(known) {
+    if accounts.get(campaign.key()) is some(known) {
       line.spending = known.spending(calendar)
       line.most_today = known.most_today(calendar)
       line.state = known.state

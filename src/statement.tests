@@ -1,6 +1,7 @@
 import time
 import ./account { Report, ReportedDay }
-import ./calendar { flat_curve }
+import ./calendar { Weight, flat_curve }
+import ./config { Page }
 
 fn march_first(hour: Int) -> Moment {
   (time.parse("2027-03-01T00:00:00Z") else panic("that's a time")) + 1h * hour
@@ -13,16 +14,19 @@ fn reported_account(calendar: Calendar, state: State, cents: money.Cents) -> Acc
   known
 }
 
+fn listed(name: Str, share: Weight, ceiling: Cents? = none) -> Campaign {
+  page = Page { url: "https://site.example/", must_contain: "" }
+  Campaign { name, platform: "ads", id: name, share, minimum: 0, ceiling, page }
+}
+
 test "it shows confirmed, estimated and remaining money for each campaign" {
   calendar = Calendar.at(march_first(18), Zone.new_utc())
   spring = reported_account(calendar, State { status: :running, cap: 10_000 }, 4000)
   retired = reported_account(calendar, State { status: :paused_by_person, cap: 0 }, 1234)
-  entries = [
-    Entry { name: "spring", share: 2, account: spring },
-    Entry { name: "retired", share: 0, account: retired },
-    Entry { name: "new", share: 1, account: none },
-  ]
-  expect Statement.new(calendar, 400_000, entries).format(Zone.new_utc(), flat_curve) == """
+  accounts: Map<Text, Account> = Map.of_pairs([("ads/spring", spring), ("ads/retired", retired)])
+  campaigns = [listed("spring", share: 2), listed("retired", share: 0), listed("new", share: 1)]
+  statement = Statement.new(calendar, 400_000, campaigns, accounts)
+  expect statement.format(Zone.new_utc(), flat_curve) == """
     Statement for March 2027, as of Mar 1 18:00 UTC
     Campaign    Budget  Confirmed  Estimated  Remaining  Daily cap  Reported     Status
     spring    2,666.66      40.00      30.00   2,596.66     100.00  Mar 1 12:00  running
@@ -38,12 +42,13 @@ fn pooled_statement(retired_spent: money.Cents) -> Text {
   calendar = Calendar.at(march_first(18), Zone.new_utc())
   spring = reported_account(calendar, State { status: :running, cap: 10_000 }, 4000)
   retired = reported_account(calendar, State { status: :paused_by_person, cap: 0 }, retired_spent)
-  entries = [
-    Entry { name: "spring", share: 2, ceiling: 10_000, account: spring },
-    Entry { name: "retired", share: 1, account: retired },
-    Entry { name: "new", share: 1, ceiling: 1, account: none },
+  accounts: Map<Text, Account> = Map.of_pairs([("ads/spring", spring), ("ads/retired", retired)])
+  campaigns = [
+    listed("spring", share: 2, ceiling: 10_000),
+    listed("retired", share: 1),
+    listed("new", share: 1, ceiling: 1),
   ]
-  statement = Statement.new(calendar, 400_000, entries, is_pooled: true)
+  statement = Statement.new(calendar, 400_000, campaigns, accounts, is_pooled: true)
   statement.format(Zone.new_utc(), Curve { ..flat_curve, sun: 0 })
 }
 
