@@ -282,7 +282,7 @@ test "it prints a statement after each poll, and saves the accounts" {
 test "a revised figure is counted once, even across a restart" {
   with_world(() => {
     stop(start_pacer())
-    Peers.revise("spring", day: 1, by: -500)
+    Peers.revise("spring", march(1), by: -500)
     stop(start_pacer())
     stop(start_pacer())
     expect row("spring").starts_with("spring 1,488.00 7.00 ")
@@ -310,7 +310,7 @@ test "while a platform fails, its spending is estimated and the others are still
 
 test "a report with an impossible figure is refused" {
   with_world(() => {
-    Peers.revise("spring", day: 1, by: each(-5000, 10_000_000_000_001))
+    Peers.revise("spring", march(1), by: each(-5000, 10_000_000_000_001))
     stop(start_pacer())
     expect row("spring") == "spring 1,488.00 0.00 18.01 1,469.99 48.00 never running"
   })
@@ -349,7 +349,7 @@ test "a disk that hangs doesn't stop caps from being cut, or statements from bei
     pacer = start_pacer()
     set_disk_fault(:slow(1h))
     wait(6m)
-    Peers.revise("spring", day: 1, by: 223_200)
+    Peers.revise("spring", march(1), by: 223_200)
     wait(5m)
     expect Peers.caps() == [0, 0] and pacer.stdout().count("Statement for") == 3
     expect pacer.stderr().contains("weren't saved")
@@ -421,7 +421,7 @@ test "caps follow the curve, and change at midnight without waiting for a poll" 
 test "a revision that uses up the budget stops all spending" {
   with_world(() => {
     pacer = start_pacer()
-    Peers.revise("spring", day: 1, by: 223_200)
+    Peers.revise("spring", march(1), by: 223_200)
     wait(5m)
     expect Peers.caps() == [0, 0]
     stop(pacer)
@@ -510,8 +510,8 @@ test "if a cut is made but not confirmed, the new caps still fit in the money le
   with_world(() => {
     // This morning, spring had 47.00 left and brand 97.00. By 18:00 they've spent 54.00 of that.
     Peers.set_time_zone("UTC", march(31, 0))
-    Peers.revise("spring", day: 1, by: 148_800 - 4700)
-    Peers.revise("brand", day: 1, by: 74_400 - 9700)
+    Peers.revise("spring", march(1), by: 148_800 - 4700)
+    Peers.revise("brand", march(1), by: 74_400 - 9700)
     move_clock(march(31, 18) - Clock.now())
     set_peer_behavior("search", Behavior { path: "/campaigns/spring/cap", delay: 1m })
     pacer = start_pacer()
@@ -553,8 +553,8 @@ test "the budget lasts the month, with late reports and revisions" {
     pacer = start_pacer()
     for day in [8, 15, 22] {
       wait_until(march(day, 12))
-      Peers.revise("spring", day: day - 3, by: 3000)
-      Peers.revise("brand", day: day - 4, by: -700)
+      Peers.revise("spring", march(day - 3), by: 3000)
+      Peers.revise("brand", march(day - 4), by: -700)
     }
 
     wait_until(march(32, 1))
@@ -572,10 +572,10 @@ test "the budget lasts the month, with late reports and revisions" {
 
 const videos = 40
 
-fn with_videos(more_fields: Str, cap: Int = 0, takes_caps: Bool = true, scene: fn()) {
+fn with_videos(more_fields: Str, cap: Int = 0, refusal: Refusal? = none, scene: fn()) {
   with_world(() => {
     write_file("pacer.json", world.config_with_videos(videos, more_fields))
-    Peers.add_videos(videos, cap, takes_caps)
+    Peers.add_videos(videos, cap, refusal)
     scene()
   })
 }
@@ -587,7 +587,7 @@ test "a platform that never answers doesn't hold up the others' caps, or the sta
     expect Peers.caps()[..2] == [5952, 2976] and pacer.stdout().count("Statement for") == 1
     expect row("brand").contains("Mar 1 06:00")
 
-    Peers.revise("spring", day: 1, by: 223_200)
+    Peers.revise("spring", march(1), by: 223_200)
     wait(5m)
     expect Peers.caps()[..2] == [0, 0]
     stop(pacer)
@@ -609,7 +609,7 @@ test "the others' caps change at midnight while a platform's poll is still hangi
 test "cuts that hang don't hold up the others' raises, which leave room for them" {
   // Each video has spent 9 hours of its cap, and can spend the other 15.
   (cap, is_room) = each((24, true), (6000, false))
-  with_videos(weekday_curve, cap, takes_caps: false, () => {
+  with_videos(weekday_curve, cap, refusal: :silence, () => {
     pacer = start_pacer()
     expect pacer.stdout().count("Statement for") == 1
     expect Peers.caps()[..2] == if is_room { [5952, 2976] } else { [0, 0] }
@@ -635,7 +635,7 @@ test "a slow platform gets its caps as soon as its poll ends, even if the next i
 
 test "raises that are waiting their turn on a slow platform are held back from the others" {
   config = world.config_with_videos(videos, `"poll_seconds": 10,`)
-  with_videos("", takes_caps: false, () => {
+  with_videos("", refusal: :silence, () => {
     // Each video is to be raised to 5.00, but only the first eight are being asked for yet.
     write_file(
       "pacer.json",
@@ -648,7 +648,7 @@ test "raises that are waiting their turn on a slow platform are held back from t
     expect Peers.caps()[..2] == [1000, 500]
 
     // That leaves 202.00, less an estimate of a cent for each campaign. The videos may get 200.00.
-    Peers.revise("spring", day: 1, by: 1300)
+    Peers.revise("spring", march(1), by: 1300)
     wait(10s)
     expect Peers.caps()[..2] == [0, 200 - (videos + 2)]
     stop(pacer)
@@ -657,7 +657,7 @@ test "raises that are waiting their turn on a slow platform are held back from t
 
 test "waiting raises are still held back after the page watcher looks at their campaigns" {
   config = world.config_with_videos(videos, `"poll_seconds": 10, "probe_seconds": 1,`)
-  with_videos("", takes_caps: false, () => {
+  with_videos("", refusal: :silence, () => {
     write_file(
       "pacer.json",
       config.replace(`"share": 0`, `"share": 1`).replace("2232.00", "215.00"),
@@ -669,7 +669,7 @@ test "waiting raises are still held back after the page watcher looks at their c
     Peers.break_page("spring")
 
     // That leaves 202.00. The videos are still to get 200.00, and may be resumed.
-    Peers.revise("spring", day: 1, by: 1300)
+    Peers.revise("spring", march(1), by: 1300)
     wait(10s)
     expect Peers.paused_by("video39") == "pacer" and Peers.caps()[..2].sum() <= 200
     stop(pacer)
@@ -979,7 +979,7 @@ fn with_paused_videos(count: Int, scene: fn()) {
   with_world(() => {
     settings = `"poll_seconds": 3600, "probe_seconds": 2,`
     write_file("pacer.json", world.config_with_shared_page(count, settings))
-    Peers.add_videos(count, cap: 0, takes_caps: true)
+    Peers.add_videos(count, cap: 0)
     Peers.break_page("shared")
     pacer = start_pacer()
     expect Peers.videos_running() == 0
@@ -1210,7 +1210,7 @@ test "the pause ends with its cause" {
     match relief {
       :cut_is_taken => Peers.refuse_caps("search", none)
       :cap_is_set_by_hand => Peers.set_cap("search", 50_000)
-      :today_is_revised_down => Peers.revise_january("search", day: 1, by: -20_000)
+      :today_is_revised_down => Peers.revise("search", january(1), by: -20_000)
       :cut_is_not_needed => {
         write_file("pacer.json", world.january_config("").replace("31000.00", "155000.00"))
         pacer = restart(pacer)
@@ -1256,7 +1256,7 @@ test "a slow cut, a cut whose reply is lost and a refused raise pause nothing" {
   )
   in_january(1, () => {
     Peers.set_cap("search", cap)
-    Peers.revise_january("search", day: 1, by: 60_000)
+    Peers.revise("search", january(1), by: 60_000)
     set_peer_behavior("ads", Behavior { ..behavior, path: "/campaigns/search/cap" })
     pacer = start_pacer()
     wait(6m)
@@ -1344,7 +1344,7 @@ test "whatever happens, a campaign is paused just while a person, its page or it
         :person_pauses => Peers.person_pauses("search")
         :person_resumes => Peers.person_resumes("search")
         :pacer_is_killed => pacer = restart(pacer)
-        :spending_is_revised_up => Peers.revise_january("search", day: 1, by: 400_000)
+        :spending_is_revised_up => Peers.revise("search", january(1), by: 400_000)
         :hours_pass => run_until(Clock.now() + 3h)
       }
 
@@ -1394,7 +1394,7 @@ test "on the last day, a revision is taken from one campaign, even after a resta
   in_january(31, () => {
     since = checkpoint()
     var pacer = start_before(revision.hour)
-    Peers.revise_january("search", day: 29, by: revision.cents)
+    Peers.revise("search", january(29), by: revision.cents)
     if is_restarted {
       pacer.signal(:kill)
       run_until(january(31, revision.hour) - 500ms)
@@ -1436,7 +1436,7 @@ test "if the one cut is refused, the shortfall is taken from another campaign" {
   in_january(31, () => {
     pacer = start_before(6)
     Peers.refuse_caps("search", refusal)
-    Peers.revise_january("search", day: 29, by: 3000)
+    Peers.revise("search", january(29), by: 3000)
     run_until(january(32, 0) - 1m)
     stop(pacer)
     expect Peers.caps() == [50_000, social, 20_000] and Peers.paused_by("search") is none
@@ -1460,7 +1460,7 @@ test "if the one cut is slow, the campaigns on other platforms wait for it" {
     set_peer_behavior("slow", Behavior { delay: 10ms })
     set_peer_behavior("slow", Behavior { path: "/campaigns/search/cap", delay: 5s })
     pacer = start_before(12)
-    Peers.revise_january("search", day: 29, by: 1)
+    Peers.revise("search", january(29), by: 1)
     wait(20m)
     expect Peers.caps() == [49_999, 30_000, 20_000]
     stop(pacer)
@@ -1473,7 +1473,7 @@ test "one cent costs one cent, though another platform is slow to poll" {
     set_peer_behavior("slow", Behavior { delay: 1100ms })
     since = checkpoint()
     pacer = start_before(12)
-    Peers.revise_january("search", day: 29, by: 1)
+    Peers.revise("search", january(29), by: 1)
     run_smoothly_until(january(32, 0) - 1m)
     expect finish_january(pacer).sum() == 3_100_000
     expect Peers.caps().sum() == 99_999 and since.outgoing_calls("PUT").size == 1
@@ -1484,7 +1484,7 @@ test "whatever fails around a revision on the last day, the month isn't overspen
   set_time_limit(120s)
   in_january(31, `"probe_seconds": 3600,`, () => {
     stop(start_before(15))
-    Peers.revise_january("search", day: 29, by: 3000)
+    Peers.revise("search", january(29), by: 3000)
     pacer = restart(simulate(() => start_pacer()))
     run_until(january(32, 0) - 1m)
     stop(pacer)
@@ -1529,7 +1529,7 @@ test "whatever is revised on the last day, no more is cut than has to be, and no
     spent = standing.map(cap => cap * eighth / 8)
     left = max(100_000 - spent.sum() - cents, 0)
     pacer = start_before(3 * eighth)
-    Peers.revise_january(world.trio[revised], day: 29, by: cents)
+    Peers.revise(world.trio[revised], january(29), by: cents)
     run_until(january(32, 0) - 1m)
     stop(pacer)
 
@@ -1580,7 +1580,7 @@ test "whichever platform is slow, a shortfall costs only the cut that it would i
     since = checkpoint()
     pacer = start_before(3 * eighth)
     wait(1m)
-    Peers.revise_january(world.trio[revised], day: 29, by: cents)
+    Peers.revise(world.trio[revised], january(29), by: cents)
     run_smoothly_until(january(32, 0) - 1m)
     month = finish_january(pacer).sum()
     expect month <= 3_100_000 and is_about(month, 3_000_000 + cents + day_total(best, spent))
@@ -1601,10 +1601,10 @@ fn revise_during_silence(cents: Int) -> HostProcess {
     config.replace(`"campaigns": [`, `"campaigns": [` + videos_listed.join("")),
   )
   move_to_slow_platform(["social", "brand"])
-  Peers.add_videos(200, cap: 0, takes_caps: true)
+  Peers.add_videos(200, cap: 0)
   pacer = start_before(12)
   set_peer("slow", :stall)
-  Peers.revise_january("search", day: 29, by: cents)
+  Peers.revise("search", january(29), by: cents)
   run_until(january(31, 12) + 5s)
   pacer
 }
@@ -1637,9 +1637,7 @@ test "the cut doesn't wait so long that the month could be overspent" {
 
 // Each campaign's January 29 is revised to 0, so the last day's caps are due to be doubled.
 fn double_last_day() {
-  for at, cap in [50_000, 30_000, 20_000] {
-    Peers.revise_january(world.trio[at], day: 29, by: -cap)
-  }
+  for at, cap in [50_000, 30_000, 20_000] { Peers.revise(world.trio[at], january(29), by: -cap) }
 }
 
 fn start_doubled_last_day() -> HostProcess {
@@ -1686,7 +1684,7 @@ test "caps that were scaled down for a raise are put back once it's refused" {
   in_january(31, () => {
     Peers.refuse_raises("search", each(Refusal.all))
     pacer = start_before(10)
-    Peers.revise_january("search", day: 29, by: -50_000)
+    Peers.revise("search", january(29), by: -50_000)
     run_smoothly_until(january(31, 10) + 1m)
     check_caps_until(january(31, 12), caps => caps == [50_000, 30_000, 20_000])
     stop(pacer)
@@ -1700,7 +1698,7 @@ test "a revision on a slow platform comes off a refused raise" {
     Peers.refuse_raises("search", :forbidden)
     pacer = start_doubled_last_day()
     run_smoothly_until(january(31, 18) + 2m)
-    Peers.revise_january("social", day: 28, by: 1)
+    Peers.revise("social", january(28), by: 1)
     check_caps_until(january(31, 19), others_are_doubled)
     stop(pacer)
   })
@@ -2119,7 +2117,7 @@ fn check_pool_through(events: PoolEvents, has_minimum: Bool) {
           if is_broken[at] { Peers.break_page(id) } else { Peers.mend_page(id) }
         }
         :cap_is_set_by_hand(at) => Peers.set_cap(world.trio[at], 90_000)
-        :past_day_is_revised_up(at) => Peers.revise_january(world.trio[at], day: 1, by: 77_777)
+        :past_day_is_revised_up(at) => Peers.revise(world.trio[at], january(1), by: 77_777)
         :pacer_restarts => pacer = restart(pacer)
         :hour_passes => run_until(Clock.now() + 1h)
       }
@@ -2275,7 +2273,7 @@ test "one cent costs one cent, though a campaign is sitting out of the pool" {
     since = checkpoint()
     Peers.break_page("search")
     wait(8m)
-    Peers.revise_january("social", day: 29, by: 1)
+    Peers.revise("social", january(29), by: 1)
     wait(7m)
     expect Peers.paused_by("search") == "pacer" and Peers.caps() == [49_999, 30_000, 20_000]
 
@@ -2458,7 +2456,7 @@ test "on the last day, a revision is taken from a campaign that it leaves at its
   in_january(31, each("", pooled), () => {
     set_minimum("search", "500.00")
     pacer = start_before(12)
-    Peers.revise_january("brand", day: 1, by: 1)
+    Peers.revise("brand", january(1), by: 1)
     expect finish_january(pacer).sum() == 3_100_000
     expect Peers.caps() == [50_000, 29_999, 20_000]
   })
@@ -2523,7 +2521,7 @@ test "a renamed campaign keeps its account" {
 
 test "a share of 0 winds a campaign down, and what it has spent still counts" {
   with_world(() => {
-    Peers.revise("spring", day: 1, by: 37_200)
+    Peers.revise("spring", march(1), by: 37_200)
     write_file("pacer.json", world.config_text().replace(`"share": 2`, `"share": 0`))
     stop(start_pacer())
     wait_until(march(2, 4))
@@ -2686,7 +2684,7 @@ test "whatever fails, a restart finds each figure once and sets the right caps" 
   set_time_limit(120s)
   with_world(() => {
     stop(start_pacer())
-    Peers.revise("spring", day: 1, by: -500)
+    Peers.revise("spring", march(1), by: -500)
     write_file("pacer.json", world.config_text(weekday_curve))
     pacer = restart(simulate(() => start_pacer()))
     expect Peers.caps() == [5952, 2976]

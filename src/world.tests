@@ -1,6 +1,8 @@
-// Fake platforms and a fake site, for the tests that run the whole program. The campaign "spring"
-// is on the platform "search", and "brand" is on "social". Each test begins on Monday 2027-03-01 at
-// 09:00 UTC.
+// Fake platforms and a fake site, for the tests that run the whole program. It has two casts:
+// - In March, "spring" and "brand" are charged by the hour, and report three hours late. A test
+//   begins with these, on Monday 2027-03-01 at 09:00 UTC.
+// - In January, the trio "search", "social" and "brand" spend evenly, and report up to the moment.
+//   `begin_january` brings them in. January 2027 begins on a Friday and ends on a Sunday.
 import json
 import time
 import tzdata
@@ -21,7 +23,6 @@ pub data FakeCampaign {
   pauses_after_next_look: Bool = false,
   lag: Duration = 3h,
   hours_to_spend_cap: Int = 24,
-  takes_caps: Bool = true,  // If not, a request to change its cap is never answered.
   refusal: Refusal? = none,
   refuses_only_raises: Bool = false,
   last_asked_cap: Int? = none,
@@ -38,9 +39,11 @@ pub data FakeCampaign {
 // Takes a time in 2027 in UTC, such as "03-02T12:00".
 pub fn utc(text: Str) -> Moment { time.parse("2027-{text}:00Z") else panic("that's a time") }
 
-pub fn january(day: Int, hour: Int) -> Moment { utc("01-01T00:00") + 24h * (day - 1) + 1h * hour }
+pub fn january(day: Int, hour: Int = 0) -> Moment {
+  utc("01-01T00:00") + 24h * (day - 1) + 1h * hour
+}
 
-pub fn march(day: Int, hour: Int) -> Moment { utc("03-01T00:00") + 24h * (day - 1) + 1h * hour }
+pub fn march(day: Int, hour: Int = 0) -> Moment { utc("03-01T00:00") + 24h * (day - 1) + 1h * hour }
 
 pub fn FakeCampaign.spent(self, start: Moment, end: Moment) -> Int {
   @charges.sum(charge => if start <= charge.at < end { charge.cents } else { 0 })
@@ -258,7 +261,6 @@ fn World.answer_as_platform(edit self, request: PeerRequest) -> FakeResponse {
 
   if method == "GET" { return campaign.look_up() }
   if request.route.last() == "status" { return campaign.set_status(request) }
-  if not campaign.takes_caps { return FakeResponse { status: 504, delay_ms: 60_000 } }
   campaign.last_asked_cap = request.int_at("daily_cap_cents")
   is_let_through =
     campaign.refuses_only_raises and request.int_at("daily_cap_cents") <= campaign.cap
@@ -294,14 +296,8 @@ pub fn World.person_resumes(edit self, id: Str) {
   campaign.version += 1
 }
 
-// The platform corrects what it had reported for a day.
-pub fn World.revise(edit self, id: Str, day: Int, by: Int) {
-  @campaigns[id].charge(march(day, 0), by)
-}
-
-pub fn World.revise_january(edit self, id: Str, day: Int, by: Int) {
-  @campaigns[id].charge(january(day, 0), by)
-}
+// The platform corrects what it had reported for the day that begins at `day`.
+pub fn World.revise(edit self, id: Str, day: Moment, by: Int) { @campaigns[id].charge(day, by) }
 
 pub fn World.caps(self) -> List<Int> { @campaigns.map((_, campaign) => campaign.cap) }
 
@@ -348,8 +344,8 @@ pub fn config_text(more_fields: Str = "") -> Text {
 }
 
 // Adds campaigns to the platform "video", for the config that `config_with_videos` gives.
-pub fn World.add_videos(edit self, count: Int, cap: Int, takes_caps: Bool) {
-  for n in 0..count { @campaigns["video{n}"] = FakeCampaign { cap, takes_caps } }
+pub fn World.add_videos(edit self, count: Int, cap: Int, refusal: Refusal? = none) {
+  for n in 0..count { @campaigns["video{n}"] = FakeCampaign { cap, refusal } }
 }
 
 // The videos have a share of 0, so their caps are cut to 0. They use spring's page.
