@@ -253,6 +253,20 @@ fn stop(pacer: HostProcess) {
   expect pacer.wait_for_exit(5s) == 0
 }
 
+// In a wait of over ten minutes, the simulated clock moves in jumps, and what's more frequent than
+// those is skipped. Name the finest thing that a test depends on, since coarser waits run faster.
+table Detail   | longest_wait: Duration | jumps: Int {
+  hourly_polls | 24h                    | 48  // Polls and probes come every half hour at most.
+  every_poll   | 1h                     | 120  // They come every half minute at most, and calls are quick.
+  slow_calls   | 10m                    | 1  // The clock never jumps, which would time a slow call out.
+}
+
+fn run_until(moment: Moment, detail: Detail = :every_poll) {
+  while Clock.now() < moment {
+    wait(min(moment - Clock.now(), detail.longest_wait), detail.jumps)
+  }
+}
+
 // Returns a row of the saved statement, with one space between its cells.
 fn row(name: Str) -> Text {
   printed = run_command("statement").stdout
@@ -387,11 +401,6 @@ test "each platform gets its own token" {
 const weekday_curve =
   `"weekday_curve": {"mon":2, "tue":2, "wed":2, "thu":2, "fri":2, "sat":1, "sun":0},`
 
-// Waits a day at most at a time, so that no hourly round is skipped.
-fn wait_until(moment: Moment) {
-  while Clock.now() < moment { wait(min(moment - Clock.now(), 24h), jumps: 48) }
-}
-
 test "caps that are right aren't sent again" {
   with_world(() => {
     since = checkpoint()
@@ -411,7 +420,7 @@ test "caps follow the curve, and change at midnight without waiting for a poll" 
       expect Peers.caps() == [148_800 * 2 / 15, 74_400 * 2 / 15]
       expect pacer.stderr().contains("campaign spring: the daily cap is now 198.40")
 
-      wait_until(march(2, 0) + 1m)
+      run_until(march(2, 0) + 1m, :hourly_polls)
       expect Peers.caps().sum() < 223_200 / 14
       stop(pacer)
     },
@@ -449,7 +458,7 @@ test "a campaign whose reports always fail doesn't overspend the month" {
     })
 
     pacer = start_pacer()
-    wait_until(march(32, 1))
+    run_until(march(32, 1), :hourly_polls)
     expect 200_000 <= Peers.spent(march(1, 0), march(32, 0)) <= 223_200
     stop(pacer)
   })
@@ -501,7 +510,7 @@ test "a raise whose reply is lost is counted in the estimate" {
     expect Peers.caps()[0] == 5952
 
     // That's 6.00 until 9:00, and then six fifteenths of the 41.52 that's left of the new cap.
-    wait_until(march(1, 15))
+    run_until(march(1, 15), :hourly_polls)
     expect row("spring").starts_with("spring 1,488.00 12.00 22.62 ")
   })
 }
@@ -540,7 +549,7 @@ test "a raise that wasn't confirmed is held back while its campaign can't be rea
     }
 
     // Spring will spend Tuesday's cap on Wednesday too, which leaves 106.30 for brand.
-    wait_until(march(31, 0) + 1m)
+    run_until(march(31, 0) + 1m, :hourly_polls)
     expect 10_600 <= Peers.caps()[1] <= 10_630
     stop(pacer)
   })
@@ -552,12 +561,12 @@ test "the budget lasts the month, with late reports and revisions" {
     Peers.set_habits("spring", lag: 30h, hours_to_spend_cap: 10)
     pacer = start_pacer()
     for day in [8, 15, 22] {
-      wait_until(march(day, 12))
+      run_until(march(day, 12), :hourly_polls)
       Peers.revise("spring", march(day - 3), by: 3000)
       Peers.revise("brand", march(day - 4), by: -700)
     }
 
-    wait_until(march(32, 1))
+    run_until(march(32, 1), :hourly_polls)
     expect Peers.spent(march(28, 0), march(29, 0)) == 0  // That's a Sunday.
     expect Peers.spent(march(31, 0), march(32, 0)) > 8000
     expect 223_100 <= Peers.spent(march(1, 0), march(32, 0)) <= 223_200
@@ -731,7 +740,7 @@ test "a day off lasts from one local midnight to the next, even if the clocks ch
       (end - 1m, true),
       (end + 1m, false),
     ] {
-      wait_until(moment)
+      run_until(moment, :hourly_polls)
       expect Peers.caps().all(cap => (cap == 0) == is_off)
     }
 
@@ -756,7 +765,7 @@ test "a local month's budget is spent by its last midnight, and the next one sta
     Peers.set_time_zone(month.time_zone, start)
     move_clock(end - 70h - Clock.now())
     pacer = start_pacer()
-    wait_until(end - 1m)
+    run_until(end - 1m, :hourly_polls)
     stop(pacer)
 
     // The figures that the platforms have reported, three hours late, are each counted once.
@@ -764,7 +773,7 @@ test "a local month's budget is spent by its last midnight, and the next one sta
     expect row("Total").starts_with("Total 2,232.00 {money.format(Peers.spent(start, end - 4h))} ")
 
     next = start_pacer()
-    wait_until(end + 1m)
+    run_until(end + 1m, :hourly_polls)
     expect 223_100 <= Peers.spent(start, end) <= 223_200
     expect Peers.caps() == [148_800 / month.next_days, 74_400 / month.next_days]
     expect row("Total").starts_with("Total 2,232.00 0.00 ")
@@ -1111,16 +1120,6 @@ fn in_january(day: Int, more_fields: Str = "", scene: fn()) {
     move_clock(january(day, 0) - Clock.now())
     scene()
   })
-}
-
-// Waits an hour at most at a time, so that no poll or probe is skipped.
-fn run_until(moment: Moment) {
-  while Clock.now() < moment { wait(min(moment - Clock.now(), 1h), jumps: 120) }
-}
-
-// A longer wait makes the clock jump, which would time out a slow call.
-fn run_smoothly_until(moment: Moment) {
-  while Clock.now() < moment { wait(min(moment - Clock.now(), 10m)) }
 }
 
 // Search has a cap of 2,000.00, so it reaches the 500.00 that it's refused at 06:00.
@@ -1474,7 +1473,7 @@ test "one cent costs one cent, though another platform is slow to poll" {
     since = checkpoint()
     pacer = start_before(12)
     Peers.revise("search", january(29), by: 1)
-    run_smoothly_until(january(32, 0) - 1m)
+    run_until(january(32, 0) - 1m, :slow_calls)
     expect finish_january(pacer).sum() == 3_100_000
     expect Peers.caps().sum() == 99_999 and since.outgoing_calls("PUT").size == 1
   })
@@ -1581,7 +1580,7 @@ test "whichever platform is slow, a shortfall costs only the cut that it would i
     pacer = start_before(3 * eighth)
     wait(1m)
     Peers.revise(world.trio[revised], january(29), by: cents)
-    run_smoothly_until(january(32, 0) - 1m)
+    run_until(january(32, 0) - 1m, :slow_calls)
     month = finish_january(pacer).sum()
     expect month <= 3_100_000 and is_about(month, 3_000_000 + cents + day_total(best, spent))
     expect since.outgoing_calls("PUT").size == 1
@@ -1685,7 +1684,7 @@ test "caps that were scaled down for a raise are put back once it's refused" {
     Peers.refuse_raises("search", each(Refusal.all))
     pacer = start_before(10)
     Peers.revise("search", january(29), by: -50_000)
-    run_smoothly_until(january(31, 10) + 1m)
+    run_until(january(31, 10) + 1m, :slow_calls)
     check_caps_until(january(31, 12), caps => caps == [50_000, 30_000, 20_000])
     stop(pacer)
   })
@@ -1697,7 +1696,7 @@ test "a revision on a slow platform comes off a refused raise" {
     set_peer_behavior("slow", Behavior { delay: 1100ms })
     Peers.refuse_raises("search", :forbidden)
     pacer = start_doubled_last_day()
-    run_smoothly_until(january(31, 18) + 2m)
+    run_until(january(31, 18) + 2m, :slow_calls)
     Peers.revise("social", january(28), by: 1)
     check_caps_until(january(31, 19), others_are_doubled)
     stop(pacer)
@@ -1705,13 +1704,16 @@ test "a revision on a slow platform comes off a refused raise" {
 }
 
 type Hour = Int where 1 <= it <= 23
-type LagInHours = Int where 0 <= it <= 6
+
+// How late reports are. A test that relies on earlier days' figures needs them to be in by morning.
+type LagHours = Int where 0 <= it <= 60
+type ShortLagHours = LagHours where it <= 6
 
 test "whoever refuses a raise, however and however slowly, the others keep their caps" (
   refusers: Group,
   refusal: Refusal,
   slow: (Group, CallMs)?,
-  lag: LagInHours,
+  lag: ShortLagHours,
   is_pooled: Bool,
   restarts_at: Hour,
   relents_at: Hour?,
@@ -1730,7 +1732,7 @@ test "whoever refuses a raise, however and however slowly, the others keep their
     due = Peers.caps().map(cap => 2 * cap)
     var pacer = start_pacer()
     for hour in 1..=23 {
-      run_smoothly_until(january(31, hour) + 10m)
+      run_until(january(31, hour) + 10m, :slow_calls)
       for at, id in world.trio {
         if not refusers.ids.has(id) { expect is_about(Peers.caps()[at], due[at]) }
       }
@@ -1741,7 +1743,7 @@ test "whoever refuses a raise, however and however slowly, the others keep their
       }
     }
 
-    run_smoothly_until(january(32, 0) - 1m)
+    run_until(january(32, 0) - 1m, :slow_calls)
     expect finish_january(pacer).sum() <= 3_100_000
   })
 }
@@ -1762,7 +1764,7 @@ const twice_a_day = `"poll_seconds": 43200, "probe_seconds": 43200,`
 fn check_caps_daily(first: Int, last: Int, caps: [Int]) {
   for day in first..=last {
     for hour in [1, 23] {
-      wait_until(january(day, hour))
+      run_until(january(day, hour), :hourly_polls)
       expect Peers.caps() == caps
     }
   }
@@ -1837,7 +1839,7 @@ fn catch_up() {
 
 // Returns what each campaign has spent by the end of the month.
 fn finish_january(pacer: HostProcess) -> List<Int> {
-  wait_until(january(32, 0) - 1m)
+  run_until(january(32, 0) - 1m, :hourly_polls)
   stop(pacer)
   world.trio.map(id => Peers.spent_so_far(id, january(32, 0)))
 }
@@ -1849,7 +1851,7 @@ test "a campaign that a person pauses sits out, and doesn't catch up when it com
     pacer = start_pacer()
     check_caps_daily(11, 20, [0, 60_000, 40_000])
 
-    wait_until(january(21, 0) - 1s)
+    run_until(january(21, 0) - 1s, :hourly_polls)
     catch_up()
     Peers.person_resumes("search")
     check_caps_daily(21, 31, [50_000, 30_000, 20_000])
@@ -1930,7 +1932,7 @@ test "what a campaign fails to spend goes back to the pool" {
   in_january(1, pooled + twice_a_day, () => {
     Peers.limit_spending("brand", 6000)
     pacer = start_pacer()
-    wait_until(january(2, 1))
+    run_until(january(2, 1), :hourly_polls)
     expect Peers.caps().sum() == 100_466
     expect (finish_january(pacer).sum() - 3_069_775).abs() <= 100
   })
@@ -2317,7 +2319,7 @@ test "whoever sits out of a pool's last day, it costs only the time that they we
   hour: Hour,
   minutes: PauseMinutes,
   is_by_person: Bool,
-  lag: LagInHours,
+  lag: ShortLagHours,
   slow: Group?,
   is_restarted: Bool,
 ) {
@@ -2331,12 +2333,12 @@ test "whoever sits out of a pool's last day, it costs only the time that they we
     since = checkpoint()
     move_clock(january(31, hour) - 10m - Clock.now())
     var pacer = start_with_late_reports(1h * lag)
-    run_smoothly_until(january(31, hour))
+    run_until(january(31, hour), :slow_calls)
     for id in paused.ids { make_sit_out(id, is_by_person) }
-    run_smoothly_until(january(31, hour) + 1m * minutes)
+    run_until(january(31, hour) + 1m * minutes, :slow_calls)
     if is_restarted { pacer = restart(pacer) }
     for id in paused.ids { bring_back(id, is_by_person) }
-    run_smoothly_until(min(Clock.now() + 20m, january(32, 0) - 1m))
+    run_until(min(Clock.now() + 20m, january(32, 0) - 1m), :slow_calls)
     stop(pacer)
 
     // A page takes a few minutes to be judged working.
@@ -2373,12 +2375,12 @@ test "a minimum that its share can't pay for is given while the month's money la
     set_minimum("brand", "280.00")
     pacer = start_pacer()
     for day in 1..=30 {
-      wait_until(january(day, 23))
+      run_until(january(day, 23), :hourly_polls)
       expect Peers.caps()[2] == 28_000
     }
 
     // Midnight's reports take a moment, whose estimate is rounded up to a cent for each campaign.
-    wait_until(january(31, 23))
+    run_until(january(31, 23), :hourly_polls)
     for at, cap in Peers.caps() { expect 0 <= last_caps[at] - cap <= 3 }
     expect 0 <= 3_100_000 - finish_january(pacer).sum() <= 3
   })
@@ -2419,12 +2421,12 @@ test "a campaign has no minimum while it sits out of a pool" {
     check_caps_daily(1, 10, [45_000, 27_000, 28_000])
 
     // Brand spends the whole of January 10, and the poll at midnight finds it paused.
-    wait_until(january(11, 0) - 1s)
+    run_until(january(11, 0) - 1s, :hourly_polls)
     _ = Peers.spent_so_far("brand", january(11, 0))
     Peers.person_pauses("brand")
     check_caps_daily(11, 11, [62_500, 37_500, 0])
 
-    wait_until(january(12, 0) - 1s)
+    run_until(january(12, 0) - 1s, :hourly_polls)
     catch_up()
     Peers.person_resumes("brand")
     check_caps_daily(12, 12, [45_000, 27_000, 28_000])
@@ -2524,7 +2526,7 @@ test "a share of 0 winds a campaign down, and what it has spent still counts" {
     Peers.revise("spring", march(1), by: 37_200)
     write_file("pacer.json", world.config_text().replace(`"share": 2`, `"share": 0`))
     stop(start_pacer())
-    wait_until(march(2, 4))
+    run_until(march(2, 4), :hourly_polls)
     stop(start_pacer())
     expect Peers.caps()[0] == 0
     expect Peers.caps()[1] == (223_200 - Peers.spent(march(1, 0), march(2, 0))) / 30
@@ -2551,7 +2553,7 @@ const rare_rounds = `"poll_seconds": 86400, "probe_seconds": 10, `
 fn check_spring_is_counted(pacer: HostProcess, is_killed: Bool) {
   set_peer("search", :down, optional: true)
   if is_killed { pacer.signal(:kill) } else { stop(pacer) }
-  wait_until(march(4, 0))
+  run_until(march(4, 0), :hourly_polls)
   [_, _, confirmed, estimated, ..] = row("spring").words().list() else panic("it has those cells")
   counted = [confirmed, estimated].sum(cell => {
     cell.replace(",", "").replace(".", "").to_int() else panic("that's an amount")
@@ -2639,7 +2641,6 @@ test "however polls, raises and resumes overlap, an outage hides none of the spe
 
 // ## Odd platforms, and failures
 
-type LagHours = Int where 0 <= it <= 60
 type SpendingHours = Int where 1 <= it <= 48
 
 fn check_end_of_month(lag: LagHours, hours_to_spend_cap: SpendingHours, has_outage: Bool) {
@@ -2647,11 +2648,11 @@ fn check_end_of_month(lag: LagHours, hours_to_spend_cap: SpendingHours, has_outa
     Peers.set_habits("spring", 1h * lag, hours_to_spend_cap)
     move_clock(march(29, 1) - Clock.now())
     pacer = start_pacer()
-    wait_until(march(29, 12))
+    run_until(march(29, 12), :hourly_polls)
     if has_outage { Peers.break_page("spring") }
-    wait_until(march(30, 6))
+    run_until(march(30, 6), :hourly_polls)
     Peers.mend_page("spring")
-    wait_until(march(32, 1))
+    run_until(march(32, 1), :hourly_polls)
     expect 0 < Peers.spent(march(31, 0), march(32, 0))
     expect Peers.spent(march(1, 0), march(32, 0)) <= 223_200
     stop(pacer)
