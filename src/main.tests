@@ -6,8 +6,14 @@ import server/scenarios {
   read_file, run_command, set_peer, set_peer_behavior, set_disk_fault, start_command, wait,
   write_file,
 }
-import ./money
-import ./world { Refusal, World, january, march, utc }
+import ./calendar { Curve, flat_curve }
+import ./money { Money }
+import ./scenes/configs {
+  Settings, edit_config, half_saturdays, january_config, list_videos, march_config,
+  move_to_slow_platform, pooled, quiet_weekends, replace_settings, set_ceiling, set_minimum,
+  twice_a_day, write_config,
+}
+import ./scenes/world { Refusal, World, january, march, utc }
 
 with scenarios
 with Peers = World {}
@@ -232,13 +238,11 @@ test "accounts with a refused cut and an unmet raise are saved again as they wer
 
 // ## Polling
 
-fn with_world(more_fields: Str = "", scene: fn()) {
-  scenarios.run(
-    main,
-    autostart: false,
-    files: [("pacer.json", world.config_text(more_fields))],
-    scene,
-  )
+fn in_march(settings: Settings = Settings {}, scene: fn()) {
+  scenarios.run(main, autostart: false, () => {
+    write_config(march_config(settings))
+    scene()
+  })
 }
 
 // Starts the pacer, and lets it finish its first round.
@@ -275,7 +279,7 @@ fn row(name: Str) -> Text {
 }
 
 test "it prints a statement after each poll, and saves the accounts" {
-  with_world(() => {
+  in_march(() => {
     pacer = start_pacer()
     expect pacer.stdout() == """
       Statement for March 2027, as of Mar 1 09:00 UTC
@@ -294,7 +298,7 @@ test "it prints a statement after each poll, and saves the accounts" {
 }
 
 test "a revised figure is counted once, even across a restart" {
-  with_world(() => {
+  in_march(() => {
     stop(start_pacer())
     Peers.revise("spring", march(1), by: -500)
     stop(start_pacer())
@@ -304,7 +308,7 @@ test "a revised figure is counted once, even across a restart" {
 }
 
 test "while a platform fails, its spending is estimated and the others are still polled" {
-  with_world(() => {
+  in_march(() => {
     pacer = start_pacer()
     set_peer_behavior(
       "search",
@@ -323,7 +327,7 @@ test "while a platform fails, its spending is estimated and the others are still
 }
 
 test "a report with an impossible figure is refused" {
-  with_world(() => {
+  in_march(() => {
     Peers.revise("spring", march(1), by: each(-5000, 10_000_000_000_001))
     stop(start_pacer())
     expect row("spring") == "spring 1,488.00 0.00 18.01 1,469.99 48.00 never running"
@@ -331,7 +335,7 @@ test "a report with an impossible figure is refused" {
 }
 
 test "it carries on with a full disk" {
-  with_world(() => {
+  in_march(() => {
     pacer = start_pacer()
     set_disk_fault(:full)
     wait(10m)
@@ -342,7 +346,7 @@ test "it carries on with a full disk" {
 }
 
 test "a disk that hangs doesn't stop campaigns from being resumed and paused again" {
-  with_world(`"probe_seconds": 5,`, () => {
+  in_march(Settings { probe_seconds: 5 }, () => {
     pacer = start_pacer()
     set_disk_fault(:slow(1h))
     for _ in 0..2 {
@@ -359,7 +363,7 @@ test "a disk that hangs doesn't stop campaigns from being resumed and paused aga
 }
 
 test "a disk that hangs doesn't stop caps from being cut, or statements from being printed" {
-  with_world(() => {
+  in_march(() => {
     pacer = start_pacer()
     set_disk_fault(:slow(1h))
     wait(6m)
@@ -372,7 +376,7 @@ test "a disk that hangs doesn't stop caps from being cut, or statements from bei
 }
 
 test "only one pacer runs on a folder" {
-  with_world(() => {
+  in_march(() => {
     pacer = start_pacer()
     second = run_command("run")
     expect second.exit_code == 1 and second.stderr.contains("another pacer")
@@ -381,7 +385,7 @@ test "only one pacer runs on a folder" {
 }
 
 test "each platform gets its own token" {
-  with_world(() => {
+  in_march(() => {
     write_file("tokens", "{peer_address("search")} first-token\n")
     expect run_command("--tokens tokens run").stderr.contains("no token for platform social")
 
@@ -398,11 +402,8 @@ test "each platform gets its own token" {
 
 // ## Caps
 
-const weekday_curve =
-  `"weekday_curve": {"mon":2, "tue":2, "wed":2, "thu":2, "fri":2, "sat":1, "sun":0},`
-
 test "caps that are right aren't sent again" {
-  with_world(() => {
+  in_march(() => {
     since = checkpoint()
     pacer = start_pacer()
     wait(20m)
@@ -412,23 +413,21 @@ test "caps that are right aren't sent again" {
 }
 
 test "caps follow the curve, and change at midnight without waiting for a poll" {
-  with_world(
-    `"poll_seconds": 86400, "weekday_curve": {"mon":2, "tue":1, "wed":0, "thu":0, "fri":0, "sat":0, "sun":0},`,
-    () => {
-      // March has five Mondays and five Tuesdays.
-      pacer = start_pacer()
-      expect Peers.caps() == [148_800 * 2 / 15, 74_400 * 2 / 15]
-      expect pacer.stderr().contains("campaign spring: the daily cap is now 198.40")
+  curve = Curve { mon: 2, tue: 1, wed: 0, thu: 0, fri: 0, sat: 0, sun: 0 }
+  in_march(Settings { poll_seconds: 86_400, weekday_curve: curve }, () => {
+    // March has five Mondays and five Tuesdays.
+    pacer = start_pacer()
+    expect Peers.caps() == [148_800 * 2 / 15, 74_400 * 2 / 15]
+    expect pacer.stderr().contains("campaign spring: the daily cap is now 198.40")
 
-      run_until(march(2, 0) + 1m, :hourly_polls)
-      expect Peers.caps().sum() < 223_200 / 14
-      stop(pacer)
-    },
-  )
+    run_until(march(2, 0) + 1m, :hourly_polls)
+    expect Peers.caps().sum() < 223_200 / 14
+    stop(pacer)
+  })
 }
 
 test "a revision that uses up the budget stops all spending" {
-  with_world(() => {
+  in_march(() => {
     pacer = start_pacer()
     Peers.revise("spring", march(1), by: 223_200)
     wait(5m)
@@ -438,7 +437,7 @@ test "a revision that uses up the budget stops all spending" {
 }
 
 test "a campaign that has never had a report isn't raised" {
-  with_world(weekday_curve, () => {
+  in_march(Settings { weekday_curve: half_saturdays }, () => {
     set_peer_behavior("search", Behavior {
       path: "/campaigns/spring/spend",
       response: :status(500),
@@ -450,7 +449,7 @@ test "a campaign that has never had a report isn't raised" {
 }
 
 test "a campaign whose reports always fail doesn't overspend the month" {
-  with_world(`"poll_seconds": 86400, "probe_seconds": 86400,`, () => {
+  in_march(Settings { poll_seconds: 86_400, probe_seconds: 86_400 }, () => {
     Peers.set_cap("spring", 20_000)
     set_peer_behavior("search", Behavior {
       path: "/campaigns/spring/spend",
@@ -465,7 +464,7 @@ test "a campaign whose reports always fail doesn't overspend the month" {
 }
 
 test "money isn't handed to one campaign while another's cap can't be cut" {
-  with_world(() => {
+  in_march(() => {
     Peers.set_cap("spring", 223_000)
     set_peer_behavior("search", Behavior { path: "/campaigns/spring/cap", response: :status(403) })
     stop(start_pacer())
@@ -474,7 +473,7 @@ test "money isn't handed to one campaign while another's cap can't be cut" {
 }
 
 test "a cut that's answered with the old cap counts as failed" {
-  with_world(() => {
+  in_march(() => {
     Peers.set_cap("spring", 223_000)
     set_peer_behavior("search", Behavior {
       path: "/campaigns/spring/cap",
@@ -489,7 +488,7 @@ test "a cut that's answered with the old cap counts as failed" {
 
 test "a campaign gets its cap at the first poll after its platform recovers" {
   path = each("/", "/campaigns/spring/cap")
-  with_world(weekday_curve, () => {
+  in_march(Settings { weekday_curve: half_saturdays }, () => {
     set_peer_behavior("search", Behavior { path, response: :status(403) })
     pacer = start_pacer()
     expect Peers.caps() == [4800, 2976]
@@ -502,7 +501,7 @@ test "a campaign gets its cap at the first poll after its platform recovers" {
 }
 
 test "a raise whose reply is lost is counted in the estimate" {
-  with_world(weekday_curve, () => {
+  in_march(Settings { weekday_curve: half_saturdays }, () => {
     set_peer_behavior("search", Behavior { path: "/campaigns/spring/cap", delay: 1m })
     pacer = start_pacer()
     wait(1m)
@@ -516,7 +515,7 @@ test "a raise whose reply is lost is counted in the estimate" {
 }
 
 test "if a cut is made but not confirmed, the new caps still fit in the money left" {
-  with_world(() => {
+  in_march(() => {
     // This morning, spring had 47.00 left and brand 97.00. By 18:00 they've spent 54.00 of that.
     Peers.set_time_zone("UTC", march(31, 0))
     Peers.revise("spring", march(1), by: 148_800 - 4700)
@@ -532,9 +531,9 @@ test "if a cut is made but not confirmed, the new caps still fit in the money le
 }
 
 test "a raise that wasn't confirmed is held back while its campaign can't be reached" {
-  curve = `"weekday_curve": {"mon":1, "tue":4, "wed":3, "thu":1, "fri":1, "sat":1, "sun":1},`
+  curve = Curve { ..flat_curve, tue: 4, wed: 3 }
   is_restarted = each(false, true)
-  with_world(`"poll_seconds": 14400, "probe_seconds": 14400, ` + curve, () => {
+  in_march(Settings { poll_seconds: 14_400, probe_seconds: 14_400, weekday_curve: curve }, () => {
     Peers.set_time_zone("UTC", march(30, 0))
     move_clock(march(30, 4) - Clock.now())
     set_peer_behavior("search", Behavior { path: "/campaigns/spring/cap", delay: 1m })
@@ -557,7 +556,7 @@ test "a raise that wasn't confirmed is held back while its campaign can't be rea
 
 test "the budget lasts the month, with late reports and revisions" {
   set_time_limit(120s)
-  with_world(`"poll_seconds": 14400, ` + weekday_curve, () => {
+  in_march(Settings { weekday_curve: half_saturdays, poll_seconds: 14_400 }, () => {
     Peers.set_habits("spring", lag: 30h, hours_to_spend_cap: 10)
     pacer = start_pacer()
     for day in [8, 15, 22] {
@@ -581,16 +580,30 @@ test "the budget lasts the month, with late reports and revisions" {
 
 const videos = 40
 
-fn with_videos(more_fields: Str, cap: Int = 0, refusal: Refusal? = none, scene: fn()) {
-  with_world(() => {
-    write_file("pacer.json", world.config_with_videos(videos, more_fields))
+// The videos are on the platform "video", and use spring's page.
+fn with_videos(settings: Settings, cap: Int = 0, refusal: Refusal? = none, scene: fn()) {
+  in_march(settings, () => {
+    list_videos(videos, platform: "video", page: "spring")
     Peers.add_videos(videos, cap, refusal)
     scene()
   })
 }
 
+// Early on the last day, each video is to be raised to 5.00, and its platform never answers.
+fn with_raises_waiting(settings: Settings, scene: fn()) {
+  in_march(settings, () => {
+    edit_config(config => config.monthly_budget = 215.00)
+    list_videos(videos, platform: "video", page: "spring", share: 1)
+    Peers.add_videos(videos, cap: 0, refusal: :silence)
+    Peers.set_time_zone("UTC", march(31, 0))
+    for id in ["spring", "brand"] { Peers.set_cap(id, 0) }
+    move_clock(march(31, 4) - Clock.now())
+    scene()
+  })
+}
+
 test "a platform that never answers doesn't hold up the others' caps, or the statement" {
-  with_videos(weekday_curve, () => {
+  with_videos(Settings { weekday_curve: half_saturdays }, () => {
     set_peer("video", :stall)
     pacer = start_pacer()
     expect Peers.caps()[..2] == [5952, 2976] and pacer.stdout().count("Statement for") == 1
@@ -604,7 +617,7 @@ test "a platform that never answers doesn't hold up the others' caps, or the sta
 }
 
 test "the others' caps change at midnight while a platform's poll is still hanging" {
-  with_videos(weekday_curve, () => {
+  with_videos(Settings { weekday_curve: half_saturdays }, () => {
     move_clock(march(7, 0) - 30s - Clock.now())  // That's a Sunday.
     set_peer("video", :stall)
     pacer = start_pacer()
@@ -618,7 +631,7 @@ test "the others' caps change at midnight while a platform's poll is still hangi
 test "cuts that hang don't hold up the others' raises, which leave room for them" {
   // Each video has spent 9 hours of its cap, and can spend the other 15.
   (cap, is_room) = each((24, true), (6000, false))
-  with_videos(weekday_curve, cap, refusal: :silence, () => {
+  with_videos(Settings { weekday_curve: half_saturdays }, cap, refusal: :silence, () => {
     pacer = start_pacer()
     expect pacer.stdout().count("Statement for") == 1
     expect Peers.caps()[..2] == if is_room { [5952, 2976] } else { [0, 0] }
@@ -628,7 +641,7 @@ test "cuts that hang don't hold up the others' raises, which leave room for them
 
 test "a slow platform gets its caps as soon as its poll ends, even if the next is overdue" {
   poll_seconds = each(3600, 10)
-  with_videos("\"poll_seconds\": {poll_seconds},", cap: 6000, () => {
+  with_videos(Settings { poll_seconds }, cap: 6000, () => {
     set_peer_behavior("video", Behavior { delay: 3s })
     pacer = start_pacer()
     expect Peers.caps()[2..].all(cap => cap == 6000)
@@ -643,16 +656,8 @@ test "a slow platform gets its caps as soon as its poll ends, even if the next i
 }
 
 test "raises that are waiting their turn on a slow platform are held back from the others" {
-  config = world.config_with_videos(videos, `"poll_seconds": 10,`)
-  with_videos("", refusal: :silence, () => {
-    // Each video is to be raised to 5.00, but only the first eight are being asked for yet.
-    write_file(
-      "pacer.json",
-      config.replace(`"share": 0`, `"share": 1`).replace("2232.00", "215.00"),
-    )
-    Peers.set_time_zone("UTC", march(31, 0))
-    for id in ["spring", "brand"] { Peers.set_cap(id, 0) }
-    move_clock(march(31, 4) - Clock.now())
+  with_raises_waiting(Settings { poll_seconds: 10 }, () => {
+    // Only the first eight raises are being asked for yet.
     pacer = start_pacer()
     expect Peers.caps()[..2] == [1000, 500]
 
@@ -665,15 +670,7 @@ test "raises that are waiting their turn on a slow platform are held back from t
 }
 
 test "waiting raises are still held back after the page watcher looks at their campaigns" {
-  config = world.config_with_videos(videos, `"poll_seconds": 10, "probe_seconds": 1,`)
-  with_videos("", refusal: :silence, () => {
-    write_file(
-      "pacer.json",
-      config.replace(`"share": 0`, `"share": 1`).replace("2232.00", "215.00"),
-    )
-    Peers.set_time_zone("UTC", march(31, 0))
-    for id in ["spring", "brand"] { Peers.set_cap(id, 0) }
-    move_clock(march(31, 4) - Clock.now())
+  with_raises_waiting(Settings { poll_seconds: 10, probe_seconds: 1 }, () => {
     pacer = start_pacer()
     Peers.break_page("spring")
 
@@ -688,7 +685,7 @@ test "waiting raises are still held back after the page watcher looks at their c
 test "however the platforms' tasks interleave, the caps settle on the same amounts" {
   set_time_limit(120s)
   (search_delay, social_delay) = each((0s, 1s), (1s, 1s), (2s, 0s), (1s, 2s))
-  with_world(`"poll_seconds": 2, ` + weekday_curve, () => {
+  in_march(Settings { weekday_curve: half_saturdays, poll_seconds: 2 }, () => {
     Peers.set_habits("spring", lag: 3h, hours_to_spend_cap: 10_000)
     Peers.set_cap("spring", 223_000)  // Brand's raise has to wait until this is cut.
     set_peer_behavior("search", Behavior { delay: search_delay })
@@ -705,7 +702,7 @@ test "however the platforms' tasks interleave, the caps settle on the same amoun
 }
 
 test "it prints statements while no platform answers" {
-  with_world(`"poll_seconds": 5,`, () => {
+  in_march(Settings { poll_seconds: 5 }, () => {
     for peer in ["search", "social"] { set_peer(peer, :stall) }
     pacer = start_pacer()
     wait(5s)
@@ -729,8 +726,8 @@ table Sunday            | time_zone: Str        | start: Str    | end: Str {
 test "a day off lasts from one local midnight to the next, even if the clocks change" {
   sunday = each(Sunday.all)
   (start, end) = (utc(sunday.start), utc(sunday.end))
-  settings = `"poll_seconds": 36000, "probe_seconds": 36000, ` + weekday_curve
-  with_world("{settings} \"time_zone\": \"{sunday.time_zone}\",", () => {
+  settings = Settings { weekday_curve: half_saturdays, poll_seconds: 36_000, probe_seconds: 36_000 }
+  in_march(Settings { ..settings, time_zone: sunday.time_zone }, () => {
     Peers.set_time_zone(sunday.time_zone, start - 12h)
     move_clock(start - 3h - Clock.now())
     pacer = start_pacer()
@@ -760,8 +757,8 @@ test "a local month's budget is spent by its last midnight, and the next one sta
   set_time_limit(120s)
   month = each(Month.all)
   (start, end) = (utc(month.start), utc(month.end))
-  settings = `"poll_seconds": 14400, "probe_seconds": 14400,`
-  with_world("{settings} \"time_zone\": \"{month.time_zone}\",", () => {
+  settings = Settings { poll_seconds: 14_400, probe_seconds: 14_400 }
+  in_march(Settings { ..settings, time_zone: month.time_zone }, () => {
     Peers.set_time_zone(month.time_zone, start)
     move_clock(end - 70h - Clock.now())
     pacer = start_pacer()
@@ -784,7 +781,7 @@ test "a local month's budget is spent by its last midnight, and the next one sta
 // ## Pages
 
 test "a campaign is paused while its page is broken, and no other is" {
-  with_world(() => {
+  in_march(() => {
     pacer = start_pacer()
     Peers.set_page(
       "spring",
@@ -810,7 +807,7 @@ test "a campaign is paused while its page is broken, and no other is" {
 }
 
 test "a pause since the last poll is saved when the pacer stops" {
-  with_world(() => {
+  in_march(() => {
     Peers.break_page("spring")
     pacer = start_pacer()
     wait(3m)
@@ -820,7 +817,7 @@ test "a pause since the last poll is saved when the pacer stops" {
 }
 
 test "a blip or a redirect to another site pauses nothing" {
-  with_world(() => {
+  in_march(() => {
     since = checkpoint()
     moved = FakeResponse { status: 301, headers: [("location", "{peer_address("forms")}/join")] }
     Peers.set_page("brand", moved)
@@ -851,7 +848,7 @@ test "a redirect is followed even if its address isn't escaped" {
     "/[en]?plan[]=a",
     "/join?off=50%",
   )
-  with_world(() => {
+  in_march(() => {
     Peers.set_page("spring", FakeResponse { status: 302, headers: [("location", location)] })
     check_spring_stays_running()
   })
@@ -859,7 +856,7 @@ test "a redirect is followed even if its address isn't escaped" {
 
 test "a page that sets cookies before it lets a visitor in works, up to the limit on redirects" {
   count = each(1..=10)
-  with_world(() => {
+  in_march(() => {
     Peers.need_cookies(count)
     check_spring_stays_running()
   })
@@ -872,14 +869,14 @@ test "a page that works in a browser keeps its campaign running" {
     :deletes_cookie("sid=deleted; Expires=Thu, 01 Jan 1970 00:00:01 GMT"),
     :needs_accept,
   )
-  with_world(() => {
+  in_march(() => {
     Peers.set_quirk(quirk)
     check_spring_stays_running()
   })
 }
 
 test "each probe comes as a new visitor, so a page that needs too many redirects stays broken" {
-  with_world(() => {
+  in_march(() => {
     Peers.need_cookies(11)
     pacer = start_pacer()
     wait(10m)
@@ -889,7 +886,7 @@ test "each probe comes as a new visitor, so a page that needs too many redirects
 }
 
 test "a stalled platform doesn't delay a pause on another" {
-  with_world(() => {
+  in_march(() => {
     set_peer("social", :stall)
     set_peer("site", :down)
     pacer = start_pacer()
@@ -900,7 +897,7 @@ test "a stalled platform doesn't delay a pause on another" {
 }
 
 test "a stalled platform doesn't slow the probes for another that shares its page" {
-  with_videos(`"probe_seconds": 10,`, () => {
+  with_videos(Settings { probe_seconds: 10 }, () => {
     set_peer("video", :stall)
     pacer = start_pacer()
     for _ in 0..2 {
@@ -917,7 +914,7 @@ test "a stalled platform doesn't slow the probes for another that shares its pag
 }
 
 test "after a restart, it resumes what it had paused, but only once the page works" {
-  with_world(() => {
+  in_march(() => {
     Peers.break_page("spring")
     first = start_pacer()
     wait(3m)
@@ -935,7 +932,7 @@ test "after a restart, it resumes what it had paused, but only once the page wor
 }
 
 test "a campaign that a person resumes is paused again if its page is still broken" {
-  with_world(() => {
+  in_march(() => {
     Peers.break_page("spring")
     pacer = start_pacer()
     wait(3m)
@@ -949,7 +946,7 @@ test "a campaign that a person resumes is paused again if its page is still brok
 test "a person's pause outlasts a broken page, whenever it's made and however it's signed" {
   minute = each(0, 1, 4, 7)
   name = each("ann", "", "Pacer")
-  with_world(() => {
+  in_march(() => {
     pacer = start_pacer()
     for now in 0..12 {
       if now == minute { Peers.person_pauses("spring", name) }
@@ -966,7 +963,7 @@ test "a person's pause outlasts a broken page, whenever it's made and however it
 
 test "a person's pause stands if it's made between the pacer's look and its change" {
   is_about_to_resume = each(false, true)
-  with_world(`"poll_seconds": 3600,`, () => {
+  in_march(Settings { poll_seconds: 3600 }, () => {
     pacer = start_pacer()
     Peers.break_page("spring")
     if is_about_to_resume {
@@ -985,9 +982,8 @@ test "a person's pause stands if it's made between the pacer's look and its chan
 
 // Starts the pacer on videos whose page is broken, and lets it pause them all.
 fn with_paused_videos(count: Int, scene: fn()) {
-  with_world(() => {
-    settings = `"poll_seconds": 3600, "probe_seconds": 2,`
-    write_file("pacer.json", world.config_with_shared_page(count, settings))
+  in_march(Settings { poll_seconds: 3600, probe_seconds: 2 }, () => {
+    list_videos(count, platform: "video", page: "shared")
     Peers.add_videos(count, cap: 0)
     Peers.break_page("shared")
     pacer = start_pacer()
@@ -1113,9 +1109,9 @@ test "whatever holds up a platform, its page is probed on time and the latest ve
 
 // ## Refused cuts
 
-fn in_january(day: Int, more_fields: Str = "", scene: fn()) {
-  with_world(() => {
-    write_file("pacer.json", world.january_config(more_fields))
+fn in_january(day: Int, settings: Settings = Settings {}, scene: fn()) {
+  scenarios.run(main, autostart: false, () => {
+    write_config(january_config(settings))
     Peers.begin_january(day)
     move_clock(january(day, 0) - Clock.now())
     scene()
@@ -1123,8 +1119,8 @@ fn in_january(day: Int, more_fields: Str = "", scene: fn()) {
 }
 
 // Search has a cap of 2,000.00, so it reaches the 500.00 that it's refused at 06:00.
-fn with_search_stuck(more_fields: Str = "", scene: fn()) {
-  in_january(1, more_fields, () => {
+fn with_search_stuck(settings: Settings = Settings {}, scene: fn()) {
+  in_january(1, settings, () => {
     Peers.set_cap("search", 200_000)
     Peers.refuse_caps("search", :forbidden)
     scene()
@@ -1184,7 +1180,7 @@ test "a broken page outlasts a refused cap" {
 
 test "a campaign whose cuts are all refused keeps to its share of the month" {
   set_time_limit(120s)
-  with_search_stuck(`"probe_seconds": 1800,`, () => {
+  with_search_stuck(Settings { probe_seconds: 1800 }, () => {
     pacer = start_pacer()
     run_until(january(32, 0))
     expect 1_500_000 <= Peers.spent_so_far("search", january(32, 0)) <= 1_550_700
@@ -1211,7 +1207,7 @@ test "the pause ends with its cause" {
       :cap_is_set_by_hand => Peers.set_cap("search", 50_000)
       :today_is_revised_down => Peers.revise("search", january(1), by: -20_000)
       :cut_is_not_needed => {
-        write_file("pacer.json", world.january_config("").replace("31000.00", "155000.00"))
+        edit_config(config => config.monthly_budget = 155_000.00)
         pacer = restart(pacer)
       }
     }
@@ -1233,7 +1229,7 @@ test "a campaign that a person resumes too early is paused again" {
 }
 
 test "a new day with a refused cap of 0 doesn't lift the pause, even while its poll is slow" {
-  with_search_stuck(`"probe_seconds": 5, ` + weekday_curve, () => {
+  with_search_stuck(Settings { weekday_curve: half_saturdays, probe_seconds: 5 }, () => {
     move_clock(january(3, 0) - 1m - Clock.now())  // That's a Sunday.
     pacer = start_pacer()
     expect Peers.paused_by("search") == "pacer"
@@ -1278,7 +1274,7 @@ test "a cut that makes room for another's refused cap is still needed at the nex
 
 test "whenever the pacer is killed, the next doesn't lift its pause before the first poll" {
   half_seconds = each(0..12)
-  with_search_stuck(`"probe_seconds": 1,`, () => {
+  with_search_stuck(Settings { probe_seconds: 1 }, () => {
     move_clock(7h)
     set_peer_behavior("ads", Behavior { delay: 900ms })
     first = start_command("run")
@@ -1295,7 +1291,7 @@ test "whenever the pacer is killed, the next doesn't lift its pause before the f
 }
 
 test "a cut that's refused while a resume waits for the disk stops that resume" {
-  with_search_stuck(`"probe_seconds": 1,`, () => {
+  with_search_stuck(Settings { probe_seconds: 1 }, () => {
     move_clock(7h)
     Peers.break_page("search")
     Peers.refuse_caps("search", :silence)
@@ -1330,7 +1326,7 @@ test "whatever happens, a campaign is paused just while a person, its page or it
   events: Events,
 ) {
   set_time_limit(120s)
-  with_search_stuck(`"poll_seconds": 600, "probe_seconds": 180,`, () => {
+  with_search_stuck(Settings { poll_seconds: 600, probe_seconds: 180 }, () => {
     Peers.refuse_caps("search", refusal)
     move_clock(23h)
     var pacer = start_pacer(), is_held = false, is_broken = false
@@ -1410,9 +1406,8 @@ test "on the last day, a revision is taken from one campaign, even after a resta
 
 test "the last day's caps replace those of the day before, whether they're higher or lower" {
   (saturday, sunday) = each((2, 1), (1, 2))
-  curve =
-    "\{\"mon\":1, \"tue\":1, \"wed\":1, \"thu\":1, \"fri\":1, \"sat\":{saturday}, \"sun\":{sunday}}"
-  in_january(30, "\"weekday_curve\": {curve},", () => {
+  curve = Curve { ..flat_curve, sat: saturday, sun: sunday }
+  in_january(30, Settings { weekday_curve: curve }, () => {
     pacer = start_pacer()
     run_until(january(31, 0) + 1m)
     for at, share in [5, 3, 2] {
@@ -1443,16 +1438,6 @@ test "if the one cut is refused, the shortfall is taken from another campaign" {
   })
 }
 
-fn move_to_slow_platform(ids: [Text]) {
-  var config = read_file("pacer.json") else panic("the config has been written")
-  for id in ids {
-    config = config.replace("\"ads\", \"id\": \"{id}\"", "\"slow\", \"id\": \"{id}\"")
-  }
-
-  slow = "\"platforms\": \{\"slow\": \"{peer_address("slow")}\","
-  write_file("pacer.json", config.replace(`"platforms": {`, slow))
-}
-
 test "if the one cut is slow, the campaigns on other platforms wait for it" {
   in_january(31, () => {
     move_to_slow_platform(["search"])
@@ -1467,7 +1452,7 @@ test "if the one cut is slow, the campaigns on other platforms wait for it" {
 }
 
 test "one cent costs one cent, though another platform is slow to poll" {
-  in_january(31, each("", pooled), () => {
+  in_january(31, each(Settings {}, pooled), () => {
     move_to_slow_platform(["social", "brand"])
     set_peer_behavior("slow", Behavior { delay: 1100ms })
     since = checkpoint()
@@ -1481,7 +1466,7 @@ test "one cent costs one cent, though another platform is slow to poll" {
 
 test "whatever fails around a revision on the last day, the month isn't overspent" {
   set_time_limit(120s)
-  in_january(31, `"probe_seconds": 3600,`, () => {
+  in_january(31, Settings { probe_seconds: 3600 }, () => {
     stop(start_before(15))
     Peers.revise("search", january(29), by: 3000)
     pacer = restart(simulate(() => start_pacer()))
@@ -1523,7 +1508,7 @@ test "whatever is revised on the last day, no more is cut than has to be, and no
   cents: RevisedCents,
 ) {
   set_time_limit(120s)
-  in_january(31, `"probe_seconds": 3600,`, () => {
+  in_january(31, Settings { probe_seconds: 3600 }, () => {
     standing = Peers.caps()
     spent = standing.map(cap => cap * eighth / 8)
     left = max(100_000 - spent.sum() - cents, 0)
@@ -1565,7 +1550,7 @@ test "whichever platform is slow, a shortfall costs only the cut that it would i
   is_pooled: Bool,
 ) {
   set_time_limit(120s)
-  in_january(31, `"probe_seconds": 3600,` + if is_pooled { pooled } else { "" }, () => {
+  in_january(31, Settings { pooled: is_pooled, probe_seconds: 3600 }, () => {
     // The quick platform could make up for the revision alone, so it's safe to wait.
     standing = Peers.caps()
     quick_caps = standing.sum() - slow.ids.sum(id => Peers.campaigns[id].cap)
@@ -1590,15 +1575,8 @@ test "whichever platform is slow, a shortfall costs only the cut that it would i
 // Search's January 29 is revised at noon. The videos then keep their platform's poll going for
 // over eight minutes, and social and brand are on it too.
 fn revise_during_silence(cents: Int) -> HostProcess {
-  videos_listed = List.filled_by(200, n => """
-    \{"name": "video{n}", "platform": "slow", "id": "video{n}", "share": 0,
-     "page": "{peer_address("site")}/video"},
-    """)
-  config = world.january_config(`"probe_seconds": 3600,`)
-  write_file(
-    "pacer.json",
-    config.replace(`"campaigns": [`, `"campaigns": [` + videos_listed.join("")),
-  )
+  replace_settings(Settings { probe_seconds: 3600 })
+  list_videos(200, platform: "slow", page: "video")
   move_to_slow_platform(["social", "brand"])
   Peers.add_videos(200, cap: 0)
   pacer = start_before(12)
@@ -1654,7 +1632,7 @@ fn others_are_doubled(caps: [Int]) -> Bool {
 
 test "a refused raise costs the others nothing, and is tried at each poll" {
   refusal = each(Refusal.forbidden, :old_cap)
-  in_january(30, each("", pooled), () => {
+  in_january(30, each(Settings {}, pooled), () => {
     Peers.refuse_raises("search", refusal)
     since = checkpoint()
     pacer = start_doubled_last_day()
@@ -1666,7 +1644,7 @@ test "a refused raise costs the others nothing, and is tried at each poll" {
 
 test "a raise that's taken in the end costs the others nothing either" {
   refusal = each(Refusal.forbidden, :old_cap)
-  in_january(30, each("", pooled), () => {
+  in_january(30, each(Settings {}, pooled), () => {
     Peers.refuse_raises("search", refusal)
     pacer = start_doubled_last_day()
     run_until(january(31, 6))
@@ -1719,8 +1697,7 @@ test "whoever refuses a raise, however and however slowly, the others keep their
   relents_at: Hour?,
 ) {
   set_time_limit(120s)
-  settings = `"poll_seconds": 1800, "probe_seconds": 3600,`
-  in_january(31, settings + if is_pooled { pooled } else { "" }, () => {
+  in_january(31, Settings { pooled: is_pooled, poll_seconds: 1800, probe_seconds: 3600 }, () => {
     if slow is some((group, call_ms)) {
       move_to_slow_platform(group.ids)
       set_peer_behavior("slow", Behavior { delay: 1ms * call_ms })
@@ -1750,16 +1727,6 @@ test "whoever refuses a raise, however and however slowly, the others keep their
 
 // ## Ceilings
 
-fn set_field(id: Str, field: Str, amount: Str) {
-  config = read_file("pacer.json") else panic("the config has been written")
-  write_file("pacer.json", world.with_field(config, id, field, amount))
-}
-
-fn set_ceiling(id: Str, amount: Str) { set_field(id, "max_daily_cap", amount) }
-
-// A month's tests poll at midnight and at noon.
-const twice_a_day = `"poll_seconds": 43200, "probe_seconds": 43200,`
-
 // Runs through these days of January, and expects the same caps early and late on each.
 fn check_caps_daily(first: Int, last: Int, caps: [Int]) {
   for day in first..=last {
@@ -1778,7 +1745,7 @@ fn budgets() -> List<Text> {
 
 test "without pooling, what a ceiling keeps back stays that campaign's" {
   in_january(1, twice_a_day, () => {
-    set_ceiling("brand", "60.00")
+    set_ceiling("brand", 60.00)
     pacer = start_pacer()
     check_caps_daily(1, 31, [50_000, 30_000, 6000])
     expect budgets() == ["15,500.00", "9,300.00", "6,200.00"]
@@ -1788,7 +1755,7 @@ test "without pooling, what a ceiling keeps back stays that campaign's" {
 
 test "a cap that a person sets above its ceiling is put back at the next poll" {
   in_january(each(1, 31), () => {
-    set_ceiling("brand", "60.00")
+    set_ceiling("brand", 60.00)
     pacer = start_pacer()
     Peers.set_cap("brand", 9000)
     wait(5m)
@@ -1798,7 +1765,7 @@ test "a cap that a person sets above its ceiling is put back at the next poll" {
 }
 
 // Spends the last morning with no ceilings, and then restarts the pacer with these.
-fn lower_at_noon(ceilings: [(Str, Str)]) -> HostProcess {
+fn lower_at_noon(ceilings: [(Str, Money)]) -> HostProcess {
   stop(start_before(12))
   for (id, amount) in ceilings { set_ceiling(id, amount) }
   run_until(january(31, 12) - 500ms)
@@ -1808,7 +1775,7 @@ fn lower_at_noon(ceilings: [(Str, Str)]) -> HostProcess {
 test "on the last day, caps above their ceilings are cut, and the others stand" {
   in_january(31, () => {
     since = checkpoint()
-    pacer = lower_at_noon([("social", "250.00"), ("brand", "150.00")])
+    pacer = lower_at_noon([("social", 250.00), ("brand", 150.00)])
     run_until(january(32, 0) - 1m)
     stop(pacer)
     expect Peers.caps() == [50_000, 25_000, 15_000] and since.outgoing_calls("PUT").size == 2
@@ -1818,7 +1785,7 @@ test "on the last day, caps above their ceilings are cut, and the others stand" 
 test "a campaign whose cut to its ceiling is refused is paused there, and the others carry on" {
   in_january(31, () => {
     Peers.refuse_caps("brand", :old_cap)
-    pacer = lower_at_noon([("social", "250.00"), ("brand", "110.00")])
+    pacer = lower_at_noon([("social", 250.00), ("brand", 110.00)])
     run_until(january(31, 13))
     expect Peers.paused_by("brand") is none
     run_until(january(31, 13) + 20m)
@@ -1829,8 +1796,6 @@ test "a campaign whose cut to its ceiling is refused is paused there, and the ot
 }
 
 // ## Pooling
-
-const pooled = `"pooled": true,`
 
 // Charges each campaign up to now, so that a change by hand isn't backdated to the last poll.
 fn catch_up() {
@@ -1845,7 +1810,7 @@ fn finish_january(pacer: HostProcess) -> List<Int> {
 }
 
 test "a campaign that a person pauses sits out, and doesn't catch up when it comes back" {
-  in_january(11, pooled + twice_a_day, () => {
+  in_january(11, Settings { ..twice_a_day, pooled: true }, () => {
     Peers.take_caps_promptly()
     Peers.person_pauses("search")
     pacer = start_pacer()
@@ -1881,10 +1846,9 @@ test "the statement gives what a paused campaign can't spend to the others" {
 
 test "the statement leaves unassigned what the ceilings keep back" {
   in_january(1, pooled, () => {
-    for (id, amount) in [("search", "400.00"), ("social", "320.00"), ("brand", "60.00")] {
-      set_ceiling(id, amount)
-    }
-
+    set_ceiling("search", 400.00)
+    set_ceiling("social", 320.00)
+    set_ceiling("brand", 60.00)
     pacer = start_pacer()
     expect pacer.stdout().contains("\nUnassigned ")
     stop(pacer)
@@ -1914,12 +1878,12 @@ test "a campaign sits out while its page is broken, and the cuts come before its
 }
 
 test "what a ceiling keeps back goes to the others, as far as their own ceilings allow" {
-  (ceilings, caps) = each<(List<(Str, Str)>, List<Int>)>(
-    ([("brand", "60.00")], [58_750, 35_250, 6000]),
-    ([("social", "320.00"), ("brand", "60.00")], [62_000, 32_000, 6000]),
-    ([("search", "400.00"), ("social", "320.00"), ("brand", "60.00")], [40_000, 32_000, 6000]),
+  (ceilings, caps) = each<(List<(Str, Money)>, List<Int>)>(
+    ([("brand", 60.00)], [58_750, 35_250, 6000]),
+    ([("social", 320.00), ("brand", 60.00)], [62_000, 32_000, 6000]),
+    ([("search", 400.00), ("social", 320.00), ("brand", 60.00)], [40_000, 32_000, 6000]),
   )
-  in_january(1, pooled + twice_a_day, () => {
+  in_january(1, Settings { ..twice_a_day, pooled: true }, () => {
     Peers.take_caps_promptly()
     for (id, amount) in ceilings { set_ceiling(id, amount) }
     pacer = start_pacer()
@@ -1929,7 +1893,7 @@ test "what a ceiling keeps back goes to the others, as far as their own ceilings
 }
 
 test "what a campaign fails to spend goes back to the pool" {
-  in_january(1, pooled + twice_a_day, () => {
+  in_january(1, Settings { ..twice_a_day, pooled: true }, () => {
     Peers.limit_spending("brand", 6000)
     pacer = start_pacer()
     run_until(january(2, 1), :hourly_polls)
@@ -1939,7 +1903,7 @@ test "what a campaign fails to spend goes back to the pool" {
 }
 
 test "a campaign that's never reached keeps its share out of the pool" {
-  in_january(1, pooled + twice_a_day, () => {
+  in_january(1, Settings { ..twice_a_day, pooled: true }, () => {
     set_peer_behavior("ads", Behavior { path: "/campaigns/brand", response: :status(404) })
     pacer = start_pacer()
     check_caps_daily(1, 31, [50_000, 30_000, 20_000])
@@ -1963,7 +1927,7 @@ test "the last day's caps stand, even one whose campaign has begun to sit out" {
 
 test "on a pool's last day, a cap that's set above its ceiling is put back, and no other moves" {
   in_january(31, pooled, () => {
-    set_ceiling("brand", "60.00")
+    set_ceiling("brand", 60.00)
     for at, cap in [58_750, 35_250, 6000] { Peers.set_cap(world.trio[at], cap) }
     since = checkpoint()
     pacer = start_before(12)
@@ -1981,11 +1945,11 @@ test "pooling can be switched on and off in mid-month" {
     expect Peers.caps() == [50_000, 30_000, 20_000]
 
     move_clock(january(12, 0) - Clock.now())
-    write_file("pacer.json", world.january_config(pooled))
+    replace_settings(pooled)
     stop(start_pacer())
     expect Peers.caps() == [0, 2_050_000 / 20 * 3 / 5, 2_050_000 / 20 * 2 / 5]
 
-    write_file("pacer.json", world.january_config(""))
+    replace_settings(Settings {})
     stop(start_pacer())
     expect Peers.caps() == [1_050_000 / 20, 30_000, 20_000]
   })
@@ -2100,9 +2064,9 @@ test "whatever happens, the others soon make room for a minimum" (events: PoolEv
 }
 
 fn check_pool_through(events: PoolEvents, has_minimum: Bool) {
-  in_january(11, pooled + `"poll_seconds": 600, "probe_seconds": 180,`, () => {
-    set_ceiling("brand", "250.00")
-    if has_minimum { set_minimum("social", "350.00") }
+  in_january(11, Settings { pooled: true, poll_seconds: 600, probe_seconds: 180 }, () => {
+    set_ceiling("brand", 250.00)
+    if has_minimum { set_minimum("social", 350.00) }
     move_clock(22h + 22m)
     catch_up()
     var pacer = start_pacer(), is_held = [false; 3], is_broken = [false; 3]
@@ -2161,7 +2125,7 @@ fn check_caps_until(end: Moment, are_right: fn([Int]) -> Bool) {
 test "a cap that was spent but isn't reported yet isn't given to the others" {
   set_time_limit(120s)
   (hours, lag, is_by_person) = each((4, 6h, true), (4, 6h, false), (2, 3h, true))
-  in_january(29, pooled + quiet_weekends, () => {
+  in_january(29, Settings { weekday_curve: quiet_weekends, pooled: true }, () => {
     set_trio_habits(lag, hours)
     pacer = start_pacer()
     expect Peers.caps() == [112_500, 67_500, 45_000]
@@ -2208,7 +2172,7 @@ test "however fast they spend and late they report, a pause doesn't overspend a 
   hours: FastHours,
 ) {
   set_time_limit(120s)
-  in_january(11, pooled + `"poll_seconds": 600, "probe_seconds": 180,`, () => {
+  in_january(11, Settings { pooled: true, poll_seconds: 600, probe_seconds: 180 }, () => {
     set_trio_habits(1m * lag, hours)
     pacer = start_pacer()
     run_until(january(11, 0) + 1m * minute)
@@ -2350,15 +2314,10 @@ test "whoever sits out of a pool's last day, it costs only the time that they we
 
 // ## Minimums
 
-fn set_minimum(id: Str, amount: Str) { set_field(id, "min_daily_cap", amount) }
-
-const quiet_weekends =
-  `"weekday_curve": {"mon":3, "tue":3, "wed":3, "thu":3, "fri":3, "sat":1, "sun":0},`
-
 test "without pooling, a minimum comes out of its campaign's own budget, and not on a day off" {
-  in_january(1, quiet_weekends + twice_a_day, () => {
+  in_january(1, Settings { ..twice_a_day, weekday_curve: quiet_weekends }, () => {
     Peers.take_caps_promptly()
-    set_minimum("brand", "100.00")
+    set_minimum("brand", 100.00)
     pacer = start_pacer()
     check_caps_daily(1, 1, [68_382, 41_029, 27_352])
     check_caps_daily(2, 2, [22_794, 13_676, 10_000])
@@ -2369,10 +2328,10 @@ test "without pooling, a minimum comes out of its campaign's own budget, and not
 }
 
 test "a minimum that its share can't pay for is given while the month's money lasts" {
-  (setting, last_caps) = each(("", [0, 0, 4400]), (pooled, [45_000, 27_000, 28_000]))
-  in_january(1, setting + twice_a_day, () => {
+  (is_pooled, last_caps) = each((false, [0, 0, 4400]), (true, [45_000, 27_000, 28_000]))
+  in_january(1, Settings { ..twice_a_day, pooled: is_pooled }, () => {
     Peers.take_caps_promptly()
-    set_minimum("brand", "280.00")
+    set_minimum("brand", 280.00)
     pacer = start_pacer()
     for day in 1..=30 {
       run_until(january(day, 23), :hourly_polls)
@@ -2391,7 +2350,7 @@ test "without pooling, a minimum that the whole budget can't pay for stops when 
   (is_prompt, month) = each((true, 3_100_000), (false, 3_100_001))
   in_january(1, twice_a_day, () => {
     if is_prompt { Peers.take_caps_promptly() }
-    set_minimum("brand", "5000.00")
+    set_minimum("brand", 5000.00)
     pacer = start_pacer()
     check_caps_daily(10, 11, [0, 0, 0])
     expect finish_january(pacer).sum() == month
@@ -2399,11 +2358,11 @@ test "without pooling, a minimum that the whole budget can't pay for stops when 
 }
 
 test "with pooling, the others make room for a minimum, and a ceiling may lift a part above it" {
-  (minimum, ceiling, caps) = each<(Str, Str?, List<Int>)>(
-    ("280.00", none, [45_000, 27_000, 28_000]),
-    ("150.00", none, [50_000, 30_000, 20_000]),
-    ("280.00", "400.00", [40_000, 32_000, 28_000]),
-    ("280.00", "200.00", [20_000, 48_000, 32_000]),
+  (minimum, ceiling, caps) = each<(Money, Money?, List<Int>)>(
+    (280.00, none, [45_000, 27_000, 28_000]),
+    (150.00, none, [50_000, 30_000, 20_000]),
+    (280.00, 400.00, [40_000, 32_000, 28_000]),
+    (280.00, 200.00, [20_000, 48_000, 32_000]),
   )
   in_january(1, pooled, () => {
     set_minimum("brand", minimum)
@@ -2414,9 +2373,9 @@ test "with pooling, the others make room for a minimum, and a ceiling may lift a
 }
 
 test "a campaign has no minimum while it sits out of a pool" {
-  in_january(1, pooled + twice_a_day, () => {
+  in_january(1, Settings { ..twice_a_day, pooled: true }, () => {
     Peers.take_caps_promptly()
-    set_minimum("brand", "280.00")
+    set_minimum("brand", 280.00)
     pacer = start_pacer()
     check_caps_daily(1, 10, [45_000, 27_000, 28_000])
 
@@ -2436,8 +2395,8 @@ test "a campaign has no minimum while it sits out of a pool" {
 
 test "minimums that total more than a pool's money for today are scaled down to it" {
   in_january(1, pooled, () => {
-    set_minimum("social", "1500.00")
-    set_minimum("brand", "500.00")
+    set_minimum("social", 1500.00)
+    set_minimum("brand", 500.00)
     stop(start_pacer())
     expect Peers.caps() == [0, 75_000, 25_000]
   })
@@ -2445,18 +2404,17 @@ test "minimums that total more than a pool's money for today are scaled down to 
 
 test "a pool gives no minimum on a day off, or to a share of 0" {
   (day, share, caps) = each((3, 2, [0, 0, 0]), (1, 0, [85_477, 51_287, 0]))
-  in_january(day, pooled + quiet_weekends, () => {
-    config = world.january_config(pooled + quiet_weekends)
-    write_file("pacer.json", config.replace(`"share": 2`, "\"share\": {share}"))
-    set_minimum("brand", "280.00")
+  in_january(day, Settings { weekday_curve: quiet_weekends, pooled: true }, () => {
+    edit_config(config => config.campaign("brand").share = share)
+    set_minimum("brand", 280.00)
     stop(start_pacer())
     expect Peers.caps() == caps
   })
 }
 
 test "on the last day, a revision is taken from a campaign that it leaves at its minimum or more" {
-  in_january(31, each("", pooled), () => {
-    set_minimum("search", "500.00")
+  in_january(31, each(Settings {}, pooled), () => {
+    set_minimum("search", 500.00)
     pacer = start_before(12)
     Peers.revise("brand", january(1), by: 1)
     expect finish_january(pacer).sum() == 3_100_000
@@ -2465,21 +2423,21 @@ test "on the last day, a revision is taken from a campaign that it leaves at its
 }
 
 test "the statement takes no account of minimums" {
-  in_january(1, each("", pooled), () => {
-    set_minimum("brand", "280.00")
+  in_january(1, each(Settings {}, pooled), () => {
+    set_minimum("brand", 280.00)
     stop(start_pacer())
     expect Peers.caps()[2] == 28_000
 
     with_minimum = run_command("statement").stdout
-    write_file("other.json", (read_file("pacer.json") else "").replace("280.00", "0"))
-    expect run_command("--config other.json statement").stdout == with_minimum
+    set_minimum("brand", 0)
+    expect run_command("statement").stdout == with_minimum
   })
 }
 
 // ## The pause command
 
 test "a person can take over the pacer's pause, while the pacer runs" {
-  with_world(() => {
+  in_march(() => {
     Peers.break_page("spring")
     pacer = start_pacer()
     wait(3m)
@@ -2494,7 +2452,7 @@ test "a person can take over the pacer's pause, while the pacer runs" {
 }
 
 test "a pause that isn't confirmed is reported" {
-  with_world(() => {
+  in_march(() => {
     expect run_command("pause autumn")
       == CommandResult { exit_code: 1, stderr: "pacer: there's no campaign named autumn\n" }
 
@@ -2514,17 +2472,17 @@ test "a pause that isn't confirmed is reported" {
 // ## Changing the config
 
 test "a renamed campaign keeps its account" {
-  with_world(() => {
+  in_march(() => {
     stop(start_pacer())
-    write_file("pacer.json", world.config_text().replace(`"name": "spring"`, `"name": "summer"`))
+    edit_config(config => config.campaign("spring").name = "summer")
     expect row("summer").starts_with("summer 1,488.00 12.00 ")
   })
 }
 
 test "a share of 0 winds a campaign down, and what it has spent still counts" {
-  with_world(() => {
+  in_march(() => {
     Peers.revise("spring", march(1), by: 37_200)
-    write_file("pacer.json", world.config_text().replace(`"share": 2`, `"share": 0`))
+    edit_config(config => config.campaign("spring").share = 0)
     stop(start_pacer())
     run_until(march(2, 4), :hourly_polls)
     stop(start_pacer())
@@ -2534,9 +2492,9 @@ test "a share of 0 winds a campaign down, and what it has spent still counts" {
 }
 
 test "a removed campaign's spending is only forgotten on request" {
-  with_world(() => {
+  in_march(() => {
     stop(start_pacer())
-    write_file("pacer.json", world.config_text().replace(`"id": "spring"`, `"id": "summer"`))
+    edit_config(config => config.campaign("spring").id = "summer")
     refused = run_command(each("run", "statement"))
     expect refused.exit_code == 1 and refused.stderr.contains("has spent money this month")
 
@@ -2547,7 +2505,7 @@ test "a removed campaign's spending is only forgotten on request" {
 
 // ## Spending that the pacer starts, and then loses sight of
 
-const rare_rounds = `"poll_seconds": 86400, "probe_seconds": 10, `
+const rare_rounds = Settings { poll_seconds: 86_400, probe_seconds: 10 }
 
 // Ends the pacer, and sees what the saved accounts make of spring after two days out of reach.
 fn check_spring_is_counted(pacer: HostProcess, is_killed: Bool) {
@@ -2563,7 +2521,7 @@ fn check_spring_is_counted(pacer: HostProcess, is_killed: Bool) {
 }
 
 test "a resume is counted even if the pacer is killed before its next poll" {
-  with_world(rare_rounds, () => {
+  in_march(rare_rounds, () => {
     pacer = start_pacer()
     Peers.break_page("spring")
     wait(1m)
@@ -2578,9 +2536,9 @@ test "a resume is counted even if the pacer is killed before its next poll" {
 }
 
 test "a raise is counted even if the pacer is killed before the reply" {
-  with_world(rare_rounds, () => {
+  in_march(rare_rounds, () => {
     stop(start_pacer())
-    write_file("pacer.json", world.config_text(rare_rounds + weekday_curve))
+    replace_settings(Settings { ..rare_rounds, weekday_curve: half_saturdays })
     set_peer_behavior("search", Behavior { path: "/campaigns/spring/cap", delay: 1m })
     pacer = start_command("run")
     wait(1s)
@@ -2590,21 +2548,21 @@ test "a raise is counted even if the pacer is killed before the reply" {
 }
 
 // Leaves spring with a working page and a cap that's due to be raised, and perhaps a pause to end.
-fn prepare_spring(settings: Str, is_paused: Bool) {
+fn prepare_spring(settings: Settings, is_paused: Bool) {
   if is_paused { Peers.break_page("spring") }
   pacer = start_pacer()
   wait(30s)
   stop(pacer)
   Peers.mend_page("spring")
-  write_file("pacer.json", world.config_text(settings + weekday_curve))
+  replace_settings(Settings { ..settings, weekday_curve: half_saturdays })
 }
 
 test "whenever the pacer is killed, the saved accounts count all that it let a campaign spend" {
   set_time_limit(120s)
   is_paused = each(false, true)
   seconds = each(0..14)
-  with_world(rare_rounds, () => {
-    prepare_spring(`"probe_seconds": 2,`, is_paused)
+  in_march(rare_rounds, () => {
+    prepare_spring(Settings { probe_seconds: 2 }, is_paused)
     set_peer_behavior("search", Behavior { delay: 1s }, optional: true)
     pacer = start_command("run")
     wait(1s * seconds + 500ms)
@@ -2613,8 +2571,8 @@ test "whenever the pacer is killed, the saved accounts count all that it let a c
 }
 
 // The platform is slow, makes one kind of change without ever replying, and then goes out of reach.
-fn check_outage(settings: Str, unanswered: Str, after: Duration) {
-  with_world(rare_rounds, () => {
+fn check_outage(settings: Settings, unanswered: Str, after: Duration) {
+  in_march(rare_rounds, () => {
     prepare_spring(settings, is_paused: true)
     for (path, delay) in [("/", 900ms), ("/campaigns/spring/{unanswered}", 1m)] {
       set_peer_behavior("search", Behavior { path, delay }, optional: true)
@@ -2627,7 +2585,7 @@ fn check_outage(settings: Str, unanswered: Str, after: Duration) {
 }
 
 test "a resume is counted even if a poll crosses with it and still shows the pause" {
-  check_outage(`"poll_seconds": 2, "probe_seconds": 3,`, unanswered: "status", after: 8500ms)
+  check_outage(Settings { poll_seconds: 2, probe_seconds: 3 }, unanswered: "status", after: 8500ms)
 }
 
 test "however polls, raises and resumes overlap, an outage hides none of the spending" {
@@ -2635,7 +2593,7 @@ test "however polls, raises and resumes overlap, an outage hides none of the spe
   unanswered = each("status", "cap")
   (poll, probe) = each((3, 2), (2, 3), (7, 1))
   seconds = each(0..14)
-  settings = "\"poll_seconds\": {poll}, \"probe_seconds\": {probe},"
+  settings = Settings { poll_seconds: poll, probe_seconds: probe }
   check_outage(settings, unanswered, after: 1s * seconds + 500ms)
 }
 
@@ -2644,7 +2602,7 @@ test "however polls, raises and resumes overlap, an outage hides none of the spe
 type SpendingHours = Int where 1 <= it <= 48
 
 fn check_end_of_month(lag: LagHours, hours_to_spend_cap: SpendingHours, has_outage: Bool) {
-  with_world(`"poll_seconds": 21600, "probe_seconds": 7200,`, () => {
+  in_march(Settings { poll_seconds: 21_600, probe_seconds: 7200 }, () => {
     Peers.set_habits("spring", 1h * lag, hours_to_spend_cap)
     move_clock(march(29, 1) - Clock.now())
     pacer = start_pacer()
@@ -2683,10 +2641,10 @@ fn restart(pacer: HostProcess) -> HostProcess {
 
 test "whatever fails, a restart finds each figure once and sets the right caps" {
   set_time_limit(120s)
-  with_world(() => {
+  in_march(() => {
     stop(start_pacer())
     Peers.revise("spring", march(1), by: -500)
-    write_file("pacer.json", world.config_text(weekday_curve))
+    replace_settings(Settings { weekday_curve: half_saturdays })
     pacer = restart(simulate(() => start_pacer()))
     expect Peers.caps() == [5952, 2976]
     stop(pacer)
@@ -2696,7 +2654,7 @@ test "whatever fails, a restart finds each figure once and sets the right caps" 
 
 test "whatever fails, the pacer's own pause ends and a person's doesn't" {
   set_time_limit(120s)
-  with_world(`"probe_seconds": 2,`, () => {
+  in_march(Settings { probe_seconds: 2 }, () => {
     for name in ["spring", "brand"] { Peers.break_page(name) }
     faulty = simulate(() => {
       pacer = start_pacer()
@@ -2719,7 +2677,7 @@ test "whatever fails, the pacer's own pause ends and a person's doesn't" {
 
 test "with flaky platforms and a flaky site, a person's pauses all stand" {
   set_time_limit(120s)
-  with_world(`"probe_seconds": 20,`, () => {
+  in_march(Settings { probe_seconds: 20 }, () => {
     for peer in ["search", "social", "site"] { set_peer(peer, :flaky(40)) }
     pacer = start_pacer()
     for _ in 0..10 {

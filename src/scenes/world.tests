@@ -7,7 +7,7 @@ import json
 import time
 import tzdata
 import zone { Zone }
-import server/scenarios { FakeResponse, PeerRequest, Peers, peer_address }
+import server/scenarios { FakeResponse, PeerRequest, Peers }
 
 pub data Charge { at: Moment, date: time.Date, cents: Int }
 
@@ -327,47 +327,9 @@ pub fn World.set_time_zone(edit self, name: Str, start: Moment) {
   }
 }
 
-// A flat curve gives spring 48.00 a day, and brand 24.00.
-pub fn config_text(more_fields: Str = "") -> Text {
-  """
-    \{
-      {more_fields}
-      "monthly_budget": 2232.00,
-      "platforms": \{"search": "{peer_address("search")}", "social": "{peer_address("social")}"},
-      "campaigns": [
-        \{"name": "spring", "platform": "search", "id": "spring", "share": 2,
-         "page": "{peer_address("site")}/spring", "page_must_contain": "Sign up"},
-        \{"name": "brand", "platform": "social", "id": "brand", "page": "{peer_address("site")}/brand"}
-      ]
-    }
-    """
-}
-
-// Adds campaigns to the platform "video", for the config that `config_with_videos` gives.
+// Adds the campaigns "video0", "video1" and so on, for a test that needs many on one platform.
 pub fn World.add_videos(edit self, count: Int, cap: Int, refusal: Refusal? = none) {
   for n in 0..count { @campaigns["video{n}"] = FakeCampaign { cap, refusal } }
-}
-
-// The videos have a share of 0, so their caps are cut to 0. They use spring's page.
-pub fn config_with_videos(count: Int, more_fields: Str = "") -> Text {
-  var campaigns = `"campaigns": [`
-  for n in 0..count {
-    campaigns.add("""
-      \{"name": "video{n}", "platform": "video", "id": "video{n}", "share": 0,
-       "page": "{peer_address("site")}/spring", "page_must_contain": "Sign up"},
-      """)
-  }
-
-  platforms = """
-    "platforms": \{"video": "{peer_address("video")}",
-    """
-  config_text(more_fields).replace(`"campaigns": [`, campaigns).replace(`"platforms": {`, platforms)
-}
-
-// The videos have a page of their own, whose visits are kept.
-pub fn config_with_shared_page(count: Int, more_fields: Str) -> Text {
-  page = "\"share\": 0,\n \"page\": \"{peer_address("site")}"
-  config_with_videos(count, more_fields).replace("{page}/spring", "{page}/shared")
 }
 
 pub fn World.videos_running(self) -> Int {
@@ -377,27 +339,6 @@ pub fn World.videos_running(self) -> Int {
 // ## January
 
 pub const trio = ["search", "social", "brand"]
-
-// 31,000.00 on a flat curve gives the trio 500.00, 300.00 and 200.00 a day. Each has its own page.
-pub fn january_config(more_fields: Str) -> Text {
-  campaigns = [("search", 5), ("social", 3), ("brand", 2)].map(((name, share)) => """
-    \{"name": "{name}", "platform": "ads", "id": "{name}", "share": {share},
-     "page": "{peer_address("site")}/{name}"}
-    """)
-  """
-    \{
-      {more_fields}
-      "monthly_budget": 31000.00,
-      "platforms": \{"ads": "{peer_address("ads")}"},
-      "campaigns": [{campaigns.join(",")}]
-    }
-    """
-}
-
-// Gives one of the trio a field such as `max_daily_cap`, whose amount is written as it's given.
-pub fn with_field(config: Str, id: Str, field: Str, amount: Str) -> Text {
-  config.replace("\"id\": \"{id}\",", "\"id\": \"{id}\", \"{field}\": {amount},")
-}
 
 // Replaces the campaigns with the trio, who have spent their caps on each day before this one. They
 // spend evenly, and their reports are up to the moment.
