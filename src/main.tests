@@ -3,20 +3,30 @@ import tasks
 import time
 import server/scenarios {
   Behavior, CommandResult, FakeResponse, HostProcess, Peers, checkpoint, move_clock, peer_address,
-  read_file, run_command, set_peer, set_peer_behavior, set_disk_fault, start_command, wait,
+  read_file, run_command, set_disk_fault, set_peer, set_peer_behavior, start_command, wait,
   write_file,
 }
 import ./calendar { Curve, flat_curve }
 import ./money { Money }
 import ./scenes/configs {
-  Settings, edit_config, half_saturdays, january_config, list_videos, march_config,
-  move_to_slow_platform, pooled, quiet_weekends, replace_settings, set_ceiling, set_minimum,
-  twice_a_day, write_config,
+  Settings, edit_config, half_saturdays, list_videos, move_to_slow_platform, pooled, quiet_weekends,
+  replace_settings, set_ceiling, set_minimum, twice_a_day,
 }
-import ./scenes/world { Refusal, World, january, march, utc }
+import ./scenes/helpers {
+  CallMs, Group, Hour, LagHours, Place, ShortLagHours, budgets, catch_up, check_caps_daily,
+  check_caps_until, finish_january, in_january, in_march, is_about, make_sit_out, restart, row,
+  run_until, set_trio_habits, spent_in_january, start_and_pause_search, start_before, start_pacer,
+  start_with_late_reports, stop, videos, with_search_stuck, with_videos,
+}
+import ./scenes/world { Quirk, Refusal, World, january, march, trio, utc }
 
 with scenarios
 with Peers = World {}
+
+// `files` are those that the machine's disk starts with.
+pub fn run_scene(files: [(Str, [u8])] = [], scene: fn()) {
+  scenarios.run(main, autostart: false, files: files, scene)
+}
 
 // ## The config and the statement
 
@@ -32,9 +42,7 @@ const good_config = """
   }
   """
 
-fn with_config(scene: fn()) {
-  scenarios.run(main, autostart: false, files: [("pacer.json", good_config)], scene)
-}
+fn with_config(scene: fn()) { run_scene(files: [("pacer.json", good_config)], scene) }
 
 test "before the first poll, the statement has the whole budget" {
   with_config(() => {
@@ -237,46 +245,6 @@ test "accounts with a refused cut and an unmet raise are saved again as they wer
 }
 
 // ## Polling
-
-fn in_march(settings: Settings = Settings {}, scene: fn()) {
-  scenarios.run(main, autostart: false, () => {
-    write_config(march_config(settings))
-    scene()
-  })
-}
-
-// Starts the pacer, and lets it finish its first round.
-fn start_pacer(arguments: Str = "run") -> HostProcess {
-  pacer = start_command(arguments)
-  wait(5s)
-  pacer
-}
-
-fn stop(pacer: HostProcess) {
-  pacer.signal(:term)
-  expect pacer.wait_for_exit(5s) == 0
-}
-
-// In a wait of over ten minutes, the simulated clock moves in jumps, and what's more frequent than
-// those is skipped. Name the finest thing that a test depends on, since coarser waits run faster.
-table Detail   | longest_wait: Duration | jumps: Int {
-  hourly_polls | 24h                    | 48  // Polls and probes come every half hour at most.
-  every_poll   | 1h                     | 120  // They come every half minute at most, and calls are quick.
-  slow_calls   | 10m                    | 1  // The clock never jumps, which would time a slow call out.
-}
-
-fn run_until(moment: Moment, detail: Detail = :every_poll) {
-  while Clock.now() < moment {
-    wait(min(moment - Clock.now(), detail.longest_wait), detail.jumps)
-  }
-}
-
-// Returns a row of the saved statement, with one space between its cells.
-fn row(name: Str) -> Text {
-  printed = run_command("statement").stdout
-  line = printed.lines().first_where(text => text.starts_with(name)) else panic("it has that row")
-  line.words().list().join(" ")
-}
 
 test "it prints a statement after each poll, and saves the accounts" {
   in_march(() => {
@@ -514,6 +482,8 @@ test "a raise whose reply is lost is counted in the estimate" {
   })
 }
 
+// ## Cuts that fail or are slow
+
 test "if a cut is made but not confirmed, the new caps still fit in the money left" {
   in_march(() => {
     // This morning, spring had 47.00 left and brand 97.00. By 18:00 they've spent 54.00 of that.
@@ -529,6 +499,8 @@ test "if a cut is made but not confirmed, the new caps still fit in the money le
     stop(pacer)
   })
 }
+
+// ## Raises that aren't confirmed
 
 test "a raise that wasn't confirmed is held back while its campaign can't be reached" {
   curve = Curve { ..flat_curve, tue: 4, wed: 3 }
@@ -554,6 +526,8 @@ test "a raise that wasn't confirmed is held back while its campaign can't be rea
   })
 }
 
+// ## Caps
+
 test "the budget lasts the month, with late reports and revisions" {
   set_time_limit(120s)
   in_march(Settings { weekday_curve: half_saturdays, poll_seconds: 14_400 }, () => {
@@ -577,30 +551,6 @@ test "the budget lasts the month, with late reports and revisions" {
 }
 
 // ## Slow platforms
-
-const videos = 40
-
-// The videos are on the platform "video", and use spring's page.
-fn with_videos(settings: Settings, cap: Int = 0, refusal: Refusal? = none, scene: fn()) {
-  in_march(settings, () => {
-    list_videos(videos, platform: "video", page: "spring")
-    Peers.add_videos(videos, cap, refusal)
-    scene()
-  })
-}
-
-// Early on the last day, each video is to be raised to 5.00, and its platform never answers.
-fn with_raises_waiting(settings: Settings, scene: fn()) {
-  in_march(settings, () => {
-    edit_config(config => config.monthly_budget = 215.00)
-    list_videos(videos, platform: "video", page: "spring", share: 1)
-    Peers.add_videos(videos, cap: 0, refusal: :silence)
-    Peers.set_time_zone("UTC", march(31, 0))
-    for id in ["spring", "brand"] { Peers.set_cap(id, 0) }
-    move_clock(march(31, 4) - Clock.now())
-    scene()
-  })
-}
 
 test "a platform that never answers doesn't hold up the others' caps, or the statement" {
   with_videos(Settings { weekday_curve: half_saturdays }, () => {
@@ -655,6 +605,21 @@ test "a slow platform gets its caps as soon as its poll ends, even if the next i
   })
 }
 
+// ## Raises that aren't confirmed
+
+// Early on the last day, each video is to be raised to 5.00, and its platform never answers.
+fn with_raises_waiting(settings: Settings, scene: fn()) {
+  in_march(settings, () => {
+    edit_config(config => config.monthly_budget = 215.00)
+    list_videos(videos, platform: "video", page: "spring", share: 1)
+    Peers.add_videos(videos, cap: 0, refusal: :silence)
+    Peers.set_time_zone("UTC", march(31, 0))
+    for id in ["spring", "brand"] { Peers.set_cap(id, 0) }
+    move_clock(march(31, 4) - Clock.now())
+    scene()
+  })
+}
+
 test "raises that are waiting their turn on a slow platform are held back from the others" {
   with_raises_waiting(Settings { poll_seconds: 10 }, () => {
     // Only the first eight raises are being asked for yet.
@@ -681,6 +646,8 @@ test "waiting raises are still held back after the page watcher looks at their c
     stop(pacer)
   })
 }
+
+// ## Slow platforms
 
 test "however the platforms' tasks interleave, the caps settle on the same amounts" {
   set_time_limit(120s)
@@ -778,7 +745,7 @@ test "a local month's budget is spent by its last midnight, and the next one sta
   })
 }
 
-// ## Pages
+// ## Pausing and resuming
 
 test "a campaign is paused while its page is broken, and no other is" {
   in_march(() => {
@@ -863,7 +830,7 @@ test "a page that sets cookies before it lets a visitor in works, up to the limi
 }
 
 test "a page that works in a browser keeps its campaign running" {
-  quirk = each<world.Quirk>(
+  quirk = each<Quirk>(
     :needs_cookie("seen=1; Domain=; Path=/"),
     :deletes_cookie("sid=deleted; Max-Age=0"),
     :deletes_cookie("sid=deleted; Expires=Thu, 01 Jan 1970 00:00:01 GMT"),
@@ -978,7 +945,7 @@ test "a person's pause stands if it's made between the pacer's look and its chan
   })
 }
 
-// ## Pages, on a slow platform
+// ## On a slow platform
 
 // Starts the pacer on videos whose page is broken, and lets it pause them all.
 fn with_paused_videos(count: Int, scene: fn()) {
@@ -1109,24 +1076,6 @@ test "whatever holds up a platform, its page is probed on time and the latest ve
 
 // ## Refused cuts
 
-fn in_january(day: Int, settings: Settings = Settings {}, scene: fn()) {
-  scenarios.run(main, autostart: false, () => {
-    write_config(january_config(settings))
-    Peers.begin_january(day)
-    move_clock(january(day, 0) - Clock.now())
-    scene()
-  })
-}
-
-// Search has a cap of 2,000.00, so it reaches the 500.00 that it's refused at 06:00.
-fn with_search_stuck(settings: Settings = Settings {}, scene: fn()) {
-  in_january(1, settings, () => {
-    Peers.set_cap("search", 200_000)
-    Peers.refuse_caps("search", :forbidden)
-    scene()
-  })
-}
-
 test "a campaign is paused from when it reaches a refused cap until the next day" {
   with_search_stuck(() => {
     first = start_pacer()
@@ -1186,14 +1135,6 @@ test "a campaign whose cuts are all refused keeps to its share of the month" {
     expect 1_500_000 <= Peers.spent_so_far("search", january(32, 0)) <= 1_550_700
     stop(pacer)
   })
-}
-
-// Starts the pacer at 07:00, by when search has spent 583.33.
-fn start_and_pause_search() -> HostProcess {
-  move_clock(7h)
-  pacer = start_pacer()
-  expect Peers.paused_by("search") == "pacer"
-  pacer
 }
 
 type Relief = cut_is_taken | cap_is_set_by_hand | cut_is_not_needed | today_is_revised_down
@@ -1365,17 +1306,7 @@ test "whatever happens, a campaign is paused just while a person, its page or it
   })
 }
 
-// ## The last day
-
-// Starts the pacer so that its second poll comes just before the hour. Each report takes a moment,
-// whose estimate is rounded up to a cent, so that poll counts exactly what's spent by the hour.
-fn start_before(hour: Int) -> HostProcess {
-  set_peer_behavior("ads", Behavior { delay: 10ms })
-  move_clock(january(31, hour) - 5m - 500ms - Clock.now())
-  start_pacer()
-}
-
-fn spent_in_january() -> Int { world.trio.sum(id => Peers.spent_so_far(id, january(32, 0))) }
+// ## Revisions
 
 table Revision | hour: Int | cents: Int | campaign: Str | cap: Int | month: Int {
   at_noon      | 12        | 1          | "search"      | 49_999   | 3_100_000
@@ -1418,6 +1349,8 @@ test "the last day's caps replace those of the day before, whether they're highe
   })
 }
 
+// ## Cuts that fail or are slow
+
 test "if the one cut is refused, the shortfall is taken from another campaign" {
   // Search is asked for 470.00 of the 720.00 that's left. All of that is held back, unless it's
   // known not to have been set. It spends another 0.11 while a cut goes unanswered.
@@ -1451,6 +1384,8 @@ test "if the one cut is slow, the campaigns on other platforms wait for it" {
   })
 }
 
+// ## Slow polls
+
 test "one cent costs one cent, though another platform is slow to poll" {
   in_january(31, each(Settings {}, pooled), () => {
     move_to_slow_platform(["social", "brand"])
@@ -1464,6 +1399,8 @@ test "one cent costs one cent, though another platform is slow to poll" {
   })
 }
 
+// ## Cuts that fail or are slow
+
 test "whatever fails around a revision on the last day, the month isn't overspent" {
   set_time_limit(120s)
   in_january(31, Settings { probe_seconds: 3600 }, () => {
@@ -1476,8 +1413,9 @@ test "whatever fails around a revision on the last day, the month isn't overspen
   })
 }
 
+// ## Revisions
+
 type Eighth = Int where 1 <= it <= 7
-type Place = Int where 0 <= it <= 2
 type RevisedCents = Int where -12_500 <= it <= 90_000
 
 // What the day comes to under these caps, once `spent` has been spent.
@@ -1513,7 +1451,7 @@ test "whatever is revised on the last day, no more is cut than has to be, and no
     spent = standing.map(cap => cap * eighth / 8)
     left = max(100_000 - spent.sum() - cents, 0)
     pacer = start_before(3 * eighth)
-    Peers.revise(world.trio[revised], january(29), by: cents)
+    Peers.revise(trio[revised], january(29), by: cents)
     run_until(january(32, 0) - 1m)
     stop(pacer)
 
@@ -1528,17 +1466,8 @@ test "whatever is revised on the last day, no more is cut than has to be, and no
   })
 }
 
-// Some of the trio, but not all.
-table Group      | ids: List<Text> {
-  search         | ["search"]
-  social         | ["social"]
-  brand          | ["brand"]
-  all_but_search | ["social", "brand"]
-  all_but_social | ["search", "brand"]
-  all_but_brand  | ["search", "social"]
-}
+// ## Slow polls
 
-type CallMs = Int where 0 <= it <= 9000
 type Percent = Int where 0 <= it <= 90
 
 test "whichever platform is slow, a shortfall costs only the cut that it would if all were quick" (
@@ -1564,7 +1493,7 @@ test "whichever platform is slow, a shortfall costs only the cut that it would i
     since = checkpoint()
     pacer = start_before(3 * eighth)
     wait(1m)
-    Peers.revise(world.trio[revised], january(29), by: cents)
+    Peers.revise(trio[revised], january(29), by: cents)
     run_until(january(32, 0) - 1m, :slow_calls)
     month = finish_january(pacer).sum()
     expect month <= 3_100_000 and is_about(month, 3_000_000 + cents + day_total(best, spent))
@@ -1614,7 +1543,7 @@ test "the cut doesn't wait so long that the month could be overspent" {
 
 // Each campaign's January 29 is revised to 0, so the last day's caps are due to be doubled.
 fn double_last_day() {
-  for at, cap in [50_000, 30_000, 20_000] { Peers.revise(world.trio[at], january(29), by: -cap) }
+  for at, cap in [50_000, 30_000, 20_000] { Peers.revise(trio[at], january(29), by: -cap) }
 }
 
 fn start_doubled_last_day() -> HostProcess {
@@ -1681,12 +1610,6 @@ test "a revision on a slow platform comes off a refused raise" {
   })
 }
 
-type Hour = Int where 1 <= it <= 23
-
-// How late reports are. A test that relies on earlier days' figures needs them to be in by morning.
-type LagHours = Int where 0 <= it <= 60
-type ShortLagHours = LagHours where it <= 6
-
 test "whoever refuses a raise, however and however slowly, the others keep their caps" (
   refusers: Group,
   refusal: Refusal,
@@ -1710,7 +1633,7 @@ test "whoever refuses a raise, however and however slowly, the others keep their
     var pacer = start_pacer()
     for hour in 1..=23 {
       run_until(january(31, hour) + 10m, :slow_calls)
-      for at, id in world.trio {
+      for at, id in trio {
         if not refusers.ids.has(id) { expect is_about(Peers.caps()[at], due[at]) }
       }
 
@@ -1726,22 +1649,6 @@ test "whoever refuses a raise, however and however slowly, the others keep their
 }
 
 // ## Ceilings
-
-// Runs through these days of January, and expects the same caps early and late on each.
-fn check_caps_daily(first: Int, last: Int, caps: [Int]) {
-  for day in first..=last {
-    for hour in [1, 23] {
-      run_until(january(day, hour), :hourly_polls)
-      expect Peers.caps() == caps
-    }
-  }
-}
-
-// Returns the Budget column of the saved statement, without its Total.
-fn budgets() -> List<Text> {
-  rows = run_command("statement").stdout.lines()
-  rows[2..rows.size - 1].map(line => copy line.words().list()[1])
-}
 
 test "without pooling, what a ceiling keeps back stays that campaign's" {
   in_january(1, twice_a_day, () => {
@@ -1763,6 +1670,8 @@ test "a cap that a person sets above its ceiling is put back at the next poll" {
     stop(pacer)
   })
 }
+
+// ## Ceilings and minimums
 
 // Spends the last morning with no ceilings, and then restarts the pacer with these.
 fn lower_at_noon(ceilings: [(Str, Money)]) -> HostProcess {
@@ -1795,19 +1704,7 @@ test "a campaign whose cut to its ceiling is refused is paused there, and the ot
   })
 }
 
-// ## Pooling
-
-// Charges each campaign up to now, so that a change by hand isn't backdated to the last poll.
-fn catch_up() {
-  for id in world.trio { _ = Peers.spent_so_far(id, Clock.now()) }
-}
-
-// Returns what each campaign has spent by the end of the month.
-fn finish_january(pacer: HostProcess) -> List<Int> {
-  run_until(january(32, 0) - 1m, :hourly_polls)
-  stop(pacer)
-  world.trio.map(id => Peers.spent_so_far(id, january(32, 0)))
-}
+// ## Dividing the pool
 
 test "a campaign that a person pauses sits out, and doesn't catch up when it comes back" {
   in_january(11, Settings { ..twice_a_day, pooled: true }, () => {
@@ -1912,6 +1809,8 @@ test "a campaign that's never reached keeps its share out of the pool" {
   })
 }
 
+// ## A pause on a pool's last day
+
 test "the last day's caps stand, even one whose campaign has begun to sit out" {
   in_january(31, pooled, () => {
     since = checkpoint()
@@ -1925,10 +1824,12 @@ test "the last day's caps stand, even one whose campaign has begun to sit out" {
   })
 }
 
+// ## Ceilings and minimums
+
 test "on a pool's last day, a cap that's set above its ceiling is put back, and no other moves" {
   in_january(31, pooled, () => {
     set_ceiling("brand", 60.00)
-    for at, cap in [58_750, 35_250, 6000] { Peers.set_cap(world.trio[at], cap) }
+    for at, cap in [58_750, 35_250, 6000] { Peers.set_cap(trio[at], cap) }
     since = checkpoint()
     pacer = start_before(12)
     Peers.set_cap("brand", 9000)
@@ -1936,6 +1837,8 @@ test "on a pool's last day, a cap that's set above its ceiling is put back, and 
     expect Peers.caps() == [58_750, 35_250, 6000] and since.outgoing_calls("PUT").size == 1
   })
 }
+
+// ## Dividing the pool
 
 test "pooling can be switched on and off in mid-month" {
   in_january(11, twice_a_day, () => {
@@ -2028,13 +1931,19 @@ type PoolEvent =
 
 type PoolEvents = List<PoolEvent> where it.size <= 6
 
+fn divide_among_trio(cents: F64, shares: [F64]) -> List<F64> {
+  brand = min(cents * shares[2] / max(shares.sum(), 1.0), 25_000.0)
+  each_share = (cents - brand) / max(shares[0] + shares[1], 1.0)
+  [each_share * shares[0], each_share * shares[1], brand]
+}
+
 // Works out the trio's exact parts from what the platform has really charged. Only brand has a
 // ceiling, of 250.00, and only social may have a minimum, of 350.00.
 fn exact_parts(sits_out: [Bool], has_minimum: Bool) -> List<F64> {
   day = time.date(Clock.now()).day
   left = 3_100_000 - Peers.spent(january(1, 0), january(day, 0))
   var rest = left / (32 - day), shares = [5.0, 3.0, 2.0]
-  for at, id in world.trio {
+  for at, id in trio {
     if not sits_out[at] { continue }
     rest = max(rest - Peers.campaigns[id].spent(january(day, 0), january(day + 1, 0)), 0)
     shares[at] = 0.0
@@ -2045,22 +1954,6 @@ fn exact_parts(sits_out: [Bool], has_minimum: Bool) -> List<F64> {
   if not has_minimum or sits_out[1] or parts[1] >= minimum { return parts }
   others = divide_among_trio(F64(rest) - minimum, [shares[0], 0.0, shares[2]])
   [others[0], minimum, others[2]]
-}
-
-fn divide_among_trio(cents: F64, shares: [F64]) -> List<F64> {
-  brand = min(cents * shares[2] / max(shares.sum(), 1.0), 25_000.0)
-  each_share = (cents - brand) / max(shares[0] + shares[1], 1.0)
-  [each_share * shares[0], each_share * shares[1], brand]
-}
-
-test "whatever happens, each campaign soon has its part of today's money" (events: PoolEvents) {
-  set_time_limit(120s)
-  check_pool_through(events, has_minimum: false)
-}
-
-test "whatever happens, the others soon make room for a minimum" (events: PoolEvents) {
-  set_time_limit(120s)
-  check_pool_through(events, has_minimum: true)
 }
 
 fn check_pool_through(events: PoolEvents, has_minimum: Bool) {
@@ -2074,16 +1967,16 @@ fn check_pool_through(events: PoolEvents, has_minimum: Bool) {
       match event {
         :person_toggles(at) => {
           is_held[at] = not is_held[at]
-          id = world.trio[at]
+          id = trio[at]
           if is_held[at] { Peers.person_pauses(id) } else { Peers.person_resumes(id) }
         }
         :page_toggles(at) => {
           is_broken[at] = not is_broken[at]
-          id = world.trio[at]
+          id = trio[at]
           if is_broken[at] { Peers.break_page(id) } else { Peers.mend_page(id) }
         }
-        :cap_is_set_by_hand(at) => Peers.set_cap(world.trio[at], 90_000)
-        :past_day_is_revised_up(at) => Peers.revise(world.trio[at], january(1), by: 77_777)
+        :cap_is_set_by_hand(at) => Peers.set_cap(trio[at], 90_000)
+        :past_day_is_revised_up(at) => Peers.revise(trio[at], january(1), by: 77_777)
         :pacer_restarts => pacer = restart(pacer)
         :hour_passes => run_until(Clock.now() + 1h)
       }
@@ -2100,27 +1993,17 @@ fn check_pool_through(events: PoolEvents, has_minimum: Bool) {
   })
 }
 
-// ## Late reports in a pool
-
-fn set_trio_habits(lag: Duration, hours_to_spend_cap: Int) {
-  for id in world.trio { Peers.set_habits(id, lag, hours_to_spend_cap) }
+test "whatever happens, each campaign soon has its part of today's money" (events: PoolEvents) {
+  set_time_limit(120s)
+  check_pool_through(events, has_minimum: false)
 }
 
-fn is_about(cents: Int, expected: Int) -> Bool { (cents - expected).abs() <= 200 }
-
-fn make_sit_out(id: Str, is_by_person: Bool) {
-  catch_up()
-  if is_by_person { Peers.person_pauses(id) } else { Peers.break_page(id) }
+test "whatever happens, the others soon make room for a minimum" (events: PoolEvents) {
+  set_time_limit(120s)
+  check_pool_through(events, has_minimum: true)
 }
 
-// Looks at the caps as often as they're polled.
-fn check_caps_until(end: Moment, are_right: fn([Int]) -> Bool) {
-  while Clock.now() + 5m < end {
-    wait(5m)
-    caps = Peers.caps()
-    expect are_right(caps)
-  }
-}
+// ## Late reports
 
 test "a cap that was spent but isn't reported yet isn't given to the others" {
   set_time_limit(120s)
@@ -2176,7 +2059,7 @@ test "however fast they spend and late they report, a pause doesn't overspend a 
     set_trio_habits(1m * lag, hours)
     pacer = start_pacer()
     run_until(january(11, 0) + 1m * minute)
-    make_sit_out(world.trio[paused], is_by_person)
+    make_sit_out(trio[paused], is_by_person)
 
     // By then the others have spent all that was given back.
     run_until(january(11, 14))
@@ -2186,11 +2069,6 @@ test "however fast they spend and late they report, a pause doesn't overspend a 
 }
 
 // ## A pause on a pool's last day
-
-fn start_with_late_reports(lag: Duration = 3h) -> HostProcess {
-  set_trio_habits(lag, hours_to_spend_cap: 24)
-  start_pacer()
-}
 
 fn bring_back(id: Str, is_by_person: Bool) {
   catch_up()
@@ -2260,6 +2138,8 @@ test "on the last day too, a cap that was spent but isn't reported yet isn't giv
   })
 }
 
+// ## Late reports
+
 test "in mid-month, a short pause takes its own campaign's cap to 0 and back, and moves no other" {
   in_january(11, pooled, () => {
     pacer = start_with_late_reports()
@@ -2275,6 +2155,8 @@ test "in mid-month, a short pause takes its own campaign's cap to 0 and back, an
     stop(pacer)
   })
 }
+
+// ## A pause on a pool's last day
 
 type PauseMinutes = Int where 1 <= it <= 55
 
@@ -2412,6 +2294,8 @@ test "a pool gives no minimum on a day off, or to a share of 0" {
   })
 }
 
+// ## Ceilings and minimums
+
 test "on the last day, a revision is taken from a campaign that it leaves at its minimum or more" {
   in_january(31, each(Settings {}, pooled), () => {
     set_minimum("search", 500.00)
@@ -2421,6 +2305,8 @@ test "on the last day, a revision is taken from a campaign that it leaves at its
     expect Peers.caps() == [50_000, 29_999, 20_000]
   })
 }
+
+// ## Minimums
 
 test "the statement takes no account of minimums" {
   in_january(1, each(Settings {}, pooled), () => {
@@ -2628,15 +2514,6 @@ test "the month isn't overspent, however late the reports and however fast the s
 
 test "a platform that catches up after a pause doesn't overspend the month" {
   check_end_of_month(lag: each(17, 60), hours_to_spend_cap: 1, has_outage: true)
-}
-
-// Replaces a pacer, which a fault may have ended already, and gives the new one time to settle.
-fn restart(pacer: HostProcess) -> HostProcess {
-  if pacer.exit_code() is none { pacer.signal(:kill) }
-  wait(1m)  // A call that was held up may still arrive.
-  next = start_pacer()
-  wait(10s)
-  next
 }
 
 test "whatever fails, a restart finds each figure once and sets the right caps" {
