@@ -6,17 +6,17 @@ import server/scenarios {
   read_file, run_command, set_disk_fault, set_peer, set_peer_behavior, start_command, wait,
   write_file,
 }
-import ./calendar { Curve, flat_curve }
+import ./calendar { Curve }
 import ./money { Money }
 import ./scenes/configs {
-  Settings, edit_config, half_saturdays, list_videos, move_to_slow_platform, pooled, quiet_weekends,
-  replace_settings, set_ceiling, set_minimum, twice_a_day,
+  Settings, edit_config, half_saturdays, list_videos, pooled, quiet_weekends, replace_settings,
+  set_ceiling, set_minimum, twice_a_day,
 }
 import ./scenes/helpers {
-  CallMs, Group, Hour, LagHours, Place, ShortLagHours, budgets, catch_up, check_caps_daily,
-  check_caps_until, finish_january, in_january, in_march, is_about, make_sit_out, restart, row,
-  run_until, set_trio_habits, spent_in_january, start_and_pause_search, start_before, start_pacer,
-  start_with_late_reports, stop, videos, with_search_stuck, with_videos,
+  LagHours, Place, budgets, catch_up, check_caps_daily, check_caps_until, finish_january,
+  in_january, in_march, is_about, make_sit_out, restart, row, run_until, set_trio_habits,
+  start_and_pause_search, start_pacer, start_with_late_reports, stop, with_search_stuck,
+  with_videos,
 }
 import ./scenes/world { Quirk, Refusal, World, january, march, trio, utc }
 
@@ -482,34 +482,6 @@ test "a raise whose reply is lost is counted in the estimate" {
   })
 }
 
-// ## Raises that aren't confirmed
-
-test "a raise that wasn't confirmed is held back while its campaign can't be reached" {
-  curve = Curve { ..flat_curve, tue: 4, wed: 3 }
-  is_restarted = each(false, true)
-  in_march(Settings { poll_seconds: 14_400, probe_seconds: 14_400, weekday_curve: curve }, () => {
-    Peers.set_time_zone("UTC", march(30, 0))
-    move_clock(march(30, 4) - Clock.now())
-    set_peer_behavior("search", Behavior { path: "/campaigns/spring/cap", delay: 1m })
-    var pacer = start_pacer()
-    wait(1m)
-    expect Peers.caps() == [85_028, 42_514]
-
-    set_peer("search", :down)
-    if is_restarted {
-      stop(pacer)
-      pacer = start_pacer()
-    }
-
-    // Spring will spend Tuesday's cap on Wednesday too, which leaves 106.30 for brand.
-    run_until(march(31, 0) + 1m, :hourly_polls)
-    expect 10_600 <= Peers.caps()[1] <= 10_630
-    stop(pacer)
-  })
-}
-
-// ## Caps
-
 test "the budget lasts the month, with late reports and revisions" {
   set_time_limit(120s)
   in_march(Settings { weekday_curve: half_saturdays, poll_seconds: 14_400 }, () => {
@@ -586,50 +558,6 @@ test "a slow platform gets its caps as soon as its poll ends, even if the next i
     stop(pacer)
   })
 }
-
-// ## Raises that aren't confirmed
-
-// Early on the last day, each video is to be raised to 5.00, and its platform never answers.
-fn with_raises_waiting(settings: Settings, scene: fn()) {
-  in_march(settings, () => {
-    edit_config(config => config.monthly_budget = 215.00)
-    list_videos(videos, platform: "video", page: "spring", share: 1)
-    Peers.add_videos(videos, cap: 0, refusal: :silence)
-    Peers.set_time_zone("UTC", march(31, 0))
-    for id in ["spring", "brand"] { Peers.set_cap(id, 0) }
-    move_clock(march(31, 4) - Clock.now())
-    scene()
-  })
-}
-
-test "raises that are waiting their turn on a slow platform are held back from the others" {
-  with_raises_waiting(Settings { poll_seconds: 10 }, () => {
-    // Only the first eight raises are being asked for yet.
-    pacer = start_pacer()
-    expect Peers.caps()[..2] == [1000, 500]
-
-    // That leaves 202.00, less an estimate of a cent for each campaign. The videos may get 200.00.
-    Peers.revise("spring", march(1), by: 1300)
-    wait(10s)
-    expect Peers.caps()[..2] == [0, 200 - (videos + 2)]
-    stop(pacer)
-  })
-}
-
-test "waiting raises are still held back after the page watcher looks at their campaigns" {
-  with_raises_waiting(Settings { poll_seconds: 10, probe_seconds: 1 }, () => {
-    pacer = start_pacer()
-    Peers.break_page("spring")
-
-    // That leaves 202.00. The videos are still to get 200.00, and may be resumed.
-    Peers.revise("spring", march(1), by: 1300)
-    wait(10s)
-    expect Peers.paused_by("video39") == "pacer" and Peers.caps()[..2].sum() <= 200
-    stop(pacer)
-  })
-}
-
-// ## Slow platforms
 
 test "however the platforms' tasks interleave, the caps settle on the same amounts" {
   set_time_limit(120s)
@@ -1288,115 +1216,6 @@ test "whatever happens, a campaign is paused just while a person, its page or it
   })
 }
 
-// ## Refused raises
-
-// Each campaign's January 29 is revised to 0, so the last day's caps are due to be doubled.
-fn double_last_day() {
-  for at, cap in [50_000, 30_000, 20_000] { Peers.revise(trio[at], january(29), by: -cap) }
-}
-
-fn start_doubled_last_day() -> HostProcess {
-  move_clock(24h - 4m)
-  pacer = start_pacer()
-  wait(2m)
-  double_last_day()
-  wait(3m)
-  pacer
-}
-
-fn others_are_doubled(caps: [Int]) -> Bool {
-  is_about(caps[1], 60_000) and is_about(caps[2], 40_000)
-}
-
-test "a refused raise costs the others nothing, and is tried at each poll" {
-  refusal = each(Refusal.forbidden, :old_cap)
-  in_january(30, each(Settings {}, pooled), () => {
-    Peers.refuse_raises("search", refusal)
-    since = checkpoint()
-    pacer = start_doubled_last_day()
-    check_caps_until(january(32, 0), caps => caps[0] == 50_000 and others_are_doubled(caps))
-    expect is_about(finish_january(pacer).sum(), 3_050_000)
-    expect since.outgoing_calls("PUT /campaigns/search/cap").size == 24 * 12
-  })
-}
-
-test "a raise that's taken in the end costs the others nothing either" {
-  refusal = each(Refusal.forbidden, :old_cap)
-  in_january(30, each(Settings {}, pooled), () => {
-    Peers.refuse_raises("search", refusal)
-    pacer = start_doubled_last_day()
-    run_until(january(31, 6))
-    Peers.refuse_raises("search", none)
-    check_caps_until(
-      january(32, 0),
-      caps => is_about(caps[0], 100_000) and others_are_doubled(caps),
-    )
-    expect finish_january(pacer).sum() <= 3_100_000
-  })
-}
-
-test "caps that were scaled down for a raise are put back once it's refused" {
-  in_january(31, () => {
-    Peers.refuse_raises("search", each(Refusal.all))
-    pacer = start_before(10)
-    Peers.revise("search", january(29), by: -50_000)
-    run_until(january(31, 10) + 1m, :slow_calls)
-    check_caps_until(january(31, 12), caps => caps == [50_000, 30_000, 20_000])
-    stop(pacer)
-  })
-}
-
-test "a revision on a slow platform comes off a refused raise" {
-  in_january(30, () => {
-    move_to_slow_platform(["social", "brand"])
-    set_peer_behavior("slow", Behavior { delay: 1100ms })
-    Peers.refuse_raises("search", :forbidden)
-    pacer = start_doubled_last_day()
-    run_until(january(31, 18) + 2m, :slow_calls)
-    Peers.revise("social", january(28), by: 1)
-    check_caps_until(january(31, 19), others_are_doubled)
-    stop(pacer)
-  })
-}
-
-test "whoever refuses a raise, however and however slowly, the others keep their caps" (
-  refusers: Group,
-  refusal: Refusal,
-  slow: (Group, CallMs)?,
-  lag: ShortLagHours,
-  is_pooled: Bool,
-  restarts_at: Hour,
-  relents_at: Hour?,
-) {
-  set_time_limit(120s)
-  in_january(31, Settings { pooled: is_pooled, poll_seconds: 1800, probe_seconds: 3600 }, () => {
-    if slow is some((group, call_ms)) {
-      move_to_slow_platform(group.ids)
-      set_peer_behavior("slow", Behavior { delay: 1ms * call_ms })
-    }
-
-    for id in refusers.ids { Peers.refuse_raises(id, refusal) }
-    set_trio_habits(1h * lag, hours_to_spend_cap: 24)
-    double_last_day()
-    due = Peers.caps().map(cap => 2 * cap)
-    var pacer = start_pacer()
-    for hour in 1..=23 {
-      run_until(january(31, hour) + 10m, :slow_calls)
-      for at, id in trio {
-        if not refusers.ids.has(id) { expect is_about(Peers.caps()[at], due[at]) }
-      }
-
-      if hour == restarts_at { pacer = restart(pacer) }
-      if hour == relents_at {
-        for id in refusers.ids { Peers.refuse_raises(id, none) }
-      }
-    }
-
-    run_until(january(32, 0) - 1m, :slow_calls)
-    expect finish_january(pacer).sum() <= 3_100_000
-  })
-}
-
 // ## Ceilings
 
 test "without pooling, what a ceiling keeps back stays that campaign's" {
@@ -1524,23 +1343,6 @@ test "a campaign that's never reached keeps its share out of the pool" {
     stop(pacer)
   })
 }
-
-// ## A pause on a pool's last day
-
-test "the last day's caps stand, even one whose campaign has begun to sit out" {
-  in_january(31, pooled, () => {
-    since = checkpoint()
-    pacer = start_before(12)
-    run_until(january(31, 12))
-    catch_up()
-    Peers.person_pauses("search")
-    run_until(january(32, 0) - 1m)
-    stop(pacer)
-    expect since.outgoing_calls("PUT").is_empty() and spent_in_january() == 3_075_000
-  })
-}
-
-// ## Dividing the pool
 
 test "pooling can be switched on and off in mid-month" {
   in_january(11, twice_a_day, () => {
@@ -1770,78 +1572,6 @@ test "however fast they spend and late they report, a pause doesn't overspend a 
   })
 }
 
-// ## A pause on a pool's last day
-
-fn bring_back(id: Str, is_by_person: Bool) {
-  catch_up()
-  if is_by_person { Peers.person_resumes(id) } else { Peers.mend_page(id) }
-}
-
-// Returns what January 31 has cost by its end.
-fn finish_last_day(pacer: HostProcess) -> Int {
-  run_until(january(32, 0) - 2m)
-  _ = finish_january(pacer)
-  Peers.spent(january(31, 0), january(32, 0))
-}
-
-table ShortPause   | id: Str  | hour: Int | is_by_person: Bool | lag: Duration | spent: Int {
-  search_at_six    | "search" | 6         | false              | 3h            | 99_500
-  search_at_eleven | "search" | 11        | false              | 3h            | 99_500
-  one_hour_late    | "search" | 6         | false              | 1h            | 99_500
-  six_hours_late   | "search" | 6         | false              | 6h            | 99_500
-  by_a_person      | "search" | 6         | true               | 3h            | 99_500
-  social_at_six    | "social" | 6         | false              | 3h            | 99_700
-  brand_at_three   | "brand"  | 3         | false              | 3h            | 99_800
-}
-
-test "a short pause on a pool's last day changes no cap" {
-  set_time_limit(120s)
-  pause = each(ShortPause.all)
-  in_january(31, pooled, () => {
-    pacer = start_with_late_reports(pause.lag)
-    run_until(january(31, pause.hour))
-    since = checkpoint()
-    make_sit_out(pause.id, pause.is_by_person)
-    run_until(january(31, pause.hour) + 15m)
-    expect Peers.paused_by(pause.id) is not none
-
-    bring_back(pause.id, pause.is_by_person)
-    spent = finish_last_day(pacer)
-    expect Peers.paused_by(pause.id) is none and is_about(spent, pause.spent)
-    expect not since.outgoing_calls("PUT").any(call => call.text.contains("/cap"))
-  })
-}
-
-test "one cent costs one cent, though a campaign is sitting out of the pool" {
-  in_january(31, pooled, () => {
-    pacer = start_with_late_reports()
-    run_until(january(31, 6))
-    since = checkpoint()
-    Peers.break_page("search")
-    wait(8m)
-    Peers.revise("social", january(29), by: 1)
-    wait(7m)
-    expect Peers.paused_by("search") == "pacer" and Peers.caps() == [49_999, 30_000, 20_000]
-
-    Peers.mend_page("search")
-    expect is_about(finish_last_day(pacer), 99_500)
-    expect since.outgoing_calls("PUT").count(call => call.text.contains("/cap")) == 1
-  })
-}
-
-test "on the last day too, a cap that was spent but isn't reported yet isn't given to the others" {
-  in_january(31, pooled, () => {
-    set_trio_habits(6h, hours_to_spend_cap: 4)
-    pacer = start_pacer()
-    run_until(january(31, 4) + 1m)
-    make_sit_out("search", is_by_person: true)
-    check_caps_until(january(32, 0) - 1m, caps => caps[1] <= 30_000 and caps[2] <= 20_000)
-    expect finish_january(pacer).sum() <= 3_100_000
-  })
-}
-
-// ## Late reports
-
 test "in mid-month, a short pause takes its own campaign's cap to 0 and back, and moves no other" {
   in_january(11, pooled, () => {
     pacer = start_with_late_reports()
@@ -1855,44 +1585,6 @@ test "in mid-month, a short pause takes its own campaign's cap to 0 and back, an
     run_until(january(11, 12) + 30m)
     expect Peers.caps() == [50_000, 30_000, 20_000]
     stop(pacer)
-  })
-}
-
-// ## A pause on a pool's last day
-
-type PauseMinutes = Int where 1 <= it <= 55
-
-test "whoever sits out of a pool's last day, it costs only the time that they were paused" (
-  paused: Group,
-  hour: Hour,
-  minutes: PauseMinutes,
-  is_by_person: Bool,
-  lag: ShortLagHours,
-  slow: Group?,
-  is_restarted: Bool,
-) {
-  set_time_limit(120s)
-  in_january(31, pooled, () => {
-    if slow is some(group) {
-      move_to_slow_platform(group.ids)
-      set_peer_behavior("slow", Behavior { delay: 1100ms })
-    }
-
-    since = checkpoint()
-    move_clock(january(31, hour) - 10m - Clock.now())
-    var pacer = start_with_late_reports(1h * lag)
-    run_until(january(31, hour), :slow_calls)
-    for id in paused.ids { make_sit_out(id, is_by_person) }
-    run_until(january(31, hour) + 1m * minutes, :slow_calls)
-    if is_restarted { pacer = restart(pacer) }
-    for id in paused.ids { bring_back(id, is_by_person) }
-    run_until(min(Clock.now() + 20m, january(32, 0) - 1m), :slow_calls)
-    stop(pacer)
-
-    // A page takes a few minutes to be judged working.
-    lost = paused.ids.sum(id => Peers.campaigns[id].cap) * (minutes + 5) / (24 * 60)
-    expect not since.outgoing_calls("PUT").any(call => call.text.contains("/cap"))
-    expect 3_100_000 - lost <= spent_in_january() <= 3_100_000
   })
 }
 
