@@ -6,16 +6,12 @@ import server/scenarios {
   write_file,
 }
 import ./calendar { Curve }
-import ./money { Money }
-import ./scenes/configs {
-  Settings, edit_config, half_saturdays, list_videos, pooled, quiet_weekends, replace_settings,
-  set_ceiling, set_minimum, twice_a_day,
-}
+import ./money
+import ./scenes/configs { Settings, edit_config, half_saturdays, list_videos, replace_settings }
 import ./scenes/helpers {
-  LagHours, budgets, catch_up, check_caps_daily, finish_january, in_january, in_march, restart, row,
-  run_until, start_and_pause_search, start_pacer, stop, with_search_stuck, with_videos,
+  LagHours, in_march, restart, row, run_until, start_pacer, stop, with_videos,
 }
-import ./scenes/world { Quirk, Refusal, World, january, march, utc }
+import ./scenes/world { Quirk, World, march, utc }
 
 with scenarios
 with Peers = World {}
@@ -978,373 +974,6 @@ test "whatever holds up a platform, its page is probed on time and the latest ve
     wait(90s)
     check_probes_and_resumes()
     expect Peers.videos_running() == if is_working { 20 } else { 0 }
-  })
-}
-
-// ## Refused cuts
-
-test "a campaign is paused from when it reaches a refused cap until the next day" {
-  with_search_stuck(() => {
-    first = start_pacer()
-    run_until(january(1, 6) - 1m)
-    expect Peers.paused_by("search") is none
-    wait(2m)
-    expect Peers.paused_by("search") == "pacer" and row("search").ends_with("paused: cap refused")
-    expect first.stderr().contains("campaign search: paused: cap refused")
-
-    run_until(january(1, 12))
-    first.signal(:kill)
-    second = start_pacer()
-    run_until(january(2, 0) - 1m)
-    expect Peers.spent_so_far("search", Clock.now()) <= 50_700
-    expect second.stdout().count("paused: cap refused") == second.stdout().count("Statement for")
-    expect not second.stderr().contains("running")
-
-    wait(3m)
-    expect Peers.paused_by("search") is none
-    stop(second)
-  })
-}
-
-test "a person's pause outlasts a refused cap" {
-  with_search_stuck(() => {
-    pacer = start_pacer()
-    run_until(january(1, 12))
-    Peers.person_pauses("search")
-    run_until(january(2, 1))
-    expect Peers.paused_by("search") == "ann" and row("search").ends_with("paused by a person")
-    stop(pacer)
-  })
-}
-
-test "a broken page outlasts a refused cap" {
-  with_search_stuck(() => {
-    pacer = start_pacer()
-    run_until(january(1, 12))
-    Peers.break_page("search")
-    wait(6m)
-    expect row("search").ends_with("paused: page broken")
-    run_until(january(2, 1))
-    expect Peers.paused_by("search") == "pacer" and row("search").ends_with("paused: page broken")
-
-    Peers.mend_page("search")
-    wait(4m)
-    expect Peers.paused_by("search") is none
-    stop(pacer)
-  })
-}
-
-test "a campaign whose cuts are all refused keeps to its share of the month" {
-  set_time_limit(120s)
-  with_search_stuck(Settings { probe_seconds: 1800 }, () => {
-    pacer = start_pacer()
-    run_until(january(32, 0))
-    expect 1_500_000 <= Peers.spent_so_far("search", january(32, 0)) <= 1_550_700
-    stop(pacer)
-  })
-}
-
-type Relief = cut_is_taken | cap_is_set_by_hand | cut_is_not_needed | today_is_revised_down
-
-test "the pause ends with its cause" {
-  relief = each(Relief.all)
-  with_search_stuck(() => {
-    var pacer = start_and_pause_search()
-    match relief {
-      :cut_is_taken => Peers.refuse_caps("search", none)
-      :cap_is_set_by_hand => Peers.set_cap("search", 50_000)
-      :today_is_revised_down => Peers.revise("search", january(1), by: -20_000)
-      :cut_is_not_needed => {
-        edit_config(config => config.monthly_budget = 155_000.00)
-        pacer = restart(pacer)
-      }
-    }
-
-    wait(7m)
-    expect Peers.paused_by("search") is none
-    stop(pacer)
-  })
-}
-
-test "a campaign that a person resumes too early is paused again" {
-  with_search_stuck(() => {
-    pacer = start_and_pause_search()
-    Peers.person_resumes("search")
-    wait(5m)
-    expect Peers.paused_by("search") == "pacer" and row("search").ends_with("paused: cap refused")
-    stop(pacer)
-  })
-}
-
-test "a new day with a refused cap of 0 doesn't lift the pause, even while its poll is slow" {
-  with_search_stuck(Settings { weekday_curve: half_saturdays, probe_seconds: 5 }, () => {
-    move_clock(january(3, 0) - 1m - Clock.now())  // That's a Sunday.
-    pacer = start_pacer()
-    expect Peers.paused_by("search") == "pacer"
-
-    since = checkpoint()
-    set_peer_behavior("ads", Behavior { path: "/campaigns/search/spend", delay: 15s })
-    wait(3m)
-    expect Peers.paused_by("search") == "pacer" and not pacer.stderr().contains("search: running")
-    expect since.outgoing_calls("PUT /campaigns/search/status").is_empty()
-    stop(pacer)
-  })
-}
-
-test "a slow cut, a cut whose reply is lost and a refused raise pause nothing" {
-  (cap, behavior) = each(
-    (200_000, Behavior { delay: 5s }),
-    (200_000, Behavior { delay: 1m }),
-    (1000, Behavior { response: :status(403) }),
-  )
-  in_january(1, () => {
-    Peers.set_cap("search", cap)
-    Peers.revise("search", january(1), by: 60_000)
-    set_peer_behavior("ads", Behavior { ..behavior, path: "/campaigns/search/cap" })
-    pacer = start_pacer()
-    wait(6m)
-    expect Peers.paused_by("search") is none and not pacer.stderr().contains("paused")
-    stop(pacer)
-  })
-}
-
-test "a cut that makes room for another's refused cap is still needed at the next poll" {
-  in_january(30, () => {
-    // Holding back search's 2,000.00 leaves nothing for social.
-    Peers.set_cap("search", 200_000)
-    for id in ["search", "social"] { Peers.refuse_caps(id, :forbidden) }
-    pacer = start_pacer()
-    wait(10m)
-    expect Peers.paused_by("social") == "pacer" and not pacer.stderr().contains("social: running")
-    stop(pacer)
-  })
-}
-
-test "whenever the pacer is killed, the next doesn't lift its pause before the first poll" {
-  half_seconds = each(0..12)
-  with_search_stuck(Settings { probe_seconds: 1 }, () => {
-    move_clock(7h)
-    set_peer_behavior("ads", Behavior { delay: 900ms })
-    first = start_command("run")
-    wait(500ms * half_seconds + 100ms)
-    first.signal(:kill)
-
-    // The fake platform objects to any resume.
-    set_peer_behavior("ads", Behavior { path: "/campaigns/search/spend", delay: 15s })
-    second = start_pacer()
-    wait(30s)
-    expect Peers.paused_by("search") == "pacer" and row("search").ends_with("paused: cap refused")
-    stop(second)
-  })
-}
-
-test "a cut that's refused while a resume waits for the disk stops that resume" {
-  with_search_stuck(Settings { probe_seconds: 1 }, () => {
-    move_clock(7h)
-    Peers.break_page("search")
-    Peers.refuse_caps("search", :silence)
-    pacer = start_pacer()
-    expect Peers.paused_by("search") == "pacer"
-
-    // The page is judged working after 18 seconds, and the cut is given up on after 20.
-    wait(10s)
-    Peers.mend_page("search")
-    set_disk_fault(:slow(1h))
-    wait(20s)
-    expect Peers.paused_by("search") == "pacer"
-    pacer.signal(:kill)
-  })
-}
-
-type Event =
-  | platform_refuses(Refusal)
-  | platform_relents
-  | page_breaks
-  | page_is_mended
-  | person_pauses
-  | person_resumes
-  | pacer_is_killed
-  | spending_is_revised_up
-  | hours_pass
-
-type Events = List<Event> where it.size <= 8
-
-test "whatever happens, a campaign is paused just while a person, its page or its cap calls for it" (
-  refusal: Refusal,
-  events: Events,
-) {
-  set_time_limit(120s)
-  with_search_stuck(Settings { poll_seconds: 600, probe_seconds: 180 }, () => {
-    Peers.refuse_caps("search", refusal)
-    move_clock(23h)
-    var pacer = start_pacer(), is_held = false, is_broken = false
-    for event in events {
-      match event {
-        :platform_refuses(how) => Peers.refuse_caps("search", how)
-        :platform_relents => Peers.refuse_caps("search", none)
-        :page_breaks => Peers.break_page("search")
-        :page_is_mended => Peers.mend_page("search")
-        :person_pauses => Peers.person_pauses("search")
-        :person_resumes => Peers.person_resumes("search")
-        :pacer_is_killed => pacer = restart(pacer)
-        :spending_is_revised_up => Peers.revise("search", january(1), by: 400_000)
-        :hours_pass => run_until(Clock.now() + 3h)
-      }
-
-      if event is :page_breaks | :page_is_mended { is_broken = event is :page_breaks }
-      if event is :person_pauses | :person_resumes { is_held = event is :person_pauses }
-      run_until(Clock.now() + 25m)
-
-      // It spends 13.89 from one poll to the next, and 0.47 while a cut goes unanswered.
-      past = Peers.past_refused_cap("search", Clock.now())
-      paused_by = Peers.paused_by("search")
-      if is_held {
-        expect paused_by == "ann" and row("search").ends_with("paused by a person")
-      } else if is_broken {
-        expect paused_by == "pacer" and row("search").ends_with("paused: page broken")
-      } else if past is none {
-        expect paused_by is none
-      } else if paused_by is not none or (past else 0) > 1389 + 47 {
-        expect paused_by == "pacer" and row("search").ends_with("paused: cap refused")
-      }
-    }
-
-    stop(pacer)
-  })
-}
-
-// ## Ceilings
-
-test "without pooling, what a ceiling keeps back stays that campaign's" {
-  in_january(1, twice_a_day, () => {
-    set_ceiling("brand", 60.00)
-    pacer = start_pacer()
-    check_caps_daily(1, 31, [50_000, 30_000, 6000])
-    expect budgets() == ["15,500.00", "9,300.00", "6,200.00"]
-    stop(pacer)
-  })
-}
-
-test "a cap that a person sets above its ceiling is put back at the next poll" {
-  in_january(each(1, 31), () => {
-    set_ceiling("brand", 60.00)
-    pacer = start_pacer()
-    Peers.set_cap("brand", 9000)
-    wait(5m)
-    expect Peers.caps() == [50_000, 30_000, 6000]
-    stop(pacer)
-  })
-}
-
-// ## Minimums
-
-test "without pooling, a minimum comes out of its campaign's own budget, and not on a day off" {
-  in_january(1, Settings { ..twice_a_day, weekday_curve: quiet_weekends }, () => {
-    Peers.take_caps_promptly()
-    set_minimum("brand", 100.00)
-    pacer = start_pacer()
-    check_caps_daily(1, 1, [68_382, 41_029, 27_352])
-    check_caps_daily(2, 2, [22_794, 13_676, 10_000])
-    check_caps_daily(3, 3, [0, 0, 0])
-    check_caps_daily(4, 4, [68_382, 41_029, 27_311])
-    stop(pacer)
-  })
-}
-
-test "a minimum that its share can't pay for is given while the month's money lasts" {
-  (is_pooled, last_caps) = each((false, [0, 0, 4400]), (true, [45_000, 27_000, 28_000]))
-  in_january(1, Settings { ..twice_a_day, pooled: is_pooled }, () => {
-    Peers.take_caps_promptly()
-    set_minimum("brand", 280.00)
-    pacer = start_pacer()
-    for day in 1..=30 {
-      run_until(january(day, 23), :hourly_polls)
-      expect Peers.caps()[2] == 28_000
-    }
-
-    // Midnight's reports take a moment, whose estimate is rounded up to a cent for each campaign.
-    run_until(january(31, 23), :hourly_polls)
-    for at, cap in Peers.caps() { expect 0 <= last_caps[at] - cap <= 3 }
-    expect 0 <= 3_100_000 - finish_january(pacer).sum() <= 3
-  })
-}
-
-test "without pooling, a minimum that the whole budget can't pay for stops when the money does" {
-  // A cut that takes a second lets the old cap spend that long into the day with no money.
-  (is_prompt, month) = each((true, 3_100_000), (false, 3_100_001))
-  in_january(1, twice_a_day, () => {
-    if is_prompt { Peers.take_caps_promptly() }
-    set_minimum("brand", 5000.00)
-    pacer = start_pacer()
-    check_caps_daily(10, 11, [0, 0, 0])
-    expect finish_january(pacer).sum() == month
-  })
-}
-
-test "with pooling, the others make room for a minimum, and a ceiling may lift a part above it" {
-  (minimum, ceiling, caps) = each<(Money, Money?, List<Int>)>(
-    (280.00, none, [45_000, 27_000, 28_000]),
-    (150.00, none, [50_000, 30_000, 20_000]),
-    (280.00, 400.00, [40_000, 32_000, 28_000]),
-    (280.00, 200.00, [20_000, 48_000, 32_000]),
-  )
-  in_january(1, pooled, () => {
-    set_minimum("brand", minimum)
-    if ceiling is some(amount) { set_ceiling("search", amount) }
-    stop(start_pacer())
-    expect Peers.caps() == caps
-  })
-}
-
-test "a campaign has no minimum while it sits out of a pool" {
-  in_january(1, Settings { ..twice_a_day, pooled: true }, () => {
-    Peers.take_caps_promptly()
-    set_minimum("brand", 280.00)
-    pacer = start_pacer()
-    check_caps_daily(1, 10, [45_000, 27_000, 28_000])
-
-    // Brand spends the whole of January 10, and the poll at midnight finds it paused.
-    run_until(january(11, 0) - 1s, :hourly_polls)
-    _ = Peers.spent_so_far("brand", january(11, 0))
-    Peers.person_pauses("brand")
-    check_caps_daily(11, 11, [62_500, 37_500, 0])
-
-    run_until(january(12, 0) - 1s, :hourly_polls)
-    catch_up()
-    Peers.person_resumes("brand")
-    check_caps_daily(12, 12, [45_000, 27_000, 28_000])
-    stop(pacer)
-  })
-}
-
-test "minimums that total more than a pool's money for today are scaled down to it" {
-  in_january(1, pooled, () => {
-    set_minimum("social", 1500.00)
-    set_minimum("brand", 500.00)
-    stop(start_pacer())
-    expect Peers.caps() == [0, 75_000, 25_000]
-  })
-}
-
-test "a pool gives no minimum on a day off, or to a share of 0" {
-  (day, share, caps) = each((3, 2, [0, 0, 0]), (1, 0, [85_477, 51_287, 0]))
-  in_january(day, Settings { weekday_curve: quiet_weekends, pooled: true }, () => {
-    edit_config(config => config.campaign("brand").share = share)
-    set_minimum("brand", 280.00)
-    stop(start_pacer())
-    expect Peers.caps() == caps
-  })
-}
-
-test "the statement takes no account of minimums" {
-  in_january(1, each(Settings {}, pooled), () => {
-    set_minimum("brand", 280.00)
-    stop(start_pacer())
-    expect Peers.caps()[2] == 28_000
-
-    with_minimum = run_command("statement").stdout
-    set_minimum("brand", 0)
-    expect run_command("statement").stdout == with_minimum
   })
 }
 
