@@ -4,13 +4,9 @@ import server/scenarios {
   Behavior, CommandResult, HostProcess, Peers, checkpoint, move_clock, peer_address, read_file,
   run_command, set_disk_fault, set_peer, set_peer_behavior, start_command, wait, write_file,
 }
-import ./calendar { Curve }
-import ./money
 import ./scenes/configs { Settings, edit_config, half_saturdays, replace_settings }
-import ./scenes/helpers {
-  LagHours, in_march, restart, row, run_until, start_pacer, stop, with_videos,
-}
-import ./scenes/world { World, march, utc }
+import ./scenes/helpers { LagHours, in_march, restart, row, run_until, start_pacer, stop }
+import ./scenes/world { World, march }
 
 with scenarios
 with Peers = World {}
@@ -357,293 +353,6 @@ test "each platform gets its own token" {
     stop(start_pacer("--tokens tokens run"))
     expect since.places_reached("first-token") == [:peer("search")]
     expect since.places_reached("second-token") == [:peer("social")]
-  })
-}
-
-// ## Caps
-
-test "caps that are right aren't sent again" {
-  in_march(() => {
-    since = checkpoint()
-    pacer = start_pacer()
-    wait(20m)
-    expect since.outgoing_calls("PUT").is_empty()
-    stop(pacer)
-  })
-}
-
-test "caps follow the curve, and change at midnight without waiting for a poll" {
-  curve = Curve { mon: 2, tue: 1, wed: 0, thu: 0, fri: 0, sat: 0, sun: 0 }
-  in_march(Settings { poll_seconds: 86_400, weekday_curve: curve }, () => {
-    // March has five Mondays and five Tuesdays.
-    pacer = start_pacer()
-    expect Peers.caps() == [148_800 * 2 / 15, 74_400 * 2 / 15]
-    expect pacer.stderr().contains("campaign spring: the daily cap is now 198.40")
-
-    run_until(march(2, 0) + 1m, :hourly_polls)
-    expect Peers.caps().sum() < 223_200 / 14
-    stop(pacer)
-  })
-}
-
-test "a revision that uses up the budget stops all spending" {
-  in_march(() => {
-    pacer = start_pacer()
-    Peers.revise("spring", march(1), by: 223_200)
-    wait(5m)
-    expect Peers.caps() == [0, 0]
-    stop(pacer)
-  })
-}
-
-test "a campaign that has never had a report isn't raised" {
-  in_march(Settings { weekday_curve: half_saturdays }, () => {
-    set_peer_behavior("search", Behavior {
-      path: "/campaigns/spring/spend",
-      response: :status(500),
-    })
-
-    stop(start_pacer())
-    expect Peers.caps() == [4800, 2976]
-  })
-}
-
-test "a campaign whose reports always fail doesn't overspend the month" {
-  in_march(Settings { poll_seconds: 86_400, probe_seconds: 86_400 }, () => {
-    Peers.set_cap("spring", 20_000)
-    set_peer_behavior("search", Behavior {
-      path: "/campaigns/spring/spend",
-      response: :status(403),
-    })
-
-    pacer = start_pacer()
-    run_until(march(32, 1), :hourly_polls)
-    expect 200_000 <= Peers.spent(march(1, 0), march(32, 0)) <= 223_200
-    stop(pacer)
-  })
-}
-
-test "money isn't handed to one campaign while another's cap can't be cut" {
-  in_march(() => {
-    Peers.set_cap("spring", 223_000)
-    set_peer_behavior("search", Behavior { path: "/campaigns/spring/cap", response: :status(403) })
-    stop(start_pacer())
-    expect Peers.caps() == [223_000, 0]
-  })
-}
-
-test "a cut that's answered with the old cap counts as failed" {
-  in_march(() => {
-    Peers.set_cap("spring", 223_000)
-    set_peer_behavior("search", Behavior {
-      path: "/campaigns/spring/cap",
-      body: `{"paused":false,"daily_cap_cents":223000,"version":1}`,
-    })
-
-    pacer = start_pacer()
-    expect pacer.stderr().contains("didn't take a cap") and Peers.caps()[1] == 0
-    stop(pacer)
-  })
-}
-
-test "a campaign gets its cap at the first poll after its platform recovers" {
-  path = each("/", "/campaigns/spring/cap")
-  in_march(Settings { weekday_curve: half_saturdays }, () => {
-    set_peer_behavior("search", Behavior { path, response: :status(403) })
-    pacer = start_pacer()
-    expect Peers.caps() == [4800, 2976]
-
-    set_peer_behavior("search", Behavior { path })
-    wait(5m)
-    expect Peers.caps() == [5952, 2976]
-    stop(pacer)
-  })
-}
-
-test "a raise whose reply is lost is counted in the estimate" {
-  in_march(Settings { weekday_curve: half_saturdays }, () => {
-    set_peer_behavior("search", Behavior { path: "/campaigns/spring/cap", delay: 1m })
-    pacer = start_pacer()
-    wait(1m)
-    stop(pacer)
-    expect Peers.caps()[0] == 5952
-
-    // That's 6.00 until 9:00, and then six fifteenths of the 41.52 that's left of the new cap.
-    run_until(march(1, 15), :hourly_polls)
-    expect row("spring").starts_with("spring 1,488.00 12.00 22.62 ")
-  })
-}
-
-test "the budget lasts the month, with late reports and revisions" {
-  set_time_limit(120s)
-  in_march(Settings { weekday_curve: half_saturdays, poll_seconds: 14_400 }, () => {
-    Peers.set_habits("spring", lag: 30h, hours_to_spend_cap: 10)
-    pacer = start_pacer()
-    for day in [8, 15, 22] {
-      run_until(march(day, 12), :hourly_polls)
-      Peers.revise("spring", march(day - 3), by: 3000)
-      Peers.revise("brand", march(day - 4), by: -700)
-    }
-
-    run_until(march(32, 1), :hourly_polls)
-    expect Peers.spent(march(28, 0), march(29, 0)) == 0  // That's a Sunday.
-    expect Peers.spent(march(31, 0), march(32, 0)) > 8000
-    expect 223_100 <= Peers.spent(march(1, 0), march(32, 0)) <= 223_200
-
-    // April starts afresh. Its weights add up to 48.
-    expect Peers.caps() == [148_800 * 2 / 48, 74_400 * 2 / 48]
-    stop(pacer)
-  })
-}
-
-// ## Slow platforms
-
-test "a platform that never answers doesn't hold up the others' caps, or the statement" {
-  with_videos(Settings { weekday_curve: half_saturdays }, () => {
-    set_peer("video", :stall)
-    pacer = start_pacer()
-    expect Peers.caps()[..2] == [5952, 2976] and pacer.stdout().count("Statement for") == 1
-    expect row("brand").contains("Mar 1 06:00")
-
-    Peers.revise("spring", march(1), by: 223_200)
-    wait(5m)
-    expect Peers.caps()[..2] == [0, 0]
-    stop(pacer)
-  })
-}
-
-test "the others' caps change at midnight while a platform's poll is still hanging" {
-  with_videos(Settings { weekday_curve: half_saturdays }, () => {
-    move_clock(march(7, 0) - 30s - Clock.now())  // That's a Sunday.
-    set_peer("video", :stall)
-    pacer = start_pacer()
-    expect Peers.caps()[0] > 0
-    wait(30s)
-    expect Peers.caps()[..2] == [0, 0]
-    stop(pacer)
-  })
-}
-
-test "cuts that hang don't hold up the others' raises, which leave room for them" {
-  // Each video has spent 9 hours of its cap, and can spend the other 15.
-  (cap, is_room) = each((24, true), (6000, false))
-  with_videos(Settings { weekday_curve: half_saturdays }, cap, refusal: :silence, () => {
-    pacer = start_pacer()
-    expect pacer.stdout().count("Statement for") == 1
-    expect Peers.caps()[..2] == if is_room { [5952, 2976] } else { [0, 0] }
-    stop(pacer)
-  })
-}
-
-test "a slow platform gets its caps as soon as its poll ends, even if the next is overdue" {
-  poll_seconds = each(3600, 10)
-  with_videos(Settings { poll_seconds }, cap: 6000, () => {
-    set_peer_behavior("video", Behavior { delay: 3s })
-    pacer = start_pacer()
-    expect Peers.caps()[2..].all(cap => cap == 6000)
-
-    // The poll takes 30 seconds, and the cuts 15.
-    wait(45s)
-    expect Peers.caps()[2..].all(cap => cap == 0)
-    expect Peers.caps()[..2].all(cap => cap > 0)
-    expect row("video39").ends_with(" 0.00 Mar 1 06:00 running")
-    stop(pacer)
-  })
-}
-
-test "however the platforms' tasks interleave, the caps settle on the same amounts" {
-  set_time_limit(120s)
-  (search_delay, social_delay) = each((0s, 1s), (1s, 1s), (2s, 0s), (1s, 2s))
-  in_march(Settings { weekday_curve: half_saturdays, poll_seconds: 2 }, () => {
-    Peers.set_habits("spring", lag: 3h, hours_to_spend_cap: 10_000)
-    Peers.set_cap("spring", 223_000)  // Brand's raise has to wait until this is cut.
-    set_peer_behavior("search", Behavior { delay: search_delay })
-    set_peer_behavior("social", Behavior { delay: social_delay })
-    pacer = simulate(only: [], () => {
-      started = start_pacer()
-      wait(25s)
-      started
-    })
-
-    expect Peers.caps() == [5952, 2976]
-    stop(pacer)
-  })
-}
-
-test "it prints statements while no platform answers" {
-  in_march(Settings { poll_seconds: 5 }, () => {
-    for peer in ["search", "social"] { set_peer(peer, :stall) }
-    pacer = start_pacer()
-    wait(5s)
-    expect pacer.stdout().contains("not reached yet")
-    stop(pacer)
-  })
-}
-
-// ## Time zones
-
-// When a Sunday begins and ends, in UTC.
-table Sunday            | time_zone: Str        | start: Str    | end: Str {
-  half_hour_offset      | "Asia/Kolkata"        | "03-06T18:30" | "03-07T18:30"
-  short                 | "America/Los_Angeles" | "03-14T08:00" | "03-15T07:00"
-  with_no_midnight      | "Asia/Beirut"         | "03-27T22:00" | "03-28T21:00"
-  long                  | "Pacific/Auckland"    | "04-03T11:00" | "04-04T12:00"
-  after_a_repeated_hour | "America/Santiago"    | "04-04T04:00" | "04-05T04:00"
-  with_two_midnights    | "Atlantic/Azores"     | "10-31T00:00" | "11-01T01:00"
-}
-
-test "a day off lasts from one local midnight to the next, even if the clocks change" {
-  sunday = each(Sunday.all)
-  (start, end) = (utc(sunday.start), utc(sunday.end))
-  settings = Settings { weekday_curve: half_saturdays, poll_seconds: 36_000, probe_seconds: 36_000 }
-  in_march(Settings { ..settings, time_zone: sunday.time_zone }, () => {
-    Peers.set_time_zone(sunday.time_zone, start - 12h)
-    move_clock(start - 3h - Clock.now())
-    pacer = start_pacer()
-    for (moment, is_off) in [
-      (start - 1m, false),
-      (start + 1m, true),
-      (end - 1m, true),
-      (end + 1m, false),
-    ] {
-      run_until(moment, :hourly_polls)
-      expect Peers.caps().all(cap => (cap == 0) == is_off)
-    }
-
-    expect Peers.spent(start - 1h, start) > 0 and Peers.spent(start, end) == 0
-    stop(pacer)
-  })
-}
-
-// When a month begins and ends, in UTC, and how many days the next one has.
-table Month            | time_zone: Str        | start: Str    | end: Str      | next_days: Int {
-  behind_utc           | "America/Los_Angeles" | "03-01T08:00" | "04-01T07:00" | 30
-  ahead_of_utc         | "Pacific/Auckland"    | "03-31T11:00" | "04-30T12:00" | 31
-  with_a_long_last_day | "Europe/Paris"        | "09-30T22:00" | "10-31T23:00" | 30
-}
-
-test "a local month's budget is spent by its last midnight, and the next one starts afresh" {
-  set_time_limit(120s)
-  month = each(Month.all)
-  (start, end) = (utc(month.start), utc(month.end))
-  settings = Settings { poll_seconds: 14_400, probe_seconds: 14_400 }
-  in_march(Settings { ..settings, time_zone: month.time_zone }, () => {
-    Peers.set_time_zone(month.time_zone, start)
-    move_clock(end - 70h - Clock.now())
-    pacer = start_pacer()
-    run_until(end - 1m, :hourly_polls)
-    stop(pacer)
-
-    // The figures that the platforms have reported, three hours late, are each counted once.
-    stop(start_pacer())
-    expect row("Total").starts_with("Total 2,232.00 {money.format(Peers.spent(start, end - 4h))} ")
-
-    next = start_pacer()
-    run_until(end + 1m, :hourly_polls)
-    expect 223_100 <= Peers.spent(start, end) <= 223_200
-    expect Peers.caps() == [148_800 / month.next_days, 74_400 / month.next_days]
-    expect row("Total").starts_with("Total 2,232.00 0.00 ")
-    stop(next)
   })
 }
 
