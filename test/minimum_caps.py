@@ -1,22 +1,12 @@
-#!/usr/bin/env python3
+#!/usr/bin/env -S python3 -B
 """Runs the built program, $PROGRAM, on 2,000 campaigns with minimums, and the largest budget."""
-import json
-import os
-import subprocess
-import sys
-import time
-from pathlib import Path
+from harness import URL, Pacers, start_platform
 
-sys.path.insert(0, str(Path(__file__).resolve().parent.parent / "demo"))
-sys.dont_write_bytecode = True
-from fake_platform import Platform
-
-PROGRAM, URL = os.environ["PROGRAM"], os.environ["URL"]
 COUNT, BUDGET = 2000, 100_000_000_000
 
 # On any day of the month, the campaigns with a share of 1 are below their minimums.
 shares = [1 if n % 2 else 1_000_000 for n in range(COUNT)]
-platform = Platform(int(os.environ["PORT"]))
+platform = start_platform()
 
 
 def caps_with(pooled, minimums):
@@ -30,22 +20,12 @@ def caps_with(pooled, minimums):
             for n, minimum in enumerate(minimums)
         ],
     }
-    Path("pacer.json").write_text(json.dumps(config))
 
     # Each run starts afresh, or on a month's last day the earlier one's caps would stand.
     platform.campaigns.clear()
-    command = [PROGRAM, "--data", f"data-{pooled}", "run"]
-    pacer = subprocess.Popen(command, stdout=open("out", "w"), stderr=open("log", "w"))
-    try:
-        deadline = time.monotonic() + 120
-        while "\nTotal" not in Path("out").read_text():
-            assert pacer.poll() is None, f"the pacer ended: {Path('log').read_text()[-2000:]}"
-            assert time.monotonic() < deadline, "gave up waiting for a statement"
-            time.sleep(0.1)
-        pacer.terminate()
-        assert pacer.wait(30) == 0
-    finally:
-        pacer.kill()
+    with Pacers(seconds_to_wait=120) as pacers:
+        pacers.start(config, "--data", f"data-{pooled}")
+        pacers.wait_for_statement()
 
     return [platform.campaigns[f"{n}"]["daily_cap_cents"] for n in range(COUNT)]
 

@@ -1,19 +1,11 @@
-#!/usr/bin/env python3
+#!/usr/bin/env -S python3 -B
 """Checks that the built program, $PROGRAM, does its work when its output can't be written."""
-import json
 import os
 import subprocess
-import sys
-import time
 from contextlib import suppress
 from itertools import product
-from pathlib import Path
 
-sys.path.insert(0, str(Path(__file__).resolve().parent.parent / "demo"))
-sys.dont_write_bytecode = True
-from fake_platform import Platform
-
-PROGRAM, URL = os.environ["PROGRAM"], os.environ["URL"]
+from harness import URL, Pacers, start_platform
 
 
 def stalled():
@@ -41,47 +33,32 @@ def working():
     return subprocess.DEVNULL
 
 
-def start(name, stdout, stderr):
-    Path(name).mkdir()
+def config_for(name):
     campaign = {"name": name, "platform": "search", "id": name, "page": f"{URL}/pages/shared"}
-    config = {
+    return {
         "monthly_budget": 0,
         "probe_seconds": 1,
         "platforms": {"search": URL},
         "campaigns": [campaign],
     }
-    Path(name, "pacer.json").write_text(json.dumps(config))
-    return subprocess.Popen([PROGRAM, "run"], cwd=name, stdout=stdout, stderr=stderr)
 
 
-def wait_for(what, is_done):
-    deadline = time.monotonic() + 30
-    while True:
+def wait_for_all(what, is_done):
+    def are_all_done():
         with platform.lock:
-            waiting = [name for name in pacers if not is_done(platform.campaigns[name])]
-        if not waiting:
-            return
-        assert time.monotonic() < deadline, f"gave up waiting for {what}: {waiting}"
-        time.sleep(0.1)
+            return all(is_done(platform.campaigns[name]) for name in pacers.by_folder)
+
+    pacers.wait_for(what, are_all_done)
 
 
-platform = Platform(int(os.environ["PORT"]))
+platform = start_platform()
 platform.broken = {"shared"}
-pacers = {}
-try:
+with Pacers(seconds_to_wait=30) as pacers:
     for stdout, stderr in product([stalled, closed, full_disk, working], repeat=2):
         name = f"{stdout.__name__}-{stderr.__name__}"
-        pacers[name] = start(name, stdout(), stderr())
+        pacers.start(config_for(name), folder=name, stdout=stdout(), stderr=stderr())
 
-    wait_for("the cut", lambda campaign: campaign["daily_cap_cents"] == 0)
-    wait_for("the pause", lambda campaign: campaign["paused"])
+    wait_for_all("the cut", lambda campaign: campaign["daily_cap_cents"] == 0)
+    wait_for_all("the pause", lambda campaign: campaign["paused"])
     platform.broken = set()
-    wait_for("the resume", lambda campaign: not campaign["paused"])
-
-    for pacer in pacers.values():
-        pacer.terminate()
-    for name, pacer in pacers.items():
-        assert pacer.wait(30) == 0, name
-finally:
-    for pacer in pacers.values():
-        pacer.kill()
+    wait_for_all("the resume", lambda campaign: not campaign["paused"])
