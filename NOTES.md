@@ -44,30 +44,26 @@ None.
 - Without pooling, a campaign's part is today's part, by the curve, of the money that it had left this
   morning, rounded down. Paused campaigns get caps too. What one campaign overspends is taken from the
   others, in proportion to what they have left. Together the caps have to fit in what was left this morning.
-- The money left is net of today's spending, and a newly assigned cap counts whole. Caps that have to fit
-  in less money are scaled down in proportion, as far as their minimums allow.
+- Caps that have to fit in less money are scaled down in proportion, as far as their minimums allow.
 - Until a campaign has had a report, its cap is cut as its estimate requires, but is never raised, even
   from 0. So a platform has to give a new campaign a report with no days, and not an error.
 
 ### Caps that stand
-- A day's caps are in place once each campaign that isn't out of reach has been through a round that
-  day, and took its cut or needed none. That's remembered across a restart.
-- Once they're in place, they aren't all cut merely so that new ones fit. If what they can still spend
-  fits, they stand, even one that's below its minimum or was set by hand. A cap that's set by hand is
-  otherwise replaced. A round whose new caps would total more than the standing ones is a raise, and
-  replaces them all, unless a raise is unmet.
+- That a day's caps are in place is remembered across a restart, and so is an unmet raise.
+- A cap that's below its minimum, or was set by hand, stands like any other. Otherwise it's replaced.
+- A round whose new caps would total more than the standing ones is a raise, and replaces them all, unless
+  a raise is unmet.
 - The one cut falls on a campaign that has the shortfall unspent. It's the one whose cut leaves the least
   unspendable, or the first in the config on a tie, but one that would be left below its minimum comes
   last. If none can cover it, or the month is already overspent, all are cut to fit.
 - While the others stand, a cap above its ceiling is replaced by the cap that its campaign is due, scaled
   down if such caps don't fit in the money left. Any shortfall is worked out after that, and the one cut
   has to fit beside them.
-- A raise is unmet while a campaign is due one and hasn't taken the latest that it was sent today, whether
-  the answer was an error, a lower cap or nothing. That's remembered across a restart. If the caps that are
-  due don't all fit, each poll then only raises those that are below them, as far as they fit. Refused
-  raises come last, and are picked in the config's order if they can't all be tried. A cap above what it's
-  due is cut to that only if it can't be afforded with the raises taken, and the round would have been a
-  raise. A round that cuts for a shortfall or a ceiling tries no raise.
+- Only the latest raise that was sent today can be unmet, whether its answer was an error, a lower cap or
+  nothing. If the caps that are due don't all fit, each poll then only raises those that are below them, as
+  far as they fit. Refused raises come last, and are picked in the config's order if they can't all be
+  tried. A cap above what it's due is cut to that only if it can't be afforded with the raises taken, and
+  the round would have been a raise. A round that cuts for a shortfall or a ceiling tries no raise.
 - Under rule 8, the statement also decides whether the one cut is enough, whether a refused raise is still
   due, and which caps may be cut for it. The raise itself gets none of what's held back.
 
@@ -78,10 +74,9 @@ None.
 - A slow platform holds up the others for at most 2 seconds at each step: the poll, the cuts and the
   raises. After that it counts as out of reach until it has finished, and then the caps are looked at
   and the statement is printed again. If it's still busy when a poll is due, it sits that one out.
-- The exception is a round that would cut a cap while a poll is slow, when the day's caps would be spared
-  if it were quick. It waits for that poll, and the statement is printed meanwhile. It stops waiting
-  2 seconds before the campaigns in reach, at a whole cap an hour, could use up the money left beside what
-  the others may spend.
+- The exception is a round that would cut a cap while a poll is slow, when the day's caps would stand or
+  take the one cut if it were quick. It waits for that poll, and the statement is printed meanwhile. It
+  stops waiting 2 seconds before the campaigns in reach, at a whole cap an hour, could use up the room.
 - A cap that was sent but not confirmed may have been set, so all of it is held back from the other
   campaigns until that one is polled again, even across a restart. But beside an unmet raise, the others'
   caps stand if they're affordable with it taken. A resume that wasn't confirmed counts as spending until

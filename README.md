@@ -1,31 +1,46 @@
 # Campaign Spending Pacer
 
-Makes a monthly advertising budget last the month, and pauses campaigns whose sign-up pages have
-stopped working, or that have spent a cap which their platform refused to set. It polls the platforms
-for their late and revised figures, estimates what they haven't reported yet, sets daily caps along a
-weekday curve, and prints a running statement:
+The pacer is a command for a marketing team. It makes a monthly advertising budget last the month, and
+stops the team paying for visits to a sign-up page that doesn't work.
 
-    Statement for January 2027, as of Jan 7 14:11 UTC
-    Campaign    Budget  Confirmed  Estimated  Remaining  Daily cap  Reported     Status
-    spring    2,000.00     155.18       3.02   1,841.80     101.23  Jan 7 11:11  paused: page broken
-    brand     1,000.00     155.18       3.02     841.80      46.69  Jan 7 11:11  running
-    Total     3,000.00     310.36       6.04   2,683.60
+Advertising platforms report spending late, and revise their figures afterward. The pacer keeps asking for
+those figures, and estimates what hasn't been reported yet. It then sets each campaign's *cap*, which is
+the most that its platform may spend on it in a day. It pauses a campaign whose page has stopped working,
+or that has spent a cap which its platform refused to set. It never resumes one that a person paused.
 
 ## Try it
+
+Build the pacer, start a pretend platform, and run the pacer against it:
 
     stet build
     python3 demo/fake_platform.py &
     tmp/main --config demo/pacer.json run
 
-Then, in another terminal:
+It prints a statement every 10 seconds. In another terminal, in the same folder, break one campaign's page
+and pause the other by hand. Then wait before you ask for a statement, because it shows what `run` last
+saved, and in this demo that can be 10 seconds old.
 
-    curl -X POST http://127.0.0.1:8700/pages/spring    # breaks the page, or mends it again
+    curl -X POST http://127.0.0.1:8700/pages/spring
     tmp/main --config demo/pacer.json pause brand
+    sleep 15
     tmp/main --config demo/pacer.json statement
+
+Both campaigns are now paused. Your amounts will differ, since they depend on the date.
+
+    Statement for January 2027, as of Jan 8 00:49 UTC
+    Campaign    Budget  Confirmed  Estimated  Remaining  Daily cap  Reported     Status
+    spring    2,000.00     165.82       3.02   1,831.16      70.46  Jan 7 21:49  paused: page broken
+    brand     1,000.00     165.82       3.02     831.16      32.00  Jan 7 21:49  paused by a person
+    Total     3,000.00     331.64       6.04   2,662.32
+
+The same `curl` mends the page, and the pacer then resumes spring. To finish, press Ctrl-C in the first
+terminal, and stop the pretend platform there with `kill %1`.
+
+## The commands
 
 | Command | What it does |
 |-|-|
-| `run` | Paces and probes until it's stopped. Statements go to standard output, and changes and problems to standard error |
+| `run` | Sets the caps and watches the pages until it's stopped. Statements go to standard output, and changes and problems to standard error |
 | `statement` | Prints a statement from the accounts that `run` last saved, with estimates up to now |
 | `pause CAMPAIGN` | Pauses a campaign in a person's name, even one that the pacer has already paused. Resume it on its platform |
 
@@ -33,6 +48,38 @@ Then, in another terminal:
 a line such as `https://ads.example TOKEN` for each platform, whose token is sent as a bearer token.
 The exit code is 2 for a mistake in the options, the config or the tokens, 101 if `run` stops after a
 reader stalled partway through a statement, and 1 for any other failure.
+
+## How it works, and the terms used below
+
+A *poll* asks a platform for its campaigns' settings and figures. A *probe* visits a sign-up page, as a
+customer would. The *money left* is the month's budget, less all that's confirmed or estimated so far,
+including today.
+
+Each day, a campaign is *due* a cap. That's its part of the money that was left this morning, spread over
+the rest of the month by the *curve*, which gives each weekday a weight. The config can also give a campaign
+a *minimum* and a *ceiling*, which are the lowest and the highest cap that it should have.
+
+A *round* is one look at all the caps, after a poll or at midnight. It usually gives each campaign the cap
+that it's due. It sends the *cuts*, which lower a cap, before the *raises*. A cap *stands* if the round
+leaves it as it is. A day's caps are *in place* once each campaign that can be reached has been through a
+round that day, and took its cut or needed none.
+
+A new cap has to fit whole in the money left, even if part of it is already spent. So on the month's last
+day, replacing the caps at noon would halve them, and stop every campaign. Instead, caps that are in place
+stand as long as they're *affordable*, which means that what they can still spend today fits. If it doesn't,
+as after a revision, the difference is a *shortfall*. The pacer then makes *the one cut*: it takes the whole
+shortfall from a single campaign, and lets the other caps stand.
+
+Four more terms describe a campaign that isn't running as usual:
+
+- It *sits out* while it's paused by a person or for a broken page.
+- It's *stuck*, or out of reach, if looking it up or changing its cap has failed, or if its platform is
+  still busy. It keeps its cap for that round. The *room* for the others is the money left, less what the
+  stuck ones may spend.
+- It has a *refused cap* if its platform didn't take a cut. Once it has spent that cap, the pacer pauses it.
+- It has an *unmet raise* if its platform didn't take a raise that it's still due.
+
+[NOTES.md](NOTES.md) has the exact rules.
 
 ## The config
 
@@ -66,10 +113,10 @@ Without pooling, each campaign keeps its share of the month, even if it's paused
 With `"pooled": true`, which can be switched in mid-month, the campaigns draw on one pool:
 
 - Today's money is today's part, by the curve, of what they had left together this morning.
-- A campaign sits out while it's paused by a person or for a broken page, but not for a refused cap. Its
-  cap is set to 0, and what it has spent today comes off today's money. It counts as having spent any cap
-  that it ran under for an unreported hour in all, and reports then give back what wasn't spent. The
-  statement still shows the usual estimate.
+- A campaign that sits out has its cap set to 0, and what it has spent today comes off today's money. It
+  counts as having spent any cap that it ran under for an unreported hour in all, so that much is *held
+  back* until reports show what wasn't spent. The statement still shows the usual estimate. A campaign
+  that's paused for a refused cap doesn't sit out.
 - The others divide the rest by their shares. One whose part would pass its ceiling gets its ceiling, and
   the remainder is divided again. What nobody can take stays for later days. A share of 0 gets nothing.
 - A campaign that comes back gets its part of today's money, and doesn't catch up on what it missed.
@@ -98,8 +145,8 @@ A campaign whose part for the day is below its `min_daily_cap` gets that minimum
 - With pooling, the others make room. Each part is one common rate times the campaign's share, raised to
   its minimum or lowered to its ceiling. So with 1,000.00 a day and shares of 5, 3 and 2, a minimum of
   280.00 on the third gives caps of 450.00, 270.00 and 280.00.
-- A minimum doesn't apply on a day whose weight is 0, to a share of 0, or to a campaign that sits out
-  because it's paused by a person or for a broken page. That's so with or without pooling.
+- A minimum doesn't apply on a day whose weight is 0, to a share of 0, or to a campaign that sits out.
+  That's so with or without pooling.
 - A campaign that has had no report isn't raised to its minimum.
 - The statement's Budget and Remaining take no account of minimums.
 
@@ -182,12 +229,10 @@ cuts arrive.
   and none is above its target. Otherwise they're all replaced, which from noon on stops the campaigns.
   The same happens when a platform that has been down since before that midnight comes back.
 
-## What's proved
+## What's proved, and what's only tested
 
-These follow the rules in [NOTES.md](NOTES.md). A *round* is one look at all the caps, after a poll or at
-midnight. A campaign is *stuck* if looking it up or changing its cap has failed, or if its platform is
-still busy. A stuck campaign keeps its cap for that round, and the *money available* to the others is the
-estimated money left, less what the stuck ones may spend.
+A proof covers every input, while a test covers only the cases that it tries. Each item below says what's
+proved of the rule with the same number in [NOTES.md](NOTES.md), and then what's only tested.
 
 Three gaps apply throughout:
 
@@ -200,7 +245,7 @@ Three gaps apply throughout:
   no others, and no other code sends one. Its picking them up and reporting its failures are only tested.
 
 1. **Caps.**
-   - A round's new caps total no more than the money available when it began, whichever cuts fail.
+   - A round's new caps total no more than the room when it began, whichever cuts fail.
    - Raises wait for the cuts. If a cut fails or is late, the raises may still go ahead, trimmed to fit.
    - A round only leaves caps standing by choice if what they can still spend fits, after its changes, and
      with any stuck campaign's unconfirmed raise taken.
@@ -212,20 +257,20 @@ Three gaps apply throughout:
      those sitting out had spent only what the statement says.
    - The time that a round may wait for a slow poll is too short for the other campaigns to overspend, at a
      whole cap an hour. It's 0 if one of their caps is above its ceiling.
-   - With no cap above its ceiling, that one campaign is cut by the shortfall, or to the money available if
+   - With no cap above its ceiling, that one campaign is cut by the shortfall, or to the room if
      that's lower. So it can lose much more than the shortfall while another is stuck. It's chosen as
      NOTES.md says, from those that aren't stuck.
 
-   Only tested: the other caps' exact sizes, when a day's caps count as in place, the new round after the
-   one cut fails, that a round does wait for a slow platform and stops in time, noting an unmet raise,
-   finding the caps affordable with it, and that it's tried as far as it fits.
+   These are only tested: the other caps' exact sizes, when a day's caps count as in place, the new round
+   after the one cut fails, that a round does wait for a slow platform and stops in time, noting an unmet
+   raise, finding the caps affordable with it, and that it's tried as far as it fits.
 2. **Revisions.** A report goes to its own campaign's account and changes no other. Each of the month's
-   days has just one figure, that of its highest revision, and a repeated report changes none. A campaign's
-   confirmed money is the sum of those figures. Only tested: reading a report, and saving and loading the
-   accounts.
-3. **A person's pause.** Before the pacer resumes or pauses a campaign, it looks it up, and goes ahead only
-   if no person had paused it. It gives the version that it saw as `If-Match`. Only tested: building the
-   request, and that a pause made after the look then stands.
+   days has just one figure, that of its highest revision, and a repeated report changes none. A
+   campaign's confirmed money is the sum of those figures. These are only tested: reading a report, and
+   saving and loading the accounts.
+3. **A person's pause.** Before the pacer resumes or pauses a campaign, it looks it up, and goes ahead
+   only if no person had paused it. It gives the version that it saw as `If-Match`. These are only tested:
+   building the request, and that a pause made after the look then stands.
 4. **Unreported money.**
    - Unreported time that's on record as running is estimated at no less than even spending of what's left
      of the cap. Once the day is over, an unbroken hour of it counts as the whole cap.
@@ -235,28 +280,31 @@ Three gaps apply throughout:
      that's set back erases nothing about the unreported past.
    - A raise or a resume that wasn't confirmed still counts after a look that may have crossed with it.
 
-   Only tested: that each look and each change is recorded, that a raise or a resume is saved before it's
-   sent, and that an hour in several pieces counts as the whole cap.
-5. **Pausing and resuming.** A page is judged broken just when its latest probe and at least three of the
-   last five failed, and working just when the last three passed. It counts as broken from the one until the other.
-   The pacer pauses a campaign only for a broken page or a refused cap that's been reached. When it looks
-   up a running campaign with either, it does ask for the pause. The task that probes makes no other calls,
-   and saves nothing. Only tested: the probing and its schedule, cookies and redirects, finding the text,
-   and which campaigns are looked up and when.
+   These are only tested: that each look and each change is recorded, that a raise or a resume is saved
+   before it's sent, and that an hour in several pieces counts as the whole cap.
+5. **Pausing and resuming.**
+   - A page is judged broken just when its latest probe and at least three of the last five failed, and
+     working just when the last three passed. It counts as broken from the one until the other.
+   - The pacer pauses a campaign only for a broken page or a refused cap that's been reached. When it
+     looks up a running campaign after a probe and finds either, it does ask for the pause. So does the
+     look that follows a refused cut, if that cap has been reached.
+   - It resumes a campaign only if its page was judged working when it last checked, and no refused cut is
+     in the way. A refused cut is in the way while the cap is still above it, unless it's today's cut and
+     today's spending is below it. When it looks up one of its own pauses after a probe and finds that it
+     may resume, it does ask to.
+   - The task that probes makes no other calls, and saves nothing.
 
-   The pacer resumes a campaign only if its page was judged working when it last checked, and no refused
-   cut is in the way. A refused cut is in the way while the cap is still above it, unless it's today's cut
-   and today's spending is below it. When the pacer looks up one of its own pauses and finds that it may
-   resume, it does ask to. Only tested: that it checks the page just before each attempt, noting a refusal,
-   dropping it when it's taken or no longer needed, keeping it across a restart, and which reason is shown
-   for a pause.
-6. **The statement.** Each line has its own campaign's spending, and its confirmed, estimated and remaining
-   money add up to its budget. The budgets, with what's unassigned, add up to the monthly one. Without
-   pooling, each is within a cent of its share. Dividing a pool leaves no Remaining negative, and gives 0
-   to a campaign that sits out. Only tested: that a pool's statement shows that division, the other exact
-   amounts, and printing the table, with its Unassigned line.
+   These are only tested: the probing and its schedule, cookies and redirects, finding the text, which
+   campaigns are looked up and when, that the page is checked just before each attempt to resume, noting a
+   refusal, dropping it when it's taken or no longer needed, keeping it across a restart, and which reason
+   is shown for a pause.
+6. **The statement.** Each line has its own campaign's spending, and its confirmed, estimated and
+   remaining money add up to its budget. The budgets, with what's unassigned, add up to the monthly one.
+   Without pooling, each is within a cent of its share. Dividing a pool leaves no Remaining negative, and
+   gives 0 to a campaign that sits out. These are only tested: that a pool's statement shows that
+   division, the other exact amounts, and printing the table, with its Unassigned line.
 7. **Ceilings.** No new cap is above its campaign's ceiling, and a round leaves none standing above it
-   unless that campaign is stuck. Only tested: reading the ceiling from the config.
+   unless that campaign is stuck. Reading the ceiling from the config is only tested.
 8. **Pooling.**
    - One round's new caps total no more than today's money, less what those sitting out have spent today.
      Each of those counts as having spent any cap that it's on record as running under for an unbroken,
@@ -268,22 +316,22 @@ Three gaps apply throughout:
    - The division keeps each part within a cent of one common rate times its share, raised to its minimum
      or lowered to its ceiling.
 
-   Only tested: the curve's part for today, an unreported hour in several pieces, that the division is given
-   the right shares, that each campaign has its part as its cap by the next poll, and that caps stand in
-   every case in which they would with nothing more held back.
+   These are only tested: the curve's part for today, an unreported hour in several pieces, that the
+   division is given the right shares, that each campaign has its part as its cap by the next poll, and
+   that caps stand in every case in which they would with nothing more held back.
 9. **Minimums.**
    - When a round replaces all the caps, each campaign that has had a report and isn't stuck gets at
-     least the minimum that applies to it. That's so if the minimums fit in the money available, and in a
+     least the minimum that applies to it. That's so if the minimums fit in the room, and in a
      pool's money for today.
    - In such a round, a minimum adds nothing for a campaign that sits out or has a share of 0.
    - On a day whose weight is 0, every new cap is 0, and only a stuck campaign keeps a higher one.
    - A campaign that has had no report is never raised.
    - With no minimums, money is divided and scaled down as if they didn't exist.
 
-   Only tested: reading the minimum from the config, a day's weight, the size of a campaign's own part,
-   that it's raised no further than its minimum, that minimums are kept when caps are trimmed or cut to
-   their ceilings, how minimums that don't fit are scaled, that the division ends, and that the statement
-   ignores minimums.
+   These are only tested: reading the minimum from the config, a day's weight, the size of a campaign's
+   own part, that it's raised no further than its minimum, that minimums are kept when caps are trimmed or
+   cut to their ceilings, how minimums that don't fit are scaled, that the division ends, and that the
+   statement ignores minimums.
 
 Everything else is tested, mostly by running the whole program against fake platforms: for a simulated
 month, with late reports and revisions; in other time zones, across midnights and changes of the
@@ -295,3 +343,17 @@ run against a real platform.
 The ranges of amounts are checked as they come in, and sums are checked for overflow at run time. So is
 that a busy platform isn't handed more caps. The proofs are about calls that return, and don't rule out
 a panic.
+
+## Finding your way in the code
+
+| Where | What's there |
+|-|-|
+| src/main.stet | The commands. `run` starts the two loops below |
+| src/pacing.stet | The loop that polls, sends each round's caps and prints the statement |
+| src/watching.stet | The loop that probes the pages, and pauses and resumes campaigns |
+| src/caps.stet, src/caps/ | How a round decides on its caps, with the claims that are proved about them |
+| src/account.stet, src/statement.stet | What's known of one campaign, and the statement of them all |
+| src/scenes/ | Tests that run the whole program in simulation, in a file for each subject |
+| test/ | Scripts that run the built program |
+
+`stet prove` checks the proofs, and `stet test --scripts` runs all the tests.
