@@ -171,34 +171,59 @@ it's changed, and a cap of 0 spends nothing. A day's `revision` rises when its f
 
 ## Limits
 
-The month can be overspent if a platform ignores a cap that it has confirmed, refuses both a cut and the
-pause, revises a figure upward too late to make up for it, or goes on spending while the pacer is stopped
-or can't reach it. If minimums use up the budget early, the old caps still spend from midnight until their
-cuts arrive.
+### The month can be overspent
 
-- There's one platform protocol, so each real platform needs an adapter to it. There's one token for an
-  address, chosen by scheme, host and port, so two accounts need adapters on different ports.
-- A campaign that has never been reached counts as having spent 0, and its share isn't divided among the
-  others. Nothing limits what it really spends. A deleted one counts as spending its cap every day, if it
-  was running when it was last seen. `--forget-removed` drops its real spending along with that estimate.
-- A rate limit whose 429 has no `Retry-After` can leave some campaigns unreached, poll after poll.
-- A campaign with no report counts as having spent its cap all month, so a new one can stop all the others.
-  If its reports always fail, it stays at 0 after the first day off.
 - **A campaign that spends fast and reports late can pass a refused cap by much more than one poll's
   spending, and overspend the month.**
 - **A cap that's spent within the hour can still be underestimated.** If its campaign then sits out, a pool
   can give that money to the others and overspend.
-- A paused campaign whose cap can't be changed has that whole cap held back, which may go unspent.
-- Resuming is slow with many campaigns, because the accounts are saved again and again. Resuming 10,000
-  takes up to a minute, and can write 41 GB.
-- A few pages that work in a browser are called broken. They need a cookie that isn't UTF-8, or two that
-  differ only in their paths. Or they redirect to a path with `..%2F` or bytes that look like overlong
-  UTF-8, or deflate their bodies unasked. Nor is a text found if it has both `é` and `&amp;`, copied from
-  a Latin-1 source.
+- **The last day's one cut may fall on a campaign, paused or not, that has really spent its cap.** It then
+  recovers nothing, until a report shows that. With a cap spent in 4 hours and reported 20 hours late, a
+  revision of 100.00 ended the month 95.90 over.
+- A campaign that has never been reached counts as having spent 0, and its share isn't divided among the
+  others. Nothing limits what it really spends. A deleted one counts as spending its cap every day, if it
+  was running when it was last seen. `--forget-removed` drops its real spending along with that estimate.
+- A rate limit whose 429 has no `Retry-After` can leave some campaigns unreached, poll after poll.
 - New caps have to fit in the whole budget's money left, which includes the share of a campaign that has
   never been reached. None of that share is in a pool's money for today. But on the last day it can cover
   for a refused cut, or for a campaign that comes back after the others have spent its part. Without
   pooling, it helps to pay for another's overspend, including one that a minimum causes.
+- Newly assigned caps are one round's, against the money left when it began. A slow platform may still
+  be working through them after that has changed, and they're looked at again when it has finished.
+- The month can also be overspent if a platform ignores a cap that it has confirmed, refuses both a cut
+  and the pause, revises a figure upward too late to make up for it, or goes on spending while the pacer
+  is stopped or can't reach it. If minimums use up the budget early, the old caps still spend from
+  midnight until their cuts arrive.
+
+### Money can go unspent on any day
+
+- A campaign with no report counts as having spent its cap all month, so a new one can stop all the others.
+  If its reports always fail, it stays at 0 after the first day off.
+- A paused campaign whose cap can't be changed has that whole cap held back, which may go unspent.
+- Without pooling, a paused campaign keeps its share for later days.
+
+### Money can go unspent on the last day
+
+- Caps that are cut on the last day may not be put back. A wrong figure that lasts one poll can end the
+  day's spending, and in a pool so can a short outage of every page.
+- A cut on the last day waits for a slow platform's poll, at most until the next is due. It doesn't wait
+  once the other campaigns could overspend the month at a whole cap an hour, or if a cap is above its
+  ceiling. It's then made without that platform's money, and one cent can stop a campaign.
+- A platform that takes over 2 seconds a call can get a stream of small cuts as the last day begins, while
+  its raise waits until the next poll. With hourly polls, that has left about 4% of the day unspent.
+- A raise in the course of the last day scales all the caps down to fit. If it's refused, the others are
+  put back by the next poll, as far as they fit.
+- A refused cut on the last day can leave money unspent, though it overspends nothing. If the one cut for
+  a revision gets an error, its whole cap is held back: after one cent at noon that stops the other
+  campaigns, and 249.99 of a day's 1,000.00 goes unspent. If the day's first cut is refused, its caps
+  never count as in place, so each poll cuts them all to fit: with one stuck at 600.00 for 500.00, 516.48
+  goes unspent.
+- A pacer that missed the last day's midnight only lets the caps that it finds stand if they're affordable
+  and none is above what it's due. Otherwise they're all replaced, which from noon on stops the campaigns.
+  The same happens when a platform that has been down since before that midnight comes back.
+
+### Caps that stand may not be the ones that are due
+
 - A shortfall on the last day doesn't come first from a campaign that sits out. Its standing cap counts as
   spendable, since it may be resumed. So a running campaign can be cut while a paused one keeps its cap,
   or the paused one is cut to more than 0.
@@ -208,26 +233,17 @@ cuts arrive.
   campaign can cover it without that.
 - On such a day, a campaign that's given a share of 0 may keep its cap, and a cap that's set by hand may
   stand while another is cut. A page that breaks can strand its campaign's part of a pool.
-- Caps that are cut on the last day may not be put back. A wrong figure that lasts one poll can end the day's
-  spending, and in a pool so can a short outage of every page.
-- A cut on the last day waits for a slow platform's poll, at most until the next is due. It doesn't wait
-  once the other campaigns could overspend the month at a whole cap an hour, or if a cap is above its
-  ceiling. It's then made without that platform's money, and one cent can stop a campaign.
-- A platform that takes over 2 seconds a call can get a stream of small cuts as the last day begins, while
-  its raise waits until the next poll. With hourly polls, that has left about 4% of the day unspent.
-- A raise in the course of the last day scales all the caps down to fit. If it's refused, the others are
-  put back by the next poll, as far as they fit.
-- Without pooling, a paused campaign keeps its share for later days.
-- Newly assigned caps are one round's, against the money left when it began. A slow platform may still
-  be working through them after that has changed, and they're looked at again when it has finished.
-- A refused cut on the last day can leave money unspent, though it overspends nothing. If the one cut for
-  a revision gets an error, its whole cap is held back: after one cent at noon that stops the other
-  campaigns, and 249.99 of a day's 1,000.00 goes unspent. If the day's first cut is refused, its caps
-  never count as in place, so each poll cuts them all to fit: with one stuck at 600.00 for 500.00, 516.48
-  goes unspent.
-- A pacer that missed the last day's midnight only spares the caps that it finds if they're affordable
-  and none is above its target. Otherwise they're all replaced, which from noon on stops the campaigns.
-  The same happens when a platform that has been down since before that midnight comes back.
+
+### Platforms, pages and size
+
+- There's one platform protocol, so each real platform needs an adapter to it. There's one token for an
+  address, chosen by scheme, host and port, so two accounts need adapters on different ports.
+- A few pages that work in a browser are called broken. They need a cookie that isn't UTF-8, or two that
+  differ only in their paths. Or they redirect to a path with `..%2F` or bytes that look like overlong
+  UTF-8, or deflate their bodies unasked. Nor is a text found if it has both `é` and `&amp;`, copied from
+  a Latin-1 source.
+- Resuming is slow with many campaigns, because the accounts are saved again and again. Resuming 10,000
+  takes up to a minute, and can write 41 GB.
 
 ## What's proved, and what's only tested
 
@@ -257,8 +273,8 @@ Three gaps apply throughout:
      those sitting out had spent only what the statement says.
    - The time that a round may wait for a slow poll is too short for the other campaigns to overspend, at a
      whole cap an hour. It's 0 if one of their caps is above its ceiling.
-   - With no cap above its ceiling, that one campaign is cut by the shortfall, or to the room if
-     that's lower. So it can lose much more than the shortfall while another is stuck. It's chosen as
+   - With no cap above its ceiling, the one cut lowers its campaign's cap by the shortfall, or to the room
+     if that's lower. So it can lose much more than the shortfall while another is stuck. It's chosen as
      NOTES.md says, from those that aren't stuck.
 
    These are only tested: the other caps' exact sizes, when a day's caps count as in place, the new round
